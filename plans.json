@@ -1,0 +1,32 @@
+{
+  "intersections": [
+    {
+      "name": "elm-oak",
+      "phases": [
+        {
+          "name": "elm",
+          "min_green": 15, "extension": 2, "max_green": 45, "yellow": 4, "red_clearance": 2,
+          "movements": [
+            { "name": "elm-east", "service": "recall" },
+            { "name": "elm-west", "service": "recall" }
+          ]
+        },
+        {
+          "name": "turn",
+          "min_green": 5, "extension": 2, "max_green": 12, "yellow": 3, "red_clearance": 1,
+          "movements": [
+            { "name": "elm-left", "service": "on_call" }
+          ]
+        },
+        {
+          "name": "oak",
+          "min_green": 8, "extension": 2.5, "max_green": 20, "yellow": 3.5, "red_clearance": 2,
+          "movements": [
+            { "name": "oak-north", "service": "on_call" },
+            { "name": "oak-south", "service": "with_phase" }
+          ]
+        }
+      ]
+    }
+  ]
+}

@@ -1,0 +1,53 @@
+// These tests run the real main on a simulated network and clock.
+import server/scenarios { checkpoint, run_command, send_sigterm, udp_connect_to, write_bytes }
+import ./samples
+
+with scenarios
+
+fn with_server(scenario: fn()) {
+  scenarios.run(
+    main,
+    settings: ["--listen", "127.0.0.1:8090", "--plans", "plans.json"],
+    files: [("plans.json", samples.plans_file)],
+    scenario,
+  )
+}
+
+// Sends a datagram, and returns the next one that arrives within a second.
+fn send(tester: Str, bytes: [u8]) -> Text {
+  udp_connect_to(tester, 8090)
+  write_bytes(tester, bytes, 1s).bytes().utf8_lossy()
+}
+
+test "a request is answered from the plans file" {
+  with_server(() => {
+    expect send("tester", "ask 1 elm-oak\n") == "ok 1\n"
+    expect send("tester", "ask 2 ash-fir\n") == "error 2 there's no plan for that intersection\n"
+  })
+}
+
+test "a datagram that isn't a request gets no reply" {
+  with_server(() => {
+    expect send("tester", "error 1 there's no plan for that intersection\n") == ""
+    expect send("tester", [0, 1, 0xff]) == ""
+    expect send("tester", "ask") == ""
+    expect send("tester", "ask 1 elm-oak\n") == "ok 1\n"
+  })
+}
+
+test "the server won't start with a bad plan" {
+  bad_file = samples.plans_file.replace(`"max_green": 12`, `"max_green": 4`)
+  scenarios.run(main, autostart: false, files: [("plans.json", bad_file)], () => {
+    run = run_command("--listen 127.0.0.1:8090 --plans plans.json")
+    expect run.exit_code == 2
+    expect run.stderr.contains("max_green can't be less than min_green")
+  })
+}
+
+test "the server stops at once when it's told to" {
+  with_server(() => {
+    since = checkpoint()
+    send_sigterm()
+    expect since.exit_codes() == [0] and checkpoint().at - since.at < 1000
+  })
+}

@@ -1,0 +1,58 @@
+// An intersection's timing plan, as the operator writes it in the plans file.
+import json { Json }
+
+pub const max_phases = 16
+pub const max_movements_per_phase = 8
+pub const max_name_size = 32
+
+// Signal controllers keep time in tenths of a second.
+pub type Seconds = Decimal(1)
+
+pub type Timing = Seconds where 0 <= it <= 3600
+pub type PositiveTiming = Seconds where 0 < it <= 3600
+
+// Names go into replies as they are, so they can't hold any of the protocol's separators.
+pub type Name = Text where is_name(it), "must be 1 to 32 letters, digits, dashes or underscores"
+
+pub fn is_name(text: Str) -> Bool {
+  1 <= text.size <= max_name_size
+    and text.bytes.all(byte => byte is 'a'..='z' | 'A'..='Z' | '0'..='9' | '-' | '_')
+}
+
+pub type Service =
+  | on_call     // needs a call of its own
+  | with_phase  // turns green whenever its phase runs, whoever called for it
+  | recall      // counts as always called, so its phase is never skipped
+
+pub data Movement { name: Name, service: Service }
+
+pub data Phase {
+  name: Name,
+  min_green: PositiveTiming,
+  extension: Timing,  // the green that each waiting vehicle is likely to add
+  max_green: Timing,  // counted from when another phase has a call
+  yellow: Timing,
+  red_clearance: Timing,
+  movements: List<Movement>,
+}
+  where min_green <= max_green, "max_green can't be less than min_green",
+    1 <= movements.size <= max_movements_per_phase, "must have 1 to 8 movements"
+
+// The phases run one at a time, in this order, and then start again.
+pub data Plan { name: Name, phases: List<Phase> }
+  where 2 <= phases.size <= max_phases, "must have 2 to 16 phases",
+    are_distinct(phases.map(phase => phase.name)), "two phases have the same name",
+    are_distinct(movement_names(phases)), "two movements have the same name"
+
+pub data Plans is Json { intersections: List<Plan> }
+  where are_distinct(intersections.map(plan => plan.name)), "two intersections have the same name"
+
+fn movement_names(phases: [Phase]) -> List<Name> {
+  phases.flat_map(phase => phase.movements.map(movement => movement.name))
+}
+
+fn are_distinct(names: [Name]) -> Bool { Set.of(names).size == names.size }
+
+pub fn Plans.find(self, name: Str) -> read Plan? {
+  @intersections.first_where(plan => plan.name == name)
+}

@@ -29,6 +29,13 @@ fn next_datagram(socket: net.Socket) -> tasks.Next<Datagram> {
 }
 
 fn answer(socket: net.Socket, plans: Plans, datagram: Datagram) {
+  // Whoever is named as the sender gets one reply at most, of at most three times the size.
+  claim before Udp.reply(_, to, bytes) {
+    to == datagram.sender and bytes.size <= 3 * datagram.bytes.size
+  }
+
+  claim Udp.reply.calls.size <= 1
+
   reply = protocol.respond(plans, datagram.bytes) else return
   _ = Udp.reply(socket, datagram.sender, reply)  // Like any datagram, this one may be lost.
 }

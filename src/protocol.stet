@@ -1,13 +1,28 @@
 // Turns one datagram into its reply.
 import ./plan { Plans, is_name }
 
+// A sender's address can be forged, so a reply that was much larger than its request could be used
+// to flood someone else. This is the ratio that QUIC allows.
+const max_amplification = 3
+
 // Returns none for a datagram that isn't a request. No reply is one, so two servers can't be made
 // to answer each other forever.
 pub fn respond(plans: Plans, datagram: [u8]) -> Text? {
+  claim if result is some(reply) { reply.size <= 3 * datagram.size }
+
   words = (try datagram.utf8()).words().list()
   ["ask", id, ..] = words[..] else return none
   if not is_name(id) { return none }
-  name = words.get(2) else return "error {id} name the intersection\n"
+
+  room = max_amplification * datagram.size
+  reply = full_reply(plans, id, words[2..])
+  if reply.size <= room { return reply }
+  notice = "pad {id} {reply.size.ceil_div(max_amplification)}\n"
+  if notice.size <= room { notice } else { none }
+}
+
+fn full_reply(plans: Plans, id: Str, words: [Str]) -> Text {
+  name = words.first() else return "error {id} name the intersection\n"
   if plans.find(name) is none { return "error {id} there's no plan for that intersection\n" }
   "ok {id}\n"
 }

@@ -25,6 +25,7 @@ pub type Service =
   | recall      // counts as always called, so its phase is never skipped
 
 pub data Movement { name: Name, service: Service }
+  where name != "none", "a movement can't be called none, which is a request's empty list"
 
 pub data Phase {
   name: Name,
@@ -52,6 +53,10 @@ fn movement_names(phases: [Phase]) -> List<Name> {
 }
 
 fn are_distinct(names: [Name]) -> Bool { Set.of(names).size == names.size }
+
+pub fn Plan.has_movement(self, name: Str) -> Bool {
+  @phases.any(phase => phase.movements.any(movement => movement.name == name))
+}
 
 pub fn Plans.find(self, name: Str) -> read Plan? {
   @intersections.first_where(plan => plan.name == name)

@@ -22,6 +22,7 @@ test "a plan that no signal could run is refused" {
 
 test "names have to be plain and distinct" {
   expect problem_after(`"oak-north"`, `"oak north"`).contains("1 to 32 letters")
+  expect problem_after(`"oak-north"`, `"none"`).contains("can't be called none")
   expect problem_after(`"oak-north"`, `"elm-east"`).contains("two movements")
   expect problem_after(`"name": "turn"`, `"name": "elm"`).contains("two phases")
 

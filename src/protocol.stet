@@ -1,5 +1,6 @@
 // Turns one datagram into its reply.
 import ./plan { Plans, is_name }
+import ./request
 
 // A sender's address can be forged, so a reply that was much larger than its request could be used
 // to flood someone else. This is the ratio that QUIC allows.
@@ -23,6 +24,7 @@ pub fn respond(plans: Plans, datagram: [u8]) -> Text? {
 
 fn full_reply(plans: Plans, id: Str, words: [Str]) -> Text {
   name = words.first() else return "error {id} name the intersection\n"
-  if plans.find(name) is none { return "error {id} there's no plan for that intersection\n" }
+  plan = plans.find(name) else return "error {id} there's no plan for that intersection\n"
+  _ = request.read_snapshot(plan, words[1..]) catch e { return "error {id} {e.message()}\n" }
   "ok {id}\n"
 }

@@ -1,0 +1,95 @@
+// Reads the fields of a request, such as `phase=elm elapsed=12.5 calls=oak-north:3,elm-left`.
+import ./plan { Name, Plan, Seconds, is_name }
+import ./snapshot { Elapsed, Interval, QueueSize, Snapshot }
+
+pub type Field = phase | interval | elapsed | calls
+
+// These only quote a tester's text once it's known to be a name.
+pub type BadRequest =
+  | unknown_field
+  | repeated_field(Field)
+  | missing_field(Field)
+  | bad_value(Field)
+  | unknown_phase(Name)
+  | unknown_movement(Name)
+  | repeated_movement(Name)
+
+table expected_value(field: Field) -> Str {
+  :phase    => "a phase's name"
+  :interval => "green, yellow or red"
+  :elapsed  => "seconds, to a tenth"
+  :calls    => "none, or a list of MOVEMENT or MOVEMENT:COUNT"
+}
+
+pub fn BadRequest.message(self) -> Text {
+  match self {
+    :unknown_field =>
+      "each field is KEY=VALUE, and the keys are {Field.all.map(f => f.name).join(", ")}"
+    :repeated_field(field) => "{field.name}= is given twice"
+    :missing_field(field) => "{field.name}= is missing: give {expected_value(field)}"
+    :bad_value(field) => "{field.name}= must be {expected_value(field)}"
+    :unknown_phase(name) => "the plan has no phase {name}"
+    :unknown_movement(name) => "the plan has no movement {name}"
+    :repeated_movement(name) => "{name} is listed twice"
+  }
+}
+
+pub fn read_snapshot(plan: Plan, words: [Str]) -> Snapshot fails BadRequest {
+  fields = read_fields(words)
+  phase = fields.get(:phase) else fail :missing_field(:phase)
+  elapsed = fields.get(:elapsed) else fail :missing_field(:elapsed)
+  Snapshot {
+    phases: plan.phases,
+    current: find_phase(plan, :phase, phase),
+    interval: Interval.from_name(fields.get(:interval) else "green")
+      else fail :bad_value(:interval),
+    elapsed: read_elapsed(:elapsed, elapsed),
+    calls: read_calls(plan, fields.get(:calls) else "none"),
+  }
+}
+
+fn read_fields(words: [Str]) -> Map<Field, Text> fails BadRequest {
+  var fields = Map<Field, Text>()
+  for word in words {
+    (key, value) = word.cut('=')
+    field = Field.from_name(key) else fail :unknown_field
+    if fields.has(field) { fail :repeated_field(field) }
+    fields[field] = value else fail :bad_value(field)
+  }
+
+  fields
+}
+
+fn read_name(field: Field, text: Str) -> Name fails BadRequest {
+  if not is_name(text) { fail :bad_value(field) }
+  text
+}
+
+fn read_elapsed(field: Field, text: Str) -> Elapsed fails BadRequest {
+  seconds = Seconds.read(text) else fail :bad_value(field)
+  Elapsed.of(seconds) else fail :bad_value(field)
+}
+
+fn find_phase(plan: Plan, field: Field, text: Str) -> Size fails BadRequest {
+  name = read_name(field, text)
+  plan.phases.find_where(phase => phase.name == name) else fail :unknown_phase(name)
+}
+
+fn list_items(text: Str) -> List<Str> {
+  if text is "" | "none" { [] } else { text.split(',').list() }
+}
+
+fn read_queue_size(text: Str) -> QueueSize? { QueueSize.of(try text.parse_digits(10)) }
+
+fn read_calls(plan: Plan, text: Str) -> Map<Text, QueueSize> fails BadRequest {
+  var calls = Map<Text, QueueSize>()
+  for item in list_items(text) {
+    (movement, count) = item.cut(':')
+    name = read_name(:calls, movement)
+    if not plan.has_movement(name) { fail :unknown_movement(name) }
+    if calls.has(name) { fail :repeated_movement(name) }
+    calls[name] = read_queue_size(count else "1") else fail :bad_value(:calls)
+  }
+
+  calls
+}

@@ -1,0 +1,23 @@
+// What a tester sees at an intersection at one moment, set against that intersection's plan.
+import ./plan { Movement, Phase, Seconds }
+
+// A green with nobody else waiting can last for days, so this limit is only there to be generous.
+pub type Elapsed = Seconds where 0 <= it <= 1_000_000_000
+
+pub type QueueSize = Int where 1 <= it <= 9999
+
+pub type Interval = green | yellow | red
+
+pub data Snapshot {
+  phases: [Phase],
+  current: Size,
+  interval: Interval,
+  elapsed: Elapsed,             // since this interval began
+  calls: Map<Text, QueueSize>,  // by movement
+} where current < phases.size
+
+pub fn Snapshot.current_phase(self) -> read Phase { @phases[@current] }
+
+pub fn Snapshot.has_call(self, movement: Movement) -> Bool {
+  movement.service is :recall or @calls.has(movement.name)
+}

@@ -1,5 +1,7 @@
 // Turns one datagram into its reply.
+import ./forecast
 import ./plan { Plans, is_name }
+import ./range { Range }
 import ./request
 
 // A sender's address can be forged, so a reply that was much larger than its request could be used
@@ -25,6 +27,16 @@ pub fn respond(plans: Plans, datagram: [u8]) -> Text? {
 fn full_reply(plans: Plans, id: Str, words: [Str]) -> Text {
   name = words.first() else return "error {id} name the intersection\n"
   plan = plans.find(name) else return "error {id} there's no plan for that intersection\n"
-  _ = request.read_snapshot(plan, words[1..]) catch e { return "error {id} {e.message()}\n" }
-  "ok {id}\n"
+  snapshot = request.read_snapshot(plan, words[1..]) catch e { return "error {id} {e.message()}\n" }
+  phase = "phase {snapshot.current_phase().name} {snapshot.interval.name}"
+  forecast = forecast.forecast(snapshot) catch overdue {
+    return "error {id} {phase} should have ended at least {overdue.by} seconds ago\n"
+  }
+
+  change = if forecast.interval_left is some(left) { "ends {range_fields(left)}" } else { "rests" }
+  "ok {id}\n{phase} {change}\n"
+}
+
+fn range_fields(range: Range) -> Text {
+  "earliest={range.earliest} likely={range.likely} latest={range.latest}"
 }

@@ -13,3 +13,14 @@ test "no reply is taken for a request" (bytes: List<u8>) {
     if respond(plans, datagram) is some(reply) { expect respond(plans, reply) is none }
   }
 }
+
+fn reply_to(request: Str) -> Text {
+  respond(samples.plans(), request.pad_end(512)) else "no reply"
+}
+
+test "a reply says when the current interval ends, or that it's overdue" {
+  expect reply_to("ask a7 elm-oak phase=turn elapsed=1 calls=elm-left:2")
+    .starts_with("ok a7\nphase turn green ends earliest=4.0 likely=8.0 latest=11.0\n")
+  expect reply_to("ask a8 elm-oak phase=oak interval=red elapsed=60")
+    == "error a8 phase oak red should have ended at least 58.0 seconds ago\n"
+}

@@ -2,7 +2,7 @@
 import ./plan { Name, Plan, Seconds, is_name }
 import ./snapshot { Elapsed, Interval, QueueSize, Snapshot }
 
-pub type Field = phase | interval | elapsed | calls
+pub type Field = phase | interval | elapsed | calls | waited
 
 // These only quote a tester's text once it's known to be a name.
 pub type BadRequest =
@@ -19,6 +19,7 @@ table expected_value(field: Field) -> Str {
   :interval => "green, yellow or red"
   :elapsed  => "seconds, to a tenth"
   :calls    => "none, or a list of MOVEMENT or MOVEMENT:COUNT"
+  :waited   => "seconds, to a tenth"
 }
 
 pub fn BadRequest.message(self) -> Text {
@@ -45,6 +46,7 @@ pub fn read_snapshot(plan: Plan, words: [Str]) -> Snapshot fails BadRequest {
       else fail :bad_value(:interval),
     elapsed: read_elapsed(:elapsed, elapsed),
     calls: read_calls(plan, fields.get(:calls) else "none"),
+    waited: read_elapsed(:waited, fields.get(:waited) else "0"),
   }
 }
 

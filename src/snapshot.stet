@@ -14,10 +14,28 @@ pub data Snapshot {
   interval: Interval,
   elapsed: Elapsed,             // since this interval began
   calls: Map<Text, QueueSize>,  // by movement
+  waited: Elapsed,              // at least this long has passed since another phase was called
 } where current < phases.size
 
 pub fn Snapshot.current_phase(self) -> read Phase { @phases[@current] }
 
 pub fn Snapshot.has_call(self, movement: Movement) -> Bool {
   movement.service is :recall or @calls.has(movement.name)
+}
+
+pub fn Snapshot.is_called(self, phase: Phase) -> Bool {
+  phase.movements.any(movement => @has_call(movement))
+}
+
+// A green stays on for as long as no other phase has a call.
+pub fn Snapshot.is_resting(self) -> Bool {
+  @interval is :green and not @any_other_phase(phase => @is_called(phase))
+}
+
+pub fn Snapshot.has_other_recall(self) -> Bool {
+  @any_other_phase(phase => phase.movements.any(movement => movement.service is :recall))
+}
+
+fn Snapshot.any_other_phase(self, test: fn(Phase) -> Bool) -> Bool {
+  @phases[..@current].any(test) or @phases[@current + 1..].any(test)
 }

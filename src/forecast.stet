@@ -1,11 +1,18 @@
-// When the signal will change.
-import ./plan { Seconds }
+// When the signal will change, and when each movement will next be green.
+import ./plan { Movement, Name, Seconds }
 import ./range { Range }
+import ./rules
 import ./snapshot { Snapshot }
 import ./timing
 
+pub type Outlook =
+  | green         // it's green now
+  | waits(Range)  // it's sure to turn green, after this long
+  | no_call       // nothing that's waiting will bring it a green
+
 pub data Forecast {
   interval_left: Range?,  // none while the green rests, since only a new call can end it
+  movements: List<(Name, Outlook)>,
 }
 
 // The signal has already outlasted its plan, so the plan can't say when it will change.
@@ -14,7 +21,51 @@ pub data Overdue { by: Seconds }
 pub fn forecast(snapshot: Snapshot) -> Forecast fails Overdue {
   overrun = timing.overrun(snapshot)
   if overrun > 0 { fail Overdue { by: overrun } }
+
+  var movements = List<(Name, Outlook)>()
+  for target, phase in snapshot.phases {
+    for movement in phase.movements {
+      movements.push((movement.name, outlook(snapshot, target, movement)))
+    }
+  }
+
   Forecast {
     interval_left: if snapshot.is_resting() { none } else { timing.interval_left(snapshot) },
+    movements,
   }
+}
+
+// `target` is the position of the movement's phase.
+fn outlook(snapshot: Snapshot, target: Size, movement: Movement) -> Outlook {
+  require target < snapshot.phases.size
+  proved require timing.overrun(snapshot) <= 0
+
+  // The earliest time is exactly what the minimum greens and the clearances add up to.
+  claim if result is :waits(wait) { wait.earliest == rules.protected_wait(snapshot, target) }
+
+  // A movement that needs a call and has none is never promised a green, and nor is any movement
+  // of a phase that can be skipped.
+  claim if result is :waits(_) {
+    rules.has_call(snapshot, movement)
+      or (movement.service is :with_phase and rules.is_called(snapshot, snapshot.phases[target]))
+  }
+
+  // No call is forgotten, and nobody is told that a red light is green.
+  claim if rules.has_call(snapshot, movement) { result is not :no_call }
+  claim if result is :green { target == snapshot.current and snapshot.interval is :green }
+
+  if target == snapshot.current and snapshot.interval is :green { return :green }
+  is_sure = snapshot.has_call(movement)
+    or (movement.service is :with_phase and snapshot.is_called(snapshot.phases[target]))
+  if is_sure { :waits(wait_for_phase(snapshot, target)) } else { :no_call }
+}
+
+fn wait_for_phase(snapshot: Snapshot, target: Size) -> Range {
+  require target < snapshot.phases.size
+  proved require timing.overrun(snapshot) <= 0
+  claim result.earliest == rules.protected_wait(snapshot, target)
+
+  var wait = timing.rest_of_turn(snapshot)
+  for phase in snapshot.phases_ahead_of(target) { wait = wait.plus(timing.turn(snapshot, phase)) }
+  wait
 }

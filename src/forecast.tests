@@ -11,6 +11,16 @@ fn Range.brief(self) -> Text { "{@earliest} {@likely} {@latest}" }
 
 fn change(fields: Str) -> Text { forecast_for(fields).interval_left?.brief() else "rests" }
 
+fn next_green(movement: Str, fields: Str) -> Text {
+  (_, outlook) = forecast_for(fields).movements.first_where(((name, _)) => name == movement)
+    else panic("the plan has that movement")
+  match outlook {
+    :green => "green"
+    :no_call => "no call"
+    :waits(wait) => wait.brief()
+  }
+}
+
 test "a green rests until another phase has a call" {
   expect change("phase=elm elapsed=3") == "rests"
   expect change("phase=elm elapsed=86400 calls=elm-east:4") == "rests"
@@ -45,4 +55,39 @@ test "an interval that has outlasted the plan gets no forecast" {
   expect change("phase=elm elapsed=600 calls=elm-left waited=75") fails Overdue { by: 30 }
   expect change("phase=oak interval=yellow elapsed=4") fails Overdue { by: 0.5 }
   expect change("phase=oak interval=red elapsed=60") fails Overdue { by: 58 }
+}
+
+test "the next phase starts once the current one has cleared" {
+  expect next_green("elm-left", "phase=elm elapsed=10 calls=elm-left") == "11.0 11.0 51.0"
+  expect next_green("elm-left", "phase=elm interval=yellow elapsed=1 calls=elm-left")
+    == "5.0 5.0 5.0"
+  expect next_green("elm-left", "phase=elm interval=red elapsed=2 calls=elm-left") == "0.0 0.0 0.0"
+}
+
+test "a phase with no call is skipped, except at the latest" {
+  expect next_green("oak-north", "phase=elm interval=red elapsed=0 calls=oak-north")
+    == "2.0 2.0 18.0"
+}
+
+test "a called phase takes its minimum, is likely to serve its queue, and may reach its maximum" {
+  fields = "phase=elm interval=red elapsed=0 calls=oak-north,elm-left"
+  expect next_green("oak-north", "{fields}:2") == "11.0 15.0 18.0"
+  expect next_green("oak-north", "{fields}:30") == "11.0 18.0 18.0"
+}
+
+test "the order wraps around, and a phase on recall is never skipped" {
+  expect next_green("elm-east", "phase=oak elapsed=8") == "5.5 5.5 17.5"
+  expect next_green("elm-left", "phase=oak elapsed=8 calls=elm-left") == "26.5 26.5 68.5"
+}
+
+test "a vehicle that meets its own yellow waits for the whole cycle" {
+  expect next_green("elm-left", "phase=turn interval=yellow elapsed=0 calls=elm-left")
+    == "25.0 25.0 80.5"
+}
+
+test "a movement that needs a call isn't promised a green by its neighbor's" {
+  expect next_green("oak-north", "phase=elm elapsed=20") == "no call"
+  expect next_green("oak-south", "phase=elm elapsed=20") == "no call"
+  expect next_green("oak-north", "phase=elm elapsed=20 calls=oak-south") == "no call"
+  expect next_green("oak-south", "phase=elm elapsed=20 calls=oak-north") == "6.0 6.0 67.0"
 }

@@ -1,5 +1,5 @@
 // Turns one datagram into its reply.
-import ./forecast
+import ./forecast { Outlook }
 import ./plan { Plans, is_name }
 import ./range { Range }
 import ./request
@@ -34,7 +34,20 @@ fn full_reply(plans: Plans, id: Str, words: [Str]) -> Text {
   }
 
   change = if forecast.interval_left is some(left) { "ends {range_fields(left)}" } else { "rests" }
-  "ok {id}\n{phase} {change}\n"
+  var reply = "ok {id}\n{phase} {change}\n"
+  for (movement, outlook) in forecast.movements {
+    reply.add("movement {movement} {outlook_fields(outlook)}\n")
+  }
+
+  reply
+}
+
+fn outlook_fields(outlook: Outlook) -> Text {
+  match outlook {
+    :green => "green"
+    :no_call => "no_call"
+    :waits(wait) => "waits {range_fields(wait)}"
+  }
 }
 
 fn range_fields(range: Range) -> Text {

@@ -15,6 +15,12 @@ pub fn Range.exactly(time: Seconds) -> Range {
   Range { earliest: time, likely: time, latest: time }
 }
 
+pub fn Range.up_to(latest: Seconds) -> Range {
+  proved require latest >= 0
+
+  Range { earliest: 0, likely: 0, latest }
+}
+
 // The time left in a green that has to run for `required`. Its vehicles are likely to want
 // `wanted`, but can't extend it past `limit`, which doesn't cut short what's required.
 pub fn Range.of_green(required: Seconds, wanted: Seconds, limit: Seconds) -> Range {

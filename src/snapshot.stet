@@ -27,6 +27,14 @@ pub fn Snapshot.is_called(self, phase: Phase) -> Bool {
   phase.movements.any(movement => @has_call(movement))
 }
 
+// The phases that come up before `target` next does, in order. Some of them may be skipped.
+pub fn Snapshot.phases_ahead_of(self, target: Size) -> List<Phase> {
+  require target < @phases.size
+
+  first = @current + 1
+  if first <= target { copy @phases[first..target] } else { @phases[first..] + @phases[..target] }
+}
+
 // A green stays on for as long as no other phase has a call.
 pub fn Snapshot.is_resting(self) -> Bool {
   @interval is :green and not @any_other_phase(phase => @is_called(phase))

@@ -1,6 +1,7 @@
 // How long one phase holds the signal.
 import ./plan { Phase, Seconds }
 import ./range { Range }
+import ./rules
 import ./snapshot { Snapshot }
 
 // How far the current interval has run past the latest time that the plan allows it. This is
@@ -27,6 +28,34 @@ pub fn interval_left(snapshot: Snapshot) -> Range {
     :yellow => Range.exactly(phase.yellow - snapshot.elapsed)
     :red => Range.exactly(phase.red_clearance - snapshot.elapsed)
   }
+}
+
+// The time until the current phase has cleared, and another can start.
+pub fn rest_of_turn(snapshot: Snapshot) -> Range {
+  proved require overrun(snapshot) <= 0
+  claim result.earliest == rules.protected_now(snapshot)
+
+  phase = snapshot.current_phase()
+  still_to_come: Seconds = match snapshot.interval {
+    :green => phase.yellow + phase.red_clearance
+    :yellow => phase.red_clearance
+    :red => 0
+  }
+
+  interval_left(snapshot).plus(Range.exactly(still_to_come))
+}
+
+// The time that a phase will take when it next comes up, from its green to the end of its
+// clearance.
+pub fn turn(snapshot: Snapshot, phase: Phase) -> Range {
+  claim result.earliest == rules.protected_turn(snapshot, phase)
+
+  clearance: Seconds = phase.yellow + phase.red_clearance
+
+  // It's likely to be skipped, but a call may still arrive in time.
+  if not snapshot.is_called(phase) { return Range.up_to(phase.max_green + clearance) }
+  wanted = phase.min_green + extensions(snapshot, phase)
+  Range.of_green(phase.min_green, wanted, phase.max_green).plus(Range.exactly(clearance))
 }
 
 // The maximum only starts to count once another phase has a call. A phase on recall always has one.

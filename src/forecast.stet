@@ -4,11 +4,12 @@ import ./range { Range }
 import ./rules
 import ./snapshot { Snapshot }
 import ./timing
+import ./wait { Turn, Wait, wait_through }
 
 pub type Outlook =
-  | green         // it's green now
-  | waits(Range)  // it's sure to turn green, after this long
-  | no_call       // nothing that's waiting will bring it a green
+  | green        // it's green now
+  | waits(Wait)  // it's sure to turn green, after this long
+  | no_call      // nothing that's waiting will bring it a green
 
 pub data Forecast {
   interval_left: Range?,  // none while the green rests, since only a new call can end it
@@ -41,7 +42,7 @@ fn outlook(snapshot: Snapshot, target: Size, movement: Movement) -> Outlook {
   proved require timing.overrun(snapshot) <= 0
 
   // The earliest time is exactly what the minimum greens and the clearances add up to.
-  claim if result is :waits(wait) { wait.earliest == rules.protected_wait(snapshot, target) }
+  claim if result is :waits(wait) { wait.time.earliest == rules.protected_wait(snapshot, target) }
 
   // A movement that needs a call and has none is never promised a green, and nor is any movement
   // of a phase that can be skipped.
@@ -60,12 +61,13 @@ fn outlook(snapshot: Snapshot, target: Size, movement: Movement) -> Outlook {
   if is_sure { :waits(wait_for_phase(snapshot, target)) } else { :no_call }
 }
 
-fn wait_for_phase(snapshot: Snapshot, target: Size) -> Range {
+fn wait_for_phase(snapshot: Snapshot, target: Size) -> Wait {
   require target < snapshot.phases.size
   proved require timing.overrun(snapshot) <= 0
-  claim result.earliest == rules.protected_wait(snapshot, target)
+  claim result.time.earliest == rules.protected_wait(snapshot, target)
 
-  var wait = timing.rest_of_turn(snapshot)
-  for phase in snapshot.phases_ahead_of(target) { wait = wait.plus(timing.turn(snapshot, phase)) }
-  wait
+  current = Turn { phase: snapshot.current_phase().name, time: timing.rest_of_turn(snapshot) }
+  ahead = snapshot.phases_ahead_of(target)
+    .map(phase => Turn { phase: phase.name, time: timing.turn(snapshot, phase) })
+  wait_through([current] + ahead)
 }

@@ -11,13 +11,17 @@ fn Range.brief(self) -> Text { "{@earliest} {@likely} {@latest}" }
 
 fn change(fields: Str) -> Text { forecast_for(fields).interval_left?.brief() else "rests" }
 
-fn next_green(movement: Str, fields: Str) -> Text {
+fn outlook_for(movement: Str, fields: Str) -> Outlook {
   (_, outlook) = forecast_for(fields).movements.first_where(((name, _)) => name == movement)
     else panic("the plan has that movement")
-  match outlook {
+  outlook
+}
+
+fn next_green(movement: Str, fields: Str) -> Text {
+  match outlook_for(movement, fields) {
     :green => "green"
     :no_call => "no call"
-    :waits(wait) => wait.brief()
+    :waits(wait) => wait.time.brief()
   }
 }
 
@@ -90,4 +94,20 @@ test "a movement that needs a call isn't promised a green by its neighbor's" {
   expect next_green("oak-south", "phase=elm elapsed=20") == "no call"
   expect next_green("oak-north", "phase=elm elapsed=20 calls=oak-south") == "no call"
   expect next_green("oak-south", "phase=elm elapsed=20 calls=oak-north") == "6.0 6.0 67.0"
+}
+
+fn blame(movement: Str, fields: Str) -> Text {
+  :waits(wait) = outlook_for(movement, fields) else panic("that movement waits")
+  wait.because
+}
+
+test "the phase that's likely to take longest gets the blame, and the first wins a tie" {
+  calls = "calls=oak-north,elm-left"  // The turn is likely to take 11 seconds.
+  expect blame("oak-north", "phase=elm elapsed=9.9 {calls}") == "elm"
+  expect blame("oak-north", "phase=elm elapsed=10 {calls}") == "elm"
+  expect blame("oak-north", "phase=elm elapsed=10.1 {calls}") == "turn"
+}
+
+test "a phase that's likely to be skipped isn't blamed" {
+  expect blame("oak-north", "phase=elm interval=red elapsed=2 calls=oak-north") == "elm"
 }

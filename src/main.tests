@@ -29,8 +29,8 @@ test "a request is answered from the plans file" {
       movement elm-east green
       movement elm-west green
       movement elm-left no_call
-      movement oak-north waits earliest=11.0 likely=11.0 latest=67.0
-      movement oak-south waits earliest=11.0 likely=11.0 latest=67.0
+      movement oak-north waits earliest=11.0 likely=11.0 latest=67.0 because=elm
+      movement oak-south waits earliest=11.0 likely=11.0 latest=67.0 because=elm
 
       """
     expect ask("tester", "ask 2 ash-fir") == "error 2 there's no plan for that intersection\n"

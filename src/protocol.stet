@@ -46,7 +46,7 @@ fn outlook_fields(outlook: Outlook) -> Text {
   match outlook {
     :green => "green"
     :no_call => "no_call"
-    :waits(wait) => "waits {range_fields(wait)}"
+    :waits(wait) => "waits {range_fields(wait.time)} because={wait.because}"
   }
 }
 

@@ -7,7 +7,7 @@ import ./timing
 import ./wait { Turn, Wait, wait_through }
 
 pub type Outlook =
-  | green        // it's green now
+  | green        // it's green now, or shows walk
   | waits(Wait)  // it's sure to turn green, after this long
   | no_call      // nothing that's waiting will bring it a green
 
@@ -41,8 +41,16 @@ fn outlook(snapshot: Snapshot, target: Size, movement: Movement) -> Outlook {
   require target < snapshot.phases.size
   proved require timing.overrun(snapshot) <= 0
 
-  // The earliest time is exactly what the minimum greens and the clearances add up to.
-  claim if result is :waits(wait) { wait.time.earliest == rules.protected_wait(snapshot, target) }
+  // The earliest time is exactly what the minimum greens, crossings and clearances add up to. A
+  // crosswalk whose phase is resting only has its own last crossing to wait for.
+  claim if result is :waits(wait) {
+    wait.time.earliest
+      == if rules.rests_in(snapshot, target) {
+        rules.crossing_left(snapshot, movement)
+      } else {
+        rules.protected_wait(snapshot, target)
+      }
+  }
 
   // A movement that needs a call and has none is never promised a green, and nor is any movement
   // of a phase that can be skipped.
@@ -55,9 +63,16 @@ fn outlook(snapshot: Snapshot, target: Size, movement: Movement) -> Outlook {
   claim if rules.has_call(snapshot, movement) { result is not :no_call }
   claim if result is :green { target == snapshot.current and snapshot.interval is :green }
 
-  if target == snapshot.current and snapshot.interval is :green { return :green }
-  is_sure = snapshot.has_call(movement)
-    or (movement.service is :with_phase and snapshot.is_called(snapshot.phases[target]))
+  if snapshot.is_green(target) {
+    if snapshot.may_go(movement) { return :green }
+    if snapshot.is_resting() and snapshot.has_call(movement) {
+      time = timing.until_walk_repeats(snapshot, movement)
+      return :waits(Wait { time, because: snapshot.current_phase().name })
+    }
+  }
+
+  is_sure =
+    snapshot.has_call(movement) or (movement.service is :with_phase and snapshot.will_start(target))
   if is_sure { :waits(wait_for_phase(snapshot, target)) } else { :no_call }
 }
 

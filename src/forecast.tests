@@ -26,8 +26,8 @@ fn next_green(movement: Str, fields: Str) -> Text {
 }
 
 test "a green rests until another phase has a call" {
-  expect change("phase=elm elapsed=3") == "rests"
-  expect change("phase=elm elapsed=86400 calls=elm-east:4") == "rests"
+  expect change("phase=elm elapsed=3 walking=none") == "rests"
+  expect change("phase=elm elapsed=86400 walking=none calls=elm-east:4") == "rests"
 }
 
 test "a green runs for at least the rest of its minimum" {
@@ -40,13 +40,14 @@ test "the longest queue is likely to extend a green, up to its maximum" {
   expect change("phase=turn elapsed=1 calls=elm-left:2") == "4.0 8.0 11.0"
   expect change("phase=turn elapsed=7 calls=elm-left:2") == "0.0 4.0 5.0"
   expect change("phase=turn elapsed=1 calls=elm-left:9999") == "4.0 11.0 11.0"
-  expect change("phase=elm elapsed=20 calls=elm-east:2,elm-west:3,elm-left:9") == "0.0 6.0 45.0"
+  expect change("phase=elm elapsed=20 walking=none calls=elm-east:2,elm-west:3,elm-left:9")
+    == "0.0 6.0 45.0"
 }
 
 test "the maximum counts from the first call for another phase" {
-  expect change("phase=elm elapsed=600 calls=elm-left") == "0.0 0.0 45.0"
-  expect change("phase=elm elapsed=600 calls=elm-left waited=40") == "0.0 0.0 5.0"
-  expect change("phase=elm elapsed=10 calls=elm-left waited=40") == "5.0 5.0 35.0"
+  expect change("phase=elm elapsed=600 walking=none calls=elm-left") == "0.0 0.0 45.0"
+  expect change("phase=elm elapsed=600 walking=none calls=elm-left waited=40") == "0.0 0.0 5.0"
+  expect change("phase=elm elapsed=10 walking=none calls=elm-left waited=40") == "5.0 5.0 35.0"
 }
 
 test "a yellow or a red clearance ends at a fixed time" {
@@ -56,13 +57,17 @@ test "a yellow or a red clearance ends at a fixed time" {
 
 test "an interval that has outlasted the plan gets no forecast" {
   expect change("phase=turn elapsed=12.1") fails Overdue { by: 0.1 }
-  expect change("phase=elm elapsed=600 calls=elm-left waited=75") fails Overdue { by: 30 }
+  expect change("phase=elm elapsed=600 walking=none calls=elm-left waited=75") fails Overdue {
+    by: 30,
+  }
+
   expect change("phase=oak interval=yellow elapsed=4") fails Overdue { by: 0.5 }
   expect change("phase=oak interval=red elapsed=60") fails Overdue { by: 58 }
 }
 
 test "the next phase starts once the current one has cleared" {
-  expect next_green("elm-left", "phase=elm elapsed=10 calls=elm-left") == "11.0 11.0 51.0"
+  expect next_green("elm-left", "phase=elm elapsed=10 walking=none calls=elm-left")
+    == "11.0 11.0 51.0"
   expect next_green("elm-left", "phase=elm interval=yellow elapsed=1 calls=elm-left")
     == "5.0 5.0 5.0"
   expect next_green("elm-left", "phase=elm interval=red elapsed=2 calls=elm-left") == "0.0 0.0 0.0"
@@ -80,20 +85,22 @@ test "a called phase takes its minimum, is likely to serve its queue, and may re
 }
 
 test "the order wraps around, and a phase on recall is never skipped" {
-  expect next_green("elm-east", "phase=oak elapsed=8") == "5.5 5.5 17.5"
-  expect next_green("elm-left", "phase=oak elapsed=8 calls=elm-left") == "26.5 26.5 68.5"
+  expect next_green("elm-east", "phase=oak elapsed=8 walking=none") == "5.5 5.5 17.5"
+  expect next_green("elm-left", "phase=oak elapsed=8 walking=none calls=elm-left")
+    == "26.5 26.5 68.5"
 }
 
 test "a vehicle that meets its own yellow waits for the whole cycle" {
   expect next_green("elm-left", "phase=turn interval=yellow elapsed=0 calls=elm-left")
-    == "25.0 25.0 80.5"
+    == "25.0 25.0 84.5"
 }
 
 test "a movement that needs a call isn't promised a green by its neighbor's" {
-  expect next_green("oak-north", "phase=elm elapsed=20") == "no call"
-  expect next_green("oak-south", "phase=elm elapsed=20") == "no call"
-  expect next_green("oak-north", "phase=elm elapsed=20 calls=oak-south") == "no call"
-  expect next_green("oak-south", "phase=elm elapsed=20 calls=oak-north") == "6.0 6.0 67.0"
+  expect next_green("oak-north", "phase=elm elapsed=20 walking=none") == "no call"
+  expect next_green("oak-south", "phase=elm elapsed=20 walking=none") == "no call"
+  expect next_green("oak-north", "phase=elm elapsed=20 walking=none calls=oak-south") == "no call"
+  expect next_green("oak-south", "phase=elm elapsed=20 walking=none calls=oak-north")
+    == "6.0 6.0 67.0"
 }
 
 fn blame(movement: Str, fields: Str) -> Text {
@@ -103,11 +110,40 @@ fn blame(movement: Str, fields: Str) -> Text {
 
 test "the phase that's likely to take longest gets the blame, and the first wins a tie" {
   calls = "calls=oak-north,elm-left"  // The turn is likely to take 11 seconds.
-  expect blame("oak-north", "phase=elm elapsed=9.9 {calls}") == "elm"
-  expect blame("oak-north", "phase=elm elapsed=10 {calls}") == "elm"
-  expect blame("oak-north", "phase=elm elapsed=10.1 {calls}") == "turn"
+  expect blame("oak-north", "phase=elm elapsed=9.9 walking=none {calls}") == "elm"
+  expect blame("oak-north", "phase=elm elapsed=10 walking=none {calls}") == "elm"
+  expect blame("oak-north", "phase=elm elapsed=10.1 walking=none {calls}") == "turn"
 }
 
 test "a phase that's likely to be skipped isn't blamed" {
   expect blame("oak-north", "phase=elm interval=red elapsed=2 calls=oak-north") == "elm"
+}
+
+test "a crossing that's under way holds the green, even past its maximum" {
+  expect change("phase=oak elapsed=3 walking=oak-walk:3") == "21.0 21.0 21.0"
+  expect change("phase=oak elapsed=24 walking=oak-walk:24") == "0.0 0.0 0.0"
+  expect change("phase=oak elapsed=25 walking=oak-walk:25") fails Overdue { by: 1 }
+  expect next_green("elm-east", "phase=oak elapsed=3 walking=oak-walk:3") == "26.5 26.5 26.5"
+}
+
+test "a phase that's still to come takes as long as the crossing that's called" {
+  fields = "phase=turn interval=red elapsed=1"
+  expect next_green("elm-east", "{fields} calls=oak-walk") == "29.5 29.5 29.5"
+
+  // Vehicles stop at the maximum of 20 seconds, but someone may still push the button.
+  expect next_green("elm-east", "{fields} calls=oak-north:50") == "13.5 25.5 29.5"
+}
+
+test "a crosswalk that has missed its walk waits for the next cycle" {
+  fields = "calls=oak-walk walking=oak-walk"
+  expect next_green("oak-walk", "phase=oak elapsed=6.9 {fields}:6.9") == "green"
+  expect next_green("oak-walk", "phase=oak elapsed=7 {fields}:7") == "43.5 43.5 89.5"
+  expect next_green("oak-walk", "phase=oak elapsed=7 walking=oak-walk:7") == "no call"
+}
+
+test "a resting phase repeats a walk that's called, once the last crossing is over" {
+  fields = "phase=elm elapsed=100 calls=elm-walk"
+  expect next_green("elm-walk", "{fields} walking=none") == "0.0 0.0 0.0"
+  expect next_green("elm-walk", "{fields} walking=elm-walk:18") == "0.0 0.0 0.0"
+  expect next_green("elm-walk", "{fields} walking=elm-walk:10") == "8.0 8.0 104.5"
 }

@@ -23,14 +23,16 @@ fn ask(tester: Str, request: Str) -> Text { send(tester, request.pad_end(512)) }
 
 test "a request is answered from the plans file" {
   with_server(() => {
-    expect ask("tester", "ask 1 elm-oak phase=elm elapsed=10 calls=oak-north:3") == """
+    expect ask("tester", "ask 1 elm-oak phase=elm elapsed=10 walking=none calls=oak-north:3") == """
       ok 1
       phase elm green ends earliest=5.0 likely=5.0 latest=45.0
       movement elm-east green
       movement elm-west green
+      movement elm-walk no_call
       movement elm-left no_call
       movement oak-north waits earliest=11.0 likely=11.0 latest=67.0 because=elm
       movement oak-south waits earliest=11.0 likely=11.0 latest=67.0 because=elm
+      movement oak-walk no_call
 
       """
     expect ask("tester", "ask 2 ash-fir") == "error 2 there's no plan for that intersection\n"
@@ -42,7 +44,7 @@ test "a datagram that isn't a request gets no reply" {
     expect send("tester", "error 1 there's no plan for that intersection\n") == ""
     expect send("tester", [0, 1, 0xff]) == ""
     expect send("tester", "ask") == ""
-    expect ask("tester", "ask 1 elm-oak phase=elm elapsed=3").starts_with("ok 1\n")
+    expect ask("tester", "ask 1 elm-oak phase=turn elapsed=3").starts_with("ok 1\n")
   })
 }
 

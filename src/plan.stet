@@ -24,7 +24,11 @@ pub type Service =
   | with_phase  // turns green whenever its phase runs, whoever called for it
   | recall      // counts as always called, so its phase is never skipped
 
-pub data Movement { name: Name, service: Service }
+// A crossing is the walk signal and then the flashing clearance. Both run within the phase's green.
+pub data Crosswalk { walk: PositiveTiming, clearance: Timing }
+
+// A movement with no crosswalk is for vehicles.
+pub data Movement { name: Name, service: Service, crosswalk: Crosswalk? }
   where name != "none", "a movement can't be called none, which is a request's empty list"
 
 pub data Phase {
@@ -53,6 +57,11 @@ fn movement_names(phases: [Phase]) -> List<Name> {
 }
 
 fn are_distinct(names: [Name]) -> Bool { Set.of(names).size == names.size }
+
+// The length of a whole crossing, or 0 for vehicles.
+pub fn Movement.crossing_time(self) -> Seconds {
+  if @crosswalk is some(crosswalk) { crosswalk.walk + crosswalk.clearance } else { 0 }
+}
 
 pub fn Plan.has_movement(self, name: Str) -> Bool {
   @phases.any(phase => phase.movements.any(movement => movement.name == name))

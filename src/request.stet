@@ -1,8 +1,8 @@
 // Reads the fields of a request, such as `phase=elm elapsed=12.5 calls=oak-north:3,elm-left`.
-import ./plan { Name, Plan, Seconds, is_name }
+import ./plan { Name, Phase, Plan, Seconds, is_name }
 import ./snapshot { Elapsed, Interval, QueueSize, Snapshot }
 
-pub type Field = phase | interval | elapsed | calls | waited
+pub type Field = phase | interval | elapsed | calls | waited | walking
 
 // These only quote a tester's text once it's known to be a name.
 pub type BadRequest =
@@ -13,6 +13,7 @@ pub type BadRequest =
   | unknown_phase(Name)
   | unknown_movement(Name)
   | repeated_movement(Name)
+  | impossible_walk(Name)
 
 table expected_value(field: Field) -> Str {
   :phase    => "a phase's name"
@@ -20,6 +21,7 @@ table expected_value(field: Field) -> Str {
   :elapsed  => "seconds, to a tenth"
   :calls    => "none, or a list of MOVEMENT or MOVEMENT:COUNT"
   :waited   => "seconds, to a tenth"
+  :walking  => "none, or a list of CROSSWALK:SECONDS since its walk began"
 }
 
 pub fn BadRequest.message(self) -> Text {
@@ -32,21 +34,28 @@ pub fn BadRequest.message(self) -> Text {
     :unknown_phase(name) => "the plan has no phase {name}"
     :unknown_movement(name) => "the plan has no movement {name}"
     :repeated_movement(name) => "{name} is listed twice"
+    :impossible_walk(name) =>
+      "{name} can only be walking if it's a crosswalk, and its walk began in this green"
   }
 }
 
 pub fn read_snapshot(plan: Plan, words: [Str]) -> Snapshot fails BadRequest {
   fields = read_fields(words)
-  phase = fields.get(:phase) else fail :missing_field(:phase)
-  elapsed = fields.get(:elapsed) else fail :missing_field(:elapsed)
+  current = find_phase(plan, :phase, fields.get(:phase) else fail :missing_field(:phase))
+  interval = Interval.from_name(fields.get(:interval) else "green") else fail :bad_value(:interval)
+  elapsed = read_elapsed(:elapsed, fields.get(:elapsed) else fail :missing_field(:elapsed))
+  crosswalks = if interval is :green { crosswalk_names(plan.phases[current]) } else { [] }
+
+  // There's no default where someone may be crossing, since a wrong guess would cut them short.
+  if not crosswalks.is_empty() and not fields.has(:walking) { fail :missing_field(:walking) }
   Snapshot {
     phases: plan.phases,
-    current: find_phase(plan, :phase, phase),
-    interval: Interval.from_name(fields.get(:interval) else "green")
-      else fail :bad_value(:interval),
-    elapsed: read_elapsed(:elapsed, elapsed),
+    current,
+    interval,
+    elapsed,
     calls: read_calls(plan, fields.get(:calls) else "none"),
     waited: read_elapsed(:waited, fields.get(:waited) else "0"),
+    walking: read_walks(crosswalks, elapsed, fields.get(:walking) else "none"),
   }
 }
 
@@ -78,7 +87,7 @@ fn find_phase(plan: Plan, field: Field, text: Str) -> Size fails BadRequest {
 }
 
 fn list_items(text: Str) -> List<Str> {
-  if text is "" | "none" { [] } else { text.split(',').list() }
+  if text == "none" { [] } else { text.split(',').list() }
 }
 
 fn read_queue_size(text: Str) -> QueueSize? { QueueSize.of(try text.parse_digits(10)) }
@@ -94,4 +103,23 @@ fn read_calls(plan: Plan, text: Str) -> Map<Text, QueueSize> fails BadRequest {
   }
 
   calls
+}
+
+fn crosswalk_names(phase: Phase) -> List<Name> {
+  phase.movements.filter(movement => movement.crosswalk is not none).map(movement => movement.name)
+}
+
+fn read_walks(crosswalks: [Name], elapsed: Elapsed, text: Str) -> Map<Text, Elapsed>
+    fails BadRequest {
+  var walks = Map<Text, Elapsed>()
+  for item in list_items(text) {
+    (crosswalk, seconds) = item.cut(':')
+    name = read_name(:walking, crosswalk)
+    age = read_elapsed(:walking, seconds else fail :bad_value(:walking))
+    if not crosswalks.has(name) or age > elapsed { fail :impossible_walk(name) }
+    if walks.has(name) { fail :repeated_movement(name) }
+    walks[name] = age
+  }
+
+  walks
 }

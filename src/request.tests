@@ -17,34 +17,51 @@ test "fields are read in any order" {
 
 test "a phase is green with no calls, unless the request says otherwise" {
   plan = samples.elm_oak()
-  snapshot = read_snapshot(plan, ["phase=oak", "elapsed=0"])
+  snapshot = read_snapshot(plan, ["phase=turn", "elapsed=0"])
   expect snapshot.interval == :green and snapshot.calls.is_empty()
 }
 
 test "a field that's missing, repeated or unknown is refused" {
   expect problem_with("elapsed=1") == "phase= is missing: give a phase's name"
-  expect problem_with("phase=oak") == "elapsed= is missing: give seconds, to a tenth"
-  expect problem_with("phase=oak elapsed=1 elapsed=2") == "elapsed= is given twice"
-  expect problem_with("phase=oak elapsed=1 call=elm-left").starts_with("each field is KEY=VALUE")
-  expect problem_with("phase=oak elapsed=1 calls").starts_with("calls= must be")
-  expect problem_with("phase=oak elapsed=1 interval=amber")
+  expect problem_with("phase=turn") == "elapsed= is missing: give seconds, to a tenth"
+  expect problem_with("phase=turn elapsed=1 elapsed=2") == "elapsed= is given twice"
+  expect problem_with("phase=turn elapsed=1 call=elm-left").starts_with("each field is KEY=VALUE")
+  expect problem_with("phase=turn elapsed=1 calls").starts_with("calls= must be")
+  expect problem_with("phase=turn elapsed=1 interval=amber")
     == "interval= must be green, yellow or red"
 }
 
 test "a time that's negative, too fine or too large is refused" {
   elapsed = each("", "-1", "1.25", "1000000000.1", "99999999999999999999", "soon")
-  expect problem_with("phase=oak elapsed={elapsed}") == "elapsed= must be seconds, to a tenth"
+  expect problem_with("phase=turn elapsed={elapsed}") == "elapsed= must be seconds, to a tenth"
 }
 
 test "names have to be in the plan" {
   expect problem_with("phase=ash elapsed=1") == "the plan has no phase ash"
-  expect problem_with("phase=<oak> elapsed=1") == "phase= must be a phase's name"
-  expect problem_with("phase=oak elapsed=1 calls=elm") == "the plan has no movement elm"
-  expect problem_with("phase=oak elapsed=1 calls=elm-left,elm-left:2") == "elm-left is listed twice"
+  expect problem_with("phase=<turn> elapsed=1") == "phase= must be a phase's name"
+  expect problem_with("phase=turn elapsed=1 calls=elm") == "the plan has no movement elm"
+  expect problem_with("phase=turn elapsed=1 calls=elm-left,elm-left:2")
+    == "elm-left is listed twice"
 }
 
 test "a call is for 1 to 9999 vehicles" {
   calls = each("elm-left:0", "elm-left:10000", "elm-left:", "elm-left:-1", "elm-left,", ":2")
-  expect problem_with("phase=oak elapsed=1 calls={calls}").starts_with("calls= must be")
-  expect problem_with("phase=oak elapsed=1 calls=elm-left:9999") == "no problem"
+  expect problem_with("phase=turn elapsed=1 calls={calls}").starts_with("calls= must be")
+  expect problem_with("phase=turn elapsed=1 calls=elm-left:9999") == "no problem"
+}
+
+test "a green phase with a crosswalk needs to be told who's walking" {
+  expect problem_with("phase=oak elapsed=1").starts_with("walking= is missing")
+  expect problem_with("phase=oak elapsed=1 walking=").starts_with("walking= must be")
+  expect problem_with("phase=oak elapsed=1 walking=oak-walk").starts_with("walking= must be")
+  expect problem_with("phase=oak elapsed=1 walking=none") == "no problem"
+  expect problem_with("phase=oak elapsed=1 walking=oak-walk:1") == "no problem"
+  expect problem_with("phase=oak elapsed=1 interval=yellow") == "no problem"
+}
+
+test "a walk that can't have begun in this green is refused" {
+  fields = each("oak-walk:1.1", "elm-walk:1", "oak-north:1", "oak-walk:1 interval=yellow")
+  expect problem_with("phase=oak elapsed=1 walking={fields}").contains("can only be walking if")
+  expect problem_with("phase=oak elapsed=1 walking=oak-walk:1,oak-walk:0")
+    == "oak-walk is listed twice"
 }

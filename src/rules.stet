@@ -11,6 +11,13 @@ pub spec fn is_called(snapshot: Snapshot, phase: Phase) -> Bool {
   any movement in phase.movements { has_call(snapshot, movement) }
 }
 
+// Whether `target` is green, and no other phase is asking it to end.
+pub spec fn rests_in(snapshot: Snapshot, target: Size) -> Bool {
+  target == snapshot.current
+    and snapshot.interval is :green
+    and every at, phase in snapshot.phases { at == target or not is_called(snapshot, phase) }
+}
+
 // The phases that have their chance to run before `target` next does.
 pub spec fn phases_between(snapshot: Snapshot, target: Size) -> [Phase] {
   first = snapshot.current + 1
@@ -19,11 +26,37 @@ pub spec fn phases_between(snapshot: Snapshot, target: Size) -> [Phase] {
   snapshot.phases[first..] + snapshot.phases[..target]
 }
 
-// The time that the current phase still needs for its minimum green and both clearances.
+// What's left of the crossing that a movement of the green phase has begun, if any.
+pub spec fn crossing_left(snapshot: Snapshot, movement: Movement) -> Seconds {
+  crosswalk = movement.crosswalk else return 0
+  whole = crosswalk.walk + crosswalk.clearance
+  if snapshot.walking.get(movement.name) is some(age) { return max(whole - age, 0) }
+  if movement.service is :on_call { 0 } else { max(whole - snapshot.elapsed, 0) }
+}
+
+// The crossing that a movement is sure to get when its phase next runs, if any.
+pub spec fn crossing_due(snapshot: Snapshot, movement: Movement) -> Seconds {
+  crosswalk = movement.crosswalk else return 0
+  is_skipped = movement.service is :on_call and not snapshot.calls.has(movement.name)
+  if is_skipped { 0 } else { crosswalk.walk + crosswalk.clearance }
+}
+
+pub spec fn longest(times: [Seconds]) -> Seconds {
+  claim result >= 0 and every time in times { time <= result }
+
+  last = times.last() else return 0
+  max(longest(times[..times.size - 1]), last)
+}
+
+// The time that the current phase still needs for its minimum green, its crossings and both
+// clearances.
 pub spec fn protected_now(snapshot: Snapshot) -> Seconds {
   phase = snapshot.phases[snapshot.current]
   match snapshot.interval {
-    :green => max(phase.min_green - snapshot.elapsed, 0) + phase.yellow + phase.red_clearance
+    :green => {
+      crossings = longest(phase.movements.map(movement => crossing_left(snapshot, movement)))
+      max(phase.min_green - snapshot.elapsed, crossings) + phase.yellow + phase.red_clearance
+    }
     :yellow => phase.yellow - snapshot.elapsed + phase.red_clearance
     :red => phase.red_clearance - snapshot.elapsed
   }
@@ -31,7 +64,9 @@ pub spec fn protected_now(snapshot: Snapshot) -> Seconds {
 
 // The same for a phase that's still to come. It needs none if it can be skipped.
 pub spec fn protected_turn(snapshot: Snapshot, phase: Phase) -> Seconds {
-  if is_called(snapshot, phase) { phase.min_green + phase.yellow + phase.red_clearance } else { 0 }
+  if not is_called(snapshot, phase) { return 0 }
+  crossings = longest(phase.movements.map(movement => crossing_due(snapshot, movement)))
+  max(phase.min_green, crossings) + phase.yellow + phase.red_clearance
 }
 
 // All the time that has to pass before `target` next turns green.

@@ -15,6 +15,7 @@ pub data Snapshot {
   elapsed: Elapsed,             // since this interval began
   calls: Map<Text, QueueSize>,  // by movement
   waited: Elapsed,              // at least this long has passed since another phase was called
+  walking: Map<Text, Elapsed>,  // by crosswalk, the time since its walk began in this green
 } where current < phases.size
 
 pub fn Snapshot.current_phase(self) -> read Phase { @phases[@current] }
@@ -25,6 +26,30 @@ pub fn Snapshot.has_call(self, movement: Movement) -> Bool {
 
 pub fn Snapshot.is_called(self, phase: Phase) -> Bool {
   phase.movements.any(movement => @has_call(movement))
+}
+
+pub fn Snapshot.is_green(self, phase: Size) -> Bool { phase == @current and @interval is :green }
+
+// For a crosswalk of the green phase, the time since its walk began, or none if it hasn't had one.
+pub fn Snapshot.walk_age(self, movement: Movement) -> Elapsed? {
+  if @walking.get(movement.name) is some(age) { return age }
+  if movement.crosswalk is none or movement.service is :on_call { none } else { @elapsed }
+}
+
+// For a movement of the green phase, whether it may go now. A flashing crosswalk may not.
+pub fn Snapshot.may_go(self, movement: Movement) -> Bool {
+  crosswalk = movement.crosswalk else return true
+  @walk_age(movement) is some(age) and age < crosswalk.walk
+}
+
+// Whether a phase is sure to start again. A call that's being served now won't bring it back.
+pub fn Snapshot.will_start(self, phase: Size) -> Bool {
+  require phase < @phases.size
+
+  if not @is_green(phase) { return @is_called(@phases[phase]) }
+  not @is_resting() and @phases[phase].movements.any(movement => {
+    movement.service is :recall or (@has_call(movement) and not @may_go(movement))
+  })
 }
 
 // The phases that come up before `target` next does, in order. Some of them may be skipped.

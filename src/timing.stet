@@ -1,5 +1,5 @@
 // How long one phase holds the signal.
-import ./plan { Phase, Seconds }
+import ./plan { Movement, Phase, Seconds }
 import ./range { Range }
 import ./rules
 import ./snapshot { Snapshot }
@@ -9,7 +9,11 @@ import ./snapshot { Snapshot }
 pub fn overrun(snapshot: Snapshot) -> Seconds {
   phase = snapshot.current_phase()
   match snapshot.interval {
-    :green => if snapshot.is_resting() { 0 } else { -max_green_left(snapshot) }
+    :green => if snapshot.is_resting() {
+      0
+    } else {
+      -with_crossings(snapshot, max_green_left(snapshot))
+    }
     :yellow => snapshot.elapsed - phase.yellow
     :red => snapshot.elapsed - phase.red_clearance
   }
@@ -23,7 +27,8 @@ pub fn interval_left(snapshot: Snapshot) -> Range {
   match snapshot.interval {
     :green => {
       minimum: Seconds = max(phase.min_green - snapshot.elapsed, 0)
-      Range.of_green(minimum, minimum + extensions(snapshot, phase), max_green_left(snapshot))
+      wanted = minimum + extensions(snapshot, phase)
+      Range.of_green(with_crossings(snapshot, minimum), wanted, max_green_left(snapshot))
     }
     :yellow => Range.exactly(phase.yellow - snapshot.elapsed)
     :red => Range.exactly(phase.red_clearance - snapshot.elapsed)
@@ -50,12 +55,62 @@ pub fn rest_of_turn(snapshot: Snapshot) -> Range {
 pub fn turn(snapshot: Snapshot, phase: Phase) -> Range {
   claim result.earliest == rules.protected_turn(snapshot, phase)
 
-  clearance: Seconds = phase.yellow + phase.red_clearance
+  // Whoever has pushed a button gets the whole crossing, even one that outlasts the maximum green.
+  claim every movement in phase.movements {
+    if movement.crosswalk is some(crosswalk) and snapshot.calls.has(movement.name) {
+      result.earliest >= crosswalk.walk + crosswalk.clearance + phase.yellow + phase.red_clearance
+    }
+  }
 
   // It's likely to be skipped, but a call may still arrive in time.
-  if not snapshot.is_called(phase) { return Range.up_to(phase.max_green + clearance) }
-  wanted = phase.min_green + extensions(snapshot, phase)
-  Range.of_green(phase.min_green, wanted, phase.max_green).plus(Range.exactly(clearance))
+  if not snapshot.is_called(phase) { return Range.up_to(longest_turn(phase)) }
+
+  var required: Seconds = phase.min_green
+  for movement in phase.movements {
+    if movement.service is not :on_call or snapshot.has_call(movement) {
+      required = max(required, movement.crossing_time())
+    }
+  }
+
+  // A button that's pushed later could hold the green for longer than any vehicle can.
+  wanted = min(phase.min_green + extensions(snapshot, phase), phase.max_green)
+  Range.of_green(required, wanted, longest_green(phase))
+    .plus(Range.exactly(phase.yellow + phase.red_clearance))
+}
+
+// The time until a called crosswalk of the resting phase gets its walk. That comes as soon as its
+// last crossing is over. But if another phase is called first, it has to wait for a whole cycle.
+pub fn until_walk_repeats(snapshot: Snapshot, movement: Movement) -> Range {
+  claim result.earliest == rules.crossing_left(snapshot, movement)
+
+  left = crossing_left(snapshot, movement) else return Range.exactly(0)
+  if left <= 0 { return Range.exactly(0) }
+  Range.exactly(left).plus(Range.up_to(snapshot.phases.sum(phase => longest_turn(phase))))
+}
+
+fn longest_green(phase: Phase) -> Seconds {
+  var longest: Seconds = phase.max_green
+  for movement in phase.movements { longest = max(longest, movement.crossing_time()) }
+  longest
+}
+
+fn longest_turn(phase: Phase) -> Seconds {
+  longest_green(phase) + phase.yellow + phase.red_clearance
+}
+
+// This is negative once the crossing is over, and none if there hasn't been one in this green.
+fn crossing_left(snapshot: Snapshot, movement: Movement) -> Seconds? {
+  movement.crossing_time() - try snapshot.walk_age(movement)
+}
+
+// Lengthens a time that's left in the current green, so that it covers every crossing.
+fn with_crossings(snapshot: Snapshot, time: Seconds) -> Seconds {
+  var longest = time
+  for movement in snapshot.current_phase().movements {
+    if crossing_left(snapshot, movement) is some(left) { longest = max(longest, left) }
+  }
+
+  longest
 }
 
 // The maximum only starts to count once another phase has a call. A phase on recall always has one.

@@ -147,3 +147,18 @@ test "a resting phase repeats a walk that's called, once the last crossing is ov
   expect next_green("elm-walk", "{fields} walking=elm-walk:18") == "0.0 0.0 0.0"
   expect next_green("elm-walk", "{fields} walking=elm-walk:10") == "8.0 8.0 104.5"
 }
+
+test "a call that came after the next phase was chosen waits for a whole cycle" {
+  fields = "phase=elm interval=yellow elapsed=1 calls=elm-left,oak-north"
+  expect next_green("elm-left", "{fields} next=turn") == "5.0 5.0 5.0"
+  expect next_green("elm-left", "{fields} next=oak") == "39.5 42.0 85.5"
+  expect next_green("oak-north", "{fields} next=oak") == "5.0 5.0 5.0"
+}
+
+test "a phase that holds the signal twice is blamed for both turns" {
+  // The turns are likely to be elm for 5 seconds, oak for 23.5, and elm again for 21.
+  expect blame(
+    "elm-left",
+    "phase=elm interval=yellow elapsed=1 calls=elm-left,oak-north:4 next=oak",
+  ) == "elm"
+}

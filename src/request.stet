@@ -2,7 +2,7 @@
 import ./plan { Name, Phase, Plan, Seconds, is_name }
 import ./snapshot { Elapsed, Interval, QueueSize, Snapshot }
 
-pub type Field = phase | interval | elapsed | calls | waited | walking
+pub type Field = phase | interval | elapsed | calls | waited | walking | next
 
 // These only quote a tester's text once it's known to be a name.
 pub type BadRequest =
@@ -14,6 +14,7 @@ pub type BadRequest =
   | unknown_movement(Name)
   | repeated_movement(Name)
   | impossible_walk(Name)
+  | impossible_next
 
 table expected_value(field: Field) -> Str {
   :phase    => "a phase's name"
@@ -22,6 +23,7 @@ table expected_value(field: Field) -> Str {
   :calls    => "none, or a list of MOVEMENT or MOVEMENT:COUNT"
   :waited   => "seconds, to a tenth"
   :walking  => "none, or a list of CROSSWALK:SECONDS since its walk began"
+  :next     => "a phase's name"
 }
 
 pub fn BadRequest.message(self) -> Text {
@@ -36,6 +38,7 @@ pub fn BadRequest.message(self) -> Text {
     :repeated_movement(name) => "{name} is listed twice"
     :impossible_walk(name) =>
       "{name} can only be walking if it's a crosswalk, and its walk began in this green"
+    :impossible_next => "next= is only for a yellow or a red, and its phase must have a call"
   }
 }
 
@@ -48,7 +51,7 @@ pub fn read_snapshot(plan: Plan, words: [Str]) -> Snapshot fails BadRequest {
 
   // There's no default where someone may be crossing, since a wrong guess would cut them short.
   if not crosswalks.is_empty() and not fields.has(:walking) { fail :missing_field(:walking) }
-  Snapshot {
+  snapshot = Snapshot {
     phases: plan.phases,
     current,
     interval,
@@ -56,7 +59,14 @@ pub fn read_snapshot(plan: Plan, words: [Str]) -> Snapshot fails BadRequest {
     calls: read_calls(plan, fields.get(:calls) else "none"),
     waited: read_elapsed(:waited, fields.get(:waited) else "0"),
     walking: read_walks(crosswalks, elapsed, fields.get(:walking) else "none"),
+    next: if fields.get(:next) is some(name) { find_phase(plan, :next, name) } else { none },
   }
+
+  if snapshot.next is some(next) {
+    if interval is :green or not snapshot.is_called(plan.phases[next]) { fail :impossible_next }
+  }
+
+  snapshot
 }
 
 fn read_fields(words: [Str]) -> Map<Field, Text> fails BadRequest {

@@ -65,3 +65,11 @@ test "a walk that can't have begun in this green is refused" {
   expect problem_with("phase=oak elapsed=1 walking=oak-walk:1,oak-walk:0")
     == "oak-walk is listed twice"
 }
+
+test "the next phase is only chosen once a green has ended, and only for a call" {
+  expect problem_with("phase=turn elapsed=1 interval=yellow next=elm") == "no problem"
+  expect problem_with("phase=turn elapsed=1 interval=red next=oak calls=oak-walk") == "no problem"
+  expect problem_with("phase=turn elapsed=1 next=elm").starts_with("next= is only for")
+  expect problem_with("phase=turn elapsed=1 interval=red next=oak").starts_with("next= is only for")
+  expect problem_with("phase=turn elapsed=1 interval=red next=ash") == "the plan has no phase ash"
+}

@@ -20,7 +20,7 @@ pub spec fn rests_in(snapshot: Snapshot, target: Size) -> Bool {
 
 // The phases that have their chance to run before `target` next does.
 pub spec fn phases_between(snapshot: Snapshot, target: Size) -> [Phase] {
-  first = snapshot.current + 1
+  first = snapshot.next else (snapshot.current + 1)
   if target >= snapshot.phases.size { return [] }
   if first <= target { return snapshot.phases[first..target] }
   snapshot.phases[first..] + snapshot.phases[..target]

@@ -12,11 +12,12 @@ pub data Snapshot {
   phases: [Phase],
   current: Size,
   interval: Interval,
-  elapsed: Elapsed,             // since this interval began
+  elapsed: Elapsed,  // since this interval began
   calls: Map<Text, QueueSize>,  // by movement
-  waited: Elapsed,              // at least this long has passed since another phase was called
+  waited: Elapsed,  // at least this long has passed since another phase was called
   walking: Map<Text, Elapsed>,  // by crosswalk, the time since its walk began in this green
-} where current < phases.size
+  next: Size?,  // during a clearance, the phase that's already been chosen to follow
+} where current < phases.size, (next else current) < phases.size
 
 pub fn Snapshot.current_phase(self) -> read Phase { @phases[@current] }
 
@@ -56,7 +57,7 @@ pub fn Snapshot.will_start(self, phase: Size) -> Bool {
 pub fn Snapshot.phases_ahead_of(self, target: Size) -> List<Phase> {
   require target < @phases.size
 
-  first = @current + 1
+  first = @next else (@current + 1)
   if first <= target { copy @phases[first..target] } else { @phases[first..] + @phases[..target] }
 }
 

@@ -1,5 +1,5 @@
 // Adds up the turns that a movement has to wait through, and finds the phase that's most to blame.
-import ./plan { Name }
+import ./plan { Name, Seconds }
 import ./range { Range }
 
 // The time for which one phase holds the signal, including its clearance.
@@ -12,14 +12,26 @@ pub fn wait_through(turns: [Turn]) -> Wait {
   require not turns.is_empty()
   claim result.time.earliest == turns.sum(turn => turn.time.earliest)
 
-  // The phase that's blamed has a turn in this wait, and no other turn is likely to be longer.
-  claim any blamed in turns {
-    blamed.phase == result.because
-      and every turn in turns { turn.time.likely <= blamed.time.likely }
+  // The phase that's blamed has a turn in this wait, and no other is likely to take more of it.
+  claim any turn in turns { turn.phase == result.because }
+  claim every turn in turns {
+    time_held(turns, turn.phase) <= time_held(turns, result.because)
   }
 
   var time = Range.exactly(0)
   for turn in turns { time = time.plus(turn.time) }
-  longest = turns.max_by(turn => turn.time.likely) else panic("there's at least one turn")
+  longest =
+    turns.max_by(turn => likely_share(turns, turn.phase)) else panic("there's at least one turn")
   Wait { time, because: longest.phase }
+}
+
+// The current phase has two turns if the movement's own was passed over before it was called.
+fn likely_share(turns: [Turn], phase: Str) -> Seconds {
+  claim result == time_held(turns, phase)
+
+  turns.filter(turn => turn.phase == phase).sum(turn => turn.time.likely)
+}
+
+spec fn time_held(turns: [Turn], phase: Str) -> Seconds {
+  turns.sum(turn => if turn.phase == phase { turn.time.likely } else { 0 })
 }

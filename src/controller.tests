@@ -1,0 +1,155 @@
+// A model of the signal's controller, which runs a tenth of a second at a time. It shares only the
+// plan's types with the server, and describes itself in the same words that a tester would.
+import ./plan { Movement, Phase, Plan, Seconds }
+
+type Light = green | yellow | red
+
+pub type Controller {
+  plan: Plan,
+  chooses_early: Bool,  // whether it picks the next phase as the green ends, or after the clearance
+  current: Size = 0,
+  light: Light = :green,
+  elapsed: Seconds = 0,
+  max_timer: Seconds? = none,
+  next: Size? = none,
+  calls: Set<Text> = Set(),
+  walks: Map<Text, Seconds> = Map(),  // the time since each walk of this green began
+}
+
+pub fn Controller.new(plan: Plan, chooses_early: Bool) -> Controller {
+  var controller = Controller { plan, chooses_early }
+  controller.start_green(0)
+  controller
+}
+
+pub fn Controller.movements(self) -> List<Movement> {
+  @plan.phases.flat_map(phase => copy phase.movements)
+}
+
+pub fn Controller.call(edit self, movement: Movement) { @calls.add(movement.name) }
+
+pub fn Controller.has_call(self, movement: Movement) -> Bool {
+  movement.service is :recall or @calls.has(movement.name)
+}
+
+pub fn Controller.shows_green(self, movement: Movement) -> Bool {
+  if @light is not :green or not @phase().movements.has(movement) { return false }
+  crosswalk = movement.crosswalk else return true
+  @walks.get(movement.name) is some(age) and age < crosswalk.walk
+}
+
+// The fields of a request. Walks that nobody had to call for may be left for the server to infer.
+pub fn Controller.report(self, is_complete: Bool) -> Text {
+  walks = @phase().movements.filter_map(movement => {
+    age = try @walks.get(movement.name)
+    is_implied = movement.service is not :on_call and age == @elapsed
+    if is_implied and not is_complete { none } else { "{movement.name}:{age}" }
+  })
+
+  var fields = "phase={@phase().name} interval={@light.name} elapsed={@elapsed}"
+  fields.add(" calls={list_or_none(@calls.keys())} walking={list_or_none(walks)}")
+  if is_complete and @max_timer is some(time) { fields.add(" waited={time}") }
+  if @next is some(next) { fields.add(" next={@plan.phases[next].name}") }
+  fields
+}
+
+fn list_or_none(items: [Text]) -> Text {
+  if items.is_empty() { "none" } else { items.join(",") }
+}
+
+// Makes the changes that are due now, and returns whether the current interval ended.
+pub fn Controller.decide(edit self, vehicles_keep_coming: Bool) -> Bool {
+  @drop_served_calls()
+  @run_max_timer()
+  var has_ended = false
+  if @light is :green and @green_is_over(vehicles_keep_coming) {
+    if @chooses_early { @next = @first_called_phase() }
+    @start(:yellow)
+    has_ended = true
+  }
+
+  if @light is :yellow and @elapsed >= @phase().yellow {
+    @start(:red)
+    has_ended = true
+  }
+
+  if @light is :red and @elapsed >= @phase().red_clearance {
+    @start_green(@next else @first_called_phase())
+    has_ended = true
+  }
+
+  if @light is :green and @max_timer is none { @repeat_walks() }
+  @drop_served_calls()
+  has_ended
+}
+
+pub fn Controller.tick(edit self) {
+  @elapsed += 0.1
+  @max_timer = @max_timer.map(time => time + 0.1)
+  for name in @walks.keys() { @walks.get_or_insert(name, 0) += 0.1 }
+}
+
+fn Controller.phase(self) -> read Phase { @plan.phases[@current] }
+
+fn Controller.is_called(self, phase: Size) -> Bool {
+  @plan.phases[phase].movements.any(movement => @has_call(movement))
+}
+
+fn Controller.first_called_phase(self) -> Size {
+  for step in 1..=@plan.phases.size {
+    phase = (@current + step) % @plan.phases.size
+    if @is_called(phase) { return phase }
+  }
+
+  panic("a green only ends for a call, which waits until it's served")
+}
+
+fn Controller.is_crossing(self, movement: Movement) -> Bool {
+  crosswalk = movement.crosswalk else return false
+  @walks.get(movement.name) is some(age) and age < crosswalk.walk + crosswalk.clearance
+}
+
+fn Controller.green_is_over(self, vehicles_keep_coming: Bool) -> Bool {
+  timer = @max_timer else return false
+  if @elapsed < @phase().min_green { return false }
+  if @phase().movements.any(movement => @is_crossing(movement)) { return false }
+  not vehicles_keep_coming or timer >= @phase().max_green
+}
+
+fn Controller.run_max_timer(edit self) {
+  if @light is not :green or @max_timer is not none { return }
+  for phase in 0..@plan.phases.size {
+    if phase != @current and @is_called(phase) { @max_timer = 0 }
+  }
+}
+
+fn Controller.start(edit self, light: Light) {
+  @light = light
+  @elapsed = 0
+  @max_timer = none
+  @walks = Map()
+}
+
+fn Controller.start_green(edit self, phase: Size) {
+  @current = phase
+  @next = none
+  @start(:green)
+  @run_max_timer()
+  for movement in copy @phase().movements {
+    if movement.crosswalk is none { continue }
+    if movement.service is :with_phase or @has_call(movement) { @walks[movement.name] = 0 }
+  }
+}
+
+fn Controller.repeat_walks(edit self) {
+  for movement in copy @phase().movements {
+    if movement.crosswalk is none or @is_crossing(movement) { continue }
+    if @has_call(movement) { @walks[movement.name] = 0 }
+  }
+}
+
+fn Controller.drop_served_calls(edit self) {
+  for movement in copy @phase().movements {
+    if @shows_green(movement) { @calls.swap_remove(movement.name) }
+  }
+}

@@ -1,0 +1,158 @@
+// Runs random plans and traffic on the model controller, and holds the server to what it replies.
+import random { Rng }
+import ./controller { Controller }
+import ./plan { Crosswalk, Movement, Phase, Plan, Plans, Seconds, Service }
+import ./protocol
+
+fn tenths(edit rng: Rng, low: Int, high: Int) -> Seconds {
+  Seconds.units(low + rng.below(high - low + 1))
+}
+
+fn random_movement(edit rng: Rng, name: Str) -> Movement {
+  services: [Service; 6] = [:on_call, :on_call, :on_call, :with_phase, :with_phase, :recall]
+  crosswalk = Crosswalk { walk: tenths(edit rng, 1, 4), clearance: tenths(edit rng, 0, 6) }
+  Movement {
+    name,
+    service: services[rng.below(6)],
+    crosswalk: if rng.below(2) == 0 { crosswalk } else { none },
+  }
+}
+
+// The times are short, so that a run goes through many cycles, and times often tie.
+fn random_plan(edit rng: Rng) -> Plan {
+  phases = List.filled_by(2 + rng.below(3), at => {
+    min_green = tenths(edit rng, 1, 4)
+    Phase {
+      name: "p{at}",
+      min_green,
+      extension: tenths(edit rng, 0, 2),
+      max_green: min_green + tenths(edit rng, 0, 4),
+      yellow: tenths(edit rng, 0, 2),
+      red_clearance: tenths(edit rng, 0, 2),
+      movements: List.filled_by(
+        1 + rng.below(3),
+        index => random_movement(edit rng, "m{at}-{index}"),
+      ),
+    }
+  })
+
+  Plan { name: "x", phases }
+}
+
+type Event = interval_ends | green(Movement)
+
+// The bounds are counted from the start of the run.
+data Promise { event: Event, earliest: Seconds, latest: Seconds, request: Text }
+
+fn seconds_in(field: Str) -> Seconds {
+  Seconds.read(field.cut('=').1 else "") else panic("a time follows the equals sign")
+}
+
+// Checks what the reply says about the present, and returns what it says about the future.
+fn ask(plans: Plans, controller: Controller, now: Seconds, is_complete: Bool) -> List<Promise> {
+  request = "ask 1 x {controller.report(is_complete)}"
+  lines =
+    (protocol.respond(plans, request.pad_end(400)) else "no reply").lines().map(line => copy line)
+  expect lines[0] == "ok 1"
+
+  var promises = List<Promise>()
+  if lines[1].words().list() is [_, _, _, "ends", earliest, _, latest] {
+    promises.push(promise(:interval_ends, now, earliest, latest, request))
+  }
+
+  for at, movement in controller.movements() {
+    words = lines[2 + at].words().list()
+    expect words[1] == movement.name
+    expect (words[2] == "green") == controller.shows_green(movement)
+    if controller.has_call(movement) { expect words[2] != "no_call" }
+    if words is [_, _, "waits", earliest, _, latest, _] {
+      expect controller.has_call(movement) or movement.service is :with_phase
+      promises.push(promise(:green(movement), now, earliest, latest, request))
+    }
+  }
+
+  promises
+}
+
+fn promise(event: Event, now: Seconds, earliest: Str, latest: Str, request: Str) -> Promise {
+  Promise { event, earliest: now + seconds_in(earliest), latest: now + seconds_in(latest), request }
+}
+
+fn has_happened(event: Event, controller: Controller, interval_ended: Bool) -> Bool {
+  match event {
+    :interval_ends => interval_ended
+    :green(movement) => controller.shows_green(movement)
+  }
+}
+
+fn add_random_calls(edit rng: Rng, edit controller: Controller, rarity: Int) {
+  for movement in controller.movements() {
+    if rng.below(rarity) == 0 { controller.call(movement) }
+  }
+}
+
+test "whatever traffic arrives, every change comes between its earliest and latest time" (
+  seed: u64,
+) {
+  set_time_limit(120s)
+  var rng = random.new(seed)
+  plans = Plans { intersections: [random_plan(edit rng)] }
+  var controller = Controller(plans.intersections[0], rng.below(2) == 0)
+  var promises = List<Promise>()
+  rarity = [3, 20, 80][rng.below(3)]
+  for tick in 0..120 {
+    now = Seconds.units(tick)
+    add_random_calls(edit rng, edit controller, rarity)
+    promises.append(ask(plans, controller, now, is_complete: rng.below(2) == 0))
+    interval_ended = controller.decide(vehicles_keep_coming: rng.below(4) > 0)
+    expect promises.filter(promise => {
+      if has_happened(promise.event, controller, interval_ended) {
+        now < promise.earliest
+      } else {
+        now >= promise.latest
+      }
+    }) == []
+
+    promises.retain(promise => not has_happened(promise.event, controller, interval_ended))
+    controller.tick()
+  }
+}
+
+// How long an event takes if nobody else arrives, or else if everybody does, all the time.
+fn time_until(event: Event, take controller: Controller, is_busy: Bool) -> Seconds {
+  for tick in 0..1000 {
+    if is_busy {
+      for movement in controller.movements() { controller.call(movement) }
+    }
+
+    interval_ended = controller.decide(vehicles_keep_coming: is_busy)
+    if has_happened(event, controller, interval_ended) { return Seconds.units(tick) }
+    controller.tick()
+  }
+
+  panic("a promise wasn't kept")
+}
+
+test "empty streets reach the earliest time, and full ones reach the latest" (seed: u64) {
+  set_time_limit(120s)
+  var rng = random.new(seed)
+  plans = Plans { intersections: [random_plan(edit rng)] }
+  var controller = Controller(plans.intersections[0], rng.below(2) == 0)
+  rarity = [3, 20, 80][rng.below(3)]
+  for _ in 0..rng.below(60) {
+    _ = controller.decide(vehicles_keep_coming: rng.below(4) > 0)
+    controller.tick()
+    add_random_calls(edit rng, edit controller, rarity)
+  }
+
+  promises = ask(plans, controller, 0, is_complete: true)
+
+  // For a repeated walk in a resting green, the worst case is a call that comes later, not at once.
+  is_resting = not promises.any(promise => promise.event is :interval_ends)
+  for promise in promises {
+    expect time_until(promise.event, controller, is_busy: false) == promise.earliest
+    if not is_resting {
+      expect time_until(promise.event, controller, is_busy: true) == promise.latest
+    }
+  }
+}

@@ -17,8 +17,10 @@ fn outlook_for(movement: Str, fields: Str) -> Outlook {
   outlook
 }
 
-fn next_green(movement: Str, fields: Str) -> Text {
-  match outlook_for(movement, fields) {
+fn next_green(movement: Str, fields: Str) -> Text { outlook_for(movement, fields).brief() }
+
+fn Outlook.brief(self) -> Text {
+  match self {
     :green => "green"
     :no_call => "no call"
     :waits(wait) => wait.time.brief()
@@ -161,4 +163,27 @@ test "a phase that holds the signal twice is blamed for both turns" {
     "elm-left",
     "phase=elm interval=yellow elapsed=1 calls=elm-left,oak-north:4 next=oak",
   ) == "elm"
+}
+
+// Here oak-walk gets its walk whenever oak runs, and elm-walk is on recall.
+fn next_automatic_walk(crosswalk: Str, fields: Str) -> Text {
+  var plan = samples.elm_oak()
+  plan.phases[0].movements[2].service = :recall
+  plan.phases[2].movements[2].service = :with_phase
+  movements = forecast(request.read_snapshot(plan, fields.words().list())).movements
+  movements.filter(((name, _)) => name == crosswalk)[0].1.brief()
+}
+
+test "a walk that needs no call is taken to have begun with its green" {
+  expect next_automatic_walk("oak-walk", "phase=oak elapsed=6.9 walking=none") == "green"
+  expect next_automatic_walk("elm-walk", "phase=oak elapsed=10 walking=none") == "19.5 19.5 19.5"
+  expect next_automatic_walk("elm-walk", "phase=elm elapsed=10 walking=none") == "8.0 8.0 104.5"
+}
+
+test "a walk that goes with its phase is only promised if that phase will start again" {
+  // These vehicles are being served, so their call won't bring oak back.
+  expect next_automatic_walk("oak-walk", "phase=oak elapsed=10 walking=none calls=oak-north")
+    == "no call"
+  expect next_automatic_walk("oak-walk", "phase=oak interval=red elapsed=2 calls=oak-north")
+    == "24.0 24.0 67.0"
 }

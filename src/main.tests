@@ -39,6 +39,18 @@ test "a request is answered from the plans file" {
   })
 }
 
+test "testers that ask at once each get their own reply" {
+  with_server(() => {
+    replies = simulate(only: [], () => tasks.map_index(3, at => {
+      ask("tester-{at}", "ask {at} elm-oak phase=turn interval=yellow elapsed={at}")
+    }))
+
+    for at, reply in replies {
+      expect reply.starts_with("ok {at}\nphase turn yellow ends earliest={3 - at}.0 ")
+    }
+  })
+}
+
 test "a datagram that isn't a request gets no reply" {
   with_server(() => {
     expect send("tester", "error 1 there's no plan for that intersection\n") == ""

@@ -1,0 +1,84 @@
+// Runs the built server on real sockets, with the largest plan and the largest datagrams.
+import exec
+import io
+import net
+import settings
+import tasks
+
+const max_udp_size = 65_507
+
+fn name(prefix: Str) -> Text { prefix.pad_end(32, '_') }
+
+fn largest_phase(at: Int) -> Text {
+  crosswalk = `"service": "on_call", "crosswalk": {"walk": 3600, "clearance": 3600}`
+  movements = List.filled_by(8, index => "\{\"name\": \"{name("m{at}-{index}")}\", {crosswalk}}")
+  times =
+    ["min_green", "extension", "max_green", "yellow", "red_clearance"].map(key => "\"{key}\": 3600")
+  "\{\"name\": \"{name("p{at}")}\", {times.join(", ")}, \"movements\": [{movements.join(", ")}]}"
+}
+
+// Every movement has the largest call, as the first phase turns yellow.
+fn largest_request() -> Text {
+  calls = List.filled_by(128, at => "{name("m{at / 8}-{at % 8}")}:9999")
+  "ask 1 big phase={name("p0")} interval=yellow elapsed=0 calls={calls.join(",")}"
+}
+
+fn send(socket: net.Socket, datagram: Str) {
+  if Udp.write(socket, datagram) is not :sent { panic("a datagram couldn't be sent") }
+}
+
+fn ask(socket: net.Socket, request: Str) -> Text {
+  send(socket, request)
+  var reply = List<u8>()
+  :ok(_, _) = tasks.limit_waits(10s, () => Udp.receive(socket, edit reply, max_udp_size))
+    else panic("there was no reply")
+  reply.utf8_lossy()
+}
+
+fn check_largest_plan(socket: net.Socket) {
+  request = largest_request()
+  ["pad", "1", digits] =
+    ask(socket, request).words().list()[..] else panic("no padding was asked for")
+  size = digits.parse_digits(10) else panic("the padding isn't a number")
+  reply = ask(socket, request.pad_end(size))
+  lines = reply.lines()
+  if lines.size != 130 { panic("the reply has {lines.size} lines") }
+
+  // That's 7,200 seconds of clearance, and then 15 turns of 14,400.
+  wait = "waits earliest=223200.0 likely=223200.0 latest=223200.0 because={name("p1")}"
+  if lines[2] != "movement {name("m0-0")} {wait}" { panic("wrong forecast: {lines[2]}") }
+  for _ in 0..200 {
+    if ask(socket, request.pad_end(max_udp_size)) != reply { panic("the reply changed") }
+  }
+}
+
+fn check_largest_nonsense(socket: net.Socket) {
+  start = "ask 2 big phase={name("p0")} interval=red elapsed="
+  for request in [
+    start.pad_end(max_udp_size, '9'),
+    "{start}0 calls=".pad_end(max_udp_size, ','),
+    "{start}0{" x".repeat(32_000)}",
+  ] {
+    if not ask(socket, request).starts_with("error 2 ") { panic("nonsense wasn't refused") }
+  }
+
+  send(socket, "\0".repeat(max_udp_size))
+  if not ask(socket, "ask 3".pad_end(64)).starts_with("error 3 ") { panic("noise was answered") }
+}
+
+fn main() {
+  program = Env.get("PROGRAM") else panic("PROGRAM isn't set")
+  port = settings.port("PORT") else panic("PORT isn't set")
+  phases = List.filled_by(16, at => largest_phase(at)).join(", ")
+  io.save("plans.json", "\{\"intersections\": [\{\"name\": \"big\", \"phases\": [{phases}]}]}")
+
+  command = exec.any_program(program, ["--listen", "127.0.0.1:{port}", "--plans", "plans.json"])
+  :started(server) = exec.start(command, exec.Start { output: :pipe, error: :inherit })
+    else panic("the server didn't start")
+  if Exec.stream(server, :output)?.next() is none { panic("the server didn't start") }
+
+  :ok(socket) = Udp.connect("127.0.0.1", port) else panic("there's no socket")
+  check_largest_plan(socket)
+  check_largest_nonsense(socket)
+  if exec.stop(server, :term, 10s) is not :exited(0) { panic("the server didn't stop cleanly") }
+}

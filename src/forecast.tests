@@ -136,6 +136,12 @@ test "a phase that's still to come takes as long as the crossing that's called" 
   expect next_green("elm-east", "{fields} calls=oak-north:50") == "13.5 25.5 29.5"
 }
 
+test "waiting pedestrians don't extend a green as vehicles do" {
+  expect change("phase=oak elapsed=1.5 walking=none calls=oak-walk:50") == "6.5 6.5 18.5"
+  expect next_green("elm-left", "phase=oak interval=red elapsed=2 calls=elm-left,elm-walk:50")
+    == "24.0 24.0 51.0"
+}
+
 test "a crosswalk that has missed its walk waits for the next cycle" {
   fields = "calls=oak-walk walking=oak-walk"
   expect next_green("oak-walk", "phase=oak elapsed=6.9 {fields}:6.9") == "green"

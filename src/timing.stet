@@ -126,6 +126,14 @@ fn max_green_left(snapshot: Snapshot) -> Seconds {
 
 // A phase's queues drain side by side, so only the longest one adds to its green.
 fn extensions(snapshot: Snapshot, phase: Phase) -> Seconds {
-  longest = phase.movements.filter_map(movement => snapshot.calls.get(movement.name)).max()
+  // Pedestrians cross together, so however many there are, they extend nothing.
+  claim if every movement in phase.movements {
+    movement.crosswalk is not none or not snapshot.calls.has(movement.name)
+  } {
+    result == 0
+  }
+
+  vehicles = phase.movements.filter(movement => movement.crosswalk is none)
+  longest = vehicles.filter_map(movement => snapshot.calls.get(movement.name)).max()
   phase.extension * (longest else 0)
 }

@@ -3,11 +3,28 @@
 ## Open questions
 - **One ring or two?** The spec speaks of one current phase, so phases run one at a time, in the plan's order, and each movement belongs to one phase. Dual rings, overlaps, coordination and preemption aren't modelled, and the bounds don't hold for a signal that uses them.
 - **Who supplies the plan?** The spec doesn't list it among what a tester sends, so the operator gives the server a file of plans, and a request names its intersection.
+- **Can a tester see who's already crossing?** The spec's inputs don't say, and without that the earliest time could cut a crossing short. So a green phase with a crosswalk is refused unless the request has `walking=`.
+- **When does the controller choose its next phase?** Many do so as the yellow starts. A tester of those has to send `next=` during a clearance, or a call that came just too late is promised a green a cycle early.
+- **What is "likely"?** The spec gives no traffic rates, so it counts only the vehicles that are waiting now. It will run short on a busy street.
 
 ## Rules that must always hold
 1. The earliest time never shortens a minimum green, a pedestrian crossing or a clearance interval.
 2. The likely time always lies between the earliest and the latest.
 3. A movement that needs a call and has none is never promised a green.
 4. A movement that has a call is never left without an answer, and a signal that follows its plan never keeps it waiting past the latest time, whoever else arrives.
-5. A report that the plan can't explain is refused, and never answered with a guess.
+5. A signal that has already outlasted its plan is reported as that, and never given a forecast.
 6. No datagram stops the server, or turns it into a way to flood someone else.
+
+## Other rules
+- A call stays until its movement is served. It doesn't lapse if the driver turns on red.
+- The maximum green counts from the first call for another phase, or from the start of the green if another phase is on recall.
+- A walk and its flashing clearance both finish before the yellow, even if that takes longer than the maximum green.
+- All the vehicle movements of the green phase are reported as `green`, with or without a call.
+- An `on_call` movement with no call gets `no_call` even if its neighbor's call will bring up their phase. Use `with_phase` for one that should share that promise.
+- A flashing crosswalk isn't green. If it's called, it waits for the next cycle, unless its phase is resting, when it gets another walk as soon as the crossing is over.
+- A `with_phase` or `recall` crosswalk that `walking=` doesn't list is taken to have begun its walk with the green.
+- The signal never rests in red, so a red that has outlasted its clearance is overdue.
+- A count on a crosswalk's call is accepted, and adds no extension.
+- If phases tie for the blame, the one that runs first gets it.
+- A movement can't be named `none`.
+- Anyone who can reach the port may ask. There's no sign-in, and a request changes nothing.

@@ -1,3 +1,78 @@
 # How Long Until Green
 
-A UDP server that says when each movement at a traffic signal will next turn green. SPEC.md describes it.
+A UDP server that gives the earliest, likely and latest time until each movement at a traffic signal turns green, and the phase that's most responsible for the wait. A tester sends what the signal is doing now, and the server works through that intersection's timing plan.
+
+    stet build
+    tmp/main --listen 127.0.0.1:7070 --plans plans.json
+
+Then, from bash:
+
+    exec 3<>/dev/udp/127.0.0.1/7070
+    printf '%-512s' 'ask 1 elm-oak phase=elm elapsed=10 walking=none calls=elm-left:3,oak-walk' >&3
+    timeout 1 cat <&3
+
+The reply is:
+
+    ok 1
+    phase elm green ends earliest=5.0 likely=5.0 latest=45.0
+    movement elm-east green
+    movement elm-west green
+    movement elm-walk no_call
+    movement elm-left waits earliest=11.0 likely=11.0 latest=51.0 because=elm
+    movement oak-north no_call
+    movement oak-south waits earliest=20.0 likely=26.0 latest=67.0 because=turn
+    movement oak-walk waits earliest=20.0 likely=26.0 latest=67.0 because=turn
+
+## Requests
+A request is one datagram: `ask ID INTERSECTION` and then these fields, in any order. The reply repeats the ID, so use a new one each time. The server remembers nothing, so if no reply comes, ask again. Times are in seconds, to a tenth.
+
+| Field | Meaning | If it's left out |
+|-|-|-|
+| `phase=NAME` | The current phase | refused |
+| `interval=green`, `yellow` or `red` | Which part of that phase is running | green |
+| `elapsed=SECONDS` | The time since that interval began | refused |
+| `calls=MOVEMENT:COUNT,…` or `none` | The waiting vehicles and pedestrians. A count is 1 to 9999, and `:1` may be left out | none |
+| `walking=CROSSWALK:SECONDS,…` or `none` | The walks that have begun in this green, and how long ago each last began | refused if the phase is green and has a crosswalk |
+| `waited=SECONDS` | How long the oldest call for another phase has waited, which tightens the latest time | 0 |
+| `next=PHASE` | In a yellow or a red, the phase that the controller has already chosen | it chooses when the red ends |
+
+A sender's address can be forged, so a reply is at most three times the size of its request. Pad requests with spaces. 512 bytes is enough for about 15 movements, and 6,000 for any plan.
+
+## Replies
+- `ok ID` is followed by a line for the current phase, which says when its interval `ends`, or that it `rests` because no other phase has a call. Then each movement has a line:
+  - `green`: it's green now, or shows walk.
+  - `waits`: it will turn green within this range, counted from the moment that the request describes. `because` is the phase that takes most of the likely time.
+  - `no_call`: it isn't promised a green.
+- `error ID MESSAGE` says what's wrong with the request, or that the signal has already outlasted its plan.
+- `pad ID BYTES` asks for the request again, padded to at least that size.
+
+A datagram that doesn't begin with `ask ID` is ignored.
+
+| Time | What it assumes |
+|-|-|
+| earliest | Phases with no call are skipped, and the rest take only their minimum green, their crossings and their clearances. |
+| likely | The same, but each vehicle in a phase's longest queue adds one extension to the minimum green, up to the maximum. |
+| latest | Everyone else arrives too, so no phase is skipped, and each takes its maximum green or its longest crossing. |
+
+## Plans
+plans.json is an example. The server reads the file as it starts, and exits with 2 if it's invalid.
+
+An intersection has 2 to 16 phases, which run one at a time, in the order listed. Each has `min_green`, `extension`, `max_green`, `yellow` and `red_clearance`, of at most 3600 seconds, and 1 to 8 movements. A movement is for vehicles, unless it has a `crosswalk` with `walk` and `clearance` times. Its `service` is one of:
+- `on_call`: it needs a call of its own.
+- `with_phase`: it turns green whenever its phase runs, whoever called for that.
+- `recall`: it always has a call, so its phase is never skipped.
+
+Names and IDs are 1 to 32 letters, digits, dashes or underscores. NOTES.md has what's assumed of the controller.
+
+## How it's checked
+**Proved,** for every plan and report:
+- A movement's earliest time is exactly the sum of the minimum greens, crossings and clearances that have to come first, so it shortens none of them.
+- The likely time lies between the two bounds.
+- A movement that needs a call and has none never gets `waits`, and one that has a call never gets `no_call`.
+- Of the turns that make up a wait, no phase takes more of the likely time than the one that's blamed.
+
+**Checked on every request:** the reply is at most three times its size.
+
+**Only tested:** the latest time, the likely time's value, the time until the current interval ends, reading plans and requests, and putting each movement's forecast on its line of the reply. The bounds in the server's replies are compared with a model controller that runs random plans and traffic. Every change has to fall within them, empty streets have to reach the earliest time, and full ones the latest, except for a walk that's called while its phase rests. The likely time is a rule of thumb, and hasn't been compared with real traffic.
+
+In src/, protocol.stet answers a datagram, request.stet reads it into a snapshot.stet, and forecast.stet adds up the turns from timing.stet. rules.stet has the terms that the proofs use, and controller.tests is the model.

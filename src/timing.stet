@@ -66,7 +66,13 @@ pub fn turn(snapshot: Snapshot, phase: Phase) -> Range {
   if not snapshot.is_called(phase) { return Range.up_to(longest_turn(phase)) }
 
   var required: Seconds = phase.min_green
-  for movement in phase.movements {
+  for at, movement in phase.movements {
+    // So far, it's the minimum green or the longest crossing that's due.
+    invariant required == max(
+      phase.min_green,
+      rules.longest(phase.movements[..at].map(each => rules.crossing_due(snapshot, each))),
+    )
+
     if movement.service is not :on_call or snapshot.has_call(movement) {
       required = max(required, movement.crossing_time())
     }

@@ -1,11 +1,7 @@
 # Notes
 
 ## Open questions
-- **One ring or two?** The spec speaks of one current phase, so phases run one at a time, in the plan's order, and each movement belongs to one phase. Dual rings, overlaps, coordination and preemption aren't modelled, and the bounds don't hold for a signal that uses them.
-- **Who supplies the plan?** The spec doesn't list it among what a tester sends, so the operator gives the server a file of plans, and a request names its intersection.
-- **Can a tester see who's already crossing?** The spec's inputs don't say, and without that the earliest time could cut a crossing short. So a green phase with a crosswalk is refused unless the request has `walking=`.
-- **When does the controller choose its next phase?** Many do so as the yellow starts. A tester of those has to send `next=` during a clearance, or a call that came just too late is promised a green a cycle early.
-- **What is "likely"?** The spec gives no traffic rates, so it counts only the vehicles that are waiting now. It will run short on a busy street.
+None.
 
 ## Rules that must always hold
 1. The earliest time never shortens a minimum green, a pedestrian crossing or a clearance interval.
@@ -16,6 +12,11 @@
 6. No datagram stops the server, or turns it into a way to flood someone else.
 
 ## Other rules
+- There's one ring: each movement belongs to one phase, and phases run one at a time. Dual rings, overlaps, coordination and preemption aren't modelled, and the bounds don't hold for a signal that uses them.
+- Plans come from the operator's file, and never from a tester.
+- A green phase with a crosswalk is refused unless the request has `walking=`, since the earliest time could otherwise cut a crossing short.
+- If the controller chooses its next phase as the yellow starts, the tester has to send `next=` during a clearance, or a call that came just too late is promised a green a cycle early.
+- The likely time counts only the vehicles that are waiting now, so it runs short on a busy street.
 - A call stays until its movement is served. It doesn't lapse if the driver turns on red.
 - The maximum green counts from the first call for another phase, or from the start of the green if another phase is on recall.
 - A walk and its flashing clearance both finish before the yellow, even if that takes longer than the maximum green.

@@ -24,3 +24,37 @@ test "a reply says when the current interval ends, or that it's overdue" {
   expect reply_to("ask a8 elm-oak phase=oak interval=red elapsed=60")
     == "error a8 phase oak red should have ended at least 58.0 seconds ago\n"
 }
+
+// The limit for elm-oak is its longest cycle, 96.5 seconds, and oak-walk's clearance of 17.
+test "a call that has waited past the plan's limit is reported, with the excess" {
+  fields = "phase=elm elapsed=10 walking=none calls=oak-north"
+  expect reply_to("ask 1 elm-oak {fields} waited=600")
+    == "error 1 a call should have been served at least 486.5 seconds ago\n"
+  expect reply_to("ask 3 elm-oak {fields} waited=113.6")
+    == "error 3 a call should have been served at least 0.1 seconds ago\n"
+
+  at_limit = reply_to("ask 3 elm-oak {fields} waited=113.5")
+  expect at_limit.starts_with("ok 3\n")
+  expect at_limit.lines()
+    .has("movement oak-north waits earliest=11.0 likely=11.0 latest=57.0 because=elm")
+}
+
+test "a phase on recall can wait too long, in any interval" {
+  interval = each("green", "yellow", "red")
+  expect reply_to("ask 4 elm-oak phase=turn interval={interval} elapsed=1 waited=200")
+    == "error 4 a call should have been served at least 86.5 seconds ago\n"
+}
+
+test "an overdue interval is reported ahead of an overdue call" {
+  expect reply_to("ask 5 elm-oak phase=elm elapsed=100 walking=none calls=oak-north waited=600")
+    == "error 5 phase elm green should have ended at least 55.0 seconds ago\n"
+  expect reply_to("ask 5 elm-oak phase=turn interval=yellow elapsed=4 waited=600")
+    == "error 5 phase turn yellow should have ended at least 1.0 seconds ago\n"
+}
+
+test "no wait is too long unless another phase has a call" {
+  expect reply_to("ask 6 elm-oak phase=elm elapsed=900 walking=none waited=600")
+    .starts_with("ok 6\nphase elm green rests\n")
+  expect reply_to("ask 6 elm-oak phase=elm interval=yellow elapsed=1 calls=elm-walk waited=600")
+    .starts_with("ok 6\nphase elm yellow ends ")
+}

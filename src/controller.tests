@@ -14,6 +14,7 @@ pub type Controller {
   next: Size? = none,
   calls: Set<Text> = Set(),
   walks: Map<Text, Seconds> = Map(),  // the time since each walk of this green began
+  waits: Map<Text, Seconds> = Map(),  // how long each call has waited, if it isn't new
 }
 
 pub fn Controller.new(plan: Plan, chooses_early: Bool) -> Controller {
@@ -48,9 +49,15 @@ pub fn Controller.report(self, is_complete: Bool) -> Text {
 
   var fields = "phase={@phase().name} interval={@light.name} elapsed={@elapsed}"
   fields.add(" calls={list_or_none(@calls.keys())} walking={list_or_none(walks)}")
-  if is_complete and @max_timer is some(time) { fields.add(" waited={time}") }
+  if is_complete and @oldest_wait() is some(time) { fields.add(" waited={time}") }
   if @next is some(next) { fields.add(" next={@plan.phases[next].name}") }
   fields
+}
+
+// How long the oldest call for another phase has waited, which may be since before this turn.
+pub fn Controller.oldest_wait(self) -> Seconds? {
+  others = @movements().filter(movement => not @phase().movements.has(movement))
+  others.filter_map(movement => @waits.get(movement.name)).max()
 }
 
 fn list_or_none(items: [Text]) -> Text {
@@ -84,6 +91,8 @@ pub fn Controller.decide(edit self, vehicles_keep_coming: Bool) -> Bool {
 }
 
 pub fn Controller.tick(edit self) {
+  waiting = @movements().filter(movement => @has_call(movement) and not @shows_green(movement))
+  @waits = Map.of(waiting, movement => (movement.name, (@waits.get(movement.name) else 0) + 0.1))
   @elapsed += 0.1
   @max_timer = @max_timer.map(time => time + 0.1)
   for name in @walks.keys() { @walks.get_or_insert(name, 0) += 0.1 }

@@ -20,6 +20,9 @@ pub data Forecast {
 pub data Overdue { by: Seconds }
 
 pub fn forecast(snapshot: Snapshot) -> Forecast fails Overdue {
+  // A call that has waited past the limit never gets a forecast.
+  claim if rules.call_is_overdue(snapshot) { fails }
+
   overrun = timing.overrun(snapshot)
   if overrun > 0 { fail Overdue { by: overrun } }
 

@@ -11,11 +11,13 @@ pub spec fn is_called(snapshot: Snapshot, phase: Phase) -> Bool {
   any movement in phase.movements { has_call(snapshot, movement) }
 }
 
+pub spec fn another_is_called(snapshot: Snapshot) -> Bool {
+  any at, phase in snapshot.phases { at != snapshot.current and is_called(snapshot, phase) }
+}
+
 // Whether `target` is green, and no other phase is asking it to end.
 pub spec fn rests_in(snapshot: Snapshot, target: Size) -> Bool {
-  target == snapshot.current
-    and snapshot.interval is :green
-    and every at, phase in snapshot.phases { at == target or not is_called(snapshot, phase) }
+  target == snapshot.current and snapshot.interval is :green and not another_is_called(snapshot)
 }
 
 // The phases that have their chance to run before `target` next does.
@@ -73,4 +75,31 @@ pub spec fn protected_turn(snapshot: Snapshot, phase: Phase) -> Seconds {
 pub spec fn protected_wait(snapshot: Snapshot, target: Size) -> Seconds {
   protected_now(snapshot)
     + phases_between(snapshot, target).sum(phase => protected_turn(snapshot, phase))
+}
+
+pub spec fn whole_crossing(movement: Movement) -> Seconds {
+  crosswalk = movement.crosswalk else return 0
+  crosswalk.walk + crosswalk.clearance
+}
+
+// A phase's maximum green or its longest crossing, whichever is longer.
+pub spec fn longest_green(phase: Phase) -> Seconds {
+  max(phase.max_green, longest(phase.movements.map(movement => whole_crossing(movement))))
+}
+
+pub spec fn longest_cycle(phases: [Phase]) -> Seconds {
+  phases.sum(phase => longest_green(phase) + phase.yellow + phase.red_clearance)
+}
+
+// Whether `time` is more than the longest cycle and any one clearance of the plan put together.
+pub spec fn is_past_wait_limit(phases: [Phase], time: Seconds) -> Bool {
+  spare = time - longest_cycle(phases)
+  every phase in phases {
+    spare > phase.yellow + phase.red_clearance
+      and every movement in phase.movements { spare > (movement.crosswalk?.clearance else 0) }
+  }
+}
+
+pub spec fn call_is_overdue(snapshot: Snapshot) -> Bool {
+  another_is_called(snapshot) and is_past_wait_limit(snapshot.phases, snapshot.waited)
 }

@@ -91,6 +91,10 @@ fn add_random_calls(edit rng: Rng, edit controller: Controller, rarity: Int) {
   }
 }
 
+fn call_everyone(edit controller: Controller) {
+  for movement in controller.movements() { controller.call(movement) }
+}
+
 test "whatever traffic arrives, every change comes between its earliest and latest time" (
   seed: u64,
 ) {
@@ -121,10 +125,7 @@ test "whatever traffic arrives, every change comes between its earliest and late
 // How long an event takes if nobody else arrives, or else if everybody does, all the time.
 fn time_until(event: Event, take controller: Controller, is_busy: Bool) -> Seconds {
   for tick in 0..1000 {
-    if is_busy {
-      for movement in controller.movements() { controller.call(movement) }
-    }
-
+    if is_busy { call_everyone(edit controller) }
     interval_ended = controller.decide(vehicles_keep_coming: is_busy)
     if has_happened(event, controller, interval_ended) { return Seconds.units(tick) }
     controller.tick()
@@ -155,4 +156,54 @@ test "empty streets reach the earliest time, and full ones reach the latest" (se
       expect time_until(promise.event, controller, is_busy: true) == promise.latest
     }
   }
+}
+
+// Lets the first phase rest until someone just misses the walk of its first movement, and until
+// that crossing is `rush_after` old. Then everybody arrives, all the time. Every report has to get
+// a forecast, and this returns the longest wait that one of them gave.
+fn longest_wait_in_rush(
+  plan: Plan,
+  chooses_early: Bool,
+  rush_after: Seconds,
+  ticks: Int,
+) -> Seconds {
+  plans = Plans { intersections: [plan] }
+  var controller = Controller(plan, chooses_early), longest: Seconds = 0
+  for tick in 0..ticks {
+    now = Seconds.units(tick)
+    controller.call(plan.phases[0].movements[0])
+    if now >= rush_after { call_everyone(edit controller) }
+    _ = ask(plans, controller, now, is_complete: true)
+    longest = max(longest, controller.oldest_wait() else 0)
+    _ = controller.decide(vehicles_keep_coming: true)
+    controller.tick()
+  }
+
+  longest
+}
+
+test "a signal that follows its plan isn't overdue, even when a rush follows a rest" (seed: u64) {
+  set_time_limit(120s)
+  var rng = random.new(seed)
+  plan = random_plan(edit rng)
+  _ = longest_wait_in_rush(plan, rng.below(2) == 0, tenths(edit rng, 0, 10), ticks: 80)
+}
+
+test "a signal that follows its plan can keep a call waiting for exactly the limit" {
+  crosswalk = Crosswalk { walk: 0.5, clearance: 1.5 }
+  phase = Phase {
+    name: "p0",
+    min_green: 1,
+    extension: 0,
+    max_green: 3,
+    yellow: 0.6,
+    red_clearance: 0.4,
+    movements: [Movement { name: "walk", service: :on_call, crosswalk }],
+  }
+
+  cars = Movement { name: "cars", service: :on_call, crosswalk: none }
+  plan = Plan { name: "x", phases: [phase, Phase { ..phase, name: "p1", movements: [cars] }] }
+
+  // That's the whole flashing clearance, and then two turns of 4 seconds.
+  expect longest_wait_in_rush(plan, each(false, true), rush_after: 2, ticks: 120) == 9.5
 }

@@ -8,8 +8,9 @@ None.
 2. The likely time always lies between the earliest and the latest.
 3. A movement that needs a call and has none is never promised a green.
 4. A movement that has a call is never left without an answer, and a signal that follows its plan never keeps it waiting past the latest time, whoever else arrives.
-5. A signal that has already outlasted its plan is reported as that, and never given a forecast.
-6. No datagram stops the server, or turns it into a way to flood someone else.
+5. A signal that has already outlasted its plan is reported as that, and never given a forecast. That includes a call that has waited past the plan's limit, which README.md gives.
+6. A signal that follows its plan is never reported as overdue, whatever traffic comes.
+7. No datagram stops the server, or turns it into a way to flood someone else.
 
 ## Other rules
 - There's one ring: each movement belongs to one phase, and phases run one at a time. Dual rings, overlaps, coordination and preemption aren't modelled, and the bounds don't hold for a signal that uses them.

@@ -33,7 +33,7 @@ A request is one datagram: `ask ID INTERSECTION` and then these fields, in any o
 | `elapsed=SECONDS` | The time since that interval began | refused |
 | `calls=MOVEMENT:COUNT,…` or `none` | The waiting vehicles and pedestrians. A count is 1 to 9999, and `:1` may be left out | none |
 | `walking=CROSSWALK:SECONDS,…` or `none` | The walks that have begun in this green, and how long ago each last began | refused if the phase is green and has a crosswalk |
-| `waited=SECONDS` | How long the oldest call for another phase has waited, which tightens the latest time | 0 |
+| `waited=SECONDS` | How long the oldest call for another phase has waited, which tightens the latest time, and shows a call that's overdue | 0 |
 | `next=PHASE` | In a yellow or a red, the phase that the controller has already chosen | it chooses when the red ends |
 
 A sender's address can be forged, so a reply is at most three times the size of its request. Pad requests with spaces. 512 bytes is enough for about 15 movements, and 6,000 for any plan.
@@ -53,6 +53,18 @@ A datagram that doesn't begin with `ask ID` is ignored.
 | earliest | Phases with no call are skipped, and the rest take only their minimum green, their crossings and their clearances. |
 | likely | The same, but each vehicle in a phase's longest queue adds one extension to the minimum green, up to the maximum. |
 | latest | Everyone else arrives too, so no phase is skipped, and each takes its maximum green or its longest crossing. |
+
+## Overdue signals
+A signal that has outlasted its plan gets one of these errors, and no forecast. If both apply, it gets the first.
+
+    error 1 phase elm green should have ended at least 55.0 seconds ago
+    error 2 a call should have been served at least 486.5 seconds ago
+
+**A call is overdue,** in any interval, if a phase other than the current one has a call, recall included, and `waited=` is over the plan's limit. Exactly the limit isn't over it. The limit is the sum of:
+- the longest cycle, in which each phase takes its maximum green or its longest crossing, whichever is longer, and its yellow and red
+- the longest single clearance, which is a crosswalk's flashing clearance, or a phase's yellow and red together.
+
+For elm-oak that's 96.5 + 17 = 113.5 seconds. A request doesn't say when in the cycle the call came, so the limit allows for the worst moment. **A shorter wait isn't proof that all is well.**
 
 ## Plans
 plans.json is an example. The server reads the file as it starts, and exits with 2 if it's invalid.

@@ -17,14 +17,18 @@ pub data Forecast {
 }
 
 // The signal has already outlasted its plan, so the plan can't say when it will change.
-pub data Overdue { by: Seconds }
+pub type Overdue =
+  | interval(Seconds)  // the current interval should have ended this long ago
+  | call(Seconds)      // another phase's call should have been served this long ago
 
 pub fn forecast(snapshot: Snapshot) -> Forecast fails Overdue {
   // A call that has waited past the limit never gets a forecast.
   claim if rules.call_is_overdue(snapshot) { fails }
 
   overrun = timing.overrun(snapshot)
-  if overrun > 0 { fail Overdue { by: overrun } }
+  if overrun > 0 { fail :interval(overrun) }
+  excess_wait = snapshot.waited - timing.wait_limit(snapshot.phases)
+  if excess_wait > 0 and snapshot.has_other_call() { fail :call(excess_wait) }
 
   var movements = List<(Name, Outlook)>()
   for target, phase in snapshot.phases {

@@ -58,13 +58,20 @@ test "a yellow or a red clearance ends at a fixed time" {
 }
 
 test "an interval that has outlasted the plan gets no forecast" {
-  expect change("phase=turn elapsed=12.1") fails Overdue { by: 0.1 }
-  expect change("phase=elm elapsed=600 walking=none calls=elm-left waited=75") fails Overdue {
-    by: 30,
-  }
+  expect change("phase=turn elapsed=12.1") fails :interval(0.1)
+  expect change("phase=elm elapsed=600 walking=none calls=elm-left waited=75") fails :interval(30)
 
-  expect change("phase=oak interval=yellow elapsed=4") fails Overdue { by: 0.5 }
-  expect change("phase=oak interval=red elapsed=60") fails Overdue { by: 58 }
+  expect change("phase=oak interval=yellow elapsed=4") fails :interval(0.5)
+  expect change("phase=oak interval=red elapsed=60") fails :interval(58)
+}
+
+test "the limit on a wait allows for a yellow and red that outlast every flashing clearance" {
+  var plan = samples.elm_oak()
+  plan.phases[1].red_clearance = 15  // The cycle is now 110.5 seconds, and this clearance is 18.
+  expect forecast(request.read_snapshot(plan, ["phase=turn", "elapsed=1", "waited=128.5"])) succeeds
+  expect forecast(request.read_snapshot(plan, [
+    "phase=turn", "elapsed=1", "waited=128.6",
+  ])) fails :call(0.1)
 }
 
 test "the next phase starts once the current one has cleared" {
@@ -124,7 +131,7 @@ test "a phase that's likely to be skipped isn't blamed" {
 test "a crossing that's under way holds the green, even past its maximum" {
   expect change("phase=oak elapsed=3 walking=oak-walk:3") == "21.0 21.0 21.0"
   expect change("phase=oak elapsed=24 walking=oak-walk:24") == "0.0 0.0 0.0"
-  expect change("phase=oak elapsed=25 walking=oak-walk:25") fails Overdue { by: 1 }
+  expect change("phase=oak elapsed=25 walking=oak-walk:25") fails :interval(1)
   expect next_green("elm-east", "phase=oak elapsed=3 walking=oak-walk:3") == "26.5 26.5 26.5"
 }
 

@@ -30,7 +30,10 @@ fn full_reply(plans: Plans, id: Str, words: [Str]) -> Text {
   snapshot = request.read_snapshot(plan, words[1..]) catch e { return "error {id} {e.message()}\n" }
   phase = "phase {snapshot.current_phase().name} {snapshot.interval.name}"
   forecast = forecast.forecast(snapshot) catch overdue {
-    return "error {id} {phase} should have ended at least {overdue.by} seconds ago\n"
+    return match overdue {
+      :interval(by) => "error {id} {phase} should have ended at least {by} seconds ago\n"
+      :call(by) => "error {id} a call should have been served at least {by} seconds ago\n"
+    }
   }
 
   change = if forecast.interval_left is some(left) { "ends {range_fields(left)}" } else { "rests" }

@@ -62,9 +62,9 @@ pub fn Snapshot.phases_ahead_of(self, target: Size) -> List<Phase> {
 }
 
 // A green stays on for as long as no other phase has a call.
-pub fn Snapshot.is_resting(self) -> Bool {
-  @interval is :green and not @any_other_phase(phase => @is_called(phase))
-}
+pub fn Snapshot.is_resting(self) -> Bool { @interval is :green and not @has_other_call() }
+
+pub fn Snapshot.has_other_call(self) -> Bool { @any_other_phase(phase => @is_called(phase)) }
 
 pub fn Snapshot.has_other_recall(self) -> Bool {
   @any_other_phase(phase => phase.movements.any(movement => movement.service is :recall))

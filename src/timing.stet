@@ -1,4 +1,4 @@
-// How long one phase holds the signal.
+// How long one phase holds the signal, and how long the plan can keep a call waiting.
 import ./plan { Movement, Phase, Seconds }
 import ./range { Range }
 import ./rules
@@ -91,10 +91,34 @@ pub fn until_walk_repeats(snapshot: Snapshot, movement: Movement) -> Range {
 
   left = crossing_left(snapshot, movement) else return Range.exactly(0)
   if left <= 0 { return Range.exactly(0) }
-  Range.exactly(left).plus(Range.up_to(snapshot.phases.sum(phase => longest_turn(phase))))
+  Range.exactly(left).plus(Range.up_to(longest_cycle(snapshot.phases)))
+}
+
+// No call waits longer than this at a signal that follows its plan. One that comes just too late
+// sits through a clearance, and then at most a whole cycle.
+pub fn wait_limit(phases: [Phase]) -> Seconds {
+  require not phases.is_empty()
+  claim every time: Seconds { (time > result) == rules.is_past_wait_limit(phases, time) }
+
+  clearance =
+    phases.map(phase => longest_clearance(phase)).max() else panic("there's at least one phase")
+  longest_cycle(phases) + clearance
+}
+
+fn longest_cycle(phases: [Phase]) -> Seconds {
+  claim result == rules.longest_cycle(phases)
+
+  phases.sum(phase => longest_turn(phase))
+}
+
+fn longest_clearance(phase: Phase) -> Seconds {
+  flashing = phase.movements.map(movement => movement.crosswalk?.clearance else 0).max()
+  max(phase.yellow + phase.red_clearance, flashing else 0)
 }
 
 fn longest_green(phase: Phase) -> Seconds {
+  claim result == rules.longest_green(phase)
+
   var longest: Seconds = phase.max_green
   for movement in phase.movements { longest = max(longest, movement.crossing_time()) }
   longest

@@ -58,3 +58,22 @@ test "no wait is too long unless another phase has a call" {
   expect reply_to("ask 6 elm-oak phase=elm interval=yellow elapsed=1 calls=elm-walk waited=600")
     .starts_with("ok 6\nphase elm yellow ends ")
 }
+
+// Elm is on recall, so oak's maximum counts from the start of its green. Its crossing takes 24.
+test "one walk after another doesn't excuse a green while another phase waits" {
+  expect reply_to("ask 2 elm-oak phase=oak elapsed=300 walking=oak-walk:1")
+    == "error 2 phase oak green should have ended at least 276.0 seconds ago\n"
+  expect reply_to("ask 7 elm-oak phase=oak elapsed=24.1 walking=oak-walk:1")
+    == "error 7 phase oak green should have ended at least 0.1 seconds ago\n"
+  expect reply_to(
+    "ask 8 elm-oak phase=elm elapsed=300 walking=elm-walk:10 calls=oak-north waited=100"
+  ) == "error 8 phase elm green should have ended at least 55.0 seconds ago\n"
+}
+
+test "a green that isn't overdue waits for the whole of a crossing, however late it began" {
+  expect reply_to("ask 7 elm-oak phase=oak elapsed=24 walking=oak-walk:1")
+    .starts_with("ok 7\nphase oak green ends earliest=23.0 likely=23.0 latest=23.0\n")
+  expect reply_to(
+    "ask 8 elm-oak phase=elm elapsed=300 walking=elm-walk:10 calls=oak-north waited=4"
+  ).starts_with("ok 8\nphase elm green ends earliest=8.0 likely=8.0 latest=41.0\n")
+}

@@ -22,8 +22,27 @@ pub type Overdue =
   | call(Seconds)      // another phase's call should have been served this long ago
 
 pub fn forecast(snapshot: Snapshot) -> Forecast fails Overdue {
-  // A call that has waited past the limit never gets a forecast.
-  claim if rules.call_is_overdue(snapshot) { fails }
+  // A signal gets a forecast just when neither its interval nor a call is overdue.
+  claim if rules.interval_is_overdue(snapshot) {
+    fails :interval(_)
+  } else if rules.call_is_overdue(snapshot) {
+    fails :call(_)
+  } else {
+    succeeds
+  }
+
+  // Whatever walks it shows, a green can't pass for normal once it has kept another phase waiting
+  // for longer than any green in its plan.
+  claim if succeeds and snapshot.interval is :green and rules.another_is_called(snapshot) {
+    rules.time_contested(snapshot) <= rules.longest_green(snapshot.phases[snapshot.current])
+  }
+
+  // A green is never said to end while someone is crossing, even on a walk that came too late.
+  claim if succeeds and snapshot.interval is :green and result.interval_left is some(left) {
+    every movement in snapshot.phases[snapshot.current].movements {
+      left.earliest >= rules.crossing_left(snapshot, movement)
+    }
+  }
 
   overrun = timing.overrun(snapshot)
   if overrun > 0 { fail :interval(overrun) }

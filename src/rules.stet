@@ -103,3 +103,31 @@ pub spec fn is_past_wait_limit(phases: [Phase], time: Seconds) -> Bool {
 pub spec fn call_is_overdue(snapshot: Snapshot) -> Bool {
   another_is_called(snapshot) and is_past_wait_limit(snapshot.phases, snapshot.waited)
 }
+
+// How long the current green is known to have kept another phase waiting.
+pub spec fn time_contested(snapshot: Snapshot) -> Seconds {
+  is_recalled = any at, phase in snapshot.phases {
+    at != snapshot.current and any movement in phase.movements { movement.service is :recall }
+  }
+
+  if is_recalled { snapshot.elapsed } else { min(snapshot.waited, snapshot.elapsed) }
+}
+
+// Whether a crossing is under way, and still would be if it had begun while the plan allowed that.
+pub spec fn excuses_green(snapshot: Snapshot, movement: Movement) -> Bool {
+  has_begun = snapshot.walking.has(movement.name) or movement.service is not :on_call
+  age = snapshot.walking.get(movement.name) else snapshot.elapsed
+  whole = whole_crossing(movement)
+  has_begun and age <= whole and time_contested(snapshot) <= whole
+}
+
+pub spec fn interval_is_overdue(snapshot: Snapshot) -> Bool {
+  phase = snapshot.phases[snapshot.current]
+  match snapshot.interval {
+    :green => another_is_called(snapshot)
+      and time_contested(snapshot) > phase.max_green
+      and every movement in phase.movements { not excuses_green(snapshot, movement) }
+    :yellow => snapshot.elapsed > phase.yellow
+    :red => snapshot.elapsed > phase.red_clearance
+  }
+}

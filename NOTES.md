@@ -8,7 +8,7 @@ None.
 2. The likely time always lies between the earliest and the latest.
 3. A movement that needs a call and has none is never promised a green.
 4. A movement that has a call is never left without an answer, and a signal that follows its plan never keeps it waiting past the latest time, whoever else arrives.
-5. A signal that has already outlasted its plan is reported as that, and never given a forecast. That includes a call that has waited past the plan's limit, which README.md gives.
+5. A signal that has already outlasted its plan is reported as that, and never given a forecast. That includes a call that has waited past the plan's limit, which README.md gives, and a green that's held by one walk after another.
 6. A signal that follows its plan is never reported as overdue, whatever traffic comes.
 7. No datagram stops the server, or turns it into a way to flood someone else.
 
@@ -20,7 +20,7 @@ None.
 - The likely time counts only the vehicles that are waiting now, so it runs short on a busy street.
 - A call stays until its movement is served. It doesn't lapse if the driver turns on red.
 - The maximum green counts from the first call for another phase, or from the start of the green if another phase is on recall.
-- A walk and its flashing clearance both finish before the yellow, even if that takes longer than the maximum green.
+- A walk and its flashing clearance both finish before the yellow, even if that takes longer than the maximum green. No forecast shortens a crossing that's under way, even one that the plan shouldn't have begun.
 - All the vehicle movements of the green phase are reported as `green`, with or without a call.
 - An `on_call` movement with no call gets `no_call` even if its neighbor's call will bring up their phase. Use `with_phase` for one that should share that promise.
 - A flashing crosswalk isn't green. If it's called, it waits for the next cycle, unless its phase is resting, when it gets another walk as soon as the crossing is over.

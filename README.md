@@ -60,6 +60,8 @@ A signal that has outlasted its plan gets one of these errors, and no forecast. 
     error 1 phase elm green should have ended at least 55.0 seconds ago
     error 2 a call should have been served at least 486.5 seconds ago
 
+**An interval is overdue** once a yellow or a red has run past its time, or a green that isn't resting has run past both its maximum and its crossings. The plan only repeats a walk while its phase rests, so a walk that began after the maximum started to count excuses only as much as one that began at that moment. If the green isn't overdue, the forecast still waits for the whole of that crossing.
+
 **A call is overdue,** in any interval, if a phase other than the current one has a call, recall included, and `waited=` is over the plan's limit. Exactly the limit isn't over it. The limit is the sum of:
 - the longest cycle, in which each phase takes its maximum green or its longest crossing, whichever is longer, and its yellow and red
 - the longest single clearance, which is a crosswalk's flashing clearance, or a phase's yellow and red together.

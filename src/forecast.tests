@@ -1,4 +1,5 @@
 // The times here are worked out by hand from the plan for elm-oak, in plans.json.
+import ./plan { Crosswalk }
 import ./request
 import ./samples
 
@@ -133,6 +134,27 @@ test "a crossing that's under way holds the green, even past its maximum" {
   expect change("phase=oak elapsed=24 walking=oak-walk:24") == "0.0 0.0 0.0"
   expect change("phase=oak elapsed=25 walking=oak-walk:25") fails :interval(1)
   expect next_green("elm-east", "phase=oak elapsed=3 walking=oak-walk:3") == "26.5 26.5 26.5"
+}
+
+// Here elm has a second crosswalk, whose 60 seconds outlast its maximum green of 45.
+fn change_with_long_walk(fields: Str) -> Text {
+  var plan = samples.elm_oak()
+  crosswalk = Crosswalk { walk: 10, clearance: 50 }
+  plan.phases[0].movements.push(Movement { name: "long", service: :on_call, crosswalk })
+  report = "phase=elm elapsed=300 calls=oak-north {fields}"
+  forecast(request.read_snapshot(plan, report.words().list())).interval_left?.brief() else "rests"
+}
+
+test "a walk excuses a green from when it began, or from the other phase's call if that's earlier" {
+  expect change_with_long_walk("waited=50 walking=long:60") == "0.0 0.0 0.0"
+  expect change_with_long_walk("waited=50 walking=long:62") fails :interval(2)
+  expect change_with_long_walk("waited=60 walking=long:1") == "59.0 59.0 59.0"
+  expect change_with_long_walk("waited=63 walking=long:1") fails :interval(3)
+}
+
+test "only a crosswalk that has had a walk excuses a green" {
+  expect change_with_long_walk("waited=50 walking=elm-walk:1") fails :interval(5)
+  expect change_with_long_walk("waited=50 walking=elm-walk:1,long:55") == "17.0 17.0 17.0"
 }
 
 test "a phase that's still to come takes as long as the crossing that's called" {

@@ -7,13 +7,11 @@ import ./snapshot { Snapshot }
 // How far the current interval has run past the latest time that the plan allows it. This is
 // negative if it still has time left.
 pub fn overrun(snapshot: Snapshot) -> Seconds {
+  claim (result > 0) == rules.interval_is_overdue(snapshot)
+
   phase = snapshot.current_phase()
   match snapshot.interval {
-    :green => if snapshot.is_resting() {
-      0
-    } else {
-      -with_crossings(snapshot, max_green_left(snapshot))
-    }
+    :green => if snapshot.is_resting() { 0 } else { -allowed_green_left(snapshot) }
     :yellow => snapshot.elapsed - phase.yellow
     :red => snapshot.elapsed - phase.red_clearance
   }
@@ -22,6 +20,11 @@ pub fn overrun(snapshot: Snapshot) -> Seconds {
 // The time until the current green, yellow or red clearance ends, unless the phase is resting.
 pub fn interval_left(snapshot: Snapshot) -> Range {
   proved require overrun(snapshot) <= 0
+  claim if snapshot.interval is :green {
+    every movement in snapshot.phases[snapshot.current].movements {
+      result.earliest >= rules.crossing_left(snapshot, movement)
+    }
+  }
 
   phase = snapshot.current_phase()
   match snapshot.interval {
@@ -143,15 +146,30 @@ fn with_crossings(snapshot: Snapshot, time: Seconds) -> Seconds {
   longest
 }
 
-// The maximum only starts to count once another phase has a call. A phase on recall always has one.
+// The green that the plan still allows. It starts no walk once another phase is waiting, so one
+// that began later excuses only as much as one that began at that moment.
+fn allowed_green_left(snapshot: Snapshot) -> Seconds {
+  timer = max_timer(snapshot)
+  var longest = max_green_left(snapshot)
+  for movement in snapshot.current_phase().movements {
+    age = snapshot.walk_age(movement) else continue
+    longest = max(longest, movement.crossing_time() - max(age, timer))
+  }
+
+  longest
+}
+
 fn max_green_left(snapshot: Snapshot) -> Seconds {
-  counted = if snapshot.has_other_recall() {
+  snapshot.current_phase().max_green - max_timer(snapshot)
+}
+
+// The maximum only starts to count once another phase has a call. A phase on recall always has one.
+fn max_timer(snapshot: Snapshot) -> Seconds {
+  if snapshot.has_other_recall() {
     snapshot.elapsed
   } else {
     min(snapshot.waited, snapshot.elapsed)
   }
-
-  snapshot.current_phase().max_green - counted
 }
 
 // A phase's queues drain side by side, so only the longest one adds to its green.

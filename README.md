@@ -84,9 +84,12 @@ Names and IDs are 1 to 32 letters, digits, dashes or underscores. NOTES.md has w
 - The likely time lies between the two bounds.
 - A movement that needs a call and has none never gets `waits`, and one that has a call never gets `no_call`.
 - Of the turns that make up a wait, no phase takes more of the likely time than the one that's blamed.
+- A report is called overdue just when "Overdue signals" says so, with the interval ahead of the call, and it then gets no forecast. Whatever walks it lists, a green gets none once its maximum has counted for longer than both that maximum and its phase's longest crossing.
+- A green's earliest end never comes before a crossing that's under way is over.
+- No movement's latest time is over the plan's limit on a wait.
 
 **Checked on every request:** the reply is at most three times its size.
 
-**Only tested:** the latest time, the likely time's value, the time until the current interval ends, reading plans and requests, and putting each movement's forecast on its line of the reply. The bounds in the server's replies are compared with a model controller that runs random plans and traffic. Every change has to fall within them, empty streets have to reach the earliest time, and full ones the latest, except for a walk that's called while its phase rests. The likely time is a rule of thumb, and hasn't been compared with real traffic.
+**Only tested:** that a signal that follows its plan is never called overdue, the number of seconds in an overdue error, the values of the latest time, the likely time and the time until the current interval ends, reading plans and requests, and putting each movement's forecast on its line of the reply. The bounds in the server's replies are compared with a model controller that runs random plans and traffic. It must never be called overdue, every change has to fall within the bounds, empty streets have to reach the earliest time, and full ones the latest, except for a walk that's called while its phase rests. The likely time is a rule of thumb, and hasn't been compared with real traffic.
 
 In src/, protocol.stet answers a datagram, request.stet reads it into a snapshot.stet, and forecast.stet adds up the turns from timing.stet. rules.stet has the terms that the proofs use, and controller.tests is the model.

@@ -65,6 +65,7 @@ pub fn forecast(snapshot: Snapshot) -> Forecast fails Overdue {
 // `target` is the position of the movement's phase.
 fn outlook(snapshot: Snapshot, target: Size, movement: Movement) -> Outlook {
   require target < snapshot.phases.size
+  proved require snapshot.phases[target].movements.has(movement)
   proved require timing.overrun(snapshot) <= 0
 
   // The earliest time is exactly what the minimum greens, crossings and clearances add up to. A
@@ -83,6 +84,12 @@ fn outlook(snapshot: Snapshot, target: Size, movement: Movement) -> Outlook {
   claim if result is :waits(_) {
     rules.has_call(snapshot, movement)
       or (movement.service is :with_phase and rules.is_called(snapshot, snapshot.phases[target]))
+  }
+
+  // A wait that's forecast as normal is never one that would be reported as overdue. A request
+  // can't name the next phase during a green.
+  claim if result is :waits(wait) and (snapshot.next is none or snapshot.interval is not :green) {
+    not rules.is_past_wait_limit(snapshot.phases, wait.time.latest)
   }
 
   // No call is forgotten, and nobody is told that a red light is green.
@@ -106,9 +113,15 @@ fn wait_for_phase(snapshot: Snapshot, target: Size) -> Wait {
   require target < snapshot.phases.size
   proved require timing.overrun(snapshot) <= 0
   claim result.time.earliest == rules.protected_wait(snapshot, target)
+  claim if snapshot.next is none or snapshot.interval is not :green {
+    not rules.is_past_wait_limit(snapshot.phases, result.time.latest)
+  }
 
   current = Turn { phase: snapshot.current_phase().name, time: timing.rest_of_turn(snapshot) }
   ahead = snapshot.phases_ahead_of(target)
     .map(phase => Turn { phase: phase.name, time: timing.turn(snapshot, phase) })
+  proof rules.phases_between_fit_in_cycle(snapshot, target)
+  prove ahead.sum(turn => turn.time.latest)
+    == rules.longest_cycle(rules.phases_between(snapshot, target))
   wait_through([current] + ahead)
 }

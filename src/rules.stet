@@ -87,8 +87,24 @@ pub spec fn longest_green(phase: Phase) -> Seconds {
   max(phase.max_green, longest(phase.movements.map(movement => whole_crossing(movement))))
 }
 
-pub spec fn longest_cycle(phases: [Phase]) -> Seconds {
-  phases.sum(phase => longest_green(phase) + phase.yellow + phase.red_clearance)
+pub spec fn longest_turn(phase: Phase) -> Seconds {
+  claim result >= 0
+
+  longest_green(phase) + phase.yellow + phase.red_clearance
+}
+
+pub spec fn longest_cycle(phases: [Phase]) -> Seconds { phases.sum(phase => longest_turn(phase)) }
+
+// No phase comes up twice on the way to `target`, and the current one only comes up again if the
+// next has already been chosen.
+pub proof fn phases_between_fit_in_cycle(snapshot: Snapshot, target: Size) {
+  require target < snapshot.phases.size
+
+  spec between = longest_cycle(phases_between(snapshot, target))
+  claim between <= longest_cycle(snapshot.phases)
+  claim if snapshot.next is none {
+    longest_turn(snapshot.phases[snapshot.current]) + between <= longest_cycle(snapshot.phases)
+  }
 }
 
 // Whether `time` is more than the longest cycle and any one clearance of the plan put together.

@@ -42,6 +42,9 @@ pub fn interval_left(snapshot: Snapshot) -> Range {
 pub fn rest_of_turn(snapshot: Snapshot) -> Range {
   proved require overrun(snapshot) <= 0
   claim result.earliest == rules.protected_now(snapshot)
+  spec current = snapshot.phases[snapshot.current]
+  claim result.latest - current.yellow - current.red_clearance
+    <= if snapshot.interval is :green { rules.longest_green(current) } else { 0 }
 
   phase = snapshot.current_phase()
   still_to_come: Seconds = match snapshot.interval {
@@ -57,6 +60,7 @@ pub fn rest_of_turn(snapshot: Snapshot) -> Range {
 // clearance.
 pub fn turn(snapshot: Snapshot, phase: Phase) -> Range {
   claim result.earliest == rules.protected_turn(snapshot, phase)
+  claim result.latest == rules.longest_turn(phase)
 
   // Whoever has pushed a button gets the whole crossing, even one that outlasts the maximum green.
   claim every movement in phase.movements {

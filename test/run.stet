@@ -52,6 +52,16 @@ fn check_largest_plan(socket: net.Socket) {
   }
 }
 
+// The limit is 16 turns of 14,400 seconds, and a yellow and red of 7,200.
+fn check_longest_wait(socket: net.Socket) {
+  at_limit = ask(socket, "{largest_request()} waited=237600".pad_end(max_udp_size))
+  if not at_limit.starts_with("ok 1\n") { panic("a wait of exactly the limit was refused") }
+  reply = ask(socket, "{largest_request()} waited=1000000000".pad_end(max_udp_size))
+  if reply != "error 1 a call should have been served at least 999762400.0 seconds ago\n" {
+    panic("wrong reply to the longest wait: {reply}")
+  }
+}
+
 fn check_largest_nonsense(socket: net.Socket) {
   start = "ask 2 big phase={name("p0")} interval=red elapsed="
   for request in [
@@ -79,6 +89,7 @@ fn main() {
 
   :ok(socket) = Udp.connect("127.0.0.1", port) else panic("there's no socket")
   check_largest_plan(socket)
+  check_longest_wait(socket)
   check_largest_nonsense(socket)
   if exec.stop(server, :term, 10s) is not :exited(0) { panic("the server didn't stop cleanly") }
 }

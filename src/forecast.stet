@@ -79,6 +79,11 @@ fn outlook(snapshot: Snapshot, target: Size, movement: Movement) -> Outlook {
       }
   }
 
+  // The latest time is exactly what they add up to if every phase takes all that it may.
+  claim if result is :waits(wait) {
+    wait.time.latest == rules.latest_green(snapshot, target, movement)
+  }
+
   // A movement that needs a call and has none is never promised a green, and nor is any movement
   // of a phase that can be skipped.
   claim if result is :waits(_) {
@@ -113,6 +118,7 @@ fn wait_for_phase(snapshot: Snapshot, target: Size) -> Wait {
   require target < snapshot.phases.size
   proved require timing.overrun(snapshot) <= 0
   claim result.time.earliest == rules.protected_wait(snapshot, target)
+  claim result.time.latest == rules.longest_wait(snapshot, target)
   claim if snapshot.next is none or snapshot.interval is not :green {
     not rules.is_past_wait_limit(snapshot.phases, result.time.latest)
   }

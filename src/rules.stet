@@ -50,18 +50,26 @@ pub spec fn longest(times: [Seconds]) -> Seconds {
   max(longest(times[..times.size - 1]), last)
 }
 
+// The time until everyone who is crossing in this green has finished.
+pub spec fn crossings_left(snapshot: Snapshot) -> Seconds {
+  movements = snapshot.phases[snapshot.current].movements
+  longest(movements.map(movement => crossing_left(snapshot, movement)))
+}
+
+// The least that's left of the current interval.
+pub spec fn earliest_end(snapshot: Snapshot) -> Seconds {
+  phase = snapshot.phases[snapshot.current]
+  match snapshot.interval {
+    :green => max(phase.min_green - snapshot.elapsed, crossings_left(snapshot))
+    :yellow => phase.yellow - snapshot.elapsed
+    :red => phase.red_clearance - snapshot.elapsed
+  }
+}
+
 // The time that the current phase still needs for its minimum green, its crossings and both
 // clearances.
 pub spec fn protected_now(snapshot: Snapshot) -> Seconds {
-  phase = snapshot.phases[snapshot.current]
-  match snapshot.interval {
-    :green => {
-      crossings = longest(phase.movements.map(movement => crossing_left(snapshot, movement)))
-      max(phase.min_green - snapshot.elapsed, crossings) + phase.yellow + phase.red_clearance
-    }
-    :yellow => phase.yellow - snapshot.elapsed + phase.red_clearance
-    :red => phase.red_clearance - snapshot.elapsed
-  }
+  earliest_end(snapshot) + clearances_to_come(snapshot)
 }
 
 // The same for a phase that's still to come. It needs none if it can be skipped.
@@ -94,6 +102,42 @@ pub spec fn longest_turn(phase: Phase) -> Seconds {
 }
 
 pub spec fn longest_cycle(phases: [Phase]) -> Seconds { phases.sum(phase => longest_turn(phase)) }
+
+// The most that's left of the current interval. A green may run to its maximum, and past that for
+// a crossing.
+pub spec fn latest_end(snapshot: Snapshot) -> Seconds {
+  phase = snapshot.phases[snapshot.current]
+  match snapshot.interval {
+    :green => max(phase.max_green - time_contested(snapshot), crossings_left(snapshot))
+    :yellow => phase.yellow - snapshot.elapsed
+    :red => phase.red_clearance - snapshot.elapsed
+  }
+}
+
+// The current phase's yellow and red, unless they've already begun.
+pub spec fn clearances_to_come(snapshot: Snapshot) -> Seconds {
+  phase = snapshot.phases[snapshot.current]
+  match snapshot.interval {
+    :green => phase.yellow + phase.red_clearance
+    :yellow => phase.red_clearance
+    :red => 0
+  }
+}
+
+// The time until `target` next turns green, if no phase is skipped and each takes all that it may.
+pub spec fn longest_wait(snapshot: Snapshot, target: Size) -> Seconds {
+  latest_end(snapshot)
+    + clearances_to_come(snapshot)
+    + longest_cycle(phases_between(snapshot, target))
+}
+
+// The same for one movement. A resting phase repeats a walk when its last crossing is over, but a
+// call that comes just before then puts it off for a whole cycle.
+pub spec fn latest_green(snapshot: Snapshot, target: Size, movement: Movement) -> Seconds {
+  if not rests_in(snapshot, target) { return longest_wait(snapshot, target) }
+  left = crossing_left(snapshot, movement)
+  if left == 0 { 0 } else { left + longest_cycle(snapshot.phases) }
+}
 
 // No phase comes up twice on the way to `target`, and the current one only comes up again if the
 // next has already been chosen.

@@ -20,6 +20,8 @@ pub fn overrun(snapshot: Snapshot) -> Seconds {
 // The time until the current green, yellow or red clearance ends, unless the phase is resting.
 pub fn interval_left(snapshot: Snapshot) -> Range {
   proved require overrun(snapshot) <= 0
+  claim result.earliest == rules.earliest_end(snapshot)
+  claim result.latest == rules.latest_end(snapshot)
   claim if snapshot.interval is :green {
     every movement in snapshot.phases[snapshot.current].movements {
       result.earliest >= rules.crossing_left(snapshot, movement)
@@ -42,6 +44,7 @@ pub fn interval_left(snapshot: Snapshot) -> Range {
 pub fn rest_of_turn(snapshot: Snapshot) -> Range {
   proved require overrun(snapshot) <= 0
   claim result.earliest == rules.protected_now(snapshot)
+  claim result.latest == rules.latest_end(snapshot) + rules.clearances_to_come(snapshot)
   spec current = snapshot.phases[snapshot.current]
   claim result.latest - current.yellow - current.red_clearance
     <= if snapshot.interval is :green { rules.longest_green(current) } else { 0 }
@@ -95,6 +98,8 @@ pub fn turn(snapshot: Snapshot, phase: Phase) -> Range {
 // last crossing is over. But if another phase is called first, it has to wait for a whole cycle.
 pub fn until_walk_repeats(snapshot: Snapshot, movement: Movement) -> Range {
   claim result.earliest == rules.crossing_left(snapshot, movement)
+  claim result.latest
+    == if result.earliest == 0 { 0 } else { result.earliest + rules.longest_cycle(snapshot.phases) }
 
   left = crossing_left(snapshot, movement) else return Range.exactly(0)
   if left <= 0 { return Range.exactly(0) }
@@ -142,6 +147,8 @@ fn crossing_left(snapshot: Snapshot, movement: Movement) -> Seconds? {
 
 // Lengthens a time that's left in the current green, so that it covers every crossing.
 fn with_crossings(snapshot: Snapshot, time: Seconds) -> Seconds {
+  claim if time >= 0 { result == max(time, rules.crossings_left(snapshot)) }
+
   var longest = time
   for movement in snapshot.current_phase().movements {
     if crossing_left(snapshot, movement) is some(left) { longest = max(longest, left) }
@@ -169,6 +176,8 @@ fn max_green_left(snapshot: Snapshot) -> Seconds {
 
 // The maximum only starts to count once another phase has a call. A phase on recall always has one.
 fn max_timer(snapshot: Snapshot) -> Seconds {
+  claim result == rules.time_contested(snapshot)
+
   if snapshot.has_other_recall() {
     snapshot.elapsed
   } else {

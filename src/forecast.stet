@@ -79,7 +79,17 @@ fn outlook(snapshot: Snapshot, target: Size, movement: Movement) -> Outlook {
       }
   }
 
-  // The latest time is exactly what they add up to if every phase takes all that it may.
+  // The likely time adds the extensions for the vehicles that are waiting now.
+  claim if result is :waits(wait) {
+    wait.time.likely
+      == if rules.rests_in(snapshot, target) {
+        rules.crossing_left(snapshot, movement)
+      } else {
+        rules.likely_wait(snapshot, target)
+      }
+  }
+
+  // The latest time is exactly what the turns add up to if every phase takes all that it may.
   claim if result is :waits(wait) {
     wait.time.latest == rules.latest_green(snapshot, target, movement)
   }
@@ -118,6 +128,7 @@ fn wait_for_phase(snapshot: Snapshot, target: Size) -> Wait {
   require target < snapshot.phases.size
   proved require timing.overrun(snapshot) <= 0
   claim result.time.earliest == rules.protected_wait(snapshot, target)
+  claim result.time.likely == rules.likely_wait(snapshot, target)
   claim result.time.latest == rules.longest_wait(snapshot, target)
   claim if snapshot.next is none or snapshot.interval is not :green {
     not rules.is_past_wait_limit(snapshot.phases, result.time.latest)

@@ -139,6 +139,46 @@ pub spec fn latest_green(snapshot: Snapshot, target: Size, movement: Movement) -
   if left == 0 { 0 } else { left + longest_cycle(snapshot.phases) }
 }
 
+// The vehicles that are waiting for a movement. Pedestrians aren't a queue, however many there are.
+pub spec fn queue(snapshot: Snapshot, movement: Movement) -> Int {
+  if movement.crosswalk is none { snapshot.calls.get(movement.name) else 0 } else { 0 }
+}
+
+pub spec fn longest_queue(snapshot: Snapshot, movements: [Movement]) -> Int {
+  claim every movement in movements { queue(snapshot, movement) <= result }
+  claim result == 0 or any movement in movements { queue(snapshot, movement) == result }
+
+  last = movements.last() else return 0
+  max(longest_queue(snapshot, movements[..movements.size - 1]), queue(snapshot, last))
+}
+
+// Each vehicle in a phase's longest queue adds one extension to its minimum green.
+pub spec fn extensions(snapshot: Snapshot, phase: Phase) -> Seconds {
+  phase.extension * longest_queue(snapshot, phase.movements)
+}
+
+// What's likely to be left of the current interval. No queue extends a green past its maximum.
+pub spec fn likely_end(snapshot: Snapshot) -> Seconds {
+  if snapshot.interval is not :green { return earliest_end(snapshot) }
+  phase = snapshot.phases[snapshot.current]
+  wanted = max(phase.min_green - snapshot.elapsed, 0) + extensions(snapshot, phase)
+  max(min(wanted, phase.max_green - time_contested(snapshot)), crossings_left(snapshot))
+}
+
+pub spec fn likely_now(snapshot: Snapshot) -> Seconds {
+  likely_end(snapshot) + clearances_to_come(snapshot)
+}
+
+pub spec fn likely_turn(snapshot: Snapshot, phase: Phase) -> Seconds {
+  if not is_called(snapshot, phase) { return 0 }
+  vehicles = min(phase.min_green + extensions(snapshot, phase), phase.max_green)
+  max(vehicles + phase.yellow + phase.red_clearance, protected_turn(snapshot, phase))
+}
+
+pub spec fn likely_wait(snapshot: Snapshot, target: Size) -> Seconds {
+  likely_now(snapshot) + phases_between(snapshot, target).sum(phase => likely_turn(snapshot, phase))
+}
+
 // No phase comes up twice on the way to `target`, and the current one only comes up again if the
 // next has already been chosen.
 pub proof fn phases_between_fit_in_cycle(snapshot: Snapshot, target: Size) {

@@ -21,6 +21,7 @@ pub fn overrun(snapshot: Snapshot) -> Seconds {
 pub fn interval_left(snapshot: Snapshot) -> Range {
   proved require overrun(snapshot) <= 0
   claim result.earliest == rules.earliest_end(snapshot)
+  claim result.likely == rules.likely_end(snapshot)
   claim result.latest == rules.latest_end(snapshot)
   claim if snapshot.interval is :green {
     every movement in snapshot.phases[snapshot.current].movements {
@@ -44,6 +45,7 @@ pub fn interval_left(snapshot: Snapshot) -> Range {
 pub fn rest_of_turn(snapshot: Snapshot) -> Range {
   proved require overrun(snapshot) <= 0
   claim result.earliest == rules.protected_now(snapshot)
+  claim result.likely == rules.likely_now(snapshot)
   claim result.latest == rules.latest_end(snapshot) + rules.clearances_to_come(snapshot)
   spec current = snapshot.phases[snapshot.current]
   claim result.latest - current.yellow - current.red_clearance
@@ -63,6 +65,7 @@ pub fn rest_of_turn(snapshot: Snapshot) -> Range {
 // clearance.
 pub fn turn(snapshot: Snapshot, phase: Phase) -> Range {
   claim result.earliest == rules.protected_turn(snapshot, phase)
+  claim result.likely == rules.likely_turn(snapshot, phase)
   claim result.latest == rules.longest_turn(phase)
 
   // Whoever has pushed a button gets the whole crossing, even one that outlasts the maximum green.
@@ -98,6 +101,7 @@ pub fn turn(snapshot: Snapshot, phase: Phase) -> Range {
 // last crossing is over. But if another phase is called first, it has to wait for a whole cycle.
 pub fn until_walk_repeats(snapshot: Snapshot, movement: Movement) -> Range {
   claim result.earliest == rules.crossing_left(snapshot, movement)
+  claim result.likely == result.earliest
   claim result.latest
     == if result.earliest == 0 { 0 } else { result.earliest + rules.longest_cycle(snapshot.phases) }
 
@@ -187,6 +191,8 @@ fn max_timer(snapshot: Snapshot) -> Seconds {
 
 // A phase's queues drain side by side, so only the longest one adds to its green.
 fn extensions(snapshot: Snapshot, phase: Phase) -> Seconds {
+  claim result == rules.extensions(snapshot, phase)
+
   // Pedestrians cross together, so however many there are, they extend nothing.
   claim if every movement in phase.movements {
     movement.crosswalk is not none or not snapshot.calls.has(movement.name)

@@ -11,6 +11,7 @@ pub data Wait { time: Range, because: Name }
 pub fn wait_through(turns: [Turn]) -> Wait {
   require not turns.is_empty()
   claim result.time.earliest == turns.sum(turn => turn.time.earliest)
+  claim result.time.likely == turns.sum(turn => turn.time.likely)
   claim result.time.latest == turns.sum(turn => turn.time.latest)
 
   // The phase that's blamed has a turn in this wait, and no other is likely to take more of it.

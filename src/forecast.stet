@@ -4,7 +4,7 @@ import ./range { Range }
 import ./rules
 import ./snapshot { Snapshot }
 import ./timing
-import ./wait { Turn, Wait, wait_through }
+import ./wait { Turn, Wait, time_held, wait_through }
 
 pub type Outlook =
   | green        // it's green now, or shows walk
@@ -94,6 +94,22 @@ fn outlook(snapshot: Snapshot, target: Size, movement: Movement) -> Outlook {
     wait.time.latest == rules.latest_green(snapshot, target, movement)
   }
 
+  // The blame goes to the phase that takes most of this movement's likely time.
+  claim if result is :waits(wait) {
+    if rules.rests_in(snapshot, target) {
+      wait.because == snapshot.phases[target].name
+    } else {
+      rules.is_to_blame(snapshot, target, wait.because)
+    }
+  }
+
+  // Nobody is sent to look at a phase that isn't running and has no call.
+  claim if result is :waits(wait) {
+    wait.because == snapshot.phases[snapshot.current].name or any phase in snapshot.phases {
+      phase.name == wait.because and rules.is_called(snapshot, phase)
+    }
+  }
+
   // A movement that needs a call and has none is never promised a green, and nor is any movement
   // of a phase that can be skipped.
   claim if result is :waits(_) {
@@ -130,15 +146,45 @@ fn wait_for_phase(snapshot: Snapshot, target: Size) -> Wait {
   claim result.time.earliest == rules.protected_wait(snapshot, target)
   claim result.time.likely == rules.likely_wait(snapshot, target)
   claim result.time.latest == rules.longest_wait(snapshot, target)
+  claim rules.is_to_blame(snapshot, target, result.because)
   claim if snapshot.next is none or snapshot.interval is not :green {
     not rules.is_past_wait_limit(snapshot.phases, result.time.latest)
+  }
+
+  turns = turns_before(snapshot, target)
+  wait = wait_through(turns)
+  proof rules.phases_between_fit_in_cycle(snapshot, target)
+  spec in_order = rules.running_order(snapshot, target)
+  prove every at, phase in in_order {
+    time_held(turns, turns[at].phase) == rules.likely_share(snapshot, target, phase.name)
+  }
+
+  prove time_held(turns, wait.because) == rules.likely_share(snapshot, target, wait.because)
+  prove in_order.find_where(phase => phase.name == wait.because)
+    == turns.find_where(turn => turn.phase == wait.because)
+  wait
+}
+
+// The rest of the current turn, and then each one that may come before `target` is green.
+fn turns_before(snapshot: Snapshot, target: Size) -> List<Turn> {
+  require target < snapshot.phases.size
+  proved require timing.overrun(snapshot) <= 0
+  claim result.sum(turn => turn.time.earliest) == rules.protected_wait(snapshot, target)
+  claim result.sum(turn => turn.time.likely) == rules.likely_wait(snapshot, target)
+  claim result.sum(turn => turn.time.latest) == rules.longest_wait(snapshot, target)
+  spec in_order = rules.running_order(snapshot, target)
+  claim result.size == in_order.size
+    and every at, turn in result { turn.phase == in_order[at].name }
+  claim every name: Name {
+    time_held(result, name) == rules.likely_share(snapshot, target, name)
   }
 
   current = Turn { phase: snapshot.current_phase().name, time: timing.rest_of_turn(snapshot) }
   ahead = snapshot.phases_ahead_of(target)
     .map(phase => Turn { phase: phase.name, time: timing.turn(snapshot, phase) })
-  proof rules.phases_between_fit_in_cycle(snapshot, target)
-  prove ahead.sum(turn => turn.time.latest)
-    == rules.longest_cycle(rules.phases_between(snapshot, target))
-  wait_through([current] + ahead)
+  spec between = rules.phases_between(snapshot, target)
+  prove ahead.sum(turn => turn.time.latest) == rules.longest_cycle(between)
+  prove ahead.sum(turn => turn.time.likely)
+    == between.sum(phase => rules.likely_turn(snapshot, phase))
+  [current] + ahead
 }

@@ -179,6 +179,30 @@ pub spec fn likely_wait(snapshot: Snapshot, target: Size) -> Seconds {
   likely_now(snapshot) + phases_between(snapshot, target).sum(phase => likely_turn(snapshot, phase))
 }
 
+// The phases that a wait for `target` is spent on, in the order that they run.
+pub spec fn running_order(snapshot: Snapshot, target: Size) -> [Phase] {
+  [snapshot.phases[snapshot.current]] + phases_between(snapshot, target)
+}
+
+// How much of the likely wait is spent on the phase called `name`, over all of its turns.
+pub spec fn likely_share(snapshot: Snapshot, target: Size, name: Str) -> Seconds {
+  now = if snapshot.phases[snapshot.current].name == name { likely_now(snapshot) } else { 0 }
+  now + phases_between(snapshot, target).sum(phase => {
+    if phase.name == name { likely_turn(snapshot, phase) } else { 0 }
+  })
+}
+
+// Whether no phase takes more of the wait than `name` does, and none that runs first takes as much.
+pub spec fn is_to_blame(snapshot: Snapshot, target: Size, name: Str) -> Bool {
+  in_order = running_order(snapshot, target)
+  share = likely_share(snapshot, target, name)
+  at = in_order.find_where(phase => phase.name == name) else return false
+  every position, phase in in_order {
+    other = likely_share(snapshot, target, phase.name)
+    if position < at { other < share } else { other <= share }
+  }
+}
+
 // No phase comes up twice on the way to `target`, and the current one only comes up again if the
 // next has already been chosen.
 pub proof fn phases_between_fit_in_cycle(snapshot: Snapshot, target: Size) {

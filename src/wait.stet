@@ -20,6 +20,11 @@ pub fn wait_through(turns: [Turn]) -> Wait {
     time_held(turns, turn.phase) <= time_held(turns, result.because)
   }
 
+  // A phase that runs before it is likely to take less.
+  claim every turn in turns[..turns.find_where(turn => turn.phase == result.because) else 0] {
+    time_held(turns, turn.phase) < time_held(turns, result.because)
+  }
+
   var time = Range.exactly(0)
   for turn in turns { time = time.plus(turn.time) }
   longest =
@@ -34,6 +39,6 @@ fn likely_share(turns: [Turn], phase: Str) -> Seconds {
   turns.filter(turn => turn.phase == phase).sum(turn => turn.time.likely)
 }
 
-spec fn time_held(turns: [Turn], phase: Str) -> Seconds {
+pub spec fn time_held(turns: [Turn], phase: Str) -> Seconds {
   turns.sum(turn => if turn.phase == phase { turn.time.likely } else { 0 })
 }

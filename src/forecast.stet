@@ -23,12 +23,23 @@ pub type Overdue =
 
 pub fn forecast(snapshot: Snapshot) -> Forecast fails Overdue {
   // A signal gets a forecast just when neither its interval nor a call is overdue.
-  claim if rules.interval_is_overdue(snapshot) {
+  claim if rules.interval_is_overdue(snapshot, grace: 0) {
     fails :interval(_)
-  } else if rules.call_is_overdue(snapshot) {
+  } else if rules.call_is_overdue(snapshot, grace: 0) {
     fails :call(_)
   } else {
     succeeds
+  }
+
+  // An error's time is just how much more the plan would have to allow for it to go away.
+  claim if fails :interval(by) {
+    rules.interval_is_overdue(snapshot, grace: by - 0.1)
+      and not rules.interval_is_overdue(snapshot, grace: by)
+  }
+
+  claim if fails :call(by) {
+    rules.call_is_overdue(snapshot, grace: by - 0.1)
+      and not rules.call_is_overdue(snapshot, grace: by)
   }
 
   // Whatever walks it shows, a green can't pass for normal once it has kept another phase waiting

@@ -224,8 +224,9 @@ pub spec fn is_past_wait_limit(phases: [Phase], time: Seconds) -> Bool {
   }
 }
 
-pub spec fn call_is_overdue(snapshot: Snapshot) -> Bool {
-  another_is_called(snapshot) and is_past_wait_limit(snapshot.phases, snapshot.waited)
+// Whether another phase's call has waited past the plan's limit, by more than `grace`.
+pub spec fn call_is_overdue(snapshot: Snapshot, grace: Seconds) -> Bool {
+  another_is_called(snapshot) and is_past_wait_limit(snapshot.phases, snapshot.waited - grace)
 }
 
 // How long the current green is known to have kept another phase waiting.
@@ -238,20 +239,22 @@ pub spec fn time_contested(snapshot: Snapshot) -> Seconds {
 }
 
 // Whether a crossing is under way, and still would be if it had begun while the plan allowed that.
-pub spec fn excuses_green(snapshot: Snapshot, movement: Movement) -> Bool {
+// It's given `grace` on top of its own time.
+pub spec fn excuses_green(snapshot: Snapshot, movement: Movement, grace: Seconds) -> Bool {
   has_begun = snapshot.walking.has(movement.name) or movement.service is not :on_call
   age = snapshot.walking.get(movement.name) else snapshot.elapsed
-  whole = whole_crossing(movement)
-  has_begun and age <= whole and time_contested(snapshot) <= whole
+  allowed = whole_crossing(movement) + grace
+  has_begun and age <= allowed and time_contested(snapshot) <= allowed
 }
 
-pub spec fn interval_is_overdue(snapshot: Snapshot) -> Bool {
+// Whether the current interval has outlasted its plan by more than `grace`.
+pub spec fn interval_is_overdue(snapshot: Snapshot, grace: Seconds) -> Bool {
   phase = snapshot.phases[snapshot.current]
   match snapshot.interval {
     :green => another_is_called(snapshot)
-      and time_contested(snapshot) > phase.max_green
-      and every movement in phase.movements { not excuses_green(snapshot, movement) }
-    :yellow => snapshot.elapsed > phase.yellow
-    :red => snapshot.elapsed > phase.red_clearance
+      and time_contested(snapshot) > phase.max_green + grace
+      and every movement in phase.movements { not excuses_green(snapshot, movement, grace) }
+    :yellow => snapshot.elapsed > phase.yellow + grace
+    :red => snapshot.elapsed > phase.red_clearance + grace
   }
 }

@@ -7,7 +7,11 @@ import ./snapshot { Snapshot }
 // How far the current interval has run past the latest time that the plan allows it. This is
 // negative if it still has time left.
 pub fn overrun(snapshot: Snapshot) -> Seconds {
-  claim (result > 0) == rules.interval_is_overdue(snapshot)
+  claim (result > 0) == rules.interval_is_overdue(snapshot, grace: 0)
+  claim if result > 0 {
+    rules.interval_is_overdue(snapshot, grace: result - 0.1)
+      and not rules.interval_is_overdue(snapshot, grace: result)
+  }
 
   phase = snapshot.current_phase()
   match snapshot.interval {

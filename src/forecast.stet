@@ -55,6 +55,31 @@ pub fn forecast(snapshot: Snapshot) -> Forecast fails Overdue {
     }
   }
 
+  // A green rests just when no other phase has a call. Any other interval has an end.
+  claim if succeeds {
+    (result.interval_left is none) == rules.rests_in(snapshot, snapshot.current)
+  }
+
+  claim if succeeds and result.interval_left is some(left) {
+    left.earliest == rules.earliest_end(snapshot)
+      and left.likely == rules.likely_end(snapshot)
+      and left.latest == rules.latest_end(snapshot)
+  }
+
+  // The list has each of the plan's movements, in order, with its own outlook, and nothing else.
+  claim if succeeds {
+    result.movements.size == snapshot.phases.sum(phase => phase.movements.size)
+  }
+
+  claim if succeeds {
+    every target, phase in snapshot.phases {
+      every at, movement in phase.movements {
+        result.movements.get(rules.movements_before(snapshot.phases, target) + at)
+          == (movement.name, outlook(snapshot, target, movement))
+      }
+    }
+  }
+
   overrun = timing.overrun(snapshot)
   if overrun > 0 { fail :interval(overrun) }
   excess_wait = snapshot.waited - timing.wait_limit(snapshot.phases)
@@ -137,6 +162,13 @@ fn outlook(snapshot: Snapshot, target: Size, movement: Movement) -> Outlook {
   // No call is forgotten, and nobody is told that a red light is green.
   claim if rules.has_call(snapshot, movement) { result is not :no_call }
   claim if result is :green { target == snapshot.current and snapshot.interval is :green }
+
+  // It's `green` just when it may go now, and otherwise `waits` just when its green is sure to
+  // come.
+  claim (result is :green) == rules.shows_green(snapshot, target, movement)
+  claim if result is not :green {
+    (result is :waits(_)) == rules.is_promised(snapshot, target, movement)
+  }
 
   if snapshot.is_green(target) {
     if snapshot.may_go(movement) { return :green }

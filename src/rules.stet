@@ -20,6 +20,31 @@ pub spec fn rests_in(snapshot: Snapshot, target: Size) -> Bool {
   target == snapshot.current and snapshot.interval is :green and not another_is_called(snapshot)
 }
 
+// Whether a movement of phase `target` is green, or shows walk.
+pub spec fn shows_green(snapshot: Snapshot, target: Size, movement: Movement) -> Bool {
+  if target != snapshot.current or snapshot.interval is not :green { return false }
+  crosswalk = movement.crosswalk else return true
+  crossing_left(snapshot, movement) > crosswalk.clearance
+}
+
+// Whether a movement that isn't green is sure to be: it has a call, or it goes with a phase that
+// will start again. A call that's being served now won't bring its phase back.
+pub spec fn is_promised(snapshot: Snapshot, target: Size, movement: Movement) -> Bool {
+  if has_call(snapshot, movement) { return true }
+  phase = snapshot.phases.get(target) else return false
+  movement.service is :with_phase
+    and not rests_in(snapshot, target)
+    and any neighbor in phase.movements {
+      neighbor.service is :recall
+        or (has_call(snapshot, neighbor) and not shows_green(snapshot, target, neighbor))
+    }
+}
+
+// How many movements the plan lists ahead of phase `target`'s.
+pub spec fn movements_before(phases: [Phase], target: Int) -> Int {
+  phases.first_items(target).sum(phase => phase.movements.size)
+}
+
 // The phases that have their chance to run before `target` next does.
 pub spec fn phases_between(snapshot: Snapshot, target: Size) -> [Phase] {
   first = snapshot.next else (snapshot.current + 1)

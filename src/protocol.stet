@@ -2,7 +2,9 @@
 import ./forecast { Outlook }
 import ./plan { Plans, is_name }
 import ./range { Range }
+import ./reply_rules
 import ./request
+import ./snapshot { Snapshot }
 
 // A sender's address can be forged, so a reply that was much larger than its request could be used
 // to flood someone else. This is the ratio that QUIC allows.
@@ -28,6 +30,23 @@ fn full_reply(plans: Plans, id: Str, words: [Str]) -> Text {
   name = words.first() else return "error {id} name the intersection\n"
   plan = plans.find(name) else return "error {id} there's no plan for that intersection\n"
   snapshot = request.read_snapshot(plan, words[1..]) catch e { return "error {id} {e.message()}\n" }
+  forecast_reply(id, snapshot)
+}
+
+fn forecast_reply(id: Str, snapshot: Snapshot) -> Text {
+  // The reply spells out the forecast, line by line, or else the time by which it's overdue.
+  claim if forecast.forecast(snapshot) returns expected {
+    result == reply_rules.ok(id, snapshot, expected)
+  }
+
+  claim if forecast.forecast(snapshot) fails :interval(by) {
+    result == reply_rules.overdue_interval(id, snapshot, by)
+  }
+
+  claim if forecast.forecast(snapshot) fails :call(by) {
+    result == reply_rules.overdue_call(id, by)
+  }
+
   phase = "phase {snapshot.current_phase().name} {snapshot.interval.name}"
   forecast = forecast.forecast(snapshot) catch overdue {
     return match overdue {
@@ -38,7 +57,10 @@ fn full_reply(plans: Plans, id: Str, words: [Str]) -> Text {
 
   change = if forecast.interval_left is some(left) { "ends {range_fields(left)}" } else { "rests" }
   var reply = "ok {id}\n{phase} {change}\n"
-  for (movement, outlook) in forecast.movements {
+  spec heading = reply
+  for at, (movement, outlook) in forecast.movements {
+    invariant reply == heading.bytes + reply_rules.movement_lines(forecast.movements[..at])
+
     reply.add("movement {movement} {outlook_fields(outlook)}\n")
   }
 
@@ -46,6 +68,8 @@ fn full_reply(plans: Plans, id: Str, words: [Str]) -> Text {
 }
 
 fn outlook_fields(outlook: Outlook) -> Text {
+  claim result == reply_rules.outlook_words(outlook)
+
   match outlook {
     :green => "green"
     :no_call => "no_call"
@@ -54,5 +78,7 @@ fn outlook_fields(outlook: Outlook) -> Text {
 }
 
 fn range_fields(range: Range) -> Text {
+  claim result == reply_rules.times(range)
+
   "earliest={range.earliest} likely={range.likely} latest={range.latest}"
 }

@@ -12,6 +12,9 @@ import ./protocol
 
 const max_datagram_size = 65_535
 
+// The claims on `answer` cover every reply, and package.stet allows no other way to send.
+claim never uses Udp.reply except [answer]
+
 data Options is cli.Cli {
   listen: net.Address,  // where testers send their requests
   plans: cli.File,      // the timing plans, in JSON
@@ -35,6 +38,13 @@ fn answer(socket: net.Socket, plans: Plans, datagram: Datagram) {
   }
 
   claim Udp.reply.calls.size <= 1
+
+  // What's sent is the reply to this datagram, and it's sent whenever there is one.
+  claim before Udp.reply(_, _, bytes) {
+    protocol.respond(plans, datagram.bytes) is some(expected) and bytes == expected
+  }
+
+  claim if protocol.respond(plans, datagram.bytes) is not none { Udp.reply called }
 
   reply = protocol.respond(plans, datagram.bytes) else return
   _ = Udp.reply(socket, datagram.sender, reply)  // Like any datagram, this one may be lost.

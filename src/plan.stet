@@ -68,5 +68,11 @@ pub fn Plan.has_movement(self, name: Str) -> Bool {
 }
 
 pub fn Plans.find(self, name: Str) -> read Plan? {
+  claim if result is some(plan) {
+    plan.name == name and @intersections.has(plan)
+  } else {
+    every plan in @intersections { plan.name != name }
+  }
+
   @intersections.first_where(plan => plan.name == name)
 }

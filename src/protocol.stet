@@ -15,6 +15,18 @@ const max_amplification = 3
 pub fn respond(plans: Plans, datagram: [u8]) -> Text? {
   claim if result is some(reply) { reply.size <= 3 * datagram.size }
 
+  // A request gets the reply to its own words if that fits, and otherwise at most a size to pad to.
+  claim if datagram.utf8()?.words().list() is some(all) and all is ["ask", id, ..] and is_name(id) {
+    spec full = full_reply(plans, id, all[2..])
+    if full.size <= 3 * datagram.size {
+      result == full
+    } else {
+      result is none or result == "pad {id} {full.size.ceil_div(3)}\n"
+    }
+  } else {
+    result is none
+  }
+
   words = (try datagram.utf8()).words().list()
   ["ask", id, ..] = words[..] else return none
   if not is_name(id) { return none }
@@ -27,6 +39,15 @@ pub fn respond(plans: Plans, datagram: [u8]) -> Text? {
 }
 
 fn full_reply(plans: Plans, id: Str, words: [Str]) -> Text {
+  // The forecast is for the intersection that's named, and the snapshot that its fields describe.
+  claim if words.first() is some(name)
+      and plans.find(name) is some(plan)
+      and request.read_snapshot(plan, words[1..]) returns snapshot {
+    result == forecast_reply(id, snapshot)
+  } else {
+    result.starts_with("error {id} ")
+  }
+
   name = words.first() else return "error {id} name the intersection\n"
   plan = plans.find(name) else return "error {id} there's no plan for that intersection\n"
   snapshot = request.read_snapshot(plan, words[1..]) catch e { return "error {id} {e.message()}\n" }

@@ -1,5 +1,6 @@
 // Reads the fields of a request, such as `phase=elm elapsed=12.5 calls=oak-north:3,elm-left`.
 import ./plan { Name, Phase, Plan, Seconds, is_name }
+import ./request_rules { are_calls, are_walks, value }
 import ./snapshot { Elapsed, Interval, QueueSize, Snapshot }
 
 pub type Field = phase | interval | elapsed | calls | waited | walking | next
@@ -43,6 +44,34 @@ pub fn BadRequest.message(self) -> Text {
 }
 
 pub fn read_snapshot(plan: Plan, words: [Str]) -> Snapshot fails BadRequest {
+  // Each part of the snapshot is what its own field says, or that field's default.
+  claim if succeeds { result.phases == plan.phases }
+  claim if succeeds { value(words, "phase") == result.phases[result.current].name }
+  claim if succeeds {
+    (value(words, "interval") else "green") == result.interval.name
+  }
+
+  claim if succeeds {
+    value(words, "elapsed") is some(text) and Seconds.read(text) == result.elapsed
+  }
+
+  claim if succeeds {
+    Seconds.read(value(words, "waited") else "0") == result.waited
+  }
+
+  claim if succeeds { are_calls(result.calls, value(words, "calls") else "none") }
+  claim if succeeds {
+    are_walks(result.walking, value(words, "walking") else "none")
+  }
+
+  claim if succeeds {
+    if result.next is some(next) {
+      value(words, "next") == result.phases[next].name
+    } else {
+      value(words, "next") is none
+    }
+  }
+
   fields = read_fields(words)
   current = find_phase(plan, :phase, fields.get(:phase) else fail :missing_field(:phase))
   interval = Interval.from_name(fields.get(:interval) else "green") else fail :bad_value(:interval)
@@ -70,12 +99,16 @@ pub fn read_snapshot(plan: Plan, words: [Str]) -> Snapshot fails BadRequest {
 }
 
 fn read_fields(words: [Str]) -> Map<Field, Text> fails BadRequest {
+  claim if succeeds {
+    every field: Field { result.get(field) == value(words, field.name) }
+  }
+
   var fields = Map<Field, Text>()
   for word in words {
-    (key, value) = word.cut('=')
+    (key, text) = word.cut('=')
     field = Field.from_name(key) else fail :unknown_field
     if fields.has(field) { fail :repeated_field(field) }
-    fields[field] = value else fail :bad_value(field)
+    fields[field] = text else fail :bad_value(field)
   }
 
   fields
@@ -103,6 +136,8 @@ fn list_items(text: Str) -> List<Str> {
 fn read_queue_size(text: Str) -> QueueSize? { QueueSize.of(try text.parse_digits(10)) }
 
 fn read_calls(plan: Plan, text: Str) -> Map<Text, QueueSize> fails BadRequest {
+  claim if succeeds { are_calls(result, text) }
+
   var calls = Map<Text, QueueSize>()
   for item in list_items(text) {
     (movement, count) = item.cut(':')
@@ -121,6 +156,8 @@ fn crosswalk_names(phase: Phase) -> List<Name> {
 
 fn read_walks(crosswalks: [Name], elapsed: Elapsed, text: Str) -> Map<Text, Elapsed>
     fails BadRequest {
+  claim if succeeds { are_walks(result, text) }
+
   var walks = Map<Text, Elapsed>()
   for item in list_items(text) {
     (crosswalk, seconds) = item.cut(':')

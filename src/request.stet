@@ -1,6 +1,9 @@
 // Reads the fields of a request, such as `phase=elm elapsed=12.5 calls=oak-north:3,elm-left`.
 import ./plan { Name, Phase, Plan, Seconds, is_name }
-import ./request_rules { are_calls, are_walks, value }
+import ./request_rules {
+  are_calls, are_fields, are_walks, crosswalks_of, is_called, phase_named, is_call_list, is_valid,
+  is_walk_list, items, value,
+}
 import ./snapshot { Elapsed, Interval, QueueSize, Snapshot }
 
 pub type Field = phase | interval | elapsed | calls | waited | walking | next
@@ -44,6 +47,12 @@ pub fn BadRequest.message(self) -> Text {
 }
 
 pub fn read_snapshot(plan: Plan, words: [Str]) -> Snapshot fails BadRequest {
+  // Every valid request is accepted, and no other.
+  claim succeeds == is_valid(plan, words)
+
+  // The forecast's claims rely on this.
+  claim if succeeds and result.interval is :green { result.next is none }
+
   // Each part of the snapshot is what its own field says, or that field's default.
   claim if succeeds { result.phases == plan.phases }
   claim if succeeds { value(words, "phase") == result.phases[result.current].name }
@@ -59,9 +68,12 @@ pub fn read_snapshot(plan: Plan, words: [Str]) -> Snapshot fails BadRequest {
     Seconds.read(value(words, "waited") else "0") == result.waited
   }
 
-  claim if succeeds { are_calls(result.calls, value(words, "calls") else "none") }
   claim if succeeds {
-    are_walks(result.walking, value(words, "walking") else "none")
+    are_calls(result.calls, items(value(words, "calls") else "none"))
+  }
+
+  claim if succeeds {
+    are_walks(result.walking, items(value(words, "walking") else "none"))
   }
 
   claim if succeeds {
@@ -92,6 +104,8 @@ pub fn read_snapshot(plan: Plan, words: [Str]) -> Snapshot fails BadRequest {
   }
 
   if snapshot.next is some(next) {
+    prove snapshot.is_called(plan.phases[next])
+      == is_called(plan.phases[next], value(words, "calls") else "none")
     if interval is :green or not snapshot.is_called(plan.phases[next]) { fail :impossible_next }
   }
 
@@ -99,6 +113,7 @@ pub fn read_snapshot(plan: Plan, words: [Str]) -> Snapshot fails BadRequest {
 }
 
 fn read_fields(words: [Str]) -> Map<Field, Text> fails BadRequest {
+  claim succeeds == are_fields(words)
   claim if succeeds {
     every field: Field { result.get(field) == value(words, field.name) }
   }
@@ -125,21 +140,31 @@ fn read_elapsed(field: Field, text: Str) -> Elapsed fails BadRequest {
 }
 
 fn find_phase(plan: Plan, field: Field, text: Str) -> Size fails BadRequest {
+  claim succeeds == (phase_named(plan, text) is not none)
+  claim if succeeds {
+    result < plan.phases.size and phase_named(plan, text) == plan.phases[result]
+  }
+
   name = read_name(field, text)
   plan.phases.find_where(phase => phase.name == name) else fail :unknown_phase(name)
 }
 
 fn list_items(text: Str) -> List<Str> {
+  claim result == items(text)
+
   if text == "none" { [] } else { text.split(',').list() }
 }
 
 fn read_queue_size(text: Str) -> QueueSize? { QueueSize.of(try text.parse_digits(10)) }
 
 fn read_calls(plan: Plan, text: Str) -> Map<Text, QueueSize> fails BadRequest {
-  claim if succeeds { are_calls(result, text) }
+  claim succeeds == is_call_list(plan, items(text))
+  claim if succeeds { are_calls(result, items(text)) }
 
   var calls = Map<Text, QueueSize>()
-  for item in list_items(text) {
+  for at, item in list_items(text) {
+    invariant is_call_list(plan, items(text)[..at]) and are_calls(calls, items(text)[..at])
+
     (movement, count) = item.cut(':')
     name = read_name(:calls, movement)
     if not plan.has_movement(name) { fail :unknown_movement(name) }
@@ -151,15 +176,21 @@ fn read_calls(plan: Plan, text: Str) -> Map<Text, QueueSize> fails BadRequest {
 }
 
 fn crosswalk_names(phase: Phase) -> List<Name> {
+  claim result == crosswalks_of(phase)
+
   phase.movements.filter(movement => movement.crosswalk is not none).map(movement => movement.name)
 }
 
 fn read_walks(crosswalks: [Name], elapsed: Elapsed, text: Str) -> Map<Text, Elapsed>
     fails BadRequest {
-  claim if succeeds { are_walks(result, text) }
+  claim succeeds == is_walk_list(crosswalks, elapsed, items(text))
+  claim if succeeds { are_walks(result, items(text)) }
 
   var walks = Map<Text, Elapsed>()
-  for item in list_items(text) {
+  for at, item in list_items(text) {
+    invariant is_walk_list(crosswalks, elapsed, items(text)[..at])
+    invariant are_walks(walks, items(text)[..at])
+
     (crosswalk, seconds) = item.cut(':')
     name = read_name(:walking, crosswalk)
     age = read_elapsed(:walking, seconds else fail :bad_value(:walking))

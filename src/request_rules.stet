@@ -1,6 +1,6 @@
 // How README.md says that a request's fields are read. These are only for claims, and share no
 // helper with the code that reads one.
-import ./plan { Plan, Seconds }
+import ./plan { Name, Phase, Plan, Seconds }
 import ./snapshot { Elapsed, QueueSize, Snapshot }
 
 // What follows `key=`, if one of the words has that key.
@@ -13,25 +13,114 @@ pub spec fn items(list: Str) -> [Str] {
   if list == "none" { [] } else { list.split(',').list() }
 }
 
-// Whether `calls` has every item of `list`, with its count, and nothing else.
-pub spec fn are_calls(calls: Map<Text, QueueSize>, list: Str) -> Bool {
-  (every item in items(list) {
+// Whether `calls` has every item that's listed, with its count, and nothing else.
+pub spec fn are_calls(calls: Map<Text, QueueSize>, listed: [Str]) -> Bool {
+  (every item in listed {
     calls.get(item.cut(':').0) is some(count)
       and (item.cut(':').1 else "1").parse_digits(10) == count
   })
     and every name, _ in calls {
-      any item in items(list) { item.cut(':').0 == name }
+      any item in listed { item.cut(':').0 == name }
     }
 }
 
 // The same for walks, and how long ago each began.
-pub spec fn are_walks(walks: Map<Text, Elapsed>, list: Str) -> Bool {
-  (every item in items(list) {
+pub spec fn are_walks(walks: Map<Text, Elapsed>, listed: [Str]) -> Bool {
+  (every item in listed {
     walks.get(item.cut(':').0) is some(age)
       and item.cut(':').1 is some(text)
       and Seconds.read(text) == age
   })
     and every name, _ in walks {
-      any item in items(list) { item.cut(':').0 == name }
+      any item in listed { item.cut(':').0 == name }
+    }
+}
+
+// Whether no two of `texts` are the same up to their first `separator`.
+pub spec fn has_no_repeats(texts: [Str], separator: Ascii) -> Bool {
+  every at, text in texts {
+    every earlier in texts[..at] { earlier.cut(separator).0 != text.cut(separator).0 }
+  }
+}
+
+pub spec fn is_field(word: Str) -> Bool {
+  (key, text) = word.cut('=')
+  text is not none
+    and (key == "phase"
+      or key == "interval"
+      or key == "elapsed"
+      or key == "calls"
+      or key == "waited"
+      or key == "walking"
+      or key == "next")
+}
+
+pub spec fn are_fields(words: [Str]) -> Bool {
+  opaque
+
+  has_no_repeats(words, '=') and every word in words { is_field(word) }
+}
+
+pub spec fn is_time(text: Str, most: Seconds) -> Bool {
+  Seconds.read(text) is some(time) and 0 <= time <= most
+}
+
+pub spec fn is_call(plan: Plan, item: Str) -> Bool {
+  (item.cut(':').1 else "1").parse_digits(10) is some(count)
+    and 1 <= count <= 9999
+    and any phase in plan.phases {
+      any movement in phase.movements { movement.name == item.cut(':').0 }
+    }
+}
+
+pub spec fn is_call_list(plan: Plan, listed: [Str]) -> Bool {
+  opaque
+
+  has_no_repeats(listed, ':') and every item in listed { is_call(plan, item) }
+}
+
+// Whether each item is one of `crosswalks`, with a walk that began in the last `elapsed` seconds.
+pub spec fn is_walk_list(crosswalks: [Name], elapsed: Seconds, listed: [Str]) -> Bool {
+  opaque
+
+  has_no_repeats(listed, ':') and every item in listed {
+    (any name in crosswalks { name == item.cut(':').0 })
+      and item.cut(':').1 is some(age)
+      and is_time(age, elapsed)
+  }
+}
+
+pub spec fn phase_named(plan: Plan, name: Str) -> Phase? {
+  plan.phases[try plan.phases.find_where(phase => phase.name == name)]
+}
+
+pub spec fn crosswalks_of(phase: Phase) -> [Name] {
+  phase.movements.filter(movement => movement.crosswalk is not none).map(movement => movement.name)
+}
+
+pub spec fn is_called(phase: Phase, calls: Str) -> Bool {
+  any movement in phase.movements {
+    movement.service is :recall or any item in items(calls) { item.cut(':').0 == movement.name }
+  }
+}
+
+// Whether these fields should get a forecast, or an error that the signal is overdue.
+pub spec fn is_valid(plan: Plan, words: [Str]) -> Bool {
+  phase_text = value(words, "phase") else return false
+  phase = phase_named(plan, phase_text) else return false
+  elapsed_text = value(words, "elapsed") else return false
+  elapsed = Seconds.read(elapsed_text) else return false
+  interval = value(words, "interval") else "green"
+  calls = value(words, "calls") else "none"
+  crosswalks = if interval == "green" { crosswalks_of(phase) } else { [] }
+  are_fields(words)
+    and (interval == "green" or interval == "yellow" or interval == "red")
+    and 0 <= elapsed <= 1_000_000_000
+    and is_time(value(words, "waited") else "0", 1_000_000_000)
+    and is_call_list(plan, items(calls))
+    and (crosswalks.is_empty() or value(words, "walking") is not none)
+    and is_walk_list(crosswalks, elapsed, items(value(words, "walking") else "none"))
+    and if value(words, "next") is some(name) {
+      interval != "green" and phase_named(plan, name) is some(next) and is_called(next, calls)
     }
 }

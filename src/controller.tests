@@ -13,8 +13,9 @@ pub type Controller {
   max_timer: Seconds? = none,
   next: Size? = none,
   calls: Set<Text> = Set(),
-  walks: Map<Text, Seconds> = Map(),  // the time since each walk of this green began
-  waits: Map<Text, Seconds> = Map(),  // how long each call has waited, if it isn't new
+  walks: Map<Text, Seconds> = Map(),      // the time since each walk of this green began
+  waits: Map<Text, Seconds> = Map(),      // how long each call has waited, if it isn't new
+  pub readonly changes: List<Text> = [],  // a report from after each change in the last `decide`
 }
 
 pub fn Controller.new(plan: Plan, chooses_early: Bool) -> Controller {
@@ -68,26 +69,26 @@ fn list_or_none(items: [Text]) -> Text {
 pub fn Controller.decide(edit self, vehicles_keep_coming: Bool) -> Bool {
   @drop_served_calls()
   @run_max_timer()
-  var has_ended = false
+  @changes.clear()
   if @light is :green and @green_is_over(vehicles_keep_coming) {
     if @chooses_early { @next = @first_called_phase() }
     @start(:yellow)
-    has_ended = true
+    @changes.push(@report(is_complete: true))
   }
 
   if @light is :yellow and @elapsed >= @phase().yellow {
     @start(:red)
-    has_ended = true
+    @changes.push(@report(is_complete: true))
   }
 
   if @light is :red and @elapsed >= @phase().red_clearance {
     @start_green(@next else @first_called_phase())
-    has_ended = true
+    @changes.push(@report(is_complete: true))
   }
 
   if @light is :green and @max_timer is none { @repeat_walks() }
   @drop_served_calls()
-  has_ended
+  not @changes.is_empty()
 }
 
 pub fn Controller.tick(edit self) {

@@ -3,6 +3,8 @@ import random { Rng }
 import ./controller { Controller }
 import ./plan { Crosswalk, Movement, Phase, Plan, Plans, Seconds, Service }
 import ./protocol
+import ./request
+import ./signal_rules
 
 fn tenths(edit rng: Rng, low: Int, high: Int) -> Seconds {
   Seconds.units(low + rng.below(high - low + 1))
@@ -120,6 +122,27 @@ test "whatever traffic arrives, every change comes between its earliest and late
     promises.retain(promise => not has_happened(promise.event, controller, interval_ended))
     controller.tick()
   }
+}
+
+// A proof about signal_rules.stet would say little if those rules left out what a real signal does.
+test "the model controller only does what the proofs allow a signal to do" (seed: u64) {
+  set_time_limit(120s)
+  var rng = random.new(seed)
+  plan = random_plan(edit rng)
+  var controller = Controller(plan, rng.below(2) == 0), reports = List<Text>()
+  rarity = [3, 20, 80][rng.below(3)]
+  for _ in 0..60 {
+    add_random_calls(edit rng, edit controller, rarity)
+    reports.push(controller.report(is_complete: true))
+    _ = controller.decide(vehicles_keep_coming: rng.below(4) > 0)
+    reports.extend(controller.changes)
+    reports.push(controller.report(is_complete: true))
+    controller.tick()
+  }
+
+  run = reports.map(report => request.read_snapshot(plan, report.words().list()))
+  claim signal_rules.follows_plan(run)
+  claim signal_rules.duration(run) == 5.9
 }
 
 // How long an event takes if nobody else arrives, or else if everybody does, all the time.

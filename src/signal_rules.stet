@@ -1,0 +1,130 @@
+// What a signal that follows its plan may do, whatever traffic comes. A run is a list of complete
+// reports, with one at least just before and just after each change of the lights.
+import ./plan { Movement, Seconds }
+import ./rules {
+  another_is_called, crossing_left, crossings_left, has_call, is_called, shows_green,
+  time_contested,
+}
+import ./snapshot { Snapshot }
+
+pub spec fn follows_plan(run: [Snapshot]) -> Bool {
+  every at in 1..run.size { may_follow(run[at - 1], run[at]) }
+}
+
+pub spec fn duration(run: [Snapshot]) -> Seconds {
+  if run.size < 2 { return 0 }
+  duration(run[..run.size - 1]) + time_between(run[run.size - 2], run[run.size - 1])
+}
+
+// A change of the lights takes no time.
+pub spec fn time_between(before: Snapshot, after: Snapshot) -> Seconds {
+  if after.interval == before.interval { after.elapsed - before.elapsed } else { 0 }
+}
+
+// One step of a run. Any new calls may arrive as it ends.
+pub spec fn may_follow(before: Snapshot, after: Snapshot) -> Bool {
+  phase = before.phases[before.current]
+  after.phases == before.phases
+    and keeps_calls(before, after)
+    and time_between(before, after) >= 0
+    and (after.interval == before.interval or after.elapsed == 0)
+    and match (before.interval, after.interval) {
+      (:green, :green) => after.current == before.current
+        and after.next is none
+        and if another_is_called(before) { extends(before, after) } else { rests(before, after) }
+      (:green, :yellow) => another_is_called(before)
+        and before.elapsed >= phase.min_green
+        and crossings_left(before) == 0
+        and clears(before, after)
+      (:yellow, :yellow) => after.elapsed <= phase.yellow and clears(before, after)
+      (:yellow, :red) => before.elapsed == phase.yellow and clears(before, after)
+      (:red, :red) => after.elapsed <= phase.red_clearance and clears(before, after)
+      (:red, :green) => before.elapsed == phase.red_clearance and starts(before, after)
+      else => false
+    }
+}
+
+// A call stays until its movement is served.
+pub spec fn keeps_calls(before: Snapshot, after: Snapshot) -> Bool {
+  every at, phase in before.phases {
+    every movement in phase.movements {
+      if has_call(before, movement) and not has_call(after, movement) {
+        shows_green(before, at, movement) or shows_green(after, at, movement)
+      }
+    }
+  }
+}
+
+// While another phase waits, no walk begins, and only a crossing holds the green past its maximum.
+pub spec fn extends(before: Snapshot, after: Snapshot) -> Bool {
+  phase = before.phases[before.current]
+  time = time_between(before, after)
+  time_contested(after) == time_contested(before) + time
+    and (time_contested(after) <= phase.max_green or time <= crossings_left(before))
+    and every movement in phase.movements { walk_goes_on(before, after, movement) }
+}
+
+// While no other phase waits, a walk that's called begins as soon as its last crossing is over.
+// The maximum starts to count from another phase's call.
+pub spec fn rests(before: Snapshot, after: Snapshot) -> Bool {
+  time = time_between(before, after)
+  (not another_is_called(after) or time_contested(after) == 0)
+    and every movement in before.phases[before.current].movements {
+      if not has_call(before, movement) or shows_green(before, before.current, movement) {
+        walk_goes_on(before, after, movement)
+      } else if crossing_left(before, movement) == 0 {
+        time == 0 and walk_age(after, movement) == 0
+      } else {
+        time <= crossing_left(before, movement) and walk_goes_on(before, after, movement)
+      }
+    }
+}
+
+// The next phase may be chosen at any time in a clearance, and that choice is kept.
+pub spec fn clears(before: Snapshot, after: Snapshot) -> Bool {
+  after.current == before.current
+    and if after.next is some(next) { comes_next(before, next) } else { before.next is none }
+}
+
+// A green begins with each walk that's called, or that needs no call.
+pub spec fn starts(before: Snapshot, after: Snapshot) -> Bool {
+  comes_next(before, after.current)
+    and after.next is none
+    and every movement in after.phases[after.current].movements {
+      is_due = has_call(before, movement) or movement.service is :with_phase
+      if movement.crosswalk is not none and is_due {
+        walk_age(after, movement) == 0
+      } else {
+        walk_age(after, movement) is none
+      }
+    }
+}
+
+// Unless one has been chosen already, the first phase in the ring that has a call comes next.
+pub spec fn comes_next(snapshot: Snapshot, chosen: Size) -> Bool {
+  if snapshot.next is some(next) { return chosen == next }
+  chosen < snapshot.phases.size
+    and is_called(snapshot, snapshot.phases[chosen])
+    and every at, phase in snapshot.phases {
+      if is_called(snapshot, phase) { places_ahead(snapshot, chosen) <= places_ahead(snapshot, at) }
+    }
+}
+
+// The current phase's own next turn is a whole ring ahead.
+spec fn places_ahead(snapshot: Snapshot, phase: Int) -> Int {
+  phase - snapshot.current + if phase > snapshot.current { 0 } else { snapshot.phases.size }
+}
+
+pub spec fn walk_age(snapshot: Snapshot, movement: Movement) -> Seconds? {
+  if movement.crosswalk is none { return none }
+  if snapshot.walking.get(movement.name) is some(age) { return age }
+  if movement.service is :on_call { none } else { snapshot.elapsed }
+}
+
+pub spec fn walk_goes_on(before: Snapshot, after: Snapshot, movement: Movement) -> Bool {
+  if walk_age(before, movement) is some(age) {
+    walk_age(after, movement) == age + time_between(before, after)
+  } else {
+    walk_age(after, movement) is none
+  }
+}

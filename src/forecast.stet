@@ -99,7 +99,7 @@ pub fn forecast(snapshot: Snapshot) -> Forecast fails Overdue {
 }
 
 // `target` is the position of the movement's phase.
-fn outlook(snapshot: Snapshot, target: Size, movement: Movement) -> Outlook {
+pub fn outlook(snapshot: Snapshot, target: Size, movement: Movement) -> Outlook {
   require target < snapshot.phases.size
   proved require snapshot.phases[target].movements.has(movement)
   proved require timing.overrun(snapshot) <= 0

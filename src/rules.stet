@@ -70,6 +70,7 @@ pub spec fn crossing_due(snapshot: Snapshot, movement: Movement) -> Seconds {
 
 pub spec fn longest(times: [Seconds]) -> Seconds {
   claim result >= 0 and every time in times { time <= result }
+  claim result == 0 or times.has(result)
 
   last = times.last() else return 0
   max(longest(times[..times.size - 1]), last)

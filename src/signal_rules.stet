@@ -11,6 +11,13 @@ pub spec fn follows_plan(run: [Snapshot]) -> Bool {
   every at in 1..run.size { may_follow(run[at - 1], run[at]) }
 }
 
+// Whether a tester's report is true of a signal. It may understate `waited=`, or leave it out.
+pub spec fn describes(report: Snapshot, signal: Snapshot) -> Bool {
+  report.waited <= signal.waited
+    and identical(signal, Snapshot { ..report, waited: signal.waited })
+    and (signal.interval is not :green or signal.next is none)
+}
+
 pub spec fn duration(run: [Snapshot]) -> Seconds {
   if run.size < 2 { return 0 }
   duration(run[..run.size - 1]) + time_between(run[run.size - 2], run[run.size - 1])

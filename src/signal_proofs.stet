@@ -1,0 +1,152 @@
+// What holds of every run of a signal that follows its plan. These tie the figures in rules.stet,
+// which the forecast is proved to give, to what a driver would see.
+import ./forecast { outlook }
+import ./plan { Movement, Phase }
+import ./rules {
+  another_is_called, crossing_left, crossings_left, is_called, is_promised, latest_end,
+  latest_green, longest_cycle, longest_green, longest_turn, longest_wait, phases_between, rests_in,
+  shows_green, interval_is_overdue, clearances_to_come, has_call, time_contested,
+}
+import ./signal_rules {
+  comes_next, describes, duration, follows_plan, may_follow, time_between, walk_goes_on,
+  keeps_calls,
+}
+import ./snapshot { Snapshot }
+
+// Whoever else arrives, a movement that's told to wait is green by its latest time. The run starts
+// at the moment that the report describes.
+pub proof fn no_wait_outlasts_latest(
+  report: Snapshot,
+  run: [Snapshot],
+  target: Size,
+  movement: Movement,
+) {
+  require not run.is_empty(), follows_plan(run), describes(report, run[0])
+  require target < report.phases.size, report.phases[target].movements.has(movement)
+  require not interval_is_overdue(report, grace: 0)
+  require every snapshot in run { not shows_green(snapshot, target, movement) }
+  claim if outlook(report, target, movement) is :waits(wait) { duration(run) <= wait.time.latest }
+
+  if is_waiting(report, target, movement) {
+    understating_is_safe(report, run[0], target, movement)
+    latest_counts_down(run, target, movement)
+  }
+}
+
+proof fn understating_is_safe(
+  report: Snapshot,
+  signal: Snapshot,
+  target: Size,
+  movement: Movement,
+) {
+  require describes(report, signal), is_waiting(report, target, movement)
+  claim is_waiting(signal, target, movement)
+  claim latest_green(signal, target, movement) <= latest_green(report, target, movement)
+}
+
+// Whether the forecast for this report says that the movement `waits`.
+spec fn is_waiting(snapshot: Snapshot, target: Size, movement: Movement) -> Bool {
+  target < snapshot.phases.size
+    and snapshot.phases[target].movements.has(movement)
+    and (snapshot.interval is not :green or snapshot.next is none)
+    and latest_end(snapshot) >= 0
+    and is_promised(snapshot, target, movement)
+    and not shows_green(snapshot, target, movement)
+}
+
+proof fn latest_counts_down(run: [Snapshot], target: Size, movement: Movement) {
+  require not run.is_empty(), follows_plan(run), is_waiting(run[0], target, movement)
+  require every snapshot in run { not shows_green(snapshot, target, movement) }
+
+  spec last = run[run.size - 1]
+  claim is_waiting(last, target, movement)
+  claim duration(run) + latest_green(last, target, movement)
+    <= latest_green(run[0], target, movement)
+
+  if run.size > 1 {
+    latest_counts_down(run[..run.size - 1], target, movement)
+    promise_is_kept(run[run.size - 2], last, target, movement)
+    latest_never_slips(run[run.size - 2], last, target, movement)
+  }
+}
+
+proof fn promise_is_kept(before: Snapshot, after: Snapshot, target: Size, movement: Movement) {
+  require may_follow(before, after), is_waiting(before, target, movement)
+  claim shows_green(after, target, movement) or is_waiting(after, target, movement)
+}
+
+proof fn latest_never_slips(before: Snapshot, after: Snapshot, target: Size, movement: Movement) {
+  require may_follow(before, after)
+  require is_waiting(before, target, movement), is_waiting(after, target, movement)
+  claim time_between(before, after) + latest_green(after, target, movement)
+    <= latest_green(before, target, movement)
+
+  if before.interval is :green and after.interval is :green {
+    if another_is_called(before) {
+      crossings_count_down(before, after)
+      prove another_is_called(after)
+      prove time_between(before, after) + latest_end(after) <= latest_end(before)
+    } else {
+      prove rests_in(before, target)
+      wait_fits_in_cycle(after, target)
+    }
+  } else {
+    prove not rests_in(before, target) and not rests_in(after, target)
+    if after.interval is :green {
+      skips_only_uncalled(before, after.current, target)
+      green_fits_in_longest(after)
+      prove after.current != target
+      prove phases_from(before.phases, after.current, target)
+        == [after.phases[after.current]] + phases_between(after, target)
+    } else if after.next is some(next) {
+      skips_only_uncalled(before, next, target)
+      prove phases_from(before.phases, next, target) == phases_between(after, target)
+    }
+  }
+}
+
+proof fn crossings_count_down(before: Snapshot, after: Snapshot) {
+  require after.phases == before.phases, after.current == before.current
+  require time_between(before, after) >= 0
+  require every movement in before.phases[before.current].movements {
+    walk_goes_on(before, after, movement)
+  }
+
+  claim crossings_left(after) == max(crossings_left(before) - time_between(before, after), 0)
+
+  prove every movement in before.phases[before.current].movements {
+    crossing_left(after, movement)
+      == max(crossing_left(before, movement) - time_between(before, after), 0)
+  }
+}
+
+proof fn green_fits_in_longest(snapshot: Snapshot) {
+  require snapshot.interval is :green
+  claim latest_end(snapshot) <= longest_green(snapshot.phases[snapshot.current])
+}
+
+proof fn wait_fits_in_cycle(snapshot: Snapshot, target: Size) {
+  require target < snapshot.phases.size, snapshot.interval is :green, snapshot.next is none
+  claim longest_wait(snapshot, target) <= longest_cycle(snapshot.phases)
+
+  green_fits_in_longest(snapshot)
+  rules.phases_between_fit_in_cycle(snapshot, target)
+}
+
+// The phases around the ring from `first`, up to but not including `target`.
+spec fn phases_from(phases: [Phase], first: Size, target: Size) -> [Phase] {
+  if first >= phases.size or target >= phases.size { return [] }
+  if first <= target { phases[first..target] } else { phases[first..] + phases[..target] }
+}
+
+// The phase that comes next is never beyond one that has a call.
+proof fn skips_only_uncalled(snapshot: Snapshot, chosen: Size, target: Size) {
+  require target < snapshot.phases.size, is_called(snapshot, snapshot.phases[target])
+  require comes_next(snapshot, chosen)
+
+  spec skipped = phases_between(snapshot, chosen)
+  claim phases_between(snapshot, target) == skipped + phases_from(snapshot.phases, chosen, target)
+  claim longest_cycle(phases_between(snapshot, target))
+    >= longest_cycle(phases_from(snapshot.phases, chosen, target))
+  claim every phase in skipped { not is_called(snapshot, phase) }
+}

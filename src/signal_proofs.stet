@@ -5,11 +5,12 @@ import ./plan { Movement, Phase }
 import ./rules {
   another_is_called, crossing_left, crossings_left, is_called, is_promised, latest_end,
   latest_green, longest_cycle, longest_green, longest_turn, longest_wait, phases_between, rests_in,
-  shows_green, interval_is_overdue, clearances_to_come, has_call, time_contested,
+  shows_green, call_is_overdue, is_past_wait_limit, interval_is_overdue, clearances_to_come,
+  has_call, time_contested,
 }
 import ./signal_rules {
-  comes_next, describes, duration, follows_plan, may_follow, time_between, walk_goes_on,
-  keeps_calls,
+  comes_next, describes, is_true_wait, waits_throughout, walk_age, duration, follows_plan,
+  may_follow, time_between, walk_goes_on, keeps_calls,
 }
 import ./snapshot { Snapshot }
 
@@ -31,6 +32,78 @@ pub proof fn no_wait_outlasts_latest(
     understating_is_safe(report, run[0], target, movement)
     latest_counts_down(run, target, movement)
   }
+}
+
+// From the start of any green on, a signal that follows its plan is never called overdue.
+pub proof fn is_never_overdue(report: Snapshot, run: [Snapshot]) {
+  require not run.is_empty(), follows_plan(run), describes(report, run[run.size - 1])
+  require run[0].interval is :green, run[0].elapsed == 0, run[0].next is none
+  require is_true_wait(run, report.waited)
+  claim not interval_is_overdue(report, grace: 0)
+  claim not call_is_overdue(report, grace: 0)
+
+  stays_on_time(run)
+  prove every since in 0..run.size {
+    every target, phase in run[since].phases {
+      every movement in phase.movements {
+        if waits_throughout(run[since..], target, movement) {
+          not is_past_wait_limit(report.phases, duration(run[since..]))
+        }
+      }
+    }
+  } by {
+    stays_on_time(run[..since + 1])
+    call_is_served_in_time(run[since..], target, movement)
+  }
+}
+
+// The interval isn't overdue, and no walk has begun since another phase was called.
+spec fn is_on_time(snapshot: Snapshot) -> Bool {
+  if snapshot.interval is not :green { return latest_end(snapshot) >= 0 }
+  snapshot.next is none
+    and not interval_is_overdue(snapshot, grace: 0)
+    and every movement in snapshot.phases[snapshot.current].movements {
+      if another_is_called(snapshot) and walk_age(snapshot, movement) is some(age) {
+        age >= time_contested(snapshot)
+      }
+    }
+}
+
+proof fn stays_on_time(run: [Snapshot]) {
+  require not run.is_empty(), follows_plan(run)
+  require run[0].interval is :green, run[0].elapsed == 0, run[0].next is none
+
+  spec last = run[run.size - 1]
+  claim is_on_time(last)
+  claim every snapshot in run { snapshot.phases == last.phases }
+
+  if run.size > 1 {
+    stays_on_time(run[..run.size - 1])
+    step_is_on_time(run[run.size - 2], last)
+  }
+}
+
+proof fn step_is_on_time(before: Snapshot, after: Snapshot) {
+  require may_follow(before, after), is_on_time(before)
+  claim is_on_time(after)
+}
+
+proof fn call_is_served_in_time(run: [Snapshot], target: Size, movement: Movement) {
+  require not run.is_empty(), follows_plan(run), is_on_time(run[0])
+  require target < run[0].phases.size, run[0].phases[target].movements.has(movement)
+  require waits_throughout(run, target, movement)
+  claim not is_past_wait_limit(run[0].phases, duration(run))
+
+  latest_counts_down(run, target, movement)
+  latest_fits_in_limit(run[0], target, movement)
+}
+
+proof fn latest_fits_in_limit(snapshot: Snapshot, target: Size, movement: Movement) {
+  require is_waiting(snapshot, target, movement)
+  claim not is_past_wait_limit(snapshot.phases, latest_green(snapshot, target, movement))
+
+  rules.phases_between_fit_in_cycle(snapshot, target)
+  if snapshot.interval is :green { wait_fits_in_cycle(snapshot, target) }
 }
 
 proof fn understating_is_safe(

@@ -18,6 +18,21 @@ pub spec fn describes(report: Snapshot, signal: Snapshot) -> Bool {
     and (signal.interval is not :green or signal.next is none)
 }
 
+// Whether some call has really been waiting for at least `waited` by the end of the run.
+pub spec fn is_true_wait(run: [Snapshot], waited: Seconds) -> Bool {
+  waited == 0 or any since in 0..run.size {
+    waited <= duration(run[since..]) and any target, phase in run[since].phases {
+      any movement in phase.movements { waits_throughout(run[since..], target, movement) }
+    }
+  }
+}
+
+pub spec fn waits_throughout(run: [Snapshot], target: Size, movement: Movement) -> Bool {
+  every snapshot in run {
+    has_call(snapshot, movement) and not shows_green(snapshot, target, movement)
+  }
+}
+
 pub spec fn duration(run: [Snapshot]) -> Seconds {
   if run.size < 2 { return 0 }
   duration(run[..run.size - 1]) + time_between(run[run.size - 2], run[run.size - 1])

@@ -111,6 +111,15 @@ pub spec fn protected_wait(snapshot: Snapshot, target: Size) -> Seconds {
     + phases_between(snapshot, target).sum(phase => protected_turn(snapshot, phase))
 }
 
+// The same for one movement. In a resting phase, it only has its own last crossing to wait for.
+pub spec fn earliest_green(snapshot: Snapshot, target: Size, movement: Movement) -> Seconds {
+  if rests_in(snapshot, target) {
+    crossing_left(snapshot, movement)
+  } else {
+    protected_wait(snapshot, target)
+  }
+}
+
 pub spec fn whole_crossing(movement: Movement) -> Seconds {
   crosswalk = movement.crosswalk else return 0
   crosswalk.walk + crosswalk.clearance

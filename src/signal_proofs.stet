@@ -1,12 +1,13 @@
 // What holds of every run of a signal that follows its plan. These tie the figures in rules.stet,
 // which the forecast is proved to give, to what a driver would see.
 import ./forecast { outlook }
-import ./plan { Movement, Phase }
+import ./plan { Movement, Phase, Seconds }
 import ./rules {
   another_is_called, crossing_left, crossings_left, is_called, is_promised, latest_end,
   latest_green, longest_cycle, longest_green, longest_turn, longest_wait, phases_between, rests_in,
-  shows_green, call_is_overdue, is_past_wait_limit, interval_is_overdue, clearances_to_come,
-  has_call, time_contested,
+  shows_green, call_is_overdue, earliest_green, earliest_end, protected_now, protected_turn,
+  protected_wait, is_past_wait_limit, interval_is_overdue, clearances_to_come, has_call,
+  time_contested,
 }
 import ./signal_rules {
   comes_next, describes, is_true_wait, waits_throughout, walk_age, duration, follows_plan,
@@ -31,6 +32,25 @@ pub proof fn no_wait_outlasts_latest(
   if is_waiting(report, target, movement) {
     understating_is_safe(report, run[0], target, movement)
     latest_counts_down(run, target, movement)
+  }
+}
+
+// And it isn't green before its earliest time.
+pub proof fn no_green_comes_early(
+  report: Snapshot,
+  run: [Snapshot],
+  target: Size,
+  movement: Movement,
+) {
+  require not run.is_empty(), follows_plan(run), describes(report, run[0])
+  require target < report.phases.size, report.phases[target].movements.has(movement)
+  require not interval_is_overdue(report, grace: 0)
+  require shows_green(run[run.size - 1], target, movement)
+  claim if outlook(report, target, movement) is :waits(wait) { duration(run) >= wait.time.earliest }
+
+  if is_waiting(report, target, movement) {
+    understating_is_safe(report, run[0], target, movement)
+    earliest_counts_down(run, target, movement)
   }
 }
 
@@ -114,6 +134,7 @@ proof fn understating_is_safe(
 ) {
   require describes(report, signal), is_waiting(report, target, movement)
   claim is_waiting(signal, target, movement)
+  claim earliest_green(signal, target, movement) == earliest_green(report, target, movement)
   claim latest_green(signal, target, movement) <= latest_green(report, target, movement)
 }
 
@@ -178,6 +199,111 @@ proof fn latest_never_slips(before: Snapshot, after: Snapshot, target: Size, mov
   }
 }
 
+// Until the earliest time has passed, the movement is still waiting.
+proof fn earliest_counts_down(run: [Snapshot], target: Size, movement: Movement) {
+  require not run.is_empty(), follows_plan(run), is_waiting(run[0], target, movement)
+
+  spec last = run[run.size - 1]
+  spec left = earliest_green(run[0], target, movement) - duration(run)
+  claim if left > 0 {
+    is_waiting(last, target, movement) and earliest_green(last, target, movement) >= left
+  }
+
+  if run.size > 1 {
+    earliest_counts_down(run[..run.size - 1], target, movement)
+    spec before = run[run.size - 2]
+    if is_waiting(before, target, movement) {
+      promise_is_kept(before, last, target, movement)
+      green_comes_when_due(before, last, target, movement)
+      if is_waiting(last, target, movement) { earliest_never_jumps(before, last, target, movement) }
+    }
+  }
+}
+
+proof fn green_comes_when_due(before: Snapshot, after: Snapshot, target: Size, movement: Movement) {
+  require may_follow(before, after), is_waiting(before, target, movement)
+  claim if shows_green(after, target, movement) { earliest_green(before, target, movement) == 0 }
+
+  if before.interval is :red and after.interval is :green {
+    skips_only_uncalled(before, after.current, target)
+  }
+}
+
+proof fn earliest_never_jumps(before: Snapshot, after: Snapshot, target: Size, movement: Movement) {
+  require may_follow(before, after)
+  require is_waiting(before, target, movement), is_waiting(after, target, movement)
+  claim time_between(before, after) + earliest_green(after, target, movement)
+    >= earliest_green(before, target, movement)
+
+  calls_only_add_time(before, after, target)
+  if before.interval is :green and after.interval is :green {
+    if another_is_called(before) { crossings_count_down(before, after) }
+  } else {
+    prove not rests_in(before, target) and not rests_in(after, target)
+    if after.interval is :green {
+      skips_only_uncalled(before, after.current, target)
+      prove after.current != target
+      prove protected_now(after) >= protected_turn(before, after.phases[after.current])
+      prove phases_from(before.phases, after.current, target)
+        == [after.phases[after.current]] + phases_between(after, target)
+    } else if after.next is some(next) {
+      skips_only_uncalled(before, next, target)
+      prove phases_from(before.phases, next, target) == phases_between(after, target)
+    }
+  }
+}
+
+spec fn protected_turns(snapshot: Snapshot, phases: [Phase]) -> Seconds {
+  phases.sum(phase => protected_turn(snapshot, phase))
+}
+
+// No call for a phase that's still to come is dropped, so none of those turns gets shorter.
+proof fn calls_only_add_time(before: Snapshot, after: Snapshot, target: Size) {
+  require may_follow(before, after)
+  require target < before.phases.size, is_called(before, before.phases[target])
+  require before.interval is not :green or before.next is none
+
+  spec ahead = phases_between(after, target)
+  claim protected_turns(before, ahead) <= protected_turns(after, ahead)
+
+  spec first = after.next else (after.current + 1)
+  prove if before.interval is :green or after.interval is :green {
+    if first <= target {
+      after.current < first or after.current >= target
+    } else {
+      target <= after.current < first
+    }
+  }
+
+  prove every at, phase in before.phases {
+    if at != after.current or (before.interval is not :green and after.interval is not :green) {
+      every movement in phase.movements {
+        if has_call(before, movement) { has_call(after, movement) }
+      }
+    }
+  }
+
+  prove every phase in ahead {
+    every movement in phase.movements {
+      if has_call(before, movement) { has_call(after, movement) }
+    }
+  }
+
+  prove every phase in ahead {
+    protected_turn(before, phase) <= protected_turn(after, phase)
+  } by {
+    turn_grows_with_calls(before, after, phase)
+  }
+}
+
+proof fn turn_grows_with_calls(before: Snapshot, after: Snapshot, phase: Phase) {
+  require every movement in phase.movements {
+    if has_call(before, movement) { has_call(after, movement) }
+  }
+
+  claim protected_turn(before, phase) <= protected_turn(after, phase)
+}
+
 proof fn crossings_count_down(before: Snapshot, after: Snapshot) {
   require after.phases == before.phases, after.current == before.current
   require time_between(before, after) >= 0
@@ -222,4 +348,7 @@ proof fn skips_only_uncalled(snapshot: Snapshot, chosen: Size, target: Size) {
   claim longest_cycle(phases_between(snapshot, target))
     >= longest_cycle(phases_from(snapshot.phases, chosen, target))
   claim every phase in skipped { not is_called(snapshot, phase) }
+  claim protected_turns(snapshot, skipped) == 0
+  claim protected_turns(snapshot, phases_between(snapshot, target))
+    == protected_turns(snapshot, phases_from(snapshot.phases, chosen, target))
 }

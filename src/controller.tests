@@ -12,9 +12,10 @@ pub type Controller {
   elapsed: Seconds = 0,
   max_timer: Seconds? = none,
   next: Size? = none,
-  calls: Set<Text> = Set(),
-  walks: Map<Text, Seconds> = Map(),      // the time since each walk of this green began
-  waits: Map<Text, Seconds> = Map(),      // how long each call has waited, if it isn't new
+  calls: Map<Text, Int> = Map(),  // how many have arrived for each movement
+  queue_time: Seconds? = none,  // the extensions that are still owed, if it's draining queues
+  walks: Map<Text, Seconds> = Map(),  // the time since each walk of this green began
+  waits: Map<Text, Seconds> = Map(),  // how long each call has waited, if it isn't new
   pub readonly changes: List<Text> = [],  // a report from after each change in the last `decide`
 }
 
@@ -28,7 +29,12 @@ pub fn Controller.movements(self) -> List<Movement> {
   @plan.phases.flat_map(phase => copy phase.movements)
 }
 
-pub fn Controller.call(edit self, movement: Movement) { @calls.add(movement.name) }
+pub fn Controller.call(edit self, movement: Movement) { @calls.increment(movement.name) }
+
+// From now on, each vehicle that's waiting extends its green once, when the minimum is over.
+pub fn Controller.drain_queues(edit self) { @queue_time = 0 }
+
+pub fn Controller.phase_name(self) -> Text { @phase().name }
 
 pub fn Controller.has_call(self, movement: Movement) -> Bool {
   movement.service is :recall or @calls.has(movement.name)
@@ -48,8 +54,9 @@ pub fn Controller.report(self, is_complete: Bool) -> Text {
     if is_implied and not is_complete { none } else { "{movement.name}:{age}" }
   })
 
+  calls = @calls.map((name, count) => if count == 1 { name } else { "{name}:{count}" })
   var fields = "phase={@phase().name} interval={@light.name} elapsed={@elapsed}"
-  fields.add(" calls={list_or_none(@calls.keys())} walking={list_or_none(walks)}")
+  fields.add(" calls={list_or_none(calls)} walking={list_or_none(walks)}")
   if is_complete and @oldest_wait() is some(time) { fields.add(" waited={time}") }
   if @next is some(next) { fields.add(" next={@plan.phases[next].name}") }
   fields
@@ -94,6 +101,7 @@ pub fn Controller.decide(edit self, vehicles_keep_coming: Bool) -> Bool {
 pub fn Controller.tick(edit self) {
   waiting = @movements().filter(movement => @has_call(movement) and not @shows_green(movement))
   @waits = Map.of(waiting, movement => (movement.name, (@waits.get(movement.name) else 0) + 0.1))
+  if @elapsed >= @phase().min_green { @queue_time = @queue_time.map(time => time - 0.1) }
   @elapsed += 0.1
   @max_timer = @max_timer.map(time => time + 0.1)
   for name in @walks.keys() { @walks.get_or_insert(name, 0) += 0.1 }
@@ -123,7 +131,8 @@ fn Controller.green_is_over(self, vehicles_keep_coming: Bool) -> Bool {
   timer = @max_timer else return false
   if @elapsed < @phase().min_green { return false }
   if @phase().movements.any(movement => @is_crossing(movement)) { return false }
-  not vehicles_keep_coming or timer >= @phase().max_green
+  is_extended = vehicles_keep_coming or (@queue_time else 0) > 0
+  not is_extended or timer >= @phase().max_green
 }
 
 fn Controller.run_max_timer(edit self) {
@@ -138,6 +147,7 @@ fn Controller.start(edit self, light: Light) {
   @elapsed = 0
   @max_timer = none
   @walks = Map()
+  if @queue_time is not none { @queue_time = 0 }
 }
 
 fn Controller.start_green(edit self, phase: Size) {
@@ -160,6 +170,10 @@ fn Controller.repeat_walks(edit self) {
 
 fn Controller.drop_served_calls(edit self) {
   for movement in copy @phase().movements {
-    if @shows_green(movement) { @calls.swap_remove(movement.name) }
+    if not @shows_green(movement) { continue }
+    count = @calls.swap_remove(movement.name) else continue
+    if movement.crosswalk is none and @queue_time is some(time) {
+      @queue_time = max(time, @phase().extension * count)
+    }
   }
 }

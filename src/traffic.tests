@@ -44,7 +44,14 @@ fn random_plan(edit rng: Rng) -> Plan {
 type Event = interval_ends | green(Movement)
 
 // The bounds are counted from the start of the run.
-data Promise { event: Event, earliest: Seconds, latest: Seconds, request: Text }
+data Promise {
+  event: Event,
+  earliest: Seconds,
+  likely: Seconds,
+  latest: Seconds,
+  because: Text?,
+  request: Text,
+}
 
 fn seconds_in(field: Str) -> Seconds {
   Seconds.read(field.cut('=').1 else "") else panic("a time follows the equals sign")
@@ -58,8 +65,9 @@ fn ask(plans: Plans, controller: Controller, now: Seconds, is_complete: Bool) ->
   expect lines[0] == "ok 1"
 
   var promises = List<Promise>()
-  if lines[1].words().list() is [_, _, _, "ends", earliest, _, latest] {
-    promises.push(promise(:interval_ends, now, earliest, latest, request))
+  change = lines[1].words().list()
+  if change[3] == "ends" {
+    promises.push(promise(:interval_ends, now, change[4..], request))
   }
 
   for at, movement in controller.movements() {
@@ -67,17 +75,25 @@ fn ask(plans: Plans, controller: Controller, now: Seconds, is_complete: Bool) ->
     expect words[1] == movement.name
     expect (words[2] == "green") == controller.shows_green(movement)
     if controller.has_call(movement) { expect words[2] != "no_call" }
-    if words is [_, _, "waits", earliest, _, latest, _] {
+    if words[2] == "waits" {
       expect controller.has_call(movement) or movement.service is :with_phase
-      promises.push(promise(:green(movement), now, earliest, latest, request))
+      promises.push(promise(:green(movement), now, words[3..], request))
     }
   }
 
   promises
 }
 
-fn promise(event: Event, now: Seconds, earliest: Str, latest: Str, request: Str) -> Promise {
-  Promise { event, earliest: now + seconds_in(earliest), latest: now + seconds_in(latest), request }
+fn promise(event: Event, now: Seconds, fields: [Str], request: Str) -> Promise {
+  expect fields.size == if event is :interval_ends { 3 } else { 4 }
+  Promise {
+    event,
+    earliest: now + seconds_in(fields[0]),
+    likely: now + seconds_in(fields[1]),
+    latest: now + seconds_in(fields[2]),
+    because: fields.get(3)?.strip_prefix("because="),
+    request,
+  }
 }
 
 fn has_happened(event: Event, controller: Controller, interval_ended: Bool) -> Bool {
@@ -158,11 +174,8 @@ fn time_until(event: Event, take controller: Controller, is_busy: Bool) -> Secon
   panic("a promise wasn't kept")
 }
 
-test "empty streets reach the earliest time, and full ones reach the latest" (seed: u64) {
-  set_time_limit(120s)
-  var rng = random.new(seed)
-  plans = Plans { intersections: [random_plan(edit rng)] }
-  var controller = Controller(plans.intersections[0], rng.below(2) == 0)
+fn random_moment(edit rng: Rng, plan: Plan) -> Controller {
+  var controller = Controller(plan, rng.below(2) == 0)
   rarity = [3, 20, 80][rng.below(3)]
   for _ in 0..rng.below(60) {
     _ = controller.decide(vehicles_keep_coming: rng.below(4) > 0)
@@ -170,6 +183,14 @@ test "empty streets reach the earliest time, and full ones reach the latest" (se
     add_random_calls(edit rng, edit controller, rarity)
   }
 
+  controller
+}
+
+test "empty streets reach the earliest time, and full ones reach the latest" (seed: u64) {
+  set_time_limit(120s)
+  var rng = random.new(seed)
+  plans = Plans { intersections: [random_plan(edit rng)] }
+  controller = random_moment(edit rng, plans.intersections[0])
   promises = ask(plans, controller, 0, is_complete: true)
 
   // For a repeated walk in a resting green, the worst case is a call that comes later, not at once.
@@ -178,6 +199,39 @@ test "empty streets reach the earliest time, and full ones reach the latest" (se
     expect time_until(promise.event, controller, is_busy: false) == promise.earliest
     if not is_resting {
       expect time_until(promise.event, controller, is_busy: true) == promise.latest
+    }
+  }
+}
+
+// How long each phase holds the signal before an event, in the order that they first run, if only
+// the vehicles that are already waiting extend a green.
+fn time_by_phase(event: Event, take controller: Controller) -> Map<Text, Seconds> {
+  controller.drain_queues()
+  var times: Map<Text, Seconds> = Map.of_pairs([(controller.phase_name(), 0)])
+  for _ in 0..1000 {
+    interval_ended = controller.decide(vehicles_keep_coming: false)
+    if has_happened(event, controller, interval_ended) { return times }
+    times.get_or_insert(controller.phase_name(), 0) += 0.1
+    controller.tick()
+  }
+
+  panic("a promise wasn't kept")
+}
+
+test "draining the queues takes the likely time, and the blamed phase takes most of it" (
+  seed: u64,
+) {
+  set_time_limit(120s)
+  var rng = random.new(seed)
+  plans = Plans { intersections: [random_plan(edit rng)] }
+  var controller = random_moment(edit rng, plans.intersections[0])
+  for _ in 0..rng.below(4) { add_random_calls(edit rng, edit controller, rarity: 3) }
+  for promise in ask(plans, controller, 0, is_complete: true) {
+    times = time_by_phase(promise.event, controller)
+    expect times.values().sum() == promise.likely
+    if promise.event is :green(_) {
+      expect promise.because
+        == times.keys().first_where(name => times.get(name) == times.values().max())
     }
   }
 }

@@ -11,6 +11,9 @@ pub type Seconds = Decimal(1)
 pub type Timing = Seconds where 0 <= it <= 3600
 pub type PositiveTiming = Seconds where 0 < it <= 3600
 
+// The longest that a phase can take: a walk, its flashing clearance, a yellow and a red.
+pub const max_turn_time: Seconds = 14_400
+
 // Names go into replies as they are, so they can't hold any of the protocol's separators.
 pub type Name = Text where is_name(it), "must be 1 to 32 letters, digits, dashes or underscores"
 

@@ -13,6 +13,8 @@ const max_amplification = 3
 // Returns none for a datagram that isn't a request. No reply is one, so two servers can't be made
 // to answer each other forever.
 pub fn respond(plans: Plans, datagram: [u8]) -> Text? {
+  claim never panics
+  claim terminates
   claim if result is some(reply) { reply.size <= 3 * datagram.size }
 
   // A request gets the reply to its own words if that fits, and otherwise at most a size to pad to.

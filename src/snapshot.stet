@@ -1,5 +1,5 @@
 // What a tester sees at an intersection at one moment, set against that intersection's plan.
-import ./plan { Movement, Phase, Seconds }
+import ./plan { Movement, Phase, Seconds, max_phases }
 
 // A green with nobody else waiting can last for days, so this limit is only there to be generous.
 pub type Elapsed = Seconds where 0 <= it <= 1_000_000_000
@@ -17,7 +17,7 @@ pub data Snapshot {
   waited: Elapsed,  // at least this long has passed since another phase was called
   walking: Map<Text, Elapsed>,  // by crosswalk, the time since its walk began in this green
   next: Size?,  // during a clearance, the phase that's already been chosen to follow
-} where current < phases.size, (next else current) < phases.size
+} where current < phases.size <= max_phases, (next else current) < phases.size
 
 pub fn Snapshot.current_phase(self) -> read Phase { @phases[@current] }
 

@@ -1,5 +1,5 @@
 // How long one phase holds the signal, and how long the plan can keep a call waiting.
-import ./plan { Movement, Phase, Seconds }
+import ./plan { Movement, Phase, Seconds, max_phases, max_turn_time }
 import ./range { Range }
 import ./rules
 import ./snapshot { Snapshot }
@@ -117,7 +117,7 @@ pub fn until_walk_repeats(snapshot: Snapshot, movement: Movement) -> Range {
 // No call waits longer than this at a signal that follows its plan. One that comes just too late
 // sits through a clearance, and then at most a whole cycle.
 pub fn wait_limit(phases: [Phase]) -> Seconds {
-  require not phases.is_empty()
+  require 1 <= phases.size <= max_phases
   claim every time: Seconds { (time > result) == rules.is_past_wait_limit(phases, time) }
 
   clearance =
@@ -126,12 +126,16 @@ pub fn wait_limit(phases: [Phase]) -> Seconds {
 }
 
 fn longest_cycle(phases: [Phase]) -> Seconds {
+  require phases.size <= max_phases
   claim result == rules.longest_cycle(phases)
+  claim 0 <= result <= max_turn_time * max_phases
 
   phases.sum(phase => longest_turn(phase))
 }
 
 fn longest_clearance(phase: Phase) -> Seconds {
+  claim 0 <= result <= max_turn_time
+
   flashing = phase.movements.map(movement => movement.crosswalk?.clearance else 0).max()
   max(phase.yellow + phase.red_clearance, flashing else 0)
 }
@@ -145,6 +149,8 @@ fn longest_green(phase: Phase) -> Seconds {
 }
 
 fn longest_turn(phase: Phase) -> Seconds {
+  claim 0 <= result <= max_turn_time
+
   longest_green(phase) + phase.yellow + phase.red_clearance
 }
 

@@ -1,15 +1,15 @@
 // Adds up the turns that a movement has to wait through, and finds the phase that's most to blame.
-import ./plan { Name, Seconds }
+import ./plan { Name, Seconds, max_phases, max_turn_time }
 import ./range { Range }
 
 // The time for which one phase holds the signal, including its clearance.
-pub data Turn { phase: Name, time: Range }
+pub data Turn { phase: Name, time: Range } where time.latest <= max_turn_time
 
 pub data Wait { time: Range, because: Name }
 
 // The turns are in the order that they run. If two tie for the blame, the first one gets it.
 pub fn wait_through(turns: [Turn]) -> Wait {
-  require not turns.is_empty()
+  require 1 <= turns.size <= max_phases + 1
   claim result.time.earliest == turns.sum(turn => turn.time.earliest)
   claim result.time.likely == turns.sum(turn => turn.time.likely)
   claim result.time.latest == turns.sum(turn => turn.time.latest)
@@ -34,6 +34,7 @@ pub fn wait_through(turns: [Turn]) -> Wait {
 
 // The current phase has two turns if the movement's own was passed over before it was called.
 fn likely_share(turns: [Turn], phase: Str) -> Seconds {
+  require turns.size <= max_phases + 1
   claim result == time_held(turns, phase)
 
   turns.filter(turn => turn.phase == phase).sum(turn => turn.time.likely)

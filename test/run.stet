@@ -52,6 +52,25 @@ fn check_largest_plan(socket: net.Socket) {
   }
 }
 
+// README.md says that 6,000 bytes is enough for any plan.
+fn check_enough_padding(socket: net.Socket) {
+  id = name("id")
+  reply = ask(socket, largest_request().replace("ask 1", "ask {id}").pad_end(6000))
+  if not reply.starts_with("ok {id}\n") { panic("6,000 bytes wasn't enough: {reply}") }
+}
+
+// These reach the socket's own error paths, which no proof covers.
+fn check_rude_testers(socket: net.Socket, port: net.Port) {
+  send(socket, "")
+  for _ in 0..20 {
+    :ok(gone) = Udp.connect("127.0.0.1", port) else panic("there's no socket")
+    send(gone, "ask 4".pad_end(64))
+    Udp.close(gone)
+  }
+
+  if not ask(socket, "ask 5".pad_end(64)).starts_with("error 5 ") { panic("a reply went astray") }
+}
+
 // The limit is 16 turns of 14,400 seconds, and a yellow and red of 7,200.
 fn check_longest_wait(socket: net.Socket) {
   at_limit = ask(socket, "{largest_request()} waited=237600".pad_end(max_udp_size))
@@ -89,7 +108,9 @@ fn main() {
 
   :ok(socket) = Udp.connect("127.0.0.1", port) else panic("there's no socket")
   check_largest_plan(socket)
+  check_enough_padding(socket)
   check_longest_wait(socket)
   check_largest_nonsense(socket)
+  check_rude_testers(socket, port)
   if exec.stop(server, :term, 10s) is not :exited(0) { panic("the server didn't stop cleanly") }
 }

@@ -69,6 +69,20 @@ test "the server won't start with a bad plan" {
   })
 }
 
+// Either slip would otherwise turn a crosswalk into a movement for vehicles, and cut it short.
+test "the server won't start with a crosswalk that's misspelled or given twice" {
+  slip = each(
+    `"crosswalks": { "walk": 7, "clearance": 17 }`,
+    `"crosswalk": { "walk": 7, "clearance": 17 }, "crosswalk": null`,
+  )
+
+  bad_file = samples.plans_file.replace(`"crosswalk": { "walk": 7, "clearance": 17 }`, slip)
+  scenarios.run(main, autostart: false, files: [("plans.json", bad_file)], () => {
+    run = run_command("--listen 127.0.0.1:8090 --plans plans.json")
+    expect run.exit_code == 2 and run.stderr.contains("crosswalk")
+  })
+}
+
 test "the server stops at once when it's told to" {
   with_server(() => {
     since = checkpoint()

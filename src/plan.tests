@@ -30,3 +30,30 @@ test "names have to be plain and distinct" {
   twice = "\{\"intersections\": [{plan}, {plan}]}"
   expect problem_after(samples.plans_file, twice).contains("two intersections")
 }
+
+test "a time can be an hour at most, and a walk can't be 0" {
+  expect problem_after(`"max_green": 12`, `"max_green": 3600`) == "no problem"
+  expect problem_after(`"max_green": 12`, `"max_green": 3600.1`).contains("max_green")
+  expect problem_after(`"walk": 7`, `"walk": 3600.1`).contains("walk")
+  expect problem_after(`"walk": 7`, `"walk": 0`).contains("walk")
+}
+
+fn problem_with_size(phase_count: Size, movement_count: Size) -> Text {
+  times = `"min_green": 1, "extension": 1, "max_green": 1, "yellow": 1, "red_clearance": 1`
+  phases = List.filled_by(phase_count, at => {
+    movements = List.filled_by(
+      movement_count,
+      index => "\{\"name\": \"m{at}-{index}\", \"service\": \"recall\"}",
+    )
+    "\{\"name\": \"p{at}\", {times}, \"movements\": [{movements.join(", ")}]}"
+  })
+
+  plan = "\{\"name\": \"x\", \"phases\": [{phases.join(", ")}]}"
+  problem_after(samples.plans_file, "\{\"intersections\": [{plan}]}")
+}
+
+test "a plan has 2 to 16 phases, of 1 to 8 movements" {
+  expect problem_with_size(each(2, 16), each(1, 8)) == "no problem"
+  expect problem_with_size(each(0, 1, 17), 1).contains("2 to 16 phases")
+  expect problem_with_size(2, each(0, 9)).contains("1 to 8 movements")
+}

@@ -122,7 +122,6 @@ proof fn latest_fits_in_limit(snapshot: Snapshot, target: Size, movement: Moveme
   require is_waiting(snapshot, target, movement)
   claim not is_past_wait_limit(snapshot.phases, latest_green(snapshot, target, movement))
 
-  rules.phases_between_fit_in_cycle(snapshot, target)
   if snapshot.interval is :green { wait_fits_in_cycle(snapshot, target) }
 }
 
@@ -178,8 +177,6 @@ proof fn latest_never_slips(before: Snapshot, after: Snapshot, target: Size, mov
   if before.interval is :green and after.interval is :green {
     if another_is_called(before) {
       crossings_count_down(before, after)
-      prove another_is_called(after)
-      prove time_between(before, after) + latest_end(after) <= latest_end(before)
     } else {
       prove rests_in(before, target)
       wait_fits_in_cycle(after, target)
@@ -189,12 +186,10 @@ proof fn latest_never_slips(before: Snapshot, after: Snapshot, target: Size, mov
     if after.interval is :green {
       skips_only_uncalled(before, after.current, target)
       green_fits_in_longest(after)
-      prove after.current != target
       prove phases_from(before.phases, after.current, target)
         == [after.phases[after.current]] + phases_between(after, target)
     } else if after.next is some(next) {
       skips_only_uncalled(before, next, target)
-      prove phases_from(before.phases, next, target) == phases_between(after, target)
     }
   }
 }
@@ -266,29 +261,6 @@ proof fn calls_only_add_time(before: Snapshot, after: Snapshot, target: Size) {
   spec ahead = phases_between(after, target)
   claim protected_turns(before, ahead) <= protected_turns(after, ahead)
 
-  spec first = after.next else (after.current + 1)
-  prove if before.interval is :green or after.interval is :green {
-    if first <= target {
-      after.current < first or after.current >= target
-    } else {
-      target <= after.current < first
-    }
-  }
-
-  prove every at, phase in before.phases {
-    if at != after.current or (before.interval is not :green and after.interval is not :green) {
-      every movement in phase.movements {
-        if has_call(before, movement) { has_call(after, movement) }
-      }
-    }
-  }
-
-  prove every phase in ahead {
-    every movement in phase.movements {
-      if has_call(before, movement) { has_call(after, movement) }
-    }
-  }
-
   prove every phase in ahead {
     protected_turn(before, phase) <= protected_turn(after, phase)
   } by {
@@ -329,7 +301,6 @@ proof fn wait_fits_in_cycle(snapshot: Snapshot, target: Size) {
   claim longest_wait(snapshot, target) <= longest_cycle(snapshot.phases)
 
   green_fits_in_longest(snapshot)
-  rules.phases_between_fit_in_cycle(snapshot, target)
 }
 
 // The phases around the ring from `first`, up to but not including `target`.

@@ -18,6 +18,11 @@ pub const max_turn_time: Seconds = 14_400
 pub type Name = Text where is_name(it), "must be 1 to 32 letters, digits, dashes or underscores"
 
 pub fn is_name(text: Str) -> Bool {
+  claim result
+    == (1 <= text.size <= 32 and every byte in text.bytes {
+      byte.is_letter() or byte.is_digit() or byte == '-' or byte == '_'
+    })
+
   1 <= text.size <= max_name_size
     and text.bytes.all(byte => byte is 'a'..='z' | 'A'..='Z' | '0'..='9' | '-' | '_')
 }

@@ -1,8 +1,8 @@
 // Reads the fields of a request, such as `phase=elm elapsed=12.5 calls=oak-north:3,elm-left`.
 import ./plan { Name, Phase, Plan, Seconds, is_name }
 import ./request_rules {
-  are_calls, are_fields, are_walks, crosswalks_of, is_called, phase_named, is_call_list, is_valid,
-  is_walk_list, items, value,
+  are_calls, are_fields, are_walks, crosswalks_of, is_call_list, is_called, is_valid, is_walk_list,
+  items, phase_named, value,
 }
 import ./snapshot { Elapsed, Interval, QueueSize, Snapshot }
 

@@ -3,15 +3,14 @@
 import ./forecast { outlook }
 import ./plan { Movement, Phase, Seconds }
 import ./rules {
-  another_is_called, crossing_left, crossings_left, is_called, is_promised, latest_end,
-  latest_green, longest_cycle, longest_green, longest_turn, longest_wait, phases_between, rests_in,
-  shows_green, call_is_overdue, earliest_green, earliest_end, protected_now, protected_turn,
-  protected_wait, is_past_wait_limit, interval_is_overdue, clearances_to_come, has_call,
-  time_contested,
+  another_is_called, call_is_overdue, crossing_left, crossings_left, earliest_green, has_call,
+  interval_is_overdue, is_called, is_past_wait_limit, is_promised, latest_end, latest_green,
+  longest_cycle, longest_green, longest_wait, phases_between, protected_now, protected_turn,
+  rests_in, shows_green, time_contested,
 }
 import ./signal_rules {
-  comes_next, describes, is_true_wait, waits_throughout, walk_age, duration, follows_plan,
-  may_follow, time_between, walk_goes_on, keeps_calls,
+  comes_next, describes, duration, follows_plan, is_true_wait, may_follow, time_between,
+  waits_throughout, walk_age, walk_goes_on,
 }
 import ./snapshot { Snapshot }
 

@@ -28,5 +28,6 @@ None.
 - The signal never rests in red, so a red that has outlasted its clearance is overdue.
 - A count on a crosswalk's call is accepted, and adds no extension.
 - If phases tie for the blame, the one that runs first gets it.
+- A time in a request may be spelled with a sign or an exponent, as in `+5` or `1.5e1`, if it comes to a whole number of tenths from 0 to 1,000,000,000 seconds.
 - A movement can't be named `none`.
 - Anyone who can reach the port may ask. There's no sign-in, and a request changes nothing.

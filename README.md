@@ -79,17 +79,32 @@ An intersection has 2 to 16 phases, which run one at a time, in the order listed
 Names and IDs are 1 to 32 letters, digits, dashes or underscores. NOTES.md has what's assumed of the controller.
 
 ## How it's checked
-**Proved,** for every plan and report:
-- A movement's earliest time is exactly the sum of the minimum greens, crossings and clearances that have to come first, so it shortens none of them.
-- The likely time lies between the two bounds.
-- A movement that needs a call and has none never gets `waits`, and one that has a call never gets `no_call`.
-- Of the turns that make up a wait, no phase takes more of the likely time than the one that's blamed.
-- A report is called overdue just when "Overdue signals" says so, with the interval ahead of the call, and it then gets no forecast. Whatever walks it lists, a green gets none once its maximum has counted for longer than both that maximum and its phase's longest crossing.
-- A green's earliest end never comes before a crossing that's under way is over.
-- No movement's latest time is over the plan's limit on a wait.
+**Proved of the server,** for every plan and datagram:
+- A request's fields are accepted just when they're valid for the plan that it names. The forecast is made from what they say, with the defaults under "Requests".
+- A movement is `green` just when it may go now. One that needs a call and has none never gets `waits`, and one that has a call never gets `no_call`.
+- The earliest, likely and latest times are exactly those under "Replies", for each movement and for the current interval. So the earliest shortens no minimum green, crossing or clearance.
+- The likely time lies between the two bounds, and no movement's latest time is over the plan's limit on a wait.
+- `because` is the phase that takes most of that movement's likely time, or the first to run if some tie. It's always the current phase, or one that has a call.
+- A report is called overdue just when "Overdue signals" says so, with the interval ahead of the call, and it then gets no forecast. The error's seconds are exactly how far past the allowance it is. Whatever walks it lists, a green gets no forecast once its maximum has counted for longer than both that maximum and its phase's longest crossing.
+- An `ok` reply has the current phase's line, and then one for each of the plan's movements, in order, with that movement's own forecast.
+- Working out a reply never panics, and always ends. The sender gets one reply at most, and it's the full one whenever that fits.
+
+**Proved of any signal that follows its plan,** whatever traffic comes:
+- A movement that's told it `waits` turns green no sooner than its earliest time, and no later than its latest.
+- The signal is never called overdue.
+
+Those two need a true report, though it may understate `waited=` or leave it out. What "follows its plan" means is written in src/signal_rules.stet, from the rules in NOTES.md. No proof can show that a real controller does so.
 
 **Checked on every request:** the reply is at most three times its size.
 
-**Only tested:** that a signal that follows its plan is never called overdue, the number of seconds in an overdue error, the values of the latest time, the likely time and the time until the current interval ends, reading plans and requests, and putting each movement's forecast on its line of the reply. The bounds in the server's replies are compared with a model controller that runs random plans and traffic. It must never be called overdue, every change has to fall within the bounds, empty streets have to reach the earliest time, and full ones the latest, except for a walk that's called while its phase rests. The likely time is a rule of thumb, and hasn't been compared with real traffic.
+**Only tested:**
+- Reading the plans file, and receiving datagrams. That includes carrying on after an empty or a huge one, and the time that a reply takes.
+- The wording of an error about a bad request, that a reply that doesn't fit always gets `pad`, and that 6,000 bytes is enough.
+- That the current interval really ends within its bounds, and that the bounds are no wider than they need to be.
 
-In src/, protocol.stet answers a datagram, request.stet reads it into a snapshot.stet, and forecast.stet adds up the turns from timing.stet. rules.stet has the terms that the proofs use, and controller.tests is the model.
+For that last point, a model controller runs random plans and traffic against the server's replies. It must never be called overdue, and every change has to fall within the bounds. Empty streets have to reach the earliest time, and full ones the latest, except for a walk that's called while its phase rests. Draining the queues has to take the likely time, and the blamed phase has to take most of it. The model's steps are also checked against src/signal_rules.stet, in case those rules leave out something that a signal does. The likely time is a rule of thumb, and hasn't been compared with real traffic.
+
+## The code
+In src/, protocol.stet answers a datagram, request.stet reads it into a snapshot.stet, and forecast.stet adds up the turns from timing.stet. controller.tests is the model.
+
+The rest is only for proofs. rules.stet has the terms for a forecast, and request_rules.stet and reply_rules.stet have those for the protocol. signal_proofs.stet proves what holds of a signal that keeps to signal_rules.stet.

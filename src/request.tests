@@ -36,6 +36,12 @@ test "a time that's negative, too fine or too large is refused" {
   expect problem_with("phase=turn elapsed={elapsed}") == "elapsed= must be seconds, to a tenth"
 }
 
+test "a time may be spelled with a sign or an exponent" {
+  plan = samples.elm_oak()
+  elapsed = each("+5", "5.00", "0.5e1")
+  expect read_snapshot(plan, ["phase=turn", "elapsed={elapsed}"]).elapsed == 5
+}
+
 test "names have to be in the plan" {
   expect problem_with("phase=ash elapsed=1") == "the plan has no phase ash"
   expect problem_with("phase=<turn> elapsed=1") == "phase= must be a phase's name"

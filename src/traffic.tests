@@ -4,6 +4,7 @@ import ./controller { Controller }
 import ./plan { Crosswalk, Movement, Phase, Plan, Plans, Seconds, Service }
 import ./protocol
 import ./request
+import ./samples
 import ./signal_rules
 
 fn tenths(edit rng: Rng, low: Int, high: Int) -> Seconds {
@@ -201,6 +202,18 @@ test "empty streets reach the earliest time, and full ones reach the latest" (se
       expect time_until(promise.event, controller, is_busy: true) == promise.latest
     }
   }
+}
+
+test "a walk that's due in a resting green comes by its latest time, even if others get in first" {
+  plan = Plan { ..samples.elm_oak(), name: "x" }
+  var controller = Controller(plan, each(false, true))
+  controller.call(plan.phases[0].movements[2])
+  promises = ask(Plans { intersections: [plan] }, controller, 0, is_complete: true)
+  expect promises.size == 1
+
+  // Everyone else arrives before the controller has begun the walk, which then waits for a cycle.
+  expect time_until(promises[0].event, controller, is_busy: true) == 96.5
+  expect promises[0].latest == 96.5
 }
 
 // How long each phase holds the signal before an event, in the order that they first run, if only

@@ -36,6 +36,12 @@ pub fn Controller.drain_queues(edit self) { @queue_time = 0 }
 
 pub fn Controller.phase_name(self) -> Text { @phase().name }
 
+// How far the current phase's longest crossing outlasts its maximum green, if it does.
+pub fn Controller.crossing_past_maximum(self) -> Seconds {
+  longest = @phase().movements.map(movement => movement.crossing_time()).max() else 0
+  max(longest - @phase().max_green, 0)
+}
+
 pub fn Controller.has_call(self, movement: Movement) -> Bool {
   movement.service is :recall or @calls.has(movement.name)
 }

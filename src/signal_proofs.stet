@@ -76,6 +76,19 @@ pub proof fn is_never_overdue(report: Snapshot, run: [Snapshot]) {
   }
 }
 
+// The proofs above really cover any traffic: whatever the signal is about to do, new calls may
+// arrive first.
+pub proof fn calls_may_come_at_any_moment(before: Snapshot, after: Snapshot) {
+  require is_on_time(before)
+  require identical(after, Snapshot { ..before, calls: after.calls })
+  require every name: Text {
+    if before.calls.has(name) { after.calls.has(name) }
+  }
+
+  require another_is_called(before) or before.waited == 0
+  claim may_follow(before, after)
+}
+
 // The interval isn't overdue, and no walk has begun since another phase was called.
 spec fn is_on_time(snapshot: Snapshot) -> Bool {
   if snapshot.interval is not :green { return latest_end(snapshot) >= 0 }

@@ -86,18 +86,18 @@ pub spec fn extends(before: Snapshot, after: Snapshot) -> Bool {
     and every movement in phase.movements { walk_goes_on(before, after, movement) }
 }
 
-// While no other phase waits, a walk that's called begins as soon as its last crossing is over.
-// The maximum starts to count from another phase's call.
+// While no other phase waits, a walk that's called begins as soon as its last crossing is over,
+// though another phase's call may still get in first. The maximum starts to count from that call.
 pub spec fn rests(before: Snapshot, after: Snapshot) -> Bool {
   time = time_between(before, after)
   (not another_is_called(after) or time_contested(after) == 0)
     and every movement in before.phases[before.current].movements {
-      if not has_call(before, movement) or shows_green(before, before.current, movement) {
-        walk_goes_on(before, after, movement)
-      } else if crossing_left(before, movement) == 0 {
-        time == 0 and walk_age(after, movement) == 0
+      if has_call(before, movement) and not shows_green(before, before.current, movement) {
+        left = crossing_left(before, movement)
+        begins = left == 0 and walk_age(after, movement) == 0
+        time <= left and (begins or walk_goes_on(before, after, movement))
       } else {
-        time <= crossing_left(before, movement) and walk_goes_on(before, after, movement)
+        walk_goes_on(before, after, movement)
       }
     }
 }

@@ -127,6 +127,7 @@ test "whatever traffic arrives, every change comes between its earliest and late
     now = Seconds.units(tick)
     add_random_calls(edit rng, edit controller, rarity)
     promises.append(ask(plans, controller, now, is_complete: rng.below(2) == 0))
+    add_random_calls(edit rng, edit controller, rarity)  // These just miss the report.
     interval_ended = controller.decide(vehicles_keep_coming: rng.below(4) > 0)
     expect promises.filter(promise => {
       if has_happened(promise.event, controller, interval_ended) {
@@ -149,8 +150,11 @@ test "the model controller only does what the proofs allow a signal to do" (seed
   var controller = Controller(plan, rng.below(2) == 0), reports = List<Text>()
   rarity = [3, 20, 80][rng.below(3)]
   for _ in 0..60 {
-    add_random_calls(edit rng, edit controller, rarity)
-    reports.push(controller.report(is_complete: true))
+    for _ in 0..2 {
+      add_random_calls(edit rng, edit controller, rarity)
+      reports.push(controller.report(is_complete: true))
+    }
+
     _ = controller.decide(vehicles_keep_coming: rng.below(4) > 0)
     reports.extend(controller.changes)
     reports.push(controller.report(is_complete: true))
@@ -163,9 +167,11 @@ test "the model controller only does what the proofs allow a signal to do" (seed
   claim signal_rules.is_true_wait(run, run[run.size - 1].waited)
 }
 
-// How long an event takes if nobody else arrives, or else if everybody does, all the time.
-fn time_until(event: Event, take controller: Controller, is_busy: Bool) -> Seconds {
+// How long an event takes if nobody else arrives until `rush_after`, and then everybody does, all
+// the time.
+fn time_until(event: Event, take controller: Controller, rush_after: Seconds?) -> Seconds {
   for tick in 0..1000 {
+    is_busy = rush_after is some(start) and Seconds.units(tick) >= start
     if is_busy { call_everyone(edit controller) }
     interval_ended = controller.decide(vehicles_keep_coming: is_busy)
     if has_happened(event, controller, interval_ended) { return Seconds.units(tick) }
@@ -193,14 +199,17 @@ test "empty streets reach the earliest time, and full ones reach the latest" (se
   plans = Plans { intersections: [random_plan(edit rng)] }
   controller = random_moment(edit rng, plans.intersections[0])
   promises = ask(plans, controller, 0, is_complete: true)
-
-  // For a repeated walk in a resting green, the worst case is a call that comes later, not at once.
   is_resting = not promises.any(promise => promise.event is :interval_ends)
   for promise in promises {
-    expect time_until(promise.event, controller, is_busy: false) == promise.earliest
-    if not is_resting {
-      expect time_until(promise.event, controller, is_busy: true) == promise.latest
-    }
+    expect time_until(promise.event, controller, rush_after: none) == promise.earliest
+
+    // A walk in a resting green waits longest if the rush begins just as it's due. Its latest time
+    // allows for the phase's longest crossing, though the green may then end at its maximum.
+    rush_after: Seconds = if is_resting { promise.earliest } else { 0 }
+    spare: Seconds = if is_resting { controller.crossing_past_maximum() } else { 0 }
+    expect promise.latest - spare
+      <= time_until(promise.event, controller, rush_after)
+      <= promise.latest
   }
 }
 
@@ -212,7 +221,7 @@ test "a walk that's due in a resting green comes by its latest time, even if oth
   expect promises.size == 1
 
   // Everyone else arrives before the controller has begun the walk, which then waits for a cycle.
-  expect time_until(promises[0].event, controller, is_busy: true) == 96.5
+  expect time_until(promises[0].event, controller, rush_after: 0) == 96.5
   expect promises[0].latest == 96.5
 }
 

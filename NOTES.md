@@ -24,6 +24,7 @@ None.
 - All the vehicle movements of the green phase are reported as `green`, with or without a call.
 - An `on_call` movement with no call gets `no_call` even if its neighbor's call will bring up their phase. Use `with_phase` for one that should share that promise.
 - A flashing crosswalk isn't green. If it's called, it waits for the next cycle, unless its phase is resting, when it gets another walk as soon as the crossing is over.
+- A call may arrive at any moment, even in the same tenth of a second as the report, and ahead of a change that's due.
 - A `with_phase` or `recall` crosswalk that `walking=` doesn't list is taken to have begun its walk with the green.
 - The signal never rests in red, so a red that has outlasted its clearance is overdue.
 - A count on a crosswalk's call is accepted, and adds no extension.

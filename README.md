@@ -54,6 +54,8 @@ A datagram that doesn't begin with `ask ID` is ignored.
 | likely | The same, but each vehicle in a phase's longest queue adds one extension to the minimum green, up to the maximum. |
 | latest | Everyone else arrives too, so no phase is skipped, and each takes its maximum green or its longest crossing. |
 
+A crosswalk that's called while its phase rests gets its walk as soon as its last crossing is over, which is its earliest and likely time. Another phase's call may get in first, so its latest time is the longest cycle after that.
+
 ## Overdue signals
 A signal that has outlasted its plan gets one of these errors, and no forecast. If both apply, it gets the first.
 
@@ -102,7 +104,7 @@ Those two need a true report, though it may understate `waited=` or leave it out
 - The wording of an error about a bad request, that a reply that doesn't fit always gets `pad`, and that 6,000 bytes is enough.
 - That the current interval really ends within its bounds, and that the bounds are no wider than they need to be.
 
-For that last point, a model controller runs random plans and traffic against the server's replies. It must never be called overdue, and every change has to fall within the bounds. Empty streets have to reach the earliest time, and full ones the latest, except for a walk that's called while its phase rests. Draining the queues has to take the likely time, and the blamed phase has to take most of it. The model's steps are also checked against src/signal_rules.stet, in case those rules leave out something that a signal does. The likely time is a rule of thumb, and hasn't been compared with real traffic.
+For that last point, a model controller runs random plans and traffic against the server's replies. It must never be called overdue, and every change has to fall within the bounds. Empty streets have to reach the earliest time, and full ones the latest. For a walk that's called while its phase rests, they may fall short by as much as that phase's longest crossing outlasts its maximum green. Draining the queues has to take the likely time, and the blamed phase has to take most of it. The model's steps are also checked against src/signal_rules.stet, in case those rules leave out something that a signal does. The likely time is a rule of thumb, and hasn't been compared with real traffic.
 
 ## The code
 In src/, protocol.stet answers a datagram, request.stet reads it into a snapshot.stet, and forecast.stet adds up the turns from timing.stet. controller.tests is the model.

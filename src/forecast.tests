@@ -180,8 +180,8 @@ test "a crosswalk that has missed its walk waits for the next cycle" {
 
 test "a resting phase repeats a walk that's called, once the last crossing is over" {
   fields = "phase=elm elapsed=100 calls=elm-walk"
-  expect next_green("elm-walk", "{fields} walking=none") == "0.0 0.0 0.0"
-  expect next_green("elm-walk", "{fields} walking=elm-walk:18") == "0.0 0.0 0.0"
+  expect next_green("elm-walk", "{fields} walking=none") == "0.0 0.0 96.5"
+  expect next_green("elm-walk", "{fields} walking=elm-walk:18") == "0.0 0.0 96.5"
   expect next_green("elm-walk", "{fields} walking=elm-walk:10") == "8.0 8.0 104.5"
 }
 

@@ -170,8 +170,7 @@ pub spec fn longest_wait(snapshot: Snapshot, target: Size) -> Seconds {
 // call that comes just before then puts it off for a whole cycle.
 pub spec fn latest_green(snapshot: Snapshot, target: Size, movement: Movement) -> Seconds {
   if not rests_in(snapshot, target) { return longest_wait(snapshot, target) }
-  left = crossing_left(snapshot, movement)
-  if left == 0 { 0 } else { left + longest_cycle(snapshot.phases) }
+  crossing_left(snapshot, movement) + longest_cycle(snapshot.phases)
 }
 
 // The vehicles that are waiting for a movement. Pedestrians aren't a queue, however many there are.

@@ -106,11 +106,9 @@ pub fn turn(snapshot: Snapshot, phase: Phase) -> Range {
 pub fn until_walk_repeats(snapshot: Snapshot, movement: Movement) -> Range {
   claim result.earliest == rules.crossing_left(snapshot, movement)
   claim result.likely == result.earliest
-  claim result.latest
-    == if result.earliest == 0 { 0 } else { result.earliest + rules.longest_cycle(snapshot.phases) }
+  claim result.latest == result.earliest + rules.longest_cycle(snapshot.phases)
 
-  left = crossing_left(snapshot, movement) else return Range.exactly(0)
-  if left <= 0 { return Range.exactly(0) }
+  left: Seconds = max(crossing_left(snapshot, movement) else 0, 0)
   Range.exactly(left).plus(Range.up_to(longest_cycle(snapshot.phases)))
 }
 

@@ -76,11 +76,19 @@ test "the server won't start with a crosswalk that's misspelled or given twice" 
     `"crosswalk": { "walk": 7, "clearance": 17 }, "crosswalk": null`,
   )
 
+  // This variable makes Stet's usual reader of config files pass over a key that it doesn't know.
+  variables: List<Str> = each([], ["STET_UNKNOWN_KEYS=warn"])
   bad_file = samples.plans_file.replace(`"crosswalk": { "walk": 7, "clearance": 17 }`, slip)
-  scenarios.run(main, autostart: false, files: [("plans.json", bad_file)], () => {
-    run = run_command("--listen 127.0.0.1:8090 --plans plans.json")
-    expect run.exit_code == 2 and run.stderr.contains("crosswalk")
-  })
+  scenarios.run(
+    main,
+    autostart: false,
+    settings: variables,
+    files: [("plans.json", bad_file)],
+    () => {
+      run = run_command("--listen 127.0.0.1:8090 --plans plans.json")
+      expect run.exit_code == 2 and run.stderr.contains("crosswalk")
+    },
+  )
 }
 
 test "the server stops at once when it's told to" {

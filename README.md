@@ -71,7 +71,7 @@ A signal that has outlasted its plan gets one of these errors, and no forecast. 
 For elm-oak that's 96.5 + 17 = 113.5 seconds. A request doesn't say when in the cycle the call came, so the limit allows for the worst moment. **A shorter wait isn't proof that all is well.**
 
 ## Plans
-plans.json is an example. The server reads the file as it starts, and exits with 2 if it's invalid.
+plans.json is an example. The server reads the file as it starts, and exits with 2 if it's invalid or has an unknown key.
 
 An intersection has 2 to 16 phases, which run one at a time, in the order listed. Each has `min_green`, `extension`, `max_green`, `yellow` and `red_clearance`, of at most 3600 seconds, and 1 to 8 movements. A movement is for vehicles, unless it has a `crosswalk` with `walk` and `clearance` times. Its `service` is one of:
 - `on_call`: it needs a call of its own.

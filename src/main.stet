@@ -3,6 +3,8 @@
 // A UDP server that says when each movement at a traffic signal will next turn green. It keeps
 // nothing between datagrams, so a tester that hears no reply just asks again.
 import cli
+import io
+import json
 import net
 import serving
 import settings
@@ -60,10 +62,16 @@ fn serve(socket: net.Socket, plans: Plans) -> Bool {
   tasks.is_canceled()
 }
 
+// This isn't `settings.json_file`, which can be told to skip unknown keys. A misspelled crosswalk
+// would then be a movement for vehicles, and its crossing would be cut short.
+fn read_plans(file: Path) -> Plans fails settings.Invalid {
+  json.decode_strict<Plans>(io.read(file)) catch e { fail settings.invalid("--plans", "{e}") }
+}
+
 // The exit code is 2 for a bad option or plans file, and 1 for any other failure.
 fn main() -> u8 {
   options = cli.read<Options>("until-green")
-  plans = settings.json_file<Plans>(options.plans.path())
+  plans = read_plans(options.plans.path())
   _serving = serving.begin()
   socket = net.listen_udp(options.listen.host, options.listen.port)
   port = LocalPort.of_socket(socket) else panic("an open UDP socket has a port")

@@ -77,3 +77,12 @@ test "a green that isn't overdue waits for the whole of a crossing, however late
     "ask 8 elm-oak phase=elm elapsed=300 walking=elm-walk:10 calls=oak-north waited=4"
   ).starts_with("ok 8\nphase elm green ends earliest=8.0 likely=8.0 latest=41.0\n")
 }
+
+// This is how a tester that sends Latin-1 spells an n with a tilde, and a no-break space.
+test "a request that isn't UTF-8 is told what's wrong with it" {
+  plans = samples.plans()
+  expect respond(plans, concat(["ask 1 pe", [0xf1], "a phase=turn elapsed=1"]))
+    == "error 1 there's no plan for that intersection\n"
+  expect respond(plans, concat(["ask 2 elm-oak phase=turn elapsed=1", [0xa0], "calls=elm-left"]))
+    == "error 2 elapsed= must be seconds, to a tenth\n"
+}

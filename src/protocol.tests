@@ -7,6 +7,15 @@ test "a short request is told how far to pad itself, and that's just enough" {
   expect respond(plans, "ask 1".pad_end(10)) == "error 1 name the intersection\n"
 }
 
+// A tester takes silence for a lost datagram, and would ask again forever.
+test "whatever follows `ask ID`, there's a reply with that ID" (bytes: List<u8>) {
+  plans = samples.plans()
+  id = each("1", "x".repeat(32))
+  fields = each("", "elm-oak ", "elm-oak phase=turn elapsed=1 ", "elm-oak phase=turn calls=")
+  reply = respond(plans, concat(["ask {id} {fields}", bytes])) else "no reply"
+  expect reply.words().list() is ["ok" | "error" | "pad", repeated, ..] and repeated == id
+}
+
 test "no reply is taken for a request" (bytes: List<u8>) {
   plans = samples.plans()
   for datagram in [bytes, concat(["ask 1 ", bytes]), concat(["ask 1 elm-oak ", bytes])] {

@@ -18,7 +18,8 @@ pub fn respond(plans: Plans, datagram: [u8]) -> Text? {
   claim if result is some(reply) { reply.size <= 3 * datagram.size }
 
   // A request gets the reply to its own words if that fits, and otherwise at most a size to pad to.
-  claim if datagram.utf8()?.words().list() is some(all) and all is ["ask", id, ..] and is_name(id) {
+  spec all = datagram.utf8_lossy().words().list()
+  claim if all is ["ask", id, ..] and is_name(id) {
     spec full = full_reply(plans, id, all[2..])
     if full.size <= 3 * datagram.size {
       result == full
@@ -29,7 +30,9 @@ pub fn respond(plans: Plans, datagram: [u8]) -> Text? {
     result is none
   }
 
-  words = (try datagram.utf8()).words().list()
+  // A byte that isn't UTF-8 only spoils its own word, so the tester can be told what's wrong.
+  text = datagram.utf8_lossy()
+  words = text.words().list()
   ["ask", id, ..] = words[..] else return none
   if not is_name(id) { return none }
 

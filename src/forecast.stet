@@ -197,6 +197,8 @@ fn wait_for_phase(snapshot: Snapshot, target: Size) -> Wait {
   turns = turns_before(snapshot, target)
   wait = wait_through(turns)
   proof rules.phases_between_fit_in_cycle(snapshot, target)
+
+  // The turns line up with the running order, so the blame among them is the blame among phases.
   spec in_order = rules.running_order(snapshot, target)
   prove every at, phase in in_order {
     time_held(turns, turns[at].phase) == rules.likely_share(snapshot, target, phase.name)

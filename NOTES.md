@@ -1,7 +1,9 @@
 # Notes
 
 ## Open questions
-None.
+1. **Should a walk that never comes in a resting green be overdue?** Only another phase's call can be overdue now. So `phase=elm elapsed=900 walking=none calls=elm-walk waited=600` gets `ok`, with a walk that's due at once. So does a `recall` crosswalk whose last walk began 600 seconds ago, though that report shows the fault by itself, and rule 5 suggests an error. The alternative is a new error for the `recall` case, and a field that says how long a call for the current phase has waited.
+2. **Should a `next=` that the plan couldn't have chosen be reported?** Any phase that has a call is taken at the tester's word. So `phase=oak interval=yellow elapsed=1 calls=elm-left next=turn` gets `ok`, though it skips elm, which is on recall. So does a `next=` that names the current phase while another waits. The alternative is an error, which would point out the faulty signal, but give no forecast.
+3. **Should the latest time of a walk in a resting green be exact?** It allows for the longest cycle, though the phase's own green may end at its maximum. It's never too short, but can be too long by as much as the phase's longest crossing outlasts that maximum. If elm weren't on recall, oak-walk would get 96.5 seconds where 92.5 would do. The alternative is a longer rule for this one case.
 
 ## Rules that must always hold
 1. The earliest time never shortens a minimum green, a pedestrian crossing or a clearance interval.

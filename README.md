@@ -68,7 +68,7 @@ A signal that has outlasted its plan gets one of these errors, and no forecast. 
 - the longest cycle, in which each phase takes its maximum green or its longest crossing, whichever is longer, and its yellow and red
 - the longest single clearance, which is a crosswalk's flashing clearance, or a phase's yellow and red together.
 
-For elm-oak that's 96.5 + 17 = 113.5 seconds. A request doesn't say when in the cycle the call came, so the limit allows for the worst moment. **A shorter wait isn't proof that all is well.**
+For elm-oak that's 96.5 + 17 = 113.5 seconds. A request doesn't say when in the cycle the call came, so the limit allows for the worst moment. **A shorter wait isn't proof that all is well.** Nor is `ok` for a pedestrian who is waiting at a resting green, since that wait is never called overdue.
 
 ## Plans
 plans.json is an example. The server reads the file as it starts, and exits with 2 if it's invalid or has an unknown key.
@@ -95,13 +95,13 @@ Names and IDs are 1 to 32 letters, digits, dashes or underscores. NOTES.md has w
 - A movement that's told it `waits` turns green no sooner than its earliest time, and no later than its latest.
 - The signal is never called overdue.
 
-Those two need a true report, though it may understate `waited=` or leave it out. What "follows its plan" means is written in src/signal_rules.stet, from the rules in NOTES.md. No proof can show that a real controller does so.
+Those two need a true report, with `next=` once the controller has chosen, though it may understate `waited=` or leave it out. What "follows its plan" means is written in src/signal_rules.stet, from the rules in NOTES.md. No proof can show that a real controller does so.
 
 **Checked on every request:** the reply is at most three times its size.
 
 **Only tested:**
 - Reading the plans file, and receiving datagrams. That includes carrying on after an empty or a huge one, and the time that a reply takes.
-- The wording of an error about a bad request, that a reply that doesn't fit always gets `pad`, and that 6,000 bytes is enough.
+- The wording of an error about a bad request, that a request whose reply doesn't fit always gets `pad`, and that 6,000 bytes is enough.
 - That the current interval really ends within its bounds, and that the bounds are no wider than they need to be.
 
 For that last point, a model controller runs random plans and traffic against the server's replies. It must never be called overdue, and every change has to fall within the bounds. Empty streets have to reach the earliest time, and full ones the latest. For a walk that's called while its phase rests, they may fall short by as much as that phase's longest crossing outlasts its maximum green. Draining the queues has to take the likely time, and the blamed phase has to take most of it. The model's steps are also checked against src/signal_rules.stet, in case those rules leave out something that a signal does. The likely time is a rule of thumb, and hasn't been compared with real traffic.

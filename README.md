@@ -34,6 +34,7 @@ A request is one datagram: `ask ID INTERSECTION` and then these fields, in any o
 | `calls=MOVEMENT:COUNT,…` or `none` | The waiting vehicles and pedestrians. A count is 1 to 9999, and `:1` may be left out | none |
 | `walking=CROSSWALK:SECONDS,…` or `none` | The walks that have begun in this green, and how long ago each last began | refused if the phase is green and has a crosswalk |
 | `waited=SECONDS` | How long the oldest call for another phase has waited, which tightens the latest time, and shows a call that's overdue | 0 |
+| `pushed=CROSSWALK:SECONDS,…` or `none` | How long each of these pedestrians' calls has waited. Each must be a crosswalk of the current phase that `calls=` lists, and may appear once | 0 for each |
 | `next=PHASE` | In a yellow or a red, the phase that the controller has already chosen | it chooses when the red ends |
 
 A sender's address can be forged, so a reply is at most three times the size of its request. Pad requests with spaces. 512 bytes is enough for about 15 movements, and 6,000 for any plan.

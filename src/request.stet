@@ -1,12 +1,12 @@
 // Reads the fields of a request, such as `phase=elm elapsed=12.5 calls=oak-north:3,elm-left`.
 import ./plan { Name, Phase, Plan, Seconds, is_name }
 import ./request_rules {
-  are_calls, are_fields, are_walks, crosswalks_of, is_call_list, is_called, is_valid, is_walk_list,
+  are_ages, are_calls, are_fields, crosswalks_of, is_age_list, is_call_list, is_called, is_valid,
   items, phase_named, value,
 }
-import ./snapshot { Elapsed, Interval, QueueSize, Snapshot }
+import ./snapshot { Elapsed, Interval, QueueSize, Snapshot, max_elapsed }
 
-pub type Field = phase | interval | elapsed | calls | waited | walking | next
+pub type Field = phase | interval | elapsed | calls | waited | walking | next | pushed
 
 // These only quote a tester's text once it's known to be a name.
 pub type BadRequest =
@@ -18,6 +18,7 @@ pub type BadRequest =
   | unknown_movement(Name)
   | repeated_movement(Name)
   | impossible_walk(Name)
+  | impossible_push(Name)
   | impossible_next
 
 table expected_value(field: Field) -> Str {
@@ -28,6 +29,7 @@ table expected_value(field: Field) -> Str {
   :waited   => "seconds, to a tenth"
   :walking  => "none, or a list of CROSSWALK:SECONDS since its walk began"
   :next     => "a phase's name"
+  :pushed   => "none, or a list of CROSSWALK:SECONDS since its button was pushed"
 }
 
 pub fn BadRequest.message(self) -> Text {
@@ -42,6 +44,8 @@ pub fn BadRequest.message(self) -> Text {
     :repeated_movement(name) => "{name} is listed twice"
     :impossible_walk(name) =>
       "{name} can only be walking if it's a crosswalk, and its walk began in this green"
+    :impossible_push(name) =>
+      "{name} can only be pushed if it's a crosswalk of the current phase, and calls= lists it"
     :impossible_next => "next= is only for a yellow or a red, and its phase must have a call"
   }
 }
@@ -73,7 +77,11 @@ pub fn read_snapshot(plan: Plan, words: [Str]) -> Snapshot fails BadRequest {
   }
 
   claim if succeeds {
-    are_walks(result.walking, items(value(words, "walking") else "none"))
+    are_ages(result.walking, items(value(words, "walking") else "none"))
+  }
+
+  claim if succeeds {
+    are_ages(result.pushed, items(value(words, "pushed") else "none"))
   }
 
   claim if succeeds {
@@ -92,14 +100,16 @@ pub fn read_snapshot(plan: Plan, words: [Str]) -> Snapshot fails BadRequest {
 
   // There's no default where someone may be crossing, since a wrong guess would cut them short.
   if not crosswalks.is_empty() and not fields.has(:walking) { fail :missing_field(:walking) }
+  calls = read_calls(plan, fields.get(:calls) else "none")
   snapshot = Snapshot {
     phases: plan.phases,
     current,
     interval,
     elapsed,
-    calls: read_calls(plan, fields.get(:calls) else "none"),
+    calls,
     waited: read_elapsed(:waited, fields.get(:waited) else "0"),
-    walking: read_walks(crosswalks, elapsed, fields.get(:walking) else "none"),
+    walking: read_ages(:walking, crosswalks, elapsed, fields.get(:walking) else "none"),
+    pushed: read_pushes(plan.phases[current], calls, fields.get(:pushed) else "none"),
     next: if fields.get(:next) is some(name) { find_phase(plan, :next, name) } else { none },
   }
 
@@ -181,23 +191,37 @@ fn crosswalk_names(phase: Phase) -> List<Name> {
   phase.movements.filter(movement => movement.crosswalk is not none).map(movement => movement.name)
 }
 
-fn read_walks(crosswalks: [Name], elapsed: Elapsed, text: Str) -> Map<Text, Elapsed>
+fn read_pushes(phase: Phase, calls: Map<Text, QueueSize>, text: Str) -> Map<Text, Elapsed>
     fails BadRequest {
-  claim succeeds == is_walk_list(crosswalks, elapsed, items(text))
-  claim if succeeds { are_walks(result, items(text)) }
+  claim succeeds
+    == (is_age_list(crosswalks_of(phase), 1_000_000_000, items(text))
+      and every item in items(text) { calls.has(item.cut(':').0) })
+  claim if succeeds { are_ages(result, items(text)) }
 
-  var walks = Map<Text, Elapsed>()
+  read_ages(:pushed, crosswalk_names(phase).filter(name => calls.has(name)), max_elapsed, text)
+}
+
+// Reads `walking=` or `pushed=`, which may only list `crosswalks`, with times of up to `oldest`.
+fn read_ages(field: Field, crosswalks: [Name], oldest: Elapsed, text: Str) -> Map<Text, Elapsed>
+    fails BadRequest {
+  claim succeeds == is_age_list(crosswalks, oldest, items(text))
+  claim if succeeds { are_ages(result, items(text)) }
+
+  var ages = Map<Text, Elapsed>()
   for at, item in list_items(text) {
-    invariant is_walk_list(crosswalks, elapsed, items(text)[..at])
-    invariant are_walks(walks, items(text)[..at])
+    invariant is_age_list(crosswalks, oldest, items(text)[..at])
+    invariant are_ages(ages, items(text)[..at])
 
     (crosswalk, seconds) = item.cut(':')
-    name = read_name(:walking, crosswalk)
-    age = read_elapsed(:walking, seconds else fail :bad_value(:walking))
-    if not crosswalks.has(name) or age > elapsed { fail :impossible_walk(name) }
-    if walks.has(name) { fail :repeated_movement(name) }
-    walks[name] = age
+    name = read_name(field, crosswalk)
+    age = read_elapsed(field, seconds else fail :bad_value(field))
+    if not crosswalks.has(name) or age > oldest {
+      if field is :walking { fail :impossible_walk(name) } else { fail :impossible_push(name) }
+    }
+
+    if ages.has(name) { fail :repeated_movement(name) }
+    ages[name] = age
   }
 
-  walks
+  ages
 }

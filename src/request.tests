@@ -25,7 +25,9 @@ test "a field that's missing, repeated or unknown is refused" {
   expect problem_with("elapsed=1") == "phase= is missing: give a phase's name"
   expect problem_with("phase=turn") == "elapsed= is missing: give seconds, to a tenth"
   expect problem_with("phase=turn elapsed=1 elapsed=2") == "elapsed= is given twice"
-  expect problem_with("phase=turn elapsed=1 call=elm-left").starts_with("each field is KEY=VALUE")
+  expect problem_with("phase=turn elapsed=1 call=elm-left")
+    == "each field is KEY=VALUE, and the keys are "
+      + "phase, interval, elapsed, calls, waited, walking, next, pushed"
   expect problem_with("phase=turn elapsed=1 calls").starts_with("calls= must be")
   expect problem_with("phase=turn elapsed=1 interval=amber")
     == "interval= must be green, yellow or red"
@@ -70,6 +72,30 @@ test "a walk that can't have begun in this green is refused" {
   expect problem_with("phase=oak elapsed=1 walking={fields}").contains("can only be walking if")
   expect problem_with("phase=oak elapsed=1 walking=oak-walk:1,oak-walk:0")
     == "oak-walk is listed twice"
+}
+
+test "a push is read in any interval, and may be older than that interval" {
+  plan = samples.elm_oak()
+  interval = each("green", "yellow", "red")
+  fields = "phase=elm interval={interval} elapsed=1 walking=none calls=elm-walk"
+  expect read_snapshot(plan, "{fields} pushed=elm-walk:1000000000".words().list()).pushed
+    == Map.of_pairs([("elm-walk", 1_000_000_000)])
+  expect read_snapshot(plan, "{fields} pushed=none".words().list()).pushed.is_empty()
+  expect read_snapshot(plan, fields.words().list()).pushed.is_empty()
+}
+
+test "a push is only for a crosswalk of the current phase that's called" {
+  name = each("elm-east", "oak-walk", "elm-walk", "ash-walk")
+  expect problem_with("phase=elm elapsed=20 walking=none calls=elm-east,oak-walk pushed={name}:5")
+    == "{name} can only be pushed if it's a crosswalk of the current phase, and calls= lists it"
+}
+
+test "a push is listed once, with its time" {
+  fields = "phase=elm elapsed=20 walking=none calls=elm-walk"
+  expect problem_with("{fields} pushed=elm-walk:0,elm-walk:0") == "elm-walk is listed twice"
+  pushed = each("", "elm-walk", "elm-walk:-1", "elm-walk:0.05", "elm-walk:1000000000.1", ":1")
+  expect problem_with("{fields} pushed={pushed}")
+    == "pushed= must be none, or a list of CROSSWALK:SECONDS since its button was pushed"
 }
 
 test "the next phase is only chosen once a green has ended, and only for a call" {

@@ -24,14 +24,14 @@ pub spec fn are_calls(calls: Map<Text, QueueSize>, listed: [Str]) -> Bool {
     }
 }
 
-// The same for walks, and how long ago each began.
-pub spec fn are_walks(walks: Map<Text, Elapsed>, listed: [Str]) -> Bool {
+// The same for walks or pushes of a button, and how long ago each was.
+pub spec fn are_ages(ages: Map<Text, Elapsed>, listed: [Str]) -> Bool {
   (every item in listed {
-    walks.get(item.cut(':').0) is some(age)
+    ages.get(item.cut(':').0) is some(age)
       and item.cut(':').1 is some(text)
       and Seconds.read(text) == age
   })
-    and every name, _ in walks {
+    and every name, _ in ages {
       any item in listed { item.cut(':').0 == name }
     }
 }
@@ -52,7 +52,8 @@ pub spec fn is_field(word: Str) -> Bool {
       or key == "calls"
       or key == "waited"
       or key == "walking"
-      or key == "next")
+      or key == "next"
+      or key == "pushed")
 }
 
 pub spec fn are_fields(words: [Str]) -> Bool {
@@ -79,14 +80,14 @@ pub spec fn is_call_list(plan: Plan, listed: [Str]) -> Bool {
   has_no_repeats(listed, ':') and every item in listed { is_call(plan, item) }
 }
 
-// Whether each item is one of `crosswalks`, with a walk that began in the last `elapsed` seconds.
-pub spec fn is_walk_list(crosswalks: [Name], elapsed: Seconds, listed: [Str]) -> Bool {
+// Whether each item is one of `crosswalks`, with a time of at most `oldest`.
+pub spec fn is_age_list(crosswalks: [Name], oldest: Seconds, listed: [Str]) -> Bool {
   opaque
 
   has_no_repeats(listed, ':') and every item in listed {
     (any name in crosswalks { name == item.cut(':').0 })
       and item.cut(':').1 is some(age)
-      and is_time(age, elapsed)
+      and is_time(age, oldest)
   }
 }
 
@@ -112,6 +113,7 @@ pub spec fn is_valid(plan: Plan, words: [Str]) -> Bool {
   elapsed = Seconds.read(elapsed_text) else return false
   interval = value(words, "interval") else "green"
   calls = value(words, "calls") else "none"
+  pushed = value(words, "pushed") else "none"
   crosswalks = if interval == "green" { crosswalks_of(phase) } else { [] }
   are_fields(words)
     and (interval == "green" or interval == "yellow" or interval == "red")
@@ -119,7 +121,11 @@ pub spec fn is_valid(plan: Plan, words: [Str]) -> Bool {
     and is_time(value(words, "waited") else "0", 1_000_000_000)
     and is_call_list(plan, items(calls))
     and (crosswalks.is_empty() or value(words, "walking") is not none)
-    and is_walk_list(crosswalks, elapsed, items(value(words, "walking") else "none"))
+    and is_age_list(crosswalks, elapsed, items(value(words, "walking") else "none"))
+    and is_age_list(crosswalks_of(phase), 1_000_000_000, items(pushed))
+    and (every push in items(pushed) {
+      any call in items(calls) { call.cut(':').0 == push.cut(':').0 }
+    })
     and if value(words, "next") is some(name) {
       interval != "green" and phase_named(plan, name) is some(next) and is_called(next, calls)
     }

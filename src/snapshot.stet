@@ -2,7 +2,9 @@
 import ./plan { Movement, Phase, Seconds, max_phases }
 
 // A green with nobody else waiting can last for days, so this limit is only there to be generous.
-pub type Elapsed = Seconds where 0 <= it <= 1_000_000_000
+pub const max_elapsed: Seconds = 1_000_000_000
+
+pub type Elapsed = Seconds where 0 <= it <= max_elapsed
 
 pub type QueueSize = Int where 1 <= it <= 9999
 
@@ -16,6 +18,7 @@ pub data Snapshot {
   calls: Map<Text, QueueSize>,  // by movement
   waited: Elapsed,  // at least this long has passed since another phase was called
   walking: Map<Text, Elapsed>,  // by crosswalk, the time since its walk began in this green
+  pushed: Map<Text, Elapsed>,  // by crosswalk of the current phase, how long its call has waited
   next: Size?,  // during a clearance, the phase that's already been chosen to follow
 } where current < phases.size <= max_phases, (next else current) < phases.size
 

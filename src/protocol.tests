@@ -24,7 +24,14 @@ test "no reply is taken for a request" (bytes: List<u8>) {
 }
 
 fn reply_to(request: Str) -> Text {
-  respond(samples.plans(), request.pad_end(512)) else "no reply"
+  plans = Plans { intersections: [samples.elm_oak(), samples.elm_recall()] }
+  respond(plans, request.pad_end(512)) else "no reply"
+}
+
+// The forecast for one movement, or else the error that came in its place.
+fn line_for(movement: Str, request: Str) -> Text {
+  reply = reply_to(request)
+  reply.lines().filter_map(line => line.strip_prefix("movement {movement} ")).first() else reply
 }
 
 test "a reply says when the current interval ends, or that it's overdue" {
@@ -85,6 +92,55 @@ test "a green that isn't overdue waits for the whole of a crossing, however late
   expect reply_to(
     "ask 8 elm-oak phase=elm elapsed=300 walking=elm-walk:10 calls=oak-north waited=4"
   ).starts_with("ok 8\nphase elm green ends earliest=8.0 likely=8.0 latest=41.0\n")
+}
+
+fn late_walk(id: Int, seconds: Str) -> Text {
+  "error {id} crosswalk elm-walk should have had its walk at least {seconds} seconds ago\n"
+}
+
+const walk_is_due = "waits earliest=0.0 likely=0.0 latest=96.5 because=elm"
+
+// A crossing of elm-walk takes 18 seconds.
+test "in a resting green, a walk on recall is overdue once its last crossing is over" {
+  request = "ask 1 elm-recall phase=elm elapsed=900"
+  expect reply_to("{request} walking=elm-walk:600") == late_walk(1, "582.0")
+  expect reply_to("{request} walking=none") == late_walk(1, "882.0")
+  expect reply_to("{request} walking=elm-walk:18.1") == late_walk(1, "0.1")
+  expect line_for("elm-walk", "{request} walking=elm-walk:18") == walk_is_due
+
+  // It was due without a push, so a recent one is no excuse.
+  expect reply_to("{request} walking=elm-walk:600 calls=elm-walk pushed=elm-walk:5")
+    == late_walk(1, "582.0")
+}
+
+test "a first walk is overdue from the push, or from the start of the green if that's later" {
+  fields = "phase=elm walking=none calls=elm-walk pushed=elm-walk:600"
+  expect reply_to("ask 3 elm-oak {fields} elapsed=900") == late_walk(3, "600.0")
+  expect reply_to("ask 3 elm-oak {fields} elapsed=40") == late_walk(3, "40.0")
+  expect line_for("elm-walk", "ask 3 elm-oak {fields} elapsed=0") == walk_is_due
+}
+
+test "a push isn't taken to have waited unless `pushed=` says so" {
+  field = each("pushed=elm-walk:0", "pushed=none", "waited=600")
+  request = "ask 3 elm-oak phase=elm elapsed=900 walking=none calls=elm-walk {field}"
+  expect line_for("elm-walk", request) == walk_is_due
+}
+
+test "another walk is overdue from the push, or from the end of the last crossing if that's later" {
+  request = "ask 4 elm-oak phase=elm elapsed=900 calls=elm-walk"
+  expect reply_to("{request} walking=elm-walk:30 pushed=elm-walk:20") == late_walk(4, "12.0")
+  expect reply_to("{request} walking=elm-walk:30 pushed=elm-walk:5") == late_walk(4, "5.0")
+  expect line_for("elm-walk", "{request} walking=elm-walk:15 pushed=elm-walk:5")
+    == "waits earliest=3.0 likely=3.0 latest=99.5 because=elm"
+}
+
+test "no walk is overdue unless its phase rests" {
+  fields = "phase=elm elapsed=20 walking=none calls=elm-walk,oak-north waited=5 pushed=elm-walk:15"
+  expect line_for("elm-walk", "ask 5 {each("elm-oak", "elm-recall")} {fields}")
+    == "waits earliest=19.5 likely=22.0 latest=91.5 because=oak"
+  expect reply_to(
+    "ask 5 elm-oak phase=elm interval=yellow elapsed=1 calls=elm-walk pushed=elm-walk:600"
+  ).starts_with("ok 5\n")
 }
 
 // This is how a tester that sends Latin-1 spells an n with a tilde, and a no-break space.

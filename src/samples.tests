@@ -7,3 +7,10 @@ pub const plans_file: Str = embed "../plans.json"
 pub fn plans() -> Plans { json.decode_strict<Plans>(plans_file) }
 
 pub fn elm_oak() -> Plan { plans().intersections[0] }
+
+// The same intersection, but with elm-walk on recall.
+pub fn elm_recall() -> Plan {
+  var plan = Plan { ..elm_oak(), name: "elm-recall" }
+  plan.phases[0].movements[2].service = :recall
+  plan
+}

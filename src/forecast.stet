@@ -22,11 +22,13 @@ pub type Overdue =
   | call(Seconds)      // another phase's call should have been served this long ago
 
 pub fn forecast(snapshot: Snapshot) -> Forecast fails Overdue {
-  // A signal gets a forecast just when neither its interval nor a call is overdue.
+  // A signal gets a forecast just when no interval, call or walk is overdue.
   claim if rules.interval_is_overdue(snapshot, grace: 0) {
     fails :interval(_)
   } else if rules.call_is_overdue(snapshot, grace: 0) {
     fails :call(_)
+  } else if rules.any_walk_is_overdue(snapshot) {
+    fails
   } else {
     succeeds
   }
@@ -46,6 +48,18 @@ pub fn forecast(snapshot: Snapshot) -> Forecast fails Overdue {
   // for longer than any green in its plan.
   claim if succeeds and snapshot.interval is :green and rules.another_is_called(snapshot) {
     rules.time_contested(snapshot) <= rules.longest_green(snapshot.phases[snapshot.current])
+  }
+
+  // Nor can a resting green, once it has kept a pedestrian waiting for more than a whole crossing.
+  claim if succeeds and result.interval_left is none {
+    every movement in snapshot.phases[snapshot.current].movements {
+      if movement.crosswalk is not none and rules.has_call(snapshot, movement) {
+        since_walk = snapshot.walking.get(movement.name) else snapshot.elapsed
+        pushed = snapshot.pushed.get(movement.name) else 0
+        waited = if movement.service is :recall { since_walk } else { min(pushed, since_walk) }
+        min(waited, snapshot.elapsed) <= rules.whole_crossing(movement)
+      }
+    }
   }
 
   // A green is never said to end while someone is crossing, even on a walk that came too late.

@@ -292,3 +292,22 @@ pub spec fn interval_is_overdue(snapshot: Snapshot, grace: Seconds) -> Bool {
     :red => snapshot.elapsed > phase.red_clearance + grace
   }
 }
+
+// Whether a crosswalk of the current phase is called while that phase rests, and it's been more
+// than `grace` since the green began, its last crossing ended and its button was pushed.
+pub spec fn walk_is_overdue(snapshot: Snapshot, movement: Movement, grace: Seconds) -> Bool {
+  has_begun = snapshot.walking.has(movement.name) or movement.service is not :on_call
+  age = snapshot.walking.get(movement.name) else snapshot.elapsed
+  rests_in(snapshot, snapshot.current)
+    and movement.crosswalk is not none
+    and has_call(snapshot, movement)
+    and snapshot.elapsed > grace
+    and (not has_begun or age > whole_crossing(movement) + grace)
+    and (movement.service is :recall or (snapshot.pushed.get(movement.name) else 0) > grace)
+}
+
+pub spec fn any_walk_is_overdue(snapshot: Snapshot) -> Bool {
+  any movement in snapshot.phases[snapshot.current].movements {
+    walk_is_overdue(snapshot, movement, grace: 0)
+  }
+}

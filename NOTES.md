@@ -1,17 +1,15 @@
 # Notes
 
 ## Open questions
-1. **Should a walk that never comes in a resting green be overdue?** Only another phase's call can be overdue now. So `phase=elm elapsed=900 walking=none calls=elm-walk waited=600` gets `ok`, with a walk that's due at once. So does a `recall` crosswalk whose last walk began 600 seconds ago, though that report shows the fault by itself, and rule 5 suggests an error. The alternative is a new error for the `recall` case, and a field that says how long a call for the current phase has waited.
-2. **Should a `next=` that the plan couldn't have chosen be reported?** Any phase that has a call is taken at the tester's word. So `phase=oak interval=yellow elapsed=1 calls=elm-left next=turn` gets `ok`, though it skips elm, which is on recall. So does a `next=` that names the current phase while another waits. The alternative is an error, which would point out the faulty signal, but give no forecast.
-3. **Should the latest time of a walk in a resting green be exact?** It allows for the longest cycle, though the phase's own green may end at its maximum. It's never too short, but can be too long by as much as the phase's longest crossing outlasts that maximum. If elm weren't on recall, oak-walk would get 96.5 seconds where 92.5 would do. The alternative is a longer rule for this one case.
+1. **Should a `next=` that the plan couldn't have chosen be reported?** Any phase that has a call is taken at the tester's word. So `phase=oak interval=yellow elapsed=1 calls=elm-left next=turn` gets `ok`, though it skips elm, which is on recall. So does a `next=` that names the current phase while another waits. The alternative is an error, which would point out the faulty signal, but give no forecast.
 
 ## Rules that must always hold
 1. The earliest time never shortens a minimum green, a pedestrian crossing or a clearance interval.
 2. The likely time always lies between the earliest and the latest.
 3. A movement that needs a call and has none is never promised a green.
 4. A movement that has a call is never left without an answer, and a signal that follows its plan never keeps it waiting past the latest time, whoever else arrives.
-5. A signal that has already outlasted its plan is reported as that, and never given a forecast. That includes a call that has waited past the plan's limit, which README.md gives, and a green that's held by one walk after another.
-6. A signal that follows its plan is never reported as overdue, whatever traffic comes.
+5. A signal that has already outlasted its plan is reported as that, and never given a forecast. That includes a call that has waited past the plan's limit, which README.md gives, a green that's held by one walk after another, and a walk that's overdue in a resting green.
+6. A signal that follows its plan is never reported as overdue, whatever traffic comes, even if the tester understates `waited=` or `pushed=`, or leaves them out.
 7. No datagram stops the server, or turns it into a way to flood someone else.
 
 ## Other rules
@@ -26,6 +24,7 @@
 - All the vehicle movements of the green phase are reported as `green`, with or without a call.
 - An `on_call` movement with no call gets `no_call` even if its neighbor's call will bring up their phase. Use `with_phase` for one that should share that promise.
 - A flashing crosswalk isn't green. If it's called, it waits for the next cycle, unless its phase is resting, when it gets another walk as soon as the crossing is over.
+- The latest time of a walk in a resting green allows for the longest cycle, though the phase's own green may end at its maximum. It's never too short, but can be too long by as much as the phase's longest crossing outlasts that maximum.
 - A call may arrive at any moment, even in the same tenth of a second as the report, and ahead of a change that's due.
 - A `with_phase` or `recall` crosswalk that `walking=` doesn't list is taken to have begun its walk with the green.
 - The signal never rests in red, so a red that has outlasted its clearance is overdue.

@@ -34,7 +34,7 @@ A request is one datagram: `ask ID INTERSECTION` and then these fields, in any o
 | `calls=MOVEMENT:COUNT,…` or `none` | The waiting vehicles and pedestrians. A count is 1 to 9999, and `:1` may be left out | none |
 | `walking=CROSSWALK:SECONDS,…` or `none` | The walks that have begun in this green, and how long ago each last began | refused if the phase is green and has a crosswalk |
 | `waited=SECONDS` | How long the oldest call for another phase has waited, which tightens the latest time, and shows a call that's overdue | 0 |
-| `pushed=CROSSWALK:SECONDS,…` or `none` | How long each of these pedestrians' calls has waited. Each must be a crosswalk of the current phase that `calls=` lists, and may appear once | 0 for each |
+| `pushed=CROSSWALK:SECONDS,…` or `none` | How long each of these pedestrians' calls has waited. Each must be a crosswalk of the current phase that `calls=` lists, and may appear once. It only matters while that phase rests, when it shows a walk that's overdue | 0 for each |
 | `next=PHASE` | In a yellow or a red, the phase that the controller has already chosen | it chooses when the red ends |
 
 A sender's address can be forged, so a reply is at most three times the size of its request. Pad requests with spaces. 512 bytes is enough for about 15 movements, and 6,000 for any plan.
@@ -58,10 +58,11 @@ A datagram that doesn't begin with `ask ID` is ignored.
 A crosswalk that's called while its phase rests gets its walk as soon as its last crossing is over, which is its earliest and likely time. Another phase's call may get in first, so its latest time is the longest cycle after that.
 
 ## Overdue signals
-A signal that has outlasted its plan gets one of these errors, and no forecast. If both apply, it gets the first.
+A signal that has outlasted its plan gets one of these errors, and no forecast. If several apply, it gets the first.
 
     error 1 phase elm green should have ended at least 55.0 seconds ago
     error 2 a call should have been served at least 486.5 seconds ago
+    error 3 crosswalk elm-walk should have had its walk at least 582.0 seconds ago
 
 **An interval is overdue** once a yellow or a red has run past its time, or a green that isn't resting has run past both its maximum and its crossings. The plan only repeats a walk while its phase rests, so a walk that began after the maximum started to count excuses only as much as one that began at that moment. If the green isn't overdue, the forecast still waits for the whole of that crossing.
 
@@ -69,7 +70,14 @@ A signal that has outlasted its plan gets one of these errors, and no forecast. 
 - the longest cycle, in which each phase takes its maximum green or its longest crossing, whichever is longer, and its yellow and red
 - the longest single clearance, which is a crosswalk's flashing clearance, or a phase's yellow and red together.
 
-For elm-oak that's 96.5 + 17 = 113.5 seconds. A request doesn't say when in the cycle the call came, so the limit allows for the worst moment. **A shorter wait isn't proof that all is well.** Nor is `ok` for a pedestrian who is waiting at a resting green, since that wait is never called overdue.
+For elm-oak that's 96.5 + 17 = 113.5 seconds. A request doesn't say when in the cycle the call came, so the limit allows for the worst moment. **A shorter wait isn't proof that all is well.**
+
+**A walk is overdue** if its crosswalk is called, its phase is resting, and the latest of these moments has passed:
+- the start of this green
+- the end of its last crossing in this green, walk and flashing clearance, if it has had one
+- the push of its button, as `pushed=` gives it, unless it's on `recall`.
+
+A walk that's due just now isn't overdue. If several are, the error names the one that's most so, or the first in the plan if they tie. `waited=` plays no part, so send `pushed=` for a pedestrian who is waiting at a resting green.
 
 ## Plans
 plans.json is an example. The server reads the file as it starts, and exits with 2 if it's invalid or has an unknown key.
@@ -78,6 +86,8 @@ An intersection has 2 to 16 phases, which run one at a time, in the order listed
 - `on_call`: it needs a call of its own.
 - `with_phase`: it turns green whenever its phase runs, whoever called for that.
 - `recall`: it always has a call, so its phase is never skipped.
+
+A crosswalk on `recall` has to get one walk after another while its phase rests. One that gets a single walk in each green, and no more unless it's pushed, is `with_phase` and not `recall`.
 
 Names and IDs are 1 to 32 letters, digits, dashes or underscores. NOTES.md has what's assumed of the controller.
 

@@ -18,8 +18,9 @@ pub data Forecast {
 
 // The signal has already outlasted its plan, so the plan can't say when it will change.
 pub type Overdue =
-  | interval(Seconds)  // the current interval should have ended this long ago
-  | call(Seconds)      // another phase's call should have been served this long ago
+  | interval(Seconds)    // the current interval should have ended this long ago
+  | call(Seconds)        // another phase's call should have been served this long ago
+  | walk(Name, Seconds)  // this crosswalk of the resting phase should have had a walk this long ago
 
 pub fn forecast(snapshot: Snapshot) -> Forecast fails Overdue {
   // A signal gets a forecast just when no interval, call or walk is overdue.
@@ -28,7 +29,7 @@ pub fn forecast(snapshot: Snapshot) -> Forecast fails Overdue {
   } else if rules.call_is_overdue(snapshot, grace: 0) {
     fails :call(_)
   } else if rules.any_walk_is_overdue(snapshot) {
-    fails
+    fails :walk(_, _)
   } else {
     succeeds
   }
@@ -43,6 +44,8 @@ pub fn forecast(snapshot: Snapshot) -> Forecast fails Overdue {
     rules.call_is_overdue(snapshot, grace: by - 0.1)
       and not rules.call_is_overdue(snapshot, grace: by)
   }
+
+  claim if fails :walk(crosswalk, by) { rules.is_most_overdue_walk(snapshot, crosswalk, by) }
 
   // Whatever walks it shows, a green can't pass for normal once it has kept another phase waiting
   // for longer than any green in its plan.
@@ -98,6 +101,7 @@ pub fn forecast(snapshot: Snapshot) -> Forecast fails Overdue {
   if overrun > 0 { fail :interval(overrun) }
   excess_wait = snapshot.waited - timing.wait_limit(snapshot.phases)
   if excess_wait > 0 and snapshot.has_other_call() { fail :call(excess_wait) }
+  if overdue_walk(snapshot) is some((crosswalk, delay)) { fail :walk(crosswalk, delay) }
 
   var movements = List<(Name, Outlook)>()
   for target, phase in snapshot.phases {
@@ -110,6 +114,16 @@ pub fn forecast(snapshot: Snapshot) -> Forecast fails Overdue {
     interval_left: if snapshot.is_resting() { none } else { timing.interval_left(snapshot) },
     movements,
   }
+}
+
+// The crosswalk whose walk is most overdue, or the first if some tie, and by how long.
+fn overdue_walk(snapshot: Snapshot) -> (Name, Seconds)? {
+  claim (result is not none) == rules.any_walk_is_overdue(snapshot)
+  claim if result is some((crosswalk, by)) { rules.is_most_overdue_walk(snapshot, crosswalk, by) }
+
+  worst = try snapshot.current_phase().movements.max_by(each => timing.walk_delay(snapshot, each))
+  delay = timing.walk_delay(snapshot, worst)
+  if delay > 0 { (worst.name, delay) } else { none }
 }
 
 // `target` is the position of the movement's phase.

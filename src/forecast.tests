@@ -185,6 +185,26 @@ test "a resting phase repeats a walk that's called, once the last crossing is ov
   expect next_green("elm-walk", "{fields} walking=elm-walk:10") == "8.0 8.0 104.5"
 }
 
+// Here elm has a second crosswalk, which goes with its phase and takes 10 seconds to cross.
+fn forecast_with_two_walks(fields: Str) -> Forecast {
+  var plan = samples.elm_oak()
+  crosswalk = Crosswalk { walk: 4, clearance: 6 }
+  plan.phases[0].movements.push(Movement { name: "ash", service: :with_phase, crosswalk })
+  forecast(request.read_snapshot(plan, "phase=elm elapsed=100 {fields}".words().list()))
+}
+
+test "the walk that's most overdue is named, and the first in the plan wins a tie" {
+  fields = "walking=none calls=ash,elm-walk pushed=ash:30,elm-walk"
+  expect forecast_with_two_walks("{fields}:29.9") fails :walk("ash", 30)
+  expect forecast_with_two_walks("{fields}:30") fails :walk("elm-walk", 30)
+  expect forecast_with_two_walks("{fields}:30.1") fails :walk("elm-walk", 30.1)
+}
+
+test "a walk that goes with its phase is only due again if it's pushed" {
+  expect forecast_with_two_walks("walking=none") succeeds
+  expect forecast_with_two_walks("walking=none calls=ash pushed=ash:95") fails :walk("ash", 90)
+}
+
 test "a call that came after the next phase was chosen waits for a whole cycle" {
   fields = "phase=elm interval=yellow elapsed=1 calls=elm-left,oak-north"
   expect next_green("elm-left", "{fields} next=turn") == "5.0 5.0 5.0"

@@ -73,11 +73,17 @@ fn forecast_reply(id: Str, snapshot: Snapshot) -> Text {
     result == reply_rules.overdue_call(id, by)
   }
 
+  claim if forecast.forecast(snapshot) fails :walk(crosswalk, by) {
+    result == reply_rules.overdue_walk(id, crosswalk, by)
+  }
+
   phase = "phase {snapshot.current_phase().name} {snapshot.interval.name}"
   forecast = forecast.forecast(snapshot) catch overdue {
     return match overdue {
       :interval(by) => "error {id} {phase} should have ended at least {by} seconds ago\n"
       :call(by) => "error {id} a call should have been served at least {by} seconds ago\n"
+      :walk(crosswalk, by) =>
+        "error {id} crosswalk {crosswalk} should have had its walk at least {by} seconds ago\n"
     }
   }
 

@@ -61,3 +61,9 @@ pub spec fn overdue_interval(id: Str, snapshot: Snapshot, by: Seconds) -> [u8] {
 pub spec fn overdue_call(id: Str, by: Seconds) -> [u8] {
   "error {id} a call should have been served at least ".bytes + seconds(by) + " seconds ago\n".bytes
 }
+
+pub spec fn overdue_walk(id: Str, crosswalk: Str, by: Seconds) -> [u8] {
+  "error {id} crosswalk {crosswalk} should have had its walk at least ".bytes
+    + seconds(by)
+    + " seconds ago\n".bytes
+}

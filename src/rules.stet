@@ -311,3 +311,18 @@ pub spec fn any_walk_is_overdue(snapshot: Snapshot) -> Bool {
     walk_is_overdue(snapshot, movement, grace: 0)
   }
 }
+
+// Whether the walk of `name` is overdue by just `by`, none is more so, and none ahead of it in the
+// plan is as much.
+pub spec fn is_most_overdue_walk(snapshot: Snapshot, name: Str, by: Seconds) -> Bool {
+  movements = snapshot.phases[snapshot.current].movements
+  by > 0
+    and (every movement in movements { not walk_is_overdue(snapshot, movement, grace: by) })
+    and any at, movement in movements {
+      movement.name == name
+        and walk_is_overdue(snapshot, movement, grace: by - 0.1)
+        and every earlier in movements[..at] {
+          not walk_is_overdue(snapshot, earlier, grace: by - 0.1)
+        }
+    }
+}

@@ -112,6 +112,23 @@ pub fn until_walk_repeats(snapshot: Snapshot, movement: Movement) -> Range {
   Range.exactly(left).plus(Range.up_to(longest_cycle(snapshot.phases)))
 }
 
+// How long ago a movement of the current phase should have had a walk, or at most 0 if it's not
+// overdue. While that phase rests, a walk is due once it's called and its last crossing is over.
+pub fn walk_delay(snapshot: Snapshot, movement: Movement) -> Seconds {
+  claim every grace: Seconds {
+    if grace >= 0 {
+      (result > grace) == rules.walk_is_overdue(snapshot, movement, grace)
+    }
+  }
+
+  if movement.crosswalk is none or not snapshot.has_call(movement) { return 0 }
+  if not snapshot.is_resting() { return 0 }
+  var delay: Seconds = snapshot.elapsed
+  if crossing_left(snapshot, movement) is some(left) { delay = min(delay, -left) }
+  if movement.service is :recall { return delay }
+  min(delay, snapshot.pushed.get(movement.name) else 0)
+}
+
 // No call waits longer than this at a signal that follows its plan. One that comes just too late
 // sits through a clearance, and then at most a whole cycle.
 pub fn wait_limit(phases: [Phase]) -> Seconds {

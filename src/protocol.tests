@@ -143,6 +143,33 @@ test "no walk is overdue unless its phase rests" {
   ).starts_with("ok 5\n")
 }
 
+test "a choice of next phase can't pass over one that's on recall" {
+  expect reply_to("ask 2 elm-oak phase=oak interval=yellow elapsed=1 calls=elm-left next=turn")
+    == "error 2 phase elm should not have been skipped\n"
+}
+
+test "the current phase can't be chosen again while another has a call" {
+  request = "ask 7 elm-oak phase=elm interval=red elapsed=1 next=elm"
+  expect reply_to("{request} calls=oak-north") == "error 7 phase oak should not have been skipped\n"
+  expect reply_to("{request} calls=oak-north,elm-left")
+    == "error 7 phase turn should not have been skipped\n"
+  expect line_for("elm-east", "{request} calls=none")
+    == "waits earliest=1.0 likely=1.0 latest=1.0 because=elm"
+}
+
+test "a call that's passed over is no fault, since it may have come after the choice" {
+  request = "ask 8 elm-oak phase=elm interval=yellow elapsed=1 calls=elm-left,oak-north next=oak"
+  expect line_for("elm-left", request) == "waits earliest=39.5 likely=42.0 latest=85.5 because=elm"
+}
+
+test "an overdue interval or call is reported ahead of a skipped phase" {
+  request = "ask 2 elm-oak phase=oak interval=yellow calls=elm-left next=turn"
+  expect reply_to("{request} elapsed=5")
+    == "error 2 phase oak yellow should have ended at least 1.5 seconds ago\n"
+  expect reply_to("{request} elapsed=1 waited=200")
+    == "error 2 a call should have been served at least 86.5 seconds ago\n"
+}
+
 // This is how a tester that sends Latin-1 spells an n with a tilde, and a no-break space.
 test "a request that isn't UTF-8 is told what's wrong with it" {
   plans = samples.plans()

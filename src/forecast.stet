@@ -23,13 +23,15 @@ pub type Overdue =
   | walk(Name, Seconds)  // this crosswalk of the resting phase should have had a walk this long ago
 
 pub fn forecast(snapshot: Snapshot) -> Forecast fails Overdue {
-  // A signal gets a forecast just when no interval, call or walk is overdue.
+  // A signal gets a forecast just when nothing is overdue, and no phase was skipped.
   claim if rules.interval_is_overdue(snapshot, grace: 0) {
     fails :interval(_)
   } else if rules.call_is_overdue(snapshot, grace: 0) {
     fails :call(_)
   } else if rules.any_walk_is_overdue(snapshot) {
     fails :walk(_, _)
+  } else if rules.any_phase_is_skipped(snapshot) {
+    fails
   } else {
     succeeds
   }
@@ -61,6 +63,16 @@ pub fn forecast(snapshot: Snapshot) -> Forecast fails Overdue {
         pushed = snapshot.pushed.get(movement.name) else 0
         waited = if movement.service is :recall { since_walk } else { min(pushed, since_walk) }
         min(waited, snapshot.elapsed) <= rules.whole_crossing(movement)
+      }
+    }
+  }
+
+  // No forecast has another phase on recall wait while the current one gets a second turn.
+  claim if succeeds {
+    every target, phase in snapshot.phases {
+      if target != snapshot.current
+          and any movement in phase.movements { movement.service is :recall } {
+        rules.phases_between(snapshot, target).size < rules.places_ahead(snapshot, target)
       }
     }
   }

@@ -326,3 +326,22 @@ pub spec fn is_most_overdue_walk(snapshot: Snapshot, name: Str, by: Seconds) -> 
         }
     }
 }
+
+// How many places around the ring a phase comes after the current one, whose own next turn is last.
+pub spec fn places_ahead(snapshot: Snapshot, phase: Int) -> Int {
+  phase - snapshot.current + if phase > snapshot.current { 0 } else { snapshot.phases.size }
+}
+
+// Whether the choice of next phase passes over phase `at`, though that has a movement on recall, or
+// though it has any call and the choice is the current phase.
+pub spec fn is_skipped(snapshot: Snapshot, at: Int) -> Bool {
+  next = snapshot.next else return false
+  phase = snapshot.phases.get(at) else return false
+  is_recalled = any movement in phase.movements { movement.service is :recall }
+  places_ahead(snapshot, at) < places_ahead(snapshot, next)
+    and (is_recalled or (next == snapshot.current and is_called(snapshot, phase)))
+}
+
+pub spec fn any_phase_is_skipped(snapshot: Snapshot) -> Bool {
+  any at in 0..snapshot.phases.size { is_skipped(snapshot, at) }
+}

@@ -2,7 +2,7 @@
 // reports, with one at least just before and just after each change of the lights.
 import ./plan { Movement, Seconds }
 import ./rules {
-  another_is_called, crossing_left, crossings_left, has_call, is_called, shows_green,
+  another_is_called, crossing_left, crossings_left, has_call, is_called, places_ahead, shows_green,
   time_contested,
 }
 import ./snapshot { Snapshot }
@@ -130,11 +130,6 @@ pub spec fn comes_next(snapshot: Snapshot, chosen: Size) -> Bool {
     and every at, phase in snapshot.phases {
       if is_called(snapshot, phase) { places_ahead(snapshot, chosen) <= places_ahead(snapshot, at) }
     }
-}
-
-// The current phase's own next turn is a whole ring ahead.
-spec fn places_ahead(snapshot: Snapshot, phase: Int) -> Int {
-  phase - snapshot.current + if phase > snapshot.current { 0 } else { snapshot.phases.size }
 }
 
 pub spec fn walk_age(snapshot: Snapshot, movement: Movement) -> Seconds? {

@@ -1,15 +1,15 @@
 # Notes
 
 ## Open questions
-1. **Should a `next=` that the plan couldn't have chosen be reported?** Any phase that has a call is taken at the tester's word. So `phase=oak interval=yellow elapsed=1 calls=elm-left next=turn` gets `ok`, though it skips elm, which is on recall. So does a `next=` that names the current phase while another waits. The alternative is an error, which would point out the faulty signal, but give no forecast.
+None.
 
 ## Rules that must always hold
 1. The earliest time never shortens a minimum green, a pedestrian crossing or a clearance interval.
 2. The likely time always lies between the earliest and the latest.
 3. A movement that needs a call and has none is never promised a green.
 4. A movement that has a call is never left without an answer, and a signal that follows its plan never keeps it waiting past the latest time, whoever else arrives.
-5. A signal that has already outlasted its plan is reported as that, and never given a forecast. That includes a call that has waited past the plan's limit, which README.md gives, a green that's held by one walk after another, and a walk that's overdue in a resting green.
-6. A signal that follows its plan is never reported as overdue, whatever traffic comes, even if the tester understates `waited=` or `pushed=`, or leaves them out.
+5. A signal that has already broken its plan is reported as that, and never given a forecast. That includes a call that has waited past the plan's limit, which README.md gives, a green that's held by one walk after another, a walk that's overdue in a resting green, and a `next=` that skips a phase on recall, or repeats the current one while another has a call.
+6. A signal that follows its plan is never reported as overdue or as having skipped a phase, whatever traffic comes, even if the tester understates `waited=` or `pushed=`, or leaves them out.
 7. No datagram stops the server, or turns it into a way to flood someone else.
 
 ## Other rules
@@ -17,6 +17,7 @@
 - Plans come from the operator's file, and never from a tester.
 - A green phase with a crosswalk is refused unless the request has `walking=`, since the earliest time could otherwise cut a crossing short.
 - If the controller chooses its next phase as the yellow starts, the tester has to send `next=` during a clearance, or a call that came just too late is promised a green a cycle early.
+- A `next=` whose phase has no call is refused as a bad request, even if it also skips a phase.
 - The likely time counts only the vehicles that are waiting now, so it runs short on a busy street.
 - A call stays until its movement is served. It doesn't lapse if the driver turns on red.
 - The maximum green counts from the first call for another phase, or from the start of the green if another phase is on recall.

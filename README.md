@@ -44,7 +44,7 @@ A sender's address can be forged, so a reply is at most three times the size of 
   - `green`: it's green now, or shows walk.
   - `waits`: it will turn green within this range, counted from the moment that the request describes. `because` is the phase that takes most of the likely time.
   - `no_call`: it isn't promised a green.
-- `error ID MESSAGE` says what's wrong with the request, or that the signal has already outlasted its plan.
+- `error ID MESSAGE` says what's wrong with the request, or that the signal has already broken its plan.
 - `pad ID BYTES` asks for the request again, padded to at least that size.
 
 A datagram that doesn't begin with `ask ID` is ignored.
@@ -57,12 +57,13 @@ A datagram that doesn't begin with `ask ID` is ignored.
 
 A crosswalk that's called while its phase rests gets its walk as soon as its last crossing is over, which is its earliest and likely time. Another phase's call may get in first, so its latest time is the longest cycle after that.
 
-## Overdue signals
-A signal that has outlasted its plan gets one of these errors, and no forecast. If several apply, it gets the first.
+## Faulty signals
+A signal that has broken its plan gets one of these errors, and no forecast. If several apply, it gets the first.
 
     error 1 phase elm green should have ended at least 55.0 seconds ago
     error 2 a call should have been served at least 486.5 seconds ago
     error 3 crosswalk elm-walk should have had its walk at least 582.0 seconds ago
+    error 4 phase elm should not have been skipped
 
 **An interval is overdue** once a yellow or a red has run past its time, or a green that isn't resting has run past both its maximum and its crossings. The plan only repeats a walk while its phase rests, so a walk that began after the maximum started to count excuses only as much as one that began at that moment. If the green isn't overdue, the forecast still waits for the whole of that crossing.
 
@@ -78,6 +79,8 @@ For elm-oak that's 96.5 + 17 = 113.5 seconds. A request doesn't say when in the 
 - the push of its button, as `pushed=` gives it, unless it's on `recall`.
 
 A walk that's due just now isn't overdue. If several are, the error names the one that's most so, or the first in the plan if they tie. `waited=` plays no part, so send `pushed=` for a pedestrian who is waiting at a resting green.
+
+**A phase is skipped** if `next=` passes over it and it has a movement on `recall`, or if it has any call and `next=` names the current phase in its place. The error names the first such phase to run. Otherwise, passing over a call is no fault, since that call may have come after the choice.
 
 ## Plans
 plans.json is an example. The server reads the file as it starts, and exits with 2 if it's invalid or has an unknown key.
@@ -98,7 +101,8 @@ Names and IDs are 1 to 32 letters, digits, dashes or underscores. NOTES.md has w
 - The earliest, likely and latest times are exactly those under "Replies", for each movement and for the current interval. So the earliest shortens no minimum green, crossing or clearance.
 - The likely time lies between the two bounds, and no movement's latest time is over the plan's limit on a wait.
 - `because` is the phase that takes most of that movement's likely time, or the first to run if some tie. It's always the current phase, or one that has a call.
-- A report is called overdue just when "Overdue signals" says so, with the interval ahead of the call, and it then gets no forecast. The error's seconds are exactly how far past the allowance it is. Whatever walks it lists, a green gets no forecast once its maximum has counted for longer than both that maximum and its phase's longest crossing.
+- A valid report gets an error just when "Faulty signals" says so, in that order, and it then gets no forecast. The error's seconds are exactly how far past the allowance it is, and it names the crosswalk or the phase that those rules pick.
+- Whatever walks it lists, a green gets no forecast once its maximum has counted for longer than both that maximum and its phase's longest crossing. Nor does a resting green, once the report shows that it has kept a pedestrian waiting for more than a whole crossing. No forecast has a phase on recall wait while the current one gets a second turn.
 - An `ok` reply has the current phase's line, and then one for each of the plan's movements, in order, with that movement's own forecast.
 - Working out a reply never panics, and always ends. The sender gets one reply at most, and it's the full one whenever that fits.
 

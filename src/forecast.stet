@@ -16,13 +16,14 @@ pub data Forecast {
   movements: List<(Name, Outlook)>,
 }
 
-// The signal has already outlasted its plan, so the plan can't say when it will change.
-pub type Overdue =
+// The signal has already broken its plan, so the plan can't say when it will change.
+pub type Fault =
   | interval(Seconds)    // the current interval should have ended this long ago
   | call(Seconds)        // another phase's call should have been served this long ago
   | walk(Name, Seconds)  // this crosswalk of the resting phase should have had a walk this long ago
+  | skipped(Name)        // the choice of next phase should not have passed over this one
 
-pub fn forecast(snapshot: Snapshot) -> Forecast fails Overdue {
+pub fn forecast(snapshot: Snapshot) -> Forecast fails Fault {
   // A signal gets a forecast just when nothing is overdue, and no phase was skipped.
   claim if rules.interval_is_overdue(snapshot, grace: 0) {
     fails :interval(_)
@@ -31,7 +32,7 @@ pub fn forecast(snapshot: Snapshot) -> Forecast fails Overdue {
   } else if rules.any_walk_is_overdue(snapshot) {
     fails :walk(_, _)
   } else if rules.any_phase_is_skipped(snapshot) {
-    fails
+    fails :skipped(_)
   } else {
     succeeds
   }
@@ -48,6 +49,8 @@ pub fn forecast(snapshot: Snapshot) -> Forecast fails Overdue {
   }
 
   claim if fails :walk(crosswalk, by) { rules.is_most_overdue_walk(snapshot, crosswalk, by) }
+
+  claim if fails :skipped(phase) { rules.is_first_skipped(snapshot, phase) }
 
   // Whatever walks it shows, a green can't pass for normal once it has kept another phase waiting
   // for longer than any green in its plan.
@@ -114,6 +117,7 @@ pub fn forecast(snapshot: Snapshot) -> Forecast fails Overdue {
   excess_wait = snapshot.waited - timing.wait_limit(snapshot.phases)
   if excess_wait > 0 and snapshot.has_other_call() { fail :call(excess_wait) }
   if overdue_walk(snapshot) is some((crosswalk, delay)) { fail :walk(crosswalk, delay) }
+  if skipped_phase(snapshot) is some(phase) { fail :skipped(phase) }
 
   var movements = List<(Name, Outlook)>()
   for target, phase in snapshot.phases {
@@ -136,6 +140,20 @@ fn overdue_walk(snapshot: Snapshot) -> (Name, Seconds)? {
   worst = try snapshot.current_phase().movements.max_by(each => timing.walk_delay(snapshot, each))
   delay = timing.walk_delay(snapshot, worst)
   if delay > 0 { (worst.name, delay) } else { none }
+}
+
+// The first phase that the controller had no right to pass over. An ordinary call may have come
+// after the choice. But a green only ends for another phase's call, so it can't be chosen again
+// while one waits.
+fn skipped_phase(snapshot: Snapshot) -> Name? {
+  claim (result is not none) == rules.any_phase_is_skipped(snapshot)
+  claim if result is some(phase) { rules.is_first_skipped(snapshot, phase) }
+
+  is_repeat = snapshot.next == snapshot.current
+  passed_over = snapshot.phases_passed_over()
+  passed_over.first_where(
+    phase => phase.has_recall() or (is_repeat and snapshot.is_called(phase))
+  )?.name
 }
 
 // `target` is the position of the movement's phase.

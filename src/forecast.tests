@@ -1,5 +1,5 @@
 // The times here are worked out by hand from the plan for elm-oak, in plans.json.
-import ./plan { Crosswalk }
+import ./plan { Crosswalk, Phase }
 import ./request
 import ./samples
 
@@ -210,6 +210,20 @@ test "a call that came after the next phase was chosen waits for a whole cycle" 
   expect next_green("elm-left", "{fields} next=turn") == "5.0 5.0 5.0"
   expect next_green("elm-left", "{fields} next=oak") == "39.5 42.0 85.5"
   expect next_green("oak-north", "{fields} next=oak") == "5.0 5.0 5.0"
+}
+
+test "the skipped phase that's named is the first to run, around the ring from the current one" {
+  fields = "phase=turn interval=red elapsed=0 next=turn calls=elm-left"
+  expect forecast_for(fields) fails :skipped("elm")
+  expect forecast_for("{fields},oak-north") fails :skipped("oak")
+}
+
+test "a recall is named as skipped, even if an ordinary call was passed over first" {
+  var plan = samples.elm_oak()
+  ash = Movement { name: "ash-north", service: :on_call, crosswalk: none }
+  plan.phases.push(Phase { ..plan.phases[1], name: "ash", movements: [ash] })
+  fields = "phase=oak interval=red elapsed=0 next=turn calls=elm-left,ash-north"
+  expect forecast(request.read_snapshot(plan, fields.words().list())) fails :skipped("elm")
 }
 
 test "a phase that holds the signal twice is blamed for both turns" {

@@ -71,6 +71,8 @@ pub fn Movement.crossing_time(self) -> Seconds {
   if @crosswalk is some(crosswalk) { crosswalk.walk + crosswalk.clearance } else { 0 }
 }
 
+pub fn Phase.has_recall(self) -> Bool { @movements.any(movement => movement.service is :recall) }
+
 pub fn Plan.has_movement(self, name: Str) -> Bool {
   @phases.any(phase => phase.movements.any(movement => movement.name == name))
 }

@@ -60,7 +60,7 @@ fn full_reply(plans: Plans, id: Str, words: [Str]) -> Text {
 }
 
 fn forecast_reply(id: Str, snapshot: Snapshot) -> Text {
-  // The reply spells out the forecast, line by line, or else the time by which it's overdue.
+  // The reply spells out the forecast, line by line, or else how the signal has broken its plan.
   claim if forecast.forecast(snapshot) returns expected {
     result == reply_rules.ok(id, snapshot, expected)
   }
@@ -77,13 +77,18 @@ fn forecast_reply(id: Str, snapshot: Snapshot) -> Text {
     result == reply_rules.overdue_walk(id, crosswalk, by)
   }
 
+  claim if forecast.forecast(snapshot) fails :skipped(name) {
+    result == reply_rules.skipped_phase(id, name)
+  }
+
   phase = "phase {snapshot.current_phase().name} {snapshot.interval.name}"
-  forecast = forecast.forecast(snapshot) catch overdue {
-    return match overdue {
+  forecast = forecast.forecast(snapshot) catch fault {
+    return match fault {
       :interval(by) => "error {id} {phase} should have ended at least {by} seconds ago\n"
       :call(by) => "error {id} a call should have been served at least {by} seconds ago\n"
       :walk(crosswalk, by) =>
         "error {id} crosswalk {crosswalk} should have had its walk at least {by} seconds ago\n"
+      :skipped(name) => "error {id} phase {name} should not have been skipped\n"
     }
   }
 

@@ -67,3 +67,7 @@ pub spec fn overdue_walk(id: Str, crosswalk: Str, by: Seconds) -> [u8] {
     + seconds(by)
     + " seconds ago\n".bytes
 }
+
+pub spec fn skipped_phase(id: Str, phase: Str) -> [u8] {
+  "error {id} phase {phase} should not have been skipped\n".bytes
+}

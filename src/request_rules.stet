@@ -105,7 +105,7 @@ pub spec fn is_called(phase: Phase, calls: Str) -> Bool {
   }
 }
 
-// Whether these fields should get a forecast, or an error that the signal is overdue.
+// Whether these fields should get a forecast, or an error that the signal has broken its plan.
 pub spec fn is_valid(plan: Plan, words: [Str]) -> Bool {
   phase_text = value(words, "phase") else return false
   phase = phase_named(plan, phase_text) else return false

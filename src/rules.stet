@@ -345,3 +345,12 @@ pub spec fn is_skipped(snapshot: Snapshot, at: Int) -> Bool {
 pub spec fn any_phase_is_skipped(snapshot: Snapshot) -> Bool {
   any at in 0..snapshot.phases.size { is_skipped(snapshot, at) }
 }
+
+// Whether the phase called `name` is skipped, and none that runs before it is.
+pub spec fn is_first_skipped(snapshot: Snapshot, name: Str) -> Bool {
+  any at, phase in snapshot.phases {
+    phase.name == name and is_skipped(snapshot, at) and every other in 0..snapshot.phases.size {
+      if is_skipped(snapshot, other) { places_ahead(snapshot, at) <= places_ahead(snapshot, other) }
+    }
+  }
+}

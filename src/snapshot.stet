@@ -60,7 +60,18 @@ pub fn Snapshot.will_start(self, phase: Size) -> Bool {
 pub fn Snapshot.phases_ahead_of(self, target: Size) -> List<Phase> {
   require target < @phases.size
 
-  first = @next else (@current + 1)
+  @phases_from(@next else (@current + 1), target)
+}
+
+// The phases that the choice of the next one has passed over, in order.
+pub fn Snapshot.phases_passed_over(self) -> List<Phase> {
+  if @next is some(next) { @phases_from(@current + 1, next) } else { [] }
+}
+
+// The phases around the ring from `first`, up to but not including `target`.
+fn Snapshot.phases_from(self, first: Size, target: Size) -> List<Phase> {
+  require first <= @phases.size, target < @phases.size
+
   if first <= target { copy @phases[first..target] } else { @phases[first..] + @phases[..target] }
 }
 
@@ -69,9 +80,7 @@ pub fn Snapshot.is_resting(self) -> Bool { @interval is :green and not @has_othe
 
 pub fn Snapshot.has_other_call(self) -> Bool { @any_other_phase(phase => @is_called(phase)) }
 
-pub fn Snapshot.has_other_recall(self) -> Bool {
-  @any_other_phase(phase => phase.movements.any(movement => movement.service is :recall))
-}
+pub fn Snapshot.has_other_recall(self) -> Bool { @any_other_phase(phase => phase.has_recall()) }
 
 fn Snapshot.any_other_phase(self, test: fn(Phase) -> Bool) -> Bool {
   @phases[..@current].any(test) or @phases[@current + 1..].any(test)

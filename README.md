@@ -119,7 +119,7 @@ Those two need a true report, with `next=` once the controller has chosen, thoug
 - The wording of an error about a bad request, that a request whose reply doesn't fit always gets `pad`, and that 6,000 bytes is enough.
 - That the current interval really ends within its bounds, and that the bounds are no wider than they need to be.
 
-For that last point, a model controller runs random plans and traffic against the server's replies. It must never be called overdue, and every change has to fall within the bounds. Empty streets have to reach the earliest time, and full ones the latest. For a walk that's called while its phase rests, they may fall short by as much as that phase's longest crossing outlasts its maximum green. Draining the queues has to take the likely time, and the blamed phase has to take most of it. The model's steps are also checked against src/signal_rules.stet, in case those rules leave out something that a signal does. The likely time is a rule of thumb, and hasn't been compared with real traffic.
+For that last point, a model controller runs random plans and traffic against the server's replies. It must never be called faulty, and every change has to fall within the bounds. Empty streets have to reach the earliest time, and full ones the latest. For a walk that's called while its phase rests, they may fall short by as much as that phase's longest crossing outlasts its maximum green. Draining the queues has to take the likely time, and the blamed phase has to take most of it. If it's made to hang in a resting green, the error has to give just the time for which it has withheld a walk. The model's steps are also checked against src/signal_rules.stet, in case those rules leave out something that a signal does. The likely time is a rule of thumb, and hasn't been compared with real traffic.
 
 ## The code
 In src/, protocol.stet answers a datagram, request.stet reads it into a snapshot.stet, and forecast.stet adds up the turns from timing.stet. controller.tests is the model.

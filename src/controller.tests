@@ -64,6 +64,7 @@ pub fn Controller.report(self, is_complete: Bool) -> Text {
   var fields = "phase={@phase().name} interval={@light.name} elapsed={@elapsed}"
   fields.add(" calls={list_or_none(calls)} walking={list_or_none(walks)}")
   if is_complete and @oldest_wait() is some(time) { fields.add(" waited={time}") }
+  if is_complete { fields.add(" pushed={list_or_none(@pushes())}") }
   if @next is some(next) { fields.add(" next={@plan.phases[next].name}") }
   fields
 }
@@ -72,6 +73,19 @@ pub fn Controller.report(self, is_complete: Bool) -> Text {
 pub fn Controller.oldest_wait(self) -> Seconds? {
   others = @movements().filter(movement => not @phase().movements.has(movement))
   others.filter_map(movement => @waits.get(movement.name)).max()
+}
+
+fn Controller.pushes(self) -> List<Text> {
+  @phase().movements
+    .filter(movement => movement.crosswalk is not none and @calls.has(movement.name))
+    .map(movement => "{movement.name}:{@waits.get(movement.name) else 0}")
+}
+
+// The crosswalks that would get a walk now, if the phase is resting.
+pub fn Controller.walks_wanted(self) -> List<Movement> {
+  @phase().movements.filter(movement => {
+    movement.crosswalk is not none and @has_call(movement) and not @is_crossing(movement)
+  })
 }
 
 fn list_or_none(items: [Text]) -> Text {
@@ -168,10 +182,7 @@ fn Controller.start_green(edit self, phase: Size) {
 }
 
 fn Controller.repeat_walks(edit self) {
-  for movement in copy @phase().movements {
-    if movement.crosswalk is none or @is_crossing(movement) { continue }
-    if @has_call(movement) { @walks[movement.name] = 0 }
-  }
+  for movement in @walks_wanted() { @walks[movement.name] = 0 }
 }
 
 fn Controller.drop_served_calls(edit self) {

@@ -307,3 +307,39 @@ test "a signal that follows its plan can keep a call waiting for exactly the lim
   // That's the whole flashing clearance, and then two turns of 4 seconds.
   expect longest_wait_in_rush(plan, each(false, true), rush_after: 2, ticks: 120) == 9.5
 }
+
+// Only the first phase has any calls, so it rests. Its controller stops acting partway through.
+test "a controller that hangs in a resting green is told how long it has withheld a walk" (
+  seed: u64,
+) {
+  set_time_limit(120s)
+  var rng = random.new(seed), plan = random_plan(edit rng)
+  for at in 1..plan.phases.size {
+    for edit movement in plan.phases[at].movements { movement.service = :on_call }
+  }
+
+  plans = Plans { intersections: [plan] }
+  movements = plan.phases[0].movements
+  hangs_at = rng.below(20)
+  var controller = Controller(plan, chooses_early: false), ticks_withheld = Map<Text, Int>()
+  for tick in 0..40 {
+    for movement in movements {
+      if rng.below(10) == 0 { controller.call(movement) }
+    }
+
+    request = "ask 1 x {controller.report(is_complete: true)}"
+    reply = protocol.respond(plans, request.pad_end(400)) else "no reply"
+    if ticks_withheld.values().max() is some(most) {
+      worst = movements.first_where(movement => ticks_withheld.get(movement.name) == most)
+        else panic("only this phase's walks are withheld")
+      delay = "at least {Seconds.units(most)} seconds ago"
+      expect reply == "error 1 crosswalk {worst.name} should have had its walk {delay}\n"
+    } else {
+      expect reply.starts_with("ok 1\nphase p0 green rests\n")
+    }
+
+    if tick < hangs_at { _ = controller.decide(vehicles_keep_coming: false) }
+    for movement in controller.walks_wanted() { ticks_withheld.increment(movement.name) }
+    controller.tick()
+  }
+}

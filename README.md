@@ -108,9 +108,9 @@ Names and IDs are 1 to 32 letters, digits, dashes or underscores. NOTES.md has w
 
 **Proved of any signal that follows its plan,** whatever traffic comes:
 - A movement that's told it `waits` turns green no sooner than its earliest time, and no later than its latest.
-- The signal is never called overdue.
+- The signal never gets one of the errors under "Faulty signals".
 
-Those two need a true report, with `next=` once the controller has chosen, though it may understate `waited=` or leave it out. What "follows its plan" means is written in src/signal_rules.stet, from the rules in NOTES.md. No proof can show that a real controller does so.
+Those two need a true report, with `next=` once the controller has chosen, though it may understate `waited=` and `pushed=`, or leave them out. What "follows its plan" means is written in src/signal_rules.stet, from the rules in NOTES.md. No proof can show that a real controller does so.
 
 **Checked on every request:** the reply is at most three times its size.
 

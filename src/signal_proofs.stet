@@ -1,16 +1,17 @@
 // What holds of every run of a signal that follows its plan. These tie the figures in rules.stet,
 // which the forecast is proved to give, to what a driver would see.
-import ./forecast { outlook }
+import ./forecast { forecast, outlook }
 import ./plan { Movement, Phase, Seconds }
 import ./rules {
-  another_is_called, call_is_overdue, crossing_left, crossings_left, earliest_green, has_call,
-  interval_is_overdue, is_called, is_past_wait_limit, is_promised, latest_end, latest_green,
-  longest_cycle, longest_green, longest_wait, phases_between, protected_now, protected_turn,
-  rests_in, shows_green, time_contested,
+  another_is_called, any_phase_is_skipped, any_walk_is_overdue, call_is_overdue, crossing_left,
+  crossings_left, earliest_green, has_call, interval_is_overdue, is_called, is_past_wait_limit,
+  is_promised, latest_end, latest_green, longest_cycle, longest_green, longest_wait, phases_between,
+  protected_now, protected_turn, rests_in, shows_green, time_contested, walk_is_overdue,
+  whole_crossing,
 }
 import ./signal_rules {
-  comes_next, describes, duration, follows_plan, is_true_wait, may_follow, time_between,
-  waits_throughout, walk_age, walk_goes_on,
+  are_true_pushes, comes_next, describes, duration, follows_plan, is_called_throughout,
+  is_true_wait, may_follow, time_between, waits_throughout, walk_age, walk_goes_on,
 }
 import ./snapshot { Snapshot }
 
@@ -53,7 +54,20 @@ pub proof fn no_green_comes_early(
   }
 }
 
-// From the start of any green on, a signal that follows its plan is never called overdue.
+// From the start of any green on, a signal that follows its plan never gets an error.
+pub proof fn is_never_faulty(report: Snapshot, run: [Snapshot]) {
+  require not run.is_empty(), follows_plan(run), describes(report, run[run.size - 1])
+  require run[0].interval is :green, run[0].elapsed == 0, run[0].next is none
+  require is_true_wait(run, report.waited), are_true_pushes(run, report)
+  claim forecast(report) succeeds
+
+  is_never_overdue(report, run)
+  no_walk_is_overdue(report, run)
+  no_phase_is_skipped(run)
+  prove not any_phase_is_skipped(report)
+}
+
+// Its interval and its calls are never overdue.
 pub proof fn is_never_overdue(report: Snapshot, run: [Snapshot]) {
   require not run.is_empty(), follows_plan(run), describes(report, run[run.size - 1])
   require run[0].interval is :green, run[0].elapsed == 0, run[0].next is none
@@ -118,6 +132,80 @@ proof fn stays_on_time(run: [Snapshot]) {
 proof fn step_is_on_time(before: Snapshot, after: Snapshot) {
   require may_follow(before, after), is_on_time(before)
   claim is_on_time(after)
+}
+
+proof fn no_walk_is_overdue(report: Snapshot, run: [Snapshot]) {
+  require not run.is_empty(), follows_plan(run), describes(report, run[run.size - 1])
+  require run[0].elapsed == 0, are_true_pushes(run, report)
+  claim not any_walk_is_overdue(report)
+
+  prove every movement in report.phases[report.current].movements {
+    not walk_is_overdue(report, movement, grace: 0)
+  } by {
+    if movement.service is :recall {
+      called_walk_keeps_up(run, movement)
+    } else {
+      prove every since in 0..run.size {
+        if is_called_throughout(run[since..], movement) and duration(run[since..]) > 0 {
+          not has_idle_crosswalk(run[run.size - 1], movement)
+        }
+      } by {
+        called_walk_keeps_up(run[since..], movement)
+      }
+    }
+  }
+}
+
+// Whether this is a crosswalk of a resting phase, and could have begun a walk before now.
+spec fn has_idle_crosswalk(snapshot: Snapshot, movement: Movement) -> Bool {
+  rests_in(snapshot, snapshot.current)
+    and snapshot.phases[snapshot.current].movements.has(movement)
+    and movement.crosswalk is not none
+    and snapshot.elapsed > 0
+    and if walk_age(snapshot, movement) is some(age) { age > whole_crossing(movement) }
+}
+
+// No time passes with a crosswalk that's both called and idle.
+proof fn called_walk_keeps_up(run: [Snapshot], movement: Movement) {
+  require not run.is_empty(), follows_plan(run), is_called_throughout(run, movement)
+  claim if has_idle_crosswalk(run[run.size - 1], movement) {
+    duration(run) == 0 and has_idle_crosswalk(run[0], movement)
+  }
+
+  if run.size > 1 {
+    called_walk_keeps_up(run[..run.size - 1], movement)
+    step_keeps_walk_up(run[run.size - 2], run[run.size - 1], movement)
+  }
+}
+
+proof fn step_keeps_walk_up(before: Snapshot, after: Snapshot, movement: Movement) {
+  require may_follow(before, after), has_call(before, movement)
+  claim if has_idle_crosswalk(after, movement) {
+    time_between(before, after) == 0 and has_idle_crosswalk(before, movement)
+  }
+}
+
+// A green only ends for another phase's call, which is still there when the next one is chosen.
+spec fn is_fair_choice(snapshot: Snapshot) -> Bool {
+  if snapshot.interval is :green { return snapshot.next is none }
+  another_is_called(snapshot)
+    and snapshot.next != snapshot.current
+    and not any_phase_is_skipped(snapshot)
+}
+
+proof fn no_phase_is_skipped(run: [Snapshot]) {
+  require not run.is_empty(), follows_plan(run), run[0].interval is :green, run[0].next is none
+  claim is_fair_choice(run[run.size - 1])
+
+  if run.size > 1 {
+    no_phase_is_skipped(run[..run.size - 1])
+    step_is_fair(run[run.size - 2], run[run.size - 1])
+  }
+}
+
+proof fn step_is_fair(before: Snapshot, after: Snapshot) {
+  require may_follow(before, after), is_fair_choice(before)
+  claim is_fair_choice(after)
 }
 
 proof fn call_is_served_in_time(run: [Snapshot], target: Size, movement: Movement) {

@@ -11,10 +11,11 @@ pub spec fn follows_plan(run: [Snapshot]) -> Bool {
   every at in 1..run.size { may_follow(run[at - 1], run[at]) }
 }
 
-// Whether a tester's report is true of a signal. It may understate `waited=`, or leave it out.
+// Whether a tester's report is true of a signal. It may understate `waited=`, or leave it out. No
+// step of a run depends on `pushed=`, which `are_true_pushes` holds to the run itself.
 pub spec fn describes(report: Snapshot, signal: Snapshot) -> Bool {
   report.waited <= signal.waited
-    and identical(signal, Snapshot { ..report, waited: signal.waited })
+    and identical(signal, Snapshot { ..report, waited: signal.waited, pushed: signal.pushed })
     and (signal.interval is not :green or signal.next is none)
 }
 
@@ -25,6 +26,20 @@ pub spec fn is_true_wait(run: [Snapshot], waited: Seconds) -> Bool {
       any movement in phase.movements { waits_throughout(run[since..], target, movement) }
     }
   }
+}
+
+// Whether each call in `pushed=` has really stood for at least that long by the end of the run.
+pub spec fn are_true_pushes(run: [Snapshot], report: Snapshot) -> Bool {
+  every movement in report.phases[report.current].movements {
+    pushed = report.pushed.get(movement.name) else 0
+    pushed == 0 or any since in 0..run.size {
+      pushed <= duration(run[since..]) and is_called_throughout(run[since..], movement)
+    }
+  }
+}
+
+pub spec fn is_called_throughout(run: [Snapshot], movement: Movement) -> Bool {
+  every snapshot in run { has_call(snapshot, movement) }
 }
 
 pub spec fn waits_throughout(run: [Snapshot], target: Size, movement: Movement) -> Bool {
@@ -92,7 +107,7 @@ pub spec fn rests(before: Snapshot, after: Snapshot) -> Bool {
   time = time_between(before, after)
   (not another_is_called(after) or time_contested(after) == 0)
     and every movement in before.phases[before.current].movements {
-      if has_call(before, movement) and not shows_green(before, before.current, movement) {
+      if movement.crosswalk is not none and has_call(before, movement) {
         left = crossing_left(before, movement)
         begins = left == 0 and walk_age(after, movement) == 0
         time <= left and (begins or walk_goes_on(before, after, movement))

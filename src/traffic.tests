@@ -165,6 +165,7 @@ test "the model controller only does what the proofs allow a signal to do" (seed
   claim signal_rules.follows_plan(run)
   claim signal_rules.duration(run) == 5.9
   claim signal_rules.is_true_wait(run, run[run.size - 1].waited)
+  claim signal_rules.are_true_pushes(run, run[run.size - 1])
 }
 
 // How long an event takes if nobody else arrives until `rush_after`, and then everybody does, all

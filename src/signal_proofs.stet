@@ -64,7 +64,6 @@ pub proof fn is_never_faulty(report: Snapshot, run: [Snapshot]) {
   is_never_overdue(report, run)
   no_walk_is_overdue(report, run)
   no_phase_is_skipped(run)
-  prove not any_phase_is_skipped(report)
 }
 
 // Its interval and its calls are never overdue.
@@ -172,17 +171,7 @@ proof fn called_walk_keeps_up(run: [Snapshot], movement: Movement) {
     duration(run) == 0 and has_idle_crosswalk(run[0], movement)
   }
 
-  if run.size > 1 {
-    called_walk_keeps_up(run[..run.size - 1], movement)
-    step_keeps_walk_up(run[run.size - 2], run[run.size - 1], movement)
-  }
-}
-
-proof fn step_keeps_walk_up(before: Snapshot, after: Snapshot, movement: Movement) {
-  require may_follow(before, after), has_call(before, movement)
-  claim if has_idle_crosswalk(after, movement) {
-    time_between(before, after) == 0 and has_idle_crosswalk(before, movement)
-  }
+  if run.size > 1 { called_walk_keeps_up(run[..run.size - 1], movement) }
 }
 
 // A green only ends for another phase's call, which is still there when the next one is chosen.

@@ -81,11 +81,33 @@ fn check_longest_wait(socket: net.Socket) {
   }
 }
 
+// Every crosswalk of the resting phase is listed in each field, and the last is the most overdue.
+fn check_longest_push(socket: net.Socket) {
+  crosswalks = List.filled_by(8, at => name("m0-{at}"))
+  calls = crosswalks.map(crosswalk => "{crosswalk}:9999").join(",")
+  walks = List.filled_by(8, at => "{crosswalks[at]}:{999_999_993 + at}").join(",")
+  pushes = crosswalks.map(crosswalk => "{crosswalk}:1000000000").join(",")
+  fields = "elapsed=1000000000 calls={calls} walking={walks} pushed={pushes}"
+  reply = ask(socket, "ask 6 big phase={name("p0")} {fields}".pad_end(max_udp_size))
+  delay = "at least 999992800.0 seconds ago"
+  if reply != "error 6 crosswalk {crosswalks[7]} should have had its walk {delay}\n" {
+    panic("wrong reply to the longest push: {reply}")
+  }
+}
+
+fn check_largest_skip(socket: net.Socket) {
+  reply = ask(socket, "{largest_request()} next={name("p0")}".pad_end(max_udp_size))
+  if reply != "error 1 phase {name("p1")} should not have been skipped\n" {
+    panic("wrong reply to skipping every phase: {reply}")
+  }
+}
+
 fn check_largest_nonsense(socket: net.Socket) {
   start = "ask 2 big phase={name("p0")} interval=red elapsed="
   for request in [
     start.pad_end(max_udp_size, '9'),
     "{start}0 calls=".pad_end(max_udp_size, ','),
+    "{start}0 pushed=".pad_end(max_udp_size, ','),
     "{start}0{" x".repeat(32_000)}",
   ] {
     if not ask(socket, request).starts_with("error 2 ") { panic("nonsense wasn't refused") }
@@ -110,6 +132,8 @@ fn main() {
   check_largest_plan(socket)
   check_enough_padding(socket)
   check_longest_wait(socket)
+  check_longest_push(socket)
+  check_largest_skip(socket)
   check_largest_nonsense(socket)
   check_rude_testers(socket, port)
   if exec.stop(server, :term, 10s) is not :exited(0) { panic("the server didn't stop cleanly") }

@@ -58,7 +58,7 @@ A datagram that doesn't begin with `ask ID` is ignored.
 A crosswalk that's called while its phase rests gets its walk as soon as its last crossing is over, which is its earliest and likely time. Another phase's call may get in first, so its latest time is the longest cycle after that.
 
 ## Faulty signals
-A signal that has broken its plan gets one of these errors, and no forecast. If several apply, it gets the first.
+A signal that has outlasted its plan, or skipped a phase that it had to serve, gets one of these errors, and no forecast. If several apply, it gets the first.
 
     error 1 phase elm green should have ended at least 55.0 seconds ago
     error 2 a call should have been served at least 486.5 seconds ago
@@ -80,7 +80,7 @@ For elm-oak that's 96.5 + 17 = 113.5 seconds. A request doesn't say when in the 
 
 A walk that's due just now isn't overdue. If several are, the error names the one that's most so, or the first in the plan if they tie. `waited=` plays no part, so send `pushed=` for a pedestrian who is waiting at a resting green.
 
-**A phase is skipped** if `next=` passes over it and it has a movement on `recall`, or if it has any call and `next=` names the current phase in its place. The error names the first such phase to run. Otherwise, passing over a call is no fault, since that call may have come after the choice.
+**A phase should not have been skipped** if `next=` passes over it and it has a movement on `recall`. Nor should any other phase with a call, if `next=` names the current phase. The error names the first such phase to run. Otherwise, passing over a call is no fault, since that call may have come after the choice.
 
 ## Plans
 plans.json is an example. The server reads the file as it starts, and exits with 2 if it's invalid or has an unknown key.
@@ -102,7 +102,7 @@ Names and IDs are 1 to 32 letters, digits, dashes or underscores. NOTES.md has w
 - The likely time lies between the two bounds, and no movement's latest time is over the plan's limit on a wait.
 - `because` is the phase that takes most of that movement's likely time, or the first to run if some tie. It's always the current phase, or one that has a call.
 - A valid report gets an error just when "Faulty signals" says so, in that order, and it then gets no forecast. The error's seconds are exactly how far past the allowance it is, and it names the crosswalk or the phase that those rules pick.
-- Whatever walks it lists, a green gets no forecast once its maximum has counted for longer than both that maximum and its phase's longest crossing. Nor does a resting green, once the report shows that it has kept a pedestrian waiting for more than a whole crossing. No forecast has a phase on recall wait while the current one gets a second turn.
+- Whatever walks it lists, a green gets no forecast once its maximum has counted for longer than both that maximum and its phase's longest crossing. Nor does a resting green, once the report shows that it has kept a pedestrian waiting for more than a whole crossing. No forecast has another phase on recall wait while the current one gets a second turn.
 - An `ok` reply has the current phase's line, and then one for each of the plan's movements, in order, with that movement's own forecast.
 - Working out a reply never panics, and always ends. The sender gets one reply at most, and it's the full one whenever that fits.
 

@@ -28,6 +28,12 @@
             { "name": "oak-walk", "service": "on_call", "crosswalk": { "walk": 7, "clearance": 17 } }
           ]
         }
+      ],
+      "patterns": [
+        {
+          "name": "am", "cycle": 100, "coordinated": "elm",
+          "splits": { "elm": 56, "turn": 14, "oak": 30 }
+        }
       ]
     }
   ]

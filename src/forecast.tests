@@ -67,7 +67,7 @@ test "an interval that has outlasted the plan gets no forecast" {
 }
 
 test "the limit on a wait allows for a yellow and red that outlast every flashing clearance" {
-  var plan = samples.elm_oak()
+  var plan = samples.without_patterns()
   plan.phases[1].red_clearance = 15  // The cycle is now 110.5 seconds, and this clearance is 18.
   expect forecast(request.read_snapshot(plan, ["phase=turn", "elapsed=1", "waited=128.5"])) succeeds
   expect forecast(request.read_snapshot(plan, [
@@ -138,7 +138,7 @@ test "a crossing that's under way holds the green, even past its maximum" {
 
 // Here elm has a second crosswalk, whose 60 seconds outlast its maximum green of 45.
 fn change_with_long_walk(fields: Str) -> Text {
-  var plan = samples.elm_oak()
+  var plan = samples.without_patterns()
   crosswalk = Crosswalk { walk: 10, clearance: 50 }
   plan.phases[0].movements.push(Movement { name: "long", service: :on_call, crosswalk })
   report = "phase=elm elapsed=300 calls=oak-north {fields}"
@@ -219,7 +219,7 @@ test "the skipped phase that's named is the first to run, around the ring from t
 }
 
 test "a recall is named as skipped, even if an ordinary call was passed over first" {
-  var plan = samples.elm_oak()
+  var plan = samples.without_patterns()
   ash = Movement { name: "ash-north", service: :on_call, crosswalk: none }
   plan.phases.push(Phase { ..plan.phases[1], name: "ash", movements: [ash] })
   fields = "phase=oak interval=red elapsed=0 next=turn calls=elm-left,ash-north"

@@ -69,6 +69,24 @@ test "the server won't start with a bad plan" {
   })
 }
 
+test "the server won't start with a bad pattern" {
+  second_am = `{ "name": "am", "cycle": 100, "coordinated": "elm", "splits": `
+    + `{ "elm": 56, "turn": 14, "oak": 30 } },`
+  (before, after, problem): (Str, Text, Str) = each(
+    (`"cycle": 100`, `"cycle": 90`, "must add up to its cycle"),
+    (`56, "turn": 14, "oak": 30`, `56.6, "turn": 14, "oak": 29.4`, "a split must hold"),
+    (`"turn": 14, `, "", "one split for each phase"),
+    (`"coordinated": "elm"`, `"coordinated": "oak"`, "has a movement on recall"),
+    (`"patterns": [`, `"patterns": [` + second_am, "two patterns have the same name"),
+  )
+
+  bad_file = samples.plans_file.replace(before, after)
+  scenarios.run(main, autostart: false, files: [("plans.json", bad_file)], () => {
+    run = run_command("--listen 127.0.0.1:8090 --plans plans.json")
+    expect run.exit_code == 2 and run.stderr.contains(problem)
+  })
+}
+
 // Either slip would otherwise turn a crosswalk into a movement for vehicles, and cut it short.
 test "the server won't start with a crosswalk that's misspelled or given twice" {
   slip = each(

@@ -3,6 +3,7 @@ import json { Json }
 
 pub const max_phases = 16
 pub const max_movements_per_phase = 8
+pub const max_patterns = 16
 pub const max_name_size = 32
 
 // Signal controllers keep time in tenths of a second.
@@ -51,11 +52,29 @@ pub data Phase {
   where min_green <= max_green, "max_green can't be less than min_green",
     1 <= movements.size <= max_movements_per_phase, "must have 1 to 8 movements"
 
+// A share of a cycle clock for each phase, which keeps a signal in step with its neighbors.
+pub data Pattern {
+  name: Name,
+  cycle: PositiveTiming,
+  coordinated: Name,          // the phase whose green ends when the clock reads 0
+  splits: Map<Text, Timing>,  // by phase, the time for its green, yellow and red
+}
+
 // The phases run one at a time, in this order, and then start again.
-pub data Plan { name: Name, phases: List<Phase> }
+pub data Plan { name: Name, phases: List<Phase>, patterns: List<Pattern> = [] }
   where 2 <= phases.size <= max_phases, "must have 2 to 16 phases",
     are_distinct(phases.map(phase => phase.name)), "two phases have the same name",
-    are_distinct(movement_names(phases)), "two movements have the same name"
+    are_distinct(movement_names(phases)), "two movements have the same name",
+    patterns.size <= max_patterns, "can have 16 patterns at most",
+    are_distinct(patterns.map(pattern => pattern.name)), "two patterns have the same name",
+    patterns.all(pattern => pattern.splits_just(phases)),
+    "a pattern must have one split for each phase, and no others",
+    patterns.all(pattern => phases.all(phase => pattern.split(phase) >= phase.shortest_split())),
+    "a split must hold its phase's minimum green or longest crossing, and its yellow and red",
+    patterns.all(pattern => pattern.is_filled_by(phases)),
+    "a pattern's splits must add up to its cycle",
+    patterns.all(pattern => pattern.coordinates_a_recall(phases)),
+    "a pattern's coordinated phase must be one that has a movement on recall"
 
 pub data Plans is Json { intersections: List<Plan> }
   where are_distinct(intersections.map(plan => plan.name)), "two intersections have the same name"
@@ -66,12 +85,38 @@ fn movement_names(phases: [Phase]) -> List<Name> {
 
 fn are_distinct(names: [Name]) -> Bool { Set.of(names).size == names.size }
 
+fn Pattern.splits_just(self, phases: [Phase]) -> Bool {
+  @splits.size == phases.size and phases.all(phase => @splits.has(phase.name))
+}
+
+// The time that the pattern gives a phase, which is none at all if it leaves that phase out.
+pub fn Pattern.split(self, phase: Phase) -> Timing { @splits.get(phase.name) else 0 }
+
+fn Pattern.is_filled_by(self, phases: [Phase]) -> Bool {
+  phases.size <= max_phases and phases.sum(phase => Seconds(@split(phase))) == @cycle
+}
+
+fn Pattern.coordinates_a_recall(self, phases: [Phase]) -> Bool {
+  phases.first_where(phase => phase.name == @coordinated)?.has_recall() else false
+}
+
 // The length of a whole crossing, or 0 for vehicles.
 pub fn Movement.crossing_time(self) -> Seconds {
   if @crosswalk is some(crosswalk) { crosswalk.walk + crosswalk.clearance } else { 0 }
 }
 
 pub fn Phase.has_recall(self) -> Bool { @movements.any(movement => movement.service is :recall) }
+
+// The green that a phase can't be denied, once all of its buttons have been pushed.
+pub fn Phase.guaranteed_green(self) -> Seconds {
+  var green: Seconds = @min_green
+  for movement in @movements { green = max(green, movement.crossing_time()) }
+  green
+}
+
+pub fn Phase.yellow_and_red(self) -> Seconds { @yellow + @red_clearance }
+
+fn Phase.shortest_split(self) -> Seconds { @guaranteed_green() + @yellow_and_red() }
 
 pub fn Plan.has_movement(self, name: Str) -> Bool {
   @phases.any(phase => phase.movements.any(movement => movement.name == name))

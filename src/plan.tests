@@ -57,3 +57,54 @@ test "a plan has 2 to 16 phases, of 1 to 8 movements" {
   expect problem_with_size(each(0, 1, 17), 1).contains("2 to 16 phases")
   expect problem_with_size(2, each(0, 9)).contains("1 to 8 movements")
 }
+
+const am_splits = `"elm": 56, "turn": 14, "oak": 30`
+
+fn problem_with_splits(splits: Str) -> Text { problem_after(am_splits, splits) }
+
+test "a pattern has one split for each phase" {
+  splits = each(
+    `"elm": 56, "oak": 30`,
+    `"elm": 70, "oak": 30`,
+    `"elm": 56, "ash": 14, "oak": 30`,
+    `"elm": 56, "turn": 14, "oak": 30, "ash": 0`,
+  )
+
+  expect problem_with_splits(splits).contains("one split for each phase")
+  expect problem_with_splits(`"elm": 56, "turn": 14, "turn": 14, "oak": 30`).contains("twice")
+}
+
+// Oak's crossing takes 24 seconds, and turn's minimum green is 5.
+test "a split holds the minimum green or the longest crossing, and the yellow and red" {
+  expect problem_with_splits(`"elm": 56.5, "turn": 14, "oak": 29.5`) == "no problem"
+  expect problem_with_splits(`"elm": 56.6, "turn": 14, "oak": 29.4`).contains("a split must hold")
+  expect problem_with_splits(`"elm": 61, "turn": 9, "oak": 30`) == "no problem"
+  expect problem_with_splits(`"elm": 61.1, "turn": 8.9, "oak": 30`).contains("a split must hold")
+  expect problem_with_splits(`"elm": 24, "turn": 46, "oak": 30`) == "no problem"
+  expect problem_with_splits(`"elm": 23.9, "turn": 46.1, "oak": 30`).contains("a split must hold")
+}
+
+test "the splits add up to the cycle, which is an hour at most" {
+  expect problem_after(`"cycle": 100`, `"cycle": ` + each("90", "100.1")).contains("add up")
+
+  am = `"cycle": 100, "coordinated": "elm",` + "\n" + `          "splits": { "elm": 56`
+  expect problem_after(am, am.replace("100", "3600").replace("56", "3556")) == "no problem"
+  expect problem_after(am, am.replace("100", "3600.1").replace("56", "3556.1")).contains("cycle")
+}
+
+test "the coordinated phase has a movement on recall" {
+  expect problem_after(`"coordinated": "elm"`, `"coordinated": ` + each(`"oak"`, `"ash"`))
+    .contains("coordinated phase must be one that has a movement on recall")
+}
+
+fn problem_with_more_patterns(names: [Text]) -> Text {
+  times = "\"cycle\": 100, \"coordinated\": \"elm\", \"splits\": \{{am_splits}}"
+  patterns = names.map(name => "\{\"name\": \"{name}\", {times}},")
+  problem_after(`"patterns": [`, `"patterns": [` + patterns.join(""))
+}
+
+test "a plan has up to 16 patterns, with distinct names" {
+  expect problem_with_more_patterns(["am"]).contains("two patterns have the same name")
+  expect problem_with_more_patterns(List.filled_by(15, at => "p{at}")) == "no problem"
+  expect problem_with_more_patterns(List.filled_by(16, at => "p{at}")).contains("16 patterns")
+}

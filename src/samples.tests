@@ -8,6 +8,9 @@ pub fn plans() -> Plans { json.decode_strict<Plans>(plans_file) }
 
 pub fn elm_oak() -> Plan { plans().intersections[0] }
 
+// A test can change this one's phases, with no splits that they'd have to fit.
+pub fn without_patterns() -> Plan { Plan { ..elm_oak(), patterns: [] } }
+
 // The same intersection, but with elm-walk on recall.
 pub fn elm_recall() -> Plan {
   var plan = Plan { ..elm_oak(), name: "elm-recall" }

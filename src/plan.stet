@@ -92,8 +92,14 @@ fn Pattern.splits_just(self, phases: [Phase]) -> Bool {
 // The time that the pattern gives a phase, which is none at all if it leaves that phase out.
 pub fn Pattern.split(self, phase: Phase) -> Timing { @splits.get(phase.name) else 0 }
 
+pub fn Pattern.total(self, phases: [Phase]) -> Seconds {
+  require phases.size <= max_phases
+
+  phases.sum(phase => Seconds(@split(phase)))
+}
+
 fn Pattern.is_filled_by(self, phases: [Phase]) -> Bool {
-  phases.size <= max_phases and phases.sum(phase => Seconds(@split(phase))) == @cycle
+  phases.size <= max_phases and @total(phases) == @cycle
 }
 
 fn Pattern.coordinates_a_recall(self, phases: [Phase]) -> Bool {

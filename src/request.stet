@@ -1,12 +1,23 @@
 // Reads the fields of a request, such as `phase=elm elapsed=12.5 calls=oak-north:3,elm-left`.
-import ./plan { Name, Phase, Plan, Seconds, is_name }
+import ./plan { Name, Phase, Plan, Seconds, Timing, is_name }
 import ./request_rules {
   are_ages, are_calls, are_fields, crosswalks_of, is_age_list, is_call_list, is_called, is_valid,
-  items, phase_named, value,
+  is_pattern_and_clock, items, phase_named, value,
 }
+import ./schedule { Schedule }
 import ./snapshot { Elapsed, Interval, QueueSize, Snapshot, max_elapsed }
 
-pub type Field = phase | interval | elapsed | calls | waited | walking | next | pushed
+pub type Field =
+  | phase
+  | interval
+  | elapsed
+  | calls
+  | waited
+  | walking
+  | next
+  | pushed
+  | pattern
+  | clock
 
 // These only quote a tester's text once it's known to be a name.
 pub type BadRequest =
@@ -16,6 +27,7 @@ pub type BadRequest =
   | bad_value(Field)
   | unknown_phase(Name)
   | unknown_movement(Name)
+  | unknown_pattern(Name)
   | repeated_movement(Name)
   | impossible_walk(Name)
   | impossible_push(Name)
@@ -30,6 +42,8 @@ table expected_value(field: Field) -> Str {
   :walking  => "none, or a list of CROSSWALK:SECONDS since its walk began"
   :next     => "a phase's name"
   :pushed   => "none, or a list of CROSSWALK:SECONDS since its button was pushed"
+  :pattern  => "a pattern's name"
+  :clock    => "seconds, to a tenth, below the pattern's cycle"
 }
 
 pub fn BadRequest.message(self) -> Text {
@@ -41,6 +55,7 @@ pub fn BadRequest.message(self) -> Text {
     :bad_value(field) => "{field.name}= must be {expected_value(field)}"
     :unknown_phase(name) => "the plan has no phase {name}"
     :unknown_movement(name) => "the plan has no movement {name}"
+    :unknown_pattern(name) => "the plan has no pattern {name}"
     :repeated_movement(name) => "{name} is listed twice"
     :impossible_walk(name) =>
       "{name} can only be walking if it's a crosswalk, and its walk began in this green"
@@ -101,6 +116,7 @@ pub fn read_snapshot(plan: Plan, words: [Str]) -> Snapshot fails BadRequest {
   // There's no default where someone may be crossing, since a wrong guess would cut them short.
   if not crosswalks.is_empty() and not fields.has(:walking) { fail :missing_field(:walking) }
   calls = read_calls(plan, fields.get(:calls) else "none")
+  (schedule, clock) = read_pattern(plan, fields.get(:pattern), fields.get(:clock))
   snapshot = Snapshot {
     phases: plan.phases,
     current,
@@ -111,6 +127,8 @@ pub fn read_snapshot(plan: Plan, words: [Str]) -> Snapshot fails BadRequest {
     walking: read_ages(:walking, crosswalks, elapsed, fields.get(:walking) else "none"),
     pushed: read_pushes(plan.phases[current], calls, fields.get(:pushed) else "none"),
     next: if fields.get(:next) is some(name) { find_phase(plan, :next, name) } else { none },
+    schedule,
+    clock,
   }
 
   if snapshot.next is some(next) {
@@ -157,6 +175,19 @@ fn find_phase(plan: Plan, field: Field, text: Str) -> Size fails BadRequest {
 
   name = read_name(field, text)
   plan.phases.find_where(phase => phase.name == name) else fail :unknown_phase(name)
+}
+
+// Reads `pattern=` and `clock=`, which only make sense together.
+fn read_pattern(plan: Plan, name_text: Str?, clock_text: Str?) -> (Schedule?, Timing)
+    fails BadRequest {
+  claim succeeds == is_pattern_and_clock(plan, name_text, clock_text)
+
+  if name_text is none and clock_text is none { return (none, 0) }
+  name = read_name(:pattern, name_text else fail :missing_field(:pattern))
+  pattern = plan.patterns.first_where(each => each.name == name) else fail :unknown_pattern(name)
+  clock = read_elapsed(:clock, clock_text else fail :missing_field(:clock))
+  if clock >= pattern.cycle { fail :bad_value(:clock) }
+  (Schedule.of(plan, pattern), clock)
 }
 
 fn list_items(text: Str) -> List<Str> {

@@ -27,7 +27,7 @@ test "a field that's missing, repeated or unknown is refused" {
   expect problem_with("phase=turn elapsed=1 elapsed=2") == "elapsed= is given twice"
   expect problem_with("phase=turn elapsed=1 call=elm-left")
     == "each field is KEY=VALUE, and the keys are "
-      + "phase, interval, elapsed, calls, waited, walking, next, pushed"
+      + "phase, interval, elapsed, calls, waited, walking, next, pushed, pattern, clock"
   expect problem_with("phase=turn elapsed=1 calls").starts_with("calls= must be")
   expect problem_with("phase=turn elapsed=1 interval=amber")
     == "interval= must be green, yellow or red"
@@ -104,4 +104,22 @@ test "the next phase is only chosen once a green has ended, and only for a call"
   expect problem_with("phase=turn elapsed=1 next=elm").starts_with("next= is only for")
   expect problem_with("phase=turn elapsed=1 interval=red next=oak").starts_with("next= is only for")
   expect problem_with("phase=turn elapsed=1 interval=red next=ash") == "the plan has no phase ash"
+}
+
+test "a pattern is read with its clock, and there's none unless the request names one" {
+  plan = samples.elm_oak()
+  snapshot = read_snapshot(plan, ["clock=99.9", "phase=turn", "elapsed=0", "pattern=am"])
+  expect snapshot.schedule?.pattern == "am" and snapshot.clock == 99.9
+  expect read_snapshot(plan, ["phase=turn", "elapsed=0"]).schedule is none
+}
+
+test "a pattern has to be in the plan, and needs a clock that's below its cycle" {
+  fields = "phase=elm elapsed=20 walking=none"
+  clock = "seconds, to a tenth, below the pattern's cycle"
+  expect problem_with("{fields} pattern=am") == "clock= is missing: give {clock}"
+  expect problem_with("{fields} clock=70") == "pattern= is missing: give a pattern's name"
+  expect problem_with("{fields} pattern=pm clock=70") == "the plan has no pattern pm"
+  expect problem_with("{fields} pattern=<am> clock=70") == "pattern= must be a pattern's name"
+  expect problem_with("{fields} pattern=am clock={each("100", "3601", "-0.1", "0.05", "")}")
+    == "clock= must be {clock}"
 }

@@ -1,6 +1,6 @@
 // How README.md says that a request's fields are read. These are only for claims, and share no
 // helper with the code that reads one.
-import ./plan { Name, Phase, Plan, Seconds }
+import ./plan { Name, Pattern, Phase, Plan, Seconds }
 import ./snapshot { Elapsed, QueueSize, Snapshot }
 
 // What follows `key=`, if one of the words has that key.
@@ -53,7 +53,9 @@ pub spec fn is_field(word: Str) -> Bool {
       or key == "waited"
       or key == "walking"
       or key == "next"
-      or key == "pushed")
+      or key == "pushed"
+      or key == "pattern"
+      or key == "clock")
 }
 
 pub spec fn are_fields(words: [Str]) -> Bool {
@@ -95,6 +97,19 @@ pub spec fn phase_named(plan: Plan, name: Str) -> Phase? {
   plan.phases[try plan.phases.find_where(phase => phase.name == name)]
 }
 
+pub spec fn pattern_named(plan: Plan, name: Str) -> Pattern? {
+  plan.patterns[try plan.patterns.find_where(pattern => pattern.name == name)]
+}
+
+// Whether there's neither a pattern nor a clock, or else both, with the clock below the cycle.
+pub spec fn is_pattern_and_clock(plan: Plan, name: Str?, clock: Str?) -> Bool {
+  opaque
+
+  pattern_name = name else return clock is none
+  pattern = pattern_named(plan, pattern_name) else return false
+  clock is some(text) and is_time(text, pattern.cycle - 0.1)
+}
+
 pub spec fn crosswalks_of(phase: Phase) -> [Name] {
   phase.movements.filter(movement => movement.crosswalk is not none).map(movement => movement.name)
 }
@@ -126,6 +141,7 @@ pub spec fn is_valid(plan: Plan, words: [Str]) -> Bool {
     and (every push in items(pushed) {
       any call in items(calls) { call.cut(':').0 == push.cut(':').0 }
     })
+    and is_pattern_and_clock(plan, value(words, "pattern"), value(words, "clock"))
     and if value(words, "next") is some(name) {
       interval != "green" and phase_named(plan, name) is some(next) and is_called(next, calls)
     }

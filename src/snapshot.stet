@@ -1,5 +1,6 @@
 // What a tester sees at an intersection at one moment, set against that intersection's plan.
-import ./plan { Movement, Phase, Seconds, max_phases }
+import ./plan { Movement, Phase, Seconds, Timing, max_phases }
+import ./schedule { Schedule }
 
 // A green with nobody else waiting can last for days, so this limit is only there to be generous.
 pub const max_elapsed: Seconds = 1_000_000_000
@@ -20,7 +21,12 @@ pub data Snapshot {
   walking: Map<Text, Elapsed>,  // by crosswalk, the time since its walk began in this green
   pushed: Map<Text, Elapsed>,  // by crosswalk of the current phase, how long its call has waited
   next: Size?,  // during a clearance, the phase that's already been chosen to follow
-} where current < phases.size <= max_phases, (next else current) < phases.size
+  schedule: Schedule?,  // for the pattern that the signal is running, if any
+  clock: Timing,  // what that pattern's cycle clock reads
+}
+  where current < phases.size <= max_phases,
+    (next else current) < phases.size,
+    if schedule is some(given) { clock < given.cycle and given.force_offs.size == phases.size }
 
 pub fn Snapshot.current_phase(self) -> read Phase { @phases[@current] }
 

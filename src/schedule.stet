@@ -1,0 +1,38 @@
+// A pattern's splits, laid out on its cycle clock.
+import ./plan { Name, Pattern, Phase, Plan, PositiveTiming, Seconds, Timing }
+
+pub data Schedule {
+  pattern: Name,
+  cycle: PositiveTiming,
+  coordinated: Size,
+  force_offs: List<Timing>,  // by phase. The coordinated phase's is 0, the yield point.
+} where coordinated < force_offs.size
+
+pub fn Schedule.of(plan: Plan, pattern: Pattern) -> Schedule {
+  proved require plan.patterns.has(pattern)
+
+  phases = plan.phases
+  coordinated = phases.find_where(phase => phase.name == pattern.coordinated)
+    else panic("a plan has each of its patterns' coordinated phases")
+  force_offs = List.filled_by(phases.size, at => force_off(phases, pattern, coordinated, at))
+  Schedule { pattern: pattern.name, cycle: pattern.cycle, coordinated, force_offs }
+}
+
+// After the coordinated phase's yellow and red, the other splits lie end to end.
+fn force_off(phases: [Phase], pattern: Pattern, coordinated: Size, at: Size) -> Timing {
+  require coordinated < phases.size, at < phases.size
+
+  if at == coordinated { return 0 }
+  splits = if at > coordinated {
+    pattern.total(phases[coordinated + 1..at + 1])
+  } else {
+    pattern.total(phases[coordinated + 1..]) + pattern.total(phases[..at + 1])
+  }
+
+  phases[coordinated].yellow_and_red() + splits - phases[at].yellow_and_red()
+}
+
+// The time from when the clock reads `now`, which may be in any cycle, until it reads `reading`.
+pub fn Schedule.time_until(self, reading: Timing, now: Seconds) -> Seconds {
+  Seconds.units((reading - now).units.floor_mod(@cycle.units))
+}

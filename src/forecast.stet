@@ -1,4 +1,5 @@
 // When the signal will change, and when each movement will next be green.
+import ./pattern_rules
 import ./plan { Movement, Name, Seconds }
 import ./range { Range }
 import ./rules
@@ -22,9 +23,10 @@ pub type Fault =
   | call(Seconds)        // another phase's call should have been served this long ago
   | walk(Name, Seconds)  // this crosswalk of the resting phase should have had a walk this long ago
   | skipped(Name)        // the choice of next phase should not have passed over this one
+  | out_of_step(Name)    // the current phase isn't where this pattern's clock says it can be
 
 pub fn forecast(snapshot: Snapshot) -> Forecast fails Fault {
-  // A signal gets a forecast just when nothing is overdue, and no phase was skipped.
+  // A signal gets a forecast just when nothing is overdue, no phase was skipped, and it's in step.
   claim if rules.interval_is_overdue(snapshot, grace: 0) {
     fails :interval(_)
   } else if rules.call_is_overdue(snapshot, grace: 0) {
@@ -33,6 +35,8 @@ pub fn forecast(snapshot: Snapshot) -> Forecast fails Fault {
     fails :walk(_, _)
   } else if rules.any_phase_is_skipped(snapshot) {
     fails :skipped(_)
+  } else if pattern_rules.is_out_of_step(snapshot) {
+    fails :out_of_step(_)
   } else {
     succeeds
   }
@@ -52,10 +56,17 @@ pub fn forecast(snapshot: Snapshot) -> Forecast fails Fault {
 
   claim if fails :skipped(phase) { rules.is_first_skipped(snapshot, phase) }
 
+  claim if fails :out_of_step(pattern) { snapshot.schedule?.pattern == pattern }
+
   // Whatever walks it shows, a green can't pass for normal once it has kept another phase waiting
-  // for longer than any green in its plan.
+  // for longer than any green in its plan, or than a cycle if it's coordinated.
   claim if succeeds and snapshot.interval is :green and rules.another_is_called(snapshot) {
-    rules.time_contested(snapshot) <= rules.longest_green(snapshot.phases[snapshot.current])
+    rules.time_contested(snapshot)
+      <= if snapshot.schedule is some(schedule) and schedule.coordinated == snapshot.current {
+        schedule.cycle
+      } else {
+        rules.longest_green(snapshot.phases[snapshot.current])
+      }
   }
 
   // Nor can a resting green, once it has kept a pedestrian waiting for more than a whole crossing.
@@ -114,10 +125,13 @@ pub fn forecast(snapshot: Snapshot) -> Forecast fails Fault {
 
   overrun = timing.overrun(snapshot)
   if overrun > 0 { fail :interval(overrun) }
-  excess_wait = snapshot.waited - timing.wait_limit(snapshot.phases)
+  excess_wait = snapshot.waited - timing.wait_limit(snapshot)
   if excess_wait > 0 and snapshot.has_other_call() { fail :call(excess_wait) }
   if overdue_walk(snapshot) is some((crosswalk, delay)) { fail :walk(crosswalk, delay) }
   if skipped_phase(snapshot) is some(phase) { fail :skipped(phase) }
+  if snapshot.schedule is some(schedule) and timing.is_out_of_step(snapshot) {
+    fail :out_of_step(schedule.pattern)
+  }
 
   var movements = List<(Name, Outlook)>()
   for target, phase in snapshot.phases {
@@ -214,7 +228,7 @@ pub fn outlook(snapshot: Snapshot, target: Size, movement: Movement) -> Outlook 
   // A wait that's forecast as normal is never one that would be reported as overdue. A request
   // can't name the next phase during a green.
   claim if result is :waits(wait) and (snapshot.next is none or snapshot.interval is not :green) {
-    not rules.is_past_wait_limit(snapshot.phases, wait.time.latest)
+    not rules.is_past_wait_limit(snapshot, wait.time.latest)
   }
 
   // No call is forgotten, and nobody is told that a red light is green.
@@ -249,7 +263,7 @@ fn wait_for_phase(snapshot: Snapshot, target: Size) -> Wait {
   claim result.time.latest == rules.longest_wait(snapshot, target)
   claim rules.is_to_blame(snapshot, target, result.because)
   claim if snapshot.next is none or snapshot.interval is not :green {
-    not rules.is_past_wait_limit(snapshot.phases, result.time.latest)
+    not rules.is_past_wait_limit(snapshot, result.time.latest)
   }
 
   turns = turns_before(snapshot, target)

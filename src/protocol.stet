@@ -81,6 +81,10 @@ fn forecast_reply(id: Str, snapshot: Snapshot) -> Text {
     result == reply_rules.skipped_phase(id, name)
   }
 
+  claim if forecast.forecast(snapshot) fails :out_of_step(pattern) {
+    result == reply_rules.out_of_step(id, snapshot, pattern)
+  }
+
   phase = "phase {snapshot.current_phase().name} {snapshot.interval.name}"
   forecast = forecast.forecast(snapshot) catch fault {
     return match fault {
@@ -89,6 +93,8 @@ fn forecast_reply(id: Str, snapshot: Snapshot) -> Text {
       :walk(crosswalk, by) =>
         "error {id} crosswalk {crosswalk} should have had its walk at least {by} seconds ago\n"
       :skipped(name) => "error {id} phase {name} should not have been skipped\n"
+      :out_of_step(pattern) =>
+        "error {id} phase {snapshot.current_phase().name} is out of step with pattern {pattern}\n"
     }
   }
 

@@ -178,3 +178,103 @@ test "a request that isn't UTF-8 is told what's wrong with it" {
   expect respond(plans, concat(["ask 2 elm-oak phase=turn elapsed=1", [0xa0], "calls=elm-left"]))
     == "error 2 elapsed= must be seconds, to a tenth\n"
 }
+
+// In am, elm yields at 0 and has cleared by 6. The force-offs are 16 for turn, and 44.5 for oak.
+fn under_am(id: Int, fields: Str) -> Text { reply_to("ask {id} elm-oak pattern=am {fields}") }
+
+fn late_green(id: Int, phase: Str, seconds: Str) -> Text {
+  "error {id} phase {phase} green should have ended at least {seconds} seconds ago\n"
+}
+
+fn out_of_step(id: Int, phase: Str) -> Text {
+  "error {id} phase {phase} is out of step with pattern am\n"
+}
+
+test "a coordinated green isn't held to its maximum" {
+  fields = "phase=elm elapsed=120 walking=none calls=oak-north waited=60"
+  expect under_am(1, "clock=70 {fields}").starts_with("ok 1\n")
+  expect reply_to("ask 1 elm-oak {fields}") == late_green(1, "elm", "15.0")
+}
+
+test "a coordinated green is overdue from the first yield point that it passed during a call" {
+  fields = "phase=elm elapsed=170 walking=none calls=oak-north"
+  expect under_am(2, "{fields} clock=20 waited=19.9").starts_with("ok 2\n")
+  expect under_am(2, "{fields} clock=20 waited=20") == late_green(2, "elm", "20.0")
+  expect under_am(2, "{fields} clock=20 waited=125") == late_green(2, "elm", "120.0")
+  expect under_am(2, "{fields} clock=0 waited=99.9").starts_with("ok 2\n")
+  expect under_am(2, "{fields} clock=0 waited=100") == late_green(2, "elm", "100.0")
+}
+
+test "only a yield point within this green counts, and no crossing excuses passing it" {
+  fields = "phase=elm clock=60 calls=elm-left waited=150"
+  expect under_am(2, "{fields} elapsed=59.9 walking=none").starts_with("ok 2\n")
+  expect under_am(2, "{fields} elapsed=60 walking=none") == late_green(2, "elm", "60.0")
+  expect under_am(2, "phase=elm clock=1 elapsed=60 walking=elm-walk:5 calls=elm-left waited=2")
+    == late_green(2, "elm", "1.0")
+}
+
+test "another phase's recall shows that a coordinated green is overdue, without `waited=`" {
+  var plan = samples.elm_oak()
+  plan.phases[1].movements[0].service = :recall
+  request = "ask 2 elm-oak pattern=am clock=20 phase=elm elapsed=170 walking=none"
+  expect respond(Plans { intersections: [plan] }, request) == late_green(2, "elm", "120.0")
+}
+
+test "under a pattern, a call may wait for two cycles and the longest clearance" {
+  fields = "clock=10 phase=oak elapsed=4 walking=none calls=elm-left"
+  expect under_am(4, "{fields} waited=217") == under_am(4, fields)
+  expect under_am(4, "{fields} waited=217.1")
+    == "error 4 a call should have been served at least 0.1 seconds ago\n"
+}
+
+test "the coordinated phase is out of step unless its green can end at the yield point, or did" {
+  fields = each(
+    "clock=30 interval=yellow elapsed=1",
+    "clock=0 interval=yellow elapsed=0.1",
+    "clock=5.1 interval=red elapsed=1",
+    "clock=90 elapsed=40 walking=elm-walk:5",
+    "clock=0 elapsed=40 walking=elm-walk:17.9",
+    "clock=90 elapsed=4.9 walking=none",
+  )
+
+  expect under_am(6, "phase=elm {fields}") == out_of_step(6, "elm")
+}
+
+test "another phase is out of step if it began too soon, or can't keep to its force-off" {
+  fields = each(
+    "clock=9 elapsed=4 walking=none",
+    "clock=0 interval=red elapsed=1",
+    "clock=25 elapsed=2 walking=oak-walk:2",
+    "clock=38 elapsed=1.4 walking=none",
+    "clock=46 interval=yellow elapsed=1",
+    "clock=49.1 interval=red elapsed=1",
+  )
+
+  expect under_am(6, "phase=oak {fields}") == out_of_step(6, "oak")
+  expect under_am(3, "phase=turn calls=elm-left:5,oak-north:9 clock=16.1 elapsed=10.1")
+    == out_of_step(3, "turn")
+}
+
+test "a signal that only just keeps to its pattern is in step" {
+  fields = each(
+    "clock=90 phase=elm elapsed=5 walking=none",
+    "clock=0 phase=elm elapsed=40 walking=elm-walk:18",
+    "clock=0 phase=elm interval=yellow elapsed=0",
+    "clock=6 phase=elm interval=red elapsed=2",
+    "clock=25 phase=oak elapsed=2 walking=none",
+    "clock=38 phase=oak elapsed=1.5 walking=none",
+    "clock=45.5 phase=oak interval=yellow elapsed=1",
+    "clock=49 phase=oak interval=red elapsed=1",
+  )
+
+  expect under_am(6, fields).starts_with("ok 6\n")
+}
+
+test "any other fault is reported ahead of being out of step" {
+  expect under_am(3, "phase=turn calls=elm-left:5,oak-north:9 clock=20 elapsed=14")
+    == late_green(3, "turn", "2.0")
+
+  fields = "clock={each("45.5", "46")} phase=oak interval=yellow elapsed=1"
+  expect under_am(6, "{fields} calls=elm-left next=turn")
+    == "error 6 phase elm should not have been skipped\n"
+}

@@ -71,3 +71,8 @@ pub spec fn overdue_walk(id: Str, crosswalk: Str, by: Seconds) -> [u8] {
 pub spec fn skipped_phase(id: Str, phase: Str) -> [u8] {
   "error {id} phase {phase} should not have been skipped\n".bytes
 }
+
+pub spec fn out_of_step(id: Str, snapshot: Snapshot, pattern: Str) -> [u8] {
+  phase = snapshot.phases[snapshot.current]
+  "error {id} phase {phase.name} is out of step with pattern {pattern}\n".bytes
+}

@@ -1,5 +1,6 @@
 // The terms that the claims use, written from the spec. They read the plan and the tester's report
 // directly, and share no helper with the code that they judge.
+import ./pattern_rules { is_coordinated, until_yield }
 import ./plan { Movement, Phase, Seconds }
 import ./snapshot { Snapshot }
 
@@ -249,9 +250,12 @@ pub proof fn phases_between_fit_in_cycle(snapshot: Snapshot, target: Size) {
   }
 }
 
-// Whether `time` is more than the longest cycle and any one clearance of the plan put together.
-pub spec fn is_past_wait_limit(phases: [Phase], time: Seconds) -> Bool {
-  spare = time - longest_cycle(phases)
+// Whether `time` is more than the longest cycle, or two of a pattern's, and any one clearance of
+// the plan put together.
+pub spec fn is_past_wait_limit(snapshot: Snapshot, time: Seconds) -> Bool {
+  phases = snapshot.phases
+  spare = time
+    - if snapshot.schedule is some(schedule) { schedule.cycle * 2 } else { longest_cycle(phases) }
   every phase in phases {
     spare > phase.yellow + phase.red_clearance
       and every movement in phase.movements { spare > (movement.crosswalk?.clearance else 0) }
@@ -260,7 +264,7 @@ pub spec fn is_past_wait_limit(phases: [Phase], time: Seconds) -> Bool {
 
 // Whether another phase's call has waited past the plan's limit, by more than `grace`.
 pub spec fn call_is_overdue(snapshot: Snapshot, grace: Seconds) -> Bool {
-  another_is_called(snapshot) and is_past_wait_limit(snapshot.phases, snapshot.waited - grace)
+  another_is_called(snapshot) and is_past_wait_limit(snapshot, snapshot.waited - grace)
 }
 
 // How long the current green is known to have kept another phase waiting.
@@ -284,9 +288,12 @@ pub spec fn excuses_green(snapshot: Snapshot, movement: Movement, grace: Seconds
 // Whether the current interval has outlasted its plan by more than `grace`.
 pub spec fn interval_is_overdue(snapshot: Snapshot, grace: Seconds) -> Bool {
   phase = snapshot.phases[snapshot.current]
+  contested = time_contested(snapshot)
   match snapshot.interval {
+    :green if is_coordinated(snapshot, snapshot.current) =>
+      another_is_called(snapshot) and until_yield(snapshot, from: -contested) + grace < contested
     :green => another_is_called(snapshot)
-      and time_contested(snapshot) > phase.max_green + grace
+      and contested > phase.max_green + grace
       and every movement in phase.movements { not excuses_green(snapshot, movement, grace) }
     :yellow => snapshot.elapsed > phase.yellow + grace
     :red => snapshot.elapsed > phase.red_clearance + grace

@@ -32,7 +32,7 @@ fn force_off(phases: [Phase], pattern: Pattern, coordinated: Size, at: Size) -> 
   phases[coordinated].yellow_and_red() + splits - phases[at].yellow_and_red()
 }
 
-// The time from when the clock reads `now`, which may be in any cycle, until it reads `reading`.
-pub fn Schedule.time_until(self, reading: Timing, now: Seconds) -> Seconds {
-  Seconds.units((reading - now).units.floor_mod(@cycle.units))
+// The time from when the clock reads `now`, which may be in any cycle, until it reads 0.
+pub fn Schedule.until_yield(self, now: Seconds) -> Seconds {
+  Seconds.units((-now).units.floor_mod(@cycle.units))
 }

@@ -79,7 +79,7 @@ pub proof fn is_never_overdue(report: Snapshot, run: [Snapshot]) {
     every target, phase in run[since].phases {
       every movement in phase.movements {
         if waits_throughout(run[since..], target, movement) {
-          not is_past_wait_limit(report.phases, duration(run[since..]))
+          not is_past_wait_limit(report, duration(run[since..]))
         }
       }
     }
@@ -201,7 +201,7 @@ proof fn call_is_served_in_time(run: [Snapshot], target: Size, movement: Movemen
   require not run.is_empty(), follows_plan(run), is_on_time(run[0])
   require target < run[0].phases.size, run[0].phases[target].movements.has(movement)
   require waits_throughout(run, target, movement)
-  claim not is_past_wait_limit(run[0].phases, duration(run))
+  claim not is_past_wait_limit(run[0], duration(run))
 
   latest_counts_down(run, target, movement)
   latest_fits_in_limit(run[0], target, movement)
@@ -209,7 +209,7 @@ proof fn call_is_served_in_time(run: [Snapshot], target: Size, movement: Movemen
 
 proof fn latest_fits_in_limit(snapshot: Snapshot, target: Size, movement: Movement) {
   require is_waiting(snapshot, target, movement)
-  claim not is_past_wait_limit(snapshot.phases, latest_green(snapshot, target, movement))
+  claim not is_past_wait_limit(snapshot, latest_green(snapshot, target, movement))
 
   if snapshot.interval is :green { wait_fits_in_cycle(snapshot, target) }
 }

@@ -40,6 +40,8 @@ pub fn Snapshot.is_called(self, phase: Phase) -> Bool {
 
 pub fn Snapshot.is_green(self, phase: Size) -> Bool { phase == @current and @interval is :green }
 
+pub fn Snapshot.is_coordinated(self, phase: Size) -> Bool { @schedule?.coordinated == phase }
+
 // For a crosswalk of the green phase, the time since its walk began, or none if it hasn't had one.
 pub fn Snapshot.walk_age(self, movement: Movement) -> Elapsed? {
   if @walking.get(movement.name) is some(age) { return age }

@@ -1,4 +1,5 @@
 // How long one phase holds the signal, and how long the plan can keep a call waiting.
+import ./pattern_rules
 import ./plan { Movement, Phase, Seconds, max_phases, max_turn_time }
 import ./range { Range }
 import ./rules
@@ -21,6 +22,30 @@ pub fn overrun(snapshot: Snapshot) -> Seconds {
   }
 }
 
+// Whether the signal is running a pattern, and isn't where that pattern's clock says it can be.
+pub fn is_out_of_step(snapshot: Snapshot) -> Bool {
+  claim result == pattern_rules.is_out_of_step(snapshot)
+
+  schedule = snapshot.schedule else return false
+  phase = snapshot.current_phase()
+
+  // This is what the clock read as the green ended, or will read when it first can.
+  green_end = snapshot.clock + match snapshot.interval {
+    :green => with_crossings(snapshot, minimum_left(snapshot))
+    :yellow => -snapshot.elapsed
+    :red => -snapshot.elapsed - phase.yellow
+  }
+
+  if snapshot.current != schedule.coordinated {
+    snapshot.clock - snapshot.elapsed < snapshot.phases[schedule.coordinated].yellow_and_red()
+      or green_end > schedule.force_offs[snapshot.current]
+  } else if snapshot.interval is :green {
+    green_end > snapshot.clock + schedule.until_yield(snapshot.clock)
+  } else {
+    schedule.until_yield(green_end) != 0
+  }
+}
+
 // The time until the current green, yellow or red clearance ends, unless the phase is resting.
 pub fn interval_left(snapshot: Snapshot) -> Range {
   proved require overrun(snapshot) <= 0
@@ -36,7 +61,7 @@ pub fn interval_left(snapshot: Snapshot) -> Range {
   phase = snapshot.current_phase()
   match snapshot.interval {
     :green => {
-      minimum: Seconds = max(phase.min_green - snapshot.elapsed, 0)
+      minimum = minimum_left(snapshot)
       wanted = minimum + extensions(snapshot, phase)
       Range.of_green(with_crossings(snapshot, minimum), wanted, max_green_left(snapshot))
     }
@@ -130,14 +155,15 @@ pub fn walk_delay(snapshot: Snapshot, movement: Movement) -> Seconds {
 }
 
 // No call waits longer than this at a signal that follows its plan. One that comes just too late
-// sits through a clearance, and then at most a whole cycle.
-pub fn wait_limit(phases: [Phase]) -> Seconds {
-  require 1 <= phases.size <= max_phases
-  claim every time: Seconds { (time > result) == rules.is_past_wait_limit(phases, time) }
+// sits through a clearance, and then at most a whole cycle, or two of a pattern's.
+pub fn wait_limit(snapshot: Snapshot) -> Seconds {
+  claim every time: Seconds { (time > result) == rules.is_past_wait_limit(snapshot, time) }
 
+  phases = snapshot.phases
   clearance =
     phases.map(phase => longest_clearance(phase)).max() else panic("there's at least one phase")
-  longest_cycle(phases) + clearance
+  clearance
+    + if snapshot.schedule is some(schedule) { schedule.cycle * 2 } else { longest_cycle(phases) }
 }
 
 fn longest_cycle(phases: [Phase]) -> Seconds {
@@ -174,6 +200,10 @@ fn crossing_left(snapshot: Snapshot, movement: Movement) -> Seconds? {
   movement.crossing_time() - try snapshot.walk_age(movement)
 }
 
+fn minimum_left(snapshot: Snapshot) -> Seconds {
+  max(snapshot.current_phase().min_green - snapshot.elapsed, 0)
+}
+
 // Lengthens a time that's left in the current green, so that it covers every crossing.
 fn with_crossings(snapshot: Snapshot, time: Seconds) -> Seconds {
   claim if time >= 0 { result == max(time, rules.crossings_left(snapshot)) }
@@ -190,6 +220,12 @@ fn with_crossings(snapshot: Snapshot, time: Seconds) -> Seconds {
 // that began later excuses only as much as one that began at that moment.
 fn allowed_green_left(snapshot: Snapshot) -> Seconds {
   timer = max_timer(snapshot)
+
+  // Nothing excuses a coordinated green past the first yield point since another phase's call.
+  if snapshot.schedule is some(schedule) and schedule.coordinated == snapshot.current {
+    return schedule.until_yield(snapshot.clock - timer) - timer
+  }
+
   var longest = max_green_left(snapshot)
   for movement in snapshot.current_phase().movements {
     age = snapshot.walk_age(movement) else continue

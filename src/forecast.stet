@@ -5,7 +5,7 @@ import ./range { Range }
 import ./rules
 import ./snapshot { Snapshot }
 import ./timing
-import ./wait { Turn, Wait, time_held, wait_through }
+import ./wait { Turn, Wait, blame, time_held }
 
 pub type Outlook =
   | green        // it's green now, or shows walk
@@ -174,16 +174,17 @@ fn skipped_phase(snapshot: Snapshot) -> Name? {
 pub fn outlook(snapshot: Snapshot, target: Size, movement: Movement) -> Outlook {
   require target < snapshot.phases.size
   proved require snapshot.phases[target].movements.has(movement)
-  proved require timing.overrun(snapshot) <= 0
+  proved require timing.overrun(snapshot) <= 0, pattern_rules.is_in_step(snapshot)
 
-  // The earliest time is exactly what the minimum greens, crossings and clearances add up to. A
-  // crosswalk whose phase is resting only has its own last crossing to wait for.
+  // The earliest time is exactly what the minimum greens, crossings and clearances add up to, with
+  // any wait for a yield point. A crosswalk whose phase is resting only has its own last crossing
+  // to wait for.
   claim if result is :waits(wait) {
     wait.time.earliest
       == if rules.rests_in(snapshot, target) {
         rules.crossing_left(snapshot, movement)
       } else {
-        rules.protected_wait(snapshot, target)
+        rules.wait(snapshot, :earliest, target)
       }
   }
 
@@ -193,7 +194,7 @@ pub fn outlook(snapshot: Snapshot, target: Size, movement: Movement) -> Outlook 
       == if rules.rests_in(snapshot, target) {
         rules.crossing_left(snapshot, movement)
       } else {
-        rules.likely_wait(snapshot, target)
+        rules.wait(snapshot, :likely, target)
       }
   }
 
@@ -255,53 +256,26 @@ pub fn outlook(snapshot: Snapshot, target: Size, movement: Movement) -> Outlook 
   if is_sure { :waits(wait_for_phase(snapshot, target)) } else { :no_call }
 }
 
+// The rest of the current turn, and then each one that may come before `target` is green.
 fn wait_for_phase(snapshot: Snapshot, target: Size) -> Wait {
   require target < snapshot.phases.size
-  proved require timing.overrun(snapshot) <= 0
-  claim result.time.earliest == rules.protected_wait(snapshot, target)
-  claim result.time.likely == rules.likely_wait(snapshot, target)
-  claim result.time.latest == rules.longest_wait(snapshot, target)
+  proved require timing.overrun(snapshot) <= 0, pattern_rules.is_in_step(snapshot)
+  claim result.time.earliest == rules.wait(snapshot, :earliest, target)
+  claim result.time.likely == rules.wait(snapshot, :likely, target)
+  claim result.time.latest == rules.wait(snapshot, :latest, target)
   claim rules.is_to_blame(snapshot, target, result.because)
   claim if snapshot.next is none or snapshot.interval is not :green {
     not rules.is_past_wait_limit(snapshot, result.time.latest)
   }
 
-  turns = turns_before(snapshot, target)
-  wait = wait_through(turns)
-  proof rules.phases_between_fit_in_cycle(snapshot, target)
-
-  // The turns line up with the running order, so the blame among them is the blame among phases.
-  spec in_order = rules.running_order(snapshot, target)
-  prove every at, phase in in_order {
-    time_held(turns, turns[at].phase) == rules.likely_share(snapshot, target, phase.name)
+  var time = timing.rest_of_turn(snapshot), at = snapshot.first_to_come()
+  var turns: List<Turn> = [Turn { phase: snapshot.current_phase().name, time: time.likely }]
+  while at != target {
+    end = timing.turn_end(snapshot, at, start: time)
+    turns.push(Turn { phase: snapshot.phases[at].name, time: end.likely - time.likely })
+    time = end
+    at = snapshot.phase_after(at)
   }
 
-  prove time_held(turns, wait.because) == rules.likely_share(snapshot, target, wait.because)
-  prove in_order.find_where(phase => phase.name == wait.because)
-    == turns.find_where(turn => turn.phase == wait.because)
-  wait
-}
-
-// The rest of the current turn, and then each one that may come before `target` is green.
-fn turns_before(snapshot: Snapshot, target: Size) -> List<Turn> {
-  require target < snapshot.phases.size
-  proved require timing.overrun(snapshot) <= 0
-  claim result.sum(turn => turn.time.earliest) == rules.protected_wait(snapshot, target)
-  claim result.sum(turn => turn.time.likely) == rules.likely_wait(snapshot, target)
-  claim result.sum(turn => turn.time.latest) == rules.longest_wait(snapshot, target)
-  spec in_order = rules.running_order(snapshot, target)
-  claim result.size == in_order.size
-    and every at, turn in result { turn.phase == in_order[at].name }
-  claim every name: Name {
-    time_held(result, name) == rules.likely_share(snapshot, target, name)
-  }
-
-  current = Turn { phase: snapshot.current_phase().name, time: timing.rest_of_turn(snapshot) }
-  ahead = snapshot.phases_ahead_of(target)
-    .map(phase => Turn { phase: phase.name, time: timing.turn(snapshot, phase) })
-  spec between = rules.phases_between(snapshot, target)
-  prove ahead.sum(turn => turn.time.latest) == rules.longest_cycle(between)
-  prove ahead.sum(turn => turn.time.likely)
-    == between.sum(phase => rules.likely_turn(snapshot, phase))
-  [current] + ahead
+  Wait { time, because: blame(turns) }
 }

@@ -113,20 +113,20 @@ test "a movement that needs a call isn't promised a green by its neighbor's" {
     == "6.0 6.0 67.0"
 }
 
-fn blame(movement: Str, fields: Str) -> Text {
+fn blamed_phase(movement: Str, fields: Str) -> Text {
   :waits(wait) = outlook_for(movement, fields) else panic("that movement waits")
   wait.because
 }
 
 test "the phase that's likely to take longest gets the blame, and the first wins a tie" {
   calls = "calls=oak-north,elm-left"  // The turn is likely to take 11 seconds.
-  expect blame("oak-north", "phase=elm elapsed=9.9 walking=none {calls}") == "elm"
-  expect blame("oak-north", "phase=elm elapsed=10 walking=none {calls}") == "elm"
-  expect blame("oak-north", "phase=elm elapsed=10.1 walking=none {calls}") == "turn"
+  expect blamed_phase("oak-north", "phase=elm elapsed=9.9 walking=none {calls}") == "elm"
+  expect blamed_phase("oak-north", "phase=elm elapsed=10 walking=none {calls}") == "elm"
+  expect blamed_phase("oak-north", "phase=elm elapsed=10.1 walking=none {calls}") == "turn"
 }
 
 test "a phase that's likely to be skipped isn't blamed" {
-  expect blame("oak-north", "phase=elm interval=red elapsed=2 calls=oak-north") == "elm"
+  expect blamed_phase("oak-north", "phase=elm interval=red elapsed=2 calls=oak-north") == "elm"
 }
 
 test "a crossing that's under way holds the green, even past its maximum" {
@@ -228,7 +228,7 @@ test "a recall is named as skipped, even if an ordinary call was passed over fir
 
 test "a phase that holds the signal twice is blamed for both turns" {
   // The turns are likely to be elm for 5 seconds, oak for 23.5, and elm again for 21.
-  expect blame(
+  expect blamed_phase(
     "elm-left",
     "phase=elm interval=yellow elapsed=1 calls=elm-left,oak-north:4 next=oak",
   ) == "elm"

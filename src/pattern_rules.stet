@@ -1,7 +1,7 @@
 // The terms that the claims use for a signal that's running a pattern. Like those in rules.stet,
 // they share no helper with the code that they judge.
 import ./plan { Phase, Seconds }
-import ./rules { crossings_left }
+import ./rules { Pace, any_phase_is_skipped, crossings_left, rest_of_turn, turn }
 import ./schedule { Schedule }
 import ./snapshot { Snapshot }
 
@@ -43,4 +43,120 @@ pub spec fn is_out_of_step(snapshot: Snapshot) -> Bool {
   } else {
     until_yield(snapshot, from: end) != 0
   }
+}
+
+// Whether the clock can say what comes next, if there's a pattern.
+pub spec fn is_in_step(snapshot: Snapshot) -> Bool {
+  snapshot.schedule is none or not (is_out_of_step(snapshot) or any_phase_is_skipped(snapshot))
+}
+
+// What's left of the current green, if traffic alone would leave it `left`.
+pub spec fn held_to_clock(snapshot: Snapshot, left: Seconds) -> Seconds {
+  schedule = snapshot.schedule else return left
+  if snapshot.current == schedule.coordinated { return until_yield(snapshot, from: 0) }
+  min(left, force_off(schedule, snapshot.current) - snapshot.clock)
+}
+
+pub spec fn following(phases: [Phase], at: Int) -> Int {
+  if at + 1 < phases.size { at + 1 } else { 0 }
+}
+
+// How many phases come up from `at` on, before `target` does.
+pub spec fn steps(phases: [Phase], at: Int, target: Int) -> Int {
+  if at <= target { target - at } else { target - at + phases.size }
+}
+
+pub spec fn first_to_come(snapshot: Snapshot) -> Int {
+  snapshot.next else following(snapshot.phases, snapshot.current)
+}
+
+// What the clock reads as the split of phase `at` ends.
+pub spec fn split_end(phases: [Phase], schedule: Schedule, at: Int) -> Seconds {
+  phase = phases.get(at) else return 0
+  force_off(schedule, at) + clearance(phase)
+}
+
+// What it reads once phase `at` has cleared, if that came up when it read `start`. The coordinated
+// phase waits for the yield point, and no other runs past its split.
+pub spec fn clock_after(snapshot: Snapshot, pace: Pace, at: Int, start: Seconds) -> Seconds {
+  schedule = snapshot.schedule else return start
+  phase = snapshot.phases.get(at) else return start
+  end = split_end(snapshot.phases, schedule, at)
+  if at == schedule.coordinated { end } else { min(start + turn(snapshot, pace, phase), end) }
+}
+
+// How long that turn takes. The clock starts again during the coordinated phase's.
+pub spec fn turn_on_clock(snapshot: Snapshot, pace: Pace, at: Int, start: Seconds) -> Seconds {
+  schedule = snapshot.schedule else return 0
+  clock_after(snapshot, pace, at, start)
+    - start
+    + if at == schedule.coordinated { schedule.cycle } else { 0 }
+}
+
+// The time from then until `target` comes up.
+pub spec fn turns_on_clock(
+  snapshot: Snapshot,
+  pace: Pace,
+  at: Int,
+  start: Seconds,
+  target: Int,
+) -> Seconds {
+  decreases steps(snapshot.phases, at, target)
+
+  if at == target or not (0 <= at < snapshot.phases.size and 0 <= target < snapshot.phases.size) {
+    return 0
+  }
+
+  end = clock_after(snapshot, pace, at, start)
+  turn_on_clock(snapshot, pace, at, start)
+    + turns_on_clock(snapshot, pace, following(snapshot.phases, at), end, target)
+}
+
+// How much of that time is likely to be spent on the phase called `name`.
+pub spec fn share_of_turns(
+  snapshot: Snapshot,
+  at: Int,
+  start: Seconds,
+  target: Int,
+  name: Str,
+) -> Seconds {
+  decreases steps(snapshot.phases, at, target)
+
+  if at == target or not (0 <= at < snapshot.phases.size and 0 <= target < snapshot.phases.size) {
+    return 0
+  }
+
+  end = clock_after(snapshot, :likely, at, start)
+  own = if snapshot.phases[at].name == name {
+    turn_on_clock(snapshot, :likely, at, start)
+  } else {
+    0
+  }
+
+  own + share_of_turns(snapshot, following(snapshot.phases, at), end, target, name)
+}
+
+// What the clock will read once the current phase has cleared.
+pub spec fn clock_when_clear(snapshot: Snapshot, pace: Pace) -> Seconds {
+  if is_coordinated(snapshot, snapshot.current) {
+    clearance(snapshot.phases[snapshot.current])
+  } else {
+    snapshot.clock + rest_of_turn(snapshot, pace)
+  }
+}
+
+pub spec fn wait_on_clock(snapshot: Snapshot, pace: Pace, target: Size) -> Seconds {
+  start = clock_when_clear(snapshot, pace)
+  rest_of_turn(snapshot, pace)
+    + turns_on_clock(snapshot, pace, first_to_come(snapshot), start, target)
+}
+
+pub spec fn share_on_clock(snapshot: Snapshot, target: Size, name: Str) -> Seconds {
+  share_of_turns(
+    snapshot,
+    first_to_come(snapshot),
+    clock_when_clear(snapshot, :likely),
+    target,
+    name,
+  )
 }

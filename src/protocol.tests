@@ -1,3 +1,4 @@
+import ./plan { Phase }
 import ./samples
 
 test "a short request is told how far to pad itself, and that's just enough" {
@@ -190,9 +191,20 @@ fn out_of_step(id: Int, phase: Str) -> Text {
   "error {id} phase {phase} is out of step with pattern am\n"
 }
 
-test "a coordinated green isn't held to its maximum" {
+test "a coordinated green ends at the yield point, and not at its maximum" {
   fields = "phase=elm elapsed=120 walking=none calls=oak-north waited=60"
-  expect under_am(1, "clock=70 {fields}").starts_with("ok 1\n")
+  expect under_am(1, "clock=70 {fields}") == """
+    ok 1
+    phase elm green ends earliest=30.0 likely=30.0 latest=30.0
+    movement elm-east green
+    movement elm-west green
+    movement elm-walk no_call
+    movement elm-left no_call
+    movement oak-north waits earliest=36.0 likely=36.0 latest=50.0 because=elm
+    movement oak-south waits earliest=36.0 likely=36.0 latest=50.0 because=elm
+    movement oak-walk no_call
+
+    """
   expect reply_to("ask 1 elm-oak {fields}") == late_green(1, "elm", "15.0")
 }
 
@@ -277,4 +289,60 @@ test "any other fault is reported ahead of being out of step" {
   fields = "clock={each("45.5", "46")} phase=oak interval=yellow elapsed=1"
   expect under_am(6, "{fields} calls=elm-left next=turn")
     == "error 6 phase elm should not have been skipped\n"
+}
+
+// A line of the reply under am, from `start` on, with its three times written as in 1.0/2.0/3.0.
+fn am_line(start: Str, fields: Str) -> Text {
+  reply = under_am(1, fields)
+  line = reply.lines().filter_map(line => line.cut_text("{start} earliest=").1).first()
+  (line else return reply).replace(" likely=", "/").replace(" latest=", "/")
+}
+
+fn am_wait(movement: Str, fields: Str) -> Text { am_line("{movement} waits", fields) }
+
+test "a side street waits for the next yield point, which may be now" {
+  fields = "phase=elm elapsed=170 walking=none calls=oak-north"
+  expect am_wait("oak-north", "{fields} clock=20 waited=19.9") == "86.0/86.0/100.0 because=elm"
+  expect am_line("green ends", "{fields} clock=0 waited=99.9") == "0.0/0.0/0.0"
+  expect am_wait("oak-north", "{fields} clock=0 waited=99.9") == "6.0/6.0/20.0 because=elm"
+}
+
+test "no queue extends a coordinated green" {
+  fields = "clock=99 phase=elm elapsed=20 walking=none calls=elm-east:9,oak-north"
+  expect am_line("green ends", fields) == "1.0/1.0/1.0"
+}
+
+test "a green ends at its force-off, and unused time goes to the next phase" {
+  fields = "phase=turn calls=elm-left:5,oak-north:9"
+  expect am_line("green ends", "{fields} clock=12 elapsed=6") == "0.0/4.0/4.0"
+  expect am_wait("oak-north", "{fields} clock=12 elapsed=6") == "4.0/8.0/8.0 because=turn"
+  expect am_wait("elm-east", "{fields} clock=12 elapsed=6") == "17.5/33.5/37.5 because=oak"
+  expect am_line("green ends", "{fields} clock=16 elapsed=10") == "0.0/0.0/0.0"
+}
+
+test "a call that has missed its turn waits for the next cycle" {
+  fields = "clock=10 phase=oak elapsed=4 walking=none calls=elm-left"
+  expect am_wait("elm-east", fields) == "9.5/9.5/21.5 because=oak"
+  expect am_wait("elm-left", fields) == "96.0/96.0/96.0 because=elm"
+
+  passed_over = "clock=1 phase=elm interval=yellow elapsed=1 calls=elm-left,oak-north next=oak"
+  expect am_wait("elm-east", passed_over) == "18.5/21.0/34.5 because=oak"
+  expect am_wait("elm-left", passed_over) == "105.0/105.0/105.0 because=elm"
+}
+
+test "a phase in the next cycle is held to that cycle's force-off" {
+  fields = "clock=20 phase=oak interval=yellow elapsed=0 calls=elm-left:9,oak-north"
+  expect am_wait("oak-north", fields) == "95.0/100.0/100.0 because=elm"
+}
+
+test "a coordinated green that returns just as the clock reads 0 lasts until it next does" {
+  var plan = samples.elm_oak()
+  for at in 0..3 {
+    plan.phases[at] = Phase { ..plan.phases[at], yellow: 0, red_clearance: 0 }
+  }
+
+  request = "ask 1 elm-oak pattern=am clock=0 phase=oak interval=red elapsed=0 calls=elm-left"
+  expect (respond(Plans { intersections: [plan] }, request.pad_end(512)) else "no reply").contains(
+    "elm-left waits earliest=100.0 likely=100.0 latest=100.0 because=elm"
+  )
 }

@@ -40,3 +40,13 @@ pub fn Range.plus(self, other: Range) -> Range {
     latest: @latest + other.latest,
   }
 }
+
+pub fn Range.at_most(self, limit: Seconds) -> Range {
+  proved require limit >= 0
+
+  Range {
+    earliest: min(@earliest, limit),
+    likely: min(@likely, limit),
+    latest: min(@latest, limit),
+  }
+}

@@ -1,8 +1,11 @@
 // The terms that the claims use, written from the spec. They read the plan and the tester's report
 // directly, and share no helper with the code that they judge.
-import ./pattern_rules { is_coordinated, until_yield }
+import ./pattern_rules { held_to_clock, is_coordinated, share_on_clock, until_yield, wait_on_clock }
 import ./plan { Movement, Phase, Seconds }
 import ./snapshot { Snapshot }
+
+// Which of a forecast's three times is meant.
+pub type Pace = earliest | likely | latest
 
 pub spec fn has_call(snapshot: Snapshot, movement: Movement) -> Bool {
   movement.service is :recall or snapshot.calls.has(movement.name)
@@ -87,6 +90,7 @@ pub spec fn crossings_left(snapshot: Snapshot) -> Seconds {
 pub spec fn earliest_end(snapshot: Snapshot) -> Seconds {
   phase = snapshot.phases[snapshot.current]
   match snapshot.interval {
+    :green if is_coordinated(snapshot, snapshot.current) => until_yield(snapshot, from: 0)
     :green => max(phase.min_green - snapshot.elapsed, crossings_left(snapshot))
     :yellow => phase.yellow - snapshot.elapsed
     :red => phase.red_clearance - snapshot.elapsed
@@ -117,7 +121,7 @@ pub spec fn earliest_green(snapshot: Snapshot, target: Size, movement: Movement)
   if rests_in(snapshot, target) {
     crossing_left(snapshot, movement)
   } else {
-    protected_wait(snapshot, target)
+    wait(snapshot, :earliest, target)
   }
 }
 
@@ -144,7 +148,10 @@ pub spec fn longest_cycle(phases: [Phase]) -> Seconds { phases.sum(phase => long
 pub spec fn latest_end(snapshot: Snapshot) -> Seconds {
   phase = snapshot.phases[snapshot.current]
   match snapshot.interval {
-    :green => max(phase.max_green - time_contested(snapshot), crossings_left(snapshot))
+    :green => held_to_clock(
+      snapshot,
+      max(phase.max_green - time_contested(snapshot), crossings_left(snapshot)),
+    )
     :yellow => phase.yellow - snapshot.elapsed
     :red => phase.red_clearance - snapshot.elapsed
   }
@@ -170,7 +177,7 @@ pub spec fn longest_wait(snapshot: Snapshot, target: Size) -> Seconds {
 // The same for one movement. A resting phase repeats a walk when its last crossing is over, but a
 // call that comes just before then puts it off for a whole cycle.
 pub spec fn latest_green(snapshot: Snapshot, target: Size, movement: Movement) -> Seconds {
-  if not rests_in(snapshot, target) { return longest_wait(snapshot, target) }
+  if not rests_in(snapshot, target) { return wait(snapshot, :latest, target) }
   crossing_left(snapshot, movement) + longest_cycle(snapshot.phases)
 }
 
@@ -197,7 +204,8 @@ pub spec fn likely_end(snapshot: Snapshot) -> Seconds {
   if snapshot.interval is not :green { return earliest_end(snapshot) }
   phase = snapshot.phases[snapshot.current]
   wanted = max(phase.min_green - snapshot.elapsed, 0) + extensions(snapshot, phase)
-  max(min(wanted, phase.max_green - time_contested(snapshot)), crossings_left(snapshot))
+  allowed = min(wanted, phase.max_green - time_contested(snapshot))
+  held_to_clock(snapshot, max(allowed, crossings_left(snapshot)))
 }
 
 pub spec fn likely_now(snapshot: Snapshot) -> Seconds {
@@ -214,6 +222,32 @@ pub spec fn likely_wait(snapshot: Snapshot, target: Size) -> Seconds {
   likely_now(snapshot) + phases_between(snapshot, target).sum(phase => likely_turn(snapshot, phase))
 }
 
+pub spec fn rest_of_turn(snapshot: Snapshot, pace: Pace) -> Seconds {
+  match pace {
+    :earliest => protected_now(snapshot)
+    :likely => likely_now(snapshot)
+    :latest => latest_end(snapshot) + clearances_to_come(snapshot)
+  }
+}
+
+pub spec fn turn(snapshot: Snapshot, pace: Pace, phase: Phase) -> Seconds {
+  match pace {
+    :earliest => protected_turn(snapshot, phase)
+    :likely => likely_turn(snapshot, phase)
+    :latest => longest_turn(phase)
+  }
+}
+
+// The time until `target` next turns green. Without a pattern, the turns just add up.
+pub spec fn wait(snapshot: Snapshot, pace: Pace, target: Size) -> Seconds {
+  if snapshot.schedule is not none { return wait_on_clock(snapshot, pace, target) }
+  match pace {
+    :earliest => protected_wait(snapshot, target)
+    :likely => likely_wait(snapshot, target)
+    :latest => longest_wait(snapshot, target)
+  }
+}
+
 // The phases that a wait for `target` is spent on, in the order that they run.
 pub spec fn running_order(snapshot: Snapshot, target: Size) -> [Phase] {
   [snapshot.phases[snapshot.current]] + phases_between(snapshot, target)
@@ -222,6 +256,7 @@ pub spec fn running_order(snapshot: Snapshot, target: Size) -> [Phase] {
 // How much of the likely wait is spent on the phase called `name`, over all of its turns.
 pub spec fn likely_share(snapshot: Snapshot, target: Size, name: Str) -> Seconds {
   now = if snapshot.phases[snapshot.current].name == name { likely_now(snapshot) } else { 0 }
+  if snapshot.schedule is not none { return now + share_on_clock(snapshot, target, name) }
   now + phases_between(snapshot, target).sum(phase => {
     if phase.name == name { likely_turn(snapshot, phase) } else { 0 }
   })

@@ -1,5 +1,6 @@
 // A pattern's splits, laid out on its cycle clock.
 import ./plan { Name, Pattern, Phase, Plan, PositiveTiming, Seconds, Timing }
+import ./range { Range }
 
 pub data Schedule {
   pattern: Name,
@@ -35,4 +36,19 @@ fn force_off(phases: [Phase], pattern: Pattern, coordinated: Size, at: Size) -> 
 // The time from when the clock reads `now`, which may be in any cycle, until it reads 0.
 pub fn Schedule.until_yield(self, now: Seconds) -> Seconds {
   Seconds.units((-now).units.floor_mod(@cycle.units))
+}
+
+// The same until it reads a phase's force-off.
+pub fn Schedule.until_force_off(self, phase: Size, now: Seconds) -> Seconds {
+  require phase < @force_offs.size
+
+  @until_yield(now - @force_offs[phase])
+}
+
+// When a phase ends, if traffic would end it at `end` and the clock at `limit`. Only the clock ends
+// the coordinated phase.
+pub fn Schedule.hold_to(self, phase: Size, end: Range, limit: Seconds) -> Range {
+  proved require limit >= 0
+
+  if phase == @coordinated { Range.exactly(limit) } else { end.at_most(limit) }
 }

@@ -40,8 +40,6 @@ pub fn Snapshot.is_called(self, phase: Phase) -> Bool {
 
 pub fn Snapshot.is_green(self, phase: Size) -> Bool { phase == @current and @interval is :green }
 
-pub fn Snapshot.is_coordinated(self, phase: Size) -> Bool { @schedule?.coordinated == phase }
-
 // For a crosswalk of the green phase, the time since its walk began, or none if it hasn't had one.
 pub fn Snapshot.walk_age(self, movement: Movement) -> Elapsed? {
   if @walking.get(movement.name) is some(age) { return age }
@@ -64,11 +62,13 @@ pub fn Snapshot.will_start(self, phase: Size) -> Bool {
   })
 }
 
-// The phases that come up before `target` next does, in order. Some of them may be skipped.
-pub fn Snapshot.phases_ahead_of(self, target: Size) -> List<Phase> {
-  require target < @phases.size
+// The phase that comes up once the current one has cleared, though it may then be skipped.
+pub fn Snapshot.first_to_come(self) -> Size { @next else @phase_after(@current) }
 
-  @phases_from(@next else (@current + 1), target)
+pub fn Snapshot.phase_after(self, phase: Size) -> Size {
+  require phase < @phases.size
+
+  if phase + 1 < @phases.size { phase + 1 } else { 0 }
 }
 
 // The phases that the choice of the next one has passed over, in order.

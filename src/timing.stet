@@ -48,7 +48,7 @@ pub fn is_out_of_step(snapshot: Snapshot) -> Bool {
 
 // The time until the current green, yellow or red clearance ends, unless the phase is resting.
 pub fn interval_left(snapshot: Snapshot) -> Range {
-  proved require overrun(snapshot) <= 0
+  proved require overrun(snapshot) <= 0, not pattern_rules.is_out_of_step(snapshot)
   claim result.earliest == rules.earliest_end(snapshot)
   claim result.likely == rules.likely_end(snapshot)
   claim result.latest == rules.latest_end(snapshot)
@@ -60,25 +60,37 @@ pub fn interval_left(snapshot: Snapshot) -> Range {
 
   phase = snapshot.current_phase()
   match snapshot.interval {
-    :green => {
-      minimum = minimum_left(snapshot)
-      wanted = minimum + extensions(snapshot, phase)
-      Range.of_green(with_crossings(snapshot, minimum), wanted, max_green_left(snapshot))
-    }
+    :green => green_left(snapshot)
     :yellow => Range.exactly(phase.yellow - snapshot.elapsed)
     :red => Range.exactly(phase.red_clearance - snapshot.elapsed)
   }
 }
 
+fn green_left(snapshot: Snapshot) -> Range {
+  proved require snapshot.interval is :green, not pattern_rules.is_out_of_step(snapshot)
+
+  minimum = minimum_left(snapshot)
+  wanted = minimum + extensions(snapshot, snapshot.current_phase())
+  left = Range.of_green(with_crossings(snapshot, minimum), wanted, max_green_left(snapshot))
+  schedule = snapshot.schedule else return left
+  schedule.hold_to(
+    snapshot.current,
+    left,
+    schedule.until_force_off(snapshot.current, snapshot.clock),
+  )
+}
+
 // The time until the current phase has cleared, and another can start.
 pub fn rest_of_turn(snapshot: Snapshot) -> Range {
-  proved require overrun(snapshot) <= 0
+  proved require overrun(snapshot) <= 0, not pattern_rules.is_out_of_step(snapshot)
   claim result.earliest == rules.protected_now(snapshot)
   claim result.likely == rules.likely_now(snapshot)
   claim result.latest == rules.latest_end(snapshot) + rules.clearances_to_come(snapshot)
   spec current = snapshot.phases[snapshot.current]
-  claim result.latest - current.yellow - current.red_clearance
-    <= if snapshot.interval is :green { rules.longest_green(current) } else { 0 }
+  claim if not pattern_rules.is_coordinated(snapshot, snapshot.current) {
+    result.latest - current.yellow - current.red_clearance
+      <= if snapshot.interval is :green { rules.longest_green(current) } else { 0 }
+  }
 
   phase = snapshot.current_phase()
   still_to_come: Seconds = match snapshot.interval {
@@ -90,9 +102,23 @@ pub fn rest_of_turn(snapshot: Snapshot) -> Range {
   interval_left(snapshot).plus(Range.exactly(still_to_come))
 }
 
+// The time until phase `at` has had its turn and cleared, if it comes up after `start`.
+pub fn turn_end(snapshot: Snapshot, at: Size, start: Range) -> Range {
+  require at < snapshot.phases.size
+
+  phase = snapshot.phases[at]
+  end = start.plus(turn(snapshot, phase))
+  schedule = snapshot.schedule else return end
+
+  // A green has to have begun before it can be forced off.
+  begun = start.latest + 0.1
+  force_off = begun + schedule.until_force_off(at, snapshot.clock + begun)
+  schedule.hold_to(at, end, force_off + phase.yellow_and_red())
+}
+
 // The time that a phase will take when it next comes up, from its green to the end of its
-// clearance.
-pub fn turn(snapshot: Snapshot, phase: Phase) -> Range {
+// clearance, if no pattern holds it or cuts it short.
+fn turn(snapshot: Snapshot, phase: Phase) -> Range {
   claim result.earliest == rules.protected_turn(snapshot, phase)
   claim result.likely == rules.likely_turn(snapshot, phase)
   claim result.latest == rules.longest_turn(phase)

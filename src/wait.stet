@@ -1,35 +1,28 @@
-// Adds up the turns that a movement has to wait through, and finds the phase that's most to blame.
+// How long a movement has to wait, and the phase that's most to blame.
 import ./plan { Name, Seconds, max_phases, max_turn_time }
 import ./range { Range }
 
-// The time for which one phase holds the signal, including its clearance.
-pub data Turn { phase: Name, time: Range } where time.latest <= max_turn_time
+// The time for which one phase is likely to hold the signal, including its clearance.
+pub data Turn { phase: Name, time: Seconds } where 0 <= time <= max_turn_time
 
 pub data Wait { time: Range, because: Name }
 
 // The turns are in the order that they run. If two tie for the blame, the first one gets it.
-pub fn wait_through(turns: [Turn]) -> Wait {
+pub fn blame(turns: [Turn]) -> Name {
   require 1 <= turns.size <= max_phases + 1
-  claim result.time.earliest == turns.sum(turn => turn.time.earliest)
-  claim result.time.likely == turns.sum(turn => turn.time.likely)
-  claim result.time.latest == turns.sum(turn => turn.time.latest)
 
   // The phase that's blamed has a turn in this wait, and no other is likely to take more of it.
-  claim any turn in turns { turn.phase == result.because }
-  claim every turn in turns {
-    time_held(turns, turn.phase) <= time_held(turns, result.because)
-  }
+  claim any turn in turns { turn.phase == result }
+  claim every turn in turns { time_held(turns, turn.phase) <= time_held(turns, result) }
 
   // A phase that runs before it is likely to take less.
-  claim every turn in turns[..turns.find_where(turn => turn.phase == result.because) else 0] {
-    time_held(turns, turn.phase) < time_held(turns, result.because)
+  claim every turn in turns[..turns.find_where(turn => turn.phase == result) else 0] {
+    time_held(turns, turn.phase) < time_held(turns, result)
   }
 
-  var time = Range.exactly(0)
-  for turn in turns { time = time.plus(turn.time) }
   longest =
     turns.max_by(turn => likely_share(turns, turn.phase)) else panic("there's at least one turn")
-  Wait { time, because: longest.phase }
+  longest.phase
 }
 
 // The current phase has two turns if the movement's own was passed over before it was called.
@@ -37,9 +30,9 @@ fn likely_share(turns: [Turn], phase: Str) -> Seconds {
   require turns.size <= max_phases + 1
   claim result == time_held(turns, phase)
 
-  turns.filter(turn => turn.phase == phase).sum(turn => turn.time.likely)
+  turns.filter(turn => turn.phase == phase).sum(turn => turn.time)
 }
 
 pub spec fn time_held(turns: [Turn], phase: Str) -> Seconds {
-  turns.sum(turn => if turn.phase == phase { turn.time.likely } else { 0 })
+  turns.sum(turn => if turn.phase == phase { turn.time } else { 0 })
 }

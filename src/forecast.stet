@@ -70,13 +70,15 @@ pub fn forecast(snapshot: Snapshot) -> Forecast fails Fault {
   }
 
   // Nor can a resting green, once it has kept a pedestrian waiting for more than a whole crossing.
+  // A pattern may put the next walk off by as much again.
   claim if succeeds and result.interval_left is none {
     every movement in snapshot.phases[snapshot.current].movements {
       if movement.crosswalk is not none and rules.has_call(snapshot, movement) {
         since_walk = snapshot.walking.get(movement.name) else snapshot.elapsed
         pushed = snapshot.pushed.get(movement.name) else 0
         waited = if movement.service is :recall { since_walk } else { min(pushed, since_walk) }
-        min(waited, snapshot.elapsed) <= rules.whole_crossing(movement)
+        crossings = if snapshot.schedule is none { 1 } else { 2 }
+        min(waited, snapshot.elapsed) <= rules.whole_crossing(movement) * crossings
       }
     }
   }
@@ -182,7 +184,7 @@ pub fn outlook(snapshot: Snapshot, target: Size, movement: Movement) -> Outlook 
   claim if result is :waits(wait) {
     wait.time.earliest
       == if rules.rests_in(snapshot, target) {
-        rules.crossing_left(snapshot, movement)
+        rules.until_walk(snapshot, movement)
       } else {
         rules.wait(snapshot, :earliest, target)
       }
@@ -192,7 +194,7 @@ pub fn outlook(snapshot: Snapshot, target: Size, movement: Movement) -> Outlook 
   claim if result is :waits(wait) {
     wait.time.likely
       == if rules.rests_in(snapshot, target) {
-        rules.crossing_left(snapshot, movement)
+        rules.until_walk(snapshot, movement)
       } else {
         rules.wait(snapshot, :likely, target)
       }
@@ -246,14 +248,36 @@ pub fn outlook(snapshot: Snapshot, target: Size, movement: Movement) -> Outlook 
   if snapshot.is_green(target) {
     if snapshot.may_go(movement) { return :green }
     if snapshot.is_resting() and snapshot.has_call(movement) {
-      time = timing.until_walk_repeats(snapshot, movement)
-      return :waits(Wait { time, because: snapshot.current_phase().name })
+      return :waits(wait_for_walk(snapshot, movement))
     }
   }
 
   is_sure =
     snapshot.has_call(movement) or (movement.service is :with_phase and snapshot.will_start(target))
   if is_sure { :waits(wait_for_phase(snapshot, target)) } else { :no_call }
+}
+
+// A called crosswalk of the resting phase gets its walk when that's due. But another phase's call
+// may get in just then, and it has to wait for its phase to come around again.
+fn wait_for_walk(snapshot: Snapshot, movement: Movement) -> Wait {
+  proved require rules.rests_in(snapshot, snapshot.current), pattern_rules.is_in_step(snapshot)
+  proved require snapshot.phases[snapshot.current].movements.has(movement)
+  claim result.time.earliest == rules.until_walk(snapshot, movement)
+  claim result.time.likely == result.time.earliest
+  claim result.time.latest == rules.latest_green(snapshot, snapshot.current, movement)
+  claim result.because == snapshot.phases[snapshot.current].name
+
+  due = timing.until_walk_repeats(snapshot, movement)
+  latest = if snapshot.schedule is some(schedule) {
+    // If the walk is put off, that call misses the coming yield point.
+    missed: Seconds = if due > schedule.until_yield(snapshot.clock) { schedule.cycle } else { 0 }
+    missed + wait_for_phase(snapshot, snapshot.current).time.latest
+  } else {
+    due + timing.longest_cycle(snapshot.phases)
+  }
+
+  time = Range.exactly(due).plus(Range.up_to(latest - due))
+  Wait { time, because: snapshot.current_phase().name }
 }
 
 // The rest of the current turn, and then each one that may come before `target` is green.

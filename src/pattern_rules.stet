@@ -1,7 +1,7 @@
 // The terms that the claims use for a signal that's running a pattern. Like those in rules.stet,
 // they share no helper with the code that they judge.
-import ./plan { Phase, Seconds }
-import ./rules { Pace, any_phase_is_skipped, crossings_left, rest_of_turn, turn }
+import ./plan { Movement, Phase, Seconds }
+import ./rules { Pace, any_phase_is_skipped, crossings_left, rest_of_turn, turn, whole_crossing }
 import ./schedule { Schedule }
 import ./snapshot { Snapshot }
 
@@ -159,4 +159,22 @@ pub spec fn share_on_clock(snapshot: Snapshot, target: Size, name: Str) -> Secon
     target,
     name,
   )
+}
+
+// The longest time from a yield point until the coordinated green returns.
+pub spec fn longest_absence(snapshot: Snapshot) -> Seconds {
+  schedule = snapshot.schedule else return 0
+  at = schedule.coordinated
+  start = split_end(snapshot.phases, schedule, at)
+  start + turns_on_clock(snapshot, :latest, following(snapshot.phases, at), start, at)
+}
+
+// When a resting green begins a walk that it could begin after `ready`, but for its pattern.
+pub spec fn walk_start(snapshot: Snapshot, movement: Movement, ready: Seconds) -> Seconds {
+  room = until_yield(snapshot, from: ready)
+  if snapshot.schedule is not none and whole_crossing(movement) > room {
+    ready + room + 0.1
+  } else {
+    ready
+  }
 }

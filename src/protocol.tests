@@ -346,3 +346,32 @@ test "a coordinated green that returns just as the clock reads 0 lasts until it 
     "elm-left waits earliest=100.0 likely=100.0 latest=100.0 because=elm"
   )
 }
+
+const elm_rests = "phase=elm elapsed=300 walking=none calls=elm-walk"
+
+// A crossing of elm-walk takes 18 seconds, and elm is away for 49.5 at most.
+test "a resting green puts off a walk that wouldn't be over by the yield point" {
+  expect am_wait("elm-walk", "{elm_rests} clock=82") == "0.0/0.0/67.5 because=elm"
+  expect am_wait("elm-walk", "{elm_rests} clock=82.1") == "18.0/18.0/167.4 because=elm"
+  expect am_wait("elm-walk", "{elm_rests} clock=0") == "0.1/0.1/149.5 because=elm"
+  expect am_wait("elm-walk", "{elm_rests} clock=90 pushed=elm-walk:5")
+    == "10.1/10.1/159.5 because=elm"
+  expect am_wait("elm-walk", "{elm_rests} clock=0.1 pushed=elm-walk:10")
+    == "0.0/0.0/149.4 because=elm"
+}
+
+test "whether a walk is put off depends on when its last crossing is over" {
+  fields = "clock=75 phase=elm elapsed=300 calls=elm-walk walking=elm-walk"
+  expect am_wait("elm-walk", "{fields}:11") == "7.0/7.0/74.5 because=elm"
+  expect am_wait("elm-walk", "{fields}:10.9") == "25.1/25.1/174.5 because=elm"
+}
+
+test "a walk that's put off is only overdue from when the clock reads 0.1" {
+  expect under_am(5, "{elm_rests} clock=90 pushed=elm-walk:8") == late_walk(5, "8.0")
+  expect under_am(5, "{elm_rests} clock=3 pushed=elm-walk:10") == late_walk(5, "2.9")
+  expect under_am(5, "{elm_rests} clock=3 pushed=elm-walk:210") == late_walk(5, "202.9")
+
+  on_recall = "ask 5 elm-recall pattern=am clock=3 phase=elm elapsed=300 walking=elm-walk"
+  expect reply_to("{on_recall}:25") == late_walk(5, "2.9")
+  expect reply_to("{on_recall}:39") == late_walk(5, "21.0")
+}

@@ -1,6 +1,9 @@
 // The terms that the claims use, written from the spec. They read the plan and the tester's report
 // directly, and share no helper with the code that they judge.
-import ./pattern_rules { held_to_clock, is_coordinated, share_on_clock, until_yield, wait_on_clock }
+import ./pattern_rules {
+  held_to_clock, is_coordinated, share_on_clock, longest_absence, until_yield, wait_on_clock,
+  walk_start,
+}
 import ./plan { Movement, Phase, Seconds }
 import ./snapshot { Snapshot }
 
@@ -116,10 +119,15 @@ pub spec fn protected_wait(snapshot: Snapshot, target: Size) -> Seconds {
     + phases_between(snapshot, target).sum(phase => protected_turn(snapshot, phase))
 }
 
-// The same for one movement. In a resting phase, it only has its own last crossing to wait for.
+// In a resting phase, a walk only waits for its own last crossing, unless a pattern puts it off.
+pub spec fn until_walk(snapshot: Snapshot, movement: Movement) -> Seconds {
+  walk_start(snapshot, movement, ready: crossing_left(snapshot, movement))
+}
+
+// All the time that has to pass before a movement next turns green.
 pub spec fn earliest_green(snapshot: Snapshot, target: Size, movement: Movement) -> Seconds {
   if rests_in(snapshot, target) {
-    crossing_left(snapshot, movement)
+    until_walk(snapshot, movement)
   } else {
     wait(snapshot, :earliest, target)
   }
@@ -175,10 +183,12 @@ pub spec fn longest_wait(snapshot: Snapshot, target: Size) -> Seconds {
 }
 
 // The same for one movement. A resting phase repeats a walk when its last crossing is over, but a
-// call that comes just before then puts it off for a whole cycle.
+// call that comes just before then puts it off until that phase comes around again.
 pub spec fn latest_green(snapshot: Snapshot, target: Size, movement: Movement) -> Seconds {
   if not rests_in(snapshot, target) { return wait(snapshot, :latest, target) }
-  crossing_left(snapshot, movement) + longest_cycle(snapshot.phases)
+  due = until_walk(snapshot, movement)
+  if snapshot.schedule is none { return due + longest_cycle(snapshot.phases) }
+  due + until_yield(snapshot, from: due) + longest_absence(snapshot)
 }
 
 // The vehicles that are waiting for a movement. Pedestrians aren't a queue, however many there are.
@@ -335,17 +345,31 @@ pub spec fn interval_is_overdue(snapshot: Snapshot, grace: Seconds) -> Bool {
   }
 }
 
-// Whether a crosswalk of the current phase is called while that phase rests, and it's been more
-// than `grace` since the green began, its last crossing ended and its button was pushed.
-pub spec fn walk_is_overdue(snapshot: Snapshot, movement: Movement, grace: Seconds) -> Bool {
+// How long it's been since the green began, a crosswalk's last crossing ended and its button was
+// pushed, whichever came last.
+pub spec fn time_wanted(snapshot: Snapshot, movement: Movement) -> Seconds {
   has_begun = snapshot.walking.has(movement.name) or movement.service is not :on_call
   age = snapshot.walking.get(movement.name) else snapshot.elapsed
+  idle = if has_begun {
+    min(age - whole_crossing(movement), snapshot.elapsed)
+  } else {
+    snapshot.elapsed
+  }
+
+  if movement.service is :recall {
+    idle
+  } else {
+    min(idle, snapshot.pushed.get(movement.name) else 0)
+  }
+}
+
+// Whether a crosswalk of the current phase is called while that phase rests, and its walk should
+// have begun more than `grace` ago.
+pub spec fn walk_is_overdue(snapshot: Snapshot, movement: Movement, grace: Seconds) -> Bool {
   rests_in(snapshot, snapshot.current)
     and movement.crosswalk is not none
     and has_call(snapshot, movement)
-    and snapshot.elapsed > grace
-    and (not has_begun or age > whole_crossing(movement) + grace)
-    and (movement.service is :recall or (snapshot.pushed.get(movement.name) else 0) > grace)
+    and walk_start(snapshot, movement, ready: -time_wanted(snapshot, movement)) < -grace
 }
 
 pub spec fn any_walk_is_overdue(snapshot: Snapshot) -> Bool {

@@ -152,19 +152,26 @@ fn turn(snapshot: Snapshot, phase: Phase) -> Range {
     .plus(Range.exactly(phase.yellow + phase.red_clearance))
 }
 
-// The time until a called crosswalk of the resting phase gets its walk. That comes as soon as its
-// last crossing is over. But if another phase is called first, it has to wait for a whole cycle.
-pub fn until_walk_repeats(snapshot: Snapshot, movement: Movement) -> Range {
-  claim result.earliest == rules.crossing_left(snapshot, movement)
-  claim result.likely == result.earliest
-  claim result.latest == result.earliest + rules.longest_cycle(snapshot.phases)
+// The time until a called crosswalk of the resting phase gets its walk, if no other phase's call
+// gets in first.
+pub fn until_walk_repeats(snapshot: Snapshot, movement: Movement) -> Seconds {
+  claim result == rules.until_walk(snapshot, movement)
 
-  left: Seconds = max(crossing_left(snapshot, movement) else 0, 0)
-  Range.exactly(left).plus(Range.up_to(longest_cycle(snapshot.phases)))
+  walk_due(snapshot, movement, ready: max(crossing_left(snapshot, movement) else 0, 0))
+}
+
+// When a resting green begins a walk that's called, and whose last crossing is over, after `ready`.
+// A pattern puts off one that wouldn't be over by the yield point, until just past that point.
+fn walk_due(snapshot: Snapshot, movement: Movement, ready: Seconds) -> Seconds {
+  claim result == pattern_rules.walk_start(snapshot, movement, ready)
+
+  schedule = snapshot.schedule else return ready
+  until_yield = schedule.until_yield(snapshot.clock + ready)
+  if movement.crossing_time() <= until_yield { ready } else { ready + until_yield + 0.1 }
 }
 
 // How long ago a movement of the current phase should have had a walk, or at most 0 if it's not
-// overdue. While that phase rests, a walk is due once it's called and its last crossing is over.
+// overdue. While that phase rests, a walk is wanted once it's called and its last crossing is over.
 pub fn walk_delay(snapshot: Snapshot, movement: Movement) -> Seconds {
   claim every grace: Seconds {
     if grace >= 0 {
@@ -174,10 +181,13 @@ pub fn walk_delay(snapshot: Snapshot, movement: Movement) -> Seconds {
 
   if movement.crosswalk is none or not snapshot.has_call(movement) { return 0 }
   if not snapshot.is_resting() { return 0 }
-  var delay: Seconds = snapshot.elapsed
-  if crossing_left(snapshot, movement) is some(left) { delay = min(delay, -left) }
-  if movement.service is :recall { return delay }
-  min(delay, snapshot.pushed.get(movement.name) else 0)
+  var wanted: Seconds = snapshot.elapsed
+  if crossing_left(snapshot, movement) is some(left) { wanted = min(wanted, -left) }
+  if movement.service is not :recall {
+    wanted = min(wanted, snapshot.pushed.get(movement.name) else 0)
+  }
+
+  -walk_due(snapshot, movement, ready: -wanted)
 }
 
 // No call waits longer than this at a signal that follows its plan. One that comes just too late
@@ -192,7 +202,7 @@ pub fn wait_limit(snapshot: Snapshot) -> Seconds {
     + if snapshot.schedule is some(schedule) { schedule.cycle * 2 } else { longest_cycle(phases) }
 }
 
-fn longest_cycle(phases: [Phase]) -> Seconds {
+pub fn longest_cycle(phases: [Phase]) -> Seconds {
   require phases.size <= max_phases
   claim result == rules.longest_cycle(phases)
   claim 0 <= result <= max_turn_time * max_phases

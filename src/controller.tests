@@ -1,12 +1,14 @@
 // A model of the signal's controller, which runs a tenth of a second at a time. It shares only the
 // plan's types with the server, and describes itself in the same words that a tester would.
-import ./plan { Movement, Phase, Plan, Seconds }
+import ./plan { Movement, Pattern, Phase, Plan, Seconds }
 
 type Light = green | yellow | red
 
 pub type Controller {
   plan: Plan,
   chooses_early: Bool,  // whether it picks the next phase as the green ends, or after the clearance
+  pattern: Pattern?,
+  clock: Seconds = 0,
   current: Size = 0,
   light: Light = :green,
   elapsed: Seconds = 0,
@@ -19,9 +21,17 @@ pub type Controller {
   pub readonly changes: List<Text> = [],  // a report from after each change in the last `decide`
 }
 
+// It runs the plan's first pattern, if there is one, from the start of the coordinated split.
 pub fn Controller.new(plan: Plan, chooses_early: Bool) -> Controller {
-  var controller = Controller { plan, chooses_early }
-  controller.start_green(0)
+  var controller = Controller { plan, chooses_early, pattern: plan.patterns.first() }, first = 0
+  if plan.patterns.first() is some(pattern) {
+    first = controller.coordinated(pattern)
+    phase = plan.phases[first]
+    split = pattern.splits.get(phase.name) else panic("each phase has a split")
+    controller.clock = pattern.cycle - split + phase.yellow + phase.red_clearance
+  }
+
+  controller.start_green(first)
   controller
 }
 
@@ -66,6 +76,7 @@ pub fn Controller.report(self, is_complete: Bool) -> Text {
   if is_complete and @oldest_wait() is some(time) { fields.add(" waited={time}") }
   if is_complete { fields.add(" pushed={list_or_none(@pushes())}") }
   if @next is some(next) { fields.add(" next={@plan.phases[next].name}") }
+  if @pattern is some(pattern) { fields.add(" pattern={pattern.name} clock={@clock}") }
   fields
 }
 
@@ -84,8 +95,16 @@ fn Controller.pushes(self) -> List<Text> {
 // The crosswalks that would get a walk now, if the phase is resting.
 pub fn Controller.walks_wanted(self) -> List<Movement> {
   @phase().movements.filter(movement => {
-    movement.crosswalk is not none and @has_call(movement) and not @is_crossing(movement)
+    movement.crosswalk is not none
+      and @has_call(movement)
+      and not @is_crossing(movement)
+      and @has_time_for(movement)
   })
+}
+
+fn Controller.has_time_for(self, movement: Movement) -> Bool {
+  pattern = @pattern else return true
+  @clock > 0 and @clock + movement.crossing_time() <= pattern.cycle
 }
 
 fn list_or_none(items: [Text]) -> Text {
@@ -98,6 +117,7 @@ pub fn Controller.decide(edit self, vehicles_keep_coming: Bool) -> Bool {
   @run_max_timer()
   @changes.clear()
   if @light is :green and @green_is_over(vehicles_keep_coming) {
+    if @green_is_needed() { panic("the clock cut short a minimum green or a crossing") }
     if @chooses_early { @next = @first_called_phase() }
     @start(:yellow)
     @changes.push(@report(is_complete: true))
@@ -123,6 +143,7 @@ pub fn Controller.tick(edit self) {
   @waits = Map.of(waiting, movement => (movement.name, (@waits.get(movement.name) else 0) + 0.1))
   if @elapsed >= @phase().min_green { @queue_time = @queue_time.map(time => time - 0.1) }
   @elapsed += 0.1
+  if @pattern is some(pattern) { @clock = (@clock + 0.1) % pattern.cycle }
   @max_timer = @max_timer.map(time => time + 0.1)
   for name in @walks.keys() { @walks.get_or_insert(name, 0) += 0.1 }
 }
@@ -147,10 +168,35 @@ fn Controller.is_crossing(self, movement: Movement) -> Bool {
   @walks.get(movement.name) is some(age) and age < crosswalk.walk + crosswalk.clearance
 }
 
+fn Controller.coordinated(self, pattern: Pattern) -> Size {
+  @plan.phases.find_where(phase => phase.name == pattern.coordinated)
+    else panic("the plan has that phase")
+}
+
+// The current phase's, which isn't the coordinated one.
+fn Controller.force_off(self, pattern: Pattern) -> Seconds {
+  var at = @coordinated(pattern)
+  var end: Seconds = @plan.phases[at].yellow + @plan.phases[at].red_clearance
+  while at != @current {
+    at = (at + 1) % @plan.phases.size
+    end += pattern.splits.get(@plan.phases[at].name) else panic("each phase has a split")
+  }
+
+  end - @phase().yellow - @phase().red_clearance
+}
+
+fn Controller.green_is_needed(self) -> Bool {
+  @elapsed < @phase().min_green or @phase().movements.any(movement => @is_crossing(movement))
+}
+
 fn Controller.green_is_over(self, vehicles_keep_coming: Bool) -> Bool {
   timer = @max_timer else return false
-  if @elapsed < @phase().min_green { return false }
-  if @phase().movements.any(movement => @is_crossing(movement)) { return false }
+  if @pattern is some(pattern) {
+    if @current == @coordinated(pattern) { return @clock == 0 }
+    if @clock == @force_off(pattern) { return true }
+  }
+
+  if @green_is_needed() { return false }
   is_extended = vehicles_keep_coming or (@queue_time else 0) > 0
   not is_extended or timer >= @phase().max_green
 }

@@ -1,7 +1,7 @@
 // Runs random plans and traffic on the model controller, and holds the server to what it replies.
 import random { Rng }
 import ./controller { Controller }
-import ./plan { Crosswalk, Movement, Phase, Plan, Plans, Seconds, Service }
+import ./plan { Crosswalk, Movement, Pattern, Phase, Plan, Plans, Seconds, Service, Timing }
 import ./protocol
 import ./request
 import ./samples
@@ -40,6 +40,35 @@ fn random_plan(edit rng: Rng) -> Plan {
   })
 
   Plan { name: "x", phases }
+}
+
+// Some splits have no time to spare, and some have more than their phase's maximum can use.
+fn add_random_pattern(edit rng: Rng, edit plan: Plan, coordinated: Size) {
+  if not plan.phases[coordinated].has_recall() {
+    plan.phases[coordinated].movements[0].service = :recall
+  }
+
+  var splits = Map<Text, Timing>(), cycle: Seconds = 0
+  for phase in plan.phases {
+    crossing = phase.movements.map(movement => movement.crossing_time()).max() else 0
+    spare: Seconds = if rng.below(3) == 0 { 0 } else { tenths(edit rng, 0, 6) }
+    split = max(phase.min_green, crossing) + phase.yellow + phase.red_clearance + spare
+    splits[phase.name] = split
+    cycle += split
+  }
+
+  name = plan.phases[coordinated].name
+  plan.patterns.push(Pattern { name: "day", cycle, coordinated: name, splits })
+}
+
+// A test that calls this runs once with a pattern, and once without.
+fn each_kind_of_plan(edit rng: Rng) -> Plan {
+  var plan = random_plan(edit rng)
+  if each(false, true) {
+    add_random_pattern(edit rng, edit plan, rng.below(plan.phases.size))
+  }
+
+  plan
 }
 
 type Event = interval_ends | green(Movement)
@@ -119,7 +148,7 @@ test "whatever traffic arrives, every change comes between its earliest and late
 ) {
   set_time_limit(120s)
   var rng = random.new(seed)
-  plans = Plans { intersections: [random_plan(edit rng)] }
+  plans = Plans { intersections: [each_kind_of_plan(edit rng)] }
   var controller = Controller(plans.intersections[0], rng.below(2) == 0)
   var promises = List<Promise>()
   rarity = [3, 20, 80][rng.below(3)]
@@ -197,17 +226,23 @@ fn random_moment(edit rng: Rng, plan: Plan) -> Controller {
 test "empty streets reach the earliest time, and full ones reach the latest" (seed: u64) {
   set_time_limit(120s)
   var rng = random.new(seed)
-  plans = Plans { intersections: [random_plan(edit rng)] }
+  plans = Plans { intersections: [each_kind_of_plan(edit rng)] }
   controller = random_moment(edit rng, plans.intersections[0])
   promises = ask(plans, controller, 0, is_complete: true)
   is_resting = not promises.any(promise => promise.event is :interval_ends)
   for promise in promises {
     expect time_until(promise.event, controller, rush_after: none) == promise.earliest
 
-    // A walk in a resting green waits longest if the rush begins just as it's due. Its latest time
-    // allows for the phase's longest crossing, though the green may then end at its maximum.
+    // A walk in a resting green waits longest if the rush begins just as it's due. With no pattern,
+    // its latest time allows for the phase's longest crossing, though the green may then end at its
+    // maximum.
     rush_after: Seconds = if is_resting { promise.earliest } else { 0 }
-    spare: Seconds = if is_resting { controller.crossing_past_maximum() } else { 0 }
+    spare: Seconds = if is_resting and plans.intersections[0].patterns.is_empty() {
+      controller.crossing_past_maximum()
+    } else {
+      0
+    }
+
     expect promise.latest - spare
       <= time_until(promise.event, controller, rush_after)
       <= promise.latest
@@ -215,7 +250,7 @@ test "empty streets reach the earliest time, and full ones reach the latest" (se
 }
 
 test "a walk that's due in a resting green comes by its latest time, even if others get in first" {
-  plan = Plan { ..samples.elm_oak(), name: "x" }
+  plan = Plan { ..samples.without_patterns(), name: "x" }
   var controller = Controller(plan, each(false, true))
   controller.call(plan.phases[0].movements[2])
   promises = ask(Plans { intersections: [plan] }, controller, 0, is_complete: true)
@@ -246,7 +281,7 @@ test "draining the queues takes the likely time, and the blamed phase takes most
 ) {
   set_time_limit(120s)
   var rng = random.new(seed)
-  plans = Plans { intersections: [random_plan(edit rng)] }
+  plans = Plans { intersections: [each_kind_of_plan(edit rng)] }
   var controller = random_moment(edit rng, plans.intersections[0])
   for _ in 0..rng.below(4) { add_random_calls(edit rng, edit controller, rarity: 3) }
   for promise in ask(plans, controller, 0, is_complete: true) {
@@ -286,7 +321,7 @@ fn longest_wait_in_rush(
 test "a signal that follows its plan isn't overdue, even when a rush follows a rest" (seed: u64) {
   set_time_limit(120s)
   var rng = random.new(seed)
-  plan = random_plan(edit rng)
+  plan = each_kind_of_plan(edit rng)
   _ = longest_wait_in_rush(plan, rng.below(2) == 0, tenths(edit rng, 0, 10), ticks: 80)
 }
 
@@ -319,6 +354,7 @@ test "a controller that hangs in a resting green is told how long it has withhel
     for edit movement in plan.phases[at].movements { movement.service = :on_call }
   }
 
+  if each(false, true) { add_random_pattern(edit rng, edit plan, coordinated: 0) }
   plans = Plans { intersections: [plan] }
   movements = plan.phases[0].movements
   hangs_at = rng.below(20)
@@ -340,7 +376,11 @@ test "a controller that hangs in a resting green is told how long it has withhel
     }
 
     if tick < hangs_at { _ = controller.decide(vehicles_keep_coming: false) }
-    for movement in controller.walks_wanted() { ticks_withheld.increment(movement.name) }
+    for movement in movements {
+      is_withheld = ticks_withheld.has(movement.name) or controller.walks_wanted().has(movement)
+      if is_withheld { ticks_withheld.increment(movement.name) }
+    }
+
     controller.tick()
   }
 }

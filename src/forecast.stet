@@ -1,8 +1,9 @@
 // When the signal will change, and when each movement will next be green.
-import ./pattern_rules
-import ./plan { Movement, Name, Seconds }
+import ./pattern_proofs
+import ./pattern_rules { reading, share_of_turns, steps, turns_on_clock }
+import ./plan { Movement, Name, Seconds, max_phases, max_turn_time }
 import ./range { Range }
-import ./rules
+import ./rules { Pace, time_at }
 import ./snapshot { Snapshot }
 import ./timing
 import ./wait { Turn, Wait, blame, time_held }
@@ -26,6 +27,8 @@ pub type Fault =
   | out_of_step(Name)    // the current phase isn't where this pattern's clock says it can be
 
 pub fn forecast(snapshot: Snapshot) -> Forecast fails Fault {
+  proved require pattern_rules.is_laid_out(snapshot)
+
   // A signal gets a forecast just when nothing is overdue, no phase was skipped, and it's in step.
   claim if rules.interval_is_overdue(snapshot, grace: 0) {
     fails :interval(_)
@@ -97,6 +100,24 @@ pub fn forecast(snapshot: Snapshot) -> Forecast fails Fault {
   claim if succeeds and snapshot.interval is :green and result.interval_left is some(left) {
     every movement in snapshot.phases[snapshot.current].movements {
       left.earliest >= rules.crossing_left(snapshot, movement)
+    }
+  }
+
+  // Nor before it has had its minimum.
+  claim if succeeds and snapshot.interval is :green and result.interval_left is some(left) {
+    snapshot.elapsed + left.earliest >= snapshot.phases[snapshot.current].min_green
+  }
+
+  // The coordinated green only ends at a yield point, and no other runs past its force-off.
+  claim if succeeds
+      and snapshot.interval is :green
+      and result.interval_left is some(left)
+      and snapshot.schedule is some(schedule) {
+    if snapshot.current == schedule.coordinated {
+      left.earliest == left.latest
+        and (snapshot.clock + left.latest == 0 or snapshot.clock + left.latest == schedule.cycle)
+    } else {
+      snapshot.clock + left.latest <= schedule.force_offs[snapshot.current]
     }
   }
 
@@ -190,6 +211,11 @@ pub fn outlook(snapshot: Snapshot, target: Size, movement: Movement) -> Outlook 
       }
   }
 
+  // So whatever the pattern, it has room for every one of those that comes first.
+  claim if result is :waits(wait) and not rules.rests_in(snapshot, target) {
+    wait.time.earliest >= rules.protected_wait(snapshot, target)
+  }
+
   // The likely time adds the extensions for the vehicles that are waiting now.
   claim if result is :waits(wait) {
     wait.time.likely
@@ -266,7 +292,11 @@ fn wait_for_walk(snapshot: Snapshot, movement: Movement) -> Wait {
   claim result.time.likely == result.time.earliest
   claim result.time.latest == rules.latest_green(snapshot, snapshot.current, movement)
   claim result.because == snapshot.phases[snapshot.current].name
+  claim if not rules.shows_green(snapshot, snapshot.current, movement) {
+    not rules.is_past_wait_limit(snapshot, result.time.latest)
+  }
 
+  proof pattern_proofs.walk_waits_in_limit(snapshot, movement)
   due = timing.until_walk_repeats(snapshot, movement)
   latest = if snapshot.schedule is some(schedule) {
     // If the walk is put off, that call misses the coming yield point.
@@ -280,7 +310,6 @@ fn wait_for_walk(snapshot: Snapshot, movement: Movement) -> Wait {
   Wait { time, because: snapshot.current_phase().name }
 }
 
-// The rest of the current turn, and then each one that may come before `target` is green.
 fn wait_for_phase(snapshot: Snapshot, target: Size) -> Wait {
   require target < snapshot.phases.size
   proved require timing.overrun(snapshot) <= 0, pattern_rules.is_in_step(snapshot)
@@ -288,18 +317,106 @@ fn wait_for_phase(snapshot: Snapshot, target: Size) -> Wait {
   claim result.time.likely == rules.wait(snapshot, :likely, target)
   claim result.time.latest == rules.wait(snapshot, :latest, target)
   claim rules.is_to_blame(snapshot, target, result.because)
+  claim result.because == snapshot.phases[snapshot.current].name or any phase in snapshot.phases {
+    phase.name == result.because and rules.is_called(snapshot, phase)
+  }
+
+  claim result.time.earliest >= rules.protected_wait(snapshot, target)
   claim if snapshot.next is none or snapshot.interval is not :green {
     not rules.is_past_wait_limit(snapshot, result.time.latest)
   }
 
+  (time, turns) = turns_before(snapshot, target)
+  because = blame(turns)
+  proof rules.phases_between_fit_in_cycle(snapshot, target)
+  if snapshot.schedule is not none {
+    proof pattern_proofs.wait_fits(snapshot, :earliest, target)
+    proof pattern_proofs.wait_fits(snapshot, :latest, target)
+  }
+
+  // The turns line up with the running order, so the blame among them is the blame among phases.
+  spec in_order = rules.running_order(snapshot, target)
+  prove every at, phase in in_order {
+    time_held(turns, turns[at].phase) == rules.likely_share(snapshot, target, phase.name)
+  }
+
+  prove time_held(turns, because) == rules.likely_share(snapshot, target, because)
+  prove in_order.find_where(phase => phase.name == because)
+    == turns.find_where(turn => turn.phase == because)
+  proof pattern_proofs.share_goes_by_turns(snapshot, target, because)
+  proof pattern_proofs.share_needs_a_call(
+    snapshot,
+    snapshot.first_to_come(),
+    pattern_rules.clock_when_clear(snapshot, :likely),
+    target,
+    because,
+  )
+  prove time_held(turns, turns[0].phase) >= 0
+  Wait { time, because }
+}
+
+// The time until `target` is green, and the turns that it's spent on: the rest of the current one,
+// and then each that may come first.
+fn turns_before(snapshot: Snapshot, target: Size) -> (Range, List<Turn>) {
+  require target < snapshot.phases.size
+  proved require timing.overrun(snapshot) <= 0, pattern_rules.is_in_step(snapshot)
+  claim every pace: Pace {
+    time_at(result.0, pace) == rules.wait(snapshot, pace, target)
+  }
+
+  spec in_order = rules.running_order(snapshot, target)
+  claim result.1.size == in_order.size
+    and result.1.size <= max_phases
+    and every at, turn in result.1 { turn.phase == in_order[at].name }
+  claim every name: Name {
+    time_held(result.1, name) == rules.likely_share(snapshot, target, name)
+  }
+
   var time = timing.rest_of_turn(snapshot), at = snapshot.first_to_come()
   var turns: List<Turn> = [Turn { phase: snapshot.current_phase().name, time: time.likely }]
+  prove every pace: Pace {
+    rules.wait(snapshot, pace, target) == pattern_rules.wait_on_clock(snapshot, pace, target)
+  } by {
+    pattern_proofs.wait_goes_by_turns(snapshot, pace, target)
+  }
+
+  proof pattern_proofs.clears_in_time(snapshot, :earliest)
+  proof pattern_proofs.clears_in_time(snapshot, :likely)
+  proof pattern_proofs.clears_in_time(snapshot, :latest)
+  proof pattern_proofs.between_starts_at_first(snapshot, target)
+  prove every name: Name {
+    time_held(turns, name) + pattern_rules.share_on_clock(snapshot, target, name)
+      == rules.likely_share(snapshot, target, name)
+  } by {
+    pattern_proofs.share_goes_by_turns(snapshot, target, name)
+  }
+
   while at != target {
+    decreases steps(snapshot.phases, at, target)
+    invariant at < snapshot.phases.size and pattern_proofs.comes_up_at(snapshot, at, time)
+    invariant turns.size >= 1
+      and turns.size + steps(snapshot.phases, at, target) == in_order.size <= max_phases
+    invariant time.latest <= max_turn_time * turns.size
+    invariant in_order[turns.size..] == rules.phases_from(snapshot.phases, at, target)
+    invariant every done, turn in turns { turn.phase == in_order[done].name }
+    invariant every pace: Pace {
+      time_at(time, pace)
+          + turns_on_clock(snapshot, pace, at, reading(snapshot, time_at(time, pace)), target)
+        == rules.wait(snapshot, pace, target)
+    }
+
+    invariant every name: Name {
+      time_held(turns, name)
+          + share_of_turns(snapshot, at, reading(snapshot, time.likely), target, name)
+        == rules.likely_share(snapshot, target, name)
+    }
+
+    proof pattern_proofs.first_and_rest(snapshot.phases, at, target)
     end = timing.turn_end(snapshot, at, start: time)
     turns.push(Turn { phase: snapshot.phases[at].name, time: end.likely - time.likely })
     time = end
     at = snapshot.phase_after(at)
   }
 
-  Wait { time, because: blame(turns) }
+  (time, turns)
 }

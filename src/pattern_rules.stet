@@ -1,7 +1,9 @@
 // The terms that the claims use for a signal that's running a pattern. Like those in rules.stet,
 // they share no helper with the code that they judge.
-import ./plan { Movement, Phase, Seconds }
-import ./rules { Pace, any_phase_is_skipped, crossings_left, rest_of_turn, turn, whole_crossing }
+import ./plan { Movement, Pattern, Phase, Seconds }
+import ./rules {
+  Pace, any_phase_is_skipped, crossings_left, guaranteed_green, rest_of_turn, turn, whole_crossing,
+}
 import ./schedule { Schedule }
 import ./snapshot { Snapshot }
 
@@ -11,10 +13,21 @@ pub spec fn is_coordinated(snapshot: Snapshot, phase: Int) -> Bool {
 
 pub spec fn clearance(phase: Phase) -> Seconds { phase.yellow + phase.red_clearance }
 
+// What the clock reads at `time` after the report, or 0 if there's no pattern.
+pub spec fn reading(snapshot: Snapshot, time: Seconds) -> Seconds {
+  opaque
+
+  claim if snapshot.schedule is some(schedule) { 0 <= result < schedule.cycle } else { result == 0 }
+  claim if snapshot.schedule is not none and time == 0 { result == snapshot.clock }
+
+  schedule = snapshot.schedule else return 0
+  Seconds.units((snapshot.clock + time).units.floor_mod(schedule.cycle.units))
+}
+
 // The time from a moment until the clock reads 0. That moment is `from` after the report's.
 pub spec fn until_yield(snapshot: Snapshot, from: Seconds) -> Seconds {
   schedule = snapshot.schedule else return 0
-  Seconds.units((-snapshot.clock - from).units.floor_mod(schedule.cycle.units))
+  if reading(snapshot, from) == 0 { 0 } else { schedule.cycle - reading(snapshot, from) }
 }
 
 pub spec fn force_off(schedule: Schedule, phase: Int) -> Seconds {
@@ -47,7 +60,10 @@ pub spec fn is_out_of_step(snapshot: Snapshot) -> Bool {
 
 // Whether the clock can say what comes next, if there's a pattern.
 pub spec fn is_in_step(snapshot: Snapshot) -> Bool {
-  snapshot.schedule is none or not (is_out_of_step(snapshot) or any_phase_is_skipped(snapshot))
+  snapshot.schedule is none
+    or (is_laid_out(snapshot)
+      and not is_out_of_step(snapshot)
+      and not any_phase_is_skipped(snapshot))
 }
 
 // What's left of the current green, if traffic alone would leave it `left`.
@@ -76,8 +92,77 @@ pub spec fn split_end(phases: [Phase], schedule: Schedule, at: Int) -> Seconds {
   force_off(schedule, at) + clearance(phase)
 }
 
-// What it reads once phase `at` has cleared, if that came up when it read `start`. The coordinated
-// phase waits for the yield point, and no other runs past its split.
+pub spec fn split(pattern: Pattern, phase: Phase) -> Seconds {
+  pattern.splits.get(phase.name) else 0
+}
+
+pub spec fn splits(pattern: Pattern, phases: [Phase]) -> Seconds {
+  phases.sum(phase => split(pattern, phase))
+}
+
+// Whether `schedule` is this pattern's. After the coordinated phase's yellow and red, the other
+// splits lie end to end.
+pub spec fn is_schedule_for(phases: [Phase], pattern: Pattern, schedule: Schedule) -> Bool {
+  opaque
+
+  schedule.pattern == pattern.name
+    and schedule.cycle == pattern.cycle
+    and phases.get(schedule.coordinated)?.name == pattern.coordinated
+    and force_off(schedule, schedule.coordinated) == 0
+    and every at in 0..phases.size { follows_last_split(phases, pattern, schedule, at) }
+}
+
+pub spec fn follows_last_split(
+  phases: [Phase],
+  pattern: Pattern,
+  schedule: Schedule,
+  at: Int,
+) -> Bool {
+  phase = phases.get(at) else return false
+  before = if at == 0 { phases.size - 1 } else { at - 1 }
+  at == schedule.coordinated
+    or split_end(phases, schedule, at)
+      == split_end(phases, schedule, before) + split(pattern, phase)
+}
+
+// The latest that the clock may read, within one cycle, as the green of phase `at` ends.
+pub spec fn deadline(schedule: Schedule, at: Int) -> Seconds {
+  if at == schedule.coordinated { schedule.cycle } else { force_off(schedule, at) }
+}
+
+// Whether a green that begins when the clock reads `start` has time for its minimum and any
+// crossing.
+pub spec fn can_start(phases: [Phase], schedule: Schedule, at: Int, start: Seconds) -> Bool {
+  phase = phases.get(at) else return false
+  coordinated = phases.get(schedule.coordinated) else return false
+  clearance(coordinated) <= start and start + guaranteed_green(phase) <= deadline(schedule, at)
+}
+
+// Whether each split ends in time for the next phase, and for the coordinated one.
+pub spec fn fits(phases: [Phase], schedule: Schedule) -> Bool {
+  opaque
+
+  coordinated = phases.get(schedule.coordinated) else return false
+  schedule.force_offs.size == phases.size
+    and force_off(schedule, schedule.coordinated) == 0
+    and (any movement in coordinated.movements { movement.service is :recall })
+    and every at in 0..phases.size { ends_in_time(phases, schedule, at) }
+}
+
+pub spec fn ends_in_time(phases: [Phase], schedule: Schedule, at: Int) -> Bool {
+  end = split_end(phases, schedule, at)
+  can_start(phases, schedule, following(phases, at), end)
+    and can_start(phases, schedule, schedule.coordinated, end)
+}
+
+// This holds of every snapshot that's read from a request.
+pub spec fn is_laid_out(snapshot: Snapshot) -> Bool {
+  schedule = snapshot.schedule else return true
+  fits(snapshot.phases, schedule) and (snapshot.next is none or snapshot.interval is not :green)
+}
+
+// What the clock reads once phase `at` has cleared, if that came up when it read `start`. The
+// coordinated phase waits for the yield point, and no other runs past its split.
 pub spec fn clock_after(snapshot: Snapshot, pace: Pace, at: Int, start: Seconds) -> Seconds {
   schedule = snapshot.schedule else return start
   phase = snapshot.phases.get(at) else return start
@@ -87,7 +172,8 @@ pub spec fn clock_after(snapshot: Snapshot, pace: Pace, at: Int, start: Seconds)
 
 // How long that turn takes. The clock starts again during the coordinated phase's.
 pub spec fn turn_on_clock(snapshot: Snapshot, pace: Pace, at: Int, start: Seconds) -> Seconds {
-  schedule = snapshot.schedule else return 0
+  phase = snapshot.phases.get(at) else return 0
+  schedule = snapshot.schedule else return turn(snapshot, pace, phase)
   clock_after(snapshot, pace, at, start)
     - start
     + if at == schedule.coordinated { schedule.cycle } else { 0 }
@@ -138,6 +224,7 @@ pub spec fn share_of_turns(
 
 // What the clock will read once the current phase has cleared.
 pub spec fn clock_when_clear(snapshot: Snapshot, pace: Pace) -> Seconds {
+  if snapshot.schedule is none { return 0 }
   if is_coordinated(snapshot, snapshot.current) {
     clearance(snapshot.phases[snapshot.current])
   } else {

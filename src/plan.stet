@@ -1,5 +1,7 @@
 // An intersection's timing plan, as the operator writes it in the plans file.
 import json { Json }
+import ./pattern_rules
+import ./rules
 
 pub const max_phases = 16
 pub const max_movements_per_phase = 8
@@ -94,6 +96,7 @@ pub fn Pattern.split(self, phase: Phase) -> Timing { @splits.get(phase.name) els
 
 pub fn Pattern.total(self, phases: [Phase]) -> Seconds {
   require phases.size <= max_phases
+  claim result == pattern_rules.splits(self, phases)
 
   phases.sum(phase => Seconds(@split(phase)))
 }
@@ -115,6 +118,8 @@ pub fn Phase.has_recall(self) -> Bool { @movements.any(movement => movement.serv
 
 // The green that a phase can't be denied, once all of its buttons have been pushed.
 pub fn Phase.guaranteed_green(self) -> Seconds {
+  claim result == rules.guaranteed_green(self)
+
   var green: Seconds = @min_green
   for movement in @movements { green = max(green, movement.crossing_time()) }
   green

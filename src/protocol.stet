@@ -1,5 +1,6 @@
 // Turns one datagram into its reply.
 import ./forecast { Outlook }
+import ./pattern_rules
 import ./plan { Plans, is_name }
 import ./range { Range }
 import ./reply_rules
@@ -60,6 +61,8 @@ fn full_reply(plans: Plans, id: Str, words: [Str]) -> Text {
 }
 
 fn forecast_reply(id: Str, snapshot: Snapshot) -> Text {
+  proved require pattern_rules.is_laid_out(snapshot)
+
   // The reply spells out the forecast, line by line, or else how the signal has broken its plan.
   claim if forecast.forecast(snapshot) returns expected {
     result == reply_rules.ok(id, snapshot, expected)

@@ -1,8 +1,9 @@
 // Reads the fields of a request, such as `phase=elm elapsed=12.5 calls=oak-north:3,elm-left`.
+import ./pattern_rules
 import ./plan { Name, Phase, Plan, Seconds, Timing, is_name }
 import ./request_rules {
   are_ages, are_calls, are_fields, crosswalks_of, is_age_list, is_call_list, is_called, is_valid,
-  is_pattern_and_clock, items, phase_named, value,
+  is_pattern_and_clock, is_pattern_given, items, phase_named, value,
 }
 import ./schedule { Schedule }
 import ./snapshot { Elapsed, Interval, QueueSize, Snapshot, max_elapsed }
@@ -69,7 +70,8 @@ pub fn read_snapshot(plan: Plan, words: [Str]) -> Snapshot fails BadRequest {
   // Every valid request is accepted, and no other.
   claim succeeds == is_valid(plan, words)
 
-  // The forecast's claims rely on this.
+  // The forecast's claims rely on these.
+  claim if succeeds { pattern_rules.is_laid_out(result) }
   claim if succeeds and result.interval is :green { result.next is none }
 
   // Each part of the snapshot is what its own field says, or that field's default.
@@ -105,6 +107,16 @@ pub fn read_snapshot(plan: Plan, words: [Str]) -> Snapshot fails BadRequest {
     } else {
       value(words, "next") is none
     }
+  }
+
+  claim if succeeds {
+    is_pattern_given(
+      plan,
+      value(words, "pattern"),
+      value(words, "clock"),
+      result.schedule,
+      result.clock,
+    )
   }
 
   fields = read_fields(words)
@@ -181,6 +193,15 @@ fn find_phase(plan: Plan, field: Field, text: Str) -> Size fails BadRequest {
 fn read_pattern(plan: Plan, name_text: Str?, clock_text: Str?) -> (Schedule?, Timing)
     fails BadRequest {
   claim succeeds == is_pattern_and_clock(plan, name_text, clock_text)
+  claim if succeeds {
+    is_pattern_given(plan, name_text, clock_text, result.0, result.1)
+  }
+
+  claim if succeeds and result.0 is some(schedule) {
+    result.1 < schedule.cycle
+      and schedule.force_offs.size == plan.phases.size
+      and pattern_rules.fits(plan.phases, schedule)
+  }
 
   if name_text is none and clock_text is none { return (none, 0) }
   name = read_name(:pattern, name_text else fail :missing_field(:pattern))

@@ -1,6 +1,8 @@
 // How README.md says that a request's fields are read. These are only for claims, and share no
 // helper with the code that reads one.
+import ./pattern_rules { is_schedule_for }
 import ./plan { Name, Pattern, Phase, Plan, Seconds }
+import ./schedule { Schedule }
 import ./snapshot { Elapsed, QueueSize, Snapshot }
 
 // What follows `key=`, if one of the words has that key.
@@ -108,6 +110,24 @@ pub spec fn is_pattern_and_clock(plan: Plan, name: Str?, clock: Str?) -> Bool {
   pattern_name = name else return clock is none
   pattern = pattern_named(plan, pattern_name) else return false
   clock is some(text) and is_time(text, pattern.cycle - 0.1)
+}
+
+// Whether the schedule and the clock are the ones that those two fields give.
+pub spec fn is_pattern_given(
+  plan: Plan,
+  name: Str?,
+  clock_text: Str?,
+  schedule: Schedule?,
+  clock: Seconds,
+) -> Bool {
+  opaque
+
+  pattern_name = name else return schedule is none
+  pattern = pattern_named(plan, pattern_name) else return false
+  schedule is some(given)
+    and is_schedule_for(plan.phases, pattern, given)
+    and clock_text is some(text)
+    and Seconds.read(text) == clock
 }
 
 pub spec fn crosswalks_of(phase: Phase) -> [Name] {

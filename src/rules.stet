@@ -5,10 +5,19 @@ import ./pattern_rules {
   walk_start,
 }
 import ./plan { Movement, Phase, Seconds }
+import ./range { Range }
 import ./snapshot { Snapshot }
 
 // Which of a forecast's three times is meant.
 pub type Pace = earliest | likely | latest
+
+pub spec fn time_at(range: Range, pace: Pace) -> Seconds {
+  match pace {
+    :earliest => range.earliest
+    :likely => range.likely
+    :latest => range.latest
+  }
+}
 
 pub spec fn has_call(snapshot: Snapshot, movement: Movement) -> Bool {
   movement.service is :recall or snapshot.calls.has(movement.name)
@@ -58,6 +67,12 @@ pub spec fn phases_between(snapshot: Snapshot, target: Size) -> [Phase] {
   if target >= snapshot.phases.size { return [] }
   if first <= target { return snapshot.phases[first..target] }
   snapshot.phases[first..] + snapshot.phases[..target]
+}
+
+// The phases around the ring from `first`, up to but not including `target`.
+pub spec fn phases_from(phases: [Phase], first: Size, target: Size) -> [Phase] {
+  if first >= phases.size or target >= phases.size { return [] }
+  if first <= target { phases[first..target] } else { phases[first..] + phases[..target] }
 }
 
 // What's left of the crossing that a movement of the green phase has begun, if any.
@@ -136,6 +151,11 @@ pub spec fn earliest_green(snapshot: Snapshot, target: Size, movement: Movement)
 pub spec fn whole_crossing(movement: Movement) -> Seconds {
   crosswalk = movement.crosswalk else return 0
   crosswalk.walk + crosswalk.clearance
+}
+
+// A phase's minimum green or its longest crossing, whichever is longer.
+pub spec fn guaranteed_green(phase: Phase) -> Seconds {
+  max(phase.min_green, longest(phase.movements.map(movement => whole_crossing(movement))))
 }
 
 // A phase's maximum green or its longest crossing, whichever is longer.

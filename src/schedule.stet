@@ -1,5 +1,7 @@
 // A pattern's splits, laid out on its cycle clock.
-import ./plan { Name, Pattern, Phase, Plan, PositiveTiming, Seconds, Timing }
+import ./pattern_proofs { end_of_split, splits_fill_cycle }
+import ./pattern_rules
+import ./plan { Name, Pattern, Phase, Plan, PositiveTiming, Seconds, Timing, max_phases }
 import ./range { Range }
 
 pub data Schedule {
@@ -10,19 +12,36 @@ pub data Schedule {
 } where coordinated < force_offs.size
 
 pub fn Schedule.of(plan: Plan, pattern: Pattern) -> Schedule {
-  proved require plan.patterns.has(pattern)
+  proved require any listed in plan.patterns { identical(listed, pattern) }
+  claim pattern_rules.is_schedule_for(plan.phases, pattern, result)
+
+  // No force-off comes before its phase can have had its minimum green and its crossings.
+  claim pattern_rules.fits(plan.phases, result)
 
   phases = plan.phases
   coordinated = phases.find_where(phase => phase.name == pattern.coordinated)
     else panic("a plan has each of its patterns' coordinated phases")
+  prove splits_fill_cycle(phases, pattern)
   force_offs = List.filled_by(phases.size, at => force_off(phases, pattern, coordinated, at))
-  Schedule { pattern: pattern.name, cycle: pattern.cycle, coordinated, force_offs }
+  schedule = Schedule { pattern: pattern.name, cycle: pattern.cycle, coordinated, force_offs }
+  proof pattern_proofs.splits_line_up(phases, pattern, schedule)
+  schedule
 }
 
 // After the coordinated phase's yellow and red, the other splits lie end to end.
 fn force_off(phases: [Phase], pattern: Pattern, coordinated: Size, at: Size) -> Timing {
   require coordinated < phases.size, at < phases.size
+  proved require phases.size <= max_phases, splits_fill_cycle(phases, pattern)
+  claim result + pattern_rules.clearance(phases[at])
+    == end_of_split(phases, pattern, coordinated, at)
 
+  proof pattern_proofs.split_lines_up(phases, pattern, coordinated, at)
+  proof pattern_proofs.splits_add_up(
+    phases,
+    pattern,
+    coordinated + 1,
+    if at < coordinated { phases.size } else { at + 1 },
+  )
   if at == coordinated { return 0 }
   splits = if at > coordinated {
     pattern.total(phases[coordinated + 1..at + 1])

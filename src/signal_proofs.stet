@@ -6,8 +6,8 @@ import ./rules {
   another_is_called, any_phase_is_skipped, any_walk_is_overdue, call_is_overdue, crossing_left,
   crossings_left, earliest_green, has_call, interval_is_overdue, is_called, is_past_wait_limit,
   is_promised, latest_end, latest_green, longest_cycle, longest_green, longest_wait, phases_between,
-  protected_now, protected_turn, rests_in, shows_green, time_contested, walk_is_overdue,
-  whole_crossing,
+  phases_from, protected_now, protected_turn, rests_in, shows_green, time_contested,
+  walk_is_overdue, whole_crossing,
 }
 import ./signal_rules {
   are_true_pushes, comes_next, describes, duration, follows_plan, is_called_throughout,
@@ -390,12 +390,6 @@ proof fn wait_fits_in_cycle(snapshot: Snapshot, target: Size) {
   claim longest_wait(snapshot, target) <= longest_cycle(snapshot.phases)
 
   green_fits_in_longest(snapshot)
-}
-
-// The phases around the ring from `first`, up to but not including `target`.
-spec fn phases_from(phases: [Phase], first: Size, target: Size) -> [Phase] {
-  if first >= phases.size or target >= phases.size { return [] }
-  if first <= target { phases[first..target] } else { phases[first..] + phases[..target] }
 }
 
 // The phase that comes next is never beyond one that has a call.

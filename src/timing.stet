@@ -1,8 +1,9 @@
 // How long one phase holds the signal, and how long the plan can keep a call waiting.
-import ./pattern_rules
+import ./pattern_proofs { may_come_up }
+import ./pattern_rules { clock_after, reading, turn_on_clock }
 import ./plan { Movement, Phase, Seconds, max_phases, max_turn_time }
 import ./range { Range }
-import ./rules
+import ./rules { Pace, time_at }
 import ./snapshot { Snapshot }
 
 // How far the current interval has run past the latest time that the plan allows it. This is
@@ -48,7 +49,7 @@ pub fn is_out_of_step(snapshot: Snapshot) -> Bool {
 
 // The time until the current green, yellow or red clearance ends, unless the phase is resting.
 pub fn interval_left(snapshot: Snapshot) -> Range {
-  proved require overrun(snapshot) <= 0, not pattern_rules.is_out_of_step(snapshot)
+  proved require overrun(snapshot) <= 0, pattern_rules.is_in_step(snapshot)
   claim result.earliest == rules.earliest_end(snapshot)
   claim result.likely == rules.likely_end(snapshot)
   claim result.latest == rules.latest_end(snapshot)
@@ -67,7 +68,7 @@ pub fn interval_left(snapshot: Snapshot) -> Range {
 }
 
 fn green_left(snapshot: Snapshot) -> Range {
-  proved require snapshot.interval is :green, not pattern_rules.is_out_of_step(snapshot)
+  proved require snapshot.interval is :green, pattern_rules.is_in_step(snapshot)
 
   minimum = minimum_left(snapshot)
   wanted = minimum + extensions(snapshot, snapshot.current_phase())
@@ -82,7 +83,7 @@ fn green_left(snapshot: Snapshot) -> Range {
 
 // The time until the current phase has cleared, and another can start.
 pub fn rest_of_turn(snapshot: Snapshot) -> Range {
-  proved require overrun(snapshot) <= 0, not pattern_rules.is_out_of_step(snapshot)
+  proved require overrun(snapshot) <= 0, pattern_rules.is_in_step(snapshot)
   claim result.earliest == rules.protected_now(snapshot)
   claim result.likely == rules.likely_now(snapshot)
   claim result.latest == rules.latest_end(snapshot) + rules.clearances_to_come(snapshot)
@@ -105,6 +106,35 @@ pub fn rest_of_turn(snapshot: Snapshot) -> Range {
 // The time until phase `at` has had its turn and cleared, if it comes up after `start`.
 pub fn turn_end(snapshot: Snapshot, at: Size, start: Range) -> Range {
   require at < snapshot.phases.size
+  proved require pattern_rules.is_laid_out(snapshot),
+    pattern_proofs.comes_up_at(snapshot, at, start)
+  proved require start.latest <= max_turn_time * (max_phases + 1)
+  claim pattern_proofs.comes_up_at(snapshot, pattern_rules.following(snapshot.phases, at), result)
+  claim every pace: Pace {
+    clock = reading(snapshot, time_at(start, pace))
+    time_at(result, pace) == time_at(start, pace) + turn_on_clock(snapshot, pace, at, clock)
+      and reading(snapshot, time_at(result, pace)) == clock_after(snapshot, pace, at, clock)
+  }
+
+  // No force-off shortens a minimum green, a crossing or a clearance.
+  claim every pace: Pace {
+    rules.protected_turn(snapshot, snapshot.phases[at])
+      <= time_at(result, pace) - time_at(start, pace)
+      <= max_turn_time
+  }
+
+  // The coordinated green ends at a yield point, and no other runs past its force-off.
+  claim if snapshot.schedule is some(schedule) {
+    every pace: Pace {
+      began = time_at(start, pace)
+      green_end = time_at(result, pace) - pattern_rules.clearance(snapshot.phases[at])
+      if at == schedule.coordinated {
+        reading(snapshot, green_end) == 0
+      } else {
+        reading(snapshot, began) + (green_end - began) <= schedule.force_offs[at]
+      }
+    }
+  }
 
   phase = snapshot.phases[at]
   end = start.plus(turn(snapshot, phase))

@@ -1,0 +1,385 @@
+// What follows from the way that a pattern's splits are laid out. The proofs about a forecast and
+// those about a signal both use these.
+import ./pattern_rules {
+  can_start, clearance, clock_after, clock_when_clear, deadline, first_to_come, following,
+  force_off, is_in_step, is_laid_out, longest_absence, reading, share_of_turns, split, split_end,
+  splits, steps, turn_on_clock, turns_on_clock, until_yield,
+}
+import ./plan { Movement, Pattern, Phase, Seconds }
+import ./range { Range }
+import ./rules {
+  Pace, guaranteed_green, is_called, is_skipped, latest_end, phases_between, phases_from,
+  protected_turn, protected_wait, rest_of_turn, turn, wait,
+}
+import ./schedule { Schedule }
+import ./snapshot { Snapshot }
+
+// The splits of the first `count` phases in the plan.
+spec fn splits_before(phases: [Phase], pattern: Pattern, count: Int) -> Seconds {
+  if 0 <= count <= phases.size { splits(pattern, phases[..count]) } else { 0 }
+}
+
+// What a plan asks of each of its patterns' splits.
+pub spec fn splits_fill_cycle(phases: [Phase], pattern: Pattern) -> Bool {
+  splits(pattern, phases) == pattern.cycle and every phase in phases {
+    split(pattern, phase) >= guaranteed_green(phase) + clearance(phase)
+  }
+}
+
+// What the clock reads as the split of phase `at` ends, going by the pattern alone.
+pub spec fn end_of_split(phases: [Phase], pattern: Pattern, coordinated: Size, at: Int) -> Seconds {
+  first = phases.get(coordinated) else return 0
+  clearance(first)
+    + splits_before(phases, pattern, at + 1)
+    - splits_before(phases, pattern, coordinated + 1)
+    + if at < coordinated { pattern.cycle } else { 0 }
+}
+
+pub proof fn splits_add_up(phases: [Phase], pattern: Pattern, first: Size, end: Size) {
+  require first <= end <= phases.size
+  claim splits_before(phases, pattern, first) <= splits_before(phases, pattern, end)
+  claim splits_before(phases, pattern, end)
+    == splits_before(phases, pattern, first) + splits(pattern, phases[first..end])
+  claim if end == first + 1 {
+    splits_before(phases, pattern, end)
+      == splits_before(phases, pattern, first) + split(pattern, phases[first])
+  }
+}
+
+// Each split follows the one before, and ends before the coordinated phase's begins.
+pub proof fn split_lines_up(phases: [Phase], pattern: Pattern, coordinated: Size, at: Size) {
+  require coordinated < phases.size, at < phases.size, splits_fill_cycle(phases, pattern)
+
+  spec end = end_of_split(phases, pattern, coordinated, at)
+  spec before =
+    end_of_split(phases, pattern, coordinated, if at == 0 { phases.size - 1 } else { at - 1 })
+  spec start = clearance(phases[coordinated])
+  claim start <= end <= pattern.cycle + start - split(pattern, phases[coordinated])
+  claim if at != coordinated {
+    end == before + split(pattern, phases[at]) and before >= start
+  }
+
+  prove splits_before(phases, pattern, phases.size) == pattern.cycle
+  splits_add_up(phases, pattern, at, at + 1)
+  splits_add_up(phases, pattern, coordinated, coordinated + 1)
+  splits_add_up(phases, pattern, 0, at)
+  splits_add_up(phases, pattern, 0, coordinated)
+  splits_add_up(phases, pattern, at + 1, phases.size)
+  splits_add_up(phases, pattern, coordinated + 1, phases.size)
+  if at < coordinated { splits_add_up(phases, pattern, at + 1, coordinated) }
+  if at > coordinated { splits_add_up(phases, pattern, coordinated + 1, at) }
+}
+
+pub proof fn splits_line_up(phases: [Phase], pattern: Pattern, schedule: Schedule) {
+  require schedule.force_offs.size == phases.size, splits_fill_cycle(phases, pattern)
+  require schedule.pattern == pattern.name, schedule.cycle == pattern.cycle
+  require phases[schedule.coordinated].name == pattern.coordinated
+  require any movement in phases[schedule.coordinated].movements { movement.service is :recall }
+  require every at in 0..phases.size {
+    split_end(phases, schedule, at) == end_of_split(phases, pattern, schedule.coordinated, at)
+  }
+
+  claim pattern_rules.is_schedule_for(phases, pattern, schedule)
+  claim pattern_rules.fits(phases, schedule)
+
+  prove split_end(phases, schedule, schedule.coordinated) == clearance(phases[schedule.coordinated])
+  prove every at in 0..phases.size {
+    pattern_rules.follows_last_split(phases, pattern, schedule, at)
+  } by {
+    split_lines_up(phases, pattern, schedule.coordinated, at)
+  }
+
+  prove every at in 0..phases.size { pattern_rules.ends_in_time(phases, schedule, at) } by {
+    split_lines_up(phases, pattern, schedule.coordinated, at)
+    split_lines_up(phases, pattern, schedule.coordinated, following(phases, at))
+  }
+}
+
+// The clock runs on from any moment, and starts again at the end of its cycle.
+pub proof fn clock_runs_on(snapshot: Snapshot, from: Seconds, time: Seconds) {
+  require snapshot.schedule is not none
+
+  spec cycle = snapshot.schedule?.cycle else 0
+  spec sum = reading(snapshot, from) + time
+  claim if 0 <= sum < cycle { reading(snapshot, from + time) == sum }
+  claim if cycle <= sum < cycle * 2 { reading(snapshot, from + time) == sum - cycle }
+  claim if -cycle <= sum < 0 { reading(snapshot, from + time) == sum + cycle }
+}
+
+pub proof fn split_fits(snapshot: Snapshot, at: Int) {
+  require snapshot.schedule is not none, is_laid_out(snapshot), 0 <= at < snapshot.phases.size
+  claim if snapshot.schedule is some(schedule) {
+    end = split_end(snapshot.phases, schedule, at)
+    can_start(snapshot.phases, schedule, following(snapshot.phases, at), end)
+      and can_start(snapshot.phases, schedule, schedule.coordinated, end)
+      and force_off(schedule, schedule.coordinated) == 0
+      and any movement in snapshot.phases[schedule.coordinated].movements {
+        movement.service is :recall
+      }
+  }
+}
+
+// Whether phase `at` may come up when the clock reads `start`. With no pattern, any time will do.
+pub spec fn may_come_up(snapshot: Snapshot, at: Int, start: Seconds) -> Bool {
+  0 <= at < snapshot.phases.size
+    and if snapshot.schedule is some(schedule) { can_start(snapshot.phases, schedule, at, start) }
+}
+
+// The same for all three times of a range, which have to be in one cycle.
+pub spec fn comes_up_at(snapshot: Snapshot, at: Int, start: Range) -> Bool {
+  first = reading(snapshot, start.earliest)
+  last = reading(snapshot, start.latest)
+  may_come_up(snapshot, at, first)
+    and may_come_up(snapshot, at, last)
+    and (snapshot.schedule is none or last - first == start.latest - start.earliest)
+}
+
+// Whether the coordinated phase comes up from `at` on, before `target` does.
+pub spec fn passes_yield(snapshot: Snapshot, at: Int, target: Int) -> Bool {
+  snapshot.schedule is some(schedule)
+    and steps(snapshot.phases, at, schedule.coordinated) < steps(snapshot.phases, at, target)
+}
+
+pub proof fn turn_has_its_minimum(snapshot: Snapshot, pace: Pace, phase: Phase) {
+  claim 0 <= protected_turn(snapshot, phase) <= turn(snapshot, pace, phase)
+  claim protected_turn(snapshot, phase) <= guaranteed_green(phase) + clearance(phase)
+}
+
+// A phase that comes up in time has room for all that it's owed, and so has the one after it.
+pub proof fn turn_fits(snapshot: Snapshot, pace: Pace, at: Int, start: Seconds) {
+  require is_laid_out(snapshot), may_come_up(snapshot, at, start)
+  claim turn_on_clock(snapshot, pace, at, start)
+    >= protected_turn(snapshot, snapshot.phases[at])
+    >= 0
+  claim may_come_up(
+    snapshot,
+    following(snapshot.phases, at),
+    clock_after(snapshot, pace, at, start),
+  )
+
+  turn_has_its_minimum(snapshot, pace, snapshot.phases[at])
+  if snapshot.schedule is not none { split_fits(snapshot, at) }
+}
+
+// So has every later one.
+pub proof fn turns_fit(snapshot: Snapshot, pace: Pace, at: Size, start: Seconds, target: Size) {
+  require is_laid_out(snapshot), may_come_up(snapshot, at, start), target < snapshot.phases.size
+  decreases steps(snapshot.phases, at, target)
+
+  spec time = turns_on_clock(snapshot, pace, at, start, target)
+  claim time
+    >= phases_from(snapshot.phases, at, target).sum(phase => protected_turn(snapshot, phase))
+    >= 0
+  claim if snapshot.schedule is some(schedule) {
+    may_come_up(
+      snapshot,
+      target,
+      start + time - if passes_yield(snapshot, at, target) { schedule.cycle } else { 0 },
+    )
+  }
+
+  if at != target {
+    turn_fits(snapshot, pace, at, start)
+    first_and_rest(snapshot.phases, at, target)
+    turns_fit(
+      snapshot,
+      pace,
+      following(snapshot.phases, at),
+      clock_after(snapshot, pace, at, start),
+      target,
+    )
+  }
+}
+
+pub proof fn first_and_rest(phases: [Phase], at: Size, target: Size) {
+  require at < phases.size, target < phases.size, at != target
+  claim phases_from(phases, at, target)
+    == [phases[at]] + phases_from(phases, following(phases, at), target)
+}
+
+// A phase that's passed over leaves its time to the next.
+pub proof fn passing_over_is_safe(snapshot: Snapshot, at: Size, start: Seconds, chosen: Size) {
+  require is_laid_out(snapshot), may_come_up(snapshot, at, start), chosen < snapshot.phases.size
+  require not passes_yield(snapshot, at, chosen)
+  decreases steps(snapshot.phases, at, chosen)
+  claim may_come_up(snapshot, chosen, start)
+
+  if at != chosen and snapshot.schedule is not none {
+    split_fits(snapshot, at)
+    passing_over_is_safe(snapshot, following(snapshot.phases, at), start, chosen)
+  }
+}
+
+// A signal that's in step clears in time for the phase that comes next.
+pub proof fn clears_in_time(snapshot: Snapshot, pace: Pace) {
+  require is_in_step(snapshot), latest_end(snapshot) >= 0 or snapshot.interval is :green
+
+  spec start = clock_when_clear(snapshot, pace)
+  claim may_come_up(snapshot, first_to_come(snapshot), start)
+  claim reading(snapshot, rest_of_turn(snapshot, pace)) == start
+
+  if snapshot.schedule is some(schedule) {
+    split_fits(snapshot, snapshot.current)
+    prove not is_skipped(snapshot, schedule.coordinated)
+    clock_runs_on(snapshot, 0, rest_of_turn(snapshot, pace))
+    clock_runs_on(snapshot, 0, pattern_rules.green_can_end(snapshot))
+    passing_over_is_safe(
+      snapshot,
+      following(snapshot.phases, snapshot.current),
+      start,
+      first_to_come(snapshot),
+    )
+  }
+}
+
+// With no pattern, the turns just add up.
+proof fn free_turns_add_up(snapshot: Snapshot, pace: Pace, at: Size, target: Size) {
+  require snapshot.schedule is none, at < snapshot.phases.size, target < snapshot.phases.size
+  decreases steps(snapshot.phases, at, target)
+  claim turns_on_clock(snapshot, pace, at, 0, target)
+    == phases_from(snapshot.phases, at, target).sum(phase => turn(snapshot, pace, phase))
+
+  if at != target {
+    first_and_rest(snapshot.phases, at, target)
+    free_turns_add_up(snapshot, pace, following(snapshot.phases, at), target)
+  }
+}
+
+proof fn free_shares_add_up(snapshot: Snapshot, at: Size, target: Size, name: Str) {
+  require snapshot.schedule is none, at < snapshot.phases.size, target < snapshot.phases.size
+  decreases steps(snapshot.phases, at, target)
+  claim share_of_turns(snapshot, at, 0, target, name)
+    == phases_from(snapshot.phases, at, target).sum(phase => {
+      if phase.name == name { rules.likely_turn(snapshot, phase) } else { 0 }
+    })
+
+  if at != target {
+    first_and_rest(snapshot.phases, at, target)
+    free_shares_add_up(snapshot, following(snapshot.phases, at), target, name)
+  }
+}
+
+pub proof fn between_starts_at_first(snapshot: Snapshot, target: Size) {
+  require target < snapshot.phases.size
+  claim phases_between(snapshot, target)
+    == phases_from(snapshot.phases, first_to_come(snapshot), target)
+}
+
+// Either way, a wait can be worked out a turn at a time.
+pub proof fn wait_goes_by_turns(snapshot: Snapshot, pace: Pace, target: Size) {
+  require target < snapshot.phases.size
+  claim wait(snapshot, pace, target) == pattern_rules.wait_on_clock(snapshot, pace, target)
+
+  between_starts_at_first(snapshot, target)
+  if snapshot.schedule is none {
+    free_turns_add_up(snapshot, pace, first_to_come(snapshot), target)
+  }
+}
+
+pub proof fn share_goes_by_turns(snapshot: Snapshot, target: Size, name: Str) {
+  require target < snapshot.phases.size
+  claim rules.likely_share(snapshot, target, name)
+    == pattern_rules.share_on_clock(snapshot, target, name)
+      + if snapshot.phases[snapshot.current].name == name { rules.likely_now(snapshot) } else { 0 }
+
+  between_starts_at_first(snapshot, target)
+  if snapshot.schedule is none {
+    free_shares_add_up(snapshot, first_to_come(snapshot), target, name)
+  }
+}
+
+// Under a pattern, a wait shortens nothing, and is over within two cycles.
+pub proof fn wait_fits(snapshot: Snapshot, pace: Pace, target: Size) {
+  require is_in_step(snapshot), latest_end(snapshot) >= 0 or snapshot.interval is :green
+  require target < snapshot.phases.size, snapshot.schedule is not none
+  claim wait(snapshot, pace, target) - rest_of_turn(snapshot, pace)
+    >= protected_wait(snapshot, target) - rest_of_turn(snapshot, :earliest)
+  claim if snapshot.schedule is some(schedule) {
+    wait(snapshot, pace, target) <= schedule.cycle * 2
+  }
+
+  clears_in_time(snapshot, pace)
+  split_fits(snapshot, target)
+  between_starts_at_first(snapshot, target)
+  clock_runs_on(snapshot, 0, pattern_rules.green_can_end(snapshot))
+  turns_fit(snapshot, pace, first_to_come(snapshot), clock_when_clear(snapshot, pace), target)
+}
+
+// The coordinated green is back in time for its minimum and its crossings.
+pub proof fn absence_fits(snapshot: Snapshot) {
+  require is_laid_out(snapshot)
+  claim if snapshot.schedule is some(schedule) {
+    0
+      <= longest_absence(snapshot)
+      <= schedule.cycle - guaranteed_green(snapshot.phases[schedule.coordinated])
+  }
+
+  if snapshot.schedule is some(schedule) {
+    spec at = schedule.coordinated
+    split_fits(snapshot, at)
+    turns_fit(
+      snapshot,
+      :latest,
+      following(snapshot.phases, at),
+      split_end(snapshot.phases, schedule, at),
+      at,
+    )
+  }
+}
+
+// A phase with no call is likely to take no time.
+pub proof fn share_needs_a_call(
+  snapshot: Snapshot,
+  at: Size,
+  start: Seconds,
+  target: Size,
+  name: Str,
+) {
+  require is_laid_out(snapshot), at < snapshot.phases.size, target < snapshot.phases.size
+  decreases steps(snapshot.phases, at, target)
+  claim if share_of_turns(snapshot, at, start, target, name) > 0 {
+    any phase in snapshot.phases { phase.name == name and is_called(snapshot, phase) }
+  }
+
+  if at != target {
+    if snapshot.schedule is not none { split_fits(snapshot, at) }
+    share_needs_a_call(
+      snapshot,
+      following(snapshot.phases, at),
+      clock_after(snapshot, :likely, at, start),
+      target,
+      name,
+    )
+  }
+}
+
+// A walk in a resting green waits for this yield point or the next, at the latest, and then for its
+// phase to return.
+pub proof fn walk_waits_in_limit(snapshot: Snapshot, movement: Movement) {
+  require rules.rests_in(snapshot, snapshot.current), is_in_step(snapshot)
+  require snapshot.phases[snapshot.current].movements.has(movement)
+
+  spec due = rules.until_walk(snapshot, movement)
+  spec latest = rules.latest_green(snapshot, snapshot.current, movement)
+  claim 0 <= due <= latest
+  claim if snapshot.schedule is some(schedule) {
+    snapshot.current == schedule.coordinated
+      and latest
+        == wait(snapshot, :latest, snapshot.current)
+          + if due > until_yield(snapshot, from: 0) { schedule.cycle } else { 0 }
+  }
+
+  claim if not rules.shows_green(snapshot, snapshot.current, movement) {
+    not rules.is_past_wait_limit(snapshot, latest)
+  }
+
+  if snapshot.schedule is some(schedule) {
+    split_fits(snapshot, snapshot.current)
+    prove snapshot.current == schedule.coordinated
+    absence_fits(snapshot)
+    prove rules.crossing_left(snapshot, movement) <= rules.crossings_left(snapshot)
+    prove rules.whole_crossing(movement) <= guaranteed_green(snapshot.phases[snapshot.current])
+    clock_runs_on(snapshot, 0, rules.crossing_left(snapshot, movement))
+    clock_runs_on(snapshot, 0, due)
+  }
+}

@@ -3,9 +3,9 @@
 import ./pattern_rules {
   can_start, clearance, clock_after, clock_when_clear, deadline, first_to_come, following,
   force_off, is_in_step, is_laid_out, longest_absence, reading, share_of_turns, split, split_end,
-  splits, steps, turn_on_clock, turns_on_clock, until_yield,
+  splits, steps, turn_on_clock, turns_on_clock, until_yield, within_cycle,
 }
-import ./plan { Movement, Pattern, Phase, Seconds }
+import ./plan { Movement, Pattern, Phase, PositiveTiming, Seconds }
 import ./range { Range }
 import ./rules {
   Pace, guaranteed_green, is_called, is_skipped, latest_end, phases_between, phases_from,
@@ -71,7 +71,7 @@ pub proof fn split_lines_up(phases: [Phase], pattern: Pattern, coordinated: Size
 }
 
 pub proof fn splits_line_up(phases: [Phase], pattern: Pattern, schedule: Schedule) {
-  require schedule.force_offs.size == phases.size, splits_fill_cycle(phases, pattern)
+  require schedule.force_offs.size == phases.size >= 2, splits_fill_cycle(phases, pattern)
   require schedule.pattern == pattern.name, schedule.cycle == pattern.cycle
   require phases[schedule.coordinated].name == pattern.coordinated
   require any movement in phases[schedule.coordinated].movements { movement.service is :recall }
@@ -95,6 +95,10 @@ pub proof fn splits_line_up(phases: [Phase], pattern: Pattern, schedule: Schedul
   }
 }
 
+pub proof fn readings_repeat(cycle: PositiveTiming, time: Seconds) {
+  claim within_cycle(cycle, time - cycle) == within_cycle(cycle, time)
+}
+
 // The clock runs on from any moment, and starts again at the end of its cycle.
 pub proof fn clock_runs_on(snapshot: Snapshot, from: Seconds, time: Seconds) {
   require snapshot.schedule is not none
@@ -113,6 +117,7 @@ pub proof fn split_fits(snapshot: Snapshot, at: Int) {
     can_start(snapshot.phases, schedule, following(snapshot.phases, at), end)
       and can_start(snapshot.phases, schedule, schedule.coordinated, end)
       and force_off(schedule, schedule.coordinated) == 0
+      and snapshot.phases.size >= 2
       and any movement in snapshot.phases[schedule.coordinated].movements {
         movement.service is :recall
       }
@@ -295,7 +300,7 @@ pub proof fn wait_fits(snapshot: Snapshot, pace: Pace, target: Size) {
   claim wait(snapshot, pace, target) - rest_of_turn(snapshot, pace)
     >= protected_wait(snapshot, target) - rest_of_turn(snapshot, :earliest)
   claim if snapshot.schedule is some(schedule) {
-    wait(snapshot, pace, target) <= schedule.cycle * 2
+    0 <= wait(snapshot, pace, target) <= schedule.cycle * 2
   }
 
   clears_in_time(snapshot, pace)

@@ -1,6 +1,6 @@
 // The terms that the claims use for a signal that's running a pattern. Like those in rules.stet,
 // they share no helper with the code that they judge.
-import ./plan { Movement, Pattern, Phase, Seconds }
+import ./plan { Movement, Pattern, Phase, PositiveTiming, Seconds }
 import ./rules {
   Pace, any_phase_is_skipped, crossings_left, guaranteed_green, rest_of_turn, turn, whole_crossing,
 }
@@ -13,15 +13,20 @@ pub spec fn is_coordinated(snapshot: Snapshot, phase: Int) -> Bool {
 
 pub spec fn clearance(phase: Phase) -> Seconds { phase.yellow + phase.red_clearance }
 
-// What the clock reads at `time` after the report, or 0 if there's no pattern.
-pub spec fn reading(snapshot: Snapshot, time: Seconds) -> Seconds {
+// What a clock reads at `time` after it read 0.
+pub spec fn within_cycle(cycle: PositiveTiming, time: Seconds) -> Seconds {
   opaque
 
-  claim if snapshot.schedule is some(schedule) { 0 <= result < schedule.cycle } else { result == 0 }
-  claim if snapshot.schedule is not none and time == 0 { result == snapshot.clock }
+  claim 0 <= result < cycle
+  claim if 0 <= time < cycle { result == time }
 
+  Seconds.units(time.units.floor_mod(cycle.units))
+}
+
+// What the clock reads at `time` after the report, or 0 if there's no pattern.
+pub spec fn reading(snapshot: Snapshot, time: Seconds) -> Seconds {
   schedule = snapshot.schedule else return 0
-  Seconds.units((snapshot.clock + time).units.floor_mod(schedule.cycle.units))
+  within_cycle(schedule.cycle, snapshot.clock + time)
 }
 
 // The time from a moment until the clock reads 0. That moment is `from` after the report's.
@@ -143,7 +148,7 @@ pub spec fn fits(phases: [Phase], schedule: Schedule) -> Bool {
   opaque
 
   coordinated = phases.get(schedule.coordinated) else return false
-  schedule.force_offs.size == phases.size
+  schedule.force_offs.size == phases.size >= 2
     and force_off(schedule, schedule.coordinated) == 0
     and (any movement in coordinated.movements { movement.service is :recall })
     and every at in 0..phases.size { ends_in_time(phases, schedule, at) }

@@ -1,17 +1,30 @@
 // What holds of every run of a signal that follows its plan. These tie the figures in rules.stet,
 // which the forecast is proved to give, to what a driver would see.
+part pattern_steps
+
 import ./forecast { forecast, outlook }
+import ./pattern_proofs {
+  between_starts_at_first, clears_in_time, clock_runs_on, first_and_rest, may_come_up, passes_yield,
+  passing_over_is_safe, readings_repeat, split_fits, turn_fits, wait_fits, walk_waits_in_limit,
+}
+import ./pattern_rules {
+  clock_after, clock_when_clear, first_to_come, following, green_can_end, is_coordinated,
+  is_in_step, is_laid_out, is_out_of_step, longest_absence, reading, steps, turn_on_clock,
+  turns_on_clock, until_yield, walk_start,
+}
 import ./plan { Movement, Phase, Seconds }
 import ./rules {
-  another_is_called, any_phase_is_skipped, any_walk_is_overdue, call_is_overdue, crossing_left,
-  crossings_left, earliest_green, has_call, interval_is_overdue, is_called, is_past_wait_limit,
-  is_promised, latest_end, latest_green, longest_cycle, longest_green, longest_wait, phases_between,
-  phases_from, protected_now, protected_turn, rests_in, shows_green, time_contested,
+  Pace, another_is_called, any_phase_is_skipped, any_walk_is_overdue, call_is_overdue,
+  crossing_left, crossings_left, earliest_green, guaranteed_green, has_call, interval_is_overdue,
+  is_called, is_past_wait_limit, is_promised, latest_end, latest_green, longest_cycle,
+  longest_green, longest_wait, phases_between, phases_from, protected_now, protected_turn,
+  rest_of_turn, rests_in, shows_green, time_contested, time_wanted, turn, until_walk, wait,
   walk_is_overdue, whole_crossing,
 }
 import ./signal_rules {
   are_true_pushes, comes_next, describes, duration, follows_plan, is_called_throughout,
-  is_true_wait, may_follow, time_between, waits_throughout, walk_age, walk_goes_on,
+  is_true_wait, keeps_to_pattern, may_follow, time_between, waits_throughout, walk_age,
+  walk_goes_on,
 }
 import ./snapshot { Snapshot }
 
@@ -25,13 +38,14 @@ pub proof fn no_wait_outlasts_latest(
 ) {
   require not run.is_empty(), follows_plan(run), describes(report, run[0])
   require target < report.phases.size, report.phases[target].movements.has(movement)
-  require not interval_is_overdue(report, grace: 0)
+  require not interval_is_overdue(report, grace: 0), keeps_to_pattern(report)
   require every snapshot in run { not shows_green(snapshot, target, movement) }
   claim if outlook(report, target, movement) is :waits(wait) { duration(run) <= wait.time.latest }
 
   if is_waiting(report, target, movement) {
     understating_is_safe(report, run[0], target, movement)
     latest_counts_down(run, target, movement)
+    latest_fits_in_limit(run[run.size - 1], target, movement)
   }
 }
 
@@ -44,7 +58,7 @@ pub proof fn no_green_comes_early(
 ) {
   require not run.is_empty(), follows_plan(run), describes(report, run[0])
   require target < report.phases.size, report.phases[target].movements.has(movement)
-  require not interval_is_overdue(report, grace: 0)
+  require not interval_is_overdue(report, grace: 0), keeps_to_pattern(report)
   require shows_green(run[run.size - 1], target, movement)
   claim if outlook(report, target, movement) is :waits(wait) { duration(run) >= wait.time.earliest }
 
@@ -58,9 +72,11 @@ pub proof fn no_green_comes_early(
 pub proof fn is_never_faulty(report: Snapshot, run: [Snapshot]) {
   require not run.is_empty(), follows_plan(run), describes(report, run[run.size - 1])
   require run[0].interval is :green, run[0].elapsed == 0, run[0].next is none
+  require is_in_step(run[0])
   require is_true_wait(run, report.waited), are_true_pushes(run, report)
-  claim forecast(report) succeeds
+  claim keeps_to_pattern(report) and forecast(report) succeeds
 
+  stays_on_time(run)
   is_never_overdue(report, run)
   no_walk_is_overdue(report, run)
   no_phase_is_skipped(run)
@@ -70,11 +86,13 @@ pub proof fn is_never_faulty(report: Snapshot, run: [Snapshot]) {
 pub proof fn is_never_overdue(report: Snapshot, run: [Snapshot]) {
   require not run.is_empty(), follows_plan(run), describes(report, run[run.size - 1])
   require run[0].interval is :green, run[0].elapsed == 0, run[0].next is none
+  require is_in_step(run[0])
   require is_true_wait(run, report.waited)
   claim not interval_is_overdue(report, grace: 0)
   claim not call_is_overdue(report, grace: 0)
 
   stays_on_time(run)
+  understating_is_on_time(report, run[run.size - 1])
   prove every since in 0..run.size {
     every target, phase in run[since].phases {
       every movement in phase.movements {
@@ -92,7 +110,7 @@ pub proof fn is_never_overdue(report: Snapshot, run: [Snapshot]) {
 // The proofs above really cover any traffic: whatever the signal is about to do, new calls may
 // arrive first.
 pub proof fn calls_may_come_at_any_moment(before: Snapshot, after: Snapshot) {
-  require is_on_time(before)
+  require is_on_time(before), keeps_to_pattern(before)
   require identical(after, Snapshot { ..before, calls: after.calls })
   require every name: Text {
     if before.calls.has(name) { after.calls.has(name) }
@@ -117,61 +135,112 @@ spec fn is_on_time(snapshot: Snapshot) -> Bool {
 proof fn stays_on_time(run: [Snapshot]) {
   require not run.is_empty(), follows_plan(run)
   require run[0].interval is :green, run[0].elapsed == 0, run[0].next is none
+  require is_in_step(run[0])
 
   spec last = run[run.size - 1]
   claim is_on_time(last)
-  claim every snapshot in run { snapshot.phases == last.phases }
+  claim every snapshot in run { keeps_to_pattern(snapshot) }
+  claim every snapshot in run {
+    snapshot.phases == last.phases and snapshot.schedule == last.schedule
+  }
 
   if run.size > 1 {
     stays_on_time(run[..run.size - 1])
     step_is_on_time(run[run.size - 2], last)
+    step_keeps_to_pattern(run[run.size - 2], last)
   }
 }
 
 proof fn step_is_on_time(before: Snapshot, after: Snapshot) {
   require may_follow(before, after), is_on_time(before)
   claim is_on_time(after)
+
+  if is_coordinated(before, before.current) and before.interval is :green {
+    clock_keeps_time(before, after, -time_contested(before))
+    clock_runs_on(before, -time_contested(before), time_contested(before))
+  }
+}
+
+proof fn understating_is_on_time(report: Snapshot, signal: Snapshot) {
+  require describes(report, signal), not interval_is_overdue(signal, grace: 0)
+  claim not interval_is_overdue(report, grace: 0)
+
+  if is_coordinated(signal, signal.current) {
+    clock_runs_on(signal, -time_contested(signal), time_contested(signal) - time_contested(report))
+  }
 }
 
 proof fn no_walk_is_overdue(report: Snapshot, run: [Snapshot]) {
   require not run.is_empty(), follows_plan(run), describes(report, run[run.size - 1])
   require run[0].elapsed == 0, are_true_pushes(run, report)
+  require every snapshot in run { keeps_to_pattern(snapshot) }
   claim not any_walk_is_overdue(report)
 
+  spec last = run[run.size - 1]
   prove every movement in report.phases[report.current].movements {
     not walk_is_overdue(report, movement, grace: 0)
   } by {
+    spec wanted = time_wanted(report, movement)
     if movement.service is :recall {
-      called_walk_keeps_up(run, movement)
+      called_walk_keeps_up(run, movement, wanted)
     } else {
       prove every since in 0..run.size {
-        if is_called_throughout(run[since..], movement) and duration(run[since..]) > 0 {
-          not has_idle_crosswalk(run[run.size - 1], movement)
+        if is_called_throughout(run[since..], movement)
+            and duration(run[since..]) >= wanted
+            and has_idle_crosswalk(last, movement, wanted) {
+          walk_start(last, movement, ready: -wanted) >= 0
         }
       } by {
-        called_walk_keeps_up(run[since..], movement)
+        called_walk_keeps_up(run[since..], movement, wanted)
       }
     }
   }
 }
 
-// Whether this is a crosswalk of a resting phase, and could have begun a walk before now.
-spec fn has_idle_crosswalk(snapshot: Snapshot, movement: Movement) -> Bool {
+// Whether this is a crosswalk of a resting phase, whose green began and whose last crossing ended
+// at least `time` ago.
+spec fn has_idle_crosswalk(snapshot: Snapshot, movement: Movement, time: Seconds) -> Bool {
   rests_in(snapshot, snapshot.current)
     and snapshot.phases[snapshot.current].movements.has(movement)
     and movement.crosswalk is not none
-    and snapshot.elapsed > 0
-    and if walk_age(snapshot, movement) is some(age) { age > whole_crossing(movement) }
+    and snapshot.elapsed >= time > 0
+    and if walk_age(snapshot, movement) is some(age) { age >= whole_crossing(movement) + time }
 }
 
-// No time passes with a crosswalk that's both called and idle.
-proof fn called_walk_keeps_up(run: [Snapshot], movement: Movement) {
+// No time passes with a crosswalk that's both called and idle, unless its walk is put off.
+proof fn called_walk_keeps_up(run: [Snapshot], movement: Movement, time: Seconds) {
   require not run.is_empty(), follows_plan(run), is_called_throughout(run, movement)
-  claim if has_idle_crosswalk(run[run.size - 1], movement) {
-    duration(run) == 0 and has_idle_crosswalk(run[0], movement)
+  require every snapshot in run { keeps_to_pattern(snapshot) }
+
+  spec last = run[run.size - 1]
+  claim if has_idle_crosswalk(last, movement, time)
+      and (time <= duration(run) or run[0].elapsed == 0) {
+    walk_start(last, movement, ready: -time) >= 0
   }
 
-  if run.size > 1 { called_walk_keeps_up(run[..run.size - 1], movement) }
+  if run.size > 1 {
+    spec before = run[run.size - 2]
+    called_walk_keeps_up(run[..run.size - 1], movement, time - time_between(before, last))
+    if has_idle_crosswalk(last, movement, time) { step_keeps_walk_up(before, last, movement, time) }
+  }
+}
+
+proof fn step_keeps_walk_up(before: Snapshot, after: Snapshot, movement: Movement, time: Seconds) {
+  require may_follow(before, after), keeps_to_pattern(before), has_call(before, movement)
+  require has_idle_crosswalk(after, movement, time)
+
+  spec ready = time_between(before, after) - time
+  claim if ready < 0 { has_idle_crosswalk(before, movement, -ready) }
+  claim if ready >= 0 or walk_start(before, movement, ready) >= 0 {
+    walk_start(after, movement, ready: -time) >= 0
+  }
+
+  prove rests_in(before, before.current) and after.current == before.current
+  prove walk_goes_on(before, after, movement)
+    and time_between(before, after) <= until_walk(before, movement)
+  clock_keeps_time(before, after, ready)
+  walk_stays_due(before, movement, ready, 0)
+  walk_stays_due(before, movement, crossing_left(before, movement), ready)
 }
 
 // A green only ends for another phase's call, which is still there when the next one is chosen.
@@ -198,20 +267,28 @@ proof fn step_is_fair(before: Snapshot, after: Snapshot) {
 }
 
 proof fn call_is_served_in_time(run: [Snapshot], target: Size, movement: Movement) {
-  require not run.is_empty(), follows_plan(run), is_on_time(run[0])
+  require not run.is_empty(), follows_plan(run), is_on_time(run[0]), keeps_to_pattern(run[0])
   require target < run[0].phases.size, run[0].phases[target].movements.has(movement)
   require waits_throughout(run, target, movement)
   claim not is_past_wait_limit(run[0], duration(run))
 
   latest_counts_down(run, target, movement)
   latest_fits_in_limit(run[0], target, movement)
+  latest_fits_in_limit(run[run.size - 1], target, movement)
 }
 
 proof fn latest_fits_in_limit(snapshot: Snapshot, target: Size, movement: Movement) {
   require is_waiting(snapshot, target, movement)
+  claim latest_green(snapshot, target, movement) >= 0
   claim not is_past_wait_limit(snapshot, latest_green(snapshot, target, movement))
 
-  if snapshot.interval is :green { wait_fits_in_cycle(snapshot, target) }
+  if rests_in(snapshot, target) {
+    walk_waits_in_limit(snapshot, movement)
+  } else if snapshot.schedule is not none {
+    wait_fits(snapshot, :latest, target)
+  } else if snapshot.interval is :green {
+    wait_fits_in_cycle(snapshot, target)
+  }
 }
 
 proof fn understating_is_safe(
@@ -224,6 +301,24 @@ proof fn understating_is_safe(
   claim is_waiting(signal, target, movement)
   claim earliest_green(signal, target, movement) == earliest_green(report, target, movement)
   claim latest_green(signal, target, movement) <= latest_green(report, target, movement)
+
+  if report.schedule is some(schedule) {
+    split_fits(report, report.current)
+    spec first = first_to_come(report)
+    spec start = clock_when_clear(report, :earliest)
+    prove clock_when_clear(signal, :earliest) == start
+    turns_grow(report, signal, :earliest, first, start, start, target)
+    turns_grow(signal, report, :earliest, first, start, start, target)
+    turns_grow(
+      signal,
+      report,
+      :latest,
+      first,
+      clock_when_clear(signal, :latest),
+      clock_when_clear(report, :latest),
+      target,
+    )
+  }
 }
 
 // Whether the forecast for this report says that the movement `waits`.
@@ -232,6 +327,7 @@ spec fn is_waiting(snapshot: Snapshot, target: Size, movement: Movement) -> Bool
     and snapshot.phases[target].movements.has(movement)
     and (snapshot.interval is not :green or snapshot.next is none)
     and latest_end(snapshot) >= 0
+    and keeps_to_pattern(snapshot)
     and is_promised(snapshot, target, movement)
     and not shows_green(snapshot, target, movement)
 }
@@ -255,6 +351,8 @@ proof fn latest_counts_down(run: [Snapshot], target: Size, movement: Movement) {
 proof fn promise_is_kept(before: Snapshot, after: Snapshot, target: Size, movement: Movement) {
   require may_follow(before, after), is_waiting(before, target, movement)
   claim shows_green(after, target, movement) or is_waiting(after, target, movement)
+
+  step_keeps_to_pattern(before, after)
 }
 
 proof fn latest_never_slips(before: Snapshot, after: Snapshot, target: Size, movement: Movement) {
@@ -263,7 +361,14 @@ proof fn latest_never_slips(before: Snapshot, after: Snapshot, target: Size, mov
   claim time_between(before, after) + latest_green(after, target, movement)
     <= latest_green(before, target, movement)
 
-  if before.interval is :green and after.interval is :green {
+  if before.schedule is not none {
+    if rests_in(before, target) {
+      resting_walk_counts_down(before, after, target, movement)
+    } else {
+      wait_goes_on(before, after, target, movement)
+      latest_wait_never_slips(before, after, target)
+    }
+  } else if before.interval is :green and after.interval is :green {
     if another_is_called(before) {
       crossings_count_down(before, after)
     } else {
@@ -310,6 +415,7 @@ proof fn green_comes_when_due(before: Snapshot, after: Snapshot, target: Size, m
 
   if before.interval is :red and after.interval is :green {
     skips_only_uncalled(before, after.current, target)
+    if before.schedule is not none { choice_saves_time(before, :earliest, after.current, target) }
   }
 }
 
@@ -320,14 +426,21 @@ proof fn earliest_never_jumps(before: Snapshot, after: Snapshot, target: Size, m
     >= earliest_green(before, target, movement)
 
   calls_only_add_time(before, after, target)
-  if before.interval is :green and after.interval is :green {
+  if before.schedule is not none {
+    if rests_in(before, target) {
+      resting_walk_counts_down(before, after, target, movement)
+    } else {
+      wait_goes_on(before, after, target, movement)
+      earliest_wait_never_jumps(before, after, target)
+    }
+  } else if before.interval is :green and after.interval is :green {
     if another_is_called(before) { crossings_count_down(before, after) }
   } else {
     prove not rests_in(before, target) and not rests_in(after, target)
     if after.interval is :green {
       skips_only_uncalled(before, after.current, target)
       prove after.current != target
-      prove protected_now(after) >= protected_turn(before, after.phases[after.current])
+      green_has_what_was_owed(before, after)
       prove phases_from(before.phases, after.current, target)
         == [after.phases[after.current]] + phases_between(after, target)
     } else if after.next is some(next) {
@@ -348,6 +461,10 @@ proof fn calls_only_add_time(before: Snapshot, after: Snapshot, target: Size) {
   require before.interval is not :green or before.next is none
 
   spec ahead = phases_between(after, target)
+  claim every phase in ahead {
+    protected_turn(before, phase) <= protected_turn(after, phase)
+  }
+
   claim protected_turns(before, ahead) <= protected_turns(after, ahead)
 
   prove every phase in ahead {
@@ -382,11 +499,21 @@ proof fn crossings_count_down(before: Snapshot, after: Snapshot) {
 
 proof fn green_fits_in_longest(snapshot: Snapshot) {
   require snapshot.interval is :green
-  claim latest_end(snapshot) <= longest_green(snapshot.phases[snapshot.current])
+  claim if not is_coordinated(snapshot, snapshot.current) {
+    latest_end(snapshot) <= longest_green(snapshot.phases[snapshot.current])
+  }
+}
+
+proof fn green_has_what_was_owed(before: Snapshot, after: Snapshot) {
+  require may_follow(before, after), before.interval is :red, after.interval is :green
+  claim if not is_coordinated(after, after.current) {
+    protected_now(after) >= protected_turn(before, after.phases[after.current])
+  }
 }
 
 proof fn wait_fits_in_cycle(snapshot: Snapshot, target: Size) {
   require target < snapshot.phases.size, snapshot.interval is :green, snapshot.next is none
+  require snapshot.schedule is none
   claim longest_wait(snapshot, target) <= longest_cycle(snapshot.phases)
 
   green_fits_in_longest(snapshot)

@@ -1,14 +1,28 @@
 // What a signal that follows its plan may do, whatever traffic comes. A run is a list of complete
-// reports, with one at least just before and just after each change of the lights.
+// reports, with one at least just before and just after each change of the lights, and at each
+// yield point of a pattern.
+import ./pattern_rules { force_off, is_coordinated, is_in_step, until_yield }
 import ./plan { Movement, Seconds }
 import ./rules {
   another_is_called, crossing_left, crossings_left, has_call, is_called, places_ahead, shows_green,
-  time_contested,
+  time_contested, until_walk,
 }
 import ./snapshot { Snapshot }
 
 pub spec fn follows_plan(run: [Snapshot]) -> Bool {
   every at in 1..run.size { may_follow(run[at - 1], run[at]) }
+}
+
+// Whether a signal that's running a pattern is somewhere that following it could have brought it.
+// That's so from the start of any green that's in step, as signal_proofs.stet shows.
+pub spec fn keeps_to_pattern(snapshot: Snapshot) -> Bool {
+  schedule = snapshot.schedule else return true
+  is_in_step(snapshot)
+    and if snapshot.interval is not :green {
+      another_is_called(snapshot)
+        and snapshot.next != snapshot.current
+        and (snapshot.clock > 0 or snapshot.current == schedule.coordinated)
+    }
 }
 
 // Whether a tester's report is true of a signal. It may understate `waited=`, or leave it out. No
@@ -62,6 +76,7 @@ pub spec fn time_between(before: Snapshot, after: Snapshot) -> Seconds {
 pub spec fn may_follow(before: Snapshot, after: Snapshot) -> Bool {
   phase = before.phases[before.current]
   after.phases == before.phases
+    and keeps_clock(before, after)
     and keeps_calls(before, after)
     and time_between(before, after) >= 0
     and (after.interval == before.interval or after.elapsed == 0)
@@ -72,6 +87,7 @@ pub spec fn may_follow(before: Snapshot, after: Snapshot) -> Bool {
       (:green, :yellow) => another_is_called(before)
         and before.elapsed >= phase.min_green
         and crossings_left(before) == 0
+        and (not is_coordinated(before, before.current) or before.clock == 0)
         and clears(before, after)
       (:yellow, :yellow) => after.elapsed <= phase.yellow and clears(before, after)
       (:yellow, :red) => before.elapsed == phase.yellow and clears(before, after)
@@ -79,6 +95,14 @@ pub spec fn may_follow(before: Snapshot, after: Snapshot) -> Bool {
       (:red, :green) => before.elapsed == phase.red_clearance and starts(before, after)
       else => false
     }
+}
+
+// The pattern doesn't change, and its clock starts again at the end of each cycle.
+pub spec fn keeps_clock(before: Snapshot, after: Snapshot) -> Bool {
+  schedule = before.schedule else return after.schedule is none
+  clock = before.clock + time_between(before, after)
+  after.schedule == before.schedule
+    and after.clock == if clock == schedule.cycle { 0 } else { clock }
 }
 
 // A call stays until its movement is served.
@@ -93,22 +117,31 @@ pub spec fn keeps_calls(before: Snapshot, after: Snapshot) -> Bool {
 }
 
 // While another phase waits, no walk begins, and only a crossing holds the green past its maximum.
+// The coordinated green has none, and lasts until the yield point. No other outlasts its force-off.
 pub spec fn extends(before: Snapshot, after: Snapshot) -> Bool {
   phase = before.phases[before.current]
   time = time_between(before, after)
   time_contested(after) == time_contested(before) + time
-    and (time_contested(after) <= phase.max_green or time <= crossings_left(before))
+    and if is_coordinated(before, before.current) {
+      time <= until_yield(before, from: 0)
+    } else {
+      (time_contested(after) <= phase.max_green or time <= crossings_left(before))
+        and if before.schedule is some(schedule) {
+          before.clock + time <= force_off(schedule, before.current)
+        }
+    }
     and every movement in phase.movements { walk_goes_on(before, after, movement) }
 }
 
-// While no other phase waits, a walk that's called begins as soon as its last crossing is over,
-// though another phase's call may still get in first. The maximum starts to count from that call.
+// While no other phase waits, a walk that's called begins as soon as its last crossing is over, or
+// when a pattern has put it off until, though another phase's call may still get in first. The
+// maximum starts to count from that call.
 pub spec fn rests(before: Snapshot, after: Snapshot) -> Bool {
   time = time_between(before, after)
   (not another_is_called(after) or time_contested(after) == 0)
     and every movement in before.phases[before.current].movements {
       if movement.crosswalk is not none and has_call(before, movement) {
-        left = crossing_left(before, movement)
+        left = until_walk(before, movement)
         begins = left == 0 and walk_age(after, movement) == 0
         time <= left and (begins or walk_goes_on(before, after, movement))
       } else {

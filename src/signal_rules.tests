@@ -27,3 +27,20 @@ test "a resting signal that lets a walk on recall lapse isn't taken for one that
   late = request.read_snapshot(plan, ["phase=elm", "elapsed=18.1", "walking=none"])
   claim may_follow(before, on_time) and not may_follow(before, late)
 }
+
+test "a signal that breaks its pattern isn't taken for one that follows it" {
+  elm = "phase=elm walking=none calls=oak-north"
+  rest = "phase=elm elapsed=60 calls=elm-walk"
+  (first, second) = each(
+    ("{elm} clock=99 elapsed=60", "phase=elm interval=yellow calls=oak-north clock=99 elapsed=0"),
+    ("{elm} clock=0 elapsed=60", "{elm} clock=0.1 elapsed=60.1 waited=0.1"),
+    ("{elm} clock=70 elapsed=60", "{elm} clock=70 elapsed=61 waited=1"),
+    ("phase=turn clock=16 elapsed=10", "phase=turn clock=16.1 elapsed=10.1"),
+    ("{rest} clock=82.1 walking=none", "{rest} clock=82.1 walking=elm-walk:0"),
+  )
+
+  plan = samples.elm_oak()
+  before = request.read_snapshot(plan, "pattern=am {first}".words().list())
+  after = request.read_snapshot(plan, "pattern=am {second}".words().list())
+  claim keeps_to_pattern(before) and not may_follow(before, after)
+}

@@ -175,7 +175,7 @@ test "whatever traffic arrives, every change comes between its earliest and late
 test "the model controller only does what the proofs allow a signal to do" (seed: u64) {
   set_time_limit(120s)
   var rng = random.new(seed)
-  plan = random_plan(edit rng)
+  plan = each_kind_of_plan(edit rng)
   var controller = Controller(plan, rng.below(2) == 0), reports = List<Text>()
   rarity = [3, 20, 80][rng.below(3)]
   for _ in 0..60 {
@@ -192,6 +192,7 @@ test "the model controller only does what the proofs allow a signal to do" (seed
 
   run = reports.map(report => request.read_snapshot(plan, report.words().list()))
   claim signal_rules.follows_plan(run)
+  claim every snapshot in run { signal_rules.keeps_to_pattern(snapshot) }
   claim signal_rules.duration(run) == 5.9
   claim signal_rules.is_true_wait(run, run[run.size - 1].waited)
   claim signal_rules.are_true_pushes(run, run[run.size - 1])

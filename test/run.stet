@@ -17,6 +17,30 @@ fn largest_phase(at: Int) -> Text {
   "\{\"name\": \"{name("p{at}")}\", {times.join(", ")}, \"movements\": [{movements.join(", ")}]}"
 }
 
+// Sixteen of these fill the longest cycle. The first movement is on recall.
+fn coordinated_phase(at: Int) -> Text {
+  largest_phase(at)
+    .replace(`"walk": 3600, "clearance": 3600`, `"walk": 100, "clearance": 100`)
+    .replace(`"min_green": 3600`, `"min_green": 100`)
+    .replace(`"yellow": 3600, "red_clearance": 3600`, `"yellow": 5, "red_clearance": 5`)
+    .replace("{name("m0-0")}\", \"service\": \"on_call", "{name("m0-0")}\", \"service\": \"recall")
+}
+
+fn largest_pattern(at: Int) -> Text {
+  splits = List.filled_by(16, phase => "\"{name("p{phase}")}\": 225").join(", ")
+  times = "\"cycle\": 3600, \"coordinated\": \"{name("p0")}\", \"splits\": \{{splits}}"
+  "\{\"name\": \"{name("t{at}")}\", {times}}"
+}
+
+fn largest_plans() -> Text {
+  phases = List.filled_by(16, at => largest_phase(at)).join(", ")
+  coordinated = List.filled_by(16, at => coordinated_phase(at)).join(", ")
+  patterns = List.filled_by(16, at => largest_pattern(at)).join(", ")
+  big = "\{\"name\": \"big\", \"phases\": [{phases}]}"
+  timed = "\{\"name\": \"timed\", \"phases\": [{coordinated}], \"patterns\": [{patterns}]}"
+  "\{\"intersections\": [{big}, {timed}]}"
+}
+
 // Every movement has the largest call, as the first phase turns yellow.
 fn largest_request() -> Text {
   calls = List.filled_by(128, at => "{name("m{at / 8}-{at % 8}")}:9999")
@@ -102,6 +126,25 @@ fn check_largest_skip(socket: net.Socket) {
   }
 }
 
+fn check_largest_pattern(socket: net.Socket) {
+  request = "{largest_request().replace("big", "timed")} pattern={name("t15")} clock=0"
+  reply = ask(socket, request.pad_end(6000))
+
+  // That's 10 seconds of clearance, and then 15 turns of 210, or at the latest of a whole split.
+  wait = "waits earliest=3160.0 likely=3160.0 latest=3385.0 because={name("p1")}"
+  if reply.lines().get(2) != "movement {name("m0-0")} {wait}" { panic("wrong forecast: {reply}") }
+  for _ in 0..200 {
+    if ask(socket, request.pad_end(max_udp_size)) != reply { panic("the reply changed") }
+  }
+
+  // This green has been passing yield points for as long as a request can say.
+  stuck = request.replace("yellow elapsed=0", "green elapsed=1000000000 waited=1000000000")
+  late = ask(socket, "{stuck} walking=none".pad_end(max_udp_size))
+  if not late.ends_with(" green should have ended at least 999997200.0 seconds ago\n") {
+    panic("wrong reply to the longest coordinated green: {late}")
+  }
+}
+
 fn check_largest_nonsense(socket: net.Socket) {
   start = "ask 2 big phase={name("p0")} interval=red elapsed="
   for request in [
@@ -120,8 +163,7 @@ fn check_largest_nonsense(socket: net.Socket) {
 fn main() {
   program = Env.get("PROGRAM") else panic("PROGRAM isn't set")
   port = settings.port("PORT") else panic("PORT isn't set")
-  phases = List.filled_by(16, at => largest_phase(at)).join(", ")
-  io.save("plans.json", "\{\"intersections\": [\{\"name\": \"big\", \"phases\": [{phases}]}]}")
+  io.save("plans.json", largest_plans())
 
   command = exec.any_program(program, ["--listen", "127.0.0.1:{port}", "--plans", "plans.json"])
   :started(server) = exec.start(command, exec.Start { output: :pipe, error: :inherit })
@@ -134,6 +176,7 @@ fn main() {
   check_longest_wait(socket)
   check_longest_push(socket)
   check_largest_skip(socket)
+  check_largest_pattern(socket)
   check_largest_nonsense(socket)
   check_rude_testers(socket, port)
   if exec.stop(server, :term, 10s) is not :exited(0) { panic("the server didn't stop cleanly") }

@@ -200,8 +200,8 @@ pub fn outlook(snapshot: Snapshot, target: Size, movement: Movement) -> Outlook 
   proved require timing.overrun(snapshot) <= 0, pattern_rules.is_in_step(snapshot)
 
   // The earliest time is exactly what the minimum greens, crossings and clearances add up to, with
-  // any wait for a yield point. A crosswalk whose phase is resting only has its own last crossing
-  // to wait for.
+  // any wait for a yield point. A crosswalk whose phase is resting only waits until its walk is
+  // due.
   claim if result is :waits(wait) {
     wait.time.earliest
       == if rules.rests_in(snapshot, target) {
@@ -335,14 +335,11 @@ fn wait_for_phase(snapshot: Snapshot, target: Size) -> Wait {
   }
 
   // The turns line up with the running order, so the blame among them is the blame among phases.
-  spec in_order = rules.running_order(snapshot, target)
-  prove every at, phase in in_order {
+  prove every at, phase in rules.running_order(snapshot, target) {
     time_held(turns, turns[at].phase) == rules.likely_share(snapshot, target, phase.name)
   }
 
-  prove time_held(turns, because) == rules.likely_share(snapshot, target, because)
-  prove in_order.find_where(phase => phase.name == because)
-    == turns.find_where(turn => turn.phase == because)
+  // A phase with no call takes none of the time, and the current one wins a tie.
   proof pattern_proofs.share_goes_by_turns(snapshot, target, because)
   proof pattern_proofs.share_needs_a_call(
     snapshot,

@@ -1,15 +1,15 @@
 // What follows from the way that a pattern's splits are laid out. The proofs about a forecast and
 // those about a signal both use these.
 import ./pattern_rules {
-  can_start, clearance, clock_after, clock_when_clear, deadline, first_to_come, following,
-  force_off, is_in_step, is_laid_out, longest_absence, reading, share_of_turns, split, split_end,
-  splits, steps, turn_on_clock, turns_on_clock, until_yield, within_cycle,
+  can_start, clearance, clock_after, clock_when_clear, first_to_come, following, force_off,
+  is_in_step, is_laid_out, longest_absence, reading, share_of_turns, split, split_end, splits,
+  steps, turn_on_clock, turns_on_clock, until_yield,
 }
-import ./plan { Movement, Pattern, Phase, PositiveTiming, Seconds }
+import ./plan { Movement, Pattern, Phase, Seconds }
 import ./range { Range }
 import ./rules {
-  Pace, guaranteed_green, is_called, is_skipped, latest_end, phases_between, phases_from,
-  protected_turn, protected_wait, rest_of_turn, turn, wait,
+  Pace, guaranteed_green, is_called, latest_end, phases_between, phases_from, protected_turn,
+  protected_wait, rest_of_turn, turn, wait,
 }
 import ./schedule { Schedule }
 import ./snapshot { Snapshot }
@@ -59,15 +59,12 @@ pub proof fn split_lines_up(phases: [Phase], pattern: Pattern, coordinated: Size
     end == before + split(pattern, phases[at]) and before >= start
   }
 
-  prove splits_before(phases, pattern, phases.size) == pattern.cycle
   splits_add_up(phases, pattern, at, at + 1)
   splits_add_up(phases, pattern, coordinated, coordinated + 1)
   splits_add_up(phases, pattern, 0, at)
   splits_add_up(phases, pattern, 0, coordinated)
-  splits_add_up(phases, pattern, at + 1, phases.size)
   splits_add_up(phases, pattern, coordinated + 1, phases.size)
   if at < coordinated { splits_add_up(phases, pattern, at + 1, coordinated) }
-  if at > coordinated { splits_add_up(phases, pattern, coordinated + 1, at) }
 }
 
 pub proof fn splits_line_up(phases: [Phase], pattern: Pattern, schedule: Schedule) {
@@ -82,21 +79,13 @@ pub proof fn splits_line_up(phases: [Phase], pattern: Pattern, schedule: Schedul
   claim pattern_rules.is_schedule_for(phases, pattern, schedule)
   claim pattern_rules.fits(phases, schedule)
 
-  prove split_end(phases, schedule, schedule.coordinated) == clearance(phases[schedule.coordinated])
   prove every at in 0..phases.size {
     pattern_rules.follows_last_split(phases, pattern, schedule, at)
-  } by {
-    split_lines_up(phases, pattern, schedule.coordinated, at)
   }
 
   prove every at in 0..phases.size { pattern_rules.ends_in_time(phases, schedule, at) } by {
     split_lines_up(phases, pattern, schedule.coordinated, at)
-    split_lines_up(phases, pattern, schedule.coordinated, following(phases, at))
   }
-}
-
-pub proof fn readings_repeat(cycle: PositiveTiming, time: Seconds) {
-  claim within_cycle(cycle, time - cycle) == within_cycle(cycle, time)
 }
 
 // The clock runs on from any moment, and starts again at the end of its cycle.
@@ -145,11 +134,6 @@ pub spec fn passes_yield(snapshot: Snapshot, at: Int, target: Int) -> Bool {
     and steps(snapshot.phases, at, schedule.coordinated) < steps(snapshot.phases, at, target)
 }
 
-pub proof fn turn_has_its_minimum(snapshot: Snapshot, pace: Pace, phase: Phase) {
-  claim 0 <= protected_turn(snapshot, phase) <= turn(snapshot, pace, phase)
-  claim protected_turn(snapshot, phase) <= guaranteed_green(phase) + clearance(phase)
-}
-
 // A phase that comes up in time has room for all that it's owed, and so has the one after it.
 pub proof fn turn_fits(snapshot: Snapshot, pace: Pace, at: Int, start: Seconds) {
   require is_laid_out(snapshot), may_come_up(snapshot, at, start)
@@ -161,9 +145,6 @@ pub proof fn turn_fits(snapshot: Snapshot, pace: Pace, at: Int, start: Seconds) 
     following(snapshot.phases, at),
     clock_after(snapshot, pace, at, start),
   )
-
-  turn_has_its_minimum(snapshot, pace, snapshot.phases[at])
-  if snapshot.schedule is not none { split_fits(snapshot, at) }
 }
 
 // So has every later one.
@@ -185,7 +166,6 @@ pub proof fn turns_fit(snapshot: Snapshot, pace: Pace, at: Size, start: Seconds,
 
   if at != target {
     turn_fits(snapshot, pace, at, start)
-    first_and_rest(snapshot.phases, at, target)
     turns_fit(
       snapshot,
       pace,
@@ -210,7 +190,6 @@ pub proof fn passing_over_is_safe(snapshot: Snapshot, at: Size, start: Seconds, 
   claim may_come_up(snapshot, chosen, start)
 
   if at != chosen and snapshot.schedule is not none {
-    split_fits(snapshot, at)
     passing_over_is_safe(snapshot, following(snapshot.phases, at), start, chosen)
   }
 }
@@ -225,9 +204,6 @@ pub proof fn clears_in_time(snapshot: Snapshot, pace: Pace) {
 
   if snapshot.schedule is some(schedule) {
     split_fits(snapshot, snapshot.current)
-    prove not is_skipped(snapshot, schedule.coordinated)
-    clock_runs_on(snapshot, 0, rest_of_turn(snapshot, pace))
-    clock_runs_on(snapshot, 0, pattern_rules.green_can_end(snapshot))
     passing_over_is_safe(
       snapshot,
       following(snapshot.phases, snapshot.current),
@@ -287,7 +263,6 @@ pub proof fn share_goes_by_turns(snapshot: Snapshot, target: Size, name: Str) {
     == pattern_rules.share_on_clock(snapshot, target, name)
       + if snapshot.phases[snapshot.current].name == name { rules.likely_now(snapshot) } else { 0 }
 
-  between_starts_at_first(snapshot, target)
   if snapshot.schedule is none {
     free_shares_add_up(snapshot, first_to_come(snapshot), target, name)
   }
@@ -304,9 +279,6 @@ pub proof fn wait_fits(snapshot: Snapshot, pace: Pace, target: Size) {
   }
 
   clears_in_time(snapshot, pace)
-  split_fits(snapshot, target)
-  between_starts_at_first(snapshot, target)
-  clock_runs_on(snapshot, 0, pattern_rules.green_can_end(snapshot))
   turns_fit(snapshot, pace, first_to_come(snapshot), clock_when_clear(snapshot, pace), target)
 }
 
@@ -321,7 +293,6 @@ pub proof fn absence_fits(snapshot: Snapshot) {
 
   if snapshot.schedule is some(schedule) {
     spec at = schedule.coordinated
-    split_fits(snapshot, at)
     turns_fit(
       snapshot,
       :latest,
@@ -347,7 +318,6 @@ pub proof fn share_needs_a_call(
   }
 
   if at != target {
-    if snapshot.schedule is not none { split_fits(snapshot, at) }
     share_needs_a_call(
       snapshot,
       following(snapshot.phases, at),
@@ -379,11 +349,8 @@ pub proof fn walk_waits_in_limit(snapshot: Snapshot, movement: Movement) {
   }
 
   if snapshot.schedule is some(schedule) {
-    split_fits(snapshot, snapshot.current)
-    prove snapshot.current == schedule.coordinated
     absence_fits(snapshot)
     prove rules.crossing_left(snapshot, movement) <= rules.crossings_left(snapshot)
-    prove rules.whole_crossing(movement) <= guaranteed_green(snapshot.phases[snapshot.current])
     clock_runs_on(snapshot, 0, rules.crossing_left(snapshot, movement))
     clock_runs_on(snapshot, 0, due)
   }

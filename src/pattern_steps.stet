@@ -1,30 +1,22 @@
-// The steps of those proofs that only a signal that's running a pattern needs.
+// The lemmas of signal_proofs.stet that only a signal that's running a pattern needs.
 part of signal_proofs
 
 // Moments keep their readings as the signal moves on.
 proof fn clock_keeps_time(before: Snapshot, after: Snapshot, time: Seconds) {
   require may_follow(before, after)
   claim reading(after, time - time_between(before, after)) == reading(before, time)
-
-  if before.schedule is some(schedule) { readings_repeat(schedule.cycle, before.clock + time) }
 }
 
 proof fn step_keeps_to_pattern(before: Snapshot, after: Snapshot) {
   require may_follow(before, after), keeps_to_pattern(before)
   claim keeps_to_pattern(after)
 
-  if before.schedule is some(schedule) {
-    step_is_fair(before, after)
-    split_fits(before, before.current)
-    if before.interval is :red and after.interval is :green {
+  if before.schedule is not none and after.interval is :green {
+    if before.interval is :red {
       green_starts_in_step(before, after)
-    } else if after.interval is :green {
+    } else {
       green_stays_in_step(before, after)
-    } else if before.current == schedule.coordinated {
-      clock_keeps_time(before, after, green_can_end(before))
     }
-
-    prove not is_out_of_step(after)
   }
 }
 
@@ -35,9 +27,7 @@ proof fn green_starts_in_step(before: Snapshot, after: Snapshot) {
   claim after.current != before.current
   claim if is_coordinated(after, after.current) { after.clock > 0 }
 
-  split_fits(before, before.current)
   choice_is_in_time(before, :earliest, after.current)
-  prove clock_when_clear(before, :earliest) == after.clock
   prove every movement in after.phases[after.current].movements {
     crossing_left(after, movement)
       <= whole_crossing(movement)
@@ -56,11 +46,6 @@ proof fn green_stays_in_step(before: Snapshot, after: Snapshot) {
   if another_is_called(before) {
     crossings_count_down(before, after)
   } else {
-    prove is_coordinated(before, before.current)
-    prove every movement in before.phases[before.current].movements {
-      crossing_left(before, movement) <= until_yield(before, from: 0)
-    }
-
     prove every movement in after.phases[after.current].movements {
       crossing_left(after, movement) <= until_yield(after, from: 0)
     }
@@ -74,7 +59,6 @@ proof fn choice_is_in_time(snapshot: Snapshot, pace: Pace, chosen: Size) {
   claim not passes_yield(snapshot, first_to_come(snapshot), chosen)
   claim may_come_up(snapshot, chosen, clock_when_clear(snapshot, pace))
 
-  split_fits(snapshot, snapshot.current)
   clears_in_time(snapshot, pace)
   passing_over_is_safe(snapshot, first_to_come(snapshot), clock_when_clear(snapshot, pace), chosen)
 }
@@ -100,8 +84,6 @@ proof fn turns_grow(
     <= late + turns_on_clock(long, pace, at, late, target)
 
   if at != target {
-    first_and_rest(short.phases, at, target)
-    prove turn(short, pace, short.phases[at]) <= turn(long, pace, short.phases[at])
     turns_grow(
       short,
       long,
@@ -137,10 +119,6 @@ proof fn skipping_saves_time(
 
   if at != chosen {
     spec next = following(snapshot.phases, at)
-    first_and_rest(snapshot.phases, at, chosen)
-    prove not is_called(snapshot, snapshot.phases[at])
-    split_fits(snapshot, at)
-    turn_fits(snapshot, pace, at, start)
     turns_grow(
       snapshot,
       snapshot,
@@ -168,7 +146,6 @@ proof fn choice_saves_time(snapshot: Snapshot, pace: Pace, chosen: Size, target:
   choice_is_in_time(snapshot, pace, chosen)
   clears_in_time(snapshot, pace)
   skips_only_uncalled(snapshot, chosen, target)
-  between_starts_at_first(snapshot, chosen)
   skipping_saves_time(
     snapshot,
     pace,
@@ -197,8 +174,6 @@ proof fn wait_goes_on(before: Snapshot, after: Snapshot, target: Size, movement:
   require may_follow(before, after), before.schedule is not none, not rests_in(before, target)
   require is_waiting(before, target, movement), is_waiting(after, target, movement)
   claim is_step_of_wait(before, after, target) and not rests_in(after, target)
-
-  if before.interval is :red and after.interval is :green { green_starts_in_step(before, after) }
 }
 
 // Until a new green starts, the current phase's own time only counts down.
@@ -212,8 +187,6 @@ proof fn turn_counts_down(before: Snapshot, after: Snapshot, target: Size) {
       == rest_of_turn(before, pace) - clock_when_clear(before, pace)
   }
 
-  split_fits(before, before.current)
-  clock_runs_on(before, 0, green_can_end(before))
   if after.interval is :green { crossings_count_down(before, after) }
 }
 
@@ -231,9 +204,6 @@ proof fn new_turn_fits(before: Snapshot, after: Snapshot, target: Size) {
         == turn_on_clock(before, pace, at, after.clock) - clock_after(before, pace, at, after.clock)
   }
 
-  split_fits(before, before.current)
-  green_starts_in_step(before, after)
-  clock_runs_on(before, 0, green_can_end(before))
   green_fits_in_longest(after)
   green_has_what_was_owed(before, after)
 }
@@ -270,7 +240,6 @@ proof fn earliest_wait_never_jumps(before: Snapshot, after: Snapshot, target: Si
 
   spec start = clock_when_clear(after, :earliest)
   calls_only_add_time(before, after, target)
-  between_starts_at_first(after, target)
   if before.interval is :red and after.interval is :green {
     new_turn_fits(before, after, target)
     choice_saves_time(before, :earliest, after.current, target)
@@ -297,16 +266,6 @@ proof fn walk_stays_due(snapshot: Snapshot, movement: Movement, ready: Seconds, 
   require snapshot.phases[snapshot.current].movements.has(movement)
   claim if ready <= later <= walk_start(snapshot, movement, ready) {
     walk_start(snapshot, movement, later) == walk_start(snapshot, movement, ready)
-  }
-
-  if snapshot.schedule is some(schedule) {
-    split_fits(snapshot, snapshot.current)
-    split_fits(snapshot, following(snapshot.phases, snapshot.current))
-    prove snapshot.current == schedule.coordinated
-    prove whole_crossing(movement)
-      <= guaranteed_green(snapshot.phases[snapshot.current])
-      < schedule.cycle
-    clock_runs_on(snapshot, ready, later - ready)
   }
 }
 
@@ -337,14 +296,10 @@ proof fn resting_walk_counts_down(
   if rests_in(after, target) {
     walk_stays_due(before, movement, left, max(left, time))
     clock_keeps_time(before, after, max(left, time))
-    clock_keeps_time(before, after, due)
-    prove until_walk(after, movement) == due - time
   } else {
     prove left <= until_yield(before, from: 0)
     clock_runs_on(before, 0, left)
-    prove due <= until_yield(before, from: 0) + 0.1
     prove wait(after, :latest, target) == until_yield(after, from: 0) + longest_absence(after)
-    prove wait(before, :latest, target) == until_yield(before, from: 0) + longest_absence(before)
     wait_fits(after, :earliest, target)
     another_takes_time(after)
   }
@@ -353,12 +308,4 @@ proof fn resting_walk_counts_down(
 proof fn another_takes_time(snapshot: Snapshot) {
   require another_is_called(snapshot), snapshot.next is none
   claim protected_turns(snapshot, phases_between(snapshot, snapshot.current)) > 0
-
-  prove any phase in phases_between(snapshot, snapshot.current) {
-    protected_turn(snapshot, phase) > 0
-  }
-
-  prove every phase in phases_between(snapshot, snapshot.current) {
-    protected_turn(snapshot, phase) >= 0
-  }
 }

@@ -2,8 +2,8 @@
 import ./pattern_rules
 import ./plan { Name, Phase, Plan, Seconds, Timing, is_name }
 import ./request_rules {
-  are_ages, are_calls, are_fields, crosswalks_of, is_age_list, is_call_list, is_called, is_valid,
-  is_pattern_and_clock, is_pattern_given, items, phase_named, value,
+  are_ages, are_calls, are_fields, crosswalks_of, is_age_list, is_call_list, is_called,
+  is_pattern_and_clock, is_pattern_given, is_valid, items, phase_named, value,
 }
 import ./schedule { Schedule }
 import ./snapshot { Elapsed, Interval, QueueSize, Snapshot, max_elapsed }

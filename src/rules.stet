@@ -1,7 +1,7 @@
 // The terms that the claims use, written from the spec. They read the plan and the tester's report
 // directly, and share no helper with the code that they judge.
 import ./pattern_rules {
-  held_to_clock, is_coordinated, share_on_clock, longest_absence, until_yield, wait_on_clock,
+  held_to_clock, is_coordinated, longest_absence, share_on_clock, until_yield, wait_on_clock,
   walk_start,
 }
 import ./plan { Movement, Phase, Seconds }

@@ -36,12 +36,6 @@ fn force_off(phases: [Phase], pattern: Pattern, coordinated: Size, at: Size) -> 
     == end_of_split(phases, pattern, coordinated, at)
 
   proof pattern_proofs.split_lines_up(phases, pattern, coordinated, at)
-  proof pattern_proofs.splits_add_up(
-    phases,
-    pattern,
-    coordinated + 1,
-    if at < coordinated { phases.size } else { at + 1 },
-  )
   if at == coordinated { return 0 }
   splits = if at > coordinated {
     pattern.total(phases[coordinated + 1..at + 1])

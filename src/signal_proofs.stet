@@ -4,8 +4,8 @@ part pattern_steps
 
 import ./forecast { forecast, outlook }
 import ./pattern_proofs {
-  between_starts_at_first, clears_in_time, clock_runs_on, first_and_rest, may_come_up, passes_yield,
-  passing_over_is_safe, readings_repeat, split_fits, turn_fits, wait_fits, walk_waits_in_limit,
+  clears_in_time, clock_runs_on, may_come_up, passes_yield, passing_over_is_safe, split_fits,
+  wait_fits, walk_waits_in_limit,
 }
 import ./pattern_rules {
   clock_after, clock_when_clear, first_to_come, following, green_can_end, is_coordinated,
@@ -164,10 +164,6 @@ proof fn step_is_on_time(before: Snapshot, after: Snapshot) {
 proof fn understating_is_on_time(report: Snapshot, signal: Snapshot) {
   require describes(report, signal), not interval_is_overdue(signal, grace: 0)
   claim not interval_is_overdue(report, grace: 0)
-
-  if is_coordinated(signal, signal.current) {
-    clock_runs_on(signal, -time_contested(signal), time_contested(signal) - time_contested(report))
-  }
 }
 
 proof fn no_walk_is_overdue(report: Snapshot, run: [Snapshot]) {
@@ -235,12 +231,9 @@ proof fn step_keeps_walk_up(before: Snapshot, after: Snapshot, movement: Movemen
     walk_start(after, movement, ready: -time) >= 0
   }
 
-  prove rests_in(before, before.current) and after.current == before.current
   prove walk_goes_on(before, after, movement)
     and time_between(before, after) <= until_walk(before, movement)
-  clock_keeps_time(before, after, ready)
   walk_stays_due(before, movement, ready, 0)
-  walk_stays_due(before, movement, crossing_left(before, movement), ready)
 }
 
 // A green only ends for another phase's call, which is still there when the next one is chosen.
@@ -414,7 +407,6 @@ proof fn green_comes_when_due(before: Snapshot, after: Snapshot, target: Size, m
   claim if shows_green(after, target, movement) { earliest_green(before, target, movement) == 0 }
 
   if before.interval is :red and after.interval is :green {
-    skips_only_uncalled(before, after.current, target)
     if before.schedule is not none { choice_saves_time(before, :earliest, after.current, target) }
   }
 }

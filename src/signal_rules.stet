@@ -4,8 +4,8 @@
 import ./pattern_rules { force_off, is_coordinated, is_in_step, until_yield }
 import ./plan { Movement, Seconds }
 import ./rules {
-  another_is_called, crossing_left, crossings_left, has_call, is_called, places_ahead, shows_green,
-  time_contested, until_walk,
+  another_is_called, crossings_left, has_call, is_called, places_ahead, shows_green, time_contested,
+  until_walk,
 }
 import ./snapshot { Snapshot }
 
@@ -133,9 +133,9 @@ pub spec fn extends(before: Snapshot, after: Snapshot) -> Bool {
     and every movement in phase.movements { walk_goes_on(before, after, movement) }
 }
 
-// While no other phase waits, a walk that's called begins as soon as its last crossing is over, or
-// when a pattern has put it off until, though another phase's call may still get in first. The
-// maximum starts to count from that call.
+// While no other phase waits, a walk that's called begins as soon as its last crossing is over,
+// unless a pattern puts it off. Another phase's call may still get in first, and the maximum starts
+// to count from that call.
 pub spec fn rests(before: Snapshot, after: Snapshot) -> Bool {
   time = time_between(before, after)
   (not another_is_called(after) or time_contested(after) == 0)

@@ -1,5 +1,5 @@
 // How long one phase holds the signal, and how long the plan can keep a call waiting.
-import ./pattern_proofs { may_come_up }
+import ./pattern_proofs
 import ./pattern_rules { clock_after, reading, turn_on_clock }
 import ./plan { Movement, Phase, Seconds, max_phases, max_turn_time }
 import ./range { Range }
@@ -74,11 +74,8 @@ fn green_left(snapshot: Snapshot) -> Range {
   wanted = minimum + extensions(snapshot, snapshot.current_phase())
   left = Range.of_green(with_crossings(snapshot, minimum), wanted, max_green_left(snapshot))
   schedule = snapshot.schedule else return left
-  schedule.hold_to(
-    snapshot.current,
-    left,
-    schedule.until_force_off(snapshot.current, snapshot.clock),
-  )
+  force_off = schedule.until_force_off(snapshot.current, snapshot.clock)
+  schedule.hold_to(snapshot.current, left, force_off)
 }
 
 // The time until the current phase has cleared, and another can start.

@@ -36,6 +36,8 @@ A request is one datagram: `ask ID INTERSECTION` and then these fields, in any o
 | `waited=SECONDS` | How long the oldest call for another phase has waited, which tightens the latest time, and shows a call that's overdue | 0 |
 | `pushed=CROSSWALK:SECONDS,…` or `none` | How long each of these pedestrians' calls has waited. Each must be a crosswalk of the current phase that `calls=` lists, and may appear once. It only matters while that phase rests, when it shows a walk that's overdue | 0 for each |
 | `next=PHASE` | In a yellow or a red, the phase that the controller has already chosen | it chooses when the red ends |
+| `pattern=NAME` | The pattern that a coordinated signal is running. It needs `clock=` | the signal isn't coordinated |
+| `clock=SECONDS` | What that pattern's cycle clock reads, which must be below its cycle. It needs `pattern=` | the same |
 
 A sender's address can be forged, so a reply is at most three times the size of its request. Pad requests with spaces. 512 bytes is enough for about 15 movements, and 6,000 for any plan.
 
@@ -57,13 +59,16 @@ A datagram that doesn't begin with `ask ID` is ignored.
 
 A crosswalk that's called while its phase rests gets its walk as soon as its last crossing is over, which is its earliest and likely time. Another phase's call may get in first, so its latest time is the longest cycle after that.
 
+A pattern changes these times, and the faults below, as "Coordinated signals" says.
+
 ## Faulty signals
-A signal that has outlasted its plan, or skipped a phase that it had to serve, gets one of these errors, and no forecast. If several apply, it gets the first.
+A signal that has outlasted its plan, skipped a phase that it had to serve, or fallen out of step with its pattern, gets one of these errors, and no forecast. If several apply, it gets the first.
 
     error 1 phase elm green should have ended at least 55.0 seconds ago
     error 2 a call should have been served at least 486.5 seconds ago
     error 3 crosswalk elm-walk should have had its walk at least 582.0 seconds ago
     error 4 phase elm should not have been skipped
+    error 5 phase oak is out of step with pattern am
 
 **An interval is overdue** once a yellow or a red has run past its time, or a green that isn't resting has run past both its maximum and its crossings. The plan only repeats a walk while its phase rests, so a walk that began after the maximum started to count excuses only as much as one that began at that moment. If the green isn't overdue, the forecast still waits for the whole of that crossing.
 
@@ -94,34 +99,58 @@ A crosswalk on `recall` has to get one walk after another while its phase rests.
 
 Names and IDs are 1 to 32 letters, digits, dashes or underscores. NOTES.md has what's assumed of the controller.
 
+## Coordinated signals
+An intersection may list up to 16 `patterns`, with distinct names. This is elm-oak's:
+
+    { "name": "am", "cycle": 100, "coordinated": "elm", "splits": { "elm": 56, "turn": 14, "oak": 30 } }
+
+Every phase has one split, which must hold its minimum green or its longest crossing, whichever is longer, and its yellow and red. The splits must add up to the cycle, of at most 3600 seconds. The coordinated phase must have a movement on `recall`.
+
+**When a request has `pattern=` and `clock=`:**
+- The coordinated green ends only when the clock reads 0, the yield point, and does so if another phase has a call then. Its maximum and extension don't apply. A report of that green at `clock=0` is just ahead of the change.
+- After its yellow and red, the other phases' splits lie end to end, in running order. A phase's force-off is the end of its split, less its yellow and red. In am that's 16 for turn, and 44.5 for oak.
+- Those phases are skipped, extended and ended as usual, but never stay green past their force-off. Unused time goes to the next phase that runs, so the coordinated green may return early.
+- For `because`, the coordinated phase's turn lasts from its return to the end of its next red.
+- A resting green puts off a walk whose crossing wouldn't be over by the yield point, until the clock reads 0.1. Only then is it due, or can it be overdue. A resting walk's latest time assumes that another phase's call gets in just as it's due, and then that everyone arrives.
+
+**The faults** are those above, with three changes:
+- The coordinated green is overdue only once it has passed a yield point while another phase had a call, as `waited=` or a recall shows. The seconds count from the first such point.
+- The limit on a call's wait is two cycles and the longest single clearance. For am that's 200 + 17 = 217 seconds.
+- The current phase may be out of step, which is the last error to be looked for.
+  - The coordinated phase is out of step if its minimum green or a crossing would outlast the next yield point, or if it's clearing and its green didn't end at one.
+  - Another phase is out of step if its current interval began before the coordinated phase's red was due to end in this cycle. So it is if its green ended after its force-off, or can't end by then, given its minimum and its crossings.
+
+Permissive windows and floating force-offs aren't modelled. A signal that's changing patterns may be reported as out of step, though nothing is wrong with it.
+
 ## How it's checked
 **Proved of the server,** for every plan and datagram:
 - A request's fields are accepted just when they're valid for the plan that it names. The forecast is made from what they say, with the defaults under "Requests".
 - A movement is `green` just when it may go now. One that needs a call and has none never gets `waits`, and one that has a call never gets `no_call`.
-- The earliest, likely and latest times are exactly those under "Replies", for each movement and for the current interval. So the earliest shortens no minimum green, crossing or clearance.
+- The earliest, likely and latest times are exactly those under "Replies" and "Coordinated signals", for each movement and for the current interval. So the earliest shortens no minimum green, crossing or clearance.
+- Under a pattern, the force-offs are where its splits put them. No forecast ends the coordinated green anywhere but at a yield point, or runs another green past its force-off. No force-off shortens a minimum green, a crossing or a clearance.
 - The likely time lies between the two bounds, and no movement's latest time is over the plan's limit on a wait.
 - `because` is the phase that takes most of that movement's likely time, or the first to run if some tie. It's always the current phase, or one that has a call.
-- A valid report gets an error just when "Faulty signals" says so, in that order, and it then gets no forecast. The error's seconds are exactly how far past the allowance it is, and it names the crosswalk or the phase that those rules pick.
-- Whatever walks it lists, a green gets no forecast once its maximum has counted for longer than both that maximum and its phase's longest crossing. Nor does a resting green, once the report shows that it has kept a pedestrian waiting for more than a whole crossing. No forecast has another phase on recall wait while the current one gets a second turn.
+- A valid report gets an error just when "Faulty signals" and "Coordinated signals" say so, in that order, and it then gets no forecast. The error's seconds are exactly how far past the allowance it is, and it names the crosswalk or the phase that those rules pick.
+- Whatever walks it lists, a green gets no forecast once its maximum has counted for longer than both that maximum and its phase's longest crossing, or if it's coordinated, once the report shows that it has kept another phase waiting for over a cycle. Nor does a resting green, once the report shows that it has kept a pedestrian waiting for more than a whole crossing, or two under a pattern. No forecast has another phase on recall wait while the current one gets a second turn.
 - An `ok` reply has the current phase's line, and then one for each of the plan's movements, in order, with that movement's own forecast.
 - Working out a reply never panics, and always ends. The sender gets one reply at most, and it's the full one whenever that fits.
 
-**Proved of any signal that follows its plan,** whatever traffic comes:
+**Proved of any signal that follows its plan,** and its pattern if it has one, whatever traffic comes:
 - A movement that's told it `waits` turns green no sooner than its earliest time, and no later than its latest.
 - The signal never gets one of the errors under "Faulty signals".
 
-Those two need a true report, with `next=` once the controller has chosen, though it may understate `waited=` and `pushed=`, or leave them out. What "follows its plan" means is written in src/signal_rules.stet, from the rules in NOTES.md. No proof can show that a real controller does so.
+Those two need a true report, with `next=` once the controller has chosen, though it may understate `waited=` and `pushed=`, or leave them out. A pattern has to have been followed, with no change, since the start of a green that was in step. What "follows its plan" means is written in src/signal_rules.stet, from the rules here and in NOTES.md. No proof can show that a real controller does so.
 
 **Checked on every request:** the reply is at most three times its size.
 
 **Only tested:**
-- Reading the plans file, and receiving datagrams. That includes carrying on after an empty or a huge one, and the time that a reply takes.
+- Reading the plans file, which patterns it accepts, and receiving datagrams. That includes carrying on after an empty or a huge one, and the time that a reply takes.
 - The wording of an error about a bad request, that a request whose reply doesn't fit always gets `pad`, and that 6,000 bytes is enough.
 - That the current interval really ends within its bounds, and that the bounds are no wider than they need to be.
 
-For that last point, a model controller runs random plans and traffic against the server's replies. It must never be called faulty, and every change has to fall within the bounds. Empty streets have to reach the earliest time, and full ones the latest. For a walk that's called while its phase rests, they may fall short by as much as that phase's longest crossing outlasts its maximum green. Draining the queues has to take the likely time, and the blamed phase has to take most of it. If it's made to hang in a resting green, the error has to give just the time for which it has withheld a walk. The model's steps are also checked against src/signal_rules.stet, in case those rules leave out something that a signal does. The likely time is a rule of thumb, and hasn't been compared with real traffic.
+For that last point, a model controller runs random plans and traffic, with and without patterns, against the server's replies. It must never be called faulty, and every change has to fall within the bounds. Empty streets have to reach the earliest time, and full ones the latest. For a walk that's called while its phase rests with no pattern, they may fall short by as much as that phase's longest crossing outlasts its maximum green. Draining the queues has to take the likely time, and the blamed phase has to take most of it. If it's made to hang in a resting green, the error has to give just the time for which it has withheld a walk. The model's steps are also checked against src/signal_rules.stet, in case those rules leave out something that a signal does. The likely time is a rule of thumb, and hasn't been compared with real traffic.
 
 ## The code
-In src/, protocol.stet answers a datagram, request.stet reads it into a snapshot.stet, and forecast.stet adds up the turns from timing.stet. controller.tests is the model.
+In src/, protocol.stet answers a datagram, request.stet reads it into a snapshot.stet, and forecast.stet adds up the turns from timing.stet. schedule.stet lays a pattern out on its clock. controller.tests is the model.
 
-The rest is only for proofs. rules.stet has the terms for a forecast, and request_rules.stet and reply_rules.stet have those for the protocol. signal_proofs.stet proves what holds of a signal that keeps to signal_rules.stet.
+The rest is only for proofs. rules.stet and pattern_rules.stet have the terms for a forecast, and request_rules.stet and reply_rules.stet have those for the protocol. signal_proofs.stet proves what holds of a signal that keeps to signal_rules.stet. pattern_proofs.stet and pattern_steps.stet have the lemmas about patterns.

@@ -375,3 +375,11 @@ test "a walk that's put off is only overdue from when the clock reads 0.1" {
   expect reply_to("{on_recall}:25") == late_walk(5, "2.9")
   expect reply_to("{on_recall}:39") == late_walk(5, "21.0")
 }
+
+test "a pattern or a clock that's missing or wrong gets an error, and no forecast" {
+  request = "ask 7 elm-oak phase=elm elapsed=20 walking=none"
+  expect reply_to("{request} pattern=am").starts_with("error 7 clock= is missing")
+  expect reply_to("{request} pattern=am clock=100").starts_with("error 7 clock= must be")
+  expect reply_to("{request} clock=70").starts_with("error 7 pattern= is missing")
+  expect reply_to("{request} pattern=pm clock=70") == "error 7 the plan has no pattern pm\n"
+}

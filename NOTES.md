@@ -1,7 +1,7 @@
 # Notes
 
 ## Open questions
-None.
+- Should `waited=` tighten the earliest end of a green that a stuck detector is holding? Its maximum counts from the first call for another phase, but a tester may understate `waited=` or leave it out, and the green could then end before the earliest time. So for now the earliest time counts that maximum from the start of the green, and only the likely and latest times go by `waited=`.
 
 ## Rules that must always hold
 1. The earliest time never shortens a minimum green, a pedestrian crossing or a clearance interval.
@@ -14,6 +14,8 @@ None.
 8. No forecast under a pattern ends the coordinated green anywhere but at a yield point, or runs another green past its force-off.
 9. A force-off never shortens a minimum green, a crossing or a clearance.
 10. A signal that follows its pattern is never called faulty, and each promised green comes within its bounds, whatever traffic comes.
+11. No forecast skips a phase that has a stuck detector, or leaves a stuck movement at `no_call`.
+12. `stuck=` changes nothing for a request that doesn't have it, except the error that lists the fields.
 
 ## Other rules
 - There's one ring: each movement belongs to one phase, and phases run one at a time. Dual rings, overlaps and preemption aren't modelled, and the bounds don't hold for a signal that uses them. Nor do they for a coordinated signal, unless the request names its pattern.
@@ -27,6 +29,9 @@ None.
 - The maximum green counts from the first call for another phase, or from the start of the green if another phase is on recall.
 - A call that comes just as the clock reads 0 is in time for that yield point. A coordinated green that began just then has passed that point too.
 - A yellow that begins at the yield point may be reported with `clock=0`, as may the green that it ends.
+- A stuck movement is on recall for every rule, so `next=` may name its phase, and it brings up that phase's `with_phase` movements.
+- A stuck detector doesn't hold a green past its force-off, or change when a coordinated green ends. Whether a green is in step still goes by its minimum.
+- A green that ended before its maximum isn't reported as a fault, even if its detector is stuck.
 - A walk and its flashing clearance both finish before the yellow, even if that takes longer than the maximum green. No forecast shortens a crossing that's under way, even one that the plan shouldn't have begun.
 - All the vehicle movements of the green phase are reported as `green`, with or without a call.
 - An `on_call` movement with no call gets `no_call` even if its neighbor's call will bring up their phase. Use `with_phase` for one that should share that promise.

@@ -133,6 +133,10 @@ pub fn Plan.has_movement(self, name: Str) -> Bool {
   @phases.any(phase => phase.movements.any(movement => movement.name == name))
 }
 
+pub fn Plan.has_vehicle_movement(self, name: Str) -> Bool {
+  @phases.any(phase => phase.movements.any(each => each.name == name and each.crosswalk is none))
+}
+
 pub fn Plans.find(self, name: Str) -> read Plan? {
   claim if result is some(plan) {
     plan.name == name and @intersections.has(plan)

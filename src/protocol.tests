@@ -383,3 +383,13 @@ test "a pattern or a clock that's missing or wrong gets an error, and no forecas
   expect reply_to("{request} clock=70").starts_with("error 7 pattern= is missing")
   expect reply_to("{request} pattern=pm clock=70") == "error 7 the plan has no pattern pm\n"
 }
+
+test "`stuck=` only lists the plan's vehicle movements, once each and with no count" {
+  request = "ask 7 elm-oak phase=elm elapsed=10 walking=none"
+  expect reply_to("{request} stuck={each("", "oak-north:2", "oak-north:1", "oak-north,")}")
+    == "error 7 stuck= must be none, or a list of MOVEMENT, with no counts\n"
+  expect reply_to("{request} stuck=pine") == "error 7 the plan has no movement pine\n"
+  expect reply_to("{request} stuck=oak-walk")
+    == "error 7 oak-walk is a crosswalk, and stuck= is only for vehicle movements\n"
+  expect reply_to("{request} stuck=oak-north,oak-north") == "error 7 oak-north is listed twice\n"
+}

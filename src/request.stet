@@ -2,8 +2,8 @@
 import ./pattern_rules
 import ./plan { Name, Phase, Plan, Seconds, Timing, is_name }
 import ./request_rules {
-  are_ages, are_calls, are_fields, crosswalks_of, is_age_list, is_call_list, is_called,
-  is_pattern_and_clock, is_pattern_given, is_valid, items, phase_named, value,
+  are_ages, are_calls, are_fields, are_stuck, crosswalks_of, is_age_list, is_call_list, is_called,
+  is_pattern_and_clock, is_pattern_given, is_stuck_list, is_valid, items, phase_named, value,
 }
 import ./schedule { Schedule }
 import ./snapshot { Elapsed, Interval, QueueSize, Snapshot, max_elapsed }
@@ -19,6 +19,7 @@ pub type Field =
   | pushed
   | pattern
   | clock
+  | stuck
 
 // These only quote a tester's text once it's known to be a name.
 pub type BadRequest =
@@ -32,6 +33,7 @@ pub type BadRequest =
   | repeated_movement(Name)
   | impossible_walk(Name)
   | impossible_push(Name)
+  | impossible_stuck(Name)
   | impossible_next
 
 table expected_value(field: Field) -> Str {
@@ -45,6 +47,7 @@ table expected_value(field: Field) -> Str {
   :pushed   => "none, or a list of CROSSWALK:SECONDS since its button was pushed"
   :pattern  => "a pattern's name"
   :clock    => "seconds, to a tenth, below the pattern's cycle"
+  :stuck    => "none, or a list of MOVEMENT, with no counts"
 }
 
 pub fn BadRequest.message(self) -> Text {
@@ -62,6 +65,7 @@ pub fn BadRequest.message(self) -> Text {
       "{name} can only be walking if it's a crosswalk, and its walk began in this green"
     :impossible_push(name) =>
       "{name} can only be pushed if it's a crosswalk of the current phase, and calls= lists it"
+    :impossible_stuck(name) => "{name} is a crosswalk, and stuck= is only for vehicle movements"
     :impossible_next => "next= is only for a yellow or a red, and its phase must have a call"
   }
 }
@@ -91,6 +95,10 @@ pub fn read_snapshot(plan: Plan, words: [Str]) -> Snapshot fails BadRequest {
 
   claim if succeeds {
     are_calls(result.calls, items(value(words, "calls") else "none"))
+  }
+
+  claim if succeeds {
+    are_stuck(result.stuck, items(value(words, "stuck") else "none"))
   }
 
   claim if succeeds {
@@ -135,6 +143,7 @@ pub fn read_snapshot(plan: Plan, words: [Str]) -> Snapshot fails BadRequest {
     interval,
     elapsed,
     calls,
+    stuck: read_stuck(plan, fields.get(:stuck) else "none"),
     waited: read_elapsed(:waited, fields.get(:waited) else "0"),
     walking: read_ages(:walking, crosswalks, elapsed, fields.get(:walking) else "none"),
     pushed: read_pushes(plan.phases[current], calls, fields.get(:pushed) else "none"),
@@ -235,6 +244,24 @@ fn read_calls(plan: Plan, text: Str) -> Map<Text, QueueSize> fails BadRequest {
   }
 
   calls
+}
+
+fn read_stuck(plan: Plan, text: Str) -> Set<Text> fails BadRequest {
+  claim succeeds == is_stuck_list(plan, items(text))
+  claim if succeeds { are_stuck(result, items(text)) }
+
+  var stuck = Set<Text>()
+  for at, item in list_items(text) {
+    invariant is_stuck_list(plan, items(text)[..at]) and are_stuck(stuck, items(text)[..at])
+
+    name = read_name(:stuck, item)
+    if not plan.has_movement(name) { fail :unknown_movement(name) }
+    if not plan.has_vehicle_movement(name) { fail :impossible_stuck(name) }
+    if stuck.has(name) { fail :repeated_movement(name) }
+    stuck.add(name)
+  }
+
+  stuck
 }
 
 fn crosswalk_names(phase: Phase) -> List<Name> {

@@ -27,7 +27,7 @@ test "a field that's missing, repeated or unknown is refused" {
   expect problem_with("phase=turn elapsed=1 elapsed=2") == "elapsed= is given twice"
   expect problem_with("phase=turn elapsed=1 call=elm-left")
     == "each field is KEY=VALUE, and the keys are "
-      + "phase, interval, elapsed, calls, waited, walking, next, pushed, pattern, clock"
+      + "phase, interval, elapsed, calls, waited, walking, next, pushed, pattern, clock, stuck"
   expect problem_with("phase=turn elapsed=1 calls").starts_with("calls= must be")
   expect problem_with("phase=turn elapsed=1 interval=amber")
     == "interval= must be green, yellow or red"
@@ -122,4 +122,12 @@ test "a pattern has to be in the plan, and needs a clock that's below its cycle"
   expect problem_with("{fields} pattern=<am> clock=70") == "pattern= must be a pattern's name"
   expect problem_with("{fields} pattern=am clock={each("100", "3601", "-0.1", "0.05", "")}")
     == "clock= must be {clock}"
+}
+
+test "stuck detectors are read, and there are none unless the request lists them" {
+  plan = samples.elm_oak()
+  fields = ["phase=turn", "elapsed=0", "stuck=oak-south,elm-east"]
+  expect read_snapshot(plan, fields).stuck == Set.of(["elm-east", "oak-south"])
+  expect read_snapshot(plan, ["phase=turn", "elapsed=0", "stuck=none"]).stuck.is_empty()
+  expect read_snapshot(plan, ["phase=turn", "elapsed=0"]).stuck.is_empty()
 }

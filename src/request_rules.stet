@@ -38,6 +38,13 @@ pub spec fn are_ages(ages: Map<Text, Elapsed>, listed: [Str]) -> Bool {
     }
 }
 
+// Whether `stuck` has every movement that's listed, and nothing else.
+pub spec fn are_stuck(stuck: Set<Text>, listed: [Str]) -> Bool {
+  (every item in listed { stuck.has(item) }) and every name in stuck {
+    any item in listed { item == name }
+  }
+}
+
 // Whether no two of `texts` are the same up to their first `separator`.
 pub spec fn has_no_repeats(texts: [Str], separator: Ascii) -> Bool {
   every at, text in texts {
@@ -57,7 +64,8 @@ pub spec fn is_field(word: Str) -> Bool {
       or key == "next"
       or key == "pushed"
       or key == "pattern"
-      or key == "clock")
+      or key == "clock"
+      or key == "stuck")
 }
 
 pub spec fn are_fields(words: [Str]) -> Bool {
@@ -82,6 +90,17 @@ pub spec fn is_call_list(plan: Plan, listed: [Str]) -> Bool {
   opaque
 
   has_no_repeats(listed, ':') and every item in listed { is_call(plan, item) }
+}
+
+// Whether each item is just the name of a vehicle movement, and none is listed twice.
+pub spec fn is_stuck_list(plan: Plan, listed: [Str]) -> Bool {
+  opaque
+
+  every at, item in listed {
+    (every earlier in listed[..at] { earlier != item }) and any phase in plan.phases {
+      any movement in phase.movements { movement.name == item and movement.crosswalk is none }
+    }
+  }
 }
 
 // Whether each item is one of `crosswalks`, with a time of at most `oldest`.
@@ -148,6 +167,7 @@ pub spec fn is_valid(plan: Plan, words: [Str]) -> Bool {
   elapsed = Seconds.read(elapsed_text) else return false
   interval = value(words, "interval") else "green"
   calls = value(words, "calls") else "none"
+  stuck = value(words, "stuck") else "none"
   pushed = value(words, "pushed") else "none"
   crosswalks = if interval == "green" { crosswalks_of(phase) } else { [] }
   are_fields(words)
@@ -155,6 +175,7 @@ pub spec fn is_valid(plan: Plan, words: [Str]) -> Bool {
     and 0 <= elapsed <= 1_000_000_000
     and is_time(value(words, "waited") else "0", 1_000_000_000)
     and is_call_list(plan, items(calls))
+    and is_stuck_list(plan, items(stuck))
     and (crosswalks.is_empty() or value(words, "walking") is not none)
     and is_age_list(crosswalks, elapsed, items(value(words, "walking") else "none"))
     and is_age_list(crosswalks_of(phase), 1_000_000_000, items(pushed))

@@ -17,6 +17,7 @@ pub data Snapshot {
   interval: Interval,
   elapsed: Elapsed,  // since this interval began
   calls: Map<Text, QueueSize>,  // by movement
+  stuck: Set<Text>,  // the vehicle movements whose detectors were stuck on before this green began
   waited: Elapsed,  // at least this long has passed since another phase was called
   walking: Map<Text, Elapsed>,  // by crosswalk, the time since its walk began in this green
   pushed: Map<Text, Elapsed>,  // by crosswalk of the current phase, how long its call has waited

@@ -86,11 +86,11 @@ pub fn forecast(snapshot: Snapshot) -> Forecast fails Fault {
     }
   }
 
-  // No forecast has another phase on recall wait while the current one gets a second turn.
+  // No forecast has another phase on recall, or with a stuck detector, wait while the current one
+  // gets a second turn.
   claim if succeeds {
     every target, phase in snapshot.phases {
-      if target != snapshot.current
-          and any movement in phase.movements { movement.service is :recall } {
+      if target != snapshot.current and rules.is_recalled(snapshot, phase) {
         rules.phases_between(snapshot, target).size < rules.places_ahead(snapshot, target)
       }
     }
@@ -189,7 +189,7 @@ fn skipped_phase(snapshot: Snapshot) -> Name? {
   is_repeat = snapshot.next == snapshot.current
   passed_over = snapshot.phases_passed_over()
   passed_over.first_where(
-    phase => phase.has_recall() or (is_repeat and snapshot.is_called(phase))
+    phase => snapshot.has_recall(phase) or (is_repeat and snapshot.is_called(phase))
   )?.name
 }
 
@@ -262,6 +262,10 @@ pub fn outlook(snapshot: Snapshot, target: Size, movement: Movement) -> Outlook 
 
   // No call is forgotten, and nobody is told that a red light is green.
   claim if rules.has_call(snapshot, movement) { result is not :no_call }
+  claim if movement.crosswalk is none and snapshot.stuck.has(movement.name) {
+    result is not :no_call
+  }
+
   claim if result is :green { target == snapshot.current and snapshot.interval is :green }
 
   // It's `green` just when it may go now, and otherwise `waits` just when its green is sure to

@@ -393,3 +393,39 @@ test "`stuck=` only lists the plan's vehicle movements, once each and with no co
     == "error 7 oak-walk is a crosswalk, and stuck= is only for vehicle movements\n"
   expect reply_to("{request} stuck=oak-north,oak-north") == "error 7 oak-north is listed twice\n"
 }
+
+test "a green rests while no other phase has a call, and a stuck detector is such a call" {
+  request = "ask 3 elm-oak phase=elm elapsed=60 walking=none"
+  expect reply_to(request).starts_with("ok 3\nphase elm green rests\n")
+  expect reply_to("{request} stuck={each("elm-east", "none")}") == reply_to(request)
+  expect reply_to("{request} stuck=oak-north") == late_green(3, "elm", "15.0")
+}
+
+test "a phase with a stuck detector may be chosen next, and can't be passed over" {
+  request = "ask 5 elm-oak phase=elm interval=yellow elapsed=1 stuck=elm-left,oak-south"
+  expect line_for("elm-left", "{request} next=turn")
+    == "waits earliest=5.0 likely=5.0 latest=5.0 because=elm"
+  expect line_for("oak-north", "{request} next=turn") == "no_call"
+  expect reply_to("{request} next=oak") == "error 5 phase turn should not have been skipped\n"
+}
+
+test "a stuck detector's call can wait too long, or show that a yield point was passed" {
+  expect reply_to("ask 4 elm-oak phase=elm elapsed=1 walking=none stuck=elm-left waited=200")
+    == "error 4 a call should have been served at least 86.5 seconds ago\n"
+  expect under_am(2, "clock=20 phase=elm elapsed=170 walking=none stuck=elm-left")
+    == late_green(2, "elm", "120.0")
+}
+
+test "a stuck detector brings its phase back, for the movements that go with it" {
+  expect line_for("oak-south", "ask 1 elm-oak phase=elm elapsed=10 walking=none stuck=oak-north")
+    == "waits earliest=11.0 likely=11.0 latest=57.0 because=elm"
+
+  // This walk is over, and its phase is still green.
+  var plan = samples.elm_oak()
+  plan.phases[2].movements[2].service = :with_phase
+  plans = Plans { intersections: [plan] }
+  request = "ask 1 elm-oak phase=oak elapsed=10 walking=none"
+  expect respond(plans, request.pad_end(512))?.contains("oak-walk no_call") == true
+  expect respond(plans, "{request} stuck=oak-north".pad_end(512))?.contains("oak-walk waits")
+    == true
+}

@@ -153,8 +153,11 @@ pub fn read_snapshot(plan: Plan, words: [Str]) -> Snapshot fails BadRequest {
   }
 
   if snapshot.next is some(next) {
-    prove snapshot.is_called(plan.phases[next])
-      == is_called(plan.phases[next], value(words, "calls") else "none")
+    prove snapshot.is_called(plan.phases[next]) == is_called(
+      plan.phases[next],
+      value(words, "calls") else "none",
+      value(words, "stuck") else "none",
+    )
     if interval is :green or not snapshot.is_called(plan.phases[next]) { fail :impossible_next }
   }
 

@@ -153,9 +153,11 @@ pub spec fn crosswalks_of(phase: Phase) -> [Name] {
   phase.movements.filter(movement => movement.crosswalk is not none).map(movement => movement.name)
 }
 
-pub spec fn is_called(phase: Phase, calls: Str) -> Bool {
+pub spec fn is_called(phase: Phase, calls: Str, stuck: Str) -> Bool {
   any movement in phase.movements {
-    movement.service is :recall or any item in items(calls) { item.cut(':').0 == movement.name }
+    movement.service is :recall
+      or (any item in items(calls) { item.cut(':').0 == movement.name })
+      or (movement.crosswalk is none and any item in items(stuck) { item == movement.name })
   }
 }
 
@@ -184,6 +186,8 @@ pub spec fn is_valid(plan: Plan, words: [Str]) -> Bool {
     })
     and is_pattern_and_clock(plan, value(words, "pattern"), value(words, "clock"))
     and if value(words, "next") is some(name) {
-      interval != "green" and phase_named(plan, name) is some(next) and is_called(next, calls)
+      interval != "green"
+        and phase_named(plan, name) is some(next)
+        and is_called(next, calls, stuck)
     }
 }

@@ -19,8 +19,22 @@ pub spec fn time_at(range: Range, pace: Pace) -> Seconds {
   }
 }
 
+// Only a vehicle movement has a detector that can be stuck.
+pub spec fn is_stuck(snapshot: Snapshot, movement: Movement) -> Bool {
+  movement.crosswalk is none and snapshot.stuck.has(movement.name)
+}
+
+// A stuck movement counts as being on recall.
+pub spec fn is_on_recall(snapshot: Snapshot, movement: Movement) -> Bool {
+  movement.service is :recall or is_stuck(snapshot, movement)
+}
+
+pub spec fn is_recalled(snapshot: Snapshot, phase: Phase) -> Bool {
+  any movement in phase.movements { is_on_recall(snapshot, movement) }
+}
+
 pub spec fn has_call(snapshot: Snapshot, movement: Movement) -> Bool {
-  movement.service is :recall or snapshot.calls.has(movement.name)
+  is_on_recall(snapshot, movement) or snapshot.calls.has(movement.name)
 }
 
 pub spec fn is_called(snapshot: Snapshot, phase: Phase) -> Bool {
@@ -51,7 +65,7 @@ pub spec fn is_promised(snapshot: Snapshot, target: Size, movement: Movement) ->
   movement.service is :with_phase
     and not rests_in(snapshot, target)
     and any neighbor in phase.movements {
-      neighbor.service is :recall
+      is_on_recall(snapshot, neighbor)
         or (has_call(snapshot, neighbor) and not shows_green(snapshot, target, neighbor))
     }
 }
@@ -334,11 +348,11 @@ pub spec fn call_is_overdue(snapshot: Snapshot, grace: Seconds) -> Bool {
 
 // How long the current green is known to have kept another phase waiting.
 pub spec fn time_contested(snapshot: Snapshot) -> Seconds {
-  is_recalled = any at, phase in snapshot.phases {
-    at != snapshot.current and any movement in phase.movements { movement.service is :recall }
+  another_is_recalled = any at, phase in snapshot.phases {
+    at != snapshot.current and is_recalled(snapshot, phase)
   }
 
-  if is_recalled { snapshot.elapsed } else { min(snapshot.waited, snapshot.elapsed) }
+  if another_is_recalled { snapshot.elapsed } else { min(snapshot.waited, snapshot.elapsed) }
 }
 
 // Whether a crossing is under way, and still would be if it had begun while the plan allowed that.
@@ -423,9 +437,8 @@ pub spec fn places_ahead(snapshot: Snapshot, phase: Int) -> Int {
 pub spec fn is_skipped(snapshot: Snapshot, at: Int) -> Bool {
   next = snapshot.next else return false
   phase = snapshot.phases.get(at) else return false
-  is_recalled = any movement in phase.movements { movement.service is :recall }
   places_ahead(snapshot, at) < places_ahead(snapshot, next)
-    and (is_recalled or (next == snapshot.current and is_called(snapshot, phase)))
+    and (is_recalled(snapshot, phase) or (next == snapshot.current and is_called(snapshot, phase)))
 }
 
 pub spec fn any_phase_is_skipped(snapshot: Snapshot) -> Bool {

@@ -31,8 +31,21 @@ pub data Snapshot {
 
 pub fn Snapshot.current_phase(self) -> read Phase { @phases[@current] }
 
+fn Snapshot.is_stuck(self, movement: Movement) -> Bool {
+  movement.crosswalk is none and @stuck.has(movement.name)
+}
+
+// A detector that's stuck on is always calling, whatever its movement's own service.
+fn Snapshot.is_on_recall(self, movement: Movement) -> Bool {
+  movement.service is :recall or @is_stuck(movement)
+}
+
+pub fn Snapshot.has_recall(self, phase: Phase) -> Bool {
+  phase.movements.any(movement => @is_on_recall(movement))
+}
+
 pub fn Snapshot.has_call(self, movement: Movement) -> Bool {
-  movement.service is :recall or @calls.has(movement.name)
+  @is_on_recall(movement) or @calls.has(movement.name)
 }
 
 pub fn Snapshot.is_called(self, phase: Phase) -> Bool {
@@ -59,7 +72,7 @@ pub fn Snapshot.will_start(self, phase: Size) -> Bool {
 
   if not @is_green(phase) { return @is_called(@phases[phase]) }
   not @is_resting() and @phases[phase].movements.any(movement => {
-    movement.service is :recall or (@has_call(movement) and not @may_go(movement))
+    @is_on_recall(movement) or (@has_call(movement) and not @may_go(movement))
   })
 }
 
@@ -89,7 +102,7 @@ pub fn Snapshot.is_resting(self) -> Bool { @interval is :green and not @has_othe
 
 pub fn Snapshot.has_other_call(self) -> Bool { @any_other_phase(phase => @is_called(phase)) }
 
-pub fn Snapshot.has_other_recall(self) -> Bool { @any_other_phase(phase => phase.has_recall()) }
+pub fn Snapshot.has_other_recall(self) -> Bool { @any_other_phase(phase => @has_recall(phase)) }
 
 fn Snapshot.any_other_phase(self, test: fn(Phase) -> Bool) -> Bool {
   @phases[..@current].any(test) or @phases[@current + 1..].any(test)

@@ -200,8 +200,8 @@ pub fn outlook(snapshot: Snapshot, target: Size, movement: Movement) -> Outlook 
   proved require timing.overrun(snapshot) <= 0, pattern_rules.is_in_step(snapshot)
 
   // The earliest time is exactly what the minimum greens, crossings and clearances add up to, with
-  // any wait for a yield point. A crosswalk whose phase is resting only waits until its walk is
-  // due.
+  // any wait for a yield point or for a stuck detector's maximum. A crosswalk whose phase is
+  // resting only waits until its walk is due.
   claim if result is :waits(wait) {
     wait.time.earliest
       == if rules.rests_in(snapshot, target) {

@@ -291,12 +291,14 @@ test "any other fault is reported ahead of being out of step" {
     == "error 6 phase elm should not have been skipped\n"
 }
 
-// A line of the reply under am, from `start` on, with its three times written as in 1.0/2.0/3.0.
-fn am_line(start: Str, fields: Str) -> Text {
-  reply = under_am(1, fields)
+// A line of the reply, from `start` on, with its three times written as in 1.0/2.0/3.0.
+fn times_in(start: Str, request: Str) -> Text {
+  reply = reply_to(request)
   line = reply.lines().filter_map(line => line.cut_text("{start} earliest=").1).first()
   (line else return reply).replace(" likely=", "/").replace(" latest=", "/")
 }
+
+fn am_line(start: Str, fields: Str) -> Text { times_in(start, "ask 1 elm-oak pattern=am {fields}") }
 
 fn am_wait(movement: Str, fields: Str) -> Text { am_line("{movement} waits", fields) }
 
@@ -428,4 +430,75 @@ test "a stuck detector brings its phase back, for the movements that go with it"
   expect respond(plans, request.pad_end(512))?.contains("oak-walk no_call") == true
   expect respond(plans, "{request} stuck=oak-north".pad_end(512))?.contains("oak-walk waits")
     == true
+}
+
+test "a phase with a stuck detector comes up, and takes its maximum green" {
+  expect reply_to("ask 1 elm-oak phase=elm elapsed=10 walking=none calls=oak-north stuck=elm-left")
+    == """
+      ok 1
+      phase elm green ends earliest=5.0 likely=5.0 latest=35.0
+      movement elm-east green
+      movement elm-west green
+      movement elm-walk no_call
+      movement elm-left waits earliest=11.0 likely=11.0 latest=41.0 because=elm
+      movement oak-north waits earliest=27.0 likely=27.0 latest=57.0 because=turn
+      movement oak-south waits earliest=27.0 likely=27.0 latest=57.0 because=turn
+      movement oak-walk no_call
+
+      """
+
+  request = "ask 2 elm-oak phase=turn stuck=elm-left interval=red elapsed=0.5"
+  expect times_in("elm-left waits", request) == "21.5/21.5/81.0 because=elm"
+}
+
+test "a stuck detector holds the current green until its maximum, and no longer" {
+  request = "ask 2 elm-oak phase=turn stuck=elm-left"
+  expect times_in("green ends", "{request} elapsed=3") == "9.0/9.0/9.0"
+  expect times_in("elm-east waits", "{request} elapsed=3") == "13.0/13.0/42.5 because=turn"
+  expect reply_to("{request} elapsed=3 calls={each("elm-left", "elm-left:9999")}")
+    == reply_to("{request} elapsed=3")
+  expect times_in("green ends", "{request} elapsed=12") == "0.0/0.0/0.0"
+  expect reply_to("{request} elapsed=12.1") == late_green(2, "turn", "0.1")
+}
+
+test "a stuck green's maximum counts from another phase's call, which may be older than it's said" {
+  request = "ask 4 elm-oak phase=elm walking=none calls=oak-north stuck=elm-east"
+  expect times_in("green ends", "{request} elapsed=20 waited=20") == "25.0/25.0/25.0"
+  expect times_in("oak-north waits", "{request} elapsed=20 waited=20")
+    == "31.0/31.0/47.0 because=elm"
+
+  expect times_in("green ends", "{request} elapsed=20 waited=5") == "25.0/40.0/40.0"
+  expect times_in("green ends", "{request} elapsed=20") == "25.0/45.0/45.0"
+  expect times_in("green ends", "{request} elapsed=600 waited=5") == "0.0/40.0/40.0"
+}
+
+test "each phase with a stuck detector adds its maximum to a wait" {
+  request = "ask 5 elm-oak phase=elm interval=yellow elapsed=1 stuck=elm-left,oak-south next=turn"
+  expect times_in("oak-south waits", request) == "21.0/21.0/21.0 because=turn"
+  expect times_in("elm-east waits", request) == "46.5/46.5/50.5 because=oak"
+}
+
+// Oak's crossing takes 24 seconds, and its maximum green is 20.
+test "a crossing still outlasts a stuck detector's maximum" {
+  request = "ask 1 elm-oak stuck=oak-north"
+  expect times_in("green ends", "{request} phase=oak elapsed=4 walking=oak-walk:4")
+    == "20.0/20.0/20.0"
+  expect times_in("elm-east waits", "{request} phase=turn interval=red elapsed=1 calls=oak-walk")
+    == "29.5/29.5/29.5 because=oak"
+}
+
+test "under a pattern, a stuck detector holds a green until its maximum or its force-off" {
+  request = "ask 6 elm-oak pattern=am phase=oak elapsed=4 walking=none stuck=oak-north"
+  expect times_in("green ends", "{request} clock=10") == "16.0/16.0/16.0"
+  expect times_in("elm-east waits", "{request} clock=10") == "21.5/21.5/21.5 because=oak"
+  expect times_in("green ends", "{request} clock=40") == "4.5/4.5/4.5"
+
+  // Turn's force-off leaves it 10 seconds of its 12.
+  fields = "clock=6 phase=elm interval=red elapsed=2 calls=oak-north stuck=elm-left"
+  expect am_wait("oak-north", fields) == "14.0/14.0/14.0 because=turn"
+}
+
+test "no stuck detector extends a coordinated green" {
+  fields = "clock=99 phase=elm elapsed=20 walking=none calls=oak-north"
+  expect under_am(1, "{fields} stuck=elm-east") == under_am(1, fields)
 }

@@ -24,6 +24,10 @@ pub spec fn is_stuck(snapshot: Snapshot, movement: Movement) -> Bool {
   movement.crosswalk is none and snapshot.stuck.has(movement.name)
 }
 
+pub spec fn has_stuck_detector(snapshot: Snapshot, phase: Phase) -> Bool {
+  any movement in phase.movements { is_stuck(snapshot, movement) }
+}
+
 // A stuck movement counts as being on recall.
 pub spec fn is_on_recall(snapshot: Snapshot, movement: Movement) -> Bool {
   movement.service is :recall or is_stuck(snapshot, movement)
@@ -118,34 +122,49 @@ pub spec fn crossings_left(snapshot: Snapshot) -> Seconds {
   longest(movements.map(movement => crossing_left(snapshot, movement)))
 }
 
-// The least that's left of the current interval.
+// The least that's left of the current interval. A stuck detector holds a green until its maximum,
+// which may have been counting since that green began.
 pub spec fn earliest_end(snapshot: Snapshot) -> Seconds {
   phase = snapshot.phases[snapshot.current]
   match snapshot.interval {
     :green if is_coordinated(snapshot, snapshot.current) => until_yield(snapshot, from: 0)
+    :green if has_stuck_detector(snapshot, phase) =>
+      held_to_clock(snapshot, max(phase.max_green - snapshot.elapsed, crossings_left(snapshot)))
     :green => max(phase.min_green - snapshot.elapsed, crossings_left(snapshot))
     :yellow => phase.yellow - snapshot.elapsed
     :red => phase.red_clearance - snapshot.elapsed
   }
 }
 
-// The time that the current phase still needs for its minimum green, its crossings and both
-// clearances.
+// The time that the current phase still needs for that, and for both clearances.
 pub spec fn protected_now(snapshot: Snapshot) -> Seconds {
   earliest_end(snapshot) + clearances_to_come(snapshot)
 }
 
-// The same for a phase that's still to come. It needs none if it can be skipped.
+// The time that a phase that's still to come needs for its minimum green, its crossings and both
+// clearances. It needs none if it can be skipped.
 pub spec fn protected_turn(snapshot: Snapshot, phase: Phase) -> Seconds {
   if not is_called(snapshot, phase) { return 0 }
   crossings = longest(phase.movements.map(movement => crossing_due(snapshot, movement)))
   max(phase.min_green, crossings) + phase.yellow + phase.red_clearance
 }
 
-// All the time that has to pass before `target` next turns green.
+// The part of the wait for `target` that no pattern can cut short.
 pub spec fn protected_wait(snapshot: Snapshot, target: Size) -> Seconds {
   protected_now(snapshot)
     + phases_between(snapshot, target).sum(phase => protected_turn(snapshot, phase))
+}
+
+// A stuck detector adds to a turn, by holding its green until the maximum.
+pub spec fn earliest_turn(snapshot: Snapshot, phase: Phase) -> Seconds {
+  if not has_stuck_detector(snapshot, phase) { return protected_turn(snapshot, phase) }
+  max(phase.max_green + phase.yellow + phase.red_clearance, protected_turn(snapshot, phase))
+}
+
+// All the time that has to pass before `target` next turns green, if there's no pattern.
+pub spec fn earliest_wait(snapshot: Snapshot, target: Size) -> Seconds {
+  protected_now(snapshot)
+    + phases_between(snapshot, target).sum(phase => earliest_turn(snapshot, phase))
 }
 
 // In a resting phase, a walk only waits for its own last crossing, unless a pattern puts it off.
@@ -247,6 +266,7 @@ pub spec fn extensions(snapshot: Snapshot, phase: Phase) -> Seconds {
 pub spec fn likely_end(snapshot: Snapshot) -> Seconds {
   if snapshot.interval is not :green { return earliest_end(snapshot) }
   phase = snapshot.phases[snapshot.current]
+  if has_stuck_detector(snapshot, phase) { return latest_end(snapshot) }
   wanted = max(phase.min_green - snapshot.elapsed, 0) + extensions(snapshot, phase)
   allowed = min(wanted, phase.max_green - time_contested(snapshot))
   held_to_clock(snapshot, max(allowed, crossings_left(snapshot)))
@@ -259,7 +279,7 @@ pub spec fn likely_now(snapshot: Snapshot) -> Seconds {
 pub spec fn likely_turn(snapshot: Snapshot, phase: Phase) -> Seconds {
   if not is_called(snapshot, phase) { return 0 }
   vehicles = min(phase.min_green + extensions(snapshot, phase), phase.max_green)
-  max(vehicles + phase.yellow + phase.red_clearance, protected_turn(snapshot, phase))
+  max(vehicles + phase.yellow + phase.red_clearance, earliest_turn(snapshot, phase))
 }
 
 pub spec fn likely_wait(snapshot: Snapshot, target: Size) -> Seconds {
@@ -276,7 +296,7 @@ pub spec fn rest_of_turn(snapshot: Snapshot, pace: Pace) -> Seconds {
 
 pub spec fn turn(snapshot: Snapshot, pace: Pace, phase: Phase) -> Seconds {
   match pace {
-    :earliest => protected_turn(snapshot, phase)
+    :earliest => earliest_turn(snapshot, phase)
     :likely => likely_turn(snapshot, phase)
     :latest => longest_turn(phase)
   }
@@ -286,7 +306,7 @@ pub spec fn turn(snapshot: Snapshot, pace: Pace, phase: Phase) -> Seconds {
 pub spec fn wait(snapshot: Snapshot, pace: Pace, target: Size) -> Seconds {
   if snapshot.schedule is not none { return wait_on_clock(snapshot, pace, target) }
   match pace {
-    :earliest => protected_wait(snapshot, target)
+    :earliest => earliest_wait(snapshot, target)
     :likely => likely_wait(snapshot, target)
     :latest => longest_wait(snapshot, target)
   }

@@ -35,6 +35,10 @@ fn Snapshot.is_stuck(self, movement: Movement) -> Bool {
   movement.crosswalk is none and @stuck.has(movement.name)
 }
 
+pub fn Snapshot.has_stuck_detector(self, phase: Phase) -> Bool {
+  phase.movements.any(movement => @is_stuck(movement))
+}
+
 // A detector that's stuck on is always calling, whatever its movement's own service.
 fn Snapshot.is_on_recall(self, movement: Movement) -> Bool {
   movement.service is :recall or @is_stuck(movement)

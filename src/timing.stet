@@ -70,9 +70,17 @@ pub fn interval_left(snapshot: Snapshot) -> Range {
 fn green_left(snapshot: Snapshot) -> Range {
   proved require snapshot.interval is :green, pattern_rules.is_in_step(snapshot)
 
-  minimum = minimum_left(snapshot)
-  wanted = minimum + extensions(snapshot, snapshot.current_phase())
-  left = Range.of_green(with_crossings(snapshot, minimum), wanted, max_green_left(snapshot))
+  phase = snapshot.current_phase()
+  limit = max_green_left(snapshot)
+  (least, wanted) = if snapshot.has_stuck_detector(phase) {
+    // `waited=` may be understated, so the maximum may have been counting since the green began.
+    (max(phase.max_green - snapshot.elapsed, 0), limit)
+  } else {
+    minimum = minimum_left(snapshot)
+    (minimum, minimum + extensions(snapshot, phase))
+  }
+
+  left = Range.of_green(with_crossings(snapshot, least), wanted, limit)
   schedule = snapshot.schedule else return left
   force_off = schedule.until_force_off(snapshot.current, snapshot.clock)
   schedule.hold_to(snapshot.current, left, force_off)
@@ -146,7 +154,7 @@ pub fn turn_end(snapshot: Snapshot, at: Size, start: Range) -> Range {
 // The time that a phase will take when it next comes up, from its green to the end of its
 // clearance, if no pattern holds it or cuts it short.
 fn turn(snapshot: Snapshot, phase: Phase) -> Range {
-  claim result.earliest == rules.protected_turn(snapshot, phase)
+  claim result.earliest == rules.earliest_turn(snapshot, phase)
   claim result.likely == rules.likely_turn(snapshot, phase)
   claim result.latest == rules.longest_turn(phase)
 
@@ -160,11 +168,13 @@ fn turn(snapshot: Snapshot, phase: Phase) -> Range {
   // It's likely to be skipped, but a call may still arrive in time.
   if not snapshot.is_called(phase) { return Range.up_to(longest_turn(phase)) }
 
-  var required: Seconds = phase.min_green
+  // A stuck detector never stops extending its green.
+  least = if snapshot.has_stuck_detector(phase) { phase.max_green } else { phase.min_green }
+  var required: Seconds = least
   for at, movement in phase.movements {
-    // So far, it's the minimum green or the longest crossing that's due.
+    // So far, it's that green or the longest crossing that's due.
     invariant required == max(
-      phase.min_green,
+      least,
       rules.longest(phase.movements[..at].map(each => rules.crossing_due(snapshot, each))),
     )
 

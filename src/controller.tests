@@ -8,6 +8,7 @@ pub type Controller {
   plan: Plan,
   chooses_early: Bool,  // whether it picks the next phase as the green ends, or after the clearance
   pattern: Pattern?,
+  stuck: List<Text>,  // the movements whose detectors always sense a vehicle
   clock: Seconds = 0,
   current: Size = 0,
   light: Light = :green,
@@ -22,8 +23,9 @@ pub type Controller {
 }
 
 // It runs the plan's first pattern, if there is one, from the start of the coordinated split.
-pub fn Controller.new(plan: Plan, chooses_early: Bool) -> Controller {
-  var controller = Controller { plan, chooses_early, pattern: plan.patterns.first() }, first = 0
+pub fn Controller.new(plan: Plan, chooses_early: Bool, stuck: List<Text> = []) -> Controller {
+  var controller = Controller { plan, chooses_early, pattern: plan.patterns.first(), stuck }
+  var first = 0
   if plan.patterns.first() is some(pattern) {
     first = controller.coordinated(pattern)
     phase = plan.phases[first]
@@ -44,6 +46,12 @@ pub fn Controller.call(edit self, movement: Movement) { @calls.increment(movemen
 // From now on, each vehicle that's waiting extends its green once, when the minimum is over.
 pub fn Controller.drain_queues(edit self) { @queue_time = 0 }
 
+// Takes another phase's call, if there is one, to have been waiting since this green began.
+pub fn Controller.backdate_call(edit self) {
+  @run_max_timer()
+  if @max_timer is not none { @max_timer = @elapsed }
+}
+
 pub fn Controller.phase_name(self) -> Text { @phase().name }
 
 // How far the current phase's longest crossing outlasts its maximum green, if it does.
@@ -53,7 +61,11 @@ pub fn Controller.crossing_past_maximum(self) -> Seconds {
 }
 
 pub fn Controller.has_call(self, movement: Movement) -> Bool {
-  movement.service is :recall or @calls.has(movement.name)
+  movement.service is :recall or @stuck.has(movement.name) or @calls.has(movement.name)
+}
+
+pub fn Controller.is_held_by_detector(self) -> Bool {
+  @phase().movements.any(movement => @stuck.has(movement.name))
 }
 
 pub fn Controller.shows_green(self, movement: Movement) -> Bool {
@@ -75,6 +87,7 @@ pub fn Controller.report(self, is_complete: Bool) -> Text {
   fields.add(" calls={list_or_none(calls)} walking={list_or_none(walks)}")
   if is_complete and @oldest_wait() is some(time) { fields.add(" waited={time}") }
   if is_complete { fields.add(" pushed={list_or_none(@pushes())}") }
+  if not @stuck.is_empty() { fields.add(" stuck={@stuck.join(",")}") }
   if @next is some(next) { fields.add(" next={@plan.phases[next].name}") }
   if @pattern is some(pattern) { fields.add(" pattern={pattern.name} clock={@clock}") }
   fields
@@ -197,7 +210,7 @@ fn Controller.green_is_over(self, vehicles_keep_coming: Bool) -> Bool {
   }
 
   if @green_is_needed() { return false }
-  is_extended = vehicles_keep_coming or (@queue_time else 0) > 0
+  is_extended = @is_held_by_detector() or vehicles_keep_coming or (@queue_time else 0) > 0
   not is_extended or timer >= @phase().max_green
 }
 

@@ -4,8 +4,8 @@
 import ./pattern_rules { force_off, is_coordinated, is_in_step, until_yield }
 import ./plan { Movement, Seconds }
 import ./rules {
-  another_is_called, crossings_left, has_call, is_called, places_ahead, shows_green, time_contested,
-  until_walk,
+  another_is_called, crossings_left, has_call, has_stuck_detector, is_called, places_ahead,
+  shows_green, time_contested, until_walk,
 }
 import ./snapshot { Snapshot }
 
@@ -72,10 +72,11 @@ pub spec fn time_between(before: Snapshot, after: Snapshot) -> Seconds {
   if after.interval == before.interval { after.elapsed - before.elapsed } else { 0 }
 }
 
-// One step of a run. Any new calls may arrive as it ends.
+// One step of a run. Any new calls may arrive as it ends, but no detector sticks or comes free.
 pub spec fn may_follow(before: Snapshot, after: Snapshot) -> Bool {
   phase = before.phases[before.current]
   after.phases == before.phases
+    and after.stuck == before.stuck
     and keeps_clock(before, after)
     and keeps_calls(before, after)
     and time_between(before, after) >= 0
@@ -88,6 +89,7 @@ pub spec fn may_follow(before: Snapshot, after: Snapshot) -> Bool {
         and before.elapsed >= phase.min_green
         and crossings_left(before) == 0
         and (not is_coordinated(before, before.current) or before.clock == 0)
+        and (not has_stuck_detector(before, phase) or is_at_limit(before))
         and clears(before, after)
       (:yellow, :yellow) => after.elapsed <= phase.yellow and clears(before, after)
       (:yellow, :red) => before.elapsed == phase.yellow and clears(before, after)
@@ -131,6 +133,13 @@ pub spec fn extends(before: Snapshot, after: Snapshot) -> Bool {
         }
     }
     and every movement in phase.movements { walk_goes_on(before, after, movement) }
+}
+
+// Whether no vehicle can extend the current green any further.
+pub spec fn is_at_limit(snapshot: Snapshot) -> Bool {
+  time_contested(snapshot) >= snapshot.phases[snapshot.current].max_green
+    or (snapshot.schedule is some(schedule)
+      and snapshot.clock == force_off(schedule, snapshot.current))
 }
 
 // While no other phase waits, a walk that's called begins as soon as its last crossing is over,

@@ -44,3 +44,16 @@ test "a signal that breaks its pattern isn't taken for one that follows it" {
   after = request.read_snapshot(plan, "pattern=am {second}".words().list())
   claim keeps_to_pattern(before) and not may_follow(before, after)
 }
+
+test "a stuck detector stays so, and its green only ends at the maximum" {
+  plan = samples.elm_oak()
+  yellow = request.read_snapshot(
+    plan,
+    "phase=turn interval=yellow elapsed=0 stuck=elm-left".words().list(),
+  )
+  early = request.read_snapshot(plan, ["phase=turn", "elapsed=11.9", "stuck=elm-left"])
+  on_time = request.read_snapshot(plan, ["phase=turn", "elapsed=12", "stuck=elm-left"])
+  freed = request.read_snapshot(plan, ["phase=turn", "elapsed=12"])
+  claim may_follow(on_time, yellow) and not may_follow(early, yellow)
+  claim may_follow(early, on_time) and not may_follow(early, freed)
+}

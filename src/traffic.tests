@@ -71,6 +71,18 @@ fn each_kind_of_plan(edit rng: Rng) -> Plan {
   plan
 }
 
+// A test that calls this runs once with sound detectors, and once with about half of them stuck.
+fn each_kind_of_controller(edit rng: Rng, plan: Plan) -> Controller {
+  var stuck = List<Text>()
+  if each(false, true) {
+    for movement in plan.phases.flat_map(phase => copy phase.movements) {
+      if movement.crosswalk is none and rng.below(2) == 0 { stuck.push(movement.name) }
+    }
+  }
+
+  Controller(plan, chooses_early: rng.below(2) == 0, stuck)
+}
+
 type Event = interval_ends | green(Movement)
 
 // The bounds are counted from the start of the run.
@@ -149,7 +161,7 @@ test "whatever traffic arrives, every change comes between its earliest and late
   set_time_limit(120s)
   var rng = random.new(seed)
   plans = Plans { intersections: [each_kind_of_plan(edit rng)] }
-  var controller = Controller(plans.intersections[0], rng.below(2) == 0)
+  var controller = each_kind_of_controller(edit rng, plans.intersections[0])
   var promises = List<Promise>()
   rarity = [3, 20, 80][rng.below(3)]
   for tick in 0..120 {
@@ -176,7 +188,7 @@ test "the model controller only does what the proofs allow a signal to do" (seed
   set_time_limit(120s)
   var rng = random.new(seed)
   plan = each_kind_of_plan(edit rng)
-  var controller = Controller(plan, rng.below(2) == 0), reports = List<Text>()
+  var controller = each_kind_of_controller(edit rng, plan), reports = List<Text>()
   rarity = [3, 20, 80][rng.below(3)]
   for _ in 0..60 {
     for _ in 0..2 {
@@ -213,7 +225,7 @@ fn time_until(event: Event, take controller: Controller, rush_after: Seconds?) -
 }
 
 fn random_moment(edit rng: Rng, plan: Plan) -> Controller {
-  var controller = Controller(plan, rng.below(2) == 0)
+  var controller = each_kind_of_controller(edit rng, plan)
   rarity = [3, 20, 80][rng.below(3)]
   for _ in 0..rng.below(60) {
     _ = controller.decide(vehicles_keep_coming: rng.below(4) > 0)
@@ -231,8 +243,13 @@ test "empty streets reach the earliest time, and full ones reach the latest" (se
   controller = random_moment(edit rng, plans.intersections[0])
   promises = ask(plans, controller, 0, is_complete: true)
   is_resting = not promises.any(promise => promise.event is :interval_ends)
+
+  // A green that a stuck detector holds ends soonest if its maximum has counted from its start. The
+  // report can't rule that out, since `waited=` may be understated.
+  var soonest = copy controller
+  if controller.is_held_by_detector() { soonest.backdate_call() }
   for promise in promises {
-    expect time_until(promise.event, controller, rush_after: none) == promise.earliest
+    expect time_until(promise.event, soonest, rush_after: none) == promise.earliest
 
     // A walk in a resting green waits longest if the rush begins just as it's due. With no pattern,
     // its latest time allows for the phase's longest crossing, though the green may then end at its
@@ -300,12 +317,12 @@ test "draining the queues takes the likely time, and the blamed phase takes most
 // a forecast, and this returns the longest wait that one of them gave.
 fn longest_wait_in_rush(
   plan: Plan,
-  chooses_early: Bool,
+  take controller: Controller,
   rush_after: Seconds,
   ticks: Int,
 ) -> Seconds {
   plans = Plans { intersections: [plan] }
-  var controller = Controller(plan, chooses_early), longest: Seconds = 0
+  var longest: Seconds = 0
   for tick in 0..ticks {
     now = Seconds.units(tick)
     controller.call(plan.phases[0].movements[0])
@@ -323,7 +340,8 @@ test "a signal that follows its plan isn't overdue, even when a rush follows a r
   set_time_limit(120s)
   var rng = random.new(seed)
   plan = each_kind_of_plan(edit rng)
-  _ = longest_wait_in_rush(plan, rng.below(2) == 0, tenths(edit rng, 0, 10), ticks: 80)
+  controller = each_kind_of_controller(edit rng, plan)
+  _ = longest_wait_in_rush(plan, controller, tenths(edit rng, 0, 10), ticks: 80)
 }
 
 test "a signal that follows its plan can keep a call waiting for exactly the limit" {
@@ -342,7 +360,8 @@ test "a signal that follows its plan can keep a call waiting for exactly the lim
   plan = Plan { name: "x", phases: [phase, Phase { ..phase, name: "p1", movements: [cars] }] }
 
   // That's the whole flashing clearance, and then two turns of 4 seconds.
-  expect longest_wait_in_rush(plan, each(false, true), rush_after: 2, ticks: 120) == 9.5
+  controller = Controller(plan, each(false, true))
+  expect longest_wait_in_rush(plan, controller, rush_after: 2, ticks: 120) == 9.5
 }
 
 // Only the first phase has any calls, so it rests. Its controller stops acting partway through.

@@ -216,6 +216,11 @@ pub fn outlook(snapshot: Snapshot, target: Size, movement: Movement) -> Outlook 
     wait.time.earliest >= rules.protected_wait(snapshot, target)
   }
 
+  // And it skips no phase with a stuck detector. Only a pattern can deny one its maximum green.
+  claim if result is :waits(wait) and not rules.rests_in(snapshot, target) {
+    wait.time.earliest >= rules.stuck_wait(snapshot, target)
+  }
+
   // The likely time adds the extensions for the vehicles that are waiting now.
   claim if result is :waits(wait) {
     wait.time.likely
@@ -326,6 +331,7 @@ fn wait_for_phase(snapshot: Snapshot, target: Size) -> Wait {
   }
 
   claim result.time.earliest >= rules.protected_wait(snapshot, target)
+  claim result.time.earliest >= rules.stuck_wait(snapshot, target)
   claim if snapshot.next is none or snapshot.interval is not :green {
     not rules.is_past_wait_limit(snapshot, result.time.latest)
   }

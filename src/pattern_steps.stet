@@ -307,5 +307,5 @@ proof fn resting_walk_counts_down(
 
 proof fn another_takes_time(snapshot: Snapshot) {
   require another_is_called(snapshot), snapshot.next is none
-  claim protected_turns(snapshot, phases_between(snapshot, snapshot.current)) > 0
+  claim phases_between(snapshot, snapshot.current).sum(phase => protected_turn(snapshot, phase)) > 0
 }

@@ -167,6 +167,14 @@ pub spec fn earliest_wait(snapshot: Snapshot, target: Size) -> Seconds {
     + phases_between(snapshot, target).sum(phase => earliest_turn(snapshot, phase))
 }
 
+// The least that the phases with stuck detectors add to the wait for `target`, whoever has a call.
+pub spec fn stuck_wait(snapshot: Snapshot, target: Size) -> Seconds {
+  phases_between(snapshot, target).sum(phase => {
+    green = if snapshot.schedule is none { phase.max_green } else { phase.min_green }
+    if has_stuck_detector(snapshot, phase) { green + phase.yellow + phase.red_clearance } else { 0 }
+  })
+}
+
 // In a resting phase, a walk only waits for its own last crossing, unless a pattern puts it off.
 pub spec fn until_walk(snapshot: Snapshot, movement: Movement) -> Seconds {
   walk_start(snapshot, movement, ready: crossing_left(snapshot, movement))

@@ -8,18 +8,18 @@ import ./pattern_proofs {
   wait_fits, walk_waits_in_limit,
 }
 import ./pattern_rules {
-  clock_after, clock_when_clear, first_to_come, following, green_can_end, is_coordinated,
+  clock_after, clock_when_clear, first_to_come, following, force_off, green_can_end, is_coordinated,
   is_in_step, is_laid_out, is_out_of_step, longest_absence, reading, steps, turn_on_clock,
   turns_on_clock, until_yield, walk_start,
 }
 import ./plan { Movement, Phase, Seconds }
 import ./rules {
   Pace, another_is_called, any_phase_is_skipped, any_walk_is_overdue, call_is_overdue,
-  crossing_left, crossings_left, earliest_green, guaranteed_green, has_call, interval_is_overdue,
-  is_called, is_past_wait_limit, is_promised, latest_end, latest_green, longest_cycle,
-  longest_green, longest_wait, phases_between, phases_from, protected_now, protected_turn,
-  rest_of_turn, rests_in, shows_green, time_contested, time_wanted, turn, until_walk, wait,
-  walk_is_overdue, whole_crossing,
+  crossing_left, crossings_left, earliest_end, earliest_green, earliest_turn, guaranteed_green,
+  has_call, has_stuck_detector, interval_is_overdue, is_called, is_past_wait_limit, is_promised,
+  latest_end, latest_green, longest_cycle, longest_green, longest_wait, phases_between, phases_from,
+  protected_now, protected_turn, rest_of_turn, rests_in, shows_green, time_contested, time_wanted,
+  turn, until_walk, wait, walk_is_overdue, whole_crossing,
 }
 import ./signal_rules {
   are_true_pushes, comes_next, describes, duration, follows_plan, is_called_throughout,
@@ -442,8 +442,8 @@ proof fn earliest_never_jumps(before: Snapshot, after: Snapshot, target: Size, m
   }
 }
 
-spec fn protected_turns(snapshot: Snapshot, phases: [Phase]) -> Seconds {
-  phases.sum(phase => protected_turn(snapshot, phase))
+spec fn earliest_turns(snapshot: Snapshot, phases: [Phase]) -> Seconds {
+  phases.sum(phase => earliest_turn(snapshot, phase))
 }
 
 // No call for a phase that's still to come is dropped, so none of those turns gets shorter.
@@ -453,25 +453,22 @@ proof fn calls_only_add_time(before: Snapshot, after: Snapshot, target: Size) {
   require before.interval is not :green or before.next is none
 
   spec ahead = phases_between(after, target)
-  claim every phase in ahead {
-    protected_turn(before, phase) <= protected_turn(after, phase)
-  }
+  claim every phase in ahead { earliest_turn(before, phase) <= earliest_turn(after, phase) }
 
-  claim protected_turns(before, ahead) <= protected_turns(after, ahead)
+  claim earliest_turns(before, ahead) <= earliest_turns(after, ahead)
 
-  prove every phase in ahead {
-    protected_turn(before, phase) <= protected_turn(after, phase)
-  } by {
+  prove every phase in ahead { earliest_turn(before, phase) <= earliest_turn(after, phase) } by {
     turn_grows_with_calls(before, after, phase)
   }
 }
 
 proof fn turn_grows_with_calls(before: Snapshot, after: Snapshot, phase: Phase) {
+  require after.stuck == before.stuck
   require every movement in phase.movements {
     if has_call(before, movement) { has_call(after, movement) }
   }
 
-  claim protected_turn(before, phase) <= protected_turn(after, phase)
+  claim earliest_turn(before, phase) <= earliest_turn(after, phase)
 }
 
 proof fn crossings_count_down(before: Snapshot, after: Snapshot) {
@@ -496,10 +493,15 @@ proof fn green_fits_in_longest(snapshot: Snapshot) {
   }
 }
 
+// Only a force-off can leave a new green less, and then only of a stuck detector's maximum.
 proof fn green_has_what_was_owed(before: Snapshot, after: Snapshot) {
   require may_follow(before, after), before.interval is :red, after.interval is :green
   claim if not is_coordinated(after, after.current) {
-    protected_now(after) >= protected_turn(before, after.phases[after.current])
+    phase = after.phases[after.current]
+    protected_now(after) >= earliest_turn(before, phase)
+      or (has_stuck_detector(after, phase)
+        and after.schedule is some(schedule)
+        and after.clock + earliest_end(after) == force_off(schedule, after.current))
   }
 }
 
@@ -521,7 +523,7 @@ proof fn skips_only_uncalled(snapshot: Snapshot, chosen: Size, target: Size) {
   claim longest_cycle(phases_between(snapshot, target))
     >= longest_cycle(phases_from(snapshot.phases, chosen, target))
   claim every phase in skipped { not is_called(snapshot, phase) }
-  claim protected_turns(snapshot, skipped) == 0
-  claim protected_turns(snapshot, phases_between(snapshot, target))
-    == protected_turns(snapshot, phases_from(snapshot.phases, chosen, target))
+  claim earliest_turns(snapshot, skipped) == 0
+  claim earliest_turns(snapshot, phases_between(snapshot, target))
+    == earliest_turns(snapshot, phases_from(snapshot.phases, chosen, target))
 }

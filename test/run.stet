@@ -26,6 +26,13 @@ fn coordinated_phase(at: Int) -> Text {
     .replace("{name("m0-0")}\", \"service\": \"on_call", "{name("m0-0")}\", \"service\": \"recall")
 }
 
+// Any of this phase's movements can be stuck.
+fn vehicle_phase(at: Int) -> Text {
+  largest_phase(at)
+    .replace(`, "crosswalk": {"walk": 3600, "clearance": 3600}`, "")
+    .replace(`"min_green": 3600`, `"min_green": 1`)
+}
+
 fn largest_pattern(at: Int) -> Text {
   splits = List.filled_by(16, phase => "\"{name("p{phase}")}\": 225").join(", ")
   times = "\"cycle\": 3600, \"coordinated\": \"{name("p0")}\", \"splits\": \{{splits}}"
@@ -38,7 +45,9 @@ fn largest_plans() -> Text {
   patterns = List.filled_by(16, at => largest_pattern(at)).join(", ")
   big = "\{\"name\": \"big\", \"phases\": [{phases}]}"
   timed = "\{\"name\": \"timed\", \"phases\": [{coordinated}], \"patterns\": [{patterns}]}"
-  "\{\"intersections\": [{big}, {timed}]}"
+  vehicles = List.filled_by(16, at => vehicle_phase(at)).join(", ")
+  cars = "\{\"name\": \"cars\", \"phases\": [{vehicles}]}"
+  "\{\"intersections\": [{big}, {timed}, {cars}]}"
 }
 
 // Every movement has the largest call, as the first phase turns yellow.
@@ -145,12 +154,26 @@ fn check_largest_pattern(socket: net.Socket) {
   }
 }
 
+fn check_every_detector_stuck(socket: net.Socket) {
+  movements = List.filled_by(128, at => name("m{at / 8}-{at % 8}"))
+  request = "{largest_request().replace("big", "cars")} stuck={movements.join(",")}"
+  reply = ask(socket, request)
+
+  // That's 7,200 seconds of clearance, and then 15 turns of 10,800.
+  wait = "waits earliest=169200.0 likely=169200.0 latest=169200.0 because={name("p1")}"
+  if reply.lines().get(2) != "movement {name("m0-0")} {wait}" { panic("wrong forecast: {reply}") }
+  for _ in 0..200 {
+    if ask(socket, request.pad_end(max_udp_size)) != reply { panic("the reply changed") }
+  }
+}
+
 fn check_largest_nonsense(socket: net.Socket) {
   start = "ask 2 big phase={name("p0")} interval=red elapsed="
   for request in [
     start.pad_end(max_udp_size, '9'),
     "{start}0 calls=".pad_end(max_udp_size, ','),
     "{start}0 pushed=".pad_end(max_udp_size, ','),
+    "{start}0 stuck=".pad_end(max_udp_size, ','),
     "{start}0{" x".repeat(32_000)}",
   ] {
     if not ask(socket, request).starts_with("error 2 ") { panic("nonsense wasn't refused") }
@@ -177,6 +200,7 @@ fn main() {
   check_longest_push(socket)
   check_largest_skip(socket)
   check_largest_pattern(socket)
+  check_every_detector_stuck(socket)
   check_largest_nonsense(socket)
   check_rude_testers(socket, port)
   if exec.stop(server, :term, 10s) is not :exited(0) { panic("the server didn't stop cleanly") }

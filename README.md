@@ -36,6 +36,7 @@ A request is one datagram: `ask ID INTERSECTION` and then these fields, in any o
 | `waited=SECONDS` | How long the oldest call for another phase has waited, which tightens the latest time, and shows a call that's overdue | 0 |
 | `pushed=CROSSWALK:SECONDS,…` or `none` | How long each of these pedestrians' calls has waited. Each must be a crosswalk of the current phase that `calls=` lists, and may appear once. It only matters while that phase rests, when it shows a walk that's overdue | 0 for each |
 | `next=PHASE` | In a yellow or a red, the phase that the controller has already chosen | it chooses when the red ends |
+| `stuck=MOVEMENT,…` or `none` | The vehicle movements whose detectors are stuck on. Each may appear once, with no count. A crosswalk is refused | none |
 | `pattern=NAME` | The pattern that a coordinated signal is running. It needs `clock=` | the signal isn't coordinated |
 | `clock=SECONDS` | What that pattern's cycle clock reads, which must be below its cycle. It needs `pattern=` | the same |
 
@@ -59,7 +60,7 @@ A datagram that doesn't begin with `ask ID` is ignored.
 
 A crosswalk that's called while its phase rests gets its walk as soon as its last crossing is over, which is its earliest and likely time. Another phase's call may get in first, so its latest time is the longest cycle after that.
 
-A pattern changes these times, and the faults below, as "Coordinated signals" says.
+A pattern changes these times, and the faults below, as "Coordinated signals" says. So does `stuck=`, as "Stuck detectors" says.
 
 ## Faulty signals
 A signal that has outlasted its plan, skipped a phase that it had to serve, or fallen out of step with its pattern, gets one of these errors, and no forecast. If several apply, it gets the first.
@@ -122,15 +123,39 @@ Every phase has one split, which must hold its minimum green or its longest cros
 
 Permissive windows and floating force-offs aren't modelled. A signal that's changing patterns may be reported as out of step, though nothing is wrong with it.
 
+## Stuck detectors
+A vehicle detector that's stuck on brings its phase up in every cycle, and holds its green for an empty lane. List its movement in `stuck=`:
+
+    ask 1 elm-oak phase=elm elapsed=10 walking=none calls=oak-north stuck=elm-left
+
+Oak now has to wait for all 12 seconds of turn's maximum green:
+
+    ok 1
+    phase elm green ends earliest=5.0 likely=5.0 latest=35.0
+    movement elm-east green
+    movement elm-west green
+    movement elm-walk no_call
+    movement elm-left waits earliest=11.0 likely=11.0 latest=41.0 because=elm
+    movement oak-north waits earliest=27.0 likely=27.0 latest=57.0 because=turn
+    movement oak-south waits earliest=27.0 likely=27.0 latest=57.0 because=turn
+    movement oak-walk no_call
+
+Each detector is taken to have been stuck since before the current phase's green began, and to stay so.
+- Its movement counts as being on `recall`, in the forecast and the faults alike, whatever its own service, and whether or not `calls=` lists it.
+- The earliest and likely times give its phase the maximum green, in place of the minimum and the queue's extensions. A crossing may still outlast that. Under a pattern, a force-off may cut it short, and the coordinated green still ends at the yield point.
+- That goes for the green that's running now, too. Its maximum counts from the first call for another phase, which may be older than `waited=` says. So the earliest time counts it from the start of the green, and the likely and latest times go by `waited=`, unless another phase is on recall. With `phase=elm elapsed=20 waited=5 walking=none calls=oak-north stuck=elm-east`, the green ends in 25 seconds at the earliest, and is likely to end in 40.
+- The latest time and `because` keep their meanings, and a green still rests while no other phase has a call.
+
 ## How it's checked
 **Proved of the server,** for every plan and datagram:
 - A request's fields are accepted just when they're valid for the plan that it names. The forecast is made from what they say, with the defaults under "Requests".
 - A movement is `green` just when it may go now. One that needs a call and has none never gets `waits`, and one that has a call never gets `no_call`.
-- The earliest, likely and latest times are exactly those under "Replies" and "Coordinated signals", for each movement and for the current interval. So the earliest shortens no minimum green, crossing or clearance.
+- The earliest, likely and latest times are exactly those under "Replies", "Coordinated signals" and "Stuck detectors", for each movement and for the current interval. So the earliest shortens no minimum green, crossing or clearance.
 - Under a pattern, the force-offs are where its splits put them. No forecast ends the coordinated green anywhere but at a yield point, or runs another green past its force-off. No force-off shortens a minimum green, a crossing or a clearance.
+- No forecast skips a phase that has a stuck detector, or gives a stuck movement `no_call`. A wait for a later phase has room for that one's clearance and its maximum green, or under a pattern at least its minimum.
 - The likely time lies between the two bounds, and no movement's latest time is over the plan's limit on a wait.
 - `because` is the phase that takes most of that movement's likely time, or the first to run if some tie. It's always the current phase, or one that has a call.
-- A valid report gets an error just when "Faulty signals" and "Coordinated signals" say so, in that order, and it then gets no forecast. The error's seconds are exactly how far past the allowance it is, and it names the crosswalk or the phase that those rules pick.
+- A valid report gets an error just when "Faulty signals", "Coordinated signals" and "Stuck detectors" say so, in that order, and it then gets no forecast. The error's seconds are exactly how far past the allowance it is, and it names the crosswalk or the phase that those rules pick.
 - Whatever walks it lists, a green gets no forecast once its maximum has counted for longer than both that maximum and its phase's longest crossing, or if it's coordinated, once the report shows that it has kept another phase waiting for over a cycle. Nor does a resting green, once the report shows that it has kept a pedestrian waiting for more than a whole crossing, or two under a pattern. No forecast has another phase on recall wait while the current one gets a second turn.
 - An `ok` reply has the current phase's line, and then one for each of the plan's movements, in order, with that movement's own forecast.
 - Working out a reply never panics, and always ends. The sender gets one reply at most, and it's the full one whenever that fits.
@@ -139,16 +164,17 @@ Permissive windows and floating force-offs aren't modelled. A signal that's chan
 - A movement that's told it `waits` turns green no sooner than its earliest time, and no later than its latest.
 - The signal never gets one of the errors under "Faulty signals".
 
-Those two need a true report, with `next=` once the controller has chosen, though it may understate `waited=` and `pushed=`, or leave them out. A pattern has to have been followed, with no change, since the start of a green that was in step. What "follows its plan" means is written in src/signal_rules.stet, from the rules here and in NOTES.md. No proof can show that a real controller does so.
+Those two need a true report, with `next=` once the controller has chosen, though it may understate `waited=` and `pushed=`, or leave them out. A detector that `stuck=` lists has to stay stuck throughout. A pattern has to have been followed, with no change, since the start of a green that was in step. What "follows its plan" means is written in src/signal_rules.stet, from the rules here and in NOTES.md. No proof can show that a real controller does so.
 
 **Checked on every request:** the reply is at most three times its size.
 
 **Only tested:**
 - Reading the plans file, which patterns it accepts, and receiving datagrams. That includes carrying on after an empty or a huge one, and the time that a reply takes.
 - The wording of an error about a bad request, that a request whose reply doesn't fit always gets `pad`, and that 6,000 bytes is enough.
+- That a request with no `stuck=` gets the reply that it did before there was such a field.
 - That the current interval really ends within its bounds, and that the bounds are no wider than they need to be.
 
-For that last point, a model controller runs random plans and traffic, with and without patterns, against the server's replies. It must never be called faulty, and every change has to fall within the bounds. Empty streets have to reach the earliest time, and full ones the latest. For a walk that's called while its phase rests with no pattern, they may fall short by as much as that phase's longest crossing outlasts its maximum green. Draining the queues has to take the likely time, and the blamed phase has to take most of it. If it's made to hang in a resting green, the error has to give just the time for which it has withheld a walk. The model's steps are also checked against src/signal_rules.stet, in case those rules leave out something that a signal does. The likely time is a rule of thumb, and hasn't been compared with real traffic.
+For that last point, a model controller runs random plans and traffic, with and without patterns and stuck detectors, against the server's replies. It must never be called faulty, and every change has to fall within the bounds. Empty streets have to reach the earliest time, and full ones the latest. For a walk that's called while its phase rests with no pattern, they may fall short by as much as that phase's longest crossing outlasts its maximum green. If a stuck detector holds the current green, the earliest time is tried with another phase's call as old as that green. Draining the queues has to take the likely time, and the blamed phase has to take most of it. If it's made to hang in a resting green, the error has to give just the time for which it has withheld a walk. The model's steps are also checked against src/signal_rules.stet, in case those rules leave out something that a signal does. The likely time is a rule of thumb, and hasn't been compared with real traffic.
 
 ## The code
 In src/, protocol.stet answers a datagram, request.stet reads it into a snapshot.stet, and forecast.stet adds up the turns from timing.stet. schedule.stet lays a pattern out on its clock. controller.tests is the model.

@@ -64,7 +64,6 @@ pub proof fn split_lines_up(phases: [Phase], pattern: Pattern, coordinated: Size
   splits_add_up(phases, pattern, 0, at)
   splits_add_up(phases, pattern, 0, coordinated)
   splits_add_up(phases, pattern, coordinated + 1, phases.size)
-  if at < coordinated { splits_add_up(phases, pattern, at + 1, coordinated) }
 }
 
 pub proof fn splits_line_up(phases: [Phase], pattern: Pattern, schedule: Schedule) {
@@ -350,8 +349,6 @@ pub proof fn walk_waits_in_limit(snapshot: Snapshot, movement: Movement) {
 
   if snapshot.schedule is some(schedule) {
     absence_fits(snapshot)
-    prove rules.crossing_left(snapshot, movement) <= rules.crossings_left(snapshot)
-    clock_runs_on(snapshot, 0, rules.crossing_left(snapshot, movement))
     clock_runs_on(snapshot, 0, due)
   }
 }

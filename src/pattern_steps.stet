@@ -144,8 +144,7 @@ proof fn choice_saves_time(snapshot: Snapshot, pace: Pace, chosen: Size, target:
   }
 
   choice_is_in_time(snapshot, pace, chosen)
-  clears_in_time(snapshot, pace)
-  skips_only_uncalled(snapshot, chosen, target)
+  skips_only_uncalled(snapshot, chosen, target)  // So the earliest time gave those phases nothing.
   skipping_saves_time(
     snapshot,
     pace,
@@ -292,7 +291,6 @@ proof fn resting_walk_counts_down(
   spec first = following(before.phases, target)
   spec start = clock_when_clear(before, :latest)
   turns_grow(after, before, :latest, first, start, start, target)
-  prove longest_absence(after) <= longest_absence(before)
   if rests_in(after, target) {
     walk_stays_due(before, movement, left, max(left, time))
     clock_keeps_time(before, after, max(left, time))

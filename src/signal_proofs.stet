@@ -155,6 +155,7 @@ proof fn step_is_on_time(before: Snapshot, after: Snapshot) {
   require may_follow(before, after), is_on_time(before)
   claim is_on_time(after)
 
+  // The first yield point since another phase's call is the same one at both ends of the step.
   if is_coordinated(before, before.current) and before.interval is :green {
     clock_keeps_time(before, after, -time_contested(before))
     clock_runs_on(before, -time_contested(before), time_contested(before))
@@ -369,7 +370,6 @@ proof fn latest_never_slips(before: Snapshot, after: Snapshot, target: Size, mov
       wait_fits_in_cycle(after, target)
     }
   } else {
-    prove not rests_in(before, target) and not rests_in(after, target)
     if after.interval is :green {
       skips_only_uncalled(before, after.current, target)
       green_fits_in_longest(after)

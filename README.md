@@ -63,7 +63,7 @@ A crosswalk that's called while its phase rests gets its walk as soon as its las
 A pattern changes these times, and the faults below, as "Coordinated signals" says. So does `stuck=`, as "Stuck detectors" says.
 
 ## Faulty signals
-A signal that has outlasted its plan, skipped a phase that it had to serve, or fallen out of step with its pattern, gets one of these errors, and no forecast. If several apply, it gets the first.
+The server looks for five faults. A report that shows one gets its error, and no forecast. If several apply, it gets the first.
 
     error 1 phase elm green should have ended at least 55.0 seconds ago
     error 2 a call should have been served at least 486.5 seconds ago
@@ -147,24 +147,41 @@ Each detector is taken to have been stuck since before the current phase's green
 - The latest time and `because` keep their meanings, and a green still rests while no other phase has a call.
 
 ## How it's checked
-**Proved of the server,** for every plan and datagram:
+**Proved of the server,** for every plan and datagram.
+
+Requests and replies:
 - A request's fields are accepted just when they're valid for the plan that it names. The forecast is made from what they say, with the defaults under "Requests".
+- An `ok` reply has the current phase's line, and then one for each of the plan's movements, in order, with that movement's own forecast.
+- Working out a reply never panics, and always ends. One reply is sent at most, and it's the full one whenever that fits.
+
+Forecasts:
 - A movement is `green` just when it may go now. One that needs a call and has none never gets `waits`, and one that has a call never gets `no_call`.
 - The earliest, likely and latest times are exactly those under "Replies", "Coordinated signals" and "Stuck detectors", for each movement and for the current interval. So the earliest shortens no minimum green, crossing or clearance.
-- Under a pattern, the force-offs are where its splits put them. No forecast ends the coordinated green anywhere but at a yield point, or runs another green past its force-off. No force-off shortens a minimum green, a crossing or a clearance.
-- No forecast skips a phase that has a stuck detector, or gives a stuck movement `no_call`. A wait for a later phase has room for that one's clearance and its maximum green, or under a pattern at least its minimum.
 - The likely time lies between the two bounds, and no movement's latest time is over the plan's limit on a wait.
-- `because` is the phase that takes most of that movement's likely time, or the first to run if some tie. It's always the current phase, or one that has a call.
-- A valid report gets an error just when "Faulty signals", "Coordinated signals" and "Stuck detectors" say so, in that order, and it then gets no forecast. The error's seconds are exactly how far past the allowance it is, and it names the crosswalk or the phase that those rules pick.
-- Whatever walks it lists, a green gets no forecast once its maximum has counted for longer than both that maximum and its phase's longest crossing, or if it's coordinated, once the report shows that it has kept another phase waiting for over a cycle. Nor does a resting green, once the report shows that it has kept a pedestrian waiting for more than a whole crossing, or two under a pattern. No forecast has another phase on recall wait while the current one gets a second turn.
-- An `ok` reply has the current phase's line, and then one for each of the plan's movements, in order, with that movement's own forecast.
-- Working out a reply never panics, and always ends. The sender gets one reply at most, and it's the full one whenever that fits.
+- `because` is the phase with the largest share of that movement's likely time, or the first to run if some tie. It's always the current phase, or one that has a call.
+- Under a pattern, the force-offs are where its splits put them. No forecast ends the coordinated green anywhere but at a yield point, or runs another green past its force-off. No force-off shortens a minimum green, a crossing or a clearance.
+- No forecast skips a phase that has a stuck detector, or gives a stuck movement `no_call`. When that phase is still to come, it's allowed its maximum green, or under a pattern at least its minimum.
+- No forecast gives the current phase a second turn while another phase on recall waits.
+
+Faults:
+- A valid report gets an error, and no forecast, just when "Faulty signals", "Coordinated signals" and "Stuck detectors" say so. If several apply, it gets the first.
+- The error's seconds are exactly how far past the allowance the report is, and it names the crosswalk or the phase that those rules pick.
+- Repeated walks can't excuse a long green. It gets an error once the report shows that it has kept another phase waiting for longer than both its maximum and its longest crossing. For a coordinated green, that's longer than a cycle.
+- A resting green gets an error once the report shows that a pedestrian has waited for more than a whole crossing, or two under a pattern. Only the time in this green, and since that crosswalk's last walk began, is counted.
+
+**An `ok` doesn't prove that the signal is sound,** since only those faults are looked for. A pedestrian's wait in `pushed=`, however long, is no fault unless the green is resting. A skipped phase, or a green that was cut short, can go unnoticed too.
 
 **Proved of any signal that follows its plan,** and its pattern if it has one, whatever traffic comes:
 - A movement that's told it `waits` turns green no sooner than its earliest time, and no later than its latest.
 - The signal never gets one of the errors under "Faulty signals".
 
-Those two need a true report, with `next=` once the controller has chosen, though it may understate `waited=` and `pushed=`, or leave them out. A detector that `stuck=` lists has to stay stuck throughout. A pattern has to have been followed, with no change, since the start of a green that was in step. What "follows its plan" means is written in src/signal_rules.stet, from the rules here and in NOTES.md. No proof can show that a real controller does so.
+Those two hold only if:
+- The report is true, lists every call, and has `next=` once the controller has chosen. It may understate `waited=` and `pushed=`, or leave them out.
+- The signal runs one phase at a time, isn't preempted, and keeps each call until it's served, even if the driver has turned on red.
+- Each detector that `stuck=` lists stays stuck throughout.
+- Any pattern has been followed, with no change, since the start of a green that was in step.
+
+The full meaning of "follows its plan" is in src/signal_rules.stet, written from the rules here and in NOTES.md. No proof can show that a real controller does so.
 
 **Checked on every request:** the reply is at most three times its size.
 

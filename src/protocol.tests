@@ -95,8 +95,8 @@ test "a green that isn't overdue waits for the whole of a crossing, however late
   ).starts_with("ok 8\nphase elm green ends earliest=8.0 likely=8.0 latest=41.0\n")
 }
 
-fn late_walk(id: Int, seconds: Str) -> Text {
-  "error {id} crosswalk elm-walk should have had its walk at least {seconds} seconds ago\n"
+fn late_walk(id: Int, seconds: Str, crosswalk: Str = "elm-walk") -> Text {
+  "error {id} crosswalk {crosswalk} should have had its walk at least {seconds} seconds ago\n"
 }
 
 const walk_is_due = "waits earliest=0.0 likely=0.0 latest=96.5 because=elm"
@@ -142,6 +142,47 @@ test "no walk is overdue unless its phase rests" {
   expect reply_to(
     "ask 5 elm-oak phase=elm interval=yellow elapsed=1 calls=elm-walk pushed=elm-walk:600"
   ).starts_with("ok 5\n")
+}
+
+test "a pedestrian who has waited past the plan's limit is reported, with the excess" {
+  request = "ask 1 elm-oak phase=oak elapsed=4 walking=none calls=oak-walk"
+  expect reply_to("{request} pushed=oak-walk:900") == late_walk(1, "786.5", "oak-walk")
+  expect reply_to("{request} pushed=oak-walk:113.6") == late_walk(1, "0.1", "oak-walk")
+  expect reply_to("{request} pushed=oak-walk:113.5") == reply_to(request)
+
+  coordinated = "{request} pattern=am clock=20"
+  expect reply_to("{coordinated} pushed=oak-walk:220") == late_walk(1, "3.0", "oak-walk")
+  expect reply_to("{coordinated} pushed=oak-walk:217") == reply_to(coordinated)
+  expect reply_to(each(request, coordinated)).starts_with("ok 1\n")
+}
+
+test "a pedestrian can wait too long in any interval, whatever the crosswalk's service" {
+  interval = "interval={each("yellow", "red")} elapsed={each(0, 1)}"
+  fields = "phase=elm {interval} calls=elm-walk pushed=elm-walk:600"
+  expect reply_to("ask 2 {each("elm-oak", "elm-recall")} {fields}") == late_walk(2, "486.5")
+}
+
+test "a pedestrian's long wait is reported after an overdue call, and ahead of a skipped phase" {
+  fields = "phase=oak interval=red elapsed=1 calls=oak-walk,elm-left pushed=oak-walk:120"
+  expect reply_to("ask 2 elm-oak {fields} {each("", "next=turn")}")
+    == late_walk(2, "6.5", "oak-walk")
+  expect reply_to("ask 2 elm-oak {fields} waited=130")
+    == "error 2 a call should have been served at least 16.5 seconds ago\n"
+}
+
+test "a walk that's overdue in two ways gets the larger figure" {
+  request = "ask 3 elm-oak phase=elm pushed=elm-walk:600 walking=none calls=elm-walk"
+  expect reply_to("{request} elapsed=900") == late_walk(3, "600.0")
+  expect reply_to("{request} elapsed={each(0, 5, 40)}") == late_walk(3, "486.5")
+}
+
+test "a pedestrian's wait only counts from when the crosswalk last showed walk in this green" {
+  request =
+    "ask 3 elm-oak phase=elm pushed=elm-walk:600 elapsed=900 calls=elm-walk,oak-north waited=1"
+  expect reply_to("{request} walking=none") == late_walk(3, "486.5")
+  expect reply_to("{request} walking=elm-walk:200") == late_walk(3, "79.5")
+  expect reply_to("{request} walking=elm-walk:800") == late_walk(3, "486.5")
+  expect reply_to("{request} walking=elm-walk:{each("120.5", "3")}").starts_with("ok 3\n")
 }
 
 test "a choice of next phase can't pass over one that's on recall" {

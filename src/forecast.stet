@@ -86,6 +86,19 @@ pub fn forecast(snapshot: Snapshot) -> Forecast fails Fault {
     }
   }
 
+  // Nor can any interval, once a pedestrian has seen no walk for longer than any call may wait.
+  claim if succeeds {
+    every movement in snapshot.phases[snapshot.current].movements {
+      if movement.crosswalk is some(crosswalk)
+          and snapshot.pushed.get(movement.name) is some(pushed)
+          and rules.is_past_wait_limit(snapshot, pushed) {
+        rules.shows_green(snapshot, snapshot.current, movement)
+          or (snapshot.walking.get(movement.name) is some(age)
+            and not rules.is_past_wait_limit(snapshot, age - crosswalk.walk))
+      }
+    }
+  }
+
   // No forecast has another phase on recall, or with a stuck detector, wait while the current one
   // gets a second turn.
   claim if succeeds {

@@ -8,7 +8,7 @@
 2. The likely time always lies between the earliest and the latest.
 3. A movement that needs a call and has none is never promised a green.
 4. A movement that has a call is never left without an answer, and a signal that follows its plan never keeps it waiting past the latest time, whoever else arrives.
-5. A signal that has already outlasted its plan, or skipped a phase that it had to serve, is reported as that, and never given a forecast. That includes a call that has waited past the plan's limit, which README.md gives, a green that's held by one walk after another, a walk that's overdue in a resting green, a `next=` that skips a phase on recall, or repeats the current one while another has a call, and a signal that's out of step with the pattern that the request names.
+5. A signal that has already outlasted its plan, or skipped a phase that it had to serve, is reported as that, and never given a forecast. That includes a call or a pedestrian that has waited past the plan's limit, which README.md gives, a green that's held by one walk after another, a walk that's overdue in a resting green, a `next=` that skips a phase on recall, or repeats the current one while another has a call, and a signal that's out of step with the pattern that the request names.
 6. A signal that follows its plan is never reported as overdue or as having skipped a phase, whatever traffic comes, even if the tester understates `waited=` or `pushed=`, or leaves them out.
 7. No datagram stops the server, or turns it into a way to flood someone else.
 8. No forecast under a pattern ends the coordinated green anywhere but at a yield point, or runs another green past its force-off.

@@ -34,7 +34,7 @@ A request is one datagram: `ask ID INTERSECTION` and then these fields, in any o
 | `calls=MOVEMENT:COUNT,…` or `none` | The waiting vehicles and pedestrians. A count is 1 to 9999, and `:1` may be left out | none |
 | `walking=CROSSWALK:SECONDS,…` or `none` | The walks that have begun in this green, and how long ago each last began | refused if the phase is green and has a crosswalk |
 | `waited=SECONDS` | How long the oldest call for another phase has waited, which tightens the latest time, and shows a call that's overdue | 0 |
-| `pushed=CROSSWALK:SECONDS,…` or `none` | How long each of these pedestrians' calls has waited. Each must be a crosswalk of the current phase that `calls=` lists, and may appear once. It only matters while that phase rests, when it shows a walk that's overdue | 0 for each |
+| `pushed=CROSSWALK:SECONDS,…` or `none` | How long each of these pedestrians has waited with no walk, which shows a walk that's overdue. Each must be a crosswalk of the current phase that `calls=` lists, and may appear once | 0 for each |
 | `next=PHASE` | In a yellow or a red, the phase that the controller has already chosen | it chooses when the red ends |
 | `stuck=MOVEMENT,…` or `none` | The vehicle movements whose detectors are stuck on. Each may appear once, with no count. A crosswalk is refused | none |
 | `pattern=NAME` | The pattern that a coordinated signal is running. It needs `clock=` | the signal isn't coordinated |
@@ -79,12 +79,14 @@ The server looks for five faults. A report that shows one gets its error, and no
 
 For elm-oak that's 96.5 + 17 = 113.5 seconds. A request doesn't say when in the cycle the call came, so the limit allows for the worst moment. **A shorter wait isn't proof that all is well.**
 
-**A walk is overdue** if its crosswalk is called, its phase is resting, and the latest of these moments has passed:
-- the start of this green
-- the end of its last crossing in this green, walk and flashing clearance, if it has had one
-- the push of its button, as `pushed=` gives it, unless it's on `recall`.
+**A walk is overdue** at a crosswalk of the current phase in any of these ways. If several apply, it gets the largest figure.
+- Its `pushed=` is over the limit on a call's wait, in any interval and whatever its service. It's overdue by the excess. If it has had a walk in the current green, only the time since it last showed walk counts.
+- It's called, its phase is resting, and the latest of these moments has passed:
+  - the start of this green
+  - the end of its last crossing in this green, walk and flashing clearance, if it has had one
+  - the push of its button, as `pushed=` gives it, unless it's on `recall`.
 
-A walk that's due just now isn't overdue. If several are, the error names the one that's most so, or the first in the plan if they tie. `waited=` plays no part, so send `pushed=` for a pedestrian who is waiting at a resting green.
+A walk that's due just now isn't overdue. If several are, the error names the one that's most so, or the first in the plan if they tie. `waited=` plays no part, so send `pushed=` for a pedestrian who is waiting for the current phase.
 
 **A phase should not have been skipped** if `next=` passes over it and it has a movement on `recall`. Nor should any other phase with a call, if `next=` names the current phase. The error names the first such phase to run. Otherwise, passing over a call is no fault, since that call may have come after the choice.
 
@@ -169,7 +171,7 @@ Faults:
 - Repeated walks can't excuse a long green. It gets an error once the report shows that it has kept another phase waiting for longer than both its maximum and its longest crossing. For a coordinated green, that's longer than a cycle.
 - A resting green gets an error once the report shows that a pedestrian has waited for more than a whole crossing, or two under a pattern. Only the time in this green, and since that crosswalk's last walk began, is counted.
 
-**An `ok` doesn't prove that the signal is sound,** since only those faults are looked for. A pedestrian's wait in `pushed=`, however long, is no fault unless the green is resting. A skipped phase, or a green that was cut short, can go unnoticed too.
+**An `ok` doesn't prove that the signal is sound,** since only those faults are looked for. A skipped phase, or a green that was cut short, can go unnoticed too.
 
 **Proved of any signal that follows its plan,** and its pattern if it has one, whatever traffic comes:
 - A movement that's told it `waits` turns green no sooner than its earliest time, and no later than its latest.

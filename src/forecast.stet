@@ -22,7 +22,7 @@ pub data Forecast {
 pub type Fault =
   | interval(Seconds)    // the current interval should have ended this long ago
   | call(Seconds)        // another phase's call should have been served this long ago
-  | walk(Name, Seconds)  // this crosswalk of the resting phase should have had a walk this long ago
+  | walk(Name, Seconds)  // this crosswalk of the current phase should have had a walk this long ago
   | skipped(Name)        // the choice of next phase should not have passed over this one
   | out_of_step(Name)    // the current phase isn't where this pattern's clock says it can be
 

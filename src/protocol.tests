@@ -115,8 +115,8 @@ test "in a resting green, a walk on recall is overdue once its last crossing is 
 }
 
 test "a first walk is overdue from the push, or from the start of the green if that's later" {
-  fields = "phase=elm walking=none calls=elm-walk pushed=elm-walk:600"
-  expect reply_to("ask 3 elm-oak {fields} elapsed=900") == late_walk(3, "600.0")
+  fields = "phase=elm walking=none calls=elm-walk pushed=elm-walk:100"
+  expect reply_to("ask 3 elm-oak {fields} elapsed=900") == late_walk(3, "100.0")
   expect reply_to("ask 3 elm-oak {fields} elapsed=40") == late_walk(3, "40.0")
   expect line_for("elm-walk", "ask 3 elm-oak {fields} elapsed=0") == walk_is_due
 }
@@ -135,12 +135,12 @@ test "another walk is overdue from the push, or from the end of the last crossin
     == "waits earliest=3.0 likely=3.0 latest=99.5 because=elm"
 }
 
-test "no walk is overdue unless its phase rests" {
+test "a push that's within the limit is only overdue if its phase rests" {
   fields = "phase=elm elapsed=20 walking=none calls=elm-walk,oak-north waited=5 pushed=elm-walk:15"
   expect line_for("elm-walk", "ask 5 {each("elm-oak", "elm-recall")} {fields}")
     == "waits earliest=19.5 likely=22.0 latest=91.5 because=oak"
   expect reply_to(
-    "ask 5 elm-oak phase=elm interval=yellow elapsed=1 calls=elm-walk pushed=elm-walk:600"
+    "ask 5 elm-oak phase=elm interval=yellow elapsed=1 calls=elm-walk pushed=elm-walk:113.5"
   ).starts_with("ok 5\n")
 }
 

@@ -93,6 +93,13 @@ pub spec fn phases_from(phases: [Phase], first: Size, target: Size) -> [Phase] {
   if first <= target { phases[first..target] } else { phases[first..] + phases[..target] }
 }
 
+// How long ago a movement of the green phase last began a walk, if it has had one in this green.
+pub spec fn walk_age(snapshot: Snapshot, movement: Movement) -> Seconds? {
+  if movement.crosswalk is none { return none }
+  if snapshot.walking.get(movement.name) is some(age) { return age }
+  if movement.service is :on_call { none } else { snapshot.elapsed }
+}
+
 // What's left of the crossing that a movement of the green phase has begun, if any.
 pub spec fn crossing_left(snapshot: Snapshot, movement: Movement) -> Seconds {
   crosswalk = movement.crosswalk else return 0
@@ -427,11 +434,30 @@ pub spec fn time_wanted(snapshot: Snapshot, movement: Movement) -> Seconds {
 
 // Whether a crosswalk of the current phase is called while that phase rests, and its walk should
 // have begun more than `grace` ago.
-pub spec fn walk_is_overdue(snapshot: Snapshot, movement: Movement, grace: Seconds) -> Bool {
+pub spec fn resting_walk_is_overdue(
+  snapshot: Snapshot,
+  movement: Movement,
+  grace: Seconds,
+) -> Bool {
   rests_in(snapshot, snapshot.current)
     and movement.crosswalk is not none
     and has_call(snapshot, movement)
     and walk_start(snapshot, movement, ready: -time_wanted(snapshot, movement)) < -grace
+}
+
+// Whether a pedestrian of the current phase has waited past the plan's limit, by more than `grace`.
+// If the crosswalk has had a walk in this green, it has to be that long since it showed walk, too.
+pub spec fn push_is_overdue(snapshot: Snapshot, movement: Movement, grace: Seconds) -> Bool {
+  crosswalk = movement.crosswalk else return false
+  pushed = snapshot.pushed.get(movement.name) else return false
+  is_past_wait_limit(snapshot, pushed - grace)
+    and if snapshot.interval is :green and walk_age(snapshot, movement) is some(age) {
+      is_past_wait_limit(snapshot, age - crosswalk.walk - grace)
+    }
+}
+
+pub spec fn walk_is_overdue(snapshot: Snapshot, movement: Movement, grace: Seconds) -> Bool {
+  resting_walk_is_overdue(snapshot, movement, grace) or push_is_overdue(snapshot, movement, grace)
 }
 
 pub spec fn any_walk_is_overdue(snapshot: Snapshot) -> Bool {

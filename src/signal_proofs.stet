@@ -14,17 +14,16 @@ import ./pattern_rules {
 }
 import ./plan { Movement, Phase, Seconds }
 import ./rules {
-  Pace, another_is_called, any_phase_is_skipped, any_walk_is_overdue, call_is_overdue,
-  crossing_left, crossings_left, earliest_end, earliest_green, earliest_turn, guaranteed_green,
-  has_call, has_stuck_detector, interval_is_overdue, is_called, is_past_wait_limit, is_promised,
-  latest_end, latest_green, longest_cycle, longest_green, longest_wait, phases_between, phases_from,
-  protected_now, protected_turn, rest_of_turn, rests_in, shows_green, time_contested, time_wanted,
-  turn, until_walk, wait, walk_is_overdue, whole_crossing,
+  Pace, another_is_called, any_phase_is_skipped, call_is_overdue, crossing_left, crossings_left,
+  earliest_end, earliest_green, earliest_turn, guaranteed_green, has_call, has_stuck_detector,
+  interval_is_overdue, is_called, is_past_wait_limit, is_promised, latest_end, latest_green,
+  longest_cycle, longest_green, longest_wait, phases_between, phases_from, protected_now,
+  protected_turn, push_is_overdue, rest_of_turn, resting_walk_is_overdue, rests_in, shows_green,
+  time_contested, time_wanted, turn, until_walk, wait, walk_age, whole_crossing,
 }
 import ./signal_rules {
   are_true_pushes, comes_next, describes, duration, follows_plan, is_called_throughout,
-  is_true_wait, keeps_to_pattern, may_follow, time_between, waits_throughout, walk_age,
-  walk_goes_on,
+  is_true_wait, keeps_to_pattern, may_follow, time_between, waits_throughout, walk_goes_on,
 }
 import ./snapshot { Snapshot }
 
@@ -78,7 +77,8 @@ pub proof fn is_never_faulty(report: Snapshot, run: [Snapshot]) {
 
   stays_on_time(run)
   is_never_overdue(report, run)
-  no_walk_is_overdue(report, run)
+  no_resting_walk_is_overdue(report, run)
+  no_push_is_overdue(report, run)
   no_phase_is_skipped(run)
 }
 
@@ -167,15 +167,17 @@ proof fn understating_is_on_time(report: Snapshot, signal: Snapshot) {
   claim not interval_is_overdue(report, grace: 0)
 }
 
-proof fn no_walk_is_overdue(report: Snapshot, run: [Snapshot]) {
+proof fn no_resting_walk_is_overdue(report: Snapshot, run: [Snapshot]) {
   require not run.is_empty(), follows_plan(run), describes(report, run[run.size - 1])
   require run[0].elapsed == 0, are_true_pushes(run, report)
   require every snapshot in run { keeps_to_pattern(snapshot) }
-  claim not any_walk_is_overdue(report)
+  claim every movement in report.phases[report.current].movements {
+    not resting_walk_is_overdue(report, movement, grace: 0)
+  }
 
   spec last = run[run.size - 1]
   prove every movement in report.phases[report.current].movements {
-    not walk_is_overdue(report, movement, grace: 0)
+    not resting_walk_is_overdue(report, movement, grace: 0)
   } by {
     spec wanted = time_wanted(report, movement)
     if movement.service is :recall {
@@ -184,7 +186,7 @@ proof fn no_walk_is_overdue(report: Snapshot, run: [Snapshot]) {
       prove every since in 0..run.size {
         if is_called_throughout(run[since..], movement)
             and duration(run[since..]) >= wanted
-            and has_idle_crosswalk(last, movement, wanted) {
+            and is_idle_in_rest(last, movement, wanted) {
           walk_start(last, movement, ready: -wanted) >= 0
         }
       } by {
@@ -194,14 +196,18 @@ proof fn no_walk_is_overdue(report: Snapshot, run: [Snapshot]) {
   }
 }
 
-// Whether this is a crosswalk of a resting phase, whose green began and whose last crossing ended
+// Whether this is a crosswalk of the green phase, whose green began and whose last crossing ended
 // at least `time` ago.
-spec fn has_idle_crosswalk(snapshot: Snapshot, movement: Movement, time: Seconds) -> Bool {
-  rests_in(snapshot, snapshot.current)
+spec fn is_idle(snapshot: Snapshot, movement: Movement, time: Seconds) -> Bool {
+  snapshot.interval is :green
     and snapshot.phases[snapshot.current].movements.has(movement)
     and movement.crosswalk is not none
     and snapshot.elapsed >= time > 0
     and if walk_age(snapshot, movement) is some(age) { age >= whole_crossing(movement) + time }
+}
+
+spec fn is_idle_in_rest(snapshot: Snapshot, movement: Movement, time: Seconds) -> Bool {
+  rests_in(snapshot, snapshot.current) and is_idle(snapshot, movement, time)
 }
 
 // No time passes with a crosswalk that's both called and idle, unless its walk is put off.
@@ -210,7 +216,7 @@ proof fn called_walk_keeps_up(run: [Snapshot], movement: Movement, time: Seconds
   require every snapshot in run { keeps_to_pattern(snapshot) }
 
   spec last = run[run.size - 1]
-  claim if has_idle_crosswalk(last, movement, time)
+  claim if is_idle_in_rest(last, movement, time)
       and (time <= duration(run) or run[0].elapsed == 0) {
     walk_start(last, movement, ready: -time) >= 0
   }
@@ -218,16 +224,16 @@ proof fn called_walk_keeps_up(run: [Snapshot], movement: Movement, time: Seconds
   if run.size > 1 {
     spec before = run[run.size - 2]
     called_walk_keeps_up(run[..run.size - 1], movement, time - time_between(before, last))
-    if has_idle_crosswalk(last, movement, time) { step_keeps_walk_up(before, last, movement, time) }
+    if is_idle_in_rest(last, movement, time) { step_keeps_walk_up(before, last, movement, time) }
   }
 }
 
 proof fn step_keeps_walk_up(before: Snapshot, after: Snapshot, movement: Movement, time: Seconds) {
   require may_follow(before, after), keeps_to_pattern(before), has_call(before, movement)
-  require has_idle_crosswalk(after, movement, time)
+  require is_idle_in_rest(after, movement, time)
 
   spec ready = time_between(before, after) - time
-  claim if ready < 0 { has_idle_crosswalk(before, movement, -ready) }
+  claim if ready < 0 { is_idle_in_rest(before, movement, -ready) }
   claim if ready >= 0 or walk_start(before, movement, ready) >= 0 {
     walk_start(after, movement, ready: -time) >= 0
   }
@@ -235,6 +241,150 @@ proof fn step_keeps_walk_up(before: Snapshot, after: Snapshot, movement: Movemen
   prove walk_goes_on(before, after, movement)
     and time_between(before, after) <= until_walk(before, movement)
   walk_stays_due(before, movement, ready, 0)
+}
+
+proof fn no_push_is_overdue(report: Snapshot, run: [Snapshot]) {
+  require not run.is_empty(), follows_plan(run), describes(report, run[run.size - 1])
+  require run[0].interval is :green, run[0].elapsed == 0, run[0].next is none
+  require is_in_step(run[0]), are_true_pushes(run, report)
+  claim every movement in report.phases[report.current].movements {
+    not push_is_overdue(report, movement, grace: 0)
+  }
+
+  spec last = run[run.size - 1]
+  prove every movement in report.phases[report.current].movements {
+    every since in 0..run.size {
+      if waits_throughout(run[since..], report.current, movement) {
+        not is_past_wait_limit(report, duration(run[since..]))
+      }
+    }
+  } by {
+    stays_on_time(run)
+    stays_on_time(run[..since + 1])
+    call_is_served_in_time(run[since..], report.current, movement)
+  }
+
+  prove every movement in report.phases[report.current].movements {
+    every since in 0..run.size {
+      if is_called_throughout(run[since..], movement)
+          and last.interval is :green
+          and movement.crosswalk is some(crosswalk)
+          and walk_age(last, movement) is some(age) {
+        not is_past_wait_limit(report, min(duration(run[since..]), age - crosswalk.walk))
+      }
+    }
+  } by {
+    stays_on_time(run)
+    walk_returns_in_time(run[since..], movement)
+  }
+}
+
+// A call that outlasts its walk sits through the flashing clearance, and then through no more than
+// what's left of a green that another phase is waiting for.
+proof fn walk_returns_in_time(run: [Snapshot], movement: Movement) {
+  require not run.is_empty(), follows_plan(run), is_called_throughout(run, movement)
+  require every snapshot in run { keeps_to_pattern(snapshot) }
+  require is_on_time(run[run.size - 1])
+
+  spec last = run[run.size - 1]
+  claim if last.interval is :green
+      and last.phases[last.current].movements.has(movement)
+      and movement.crosswalk is some(crosswalk)
+      and walk_age(last, movement) is some(age) {
+    not is_past_wait_limit(last, min(duration(run), age - crosswalk.walk))
+  }
+
+  if movement.crosswalk is some(crosswalk) and walk_age(last, movement) is some(age) {
+    walk_began_in_green(run, movement)
+    idle_walk_gives_way(run, movement, min(duration(run), age - whole_crossing(movement)))
+    if last.interval is :green and last.phases[last.current].movements.has(movement) {
+      idle_fits_in_limit(last, movement)
+    }
+  }
+}
+
+proof fn walk_began_in_green(run: [Snapshot], movement: Movement) {
+  require not run.is_empty(), follows_plan(run)
+
+  spec last = run[run.size - 1]
+  claim if last.interval is :green
+      and last.phases[last.current].movements.has(movement)
+      and walk_age(last, movement) is some(age) {
+    min(age, duration(run)) <= last.elapsed
+  }
+
+  if run.size > 1 { walk_began_in_green(run[..run.size - 1], movement) }
+}
+
+// A crosswalk is only called and idle while another phase waits, or a pattern puts its walk off.
+proof fn idle_walk_gives_way(run: [Snapshot], movement: Movement, time: Seconds) {
+  require not run.is_empty(), follows_plan(run), is_called_throughout(run, movement)
+  require every snapshot in run { keeps_to_pattern(snapshot) }
+
+  spec last = run[run.size - 1]
+  claim if is_idle(last, movement, time) and time <= duration(run) {
+    time <= longest_idle(last, movement)
+  }
+
+  if run.size > 1 and is_idle(last, movement, time) and time <= duration(run) {
+    spec before = run[run.size - 2]
+    spec earlier = time - time_between(before, last)
+    idle_walk_gives_way(run[..run.size - 1], movement, earlier)
+    called_walk_keeps_up(run[..run.size - 1], movement, earlier)
+    step_gives_way(before, last, movement, time)
+  }
+}
+
+spec fn longest_idle(snapshot: Snapshot, movement: Movement) -> Seconds {
+  put_off = if snapshot.schedule is none { 0 } else { whole_crossing(movement) }
+  put_off + if another_is_called(snapshot) { time_contested(snapshot) } else { 0 }
+}
+
+proof fn idle_fits_in_limit(snapshot: Snapshot, movement: Movement) {
+  require is_on_time(snapshot), is_in_step(snapshot), snapshot.interval is :green
+  require snapshot.phases[snapshot.current].movements.has(movement)
+
+  spec flashing = movement.crosswalk?.clearance else 0
+  claim every time: Seconds {
+    if time <= flashing + longest_idle(snapshot, movement) {
+      not is_past_wait_limit(snapshot, time)
+    }
+  }
+
+  if snapshot.schedule is some(schedule) {
+    split_fits(snapshot, snapshot.current)
+    split_fits(
+      snapshot,
+      if snapshot.current == 0 { snapshot.phases.size - 1 } else { snapshot.current - 1 },
+    )
+    prove whole_crossing(movement)
+      <= guaranteed_green(snapshot.phases[snapshot.current])
+      <= schedule.cycle
+    prove longest_idle(snapshot, movement) <= schedule.cycle * 2
+  } else {
+    prove longest_idle(snapshot, movement)
+      <= longest_green(snapshot.phases[snapshot.current])
+      <= longest_cycle(snapshot.phases)
+  }
+}
+
+proof fn step_gives_way(before: Snapshot, after: Snapshot, movement: Movement, time: Seconds) {
+  require may_follow(before, after), keeps_to_pattern(before), has_call(before, movement)
+  require is_idle(after, movement, time)
+
+  spec earlier = time - time_between(before, after)
+  claim if earlier > 0 { is_idle(before, movement, earlier) }
+  claim if another_is_called(before) {
+    longest_idle(after, movement) == longest_idle(before, movement) + time_between(before, after)
+  } else if earlier <= 0 or walk_start(before, movement, ready: -earlier) >= 0 {
+    time <= longest_idle(after, movement)
+  }
+
+  prove before.interval is :green and walk_goes_on(before, after, movement)
+  if not another_is_called(before) {
+    prove time_between(before, after) <= until_walk(before, movement)
+    walk_stays_due(before, movement, -earlier, 0)
+  }
 }
 
 // A green only ends for another phase's call, which is still there when the next one is chosen.

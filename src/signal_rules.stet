@@ -5,7 +5,7 @@ import ./pattern_rules { force_off, is_coordinated, is_in_step, until_yield }
 import ./plan { Movement, Seconds }
 import ./rules {
   another_is_called, crossings_left, has_call, has_stuck_detector, is_called, places_ahead,
-  shows_green, time_contested, until_walk,
+  shows_green, time_contested, until_walk, walk_age,
 }
 import ./snapshot { Snapshot }
 
@@ -42,12 +42,16 @@ pub spec fn is_true_wait(run: [Snapshot], waited: Seconds) -> Bool {
   }
 }
 
-// Whether each call in `pushed=` has really stood for at least that long by the end of the run.
+// Whether each call in `pushed=` has really stood for at least that long by the end of the run,
+// with no walk. If its crosswalk has had one in this green, the time may count from before that.
 pub spec fn are_true_pushes(run: [Snapshot], report: Snapshot) -> Bool {
   every movement in report.phases[report.current].movements {
     pushed = report.pushed.get(movement.name) else 0
+    has_walked = report.interval is :green and walk_age(report, movement) is not none
     pushed == 0 or any since in 0..run.size {
-      pushed <= duration(run[since..]) and is_called_throughout(run[since..], movement)
+      pushed <= duration(run[since..])
+        and is_called_throughout(run[since..], movement)
+        and (has_walked or waits_throughout(run[since..], report.current, movement))
     }
   }
 }
@@ -187,12 +191,6 @@ pub spec fn comes_next(snapshot: Snapshot, chosen: Size) -> Bool {
     and every at, phase in snapshot.phases {
       if is_called(snapshot, phase) { places_ahead(snapshot, chosen) <= places_ahead(snapshot, at) }
     }
-}
-
-pub spec fn walk_age(snapshot: Snapshot, movement: Movement) -> Seconds? {
-  if movement.crosswalk is none { return none }
-  if snapshot.walking.get(movement.name) is some(age) { return age }
-  if movement.service is :on_call { none } else { snapshot.elapsed }
 }
 
 pub spec fn walk_goes_on(before: Snapshot, after: Snapshot, movement: Movement) -> Bool {

@@ -208,7 +208,7 @@ fn walk_due(snapshot: Snapshot, movement: Movement, ready: Seconds) -> Seconds {
 }
 
 // How long ago a movement of the current phase should have had a walk, or at most 0 if it's not
-// overdue. While that phase rests, a walk is wanted once it's called and its last crossing is over.
+// overdue. One that's overdue in several ways gets the largest figure.
 pub fn walk_delay(snapshot: Snapshot, movement: Movement) -> Seconds {
   claim every grace: Seconds {
     if grace >= 0 {
@@ -216,6 +216,11 @@ pub fn walk_delay(snapshot: Snapshot, movement: Movement) -> Seconds {
     }
   }
 
+  max(delay_in_rest(snapshot, movement), delay_past_limit(snapshot, movement))
+}
+
+// While its phase rests, a walk is wanted once it's called and its last crossing is over.
+fn delay_in_rest(snapshot: Snapshot, movement: Movement) -> Seconds {
   if movement.crosswalk is none or not snapshot.has_call(movement) { return 0 }
   if not snapshot.is_resting() { return 0 }
   var wanted: Seconds = snapshot.elapsed
@@ -225,6 +230,17 @@ pub fn walk_delay(snapshot: Snapshot, movement: Movement) -> Seconds {
   }
 
   -walk_due(snapshot, movement, ready: -wanted)
+}
+
+// A pedestrian's wait has the same limit as any other call's, and a walk starts it again.
+fn delay_past_limit(snapshot: Snapshot, movement: Movement) -> Seconds {
+  crosswalk = movement.crosswalk else return 0
+  var waited: Seconds = snapshot.pushed.get(movement.name) else return 0
+  if snapshot.interval is :green and snapshot.walk_age(movement) is some(age) {
+    waited = min(waited, age - crosswalk.walk)
+  }
+
+  waited - wait_limit(snapshot)
 }
 
 // No call waits longer than this at a signal that follows its plan. One that comes just too late

@@ -25,7 +25,10 @@ test "no reply is taken for a request" (bytes: List<u8>) {
 }
 
 fn reply_to(request: Str) -> Text {
-  plans = Plans { intersections: [samples.elm_oak(), samples.elm_recall()] }
+  plans = Plans {
+    intersections: [samples.elm_oak(), samples.elm_recall(), samples.oak_with_phase()],
+  }
+
   respond(plans, request.pad_end(512)) else "no reply"
 }
 
@@ -183,6 +186,38 @@ test "a pedestrian's wait only counts from when the crosswalk last showed walk i
   expect reply_to("{request} walking=elm-walk:200") == late_walk(3, "79.5")
   expect reply_to("{request} walking=elm-walk:800") == late_walk(3, "486.5")
   expect reply_to("{request} walking=elm-walk:{each("120.5", "3")}").starts_with("ok 3\n")
+}
+
+test "a walk that goes with its phase, and hasn't begun, is overdue from the start of the green" {
+  request = "ask 4 oak-with-phase phase=oak walking=none"
+  expect reply_to("{request} elapsed=3 {each("", "pattern=am clock=9")}")
+    == late_walk(4, "3.0", "oak-walk")
+  expect reply_to("{request} elapsed=0.1") == late_walk(4, "0.1", "oak-walk")
+}
+
+test "so is a walk on recall, whether or not the green rests" {
+  request = "ask 5 elm-recall phase=elm elapsed=900 walking=none"
+  expect reply_to("{request} calls={each("none", "oak-north")}") == late_walk(5, "900.0")
+}
+
+test "a walk that never came excuses no long green, and hides no long wait" {
+  request = "ask 4 oak-with-phase phase=oak walking=none"
+  expect reply_to("{request} elapsed=23") == late_green(4, "oak", "3.0")
+
+  pushed = "{request} elapsed=3 calls=oak-walk pushed=oak-walk"
+  expect reply_to("{pushed}:120") == late_walk(4, "6.5", "oak-walk")
+  expect reply_to("{pushed}:{each(1, 115)}") == late_walk(4, "3.0", "oak-walk")
+}
+
+test "no walk is missed if it's listed, if its green is just beginning, or in a clearance" {
+  request = "ask 4 oak-with-phase phase=oak"
+  beginning = "{request} elapsed=0 walking=none"
+  expect line_for("oak-walk", beginning) == "green"
+  expect line_for("oak-walk", "{beginning} calls=oak-walk pushed=oak-walk:900") == "green"
+  expect times_in("green ends", beginning) == "24.0/24.0/24.0"
+  expect line_for("oak-walk", "{request} elapsed=3 walking=oak-walk:3") == "green"
+  expect times_in("green ends", "{request} elapsed=23 walking=oak-walk:23") == "1.0/1.0/1.0"
+  expect times_in("yellow ends", "{request} interval=yellow elapsed=1") == "2.5/2.5/2.5"
 }
 
 test "a choice of next phase can't pass over one that's on recall" {

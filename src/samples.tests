@@ -17,3 +17,10 @@ pub fn elm_recall() -> Plan {
   plan.phases[0].movements[2].service = :recall
   plan
 }
+
+// The same intersection, but oak-walk goes with its phase.
+pub fn oak_with_phase() -> Plan {
+  var plan = Plan { ..elm_oak(), name: "oak-with-phase" }
+  plan.phases[2].movements[2].service = :with_phase
+  plan
+}

@@ -99,6 +99,15 @@ pub fn forecast(snapshot: Snapshot) -> Forecast fails Fault {
     }
   }
 
+  // A green that's under way only gets a forecast if each walk that needs no call has been seen.
+  claim if succeeds and snapshot.interval is :green and snapshot.elapsed > 0 {
+    every movement in snapshot.phases[snapshot.current].movements {
+      if movement.crosswalk is not none and movement.service is not :on_call {
+        snapshot.walking.has(movement.name)
+      }
+    }
+  }
+
   // No forecast has another phase on recall, or with a stuck detector, wait while the current one
   // gets a second turn.
   claim if succeeds {
@@ -285,6 +294,11 @@ pub fn outlook(snapshot: Snapshot, target: Size, movement: Movement) -> Outlook 
   }
 
   claim if result is :green { target == snapshot.current and snapshot.interval is :green }
+
+  // Nor is a walk made up. It's one that the tester has seen, or its green is just beginning.
+  claim if result is :green and movement.crosswalk is not none {
+    snapshot.walking.has(movement.name) or snapshot.elapsed == 0
+  }
 
   // It's `green` just when it may go now, and otherwise `waits` just when its green is sure to
   // come.

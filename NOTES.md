@@ -8,7 +8,7 @@
 2. The likely time always lies between the earliest and the latest.
 3. A movement that needs a call and has none is never promised a green.
 4. A movement that has a call is never left without an answer, and a signal that follows its plan never keeps it waiting past the latest time, whoever else arrives.
-5. A signal that has already outlasted its plan, or skipped a phase that it had to serve, is reported as that, and never given a forecast. That includes a call or a pedestrian that has waited past the plan's limit, which README.md gives, a green that's held by one walk after another, a walk that's overdue in a resting green, a `next=` that skips a phase on recall, or repeats the current one while another has a call, and a signal that's out of step with the pattern that the request names.
+5. A signal that has already outlasted its plan, or skipped a phase that it had to serve, is reported as that, and never given a forecast. That includes a call or a pedestrian that has waited past the plan's limit, which README.md gives, a green that's held by one walk after another, a walk that's overdue in a resting green, a `with_phase` or `recall` walk that never came, a `next=` that skips a phase on recall, or repeats the current one while another has a call, and a signal that's out of step with the pattern that the request names.
 6. A signal that follows its plan is never reported as overdue or as having skipped a phase, whatever traffic comes, even if the tester understates `waited=` or `pushed=`, or leaves them out.
 7. No datagram stops the server, or turns it into a way to flood someone else.
 8. No forecast under a pattern ends the coordinated green anywhere but at a yield point, or runs another green past its force-off.
@@ -16,6 +16,7 @@
 10. A signal that follows its pattern is never called faulty, and each promised green comes within its bounds, whatever traffic comes.
 11. No forecast skips a phase that has a stuck detector, or leaves a stuck movement at `no_call`.
 12. `stuck=` changes nothing for a request that doesn't have it, except the error that lists the fields.
+13. No crosswalk is shown as green unless `walking=` lists it, or its green is just beginning.
 
 ## Other rules
 - There's one ring: each movement belongs to one phase, and phases run one at a time. Dual rings, overlaps and preemption aren't modelled, and the bounds don't hold for a signal that uses them. Nor do they for a coordinated signal, unless the request names its pattern.
@@ -38,7 +39,6 @@
 - A flashing crosswalk isn't green. If it's called, it waits for the next cycle, unless its phase is resting, when it gets another walk as soon as the crossing is over, or when the clock reads 0.1 if a pattern puts it off.
 - Without a pattern, the latest time of a walk in a resting green allows for the longest cycle, though the phase's own green may end at its maximum. It's never too short, but can be too long by as much as the phase's longest crossing outlasts that maximum.
 - A call may arrive at any moment, even in the same tenth of a second as the report, and ahead of a change that's due.
-- A `with_phase` or `recall` crosswalk that `walking=` doesn't list is taken to have begun its walk with the green.
 - The signal never rests in red, so a red that has outlasted its clearance is overdue.
 - A count on a crosswalk's call is accepted, and adds no extension.
 - If phases tie for the blame, the one that runs first gets it.

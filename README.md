@@ -32,7 +32,7 @@ A request is one datagram: `ask ID INTERSECTION` and then these fields, in any o
 | `interval=green`, `yellow` or `red` | Which part of that phase is running | green |
 | `elapsed=SECONDS` | The time since that interval began | refused |
 | `calls=MOVEMENT:COUNT,…` or `none` | The waiting vehicles and pedestrians. A count is 1 to 9999, and `:1` may be left out | none |
-| `walking=CROSSWALK:SECONDS,…` or `none` | The walks that have begun in this green, and how long ago each last began | refused if the phase is green and has a crosswalk |
+| `walking=CROSSWALK:SECONDS,…` or `none` | The walks that have begun in this green, even those that need no call, and how long ago each last began | refused if the phase is green and has a crosswalk |
 | `waited=SECONDS` | How long the oldest call for another phase has waited, which tightens the latest time, and shows a call that's overdue | 0 |
 | `pushed=CROSSWALK:SECONDS,…` or `none` | How long each of these pedestrians has waited with no walk, which shows a walk that's overdue. Each must be a crosswalk of the current phase that `calls=` lists, and may appear once | 0 for each |
 | `next=PHASE` | In a yellow or a red, the phase that the controller has already chosen | it chooses when the red ends |
@@ -81,6 +81,7 @@ For elm-oak that's 96.5 + 17 = 113.5 seconds. A request doesn't say when in the 
 
 **A walk is overdue** at a crosswalk of the current phase in any of these ways. If several apply, it gets the largest figure.
 - Its `pushed=` is over the limit on a call's wait, in any interval and whatever its service. It's overdue by the excess. If it has had a walk in the current green, only the time since it last showed walk counts.
+- It's `with_phase` or on `recall`, its phase is green, and `walking=` doesn't list it. It has had no walk, so it's overdue by `elapsed=`, and excuses no long green. At `elapsed=0` its walk is taken to begin now.
 - It's called, its phase is resting, and the latest of these moments has passed:
   - the start of this green
   - the end of its last crossing in this green, walk and flashing clearance, if it has had one

@@ -74,11 +74,11 @@ pub fn Controller.shows_green(self, movement: Movement) -> Bool {
   @walks.get(movement.name) is some(age) and age < crosswalk.walk
 }
 
-// The fields of a request. Walks that nobody had to call for may be left for the server to infer.
+// The fields of a request. As a green begins, walks that need no call may be left out.
 pub fn Controller.report(self, is_complete: Bool) -> Text {
   walks = @phase().movements.filter_map(movement => {
     age = try @walks.get(movement.name)
-    is_implied = movement.service is not :on_call and age == @elapsed
+    is_implied = movement.service is not :on_call and @elapsed == 0
     if is_implied and not is_complete { none } else { "{movement.name}:{age}" }
   })
 

@@ -194,15 +194,15 @@ fn forecast_with_two_walks(fields: Str) -> Forecast {
 }
 
 test "the walk that's most overdue is named, and the first in the plan wins a tie" {
-  fields = "walking=none calls=ash,elm-walk pushed=ash:30,elm-walk"
+  fields = "walking=ash:100 calls=ash,elm-walk pushed=ash:30,elm-walk"
   expect forecast_with_two_walks("{fields}:29.9") fails :walk("ash", 30)
   expect forecast_with_two_walks("{fields}:30") fails :walk("elm-walk", 30)
   expect forecast_with_two_walks("{fields}:30.1") fails :walk("elm-walk", 30.1)
 }
 
 test "a walk that goes with its phase is only due again if it's pushed" {
-  expect forecast_with_two_walks("walking=none") succeeds
-  expect forecast_with_two_walks("walking=none calls=ash pushed=ash:95") fails :walk("ash", 90)
+  expect forecast_with_two_walks("walking=ash:100") succeeds
+  expect forecast_with_two_walks("walking=ash:100 calls=ash pushed=ash:95") fails :walk("ash", 90)
 }
 
 test "a call that came after the next phase was chosen waits for a whole cycle" {
@@ -243,15 +243,17 @@ fn next_automatic_walk(crosswalk: Str, fields: Str) -> Text {
   movements.filter(((name, _)) => name == crosswalk)[0].1.brief()
 }
 
-test "a walk that needs no call is taken to have begun with its green" {
-  expect next_automatic_walk("oak-walk", "phase=oak elapsed=6.9 walking=none") == "green"
-  expect next_automatic_walk("elm-walk", "phase=oak elapsed=10 walking=none") == "19.5 19.5 19.5"
-  expect next_automatic_walk("elm-walk", "phase=elm elapsed=10 walking=none") == "8.0 8.0 104.5"
+test "a walk that needs no call begins with its green, and one on recall comes again" {
+  expect next_automatic_walk("oak-walk", "phase=oak elapsed=6.9 walking=oak-walk:6.9") == "green"
+  expect next_automatic_walk("elm-walk", "phase=oak elapsed=10 walking=oak-walk:10")
+    == "19.5 19.5 19.5"
+  expect next_automatic_walk("elm-walk", "phase=elm elapsed=10 walking=elm-walk:10")
+    == "8.0 8.0 104.5"
 }
 
 test "a walk that goes with its phase is only promised if that phase will start again" {
   // These vehicles are being served, so their call won't bring oak back.
-  expect next_automatic_walk("oak-walk", "phase=oak elapsed=10 walking=none calls=oak-north")
+  expect next_automatic_walk("oak-walk", "phase=oak elapsed=10 walking=oak-walk:10 calls=oak-north")
     == "no call"
   expect next_automatic_walk("oak-walk", "phase=oak interval=red elapsed=2 calls=oak-north")
     == "24.0 24.0 67.0"

@@ -114,6 +114,10 @@ pub fn Movement.crossing_time(self) -> Seconds {
   if @crosswalk is some(crosswalk) { crosswalk.walk + crosswalk.clearance } else { 0 }
 }
 
+pub fn Movement.walks_with_every_green(self) -> Bool {
+  @crosswalk is not none and @service is not :on_call
+}
+
 pub fn Phase.has_recall(self) -> Bool { @movements.any(movement => movement.service is :recall) }
 
 // The green that a phase can't be denied, once all of its buttons have been pushed.

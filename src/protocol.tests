@@ -108,7 +108,7 @@ const walk_is_due = "waits earliest=0.0 likely=0.0 latest=96.5 because=elm"
 test "in a resting green, a walk on recall is overdue once its last crossing is over" {
   request = "ask 1 elm-recall phase=elm elapsed=900"
   expect reply_to("{request} walking=elm-walk:600") == late_walk(1, "582.0")
-  expect reply_to("{request} walking=none") == late_walk(1, "882.0")
+  expect reply_to("{request} walking=elm-walk:900") == late_walk(1, "882.0")
   expect reply_to("{request} walking=elm-walk:18.1") == late_walk(1, "0.1")
   expect line_for("elm-walk", "{request} walking=elm-walk:18") == walk_is_due
 
@@ -139,8 +139,9 @@ test "another walk is overdue from the push, or from the end of the last crossin
 }
 
 test "a push that's within the limit is only overdue if its phase rests" {
-  fields = "phase=elm elapsed=20 walking=none calls=elm-walk,oak-north waited=5 pushed=elm-walk:15"
-  expect line_for("elm-walk", "ask 5 {each("elm-oak", "elm-recall")} {fields}")
+  fields = "phase=elm elapsed=20 calls=elm-walk,oak-north waited=5 pushed=elm-walk:15"
+  signal = each("elm-oak walking=none", "elm-recall walking=elm-walk:20")
+  expect line_for("elm-walk", "ask 5 {signal} {fields}")
     == "waits earliest=19.5 likely=22.0 latest=91.5 because=oak"
   expect reply_to(
     "ask 5 elm-oak phase=elm interval=yellow elapsed=1 calls=elm-walk pushed=elm-walk:113.5"
@@ -502,7 +503,7 @@ test "a stuck detector brings its phase back, for the movements that go with it"
   var plan = samples.elm_oak()
   plan.phases[2].movements[2].service = :with_phase
   plans = Plans { intersections: [plan] }
-  request = "ask 1 elm-oak phase=oak elapsed=10 walking=none"
+  request = "ask 1 elm-oak phase=oak elapsed=10 walking=oak-walk:10"
   expect respond(plans, request.pad_end(512))?.contains("oak-walk no_call") == true
   expect respond(plans, "{request} stuck=oak-north".pad_end(512))?.contains("oak-walk waits")
     == true

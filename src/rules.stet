@@ -94,18 +94,17 @@ pub spec fn phases_from(phases: [Phase], first: Size, target: Size) -> [Phase] {
 }
 
 // How long ago a movement of the green phase last began a walk, if it has had one in this green.
+// One that needs no call may go unlisted just as the green begins.
 pub spec fn walk_age(snapshot: Snapshot, movement: Movement) -> Seconds? {
   if movement.crosswalk is none { return none }
   if snapshot.walking.get(movement.name) is some(age) { return age }
-  if movement.service is :on_call { none } else { snapshot.elapsed }
+  if movement.service is :on_call or snapshot.elapsed > 0 { none } else { 0 }
 }
 
 // What's left of the crossing that a movement of the green phase has begun, if any.
 pub spec fn crossing_left(snapshot: Snapshot, movement: Movement) -> Seconds {
-  crosswalk = movement.crosswalk else return 0
-  whole = crosswalk.walk + crosswalk.clearance
-  if snapshot.walking.get(movement.name) is some(age) { return max(whole - age, 0) }
-  if movement.service is :on_call { 0 } else { max(whole - snapshot.elapsed, 0) }
+  age = walk_age(snapshot, movement) else return 0
+  max(whole_crossing(movement) - age, 0)
 }
 
 // The crossing that a movement is sure to get when its phase next runs, if any.
@@ -393,10 +392,9 @@ pub spec fn time_contested(snapshot: Snapshot) -> Seconds {
 // Whether a crossing is under way, and still would be if it had begun while the plan allowed that.
 // It's given `grace` on top of its own time.
 pub spec fn excuses_green(snapshot: Snapshot, movement: Movement, grace: Seconds) -> Bool {
-  has_begun = snapshot.walking.has(movement.name) or movement.service is not :on_call
-  age = snapshot.walking.get(movement.name) else snapshot.elapsed
+  age = walk_age(snapshot, movement) else return false
   allowed = whole_crossing(movement) + grace
-  has_begun and age <= allowed and time_contested(snapshot) <= allowed
+  age <= allowed and time_contested(snapshot) <= allowed
 }
 
 // Whether the current interval has outlasted its plan by more than `grace`.
@@ -417,9 +415,7 @@ pub spec fn interval_is_overdue(snapshot: Snapshot, grace: Seconds) -> Bool {
 // How long it's been since the green began, a crosswalk's last crossing ended and its button was
 // pushed, whichever came last.
 pub spec fn time_wanted(snapshot: Snapshot, movement: Movement) -> Seconds {
-  has_begun = snapshot.walking.has(movement.name) or movement.service is not :on_call
-  age = snapshot.walking.get(movement.name) else snapshot.elapsed
-  idle = if has_begun {
+  idle = if walk_age(snapshot, movement) is some(age) {
     min(age - whole_crossing(movement), snapshot.elapsed)
   } else {
     snapshot.elapsed
@@ -456,8 +452,19 @@ pub spec fn push_is_overdue(snapshot: Snapshot, movement: Movement, grace: Secon
     }
 }
 
+// Whether a `with_phase` or `recall` crosswalk has had no walk, in a green of more than `grace`.
+pub spec fn first_walk_is_overdue(snapshot: Snapshot, movement: Movement, grace: Seconds) -> Bool {
+  snapshot.interval is :green
+    and movement.crosswalk is not none
+    and movement.service is :with_phase | :recall
+    and not snapshot.walking.has(movement.name)
+    and snapshot.elapsed > grace
+}
+
 pub spec fn walk_is_overdue(snapshot: Snapshot, movement: Movement, grace: Seconds) -> Bool {
-  resting_walk_is_overdue(snapshot, movement, grace) or push_is_overdue(snapshot, movement, grace)
+  resting_walk_is_overdue(snapshot, movement, grace)
+    or push_is_overdue(snapshot, movement, grace)
+    or first_walk_is_overdue(snapshot, movement, grace)
 }
 
 pub spec fn any_walk_is_overdue(snapshot: Snapshot) -> Bool {

@@ -15,11 +15,11 @@ import ./pattern_rules {
 import ./plan { Movement, Phase, Seconds }
 import ./rules {
   Pace, another_is_called, any_phase_is_skipped, call_is_overdue, crossing_left, crossings_left,
-  earliest_end, earliest_green, earliest_turn, guaranteed_green, has_call, has_stuck_detector,
-  interval_is_overdue, is_called, is_past_wait_limit, is_promised, latest_end, latest_green,
-  longest_cycle, longest_green, longest_wait, phases_between, phases_from, protected_now,
-  protected_turn, push_is_overdue, rest_of_turn, resting_walk_is_overdue, rests_in, shows_green,
-  time_contested, time_wanted, turn, until_walk, wait, walk_age, whole_crossing,
+  earliest_end, earliest_green, earliest_turn, first_walk_is_overdue, guaranteed_green, has_call,
+  has_stuck_detector, interval_is_overdue, is_called, is_past_wait_limit, is_promised, latest_end,
+  latest_green, longest_cycle, longest_green, longest_wait, phases_between, phases_from,
+  protected_now, protected_turn, push_is_overdue, rest_of_turn, resting_walk_is_overdue, rests_in,
+  shows_green, time_contested, time_wanted, turn, until_walk, wait, walk_age, whole_crossing,
 }
 import ./signal_rules {
   are_true_pushes, comes_next, describes, duration, follows_plan, is_called_throughout,
@@ -79,6 +79,7 @@ pub proof fn is_never_faulty(report: Snapshot, run: [Snapshot]) {
   is_never_overdue(report, run)
   no_resting_walk_is_overdue(report, run)
   no_push_is_overdue(report, run)
+  no_first_walk_is_overdue(run)
   no_phase_is_skipped(run)
 }
 
@@ -385,6 +386,27 @@ proof fn step_gives_way(before: Snapshot, after: Snapshot, movement: Movement, t
     prove time_between(before, after) <= until_walk(before, movement)
     walk_stays_due(before, movement, -earlier, 0)
   }
+}
+
+spec fn has_first_walks(snapshot: Snapshot) -> Bool {
+  every movement in snapshot.phases[snapshot.current].movements {
+    not first_walk_is_overdue(snapshot, movement, grace: 0)
+  }
+}
+
+proof fn no_first_walk_is_overdue(run: [Snapshot]) {
+  require not run.is_empty(), follows_plan(run), run[0].elapsed == 0
+  claim has_first_walks(run[run.size - 1])
+
+  if run.size > 1 {
+    no_first_walk_is_overdue(run[..run.size - 1])
+    step_keeps_first_walks(run[run.size - 2], run[run.size - 1])
+  }
+}
+
+proof fn step_keeps_first_walks(before: Snapshot, after: Snapshot) {
+  require may_follow(before, after), has_first_walks(before)
+  claim has_first_walks(after)
 }
 
 // A green only ends for another phase's call, which is still there when the next one is chosen.

@@ -23,8 +23,8 @@ test "a signal that breaks its plan isn't taken for one that follows it" {
 test "a resting signal that lets a walk on recall lapse isn't taken for one that follows its plan" {
   plan = samples.elm_recall()
   before = request.read_snapshot(plan, ["phase=elm", "elapsed=0", "walking=none"])
-  on_time = request.read_snapshot(plan, ["phase=elm", "elapsed=18", "walking=none"])
-  late = request.read_snapshot(plan, ["phase=elm", "elapsed=18.1", "walking=none"])
+  on_time = request.read_snapshot(plan, ["phase=elm", "elapsed=18", "walking=elm-walk:18"])
+  late = request.read_snapshot(plan, ["phase=elm", "elapsed=18.1", "walking=elm-walk:18.1"])
   claim may_follow(before, on_time) and not may_follow(before, late)
 }
 

@@ -59,9 +59,10 @@ pub fn Snapshot.is_called(self, phase: Phase) -> Bool {
 pub fn Snapshot.is_green(self, phase: Size) -> Bool { phase == @current and @interval is :green }
 
 // For a crosswalk of the green phase, the time since its walk began, or none if it hasn't had one.
+// A walk that needs no call is taken to begin now if its green does.
 pub fn Snapshot.walk_age(self, movement: Movement) -> Elapsed? {
   if @walking.get(movement.name) is some(age) { return age }
-  if movement.crosswalk is none or movement.service is :on_call { none } else { @elapsed }
+  if movement.walks_with_every_green() and @elapsed == 0 { 0 } else { none }
 }
 
 // For a movement of the green phase, whether it may go now. A flashing crosswalk may not.

@@ -216,7 +216,16 @@ pub fn walk_delay(snapshot: Snapshot, movement: Movement) -> Seconds {
     }
   }
 
-  max(delay_in_rest(snapshot, movement), delay_past_limit(snapshot, movement))
+  max(
+    delay_of_first_walk(snapshot, movement),
+    max(delay_in_rest(snapshot, movement), delay_past_limit(snapshot, movement)),
+  )
+}
+
+// A walk that needs no call is due as its green begins.
+fn delay_of_first_walk(snapshot: Snapshot, movement: Movement) -> Seconds {
+  is_owed = snapshot.interval is :green and movement.walks_with_every_green()
+  if is_owed and snapshot.walk_age(movement) is none { snapshot.elapsed } else { 0 }
 }
 
 // While its phase rests, a walk is wanted once it's called and its last crossing is over.

@@ -1,4 +1,4 @@
-import ./plan { Phase }
+import ./plan { Phase, Plan }
 import ./samples
 
 test "a short request is told how far to pad itself, and that's just enough" {
@@ -354,6 +354,43 @@ test "a signal that only just keeps to its pattern is in step" {
     "clock=38 phase=oak elapsed=1.5 walking=none",
     "clock=45.5 phase=oak interval=yellow elapsed=1",
     "clock=49 phase=oak interval=red elapsed=1",
+  )
+
+  expect under_am(6, fields).starts_with("ok 6\n")
+}
+
+test "another phase is out of step if the clock shows that its green was cut short" {
+  yellow = "phase=turn interval=yellow elapsed=0"
+  expect under_am(6, "{yellow} clock={each("7", "10.9")}") == out_of_step(6, "turn")
+  expect under_am(6, "{yellow} clock=11").starts_with("ok 6\n")
+
+  red = "phase=oak interval=red elapsed=1"
+  expect under_am(6, "{red} clock={each("7", "18.4")}") == out_of_step(6, "oak")
+  expect under_am(6, "{red} clock=18.5").starts_with("ok 6\n")
+}
+
+// Turn takes 9 seconds at least, so oak can't begin before 15.
+test "another phase is out of step if it left no time for one that's on recall or stuck" {
+  var recalled = Plan { ..samples.elm_oak(), name: "turn-recall" }
+  recalled.phases[1].movements[0].service = :recall
+  plans = Plans { intersections: [samples.elm_oak(), recalled] }
+  request = "ask 7 {each("elm-oak stuck=elm-left", "turn-recall")} pattern=am phase=oak"
+  (fields, too_soon, in_time) = each(
+    ("elapsed=4 walking=none", "10", "19"),
+    ("elapsed=4 walking=none", "18.9", "19"),
+    ("interval=yellow elapsed=0", "22.9", "23"),
+  )
+
+  expect respond(plans, "{request} {fields} clock={too_soon}") == out_of_step(7, "oak")
+  expect respond(plans, "{request} {fields} clock={in_time}".pad_end(512))?.starts_with("ok 7\n")
+    == true
+}
+
+test "no ordinary call, crossing or later phase puts off a phase's soonest start" {
+  fields = each(
+    "phase=oak elapsed=4 walking=none calls=elm-left clock=10",
+    "phase=oak interval=yellow elapsed=0 calls=oak-walk clock=14",
+    "phase=turn elapsed=0 stuck=elm-east,elm-left,oak-north clock=6",
   )
 
   expect under_am(6, fields).starts_with("ok 6\n")

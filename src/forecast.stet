@@ -143,6 +143,22 @@ pub fn forecast(snapshot: Snapshot) -> Forecast fails Fault {
     }
   }
 
+  // Another phase only gets a forecast if the clock has had time for every minimum green and
+  // clearance that must have run since the yield point.
+  claim if succeeds
+      and snapshot.schedule is some(schedule)
+      and snapshot.current != schedule.coordinated {
+    phase = snapshot.phases[snapshot.current]
+    earlier_intervals: Seconds = match snapshot.interval {
+      :green => 0
+      :yellow => phase.min_green
+      :red => phase.min_green + phase.yellow
+    }
+
+    pattern_rules.soonest_start(snapshot, snapshot.current) + earlier_intervals + snapshot.elapsed
+      <= snapshot.clock
+  }
+
   // A green rests just when no other phase has a call. Any other interval has an end.
   claim if succeeds {
     (result.interval_left is none) == rules.rests_in(snapshot, snapshot.current)

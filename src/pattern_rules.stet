@@ -2,7 +2,8 @@
 // they share no helper with the code that they judge.
 import ./plan { Movement, Pattern, Phase, PositiveTiming, Seconds }
 import ./rules {
-  Pace, any_phase_is_skipped, crossings_left, guaranteed_green, rest_of_turn, turn, whole_crossing,
+  Pace, any_phase_is_skipped, crossings_left, guaranteed_green, is_recalled, phases_from,
+  rest_of_turn, turn, whole_crossing,
 }
 import ./schedule { Schedule }
 import ./snapshot { Snapshot }
@@ -48,6 +49,23 @@ pub spec fn green_can_end(snapshot: Snapshot) -> Seconds {
     :yellow => -snapshot.elapsed
     :red => -snapshot.elapsed - phase.yellow
   }
+}
+
+// The least time that it takes to get past these phases, whoever has a call.
+pub spec fn recalled_turns(snapshot: Snapshot, phases: [Phase]) -> Seconds {
+  phases.sum(phase => if is_recalled(snapshot, phase) {
+    phase.min_green + clearance(phase)
+  } else {
+    0
+  })
+}
+
+// The least that the clock can read as phase `at` turns green, unless it's the coordinated one.
+pub spec fn soonest_start(snapshot: Snapshot, at: Size) -> Seconds {
+  schedule = snapshot.schedule else return 0
+  phases = snapshot.phases
+  clearance(phases[schedule.coordinated])
+    + recalled_turns(snapshot, phases_from(phases, following(phases, schedule.coordinated), at))
 }
 
 pub spec fn is_out_of_step(snapshot: Snapshot) -> Bool {

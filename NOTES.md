@@ -8,7 +8,7 @@
 2. The likely time always lies between the earliest and the latest.
 3. A movement that needs a call and has none is never promised a green.
 4. A movement that has a call is never left without an answer, and a signal that follows its plan never keeps it waiting past the latest time, whoever else arrives.
-5. A signal that has already outlasted its plan, or skipped a phase that it had to serve, is reported as that, and never given a forecast. That includes a call or a pedestrian that has waited past the plan's limit, which README.md gives, a green that's held by one walk after another, a walk that's overdue in a resting green, a `with_phase` or `recall` walk that never came, a `next=` that skips a phase on recall, or repeats the current one while another has a call, and a signal that's out of step with the pattern that the request names.
+5. A signal that has already outlasted its plan, or skipped a phase that it had to serve, is reported as that, and never given a forecast. That includes a call or a pedestrian that has waited past the plan's limit, which README.md gives, a green that's held by one walk after another, a walk that's overdue in a resting green, a `with_phase` or `recall` walk that never came, a `next=` that skips a phase on recall, or repeats the current one while another has a call, and a signal that's out of step with the pattern that the request names, as when its clock shows a green cut short or a phase on recall skipped.
 6. A signal that follows its plan is never reported as overdue or as having skipped a phase, whatever traffic comes, even if the tester understates `waited=` or `pushed=`, or leaves them out.
 7. No datagram stops the server, or turns it into a way to flood someone else.
 8. No forecast under a pattern ends the coordinated green anywhere but at a yield point, or runs another green past its force-off.
@@ -32,7 +32,7 @@
 - A yellow that begins at the yield point may be reported with `clock=0`, as may the green that it ends.
 - A stuck movement is on recall for every rule, so `next=` may name its phase, and it brings up that phase's `with_phase` movements.
 - A stuck detector doesn't hold a green past its force-off, or change when a coordinated green ends. Whether a green is in step still goes by its minimum.
-- A green that ended before its maximum isn't reported as a fault, even if its detector is stuck.
+- Ending a green before its maximum isn't reported as a fault, even if its detector is stuck.
 - A walk and its flashing clearance both finish before the yellow, even if that takes longer than the maximum green. No forecast shortens a crossing that's under way, even one that the plan shouldn't have begun.
 - All the vehicle movements of the green phase are reported as `green`, with or without a call.
 - An `on_call` movement with no call gets `no_call` even if its neighbor's call will bring up their phase. Use `with_phase` for one that should share that promise.

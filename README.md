@@ -122,7 +122,8 @@ Every phase has one split, which must hold its minimum green or its longest cros
 - The limit on a call's wait is two cycles and the longest single clearance. For am that's 200 + 17 = 217 seconds.
 - The current phase may be out of step, which is the last error to be looked for.
   - The coordinated phase is out of step if its minimum green or a crossing would outlast the next yield point, or if it's clearing and its green didn't end at one.
-  - Another phase is out of step if its current interval began before the coordinated phase's red was due to end in this cycle. So it is if its green ended after its force-off, or can't end by then, given its minimum and its crossings.
+  - Another phase is out of step if its green ended after its force-off, or can't end by then, given its minimum and its crossings. So it is if its green began before its soonest start in this cycle or, in a yellow or a red, ended less than its minimum after that start.
+  - A phase's soonest start is the coordinated phase's yellow and red, plus the minimum green, yellow and red of each phase between them that has a movement on `recall` or in `stuck=`. Crossings and ordinary calls add nothing. In am that's 6 for both turn and oak, or 15 for oak if elm-left is stuck.
 
 Permissive windows and floating force-offs aren't modelled. A signal that's changing patterns may be reported as out of step, though nothing is wrong with it.
 
@@ -143,7 +144,7 @@ Oak now has to wait for all 12 seconds of turn's maximum green:
     movement oak-south waits earliest=27.0 likely=27.0 latest=57.0 because=turn
     movement oak-walk no_call
 
-Each detector is taken to have been stuck since before the current phase's green began, and to stay so.
+Each detector is taken to have been stuck since before the current phase's green began, and under a pattern since the last yield point as well, and to stay so.
 - Its movement counts as being on `recall`, in the forecast and the faults alike, whatever its own service, and whether or not `calls=` lists it.
 - The earliest and likely times give its phase the maximum green, in place of the minimum and the queue's extensions. A crossing may still outlast that. Under a pattern, a force-off may cut it short, and the coordinated green still ends at the yield point.
 - That goes for the green that's running now, too. Its maximum counts from the first call for another phase, which may be older than `waited=` says. So the earliest time counts it from the start of the green, and the likely and latest times go by `waited=`, unless another phase is on recall. With `phase=elm elapsed=20 waited=5 walking=none calls=oak-north stuck=elm-east`, the green ends in 25 seconds at the earliest, and is likely to end in 40.

@@ -72,8 +72,14 @@ pub spec fn is_out_of_step(snapshot: Snapshot) -> Bool {
   schedule = snapshot.schedule else return false
   end = green_can_end(snapshot)
   if snapshot.current != schedule.coordinated {
-    snapshot.clock - snapshot.elapsed < clearance(snapshot.phases[schedule.coordinated])
-      or snapshot.clock + end > force_off(schedule, snapshot.current)
+    soonest = soonest_start(snapshot, snapshot.current)
+    is_early = if snapshot.interval is :green {
+      snapshot.clock - snapshot.elapsed < soonest
+    } else {
+      snapshot.clock + end < soonest + snapshot.phases[snapshot.current].min_green
+    }
+
+    is_early or snapshot.clock + end > force_off(schedule, snapshot.current)
   } else if snapshot.interval is :green {
     end > until_yield(snapshot, from: 0)
   } else {

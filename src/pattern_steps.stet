@@ -11,6 +11,7 @@ proof fn step_keeps_to_pattern(before: Snapshot, after: Snapshot) {
   require may_follow(before, after), keeps_to_pattern(before)
   claim keeps_to_pattern(after)
 
+  soonest_start_stays(before, after, after.current)
   if before.schedule is not none and after.interval is :green {
     if before.interval is :red {
       green_starts_in_step(before, after)
@@ -27,6 +28,8 @@ proof fn green_starts_in_step(before: Snapshot, after: Snapshot) {
   claim after.current != before.current
   claim if is_coordinated(after, after.current) { after.clock > 0 }
 
+  soonest_start_stays(before, after, after.current)
+  choice_is_not_early(before, after.current)
   choice_is_in_time(before, :earliest, after.current)
   prove every movement in after.phases[after.current].movements {
     crossing_left(after, movement)
@@ -42,6 +45,7 @@ proof fn green_stays_in_step(before: Snapshot, after: Snapshot) {
   require before.interval is :green, after.interval is :green
   claim not is_out_of_step(after)
 
+  soonest_start_stays(before, after, after.current)
   split_fits(before, before.current)
   if another_is_called(before) {
     crossings_count_down(before, after)
@@ -49,6 +53,59 @@ proof fn green_stays_in_step(before: Snapshot, after: Snapshot) {
     prove every movement in after.phases[after.current].movements {
       crossing_left(after, movement) <= until_yield(after, from: 0)
     }
+  }
+}
+
+// No call changes a phase's soonest start.
+proof fn soonest_start_stays(before: Snapshot, after: Snapshot, at: Size) {
+  require after.phases == before.phases,
+    after.schedule == before.schedule,
+    after.stuck == before.stuck
+  claim soonest_start(after, at) == soonest_start(before, at)
+}
+
+// No phase on recall is passed over, so the next green can't begin before its soonest start.
+proof fn choice_is_not_early(snapshot: Snapshot, chosen: Size) {
+  require keeps_to_pattern(snapshot), snapshot.schedule is not none, comes_next(snapshot, chosen)
+  require snapshot.interval is :red,
+    snapshot.elapsed == snapshot.phases[snapshot.current].red_clearance
+  claim is_coordinated(snapshot, chosen) or soonest_start(snapshot, chosen) <= snapshot.clock
+
+  spec first = following(snapshot.phases, snapshot.current)
+  split_fits(snapshot, snapshot.current)
+  clears_in_time(snapshot, :earliest)
+  soonest_starts_line_up(snapshot, snapshot.current)
+  passing_over_adds_nothing(snapshot, first, chosen)
+}
+
+proof fn soonest_starts_line_up(snapshot: Snapshot, at: Size) {
+  require snapshot.schedule is not none, at < snapshot.phases.size
+
+  spec phase = snapshot.phases[at]
+  claim soonest_start(snapshot, following(snapshot.phases, at))
+    == if is_coordinated(snapshot, at) {
+      pattern_rules.clearance(phase)
+    } else {
+      soonest_start(snapshot, at) + recalled_turns(snapshot, [phase])
+    }
+}
+
+proof fn passing_over_adds_nothing(snapshot: Snapshot, at: Size, chosen: Size) {
+  require is_laid_out(snapshot), snapshot.schedule is not none
+  require at < snapshot.phases.size, chosen < snapshot.phases.size
+  require every other, phase in snapshot.phases {
+    if is_recalled(snapshot, phase) {
+      steps(snapshot.phases, at, chosen) <= steps(snapshot.phases, at, other)
+    }
+  }
+
+  decreases steps(snapshot.phases, at, chosen)
+  claim soonest_start(snapshot, chosen) == soonest_start(snapshot, at)
+
+  if at != chosen {
+    split_fits(snapshot, at)
+    soonest_starts_line_up(snapshot, at)
+    passing_over_adds_nothing(snapshot, following(snapshot.phases, at), chosen)
   }
 }
 

@@ -386,6 +386,17 @@ test "another phase is out of step if it left no time for one that's on recall o
     == true
 }
 
+// Here oak runs between elm and turn, and takes 13.5 seconds, leaving its crossing aside.
+test "a soonest start counts around the ring, and only a recalled crosswalk's minimum green" {
+  var plan = samples.elm_oak()
+  plan.phases[2].movements[2].service = :recall
+  plan.phases.reverse()
+  plans = Plans { intersections: [plan] }
+  request = "ask 7 elm-oak pattern=am phase=turn elapsed=0"
+  expect respond(plans, "{request} clock=19.4") == out_of_step(7, "turn")
+  expect respond(plans, "{request} clock=19.5".pad_end(512))?.starts_with("ok 7\n") == true
+}
+
 test "no ordinary call, crossing or later phase puts off a phase's soonest start" {
   fields = each(
     "phase=oak elapsed=4 walking=none calls=elm-left clock=10",
@@ -451,15 +462,17 @@ test "a phase in the next cycle is held to that cycle's force-off" {
   expect am_wait("oak-north", fields) == "95.0/100.0/100.0 because=elm"
 }
 
-test "a coordinated green that returns just as the clock reads 0 lasts until it next does" {
+test "a coordinated green that returns as soon as it can lasts until the clock next reads 0" {
   var plan = samples.elm_oak()
   for at in 0..3 {
     plan.phases[at] = Phase { ..plan.phases[at], yellow: 0, red_clearance: 0 }
   }
 
-  request = "ask 1 elm-oak pattern=am clock=0 phase=oak interval=red elapsed=0 calls=elm-left"
-  expect (respond(Plans { intersections: [plan] }, request.pad_end(512)) else "no reply").contains(
-    "elm-left waits earliest=100.0 likely=100.0 latest=100.0 because=elm"
+  plans = Plans { intersections: [plan] }
+  request = "ask 1 elm-oak pattern=am phase=oak interval=red elapsed=0 calls=elm-left"
+  expect respond(plans, "{request} clock=0") == out_of_step(1, "oak")
+  expect (respond(plans, "{request} clock=8".pad_end(512)) else "no reply").contains(
+    "elm-left waits earliest=92.0 likely=92.0 latest=92.0 because=elm"
   )
 }
 

@@ -9,15 +9,15 @@ import ./pattern_proofs {
 }
 import ./pattern_rules {
   clock_after, clock_when_clear, first_to_come, following, force_off, green_can_end, is_coordinated,
-  is_in_step, is_laid_out, is_out_of_step, longest_absence, reading, steps, turn_on_clock,
-  turns_on_clock, until_yield, walk_start,
+  is_in_step, is_laid_out, is_out_of_step, longest_absence, reading, recalled_turns, soonest_start,
+  steps, turn_on_clock, turns_on_clock, until_yield, walk_start,
 }
 import ./plan { Movement, Phase, Seconds }
 import ./rules {
   Pace, another_is_called, any_phase_is_skipped, call_is_overdue, crossing_left, crossings_left,
   earliest_end, earliest_green, earliest_turn, first_walk_is_overdue, guaranteed_green, has_call,
-  has_stuck_detector, interval_is_overdue, is_called, is_past_wait_limit, is_promised, latest_end,
-  latest_green, longest_cycle, longest_green, longest_wait, phases_between, phases_from,
+  has_stuck_detector, interval_is_overdue, is_called, is_past_wait_limit, is_promised, is_recalled,
+  latest_end, latest_green, longest_cycle, longest_green, longest_wait, phases_between, phases_from,
   protected_now, protected_turn, push_is_overdue, rest_of_turn, resting_walk_is_overdue, rests_in,
   shows_green, time_contested, time_wanted, turn, until_walk, wait, walk_age, whole_crossing,
 }
@@ -76,6 +76,7 @@ pub proof fn is_never_faulty(report: Snapshot, run: [Snapshot]) {
   claim keeps_to_pattern(report) and forecast(report) succeeds
 
   stays_on_time(run)
+  soonest_start_stays(report, run[run.size - 1], report.current)
   is_never_overdue(report, run)
   no_resting_walk_is_overdue(report, run)
   no_push_is_overdue(report, run)
@@ -469,6 +470,7 @@ proof fn understating_is_safe(
   claim latest_green(signal, target, movement) <= latest_green(report, target, movement)
 
   if report.schedule is some(schedule) {
+    soonest_start_stays(report, signal, report.current)
     split_fits(report, report.current)
     spec first = first_to_come(report)
     spec start = clock_when_clear(report, :earliest)

@@ -17,7 +17,7 @@ pub data Snapshot {
   interval: Interval,
   elapsed: Elapsed,  // since this interval began
   calls: Map<Text, QueueSize>,  // by movement
-  stuck: Set<Text>,  // the vehicle movements whose detectors were stuck on before this green began
+  stuck: Set<Text>,  // the vehicle movements whose detectors are stuck on
   waited: Elapsed,  // at least this long has passed since another phase was called
   walking: Map<Text, Elapsed>,  // by crosswalk, the time since its walk began in this green
   pushed: Map<Text, Elapsed>,  // by crosswalk of the current phase, how long its call has waited
@@ -96,7 +96,7 @@ pub fn Snapshot.phases_passed_over(self) -> List<Phase> {
 }
 
 // The phases around the ring from `first`, up to but not including `target`.
-fn Snapshot.phases_from(self, first: Size, target: Size) -> List<Phase> {
+pub fn Snapshot.phases_from(self, first: Size, target: Size) -> List<Phase> {
   require first <= @phases.size, target < @phases.size
 
   if first <= target { copy @phases[first..target] } else { @phases[first..] + @phases[..target] }

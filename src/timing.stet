@@ -38,13 +38,32 @@ pub fn is_out_of_step(snapshot: Snapshot) -> Bool {
   }
 
   if snapshot.current != schedule.coordinated {
-    snapshot.clock - snapshot.elapsed < snapshot.phases[schedule.coordinated].yellow_and_red()
+    // A green that has ended must have begun in time to have its minimum.
+    green_start = if snapshot.interval is :green {
+      snapshot.clock - snapshot.elapsed
+    } else {
+      green_end - phase.min_green
+    }
+
+    green_start < soonest_start(snapshot, schedule.coordinated)
       or green_end > schedule.force_offs[snapshot.current]
   } else if snapshot.interval is :green {
     green_end > snapshot.clock + schedule.until_yield(snapshot.clock)
   } else {
     schedule.until_yield(green_end) != 0
   }
+}
+
+// The least that the clock can read as the current phase turns green. An ordinary call may have
+// come too late for its phase, so only those on recall are sure to have run since the yield point.
+fn soonest_start(snapshot: Snapshot, coordinated: Size) -> Seconds {
+  proved require snapshot.schedule?.coordinated == coordinated
+  claim result == pattern_rules.soonest_start(snapshot, snapshot.current)
+
+  between = snapshot.phases_from(coordinated + 1, snapshot.current)
+  snapshot.phases[coordinated].yellow_and_red() + between.sum(phase => {
+    if snapshot.has_recall(phase) { phase.min_green + phase.yellow_and_red() } else { 0 }
+  })
 }
 
 // The time until the current green, yellow or red clearance ends, unless the phase is resting.

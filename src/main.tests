@@ -87,6 +87,25 @@ test "the server won't start with a bad pattern" {
   })
 }
 
+test "the server says which pattern is bad, and which phase's split is short" {
+  (coordinated, splits, place) = each(
+    ("elm", `"elm": 60, "turn": 14, "oak": 26`, "pattern evening, phase oak: "),
+    ("elm", `"elm": 57, "turn": 14, "oak": 30`, "pattern evening: "),
+    ("elm", `"elm": 70, "oak": 30`, "pattern evening: "),
+    ("oak", `"elm": 56, "turn": 14, "oak": 30`, "pattern evening: "),
+  )
+
+  end_of_am = `"oak": 30 }`
+  evening = `"name": "evening", "cycle": 100, `
+    + "\"coordinated\": \"{coordinated}\", \"splits\": \{{splits}}"
+  bad_file = samples.plans_file.replace(end_of_am, "{end_of_am} }, \{ {evening}")
+  scenarios.run(main, autostart: false, files: [("plans.json", bad_file)], () => {
+    run = run_command("--listen 127.0.0.1:8090 --plans plans.json")
+    expect run.exit_code == 2
+    expect run.stderr.contains(place) and not run.stderr.contains("am")
+  })
+}
+
 // Either slip would otherwise turn a crosswalk into a movement for vehicles, and cut it short.
 test "the server won't start with a crosswalk that's misspelled or given twice" {
   slip = each(

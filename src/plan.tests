@@ -108,3 +108,34 @@ test "a plan has up to 16 patterns, with distinct names" {
   expect problem_with_more_patterns(List.filled_by(15, at => "p{at}")) == "no problem"
   expect problem_with_more_patterns(List.filled_by(16, at => "p{at}")).contains("16 patterns")
 }
+
+fn Pattern.as_json(self) -> Text {
+  times = "\"cycle\": {@cycle}, \"splits\": {json.encode(@splits)}"
+  "\{\"name\": \"{@name}\", \"coordinated\": \"{@coordinated}\", {times}}"
+}
+
+type Slip = repeated_name | missing_split | extra_split | short_split | long_split | no_recall
+
+test "whichever pattern has a mistake, the message names that one, and no other" {
+  plan = samples.elm_oak()
+  names: List<Name> = ["dawn", "noon", "dusk"]
+  var patterns = names.map(name => Pattern { ..plan.patterns[0], name })
+  (at, phase, slip) = (each(0..3), plan.phases[each(0..3)].name, each(Slip.all))
+  match slip {
+    :repeated_name => patterns.push(patterns[at])
+    :missing_split => _ = patterns[at].splits.swap_remove(phase)
+    :extra_split => patterns[at].splits["ash"] = 0
+    :short_split => patterns[at].splits[phase] = 1
+    :long_split => patterns[at].splits[phase] = 99
+    :no_recall => patterns[at].coordinated = "turn"
+  }
+
+  file = json.parse(samples.plans_file)
+  first = file.at("intersections").item(0)
+  listed = patterns.map(pattern => pattern.as_json()).join(", ")
+  second = "\{\"name\": \"x\", \"phases\": {first.at("phases").json()}, \"patterns\": [{listed}]}"
+  problem = problem_after(samples.plans_file, "\{\"intersections\": [{first.json()}, {second}]}")
+  expect problem.starts_with(`"intersections[1]": `)
+  expect names.filter(name => problem.contains(name)) == [names[at]]
+  if slip is :short_split { expect problem.contains("phase {phase}: ") }
+}

@@ -108,7 +108,7 @@ An intersection may list up to 16 `patterns`, with distinct names. This is elm-o
 
     { "name": "am", "cycle": 100, "coordinated": "elm", "splits": { "elm": 56, "turn": 14, "oak": 30 } }
 
-Every phase has one split, which must hold its minimum green or its longest crossing, whichever is longer, and its yellow and red. The splits must add up to the cycle, of at most 3600 seconds. The coordinated phase must have a movement on `recall`.
+Every phase has one split, which must hold its minimum green or its longest crossing, whichever is longer, and its yellow and red. The splits must add up to the cycle, of at most 3600 seconds. The coordinated phase must have a movement on `recall`. If a pattern breaks one of these rules, the server's message says which pattern, and for a short split, which phase.
 
 **When a request has `pattern=` and `clock=`:**
 - The coordinated green ends only when the clock reads 0, the yield point, and does so if another phase has a call then. Its maximum and extension don't apply. A report of that green at `clock=0` is just ahead of the change.

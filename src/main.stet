@@ -4,7 +4,6 @@
 // nothing between datagrams, so a tester that hears no reply just asks again.
 import cli
 import io
-import json
 import net
 import serving
 import settings
@@ -65,7 +64,7 @@ fn serve(socket: net.Socket, plans: Plans) -> Bool {
 // This isn't `settings.json_file`, which can be told to skip unknown keys. A misspelled crosswalk
 // would then be a movement for vehicles, and its crossing would be cut short.
 fn read_plans(file: Path) -> Plans fails settings.Invalid {
-  json.decode_strict<Plans>(io.read(file)) catch e { fail settings.invalid("--plans", "{e}") }
+  Plans.decode(io.read(file)) catch e { fail settings.invalid("--plans", "{e}") }
 }
 
 // The exit code is 2 for a bad option or plans file, and 1 for any other failure.

@@ -62,24 +62,71 @@ pub data Pattern {
   splits: Map<Text, Timing>,  // by phase, the time for its green, yellow and red
 }
 
-// The phases run one at a time, in this order, and then start again.
-pub data Plan { name: Name, phases: List<Phase>, patterns: List<Pattern> = [] }
+// A plan whose patterns haven't been checked. The phases run one at a time, in this order, and then
+// start again.
+pub data Draft { name: Name, phases: List<Phase>, patterns: List<Pattern> = [] }
   where 2 <= phases.size <= max_phases, "must have 2 to 16 phases",
     are_distinct(phases.map(phase => phase.name)), "two phases have the same name",
     are_distinct(movement_names(phases)), "two movements have the same name",
-    patterns.size <= max_patterns, "can have 16 patterns at most",
-    are_distinct(patterns.map(pattern => pattern.name)), "two patterns have the same name",
-    patterns.all(pattern => pattern.splits_just(phases)),
-    "a pattern must have one split for each phase, and no others",
-    patterns.all(pattern => phases.all(phase => pattern.split(phase) >= phase.shortest_split())),
-    "a split must hold its phase's minimum green or longest crossing, and its yellow and red",
-    patterns.all(pattern => pattern.is_filled_by(phases)),
-    "a pattern's splits must add up to its cycle",
-    patterns.all(pattern => pattern.coordinates_a_recall(phases)),
-    "a pattern's coordinated phase must be one that has a movement on recall"
+    patterns.size <= max_patterns, "can have 16 patterns at most"
 
-pub data Plans is Json { intersections: List<Plan> }
+pub type Plan = Draft where it.pattern_mistake() is none
+
+pub data Plans { intersections: List<Plan> }
+
+data PlansFile is Json { intersections: List<Draft> }
   where are_distinct(intersections.map(plan => plan.name)), "two intersections have the same name"
+
+pub type Mistake = repeated_name | wrong_splits | short_split(Name) | wrong_total | no_recall
+
+pub data BadPattern { intersection: Size, pattern: Name, mistake: Mistake }
+
+BadPattern is Shown {
+  fn text(self) -> LogLine {
+    place: LogLine = "\"intersections[{@intersection}]\": pattern {@pattern}"
+    rule = broken_rule(@mistake)
+    if @mistake is :short_split(phase) { return "{place}, phase {phase}: {rule}" }
+    "{place}: {rule}"
+  }
+}
+
+table broken_rule(mistake: Mistake) -> LogLine {
+  :repeated_name  => "two patterns have the same name"
+  :wrong_splits   => "a pattern must have one split for each phase, and no others"
+  :short_split(_) =>
+    "a split must hold its phase's minimum green or longest crossing, and its yellow and red"
+  :wrong_total    => "a pattern's splits must add up to its cycle"
+  :no_recall      => "a pattern's coordinated phase must be one that has a movement on recall"
+}
+
+// The patterns are checked after they're decoded, since a `where`'s message can't name one.
+pub fn Plans.decode(file: [u8]) -> Plans fails json.Error | BadPattern {
+  var intersections = List<Plan>()
+  for at, draft in take json.decode_strict<PlansFile>(file).intersections {
+    if draft.pattern_mistake() is some((pattern, mistake)) {
+      fail BadPattern { intersection: at, pattern, mistake }
+    }
+
+    intersections.push(draft)
+  }
+
+  Plans { intersections }
+}
+
+// The first pattern that breaks a rule, and which rule that is.
+fn Draft.pattern_mistake(self) -> (Name, Mistake)? {
+  for pattern in @patterns {
+    name = pattern.name
+    if @patterns.count(each => each.name == name) > 1 { return (name, :repeated_name) }
+    if not pattern.splits_just(@phases) { return (name, :wrong_splits) }
+    short = @phases.first_where(phase => pattern.split(phase) < phase.shortest_split())
+    if short is some(phase) { return (name, :short_split(phase.name)) }
+    if pattern.total(@phases) != pattern.cycle { return (name, :wrong_total) }
+    if not pattern.coordinates_a_recall(@phases) { return (name, :no_recall) }
+  }
+
+  none
+}
 
 fn movement_names(phases: [Phase]) -> List<Name> {
   phases.flat_map(phase => phase.movements.map(movement => movement.name))
@@ -99,10 +146,6 @@ pub fn Pattern.total(self, phases: [Phase]) -> Seconds {
   claim result == pattern_rules.splits(self, phases)
 
   phases.sum(phase => Seconds(@split(phase)))
-}
-
-fn Pattern.is_filled_by(self, phases: [Phase]) -> Bool {
-  phases.size <= max_phases and @total(phases) == @cycle
 }
 
 fn Pattern.coordinates_a_recall(self, phases: [Phase]) -> Bool {

@@ -1,7 +1,7 @@
 import ./samples
 
 fn problem_after(before: Str, after: Str) -> Text {
-  _ = json.decode_strict<Plans>(samples.plans_file.replace(before, after)) catch e { return "{e}" }
+  _ = Plans.decode(samples.plans_file.replace(before, after)) catch e { return "{e}" }
   "no problem"
 }
 

@@ -1,4 +1,4 @@
-import ./plan { Phase, Plan }
+import ./plan { Draft, Phase }
 import ./samples
 
 test "a short request is told how far to pad itself, and that's just enough" {
@@ -371,7 +371,7 @@ test "another phase is out of step if the clock shows that its green was cut sho
 
 // Turn takes 9 seconds at least, so oak can't begin before 15.
 test "another phase is out of step if it left no time for one that's on recall or stuck" {
-  var recalled = Plan { ..samples.elm_oak(), name: "turn-recall" }
+  var recalled = Draft { ..samples.elm_oak(), name: "turn-recall" }
   recalled.phases[1].movements[0].service = :recall
   plans = Plans { intersections: [samples.elm_oak(), recalled] }
   request = "ask 7 {each("elm-oak stuck=elm-left", "turn-recall")} pattern=am phase=oak"

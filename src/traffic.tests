@@ -1,7 +1,7 @@
 // Runs random plans and traffic on the model controller, and holds the server to what it replies.
 import random { Rng }
 import ./controller { Controller }
-import ./plan { Crosswalk, Movement, Pattern, Phase, Plan, Plans, Seconds, Service, Timing }
+import ./plan { Crosswalk, Draft, Movement, Pattern, Phase, Plan, Plans, Seconds, Service, Timing }
 import ./protocol
 import ./request
 import ./samples
@@ -39,11 +39,11 @@ fn random_plan(edit rng: Rng) -> Plan {
     }
   })
 
-  Plan { name: "x", phases }
+  Draft { name: "x", phases }
 }
 
 // Some splits have no time to spare, and some have more than their phase's maximum can use.
-fn add_random_pattern(edit rng: Rng, edit plan: Plan, coordinated: Size) {
+fn add_random_pattern(edit rng: Rng, edit plan: Draft, coordinated: Size) {
   if not plan.phases[coordinated].has_recall() {
     plan.phases[coordinated].movements[0].service = :recall
   }
@@ -268,7 +268,7 @@ test "empty streets reach the earliest time, and full ones reach the latest" (se
 }
 
 test "a walk that's due in a resting green comes by its latest time, even if others get in first" {
-  plan = Plan { ..samples.without_patterns(), name: "x" }
+  plan = Draft { ..samples.without_patterns(), name: "x" }
   var controller = Controller(plan, each(false, true))
   controller.call(plan.phases[0].movements[2])
   promises = ask(Plans { intersections: [plan] }, controller, 0, is_complete: true)
@@ -357,7 +357,7 @@ test "a signal that follows its plan can keep a call waiting for exactly the lim
   }
 
   cars = Movement { name: "cars", service: :on_call, crosswalk: none }
-  plan = Plan { name: "x", phases: [phase, Phase { ..phase, name: "p1", movements: [cars] }] }
+  plan = Draft { name: "x", phases: [phase, Phase { ..phase, name: "p1", movements: [cars] }] }
 
   // That's the whole flashing clearance, and then two turns of 4 seconds.
   controller = Controller(plan, each(false, true))

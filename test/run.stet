@@ -45,9 +45,10 @@ fn largest_plans() -> Text {
   patterns = List.filled_by(16, at => largest_pattern(at)).join(", ")
   big = "\{\"name\": \"big\", \"phases\": [{phases}]}"
   timed = "\{\"name\": \"timed\", \"phases\": [{coordinated}], \"patterns\": [{patterns}]}"
+  recalled = timed.replace("timed", "recalled").replace("on_call", "recall")
   vehicles = List.filled_by(16, at => vehicle_phase(at)).join(", ")
   cars = "\{\"name\": \"cars\", \"phases\": [{vehicles}]}"
-  "\{\"intersections\": [{big}, {timed}, {cars}]}"
+  "\{\"intersections\": [{big}, {timed}, {recalled}, {cars}]}"
 }
 
 // Every movement has the largest call, as the first phase turns yellow.
@@ -128,6 +129,25 @@ fn check_longest_push(socket: net.Socket) {
   }
 }
 
+// Every crosswalk of a clearing phase is past the limit, and the last is the most overdue.
+fn check_push_past_limit(socket: net.Socket) {
+  pushes = List.filled_by(8, at => "{name("m0-{at}")}:{999_999_993 + at}").join(",")
+  reply = ask(socket, "{largest_request()} pushed={pushes}".pad_end(max_udp_size))
+  delay = "at least 999762400.0 seconds ago"
+  if reply != "error 1 crosswalk {name("m0-7")} should have had its walk {delay}\n" {
+    panic("wrong reply to a push past the limit: {reply}")
+  }
+}
+
+fn check_longest_missed_walk(socket: net.Socket) {
+  request = "ask 7 timed phase={name("p0")} elapsed=1000000000 walking=none"
+  reply = ask(socket, request.pad_end(max_udp_size))
+  delay = "at least 1000000000.0 seconds ago"
+  if reply != "error 7 crosswalk {name("m0-0")} should have had its walk {delay}\n" {
+    panic("wrong reply to the longest missed walk: {reply}")
+  }
+}
+
 fn check_largest_skip(socket: net.Socket) {
   reply = ask(socket, "{largest_request()} next={name("p0")}".pad_end(max_udp_size))
   if reply != "error 1 phase {name("p1")} should not have been skipped\n" {
@@ -151,6 +171,18 @@ fn check_largest_pattern(socket: net.Socket) {
   late = ask(socket, "{stuck} walking=none".pad_end(max_udp_size))
   if not late.ends_with(" green should have ended at least 999997200.0 seconds ago\n") {
     panic("wrong reply to the longest coordinated green: {late}")
+  }
+}
+
+// Every phase is on recall, so the last waits for 10 seconds of clearance and 14 turns of 110.
+fn check_largest_soonest_start(socket: net.Socket) {
+  request = largest_request()
+    .replace("big phase={name("p0")}", "recalled pattern={name("t15")} phase={name("p15")}")
+  in_step = ask(socket, "{request} clock=1650".pad_end(max_udp_size))
+  if not in_step.starts_with("ok 1\n") { panic("a whole minimum green was refused: {in_step}") }
+  reply = ask(socket, "{request} clock=1649.9".pad_end(max_udp_size))
+  if reply != "error 1 phase {name("p15")} is out of step with pattern {name("t15")}\n" {
+    panic("wrong reply to a green that was cut short: {reply}")
   }
 }
 
@@ -198,8 +230,11 @@ fn main() {
   check_enough_padding(socket)
   check_longest_wait(socket)
   check_longest_push(socket)
+  check_push_past_limit(socket)
+  check_longest_missed_walk(socket)
   check_largest_skip(socket)
   check_largest_pattern(socket)
+  check_largest_soonest_start(socket)
   check_every_detector_stuck(socket)
   check_largest_nonsense(socket)
   check_rude_testers(socket, port)

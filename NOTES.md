@@ -1,7 +1,7 @@
 # Notes
 
 ## Open questions
-- Should `waited=` tighten the earliest end of a green that a stuck detector is holding? Its maximum counts from the first call for another phase, but a tester may understate `waited=` or leave it out, and the green could then end before the earliest time. So for now the earliest time counts that maximum from the start of the green, and only the likely and latest times go by `waited=`.
+None.
 
 ## Rules that must always hold
 1. The earliest time never shortens a minimum green, a pedestrian crossing or a clearance interval.
@@ -22,6 +22,7 @@
 - There's one ring: each movement belongs to one phase, and phases run one at a time. Dual rings, overlaps and preemption aren't modelled, and the bounds don't hold for a signal that uses them. Nor do they for a coordinated signal, unless the request names its pattern.
 - Plans and patterns come from the operator's file, and never from a tester.
 - A pattern's name is spelled like any other name, and a split for a phase that the plan doesn't have makes the file invalid.
+- If several patterns are bad, the message names the first. A mistake that's within one of a pattern's own fields is placed by its position in the file, and not its name.
 - A green phase with a crosswalk is refused unless the request has `walking=`, since the earliest time could otherwise cut a crossing short.
 - If the controller chooses its next phase as the yellow starts, the tester has to send `next=` during a clearance, or a call that came just too late is promised a green a cycle early.
 - A `next=` whose phase has no call is refused as a bad request, even if it also skips a phase.
@@ -39,6 +40,7 @@
 - A flashing crosswalk isn't green. If it's called, it waits for the next cycle, unless its phase is resting, when it gets another walk as soon as the crossing is over, or when the clock reads 0.1 if a pattern puts it off.
 - Without a pattern, the latest time of a walk in a resting green allows for the longest cycle, though the phase's own green may end at its maximum. It's never too short, but can be too long by as much as the phase's longest crossing outlasts that maximum.
 - A call may arrive at any moment, even in the same tenth of a second as the report, and ahead of a change that's due.
+- In a yellow or a red, all of `pushed=` counts as a wait with no walk, since `walking=` can't list one then.
 - The signal never rests in red, so a red that has outlasted its clearance is overdue.
 - A count on a crosswalk's call is accepted, and adds no extension.
 - If phases tie for the blame, the one that runs first gets it.

@@ -40,6 +40,10 @@ A request is one datagram: `ask ID INTERSECTION` and then these fields, in any o
 | `pattern=NAME` | The pattern that a coordinated signal is running. It needs `clock=` | the signal isn't coordinated |
 | `clock=SECONDS` | What that pattern's cycle clock reads, which must be below its cycle. It needs `pattern=` | the same |
 
+**Take care over two things at a coordinated signal.** Otherwise a sound signal may be called faulty, or given wrong times.
+- `clock=` and `elapsed=` must be read at the same moment, to the tenth.
+- Its report needs `pattern=`. The server can't tell that it was left out.
+
 A sender's address can be forged, so a reply is at most three times the size of its request. Pad requests with spaces. 512 bytes is enough for about 15 movements, and 6,000 for any plan.
 
 ## Replies
@@ -160,6 +164,7 @@ Requests and replies:
 
 Forecasts:
 - A movement is `green` just when it may go now. One that needs a call and has none never gets `waits`, and one that has a call never gets `no_call`.
+- No crosswalk is `green` unless `walking=` lists it, or its green is just beginning.
 - The earliest, likely and latest times are exactly those under "Replies", "Coordinated signals" and "Stuck detectors", for each movement and for the current interval. So the earliest shortens no minimum green, crossing or clearance.
 - The likely time lies between the two bounds, and no movement's latest time is over the plan's limit on a wait.
 - `because` is the phase with the largest share of that movement's likely time, or the first to run if some tie. It's always the current phase, or one that has a call.
@@ -172,15 +177,18 @@ Faults:
 - The error's seconds are exactly how far past the allowance the report is, and it names the crosswalk or the phase that those rules pick.
 - Repeated walks can't excuse a long green. It gets an error once the report shows that it has kept another phase waiting for longer than both its maximum and its longest crossing. For a coordinated green, that's longer than a cycle.
 - A resting green gets an error once the report shows that a pedestrian has waited for more than a whole crossing, or two under a pattern. Only the time in this green, and since that crosswalk's last walk began, is counted.
+- In any interval, a report gets an error once `pushed=` is over the limit on a wait, unless that crosswalk has shown walk in this green, and within that limit.
+- Once a green's `elapsed=` is over 0, it gets an error unless `walking=` lists each of its `with_phase` and `recall` crosswalks.
+- Under a pattern, a phase other than the coordinated one gets an error unless the clock has had time for its soonest start, and once it's clearing, for its minimum green too.
 
-**An `ok` doesn't prove that the signal is sound,** since only those faults are looked for. A skipped phase, or a green that was cut short, can go unnoticed too.
+**An `ok` doesn't prove that the signal is sound,** since only those faults are looked for. A skipped phase, or a green that was cut short, can go unnoticed unless `next=` or a pattern's clock shows it.
 
 **Proved of any signal that follows its plan,** and its pattern if it has one, whatever traffic comes:
 - A movement that's told it `waits` turns green no sooner than its earliest time, and no later than its latest.
 - The signal never gets one of the errors under "Faulty signals".
 
 Those two hold only if:
-- The report is true, lists every call, and has `next=` once the controller has chosen. It may understate `waited=` and `pushed=`, or leave them out.
+- The report is true, lists every call and walk, and has `next=` once the controller has chosen. It may understate `waited=` and `pushed=`, or leave them out.
 - The signal runs one phase at a time, isn't preempted, and keeps each call until it's served, even if the driver has turned on red.
 - Each detector that `stuck=` lists stays stuck throughout.
 - Any pattern has been followed, with no change, since the start of a green that was in step.
@@ -190,9 +198,9 @@ The full meaning of "follows its plan" is in src/signal_rules.stet, written from
 **Checked on every request:** the reply is at most three times its size.
 
 **Only tested:**
-- Reading the plans file, which patterns it accepts, and receiving datagrams. That includes carrying on after an empty or a huge one, and the time that a reply takes.
+- Reading the plans file, which patterns it accepts, how it names a bad one, and receiving datagrams. That includes carrying on after an empty or a huge one, and the time that a reply takes.
 - The wording of an error about a bad request, that a request whose reply doesn't fit always gets `pad`, and that 6,000 bytes is enough.
-- That a request with no `stuck=` gets the reply that it did before there was such a field.
+- That adding `stuck=` to the protocol changed no reply to a request that doesn't have it.
 - That the current interval really ends within its bounds, and that the bounds are no wider than they need to be.
 
 For that last point, a model controller runs random plans and traffic, with and without patterns and stuck detectors, against the server's replies. It must never be called faulty, and every change has to fall within the bounds. Empty streets have to reach the earliest time, and full ones the latest. For a walk that's called while its phase rests with no pattern, they may fall short by as much as that phase's longest crossing outlasts its maximum green. If a stuck detector holds the current green, the earliest time is tried with another phase's call as old as that green. Draining the queues has to take the likely time, and the blamed phase has to take most of it. If it's made to hang in a resting green, the error has to give just the time for which it has withheld a walk. The model's steps are also checked against src/signal_rules.stet, in case those rules leave out something that a signal does. The likely time is a rule of thumb, and hasn't been compared with real traffic.

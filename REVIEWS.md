@@ -1,4 +1,5 @@
 # Reviews
+The owner has since settled all nine questions below. Questions 1, 2 and 7 became the faults that README.md describes, and the rest stay as built.
 
 ## 2027-01-09, at f38333e
 **No bug was found.**

@@ -443,6 +443,8 @@ fn turns_before(snapshot: Snapshot, target: Size) -> (Range, List<Turn>) {
 
   while at != target {
     decreases steps(snapshot.phases, at, target)
+
+    // Under a pattern, each phase comes up in time for all that it's owed.
     invariant at < snapshot.phases.size and pattern_proofs.comes_up_at(snapshot, at, time)
     invariant turns.size >= 1
       and turns.size + steps(snapshot.phases, at, target) == in_order.size <= max_phases

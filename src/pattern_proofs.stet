@@ -60,7 +60,7 @@ pub proof fn split_lines_up(phases: [Phase], pattern: Pattern, coordinated: Size
   }
 
   splits_add_up(phases, pattern, at, at + 1)
-  splits_add_up(phases, pattern, coordinated, coordinated + 1)
+  splits_add_up(phases, pattern, coordinated, coordinated + 1)  // The rest end before this split.
   splits_add_up(phases, pattern, 0, at)
   splits_add_up(phases, pattern, 0, coordinated)
   splits_add_up(phases, pattern, coordinated + 1, phases.size)

@@ -72,7 +72,6 @@ proof fn choice_is_not_early(snapshot: Snapshot, chosen: Size) {
   claim is_coordinated(snapshot, chosen) or soonest_start(snapshot, chosen) <= snapshot.clock
 
   spec first = following(snapshot.phases, snapshot.current)
-  split_fits(snapshot, snapshot.current)
   clears_in_time(snapshot, :earliest)
   soonest_starts_line_up(snapshot, snapshot.current)
   passing_over_adds_nothing(snapshot, first, chosen)
@@ -103,8 +102,6 @@ proof fn passing_over_adds_nothing(snapshot: Snapshot, at: Size, chosen: Size) {
   claim soonest_start(snapshot, chosen) == soonest_start(snapshot, at)
 
   if at != chosen {
-    split_fits(snapshot, at)
-    soonest_starts_line_up(snapshot, at)
     passing_over_adds_nothing(snapshot, following(snapshot.phases, at), chosen)
   }
 }

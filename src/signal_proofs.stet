@@ -240,8 +240,6 @@ proof fn step_keeps_walk_up(before: Snapshot, after: Snapshot, movement: Movemen
     walk_start(after, movement, ready: -time) >= 0
   }
 
-  prove walk_goes_on(before, after, movement)
-    and time_between(before, after) <= until_walk(before, movement)
   walk_stays_due(before, movement, ready, 0)
 }
 
@@ -354,7 +352,7 @@ proof fn idle_fits_in_limit(snapshot: Snapshot, movement: Movement) {
   }
 
   if snapshot.schedule is some(schedule) {
-    split_fits(snapshot, snapshot.current)
+    // The split before this phase's leaves it room for any crossing.
     split_fits(
       snapshot,
       if snapshot.current == 0 { snapshot.phases.size - 1 } else { snapshot.current - 1 },
@@ -362,11 +360,6 @@ proof fn idle_fits_in_limit(snapshot: Snapshot, movement: Movement) {
     prove whole_crossing(movement)
       <= guaranteed_green(snapshot.phases[snapshot.current])
       <= schedule.cycle
-    prove longest_idle(snapshot, movement) <= schedule.cycle * 2
-  } else {
-    prove longest_idle(snapshot, movement)
-      <= longest_green(snapshot.phases[snapshot.current])
-      <= longest_cycle(snapshot.phases)
   }
 }
 
@@ -382,11 +375,7 @@ proof fn step_gives_way(before: Snapshot, after: Snapshot, movement: Movement, t
     time <= longest_idle(after, movement)
   }
 
-  prove before.interval is :green and walk_goes_on(before, after, movement)
-  if not another_is_called(before) {
-    prove time_between(before, after) <= until_walk(before, movement)
-    walk_stays_due(before, movement, -earlier, 0)
-  }
+  if not another_is_called(before) { walk_stays_due(before, movement, -earlier, 0) }
 }
 
 spec fn has_first_walks(snapshot: Snapshot) -> Bool {

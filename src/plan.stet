@@ -73,6 +73,7 @@ pub data Draft { name: Name, phases: List<Phase>, patterns: List<Pattern> = [] }
 pub type Plan = Draft where it.pattern_mistake() is none
 
 pub data Plans { intersections: List<Plan> }
+  where are_distinct(intersections.map(plan => plan.name))
 
 data PlansFile is Json { intersections: List<Draft> }
   where are_distinct(intersections.map(plan => plan.name)), "two intersections have the same name"

@@ -44,6 +44,8 @@ A request is one datagram: `ask ID INTERSECTION` and then these fields, in any o
 - `clock=` and `elapsed=` must be read at the same moment, to the tenth.
 - Its report needs `pattern=`. The server can't tell that it was left out.
 
+If the controller chooses its next phase as the yellow starts, send `next=` during a clearance. Otherwise a call that came just too late is promised a green a cycle early.
+
 A sender's address can be forged, so a reply is at most three times the size of its request. Pad requests with spaces. 512 bytes is enough for about 15 movements, and 6,000 for any plan.
 
 ## Replies
@@ -59,7 +61,7 @@ A datagram that doesn't begin with `ask ID` is ignored.
 | Time | What it assumes |
 |-|-|
 | earliest | Phases with no call are skipped, and the rest take only their minimum green, their crossings and their clearances. |
-| likely | The same, but each vehicle in a phase's longest queue adds one extension to the minimum green, up to the maximum. |
+| likely | The same, but each vehicle in a phase's longest queue adds one extension to the minimum green, up to the maximum. It counts only the vehicles that are waiting now, so it runs short on a busy street. |
 | latest | Everyone else arrives too, so no phase is skipped, and each takes its maximum green or its longest crossing. |
 
 A crosswalk that's called while its phase rests gets its walk as soon as its last crossing is over, which is its earliest and likely time. Another phase's call may get in first, so its latest time is the longest cycle after that.
@@ -200,7 +202,6 @@ The full meaning of "follows its plan" is in src/signal_rules.stet, written from
 **Only tested:**
 - Reading the plans file, which patterns it accepts, how it names a bad one, and receiving datagrams. That includes carrying on after an empty or a huge one, and the time that a reply takes.
 - The wording of an error about a bad request, that a request whose reply doesn't fit always gets `pad`, and that 6,000 bytes is enough.
-- That adding `stuck=` to the protocol changed no reply to a request that doesn't have it.
 - That the current interval really ends within its bounds, and that the bounds are no wider than they need to be.
 
 For that last point, a model controller runs random plans and traffic, with and without patterns and stuck detectors, against the server's replies. It must never be called faulty, and every change has to fall within the bounds. Empty streets have to reach the earliest time, and full ones the latest. For a walk that's called while its phase rests with no pattern, they may fall short by as much as that phase's longest crossing outlasts its maximum green. If a stuck detector holds the current green, the earliest time is tried with another phase's call as old as that green. Draining the queues has to take the likely time, and the blamed phase has to take most of it. If it's made to hang in a resting green, the error has to give just the time for which it has withheld a walk. The model's steps are also checked against src/signal_rules.stet, in case those rules leave out something that a signal does. The likely time is a rule of thumb, and hasn't been compared with real traffic.

@@ -66,9 +66,12 @@ test "an interval that has outlasted the plan gets no forecast" {
   expect change("phase=oak interval=red elapsed=60") fails :interval(58)
 }
 
+// With this red, the cycle is 110.5 seconds, and turn's clearance is 18.
 test "the limit on a wait allows for a yellow and red that outlast every flashing clearance" {
-  var plan = samples.without_patterns()
-  plan.phases[1].red_clearance = 15  // The cycle is now 110.5 seconds, and this clearance is 18.
+  plan = samples.with_changed_phase(samples.without_patterns(), "turn", turn => {
+    turn.red_clearance = 15
+  })
+
   expect forecast(request.read_snapshot(plan, ["phase=turn", "elapsed=1", "waited=128.5"])) succeeds
   expect forecast(request.read_snapshot(plan, [
     "phase=turn", "elapsed=1", "waited=128.6",
@@ -138,9 +141,11 @@ test "a crossing that's under way holds the green, even past its maximum" {
 
 // Here elm has a second crosswalk, whose 60 seconds outlast its maximum green of 45.
 fn change_with_long_walk(fields: Str) -> Text {
-  var plan = samples.without_patterns()
   crosswalk = Crosswalk { walk: 10, clearance: 50 }
-  plan.phases[0].movements.push(Movement { name: "long", service: :on_call, crosswalk })
+  plan = samples.with_changed_phase(samples.without_patterns(), "elm", elm => {
+    elm.movements.push(Movement { name: "long", service: :on_call, crosswalk })
+  })
+
   report = "phase=elm elapsed=300 calls=oak-north {fields}"
   forecast(request.read_snapshot(plan, report.words().list())).interval_left?.brief() else "rests"
 }
@@ -187,9 +192,11 @@ test "a resting phase repeats a walk that's called, once the last crossing is ov
 
 // Here elm has a second crosswalk, which goes with its phase and takes 10 seconds to cross.
 fn forecast_with_two_walks(fields: Str) -> Forecast {
-  var plan = samples.elm_oak()
   crosswalk = Crosswalk { walk: 4, clearance: 6 }
-  plan.phases[0].movements.push(Movement { name: "ash", service: :with_phase, crosswalk })
+  plan = samples.with_changed_phase(samples.elm_oak(), "elm", elm => {
+    elm.movements.push(Movement { name: "ash", service: :with_phase, crosswalk })
+  })
+
   forecast(request.read_snapshot(plan, "phase=elm elapsed=100 {fields}".words().list()))
 }
 
@@ -221,7 +228,7 @@ test "the skipped phase that's named is the first to run, around the ring from t
 test "a recall is named as skipped, even if an ordinary call was passed over first" {
   var plan = samples.without_patterns()
   ash = Movement { name: "ash-north", service: :on_call, crosswalk: none }
-  plan.phases.push(Phase { ..plan.phases[1], name: "ash", movements: [ash] })
+  plan.phases.push(Phase { ..samples.phase("turn"), name: "ash", movements: [ash] })
   fields = "phase=oak interval=red elapsed=0 next=turn calls=elm-left,ash-north"
   expect forecast(request.read_snapshot(plan, fields.words().list())) fails :skipped("elm")
 }
@@ -236,9 +243,7 @@ test "a phase that holds the signal twice is blamed for both turns" {
 
 // Here oak-walk gets its walk whenever oak runs, and elm-walk is on recall.
 fn next_automatic_walk(crosswalk: Str, fields: Str) -> Text {
-  var plan = samples.elm_oak()
-  plan.phases[0].movements[2].service = :recall
-  plan.phases[2].movements[2].service = :with_phase
+  plan = samples.with_service(samples.elm_recall(), "oak-walk", :with_phase)
   movements = forecast(request.read_snapshot(plan, fields.words().list())).movements
   movements.filter(((name, _)) => name == crosswalk)[0].1.brief()
 }

@@ -303,8 +303,7 @@ test "only a yield point within this green counts, and no crossing excuses passi
 }
 
 test "another phase's recall shows that a coordinated green is overdue, without `waited=`" {
-  var plan = samples.elm_oak()
-  plan.phases[1].movements[0].service = :recall
+  plan = samples.turn_recall()
   request = "ask 2 elm-oak pattern=am clock=20 phase=elm elapsed=170 walking=none"
   expect respond(Plans { intersections: [plan] }, request) == late_green(2, "elm", "120.0")
 }
@@ -371,8 +370,7 @@ test "another phase is out of step if the clock shows that its green was cut sho
 
 // Turn takes 9 seconds at least, so oak can't begin before 15.
 test "another phase is out of step if it left no time for one that's on recall or stuck" {
-  var recalled = Draft { ..samples.elm_oak(), name: "turn-recall" }
-  recalled.phases[1].movements[0].service = :recall
+  recalled = Draft { ..samples.turn_recall(), name: "turn-recall" }
   plans = Plans { intersections: [samples.elm_oak(), recalled] }
   request = "ask 7 {each("elm-oak stuck=elm-left", "turn-recall")} pattern=am phase=oak"
   (fields, too_soon, in_time) = each(
@@ -388,8 +386,7 @@ test "another phase is out of step if it left no time for one that's on recall o
 
 // Here oak runs between elm and turn, and takes 13.5 seconds, leaving its crossing aside.
 test "a soonest start counts around the ring, and only a recalled crosswalk's minimum green" {
-  var plan = samples.elm_oak()
-  plan.phases[2].movements[2].service = :recall
+  var plan = samples.with_service(samples.elm_oak(), "oak-walk", :recall)
   plan.phases.reverse()
   plans = Plans { intersections: [plan] }
   request = "ask 7 elm-oak pattern=am phase=turn elapsed=0"
@@ -464,10 +461,7 @@ test "a phase in the next cycle is held to that cycle's force-off" {
 
 test "a coordinated green that returns as soon as it can lasts until the clock next reads 0" {
   var plan = samples.elm_oak()
-  for at in 0..3 {
-    plan.phases[at] = Phase { ..plan.phases[at], yellow: 0, red_clearance: 0 }
-  }
-
+  for edit phase in plan.phases { phase = Phase { ..phase, yellow: 0, red_clearance: 0 } }
   plans = Plans { intersections: [plan] }
   request = "ask 1 elm-oak pattern=am phase=oak interval=red elapsed=0 calls=elm-left"
   expect respond(plans, "{request} clock=0") == out_of_step(1, "oak")
@@ -550,10 +544,8 @@ test "a stuck detector brings its phase back, for the movements that go with it"
     == "waits earliest=11.0 likely=11.0 latest=57.0 because=elm"
 
   // This walk is over, and its phase is still green.
-  var plan = samples.elm_oak()
-  plan.phases[2].movements[2].service = :with_phase
-  plans = Plans { intersections: [plan] }
-  request = "ask 1 elm-oak phase=oak elapsed=10 walking=oak-walk:10"
+  plans = Plans { intersections: [samples.oak_with_phase()] }
+  request = "ask 1 oak-with-phase phase=oak elapsed=10 walking=oak-walk:10"
   expect respond(plans, request.pad_end(512))?.contains("oak-walk no_call") == true
   expect respond(plans, "{request} stuck=oak-north".pad_end(512))?.contains("oak-walk waits")
     == true

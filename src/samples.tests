@@ -1,5 +1,5 @@
-// What the tests share.
-import ./plan { Draft, Plan, Plans }
+// The plans that the tests share. Each is elm-oak, from plans.json, or a variation on it.
+import ./plan { Draft, Movement, Phase, Plan, Plans, Service }
 
 pub const plans_file: Str = embed "../plans.json"
 
@@ -10,16 +10,38 @@ pub fn elm_oak() -> Plan { plans().intersections[0] }
 // A test can change this one's phases, with no splits that they'd have to fit.
 pub fn without_patterns() -> Plan { Draft { ..elm_oak(), patterns: [] } }
 
-// The same intersection, but with elm-walk on recall.
 pub fn elm_recall() -> Plan {
-  var plan = Draft { ..elm_oak(), name: "elm-recall" }
-  plan.phases[0].movements[2].service = :recall
+  Draft { ..with_service(elm_oak(), "elm-walk", :recall), name: "elm-recall" }
+}
+
+pub fn turn_recall() -> Plan { with_service(elm_oak(), "elm-left", :recall) }
+
+pub fn oak_with_phase() -> Plan {
+  Draft { ..with_service(elm_oak(), "oak-walk", :with_phase), name: "oak-with-phase" }
+}
+
+pub fn phase(name: Str) -> Phase {
+  elm_oak().phases.first_where(each => each.name == name) else panic("elm-oak has that phase")
+}
+
+pub fn movement(name: Str) -> Movement {
+  movements = elm_oak().phases.flat_map(phase => copy phase.movements)
+  movements.first_where(each => each.name == name) else panic("elm-oak has that movement")
+}
+
+pub fn with_service(take plan: Plan, movement: Str, service: Service) -> Plan {
+  expect plan.has_movement(movement)
+  for edit phase in plan.phases {
+    for edit each in phase.movements {
+      if each.name == movement { each.service = service }
+    }
+  }
+
   plan
 }
 
-// The same intersection, but oak-walk goes with its phase.
-pub fn oak_with_phase() -> Plan {
-  var plan = Draft { ..elm_oak(), name: "oak-with-phase" }
-  plan.phases[2].movements[2].service = :with_phase
+pub fn with_changed_phase(take plan: Plan, name: Str, change: fn(edit Phase)) -> Plan {
+  at = plan.phases.find_where(phase => phase.name == name) else panic("the plan has that phase")
+  change(edit plan.phases[at])
   plan
 }

@@ -270,7 +270,7 @@ test "empty streets reach the earliest time, and full ones reach the latest" (se
 test "a walk that's due in a resting green comes by its latest time, even if others get in first" {
   plan = Draft { ..samples.without_patterns(), name: "x" }
   var controller = Controller(plan, each(false, true))
-  controller.call(plan.phases[0].movements[2])
+  controller.call(samples.movement("elm-walk"))
   promises = ask(Plans { intersections: [plan] }, controller, 0, is_complete: true)
   expect promises.size == 1
 

@@ -13,6 +13,20 @@ test "an interval that has outlasted the plan gets no forecast" {
   expect reply_to("phase=oak interval=red elapsed=60") == late_interval("oak red", "58.0")
 }
 
+// Elm is on recall, so oak's maximum counts from the start of its green. Its crossing takes 24.
+test "one walk after another doesn't excuse a green while another phase waits" {
+  expect reply_to("phase=oak elapsed=300 walking=oak-walk:1") == late_interval("oak green", "276.0")
+  expect reply_to("phase=oak elapsed=24.1 walking=oak-walk:1") == late_interval("oak green", "0.1")
+  expect reply_to("phase=elm elapsed=300 walking=elm-walk:10 calls=oak-north waited=100")
+    == late_interval("elm green", "55.0")
+}
+
+test "a green that isn't overdue waits for the whole of a crossing, however late it began" {
+  expect line_for("oak", "phase=oak elapsed=24 walking=oak-walk:1") == "green ends 23.0/23.0/23.0"
+  expect line_for("elm", "phase=elm elapsed=300 walking=elm-walk:10 calls=oak-north waited=4")
+    == "green ends 8.0/8.0/41.0"
+}
+
 // Here elm has a second crosswalk, whose 60 seconds outlast its maximum green of 45.
 fn with_long_walk() -> Plan {
   crosswalk = Crosswalk { walk: 10, clearance: 50 }
@@ -38,6 +52,25 @@ test "only a crosswalk that has had a walk excuses a green" {
 }
 
 // 2. A call is overdue.
+
+// The limit for elm-oak is its longest cycle, 96.5 seconds, and oak-walk's clearance of 17.
+test "a call that has waited past the plan's limit is reported, with the excess" {
+  fields = "phase=elm elapsed=10 walking=none calls=oak-north"
+  expect reply_to("{fields} waited=600") == late_call("486.5")
+  expect reply_to("{fields} waited=113.6") == late_call("0.1")
+  expect line_for("oak-north", "{fields} waited=113.5") == "waits 11.0/11.0/57.0 because=elm"
+}
+
+test "a phase on recall can wait too long, in any interval" {
+  interval = each("green", "yellow", "red")
+  expect reply_to("phase=turn interval={interval} elapsed=1 waited=200") == late_call("86.5")
+}
+
+test "no wait is too long unless another phase has a call" {
+  expect line_for("elm", "phase=elm elapsed=900 walking=none waited=600") == "green rests"
+  expect line_for("elm", "phase=elm interval=yellow elapsed=1 calls=elm-walk waited=600")
+    == "yellow ends 3.0/3.0/3.0"
+}
 
 // With this red, the cycle is 110.5 seconds, and turn's clearance is 18.
 test "the limit on a wait allows for a yellow and red that outlast every flashing clearance" {
@@ -76,6 +109,22 @@ test "a walk that goes with its phase is only due again if it's pushed" {
 
 // 4. A phase should not have been skipped.
 
+test "a choice of next phase can't pass over one that's on recall" {
+  expect reply_to("phase=oak interval=yellow elapsed=1 calls=elm-left next=turn") == skipped("elm")
+}
+
+test "the current phase can't be chosen again while another has a call" {
+  fields = "phase=elm interval=red elapsed=1 next=elm"
+  expect reply_to("{fields} calls=oak-north") == skipped("oak")
+  expect reply_to("{fields} calls=oak-north,elm-left") == skipped("turn")
+  expect line_for("elm-east", "{fields} calls=none") == "waits 1.0/1.0/1.0 because=elm"
+}
+
+test "a call that's passed over is no fault, since it may have come after the choice" {
+  fields = "phase=elm interval=yellow elapsed=1 calls=elm-left,oak-north next=oak"
+  expect line_for("elm-left", fields) == "waits 39.5/42.0/85.5 because=elm"
+}
+
 test "the skipped phase that's named is the first to run, around the ring from the current one" {
   fields = "phase=turn interval=red elapsed=0 next=turn calls=elm-left"
   expect reply_to(fields) == skipped("elm")
@@ -88,4 +137,25 @@ test "a recall is named as skipped, even if an ordinary call was passed over fir
   plan.phases.push(Phase { ..samples.phase("turn"), name: "ash", movements: [ash] })
   fields = "phase=oak interval=red elapsed=0 next=turn calls=elm-left,ash-north"
   expect reply_to(fields, plan) == skipped("elm")
+}
+
+// If several faults apply, a report gets the first.
+
+test "an overdue interval is reported ahead of an overdue call" {
+  expect reply_to("phase=elm elapsed=100 walking=none calls=oak-north waited=600")
+    == late_interval("elm green", "55.0")
+  expect reply_to("phase=turn interval=yellow elapsed=4 waited=600")
+    == late_interval("turn yellow", "1.0")
+}
+
+test "a pedestrian's long wait is reported after an overdue call, and ahead of a skipped phase" {
+  fields = "phase=oak interval=red elapsed=1 calls=oak-walk,elm-left pushed=oak-walk:120"
+  expect reply_to("{fields} {each("", "next=turn")}") == late_walk("oak-walk", "6.5")
+  expect reply_to("{fields} waited=130") == late_call("16.5")
+}
+
+test "an overdue interval or call is reported ahead of a skipped phase" {
+  fields = "phase=oak interval=yellow calls=elm-left next=turn"
+  expect reply_to("{fields} elapsed=5") == late_interval("oak yellow", "1.5")
+  expect reply_to("{fields} elapsed=1 waited=200") == late_call("86.5")
 }

@@ -45,59 +45,6 @@ test "a reply says when the current interval ends, or that it's overdue" {
     == "error a8 phase oak red should have ended at least 58.0 seconds ago\n"
 }
 
-// The limit for elm-oak is its longest cycle, 96.5 seconds, and oak-walk's clearance of 17.
-test "a call that has waited past the plan's limit is reported, with the excess" {
-  fields = "phase=elm elapsed=10 walking=none calls=oak-north"
-  expect reply_to("ask 1 elm-oak {fields} waited=600")
-    == "error 1 a call should have been served at least 486.5 seconds ago\n"
-  expect reply_to("ask 3 elm-oak {fields} waited=113.6")
-    == "error 3 a call should have been served at least 0.1 seconds ago\n"
-
-  at_limit = reply_to("ask 3 elm-oak {fields} waited=113.5")
-  expect at_limit.starts_with("ok 3\n")
-  expect at_limit.lines()
-    .has("movement oak-north waits earliest=11.0 likely=11.0 latest=57.0 because=elm")
-}
-
-test "a phase on recall can wait too long, in any interval" {
-  interval = each("green", "yellow", "red")
-  expect reply_to("ask 4 elm-oak phase=turn interval={interval} elapsed=1 waited=200")
-    == "error 4 a call should have been served at least 86.5 seconds ago\n"
-}
-
-test "an overdue interval is reported ahead of an overdue call" {
-  expect reply_to("ask 5 elm-oak phase=elm elapsed=100 walking=none calls=oak-north waited=600")
-    == "error 5 phase elm green should have ended at least 55.0 seconds ago\n"
-  expect reply_to("ask 5 elm-oak phase=turn interval=yellow elapsed=4 waited=600")
-    == "error 5 phase turn yellow should have ended at least 1.0 seconds ago\n"
-}
-
-test "no wait is too long unless another phase has a call" {
-  expect reply_to("ask 6 elm-oak phase=elm elapsed=900 walking=none waited=600")
-    .starts_with("ok 6\nphase elm green rests\n")
-  expect reply_to("ask 6 elm-oak phase=elm interval=yellow elapsed=1 calls=elm-walk waited=600")
-    .starts_with("ok 6\nphase elm yellow ends ")
-}
-
-// Elm is on recall, so oak's maximum counts from the start of its green. Its crossing takes 24.
-test "one walk after another doesn't excuse a green while another phase waits" {
-  expect reply_to("ask 2 elm-oak phase=oak elapsed=300 walking=oak-walk:1")
-    == "error 2 phase oak green should have ended at least 276.0 seconds ago\n"
-  expect reply_to("ask 7 elm-oak phase=oak elapsed=24.1 walking=oak-walk:1")
-    == "error 7 phase oak green should have ended at least 0.1 seconds ago\n"
-  expect reply_to(
-    "ask 8 elm-oak phase=elm elapsed=300 walking=elm-walk:10 calls=oak-north waited=100"
-  ) == "error 8 phase elm green should have ended at least 55.0 seconds ago\n"
-}
-
-test "a green that isn't overdue waits for the whole of a crossing, however late it began" {
-  expect reply_to("ask 7 elm-oak phase=oak elapsed=24 walking=oak-walk:1")
-    .starts_with("ok 7\nphase oak green ends earliest=23.0 likely=23.0 latest=23.0\n")
-  expect reply_to(
-    "ask 8 elm-oak phase=elm elapsed=300 walking=elm-walk:10 calls=oak-north waited=4"
-  ).starts_with("ok 8\nphase elm green ends earliest=8.0 likely=8.0 latest=41.0\n")
-}
-
 fn late_walk(id: Int, seconds: Str, crosswalk: Str = "elm-walk") -> Text {
   "error {id} crosswalk {crosswalk} should have had its walk at least {seconds} seconds ago\n"
 }
@@ -166,14 +113,6 @@ test "a pedestrian can wait too long in any interval, whatever the crosswalk's s
   expect reply_to("ask 2 {each("elm-oak", "elm-recall")} {fields}") == late_walk(2, "486.5")
 }
 
-test "a pedestrian's long wait is reported after an overdue call, and ahead of a skipped phase" {
-  fields = "phase=oak interval=red elapsed=1 calls=oak-walk,elm-left pushed=oak-walk:120"
-  expect reply_to("ask 2 elm-oak {fields} {each("", "next=turn")}")
-    == late_walk(2, "6.5", "oak-walk")
-  expect reply_to("ask 2 elm-oak {fields} waited=130")
-    == "error 2 a call should have been served at least 16.5 seconds ago\n"
-}
-
 test "a walk that's overdue in two ways gets the larger figure" {
   request = "ask 3 elm-oak phase=elm pushed=elm-walk:600 walking=none calls=elm-walk"
   expect reply_to("{request} elapsed=900") == late_walk(3, "600.0")
@@ -219,33 +158,6 @@ test "no walk is missed if it's listed, if its green is just beginning, or in a 
   expect line_for("oak-walk", "{request} elapsed=3 walking=oak-walk:3") == "green"
   expect times_in("green ends", "{request} elapsed=23 walking=oak-walk:23") == "1.0/1.0/1.0"
   expect times_in("yellow ends", "{request} interval=yellow elapsed=1") == "2.5/2.5/2.5"
-}
-
-test "a choice of next phase can't pass over one that's on recall" {
-  expect reply_to("ask 2 elm-oak phase=oak interval=yellow elapsed=1 calls=elm-left next=turn")
-    == "error 2 phase elm should not have been skipped\n"
-}
-
-test "the current phase can't be chosen again while another has a call" {
-  request = "ask 7 elm-oak phase=elm interval=red elapsed=1 next=elm"
-  expect reply_to("{request} calls=oak-north") == "error 7 phase oak should not have been skipped\n"
-  expect reply_to("{request} calls=oak-north,elm-left")
-    == "error 7 phase turn should not have been skipped\n"
-  expect line_for("elm-east", "{request} calls=none")
-    == "waits earliest=1.0 likely=1.0 latest=1.0 because=elm"
-}
-
-test "a call that's passed over is no fault, since it may have come after the choice" {
-  request = "ask 8 elm-oak phase=elm interval=yellow elapsed=1 calls=elm-left,oak-north next=oak"
-  expect line_for("elm-left", request) == "waits earliest=39.5 likely=42.0 latest=85.5 because=elm"
-}
-
-test "an overdue interval or call is reported ahead of a skipped phase" {
-  request = "ask 2 elm-oak phase=oak interval=yellow calls=elm-left next=turn"
-  expect reply_to("{request} elapsed=5")
-    == "error 2 phase oak yellow should have ended at least 1.5 seconds ago\n"
-  expect reply_to("{request} elapsed=1 waited=200")
-    == "error 2 a call should have been served at least 86.5 seconds ago\n"
 }
 
 // This is how a tester that sends Latin-1 spells an n with a tilde, and a no-break space.

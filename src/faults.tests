@@ -84,6 +84,121 @@ test "the limit on a wait allows for a yellow and red that outlast every flashin
 
 // 3. A walk is overdue.
 
+const walk_is_due = "waits 0.0/0.0/96.5 because=elm"
+
+// A crossing of elm-walk takes 18 seconds.
+test "in a resting green, a walk on recall is overdue once its last crossing is over" {
+  plan = samples.elm_recall()
+  fields = "phase=elm elapsed=900 walking=elm-walk"
+  expect reply_to("{fields}:600", plan) == late_walk("elm-walk", "582.0")
+  expect reply_to("{fields}:900", plan) == late_walk("elm-walk", "882.0")
+  expect reply_to("{fields}:18.1", plan) == late_walk("elm-walk", "0.1")
+  expect line_for("elm-walk", "{fields}:18", plan) == walk_is_due
+
+  // It was due without a push, so a recent one is no excuse.
+  expect reply_to("{fields}:600 calls=elm-walk pushed=elm-walk:5", plan)
+    == late_walk("elm-walk", "582.0")
+}
+
+test "a first walk is overdue from the push, or from the start of the green if that's later" {
+  fields = "phase=elm walking=none calls=elm-walk pushed=elm-walk:100"
+  expect reply_to("{fields} elapsed=900") == late_walk("elm-walk", "100.0")
+  expect reply_to("{fields} elapsed=40") == late_walk("elm-walk", "40.0")
+  expect line_for("elm-walk", "{fields} elapsed=0") == walk_is_due
+}
+
+test "a push isn't taken to have waited unless `pushed=` says so" {
+  field = each("pushed=elm-walk:0", "pushed=none", "waited=600")
+  fields = "phase=elm elapsed=900 walking=none calls=elm-walk {field}"
+  expect line_for("elm-walk", fields) == walk_is_due
+}
+
+test "another walk is overdue from the push, or from the end of the last crossing if that's later" {
+  fields = "phase=elm elapsed=900 calls=elm-walk"
+  expect reply_to("{fields} walking=elm-walk:30 pushed=elm-walk:20")
+    == late_walk("elm-walk", "12.0")
+  expect reply_to("{fields} walking=elm-walk:30 pushed=elm-walk:5") == late_walk("elm-walk", "5.0")
+  expect line_for("elm-walk", "{fields} walking=elm-walk:15 pushed=elm-walk:5")
+    == "waits 3.0/3.0/99.5 because=elm"
+}
+
+test "a push that's within the limit is only overdue if its phase rests" {
+  fields = "phase=elm elapsed=20 calls=elm-walk,oak-north waited=5 pushed=elm-walk:15"
+  (plan, walks) = each((samples.elm_oak(), "none"), (samples.elm_recall(), "elm-walk:20"))
+  expect line_for("elm-walk", "{fields} walking={walks}", plan)
+    == "waits 19.5/22.0/91.5 because=oak"
+  expect reply_to("phase=elm interval=yellow elapsed=1 calls=elm-walk pushed=elm-walk:113.5")
+    .starts_with("ok 1\n")
+}
+
+test "a pedestrian who has waited past the plan's limit is reported, with the excess" {
+  fields = "phase=oak elapsed=4 walking=none calls=oak-walk"
+  expect reply_to("{fields} pushed=oak-walk:900") == late_walk("oak-walk", "786.5")
+  expect reply_to("{fields} pushed=oak-walk:113.6") == late_walk("oak-walk", "0.1")
+  expect reply_to("{fields} pushed=oak-walk:113.5") == reply_to(fields)
+
+  coordinated = "{fields} pattern=am clock=20"
+  expect reply_to("{coordinated} pushed=oak-walk:220") == late_walk("oak-walk", "3.0")
+  expect reply_to("{coordinated} pushed=oak-walk:217") == reply_to(coordinated)
+  expect reply_to(each(fields, coordinated)).starts_with("ok 1\n")
+}
+
+test "a pedestrian can wait too long in any interval, whatever the crosswalk's service" {
+  interval = "interval={each("yellow", "red")} elapsed={each(0, 1)}"
+  fields = "phase=elm {interval} calls=elm-walk pushed=elm-walk:600"
+  plan = each(samples.elm_oak(), samples.elm_recall())
+  expect reply_to(fields, plan) == late_walk("elm-walk", "486.5")
+}
+
+test "a walk that's overdue in two ways gets the larger figure" {
+  fields = "phase=elm pushed=elm-walk:600 walking=none calls=elm-walk"
+  expect reply_to("{fields} elapsed=900") == late_walk("elm-walk", "600.0")
+  expect reply_to("{fields} elapsed={each(0, 5, 40)}") == late_walk("elm-walk", "486.5")
+}
+
+test "a pedestrian's wait only counts from when the crosswalk last showed walk in this green" {
+  fields = "phase=elm pushed=elm-walk:600 elapsed=900 calls=elm-walk,oak-north waited=1"
+  expect reply_to("{fields} walking=none") == late_walk("elm-walk", "486.5")
+  expect reply_to("{fields} walking=elm-walk:200") == late_walk("elm-walk", "79.5")
+  expect reply_to("{fields} walking=elm-walk:800") == late_walk("elm-walk", "486.5")
+  expect reply_to("{fields} walking=elm-walk:{each("120.5", "3")}").starts_with("ok 1\n")
+}
+
+test "a walk that goes with its phase, and hasn't begun, is overdue from the start of the green" {
+  plan = samples.oak_with_phase()
+  fields = "phase=oak walking=none"
+  expect reply_to("{fields} elapsed=3 {each("", "pattern=am clock=9")}", plan)
+    == late_walk("oak-walk", "3.0")
+  expect reply_to("{fields} elapsed=0.1", plan) == late_walk("oak-walk", "0.1")
+}
+
+test "a walk on recall that hasn't begun is overdue from the start of any green, resting or not" {
+  fields = "phase=elm elapsed=900 walking=none calls={each("none", "oak-north")}"
+  expect reply_to(fields, samples.elm_recall()) == late_walk("elm-walk", "900.0")
+}
+
+test "a walk that never came excuses no long green, and hides no long wait" {
+  plan = samples.oak_with_phase()
+  fields = "phase=oak walking=none"
+  expect reply_to("{fields} elapsed=23", plan) == late_interval("oak green", "3.0")
+
+  pushed = "{fields} elapsed=3 calls=oak-walk pushed=oak-walk"
+  expect reply_to("{pushed}:120", plan) == late_walk("oak-walk", "6.5")
+  expect reply_to("{pushed}:{each(1, 115)}", plan) == late_walk("oak-walk", "3.0")
+}
+
+test "no walk is missed if it's listed, if its green is just beginning, or in a clearance" {
+  plan = samples.oak_with_phase()
+  beginning = "phase=oak elapsed=0 walking=none"
+  expect line_for("oak-walk", beginning, plan) == "green"
+  expect line_for("oak-walk", "{beginning} calls=oak-walk pushed=oak-walk:900", plan) == "green"
+  expect line_for("oak", beginning, plan) == "green ends 24.0/24.0/24.0"
+  expect line_for("oak-walk", "phase=oak elapsed=3 walking=oak-walk:3", plan) == "green"
+  expect line_for("oak", "phase=oak elapsed=23 walking=oak-walk:23", plan)
+    == "green ends 1.0/1.0/1.0"
+  expect line_for("oak", "phase=oak interval=yellow elapsed=1", plan) == "yellow ends 2.5/2.5/2.5"
+}
+
 // Here elm has a second crosswalk, which goes with its phase and takes 10 seconds to cross.
 fn with_two_walks() -> Plan {
   crosswalk = Crosswalk { walk: 4, clearance: 6 }

@@ -49,117 +49,6 @@ fn late_walk(id: Int, seconds: Str, crosswalk: Str = "elm-walk") -> Text {
   "error {id} crosswalk {crosswalk} should have had its walk at least {seconds} seconds ago\n"
 }
 
-const walk_is_due = "waits earliest=0.0 likely=0.0 latest=96.5 because=elm"
-
-// A crossing of elm-walk takes 18 seconds.
-test "in a resting green, a walk on recall is overdue once its last crossing is over" {
-  request = "ask 1 elm-recall phase=elm elapsed=900"
-  expect reply_to("{request} walking=elm-walk:600") == late_walk(1, "582.0")
-  expect reply_to("{request} walking=elm-walk:900") == late_walk(1, "882.0")
-  expect reply_to("{request} walking=elm-walk:18.1") == late_walk(1, "0.1")
-  expect line_for("elm-walk", "{request} walking=elm-walk:18") == walk_is_due
-
-  // It was due without a push, so a recent one is no excuse.
-  expect reply_to("{request} walking=elm-walk:600 calls=elm-walk pushed=elm-walk:5")
-    == late_walk(1, "582.0")
-}
-
-test "a first walk is overdue from the push, or from the start of the green if that's later" {
-  fields = "phase=elm walking=none calls=elm-walk pushed=elm-walk:100"
-  expect reply_to("ask 3 elm-oak {fields} elapsed=900") == late_walk(3, "100.0")
-  expect reply_to("ask 3 elm-oak {fields} elapsed=40") == late_walk(3, "40.0")
-  expect line_for("elm-walk", "ask 3 elm-oak {fields} elapsed=0") == walk_is_due
-}
-
-test "a push isn't taken to have waited unless `pushed=` says so" {
-  field = each("pushed=elm-walk:0", "pushed=none", "waited=600")
-  request = "ask 3 elm-oak phase=elm elapsed=900 walking=none calls=elm-walk {field}"
-  expect line_for("elm-walk", request) == walk_is_due
-}
-
-test "another walk is overdue from the push, or from the end of the last crossing if that's later" {
-  request = "ask 4 elm-oak phase=elm elapsed=900 calls=elm-walk"
-  expect reply_to("{request} walking=elm-walk:30 pushed=elm-walk:20") == late_walk(4, "12.0")
-  expect reply_to("{request} walking=elm-walk:30 pushed=elm-walk:5") == late_walk(4, "5.0")
-  expect line_for("elm-walk", "{request} walking=elm-walk:15 pushed=elm-walk:5")
-    == "waits earliest=3.0 likely=3.0 latest=99.5 because=elm"
-}
-
-test "a push that's within the limit is only overdue if its phase rests" {
-  fields = "phase=elm elapsed=20 calls=elm-walk,oak-north waited=5 pushed=elm-walk:15"
-  signal = each("elm-oak walking=none", "elm-recall walking=elm-walk:20")
-  expect line_for("elm-walk", "ask 5 {signal} {fields}")
-    == "waits earliest=19.5 likely=22.0 latest=91.5 because=oak"
-  expect reply_to(
-    "ask 5 elm-oak phase=elm interval=yellow elapsed=1 calls=elm-walk pushed=elm-walk:113.5"
-  ).starts_with("ok 5\n")
-}
-
-test "a pedestrian who has waited past the plan's limit is reported, with the excess" {
-  request = "ask 1 elm-oak phase=oak elapsed=4 walking=none calls=oak-walk"
-  expect reply_to("{request} pushed=oak-walk:900") == late_walk(1, "786.5", "oak-walk")
-  expect reply_to("{request} pushed=oak-walk:113.6") == late_walk(1, "0.1", "oak-walk")
-  expect reply_to("{request} pushed=oak-walk:113.5") == reply_to(request)
-
-  coordinated = "{request} pattern=am clock=20"
-  expect reply_to("{coordinated} pushed=oak-walk:220") == late_walk(1, "3.0", "oak-walk")
-  expect reply_to("{coordinated} pushed=oak-walk:217") == reply_to(coordinated)
-  expect reply_to(each(request, coordinated)).starts_with("ok 1\n")
-}
-
-test "a pedestrian can wait too long in any interval, whatever the crosswalk's service" {
-  interval = "interval={each("yellow", "red")} elapsed={each(0, 1)}"
-  fields = "phase=elm {interval} calls=elm-walk pushed=elm-walk:600"
-  expect reply_to("ask 2 {each("elm-oak", "elm-recall")} {fields}") == late_walk(2, "486.5")
-}
-
-test "a walk that's overdue in two ways gets the larger figure" {
-  request = "ask 3 elm-oak phase=elm pushed=elm-walk:600 walking=none calls=elm-walk"
-  expect reply_to("{request} elapsed=900") == late_walk(3, "600.0")
-  expect reply_to("{request} elapsed={each(0, 5, 40)}") == late_walk(3, "486.5")
-}
-
-test "a pedestrian's wait only counts from when the crosswalk last showed walk in this green" {
-  request =
-    "ask 3 elm-oak phase=elm pushed=elm-walk:600 elapsed=900 calls=elm-walk,oak-north waited=1"
-  expect reply_to("{request} walking=none") == late_walk(3, "486.5")
-  expect reply_to("{request} walking=elm-walk:200") == late_walk(3, "79.5")
-  expect reply_to("{request} walking=elm-walk:800") == late_walk(3, "486.5")
-  expect reply_to("{request} walking=elm-walk:{each("120.5", "3")}").starts_with("ok 3\n")
-}
-
-test "a walk that goes with its phase, and hasn't begun, is overdue from the start of the green" {
-  request = "ask 4 oak-with-phase phase=oak walking=none"
-  expect reply_to("{request} elapsed=3 {each("", "pattern=am clock=9")}")
-    == late_walk(4, "3.0", "oak-walk")
-  expect reply_to("{request} elapsed=0.1") == late_walk(4, "0.1", "oak-walk")
-}
-
-test "so is a walk on recall, whether or not the green rests" {
-  request = "ask 5 elm-recall phase=elm elapsed=900 walking=none"
-  expect reply_to("{request} calls={each("none", "oak-north")}") == late_walk(5, "900.0")
-}
-
-test "a walk that never came excuses no long green, and hides no long wait" {
-  request = "ask 4 oak-with-phase phase=oak walking=none"
-  expect reply_to("{request} elapsed=23") == late_green(4, "oak", "3.0")
-
-  pushed = "{request} elapsed=3 calls=oak-walk pushed=oak-walk"
-  expect reply_to("{pushed}:120") == late_walk(4, "6.5", "oak-walk")
-  expect reply_to("{pushed}:{each(1, 115)}") == late_walk(4, "3.0", "oak-walk")
-}
-
-test "no walk is missed if it's listed, if its green is just beginning, or in a clearance" {
-  request = "ask 4 oak-with-phase phase=oak"
-  beginning = "{request} elapsed=0 walking=none"
-  expect line_for("oak-walk", beginning) == "green"
-  expect line_for("oak-walk", "{beginning} calls=oak-walk pushed=oak-walk:900") == "green"
-  expect times_in("green ends", beginning) == "24.0/24.0/24.0"
-  expect line_for("oak-walk", "{request} elapsed=3 walking=oak-walk:3") == "green"
-  expect times_in("green ends", "{request} elapsed=23 walking=oak-walk:23") == "1.0/1.0/1.0"
-  expect times_in("yellow ends", "{request} interval=yellow elapsed=1") == "2.5/2.5/2.5"
-}
-
 // This is how a tester that sends Latin-1 spells an n with a tilde, and a no-break space.
 test "a request that isn't UTF-8 is told what's wrong with it" {
   plans = samples.plans()

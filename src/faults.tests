@@ -1,7 +1,7 @@
 // The five faults, in README.md's order. The seconds are worked out by hand from plans.json.
 import ./plan { Crosswalk, Movement, Phase, Plan }
 import ./samples
-import ./tester { late_call, late_interval, late_walk, line_for, reply_to, skipped }
+import ./tester { late_call, late_interval, late_walk, line_for, out_of_step, reply_to, skipped }
 
 // 1. An interval is overdue.
 
@@ -51,6 +51,29 @@ test "only a crosswalk that has had a walk excuses a green" {
   expect line_for("elm", "{fields},long:55", plan) == "green ends 17.0/17.0/17.0"
 }
 
+test "a coordinated green is overdue from the first yield point that it passed during a call" {
+  fields = "pattern=am phase=elm elapsed=170 walking=none calls=oak-north"
+  expect reply_to("{fields} clock=20 waited=19.9").starts_with("ok 1\n")
+  expect reply_to("{fields} clock=20 waited=20") == late_interval("elm green", "20.0")
+  expect reply_to("{fields} clock=20 waited=125") == late_interval("elm green", "120.0")
+  expect reply_to("{fields} clock=0 waited=99.9").starts_with("ok 1\n")
+  expect reply_to("{fields} clock=0 waited=100") == late_interval("elm green", "100.0")
+}
+
+test "only a yield point within this green counts, and no crossing excuses passing it" {
+  fields = "pattern=am phase=elm clock=60 calls=elm-left waited=150"
+  expect reply_to("{fields} elapsed=59.9 walking=none").starts_with("ok 1\n")
+  expect reply_to("{fields} elapsed=60 walking=none") == late_interval("elm green", "60.0")
+  expect reply_to(
+    "pattern=am phase=elm clock=1 elapsed=60 walking=elm-walk:5 calls=elm-left waited=2"
+  ) == late_interval("elm green", "1.0")
+}
+
+test "another phase's recall shows that a coordinated green is overdue, without `waited=`" {
+  fields = "pattern=am clock=20 phase=elm elapsed=170 walking=none"
+  expect reply_to(fields, samples.turn_recall()) == late_interval("elm green", "120.0")
+}
+
 // 2. A call is overdue.
 
 // The limit for elm-oak is its longest cycle, 96.5 seconds, and oak-walk's clearance of 17.
@@ -80,6 +103,12 @@ test "the limit on a wait allows for a yellow and red that outlast every flashin
 
   expect reply_to("phase=turn elapsed=1 waited=128.5", plan).starts_with("ok 1\n")
   expect reply_to("phase=turn elapsed=1 waited=128.6", plan) == late_call("0.1")
+}
+
+test "under a pattern, a call may wait for two cycles and the longest clearance" {
+  fields = "pattern=am clock=10 phase=oak elapsed=4 walking=none calls=elm-left"
+  expect reply_to("{fields} waited=217") == reply_to(fields)
+  expect reply_to("{fields} waited=217.1") == late_call("0.1")
 }
 
 // 3. A walk is overdue.
@@ -222,6 +251,17 @@ test "a walk that goes with its phase is only due again if it's pushed" {
   expect reply_to("{fields} calls=ash pushed=ash:95", plan) == late_walk("ash", "90.0")
 }
 
+test "a walk that a pattern puts off is only overdue from when the clock reads 0.1" {
+  pushed = "pattern=am phase=elm elapsed=300 walking=none calls=elm-walk pushed=elm-walk"
+  expect reply_to("{pushed}:8 clock=90") == late_walk("elm-walk", "8.0")
+  expect reply_to("{pushed}:10 clock=3") == late_walk("elm-walk", "2.9")
+  expect reply_to("{pushed}:210 clock=3") == late_walk("elm-walk", "202.9")
+
+  walked = "pattern=am clock=3 phase=elm elapsed=300 walking=elm-walk"
+  expect reply_to("{walked}:25", samples.elm_recall()) == late_walk("elm-walk", "2.9")
+  expect reply_to("{walked}:39", samples.elm_recall()) == late_walk("elm-walk", "21.0")
+}
+
 // 4. A phase should not have been skipped.
 
 test "a choice of next phase can't pass over one that's on recall" {
@@ -254,6 +294,95 @@ test "a recall is named as skipped, even if an ordinary call was passed over fir
   expect reply_to(fields, plan) == skipped("elm")
 }
 
+// 5. A phase is out of step. In am, elm yields at 0 and has cleared by 6. The force-offs are 16 for
+// turn, and 44.5 for oak.
+
+test "the coordinated phase is out of step unless its green can end at the yield point, or did" {
+  fields = each(
+    "clock=30 interval=yellow elapsed=1",
+    "clock=0 interval=yellow elapsed=0.1",
+    "clock=5.1 interval=red elapsed=1",
+    "clock=90 elapsed=40 walking=elm-walk:5",
+    "clock=0 elapsed=40 walking=elm-walk:17.9",
+    "clock=90 elapsed=4.9 walking=none",
+  )
+
+  expect reply_to("pattern=am phase=elm {fields}") == out_of_step("elm")
+}
+
+test "another phase is out of step if it began too soon, or can't keep to its force-off" {
+  fields = each(
+    "clock=9 elapsed=4 walking=none",
+    "clock=0 interval=red elapsed=1",
+    "clock=25 elapsed=2 walking=oak-walk:2",
+    "clock=38 elapsed=1.4 walking=none",
+    "clock=46 interval=yellow elapsed=1",
+    "clock=49.1 interval=red elapsed=1",
+  )
+
+  expect reply_to("pattern=am phase=oak {fields}") == out_of_step("oak")
+  expect reply_to("pattern=am phase=turn calls=elm-left:5,oak-north:9 clock=16.1 elapsed=10.1")
+    == out_of_step("turn")
+}
+
+test "a signal that only just keeps to its pattern is in step" {
+  fields = each(
+    "clock=90 phase=elm elapsed=5 walking=none",
+    "clock=0 phase=elm elapsed=40 walking=elm-walk:18",
+    "clock=0 phase=elm interval=yellow elapsed=0",
+    "clock=6 phase=elm interval=red elapsed=2",
+    "clock=25 phase=oak elapsed=2 walking=none",
+    "clock=38 phase=oak elapsed=1.5 walking=none",
+    "clock=45.5 phase=oak interval=yellow elapsed=1",
+    "clock=49 phase=oak interval=red elapsed=1",
+  )
+
+  expect reply_to("pattern=am {fields}").starts_with("ok 1\n")
+}
+
+test "another phase is out of step if the clock shows that its green was cut short" {
+  yellow = "phase=turn interval=yellow elapsed=0"
+  expect reply_to("pattern=am {yellow} clock={each("7", "10.9")}") == out_of_step("turn")
+  expect reply_to("pattern=am {yellow} clock=11").starts_with("ok 1\n")
+
+  red = "phase=oak interval=red elapsed=1"
+  expect reply_to("pattern=am {red} clock={each("7", "18.4")}") == out_of_step("oak")
+  expect reply_to("pattern=am {red} clock=18.5").starts_with("ok 1\n")
+}
+
+// Turn takes 9 seconds at least, so oak can't begin before 15.
+test "another phase is out of step if it left no time for one that's on recall or stuck" {
+  (plan, stuck) = each((samples.elm_oak(), "stuck=elm-left"), (samples.turn_recall(), ""))
+  (interval, too_soon, in_time) = each(
+    ("elapsed=4 walking=none", "10", "19"),
+    ("elapsed=4 walking=none", "18.9", "19"),
+    ("interval=yellow elapsed=0", "22.9", "23"),
+  )
+
+  fields = "pattern=am phase=oak {interval} {stuck}"
+  expect reply_to("{fields} clock={too_soon}", plan) == out_of_step("oak")
+  expect reply_to("{fields} clock={in_time}", plan).starts_with("ok 1\n")
+}
+
+// Here oak runs between elm and turn, and takes 13.5 seconds, leaving its crossing aside.
+test "a soonest start counts around the ring, and only a recalled crosswalk's minimum green" {
+  var plan = samples.with_service(samples.elm_oak(), "oak-walk", :recall)
+  plan.phases.reverse()
+  fields = "pattern=am phase=turn elapsed=0"
+  expect reply_to("{fields} clock=19.4", plan) == out_of_step("turn")
+  expect reply_to("{fields} clock=19.5", plan).starts_with("ok 1\n")
+}
+
+test "no ordinary call, crossing or later phase puts off a phase's soonest start" {
+  fields = each(
+    "phase=oak elapsed=4 walking=none calls=elm-left clock=10",
+    "phase=oak interval=yellow elapsed=0 calls=oak-walk clock=14",
+    "phase=turn elapsed=0 stuck=elm-east,elm-left,oak-north clock=6",
+  )
+
+  expect reply_to("pattern=am {fields}").starts_with("ok 1\n")
+}
+
 // If several faults apply, a report gets the first.
 
 test "an overdue interval is reported ahead of an overdue call" {
@@ -273,4 +402,12 @@ test "an overdue interval or call is reported ahead of a skipped phase" {
   fields = "phase=oak interval=yellow calls=elm-left next=turn"
   expect reply_to("{fields} elapsed=5") == late_interval("oak yellow", "1.5")
   expect reply_to("{fields} elapsed=1 waited=200") == late_call("86.5")
+}
+
+test "any other fault is reported ahead of being out of step" {
+  expect reply_to("pattern=am phase=turn calls=elm-left:5,oak-north:9 clock=20 elapsed=14")
+    == late_interval("turn green", "2.0")
+
+  fields = "pattern=am clock={each("45.5", "46")} phase=oak interval=yellow elapsed=1"
+  expect reply_to("{fields} calls=elm-left next=turn") == skipped("elm")
 }

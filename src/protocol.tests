@@ -45,10 +45,6 @@ test "a reply says when the current interval ends, or that it's overdue" {
     == "error a8 phase oak red should have ended at least 58.0 seconds ago\n"
 }
 
-fn late_walk(id: Int, seconds: Str, crosswalk: Str = "elm-walk") -> Text {
-  "error {id} crosswalk {crosswalk} should have had its walk at least {seconds} seconds ago\n"
-}
-
 // This is how a tester that sends Latin-1 spells an n with a tilde, and a no-break space.
 test "a request that isn't UTF-8 is told what's wrong with it" {
   plans = samples.plans()
@@ -84,134 +80,6 @@ test "a coordinated green ends at the yield point, and not at its maximum" {
 
     """
   expect reply_to("ask 1 elm-oak {fields}") == late_green(1, "elm", "15.0")
-}
-
-test "a coordinated green is overdue from the first yield point that it passed during a call" {
-  fields = "phase=elm elapsed=170 walking=none calls=oak-north"
-  expect under_am(2, "{fields} clock=20 waited=19.9").starts_with("ok 2\n")
-  expect under_am(2, "{fields} clock=20 waited=20") == late_green(2, "elm", "20.0")
-  expect under_am(2, "{fields} clock=20 waited=125") == late_green(2, "elm", "120.0")
-  expect under_am(2, "{fields} clock=0 waited=99.9").starts_with("ok 2\n")
-  expect under_am(2, "{fields} clock=0 waited=100") == late_green(2, "elm", "100.0")
-}
-
-test "only a yield point within this green counts, and no crossing excuses passing it" {
-  fields = "phase=elm clock=60 calls=elm-left waited=150"
-  expect under_am(2, "{fields} elapsed=59.9 walking=none").starts_with("ok 2\n")
-  expect under_am(2, "{fields} elapsed=60 walking=none") == late_green(2, "elm", "60.0")
-  expect under_am(2, "phase=elm clock=1 elapsed=60 walking=elm-walk:5 calls=elm-left waited=2")
-    == late_green(2, "elm", "1.0")
-}
-
-test "another phase's recall shows that a coordinated green is overdue, without `waited=`" {
-  plan = samples.turn_recall()
-  request = "ask 2 elm-oak pattern=am clock=20 phase=elm elapsed=170 walking=none"
-  expect respond(Plans { intersections: [plan] }, request) == late_green(2, "elm", "120.0")
-}
-
-test "under a pattern, a call may wait for two cycles and the longest clearance" {
-  fields = "clock=10 phase=oak elapsed=4 walking=none calls=elm-left"
-  expect under_am(4, "{fields} waited=217") == under_am(4, fields)
-  expect under_am(4, "{fields} waited=217.1")
-    == "error 4 a call should have been served at least 0.1 seconds ago\n"
-}
-
-test "the coordinated phase is out of step unless its green can end at the yield point, or did" {
-  fields = each(
-    "clock=30 interval=yellow elapsed=1",
-    "clock=0 interval=yellow elapsed=0.1",
-    "clock=5.1 interval=red elapsed=1",
-    "clock=90 elapsed=40 walking=elm-walk:5",
-    "clock=0 elapsed=40 walking=elm-walk:17.9",
-    "clock=90 elapsed=4.9 walking=none",
-  )
-
-  expect under_am(6, "phase=elm {fields}") == out_of_step(6, "elm")
-}
-
-test "another phase is out of step if it began too soon, or can't keep to its force-off" {
-  fields = each(
-    "clock=9 elapsed=4 walking=none",
-    "clock=0 interval=red elapsed=1",
-    "clock=25 elapsed=2 walking=oak-walk:2",
-    "clock=38 elapsed=1.4 walking=none",
-    "clock=46 interval=yellow elapsed=1",
-    "clock=49.1 interval=red elapsed=1",
-  )
-
-  expect under_am(6, "phase=oak {fields}") == out_of_step(6, "oak")
-  expect under_am(3, "phase=turn calls=elm-left:5,oak-north:9 clock=16.1 elapsed=10.1")
-    == out_of_step(3, "turn")
-}
-
-test "a signal that only just keeps to its pattern is in step" {
-  fields = each(
-    "clock=90 phase=elm elapsed=5 walking=none",
-    "clock=0 phase=elm elapsed=40 walking=elm-walk:18",
-    "clock=0 phase=elm interval=yellow elapsed=0",
-    "clock=6 phase=elm interval=red elapsed=2",
-    "clock=25 phase=oak elapsed=2 walking=none",
-    "clock=38 phase=oak elapsed=1.5 walking=none",
-    "clock=45.5 phase=oak interval=yellow elapsed=1",
-    "clock=49 phase=oak interval=red elapsed=1",
-  )
-
-  expect under_am(6, fields).starts_with("ok 6\n")
-}
-
-test "another phase is out of step if the clock shows that its green was cut short" {
-  yellow = "phase=turn interval=yellow elapsed=0"
-  expect under_am(6, "{yellow} clock={each("7", "10.9")}") == out_of_step(6, "turn")
-  expect under_am(6, "{yellow} clock=11").starts_with("ok 6\n")
-
-  red = "phase=oak interval=red elapsed=1"
-  expect under_am(6, "{red} clock={each("7", "18.4")}") == out_of_step(6, "oak")
-  expect under_am(6, "{red} clock=18.5").starts_with("ok 6\n")
-}
-
-// Turn takes 9 seconds at least, so oak can't begin before 15.
-test "another phase is out of step if it left no time for one that's on recall or stuck" {
-  recalled = Draft { ..samples.turn_recall(), name: "turn-recall" }
-  plans = Plans { intersections: [samples.elm_oak(), recalled] }
-  request = "ask 7 {each("elm-oak stuck=elm-left", "turn-recall")} pattern=am phase=oak"
-  (fields, too_soon, in_time) = each(
-    ("elapsed=4 walking=none", "10", "19"),
-    ("elapsed=4 walking=none", "18.9", "19"),
-    ("interval=yellow elapsed=0", "22.9", "23"),
-  )
-
-  expect respond(plans, "{request} {fields} clock={too_soon}") == out_of_step(7, "oak")
-  expect respond(plans, "{request} {fields} clock={in_time}".pad_end(512))?.starts_with("ok 7\n")
-    == true
-}
-
-// Here oak runs between elm and turn, and takes 13.5 seconds, leaving its crossing aside.
-test "a soonest start counts around the ring, and only a recalled crosswalk's minimum green" {
-  var plan = samples.with_service(samples.elm_oak(), "oak-walk", :recall)
-  plan.phases.reverse()
-  plans = Plans { intersections: [plan] }
-  request = "ask 7 elm-oak pattern=am phase=turn elapsed=0"
-  expect respond(plans, "{request} clock=19.4") == out_of_step(7, "turn")
-  expect respond(plans, "{request} clock=19.5".pad_end(512))?.starts_with("ok 7\n") == true
-}
-
-test "no ordinary call, crossing or later phase puts off a phase's soonest start" {
-  fields = each(
-    "phase=oak elapsed=4 walking=none calls=elm-left clock=10",
-    "phase=oak interval=yellow elapsed=0 calls=oak-walk clock=14",
-    "phase=turn elapsed=0 stuck=elm-east,elm-left,oak-north clock=6",
-  )
-
-  expect under_am(6, fields).starts_with("ok 6\n")
-}
-
-test "any other fault is reported ahead of being out of step" {
-  expect under_am(3, "phase=turn calls=elm-left:5,oak-north:9 clock=20 elapsed=14")
-    == late_green(3, "turn", "2.0")
-
-  fields = "clock={each("45.5", "46")} phase=oak interval=yellow elapsed=1"
-  expect under_am(6, "{fields} calls=elm-left next=turn")
-    == "error 6 phase elm should not have been skipped\n"
 }
 
 // A line of the reply, from `start` on, with its three times written as in 1.0/2.0/3.0.
@@ -288,16 +156,6 @@ test "whether a walk is put off depends on when its last crossing is over" {
   fields = "clock=75 phase=elm elapsed=300 calls=elm-walk walking=elm-walk"
   expect am_wait("elm-walk", "{fields}:11") == "7.0/7.0/74.5 because=elm"
   expect am_wait("elm-walk", "{fields}:10.9") == "25.1/25.1/174.5 because=elm"
-}
-
-test "a walk that's put off is only overdue from when the clock reads 0.1" {
-  expect under_am(5, "{elm_rests} clock=90 pushed=elm-walk:8") == late_walk(5, "8.0")
-  expect under_am(5, "{elm_rests} clock=3 pushed=elm-walk:10") == late_walk(5, "2.9")
-  expect under_am(5, "{elm_rests} clock=3 pushed=elm-walk:210") == late_walk(5, "202.9")
-
-  on_recall = "ask 5 elm-recall pattern=am clock=3 phase=elm elapsed=300 walking=elm-walk"
-  expect reply_to("{on_recall}:25") == late_walk(5, "2.9")
-  expect reply_to("{on_recall}:39") == late_walk(5, "21.0")
 }
 
 test "a pattern or a clock that's missing or wrong gets an error, and no forecast" {

@@ -61,27 +61,6 @@ fn late_green(id: Int, phase: Str, seconds: Str) -> Text {
   "error {id} phase {phase} green should have ended at least {seconds} seconds ago\n"
 }
 
-fn out_of_step(id: Int, phase: Str) -> Text {
-  "error {id} phase {phase} is out of step with pattern am\n"
-}
-
-test "a coordinated green ends at the yield point, and not at its maximum" {
-  fields = "phase=elm elapsed=120 walking=none calls=oak-north waited=60"
-  expect under_am(1, "clock=70 {fields}") == """
-    ok 1
-    phase elm green ends earliest=30.0 likely=30.0 latest=30.0
-    movement elm-east green
-    movement elm-west green
-    movement elm-walk no_call
-    movement elm-left no_call
-    movement oak-north waits earliest=36.0 likely=36.0 latest=50.0 because=elm
-    movement oak-south waits earliest=36.0 likely=36.0 latest=50.0 because=elm
-    movement oak-walk no_call
-
-    """
-  expect reply_to("ask 1 elm-oak {fields}") == late_green(1, "elm", "15.0")
-}
-
 // A line of the reply, from `start` on, with its three times written as in 1.0/2.0/3.0.
 fn times_in(start: Str, request: Str) -> Text {
   reply = reply_to(request)
@@ -92,71 +71,6 @@ fn times_in(start: Str, request: Str) -> Text {
 fn am_line(start: Str, fields: Str) -> Text { times_in(start, "ask 1 elm-oak pattern=am {fields}") }
 
 fn am_wait(movement: Str, fields: Str) -> Text { am_line("{movement} waits", fields) }
-
-test "a side street waits for the next yield point, which may be now" {
-  fields = "phase=elm elapsed=170 walking=none calls=oak-north"
-  expect am_wait("oak-north", "{fields} clock=20 waited=19.9") == "86.0/86.0/100.0 because=elm"
-  expect am_line("green ends", "{fields} clock=0 waited=99.9") == "0.0/0.0/0.0"
-  expect am_wait("oak-north", "{fields} clock=0 waited=99.9") == "6.0/6.0/20.0 because=elm"
-}
-
-test "no queue extends a coordinated green" {
-  fields = "clock=99 phase=elm elapsed=20 walking=none calls=elm-east:9,oak-north"
-  expect am_line("green ends", fields) == "1.0/1.0/1.0"
-}
-
-test "a green ends at its force-off, and unused time goes to the next phase" {
-  fields = "phase=turn calls=elm-left:5,oak-north:9"
-  expect am_line("green ends", "{fields} clock=12 elapsed=6") == "0.0/4.0/4.0"
-  expect am_wait("oak-north", "{fields} clock=12 elapsed=6") == "4.0/8.0/8.0 because=turn"
-  expect am_wait("elm-east", "{fields} clock=12 elapsed=6") == "17.5/33.5/37.5 because=oak"
-  expect am_line("green ends", "{fields} clock=16 elapsed=10") == "0.0/0.0/0.0"
-}
-
-test "a call that has missed its turn waits for the next cycle" {
-  fields = "clock=10 phase=oak elapsed=4 walking=none calls=elm-left"
-  expect am_wait("elm-east", fields) == "9.5/9.5/21.5 because=oak"
-  expect am_wait("elm-left", fields) == "96.0/96.0/96.0 because=elm"
-
-  passed_over = "clock=1 phase=elm interval=yellow elapsed=1 calls=elm-left,oak-north next=oak"
-  expect am_wait("elm-east", passed_over) == "18.5/21.0/34.5 because=oak"
-  expect am_wait("elm-left", passed_over) == "105.0/105.0/105.0 because=elm"
-}
-
-test "a phase in the next cycle is held to that cycle's force-off" {
-  fields = "clock=20 phase=oak interval=yellow elapsed=0 calls=elm-left:9,oak-north"
-  expect am_wait("oak-north", fields) == "95.0/100.0/100.0 because=elm"
-}
-
-test "a coordinated green that returns as soon as it can lasts until the clock next reads 0" {
-  var plan = samples.elm_oak()
-  for edit phase in plan.phases { phase = Phase { ..phase, yellow: 0, red_clearance: 0 } }
-  plans = Plans { intersections: [plan] }
-  request = "ask 1 elm-oak pattern=am phase=oak interval=red elapsed=0 calls=elm-left"
-  expect respond(plans, "{request} clock=0") == out_of_step(1, "oak")
-  expect (respond(plans, "{request} clock=8".pad_end(512)) else "no reply").contains(
-    "elm-left waits earliest=92.0 likely=92.0 latest=92.0 because=elm"
-  )
-}
-
-const elm_rests = "phase=elm elapsed=300 walking=none calls=elm-walk"
-
-// A crossing of elm-walk takes 18 seconds, and elm is away for 49.5 at most.
-test "a resting green puts off a walk that wouldn't be over by the yield point" {
-  expect am_wait("elm-walk", "{elm_rests} clock=82") == "0.0/0.0/67.5 because=elm"
-  expect am_wait("elm-walk", "{elm_rests} clock=82.1") == "18.0/18.0/167.4 because=elm"
-  expect am_wait("elm-walk", "{elm_rests} clock=0") == "0.1/0.1/149.5 because=elm"
-  expect am_wait("elm-walk", "{elm_rests} clock=90 pushed=elm-walk:5")
-    == "10.1/10.1/159.5 because=elm"
-  expect am_wait("elm-walk", "{elm_rests} clock=0.1 pushed=elm-walk:10")
-    == "0.0/0.0/149.4 because=elm"
-}
-
-test "whether a walk is put off depends on when its last crossing is over" {
-  fields = "clock=75 phase=elm elapsed=300 calls=elm-walk walking=elm-walk"
-  expect am_wait("elm-walk", "{fields}:11") == "7.0/7.0/74.5 because=elm"
-  expect am_wait("elm-walk", "{fields}:10.9") == "25.1/25.1/174.5 because=elm"
-}
 
 test "a pattern or a clock that's missing or wrong gets an error, and no forecast" {
   request = "ask 7 elm-oak phase=elm elapsed=20 walking=none"

@@ -131,3 +131,13 @@ test "stuck detectors are read, and there are none unless the request lists them
   expect read_snapshot(plan, ["phase=turn", "elapsed=0", "stuck=none"]).stuck.is_empty()
   expect read_snapshot(plan, ["phase=turn", "elapsed=0"]).stuck.is_empty()
 }
+
+test "`stuck=` only lists the plan's vehicle movements, once each and with no count" {
+  fields = "phase=elm elapsed=10 walking=none"
+  expect problem_with("{fields} stuck={each("", "oak-north:2", "oak-north:1", "oak-north,")}")
+    == "stuck= must be none, or a list of MOVEMENT, with no counts"
+  expect problem_with("{fields} stuck=pine") == "the plan has no movement pine"
+  expect problem_with("{fields} stuck=oak-walk")
+    == "oak-walk is a crosswalk, and stuck= is only for vehicle movements"
+  expect problem_with("{fields} stuck=oak-north,oak-north") == "oak-north is listed twice"
+}

@@ -10,15 +10,11 @@ pub fn elm_oak() -> Plan { plans().intersections[0] }
 // A test can change this one's phases, with no splits that they'd have to fit.
 pub fn without_patterns() -> Plan { Draft { ..elm_oak(), patterns: [] } }
 
-pub fn elm_recall() -> Plan {
-  Draft { ..with_service(elm_oak(), "elm-walk", :recall), name: "elm-recall" }
-}
+pub fn elm_recall() -> Plan { with_service(elm_oak(), "elm-walk", :recall) }
 
 pub fn turn_recall() -> Plan { with_service(elm_oak(), "elm-left", :recall) }
 
-pub fn oak_with_phase() -> Plan {
-  Draft { ..with_service(elm_oak(), "oak-walk", :with_phase), name: "oak-with-phase" }
-}
+pub fn oak_with_phase() -> Plan { with_service(elm_oak(), "oak-walk", :with_phase) }
 
 pub fn phase(name: Str) -> Phase {
   elm_oak().phases.first_where(each => each.name == name) else panic("elm-oak has that phase")

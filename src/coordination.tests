@@ -1,8 +1,8 @@
 // Forecasts for a signal that's running a pattern. In am, elm yields at 0 and has cleared by 6. The
 // force-offs are 16 for turn, and 44.5 for oak.
-import ./plan { Phase }
+import ./plan { Pattern, Phase, Plan, Timing }
 import ./samples
-import ./tester { late_interval, line_for, out_of_step, reply_to }
+import ./tester { late_call, late_interval, line_for, out_of_step, reply_to }
 
 test "a coordinated green ends at the yield point, and not at its maximum" {
   fields = "phase=elm elapsed=120 walking=none calls=oak-north waited=60"
@@ -82,4 +82,30 @@ test "whether a walk is put off depends on when its last crossing is over" {
   fields = "pattern=am clock=75 phase=elm elapsed=300 calls=elm-walk walking=elm-walk"
   expect line_for("elm-walk", "{fields}:11") == "waits 7.0/7.0/74.5 because=elm"
   expect line_for("elm-walk", "{fields}:10.9") == "waits 25.1/25.1/174.5 because=elm"
+}
+
+// A second pattern, pm, coordinates oak, which has cleared by 5.5. Elm's force-off is 29.5, and
+// turn's is 41.5.
+fn with_pm() -> Plan {
+  var plan = samples.with_service(samples.elm_oak(), "oak-north", :recall)
+  splits: Map<Text, Timing> = Map.of_pairs([("elm", 30), ("turn", 10), ("oak", 40)])
+  plan.patterns.push(Pattern { name: "pm", cycle: 80, coordinated: "oak", splits })
+  plan
+}
+
+test "a plan's second pattern has its own cycle, coordinated phase and limit on a wait" {
+  plan = with_pm()
+  fields = "pattern=pm clock=70 phase=oak elapsed=30 walking=none calls=elm-left:3"
+  expect line_for("oak", fields, plan) == "green ends 10.0/10.0/10.0"
+  expect line_for("elm-left", fields, plan) == "waits 36.5/36.5/45.5 because=elm"
+  expect line_for("elm-left", "{fields} stuck=elm-east", plan) == "waits 45.5/45.5/45.5 because=elm"
+  expect reply_to("{fields} waited=177.1", plan) == late_call("0.1")
+}
+
+test "a plan's second pattern has its own soonest starts, force-offs and clock" {
+  plan = with_pm()
+  fields = "pattern=pm phase=turn elapsed=0"
+  expect reply_to("{fields} clock={each("26.5", "36.5")}", plan).starts_with("ok 1\n")
+  expect reply_to("{fields} clock={each("26.4", "36.6")}", plan) == out_of_step("turn", "pm")
+  expect reply_to("{fields} clock=80", plan).starts_with("error 1 clock= must be")
 }

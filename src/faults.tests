@@ -193,6 +193,12 @@ test "a pedestrian's wait only counts from when the crosswalk last showed walk i
   expect reply_to("{fields} walking=elm-walk:{each("120.5", "3")}").starts_with("ok 1\n")
 }
 
+test "a walk in this green excuses a long push, but none does once the green has ended" {
+  fields = "phase=elm calls=elm-walk,oak-north pushed=elm-walk:114"
+  expect reply_to("{fields} elapsed=50 waited=1 walking=elm-walk:30").starts_with("ok 1\n")
+  expect reply_to("{fields} interval=yellow elapsed=1") == late_walk("elm-walk", "0.5")
+}
+
 test "a walk that goes with its phase, and hasn't begun, is overdue from the start of the green" {
   plan = samples.oak_with_phase()
   fields = "phase=oak walking=none"

@@ -60,31 +60,52 @@ test "a datagram that isn't a request gets no reply" {
   })
 }
 
+// The server has to exit with 2, and this returns its message.
+fn refusal_of(bad_file: Str, variables: [Str] = []) -> Text {
+  var message = ""
+  scenarios.run(
+    main,
+    autostart: false,
+    settings: variables,
+    files: [("plans.json", bad_file)],
+    () => {
+      run = run_command("--listen 127.0.0.1:8090 --plans plans.json")
+      expect run.exit_code == 2
+      message = run.stderr
+    },
+  )
+
+  message
+}
+
+fn pattern(name: Str, coordinated: Str, splits: Str, cycle: Int = 100) -> Text {
+  times = "\"cycle\": {cycle}, \"splits\": \{{splits}}"
+  "\{\"name\": \"{name}\", \"coordinated\": \"{coordinated}\", {times}}"
+}
+
+fn file_with_patterns_after_am(patterns: [Text]) -> Text {
+  end_of_am = `"oak": 30 }` + "\n        }"
+  samples.plans_file.replace(end_of_am, "{end_of_am}, {patterns.join(", ")}")
+}
+
+const am_splits = `"elm": 56, "turn": 14, "oak": 30`
+
 test "the server won't start with a bad plan" {
   bad_file = samples.plans_file.replace(`"max_green": 12`, `"max_green": 4`)
-  scenarios.run(main, autostart: false, files: [("plans.json", bad_file)], () => {
-    run = run_command("--listen 127.0.0.1:8090 --plans plans.json")
-    expect run.exit_code == 2
-    expect run.stderr.contains("max_green can't be less than min_green")
-  })
+  expect refusal_of(bad_file).contains("max_green can't be less than min_green")
 }
 
 test "the server won't start with a bad pattern" {
-  second_am = `{ "name": "am", "cycle": 100, "coordinated": "elm", "splits": `
-    + `{ "elm": 56, "turn": 14, "oak": 30 } },`
+  second_am = pattern("am", "elm", am_splits)
   (before, after, problem): (Str, Text, Str) = each(
     (`"cycle": 100`, `"cycle": 90`, "must add up to its cycle"),
     (`56, "turn": 14, "oak": 30`, `56.6, "turn": 14, "oak": 29.4`, "a split must hold"),
     (`"turn": 14, `, "", "one split for each phase"),
     (`"coordinated": "elm"`, `"coordinated": "oak"`, "has a movement on recall"),
-    (`"patterns": [`, `"patterns": [` + second_am, "two patterns have the same name"),
+    (`"patterns": [`, `"patterns": [` + second_am + ",", "two patterns have the same name"),
   )
 
-  bad_file = samples.plans_file.replace(before, after)
-  scenarios.run(main, autostart: false, files: [("plans.json", bad_file)], () => {
-    run = run_command("--listen 127.0.0.1:8090 --plans plans.json")
-    expect run.exit_code == 2 and run.stderr.contains(problem)
-  })
+  expect refusal_of(samples.plans_file.replace(before, after)).contains(problem)
 }
 
 test "the server says which pattern is bad, and which phase's split is short" {
@@ -95,15 +116,25 @@ test "the server says which pattern is bad, and which phase's split is short" {
     ("oak", `"elm": 56, "turn": 14, "oak": 30`, "pattern evening: "),
   )
 
-  end_of_am = `"oak": 30 }`
-  evening = `"name": "evening", "cycle": 100, `
-    + "\"coordinated\": \"{coordinated}\", \"splits\": \{{splits}}"
-  bad_file = samples.plans_file.replace(end_of_am, "{end_of_am} }, \{ {evening}")
-  scenarios.run(main, autostart: false, files: [("plans.json", bad_file)], () => {
-    run = run_command("--listen 127.0.0.1:8090 --plans plans.json")
-    expect run.exit_code == 2
-    expect run.stderr.contains(place) and not run.stderr.contains("am")
-  })
+  message = refusal_of(file_with_patterns_after_am([pattern("evening", coordinated, splits)]))
+  expect message.contains(place) and not message.contains("am")
+}
+
+test "the server names the first bad pattern, and gives its first mistake" {
+  noon = pattern("noon", "oak", am_splits)
+  evening = pattern("evening", "elm", `"elm": 60, "turn": 14, "oak": 26`)
+  message = refusal_of(file_with_patterns_after_am([noon, evening]))
+  expect message.contains("pattern noon: ") and not message.contains("evening")
+
+  all_wrong = pattern("evening", "oak", `"elm": 56, "turn": 8, "oak": 26`)
+  expect refusal_of(file_with_patterns_after_am([all_wrong]))
+    .contains("pattern evening, phase turn: a split must hold")
+}
+
+test "a mistake within one of a pattern's fields is placed by position, and not by name" {
+  message =
+    refusal_of(file_with_patterns_after_am([pattern("evening", "elm", am_splits, cycle: 0)]))
+  expect message.contains("intersections[0].patterns[1].cycle") and not message.contains("evening")
 }
 
 // Either slip would otherwise turn a crosswalk into a movement for vehicles, and cut it short.
@@ -116,16 +147,7 @@ test "the server won't start with a crosswalk that's misspelled or given twice" 
   // This variable makes Stet's usual reader of config files pass over a key that it doesn't know.
   variables: List<Str> = each([], ["STET_UNKNOWN_KEYS=warn"])
   bad_file = samples.plans_file.replace(`"crosswalk": { "walk": 7, "clearance": 17 }`, slip)
-  scenarios.run(
-    main,
-    autostart: false,
-    settings: variables,
-    files: [("plans.json", bad_file)],
-    () => {
-      run = run_command("--listen 127.0.0.1:8090 --plans plans.json")
-      expect run.exit_code == 2 and run.stderr.contains("crosswalk")
-    },
-  )
+  expect refusal_of(bad_file, variables).contains("crosswalk")
 }
 
 test "the server stops at once when it's told to" {

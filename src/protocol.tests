@@ -1,6 +1,6 @@
 import ./plan { Draft }
 import ./samples
-import ./tester { late_walk, reply_to }
+import ./tester { late_walk, line_for, reply_to }
 
 test "a short request is told how far to pad itself, and that's just enough" {
   plans = samples.plans()
@@ -68,6 +68,13 @@ test "a request is answered from the plan that it names" {
   fields = "phase=elm elapsed=9 walking=none".pad_end(512)
   expect respond(plans, "ask 1 elm-oak {fields}") == reply_to(fields)
   expect respond(plans, "ask 1 second {fields}") == late_walk("elm-walk", "9.0")
+}
+
+test "tabs, carriage returns and newlines part words as spaces do" {
+  fields = "phase=turn elapsed=3"
+  expect respond(samples.plans(), "ask\t1 elm-oak phase=turn\nelapsed=3\r\n".pad_end(512))
+    == reply_to(fields)
+  expect line_for("turn", fields) == "green ends 2.0/2.0/9.0"
 }
 
 // This is how a tester that sends Latin-1 spells an n with a tilde, and a no-break space.

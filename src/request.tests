@@ -141,3 +141,26 @@ test "`stuck=` only lists the plan's vehicle movements, once each and with no co
     == "oak-walk is a crosswalk, and stuck= is only for vehicle movements"
   expect problem_with("{fields} stuck=oak-north,oak-north") == "oak-north is listed twice"
 }
+
+test "a request with mistakes in two fields is told of one, whatever the order of its fields" {
+  (fields, problem) = each(
+    ("phase=oak elapsed=1 calls=pine", "walking= is missing"),
+    ("phase=turn elapsed=1 pattern=pm clock=1 calls=pine", "the plan has no movement pine"),
+    ("phase=turn elapsed=1 waited=soon stuck=pine", "the plan has no movement pine"),
+    ("phase=turn elapsed=1 stuck=pine pattern=pm clock=1", "the plan has no pattern pm"),
+  )
+
+  expect problem_with(fields).starts_with(problem)
+  expect problem_with(fields.words().list().reversed().join(" ")) == problem_with(fields)
+}
+
+test "an item of a list that has two mistakes is told of one" {
+  calls = "phase=turn elapsed=1 calls"
+  expect problem_with("{calls}=elm-left,elm-left:0") == "elm-left is listed twice"
+  expect problem_with("{calls}=pine:0") == "the plan has no movement pine"
+
+  walking = "phase=oak elapsed=1 walking"
+  expect problem_with("{walking}=oak-walk:1,oak-walk:2")
+    .starts_with("oak-walk can only be walking if")
+  expect problem_with("{walking}=pine").starts_with("walking= must be")
+}

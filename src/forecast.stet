@@ -227,7 +227,7 @@ fn skipped_phase(snapshot: Snapshot) -> Name? {
   is_repeat = snapshot.next == snapshot.current
   passed_over = snapshot.phases_passed_over()
   passed_over.first_where(
-    phase => snapshot.has_recall(phase) or (is_repeat and snapshot.is_called(phase))
+    phase => snapshot.is_always_called(phase) or (is_repeat and snapshot.is_called(phase))
   )?.name
 }
 
@@ -358,8 +358,7 @@ fn wait_for_walk(snapshot: Snapshot, movement: Movement) -> Wait {
     due + timing.longest_cycle(snapshot.phases)
   }
 
-  time = Range.exactly(due).plus(Range.up_to(latest - due))
-  Wait { time, because: snapshot.current_phase().name }
+  Wait { time: Range.likely_at_earliest(due, latest), because: snapshot.current_phase().name }
 }
 
 fn wait_for_phase(snapshot: Snapshot, target: Size) -> Wait {

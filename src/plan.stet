@@ -168,7 +168,19 @@ pub fn Phase.has_recall(self) -> Bool { @movements.any(movement => movement.serv
 pub fn Phase.guaranteed_green(self) -> Seconds {
   claim result == rules.guaranteed_green(self)
 
-  var green: Seconds = @min_green
+  @green_with_crossings(@min_green)
+}
+
+// The most green that it can take while another phase waits.
+pub fn Phase.longest_green(self) -> Seconds {
+  claim result == rules.longest_green(self)
+
+  @green_with_crossings(@max_green)
+}
+
+// A crossing is never cut short, so the longest one may outlast the vehicles' green.
+fn Phase.green_with_crossings(self, vehicles_green: Timing) -> Seconds {
+  var green: Seconds = vehicles_green
   for movement in @movements { green = max(green, movement.crossing_time()) }
   green
 }

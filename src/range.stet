@@ -15,10 +15,12 @@ pub fn Range.exactly(time: Seconds) -> Range {
   Range { earliest: time, likely: time, latest: time }
 }
 
-pub fn Range.up_to(latest: Seconds) -> Range {
-  proved require latest >= 0
+// For something that's likely to come as soon as it can, unless a call that's yet to arrive holds
+// it up.
+pub fn Range.likely_at_earliest(earliest: Seconds, latest: Seconds) -> Range {
+  proved require 0 <= earliest <= latest
 
-  Range { earliest: 0, likely: 0, latest }
+  Range { earliest, likely: earliest, latest }
 }
 
 // The time left in a green that has to run for `required`. Its vehicles are likely to want

@@ -39,17 +39,18 @@ pub fn Snapshot.has_stuck_detector(self, phase: Phase) -> Bool {
   phase.movements.any(movement => @is_stuck(movement))
 }
 
-// A detector that's stuck on is always calling, whatever its movement's own service.
-fn Snapshot.is_on_recall(self, movement: Movement) -> Bool {
+// A detector that's stuck on counts as a recall, whatever its movement's own service.
+fn Snapshot.always_has_call(self, movement: Movement) -> Bool {
   movement.service is :recall or @is_stuck(movement)
 }
 
-pub fn Snapshot.has_recall(self, phase: Phase) -> Bool {
-  phase.movements.any(movement => @is_on_recall(movement))
+// Whether the phase has a movement on recall, or a stuck detector.
+pub fn Snapshot.is_always_called(self, phase: Phase) -> Bool {
+  phase.movements.any(movement => @always_has_call(movement))
 }
 
 pub fn Snapshot.has_call(self, movement: Movement) -> Bool {
-  @is_on_recall(movement) or @calls.has(movement.name)
+  @always_has_call(movement) or @calls.has(movement.name)
 }
 
 pub fn Snapshot.is_called(self, phase: Phase) -> Bool {
@@ -77,7 +78,7 @@ pub fn Snapshot.will_start(self, phase: Size) -> Bool {
 
   if not @is_green(phase) { return @is_called(@phases[phase]) }
   not @is_resting() and @phases[phase].movements.any(movement => {
-    @is_on_recall(movement) or (@has_call(movement) and not @may_go(movement))
+    @always_has_call(movement) or (@has_call(movement) and not @may_go(movement))
   })
 }
 
@@ -107,7 +108,9 @@ pub fn Snapshot.is_resting(self) -> Bool { @interval is :green and not @has_othe
 
 pub fn Snapshot.has_other_call(self) -> Bool { @any_other_phase(phase => @is_called(phase)) }
 
-pub fn Snapshot.has_other_recall(self) -> Bool { @any_other_phase(phase => @has_recall(phase)) }
+pub fn Snapshot.is_another_always_called(self) -> Bool {
+  @any_other_phase(phase => @is_always_called(phase))
+}
 
 fn Snapshot.any_other_phase(self, test: fn(Phase) -> Bool) -> Bool {
   @phases[..@current].any(test) or @phases[@current + 1..].any(test)

@@ -62,7 +62,7 @@ fn soonest_start(snapshot: Snapshot, coordinated: Size) -> Seconds {
 
   between = snapshot.phases_from(coordinated + 1, snapshot.current)
   snapshot.phases[coordinated].yellow_and_red() + between.sum(phase => {
-    if snapshot.has_recall(phase) { phase.min_green + phase.yellow_and_red() } else { 0 }
+    if snapshot.is_always_called(phase) { phase.min_green + phase.yellow_and_red() } else { 0 }
   })
 }
 
@@ -119,7 +119,7 @@ pub fn rest_of_turn(snapshot: Snapshot) -> Range {
 
   phase = snapshot.current_phase()
   still_to_come: Seconds = match snapshot.interval {
-    :green => phase.yellow + phase.red_clearance
+    :green => phase.yellow_and_red()
     :yellow => phase.red_clearance
     :red => 0
   }
@@ -185,7 +185,7 @@ fn turn(snapshot: Snapshot, phase: Phase) -> Range {
   }
 
   // It's likely to be skipped, but a call may still arrive in time.
-  if not snapshot.is_called(phase) { return Range.up_to(longest_turn(phase)) }
+  if not snapshot.is_called(phase) { return Range.likely_at_earliest(0, longest_turn(phase)) }
 
   // A stuck detector never stops extending its green.
   least = if snapshot.has_stuck_detector(phase) { phase.max_green } else { phase.min_green }
@@ -204,8 +204,8 @@ fn turn(snapshot: Snapshot, phase: Phase) -> Range {
 
   // A button that's pushed later could hold the green for longer than any vehicle can.
   wanted = min(phase.min_green + extensions(snapshot, phase), phase.max_green)
-  Range.of_green(required, wanted, longest_green(phase))
-    .plus(Range.exactly(phase.yellow + phase.red_clearance))
+  Range.of_green(required, wanted, phase.longest_green())
+    .plus(Range.exactly(phase.yellow_and_red()))
 }
 
 // The time until a called crosswalk of the resting phase gets its walk, if no other phase's call
@@ -295,21 +295,13 @@ fn longest_clearance(phase: Phase) -> Seconds {
   claim 0 <= result <= max_turn_time
 
   flashing = phase.movements.map(movement => movement.crosswalk?.clearance else 0).max()
-  max(phase.yellow + phase.red_clearance, flashing else 0)
-}
-
-fn longest_green(phase: Phase) -> Seconds {
-  claim result == rules.longest_green(phase)
-
-  var longest: Seconds = phase.max_green
-  for movement in phase.movements { longest = max(longest, movement.crossing_time()) }
-  longest
+  max(phase.yellow_and_red(), flashing else 0)
 }
 
 fn longest_turn(phase: Phase) -> Seconds {
   claim 0 <= result <= max_turn_time
 
-  longest_green(phase) + phase.yellow + phase.red_clearance
+  phase.longest_green() + phase.yellow_and_red()
 }
 
 // This is negative once the crossing is over, and none if there hasn't been one in this green.
@@ -360,7 +352,7 @@ fn max_green_left(snapshot: Snapshot) -> Seconds {
 fn max_timer(snapshot: Snapshot) -> Seconds {
   claim result == rules.time_contested(snapshot)
 
-  if snapshot.has_other_recall() {
+  if snapshot.is_another_always_called() {
     snapshot.elapsed
   } else {
     min(snapshot.waited, snapshot.elapsed)

@@ -1,4 +1,5 @@
 // When the signal will change, and when each movement will next be green.
+import ./faults { Fault, first_fault }
 import ./pattern_proofs
 import ./pattern_rules { reading, share_of_turns, steps, turns_on_clock }
 import ./plan { Movement, Name, Seconds, max_phases, max_turn_time }
@@ -17,14 +18,6 @@ pub data Forecast {
   interval_left: Range?,  // none while the green rests, since only a new call can end it
   movements: List<(Name, Outlook)>,
 }
-
-// The signal has already broken its plan, so the plan can't say when it will change.
-pub type Fault =
-  | interval(Seconds)    // the current interval should have ended this long ago
-  | call(Seconds)        // another phase's call should have been served this long ago
-  | walk(Name, Seconds)  // this crosswalk of the current phase should have had a walk this long ago
-  | skipped(Name)        // the choice of next phase should not have passed over this one
-  | out_of_step(Name)    // the current phase isn't where this pattern's clock says it can be
 
 pub fn forecast(snapshot: Snapshot) -> Forecast fails Fault {
   proved require pattern_rules.is_laid_out(snapshot)
@@ -184,16 +177,7 @@ pub fn forecast(snapshot: Snapshot) -> Forecast fails Fault {
     }
   }
 
-  overrun = timing.overrun(snapshot)
-  if overrun > 0 { fail :interval(overrun) }
-  excess_wait = snapshot.waited - timing.wait_limit(snapshot)
-  if excess_wait > 0 and snapshot.has_other_call() { fail :call(excess_wait) }
-  if overdue_walk(snapshot) is some((crosswalk, delay)) { fail :walk(crosswalk, delay) }
-  if skipped_phase(snapshot) is some(phase) { fail :skipped(phase) }
-  if snapshot.schedule is some(schedule) and timing.is_out_of_step(snapshot) {
-    fail :out_of_step(schedule.pattern)
-  }
-
+  if first_fault(snapshot) is some(fault) { fail fault }
   var movements = List<(Name, Outlook)>()
   for target, phase in snapshot.phases {
     for movement in phase.movements {
@@ -207,35 +191,12 @@ pub fn forecast(snapshot: Snapshot) -> Forecast fails Fault {
   }
 }
 
-// The crosswalk whose walk is most overdue, or the first if some tie, and by how long.
-fn overdue_walk(snapshot: Snapshot) -> (Name, Seconds)? {
-  claim (result is not none) == rules.any_walk_is_overdue(snapshot)
-  claim if result is some((crosswalk, by)) { rules.is_most_overdue_walk(snapshot, crosswalk, by) }
-
-  worst = try snapshot.current_phase().movements.max_by(each => timing.walk_delay(snapshot, each))
-  delay = timing.walk_delay(snapshot, worst)
-  if delay > 0 { (worst.name, delay) } else { none }
-}
-
-// The first phase that the controller had no right to pass over. An ordinary call may have come
-// after the choice. But a green only ends for another phase's call, so it can't be chosen again
-// while one waits.
-fn skipped_phase(snapshot: Snapshot) -> Name? {
-  claim (result is not none) == rules.any_phase_is_skipped(snapshot)
-  claim if result is some(phase) { rules.is_first_skipped(snapshot, phase) }
-
-  is_repeat = snapshot.next == snapshot.current
-  passed_over = snapshot.phases_passed_over()
-  passed_over.first_where(
-    phase => snapshot.is_always_called(phase) or (is_repeat and snapshot.is_called(phase))
-  )?.name
-}
-
 // `target` is the position of the movement's phase.
 pub fn outlook(snapshot: Snapshot, target: Size, movement: Movement) -> Outlook {
   require target < snapshot.phases.size
   proved require snapshot.phases[target].movements.has(movement)
-  proved require timing.overrun(snapshot) <= 0, pattern_rules.is_in_step(snapshot)
+  proved require not rules.interval_is_overdue(snapshot, grace: 0),
+    pattern_rules.is_in_step(snapshot)
 
   // The earliest time is exactly what the minimum greens, crossings and clearances add up to, with
   // any wait for a yield point or for a stuck detector's maximum. A crosswalk whose phase is
@@ -363,7 +324,8 @@ fn wait_for_walk(snapshot: Snapshot, movement: Movement) -> Wait {
 
 fn wait_for_phase(snapshot: Snapshot, target: Size) -> Wait {
   require target < snapshot.phases.size
-  proved require timing.overrun(snapshot) <= 0, pattern_rules.is_in_step(snapshot)
+  proved require not rules.interval_is_overdue(snapshot, grace: 0),
+    pattern_rules.is_in_step(snapshot)
   claim result.time.earliest == rules.wait(snapshot, :earliest, target)
   claim result.time.likely == rules.wait(snapshot, :likely, target)
   claim result.time.latest == rules.wait(snapshot, :latest, target)
@@ -408,7 +370,8 @@ fn wait_for_phase(snapshot: Snapshot, target: Size) -> Wait {
 // and then each that may come first.
 fn turns_before(snapshot: Snapshot, target: Size) -> (Range, List<Turn>) {
   require target < snapshot.phases.size
-  proved require timing.overrun(snapshot) <= 0, pattern_rules.is_in_step(snapshot)
+  proved require not rules.interval_is_overdue(snapshot, grace: 0),
+    pattern_rules.is_in_step(snapshot)
   claim every pace: Pace {
     time_at(result.0, pace) == rules.wait(snapshot, pace, target)
   }

@@ -1,4 +1,5 @@
-// How long one phase holds the signal, and how long the plan can keep a call waiting.
+// How long one phase holds the signal: what's left of the current turn, and each turn that's to
+// come.
 import ./pattern_proofs
 import ./pattern_rules { clock_after, reading, turn_on_clock }
 import ./plan { Movement, Phase, Seconds, max_phases, max_turn_time }
@@ -6,69 +7,10 @@ import ./range { Range }
 import ./rules { Pace, time_at }
 import ./snapshot { Snapshot }
 
-// How far the current interval has run past the latest time that the plan allows it. This is
-// negative if it still has time left.
-pub fn overrun(snapshot: Snapshot) -> Seconds {
-  claim (result > 0) == rules.interval_is_overdue(snapshot, grace: 0)
-  claim if result > 0 {
-    rules.interval_is_overdue(snapshot, grace: result - 0.1)
-      and not rules.interval_is_overdue(snapshot, grace: result)
-  }
-
-  phase = snapshot.current_phase()
-  match snapshot.interval {
-    :green => if snapshot.is_resting() { 0 } else { -allowed_green_left(snapshot) }
-    :yellow => snapshot.elapsed - phase.yellow
-    :red => snapshot.elapsed - phase.red_clearance
-  }
-}
-
-// Whether the signal is running a pattern, and isn't where that pattern's clock says it can be.
-pub fn is_out_of_step(snapshot: Snapshot) -> Bool {
-  claim result == pattern_rules.is_out_of_step(snapshot)
-
-  schedule = snapshot.schedule else return false
-  phase = snapshot.current_phase()
-
-  // This is what the clock read as the green ended, or will read when it first can.
-  green_end = snapshot.clock + match snapshot.interval {
-    :green => with_crossings(snapshot, minimum_left(snapshot))
-    :yellow => -snapshot.elapsed
-    :red => -snapshot.elapsed - phase.yellow
-  }
-
-  if snapshot.current != schedule.coordinated {
-    // A green that has ended must have begun in time to have its minimum.
-    green_start = if snapshot.interval is :green {
-      snapshot.clock - snapshot.elapsed
-    } else {
-      green_end - phase.min_green
-    }
-
-    green_start < soonest_start(snapshot, schedule.coordinated)
-      or green_end > schedule.force_offs[snapshot.current]
-  } else if snapshot.interval is :green {
-    green_end > snapshot.clock + schedule.until_yield(snapshot.clock)
-  } else {
-    schedule.until_yield(green_end) != 0
-  }
-}
-
-// The least that the clock can read as the current phase turns green. An ordinary call may have
-// come too late for its phase, so only those on recall are sure to have run since the yield point.
-fn soonest_start(snapshot: Snapshot, coordinated: Size) -> Seconds {
-  proved require snapshot.schedule?.coordinated == coordinated
-  claim result == pattern_rules.soonest_start(snapshot, snapshot.current)
-
-  between = snapshot.phases_from(coordinated + 1, snapshot.current)
-  snapshot.phases[coordinated].yellow_and_red() + between.sum(phase => {
-    if snapshot.is_always_called(phase) { phase.min_green + phase.yellow_and_red() } else { 0 }
-  })
-}
-
 // The time until the current green, yellow or red clearance ends, unless the phase is resting.
 pub fn interval_left(snapshot: Snapshot) -> Range {
-  proved require overrun(snapshot) <= 0, pattern_rules.is_in_step(snapshot)
+  proved require not rules.interval_is_overdue(snapshot, grace: 0),
+    pattern_rules.is_in_step(snapshot)
   claim result.earliest == rules.earliest_end(snapshot)
   claim result.likely == rules.likely_end(snapshot)
   claim result.latest == rules.latest_end(snapshot)
@@ -107,7 +49,8 @@ fn green_left(snapshot: Snapshot) -> Range {
 
 // The time until the current phase has cleared, and another can start.
 pub fn rest_of_turn(snapshot: Snapshot) -> Range {
-  proved require overrun(snapshot) <= 0, pattern_rules.is_in_step(snapshot)
+  proved require not rules.interval_is_overdue(snapshot, grace: 0),
+    pattern_rules.is_in_step(snapshot)
   claim result.earliest == rules.protected_now(snapshot)
   claim result.likely == rules.likely_now(snapshot)
   claim result.latest == rules.latest_end(snapshot) + rules.clearances_to_come(snapshot)
@@ -218,69 +161,12 @@ pub fn until_walk_repeats(snapshot: Snapshot, movement: Movement) -> Seconds {
 
 // When a resting green begins a walk that's called, and whose last crossing is over, after `ready`.
 // A pattern puts off one that wouldn't be over by the yield point, until just past that point.
-fn walk_due(snapshot: Snapshot, movement: Movement, ready: Seconds) -> Seconds {
+pub fn walk_due(snapshot: Snapshot, movement: Movement, ready: Seconds) -> Seconds {
   claim result == pattern_rules.walk_start(snapshot, movement, ready)
 
   schedule = snapshot.schedule else return ready
   until_yield = schedule.until_yield(snapshot.clock + ready)
   if movement.crossing_time() <= until_yield { ready } else { ready + until_yield + 0.1 }
-}
-
-// How long ago a movement of the current phase should have had a walk, or at most 0 if it's not
-// overdue. One that's overdue in several ways gets the largest figure.
-pub fn walk_delay(snapshot: Snapshot, movement: Movement) -> Seconds {
-  claim every grace: Seconds {
-    if grace >= 0 {
-      (result > grace) == rules.walk_is_overdue(snapshot, movement, grace)
-    }
-  }
-
-  max(
-    delay_of_first_walk(snapshot, movement),
-    max(delay_in_rest(snapshot, movement), delay_past_limit(snapshot, movement)),
-  )
-}
-
-// A walk that needs no call is due as its green begins.
-fn delay_of_first_walk(snapshot: Snapshot, movement: Movement) -> Seconds {
-  is_owed = snapshot.interval is :green and movement.walks_with_every_green()
-  if is_owed and snapshot.walk_age(movement) is none { snapshot.elapsed } else { 0 }
-}
-
-// While its phase rests, a walk is wanted once it's called and its last crossing is over.
-fn delay_in_rest(snapshot: Snapshot, movement: Movement) -> Seconds {
-  if movement.crosswalk is none or not snapshot.has_call(movement) { return 0 }
-  if not snapshot.is_resting() { return 0 }
-  var wanted: Seconds = snapshot.elapsed
-  if crossing_left(snapshot, movement) is some(left) { wanted = min(wanted, -left) }
-  if movement.service is not :recall {
-    wanted = min(wanted, snapshot.pushed.get(movement.name) else 0)
-  }
-
-  -walk_due(snapshot, movement, ready: -wanted)
-}
-
-// A pedestrian's wait has the same limit as any other call's, and a walk starts it again.
-fn delay_past_limit(snapshot: Snapshot, movement: Movement) -> Seconds {
-  crosswalk = movement.crosswalk else return 0
-  var waited: Seconds = snapshot.pushed.get(movement.name) else return 0
-  if snapshot.interval is :green and snapshot.walk_age(movement) is some(age) {
-    waited = min(waited, age - crosswalk.walk)
-  }
-
-  waited - wait_limit(snapshot)
-}
-
-// No call waits longer than this at a signal that follows its plan. One that comes just too late
-// sits through a clearance, and then at most a whole cycle, or two of a pattern's.
-pub fn wait_limit(snapshot: Snapshot) -> Seconds {
-  claim every time: Seconds { (time > result) == rules.is_past_wait_limit(snapshot, time) }
-
-  phases = snapshot.phases
-  clearance =
-    phases.map(phase => longest_clearance(phase)).max() else panic("there's at least one phase")
-  clearance
-    + if snapshot.schedule is some(schedule) { schedule.cycle * 2 } else { longest_cycle(phases) }
 }
 
 pub fn longest_cycle(phases: [Phase]) -> Seconds {
@@ -291,13 +177,6 @@ pub fn longest_cycle(phases: [Phase]) -> Seconds {
   phases.sum(phase => longest_turn(phase))
 }
 
-fn longest_clearance(phase: Phase) -> Seconds {
-  claim 0 <= result <= max_turn_time
-
-  flashing = phase.movements.map(movement => movement.crosswalk?.clearance else 0).max()
-  max(phase.yellow_and_red(), flashing else 0)
-}
-
 fn longest_turn(phase: Phase) -> Seconds {
   claim 0 <= result <= max_turn_time
 
@@ -305,16 +184,16 @@ fn longest_turn(phase: Phase) -> Seconds {
 }
 
 // This is negative once the crossing is over, and none if there hasn't been one in this green.
-fn crossing_left(snapshot: Snapshot, movement: Movement) -> Seconds? {
+pub fn crossing_left(snapshot: Snapshot, movement: Movement) -> Seconds? {
   movement.crossing_time() - try snapshot.walk_age(movement)
 }
 
-fn minimum_left(snapshot: Snapshot) -> Seconds {
+pub fn minimum_left(snapshot: Snapshot) -> Seconds {
   max(snapshot.current_phase().min_green - snapshot.elapsed, 0)
 }
 
 // Lengthens a time that's left in the current green, so that it covers every crossing.
-fn with_crossings(snapshot: Snapshot, time: Seconds) -> Seconds {
+pub fn with_crossings(snapshot: Snapshot, time: Seconds) -> Seconds {
   claim if time >= 0 { result == max(time, rules.crossings_left(snapshot)) }
 
   var longest = time
@@ -325,31 +204,12 @@ fn with_crossings(snapshot: Snapshot, time: Seconds) -> Seconds {
   longest
 }
 
-// The green that the plan still allows. It starts no walk once another phase is waiting, so one
-// that began later excuses only as much as one that began at that moment.
-fn allowed_green_left(snapshot: Snapshot) -> Seconds {
-  timer = max_timer(snapshot)
-
-  // Nothing excuses a coordinated green past the first yield point since another phase's call.
-  if snapshot.schedule is some(schedule) and schedule.coordinated == snapshot.current {
-    return schedule.until_yield(snapshot.clock - timer) - timer
-  }
-
-  var longest = max_green_left(snapshot)
-  for movement in snapshot.current_phase().movements {
-    age = snapshot.walk_age(movement) else continue
-    longest = max(longest, movement.crossing_time() - max(age, timer))
-  }
-
-  longest
-}
-
-fn max_green_left(snapshot: Snapshot) -> Seconds {
+pub fn max_green_left(snapshot: Snapshot) -> Seconds {
   snapshot.current_phase().max_green - max_timer(snapshot)
 }
 
 // The maximum only starts to count once another phase has a call. A phase on recall always has one.
-fn max_timer(snapshot: Snapshot) -> Seconds {
+pub fn max_timer(snapshot: Snapshot) -> Seconds {
   claim result == rules.time_contested(snapshot)
 
   if snapshot.is_another_always_called() {

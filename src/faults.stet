@@ -16,6 +16,22 @@ pub type Fault =
   | out_of_step(Name)    // the current phase isn't where this pattern's clock says it can be
 
 pub fn first_fault(snapshot: Snapshot) -> Fault? {
+  // A report has no fault just when nothing is overdue, no phase was skipped, and it's in step. An
+  // error's time is just how much more the plan would have to allow for it to go away.
+  claim if rules.interval_is_overdue(snapshot, grace: 0) {
+    result is some(:interval(by)) and rules.interval_is_overdue_by(snapshot, by)
+  } else if rules.call_is_overdue(snapshot, grace: 0) {
+    result is some(:call(by)) and rules.call_is_overdue_by(snapshot, by)
+  } else if rules.any_walk_is_overdue(snapshot) {
+    result is some(:walk(crosswalk, by)) and rules.is_most_overdue_walk(snapshot, crosswalk, by)
+  } else if rules.any_phase_is_skipped(snapshot) {
+    result is some(:skipped(phase)) and rules.is_first_skipped(snapshot, phase)
+  } else if pattern_rules.is_out_of_step(snapshot) {
+    result is some(:out_of_step(pattern)) and snapshot.schedule?.pattern == pattern
+  } else {
+    result is none
+  }
+
   overdue_interval(snapshot)
     else overdue_call(snapshot)
     else overdue_walk(snapshot)
@@ -26,9 +42,7 @@ pub fn first_fault(snapshot: Snapshot) -> Fault? {
 // 1. An interval is overdue once it has run past the latest time that the plan allows it.
 fn overdue_interval(snapshot: Snapshot) -> Fault? {
   claim if rules.interval_is_overdue(snapshot, grace: 0) {
-    result is some(:interval(by))
-      and rules.interval_is_overdue(snapshot, grace: by - 0.1)
-      and not rules.interval_is_overdue(snapshot, grace: by)
+    result is some(:interval(by)) and rules.interval_is_overdue_by(snapshot, by)
   } else {
     result is none
   }

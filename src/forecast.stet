@@ -1,5 +1,5 @@
 // When the signal will change, and when each movement will next be green.
-import ./faults { Fault, first_fault }
+import ./faults
 import ./pattern_proofs
 import ./pattern_rules { reading, share_of_turns, steps, turns_on_clock }
 import ./plan { Movement, Name, Seconds, max_phases, max_turn_time }
@@ -19,165 +19,27 @@ pub data Forecast {
   movements: List<(Name, Outlook)>,
 }
 
-pub fn forecast(snapshot: Snapshot) -> Forecast fails Fault {
-  proved require pattern_rules.is_laid_out(snapshot)
-
-  // A signal gets a forecast just when nothing is overdue, no phase was skipped, and it's in step.
-  claim if rules.interval_is_overdue(snapshot, grace: 0) {
-    fails :interval(_)
-  } else if rules.call_is_overdue(snapshot, grace: 0) {
-    fails :call(_)
-  } else if rules.any_walk_is_overdue(snapshot) {
-    fails :walk(_, _)
-  } else if rules.any_phase_is_skipped(snapshot) {
-    fails :skipped(_)
-  } else if pattern_rules.is_out_of_step(snapshot) {
-    fails :out_of_step(_)
-  } else {
-    succeeds
-  }
-
-  // An error's time is just how much more the plan would have to allow for it to go away.
-  claim if fails :interval(by) {
-    rules.interval_is_overdue(snapshot, grace: by - 0.1)
-      and not rules.interval_is_overdue(snapshot, grace: by)
-  }
-
-  claim if fails :call(by) {
-    rules.call_is_overdue(snapshot, grace: by - 0.1)
-      and not rules.call_is_overdue(snapshot, grace: by)
-  }
-
-  claim if fails :walk(crosswalk, by) { rules.is_most_overdue_walk(snapshot, crosswalk, by) }
-
-  claim if fails :skipped(phase) { rules.is_first_skipped(snapshot, phase) }
-
-  claim if fails :out_of_step(pattern) { snapshot.schedule?.pattern == pattern }
-
-  // Whatever walks it shows, a green can't pass for normal once it has kept another phase waiting
-  // for longer than any green in its plan, or than a cycle if it's coordinated.
-  claim if succeeds and snapshot.interval is :green and rules.another_is_called(snapshot) {
-    rules.time_contested(snapshot)
-      <= if snapshot.schedule is some(schedule) and schedule.coordinated == snapshot.current {
-        schedule.cycle
-      } else {
-        rules.longest_green(snapshot.phases[snapshot.current])
-      }
-  }
-
-  // Nor can a resting green, once it has kept a pedestrian waiting for more than a whole crossing.
-  // A pattern may put the next walk off by as much again.
-  claim if succeeds and result.interval_left is none {
-    every movement in snapshot.phases[snapshot.current].movements {
-      if movement.crosswalk is not none and rules.has_call(snapshot, movement) {
-        since_walk = snapshot.walking.get(movement.name) else snapshot.elapsed
-        pushed = snapshot.pushed.get(movement.name) else 0
-        waited = if movement.service is :recall { since_walk } else { min(pushed, since_walk) }
-        crossings = if snapshot.schedule is none { 1 } else { 2 }
-        min(waited, snapshot.elapsed) <= rules.whole_crossing(movement) * crossings
-      }
-    }
-  }
-
-  // Nor can any interval, once a pedestrian has seen no walk for longer than any call may wait.
-  claim if succeeds {
-    every movement in snapshot.phases[snapshot.current].movements {
-      if movement.crosswalk is some(crosswalk)
-          and snapshot.pushed.get(movement.name) is some(pushed)
-          and rules.is_past_wait_limit(snapshot, pushed) {
-        rules.shows_green(snapshot, snapshot.current, movement)
-          or (snapshot.walking.get(movement.name) is some(age)
-            and not rules.is_past_wait_limit(snapshot, age - crosswalk.walk))
-      }
-    }
-  }
-
-  // A green that's under way only gets a forecast if each walk that needs no call has been seen.
-  claim if succeeds and snapshot.interval is :green and snapshot.elapsed > 0 {
-    every movement in snapshot.phases[snapshot.current].movements {
-      if movement.crosswalk is not none and movement.service is not :on_call {
-        snapshot.walking.has(movement.name)
-      }
-    }
-  }
-
-  // No forecast has another phase on recall, or with a stuck detector, wait while the current one
-  // gets a second turn.
-  claim if succeeds {
-    every target, phase in snapshot.phases {
-      if target != snapshot.current and rules.is_recalled(snapshot, phase) {
-        rules.phases_between(snapshot, target).size < rules.places_ahead(snapshot, target)
-      }
-    }
-  }
-
-  // A green is never said to end while someone is crossing, even on a walk that came too late.
-  claim if succeeds and snapshot.interval is :green and result.interval_left is some(left) {
-    every movement in snapshot.phases[snapshot.current].movements {
-      left.earliest >= rules.crossing_left(snapshot, movement)
-    }
-  }
-
-  // Nor before it has had its minimum.
-  claim if succeeds and snapshot.interval is :green and result.interval_left is some(left) {
-    snapshot.elapsed + left.earliest >= snapshot.phases[snapshot.current].min_green
-  }
-
-  // The coordinated green only ends at a yield point, and no other runs past its force-off.
-  claim if succeeds
-      and snapshot.interval is :green
-      and result.interval_left is some(left)
-      and snapshot.schedule is some(schedule) {
-    if snapshot.current == schedule.coordinated {
-      left.earliest == left.latest
-        and (snapshot.clock + left.latest == 0 or snapshot.clock + left.latest == schedule.cycle)
-    } else {
-      snapshot.clock + left.latest <= schedule.force_offs[snapshot.current]
-    }
-  }
-
-  // Another phase only gets a forecast if the clock has had time for every minimum green and
-  // clearance that must have run since the yield point.
-  claim if succeeds
-      and snapshot.schedule is some(schedule)
-      and snapshot.current != schedule.coordinated {
-    phase = snapshot.phases[snapshot.current]
-    earlier_intervals: Seconds = match snapshot.interval {
-      :green => 0
-      :yellow => phase.min_green
-      :red => phase.min_green + phase.yellow
-    }
-
-    pattern_rules.soonest_start(snapshot, snapshot.current) + earlier_intervals + snapshot.elapsed
-      <= snapshot.clock
-  }
+// A signal that has broken its plan has no forecast, since that plan can't say when it will change.
+pub fn forecast(snapshot: Snapshot) -> Forecast {
+  proved require pattern_rules.is_laid_out(snapshot), faults.first_fault(snapshot) is none
 
   // A green rests just when no other phase has a call. Any other interval has an end.
-  claim if succeeds {
-    (result.interval_left is none) == rules.rests_in(snapshot, snapshot.current)
-  }
-
-  claim if succeeds and result.interval_left is some(left) {
+  claim (result.interval_left is none) == rules.rests_in(snapshot, snapshot.current)
+  claim if result.interval_left is some(left) {
     left.earliest == rules.earliest_end(snapshot)
       and left.likely == rules.likely_end(snapshot)
       and left.latest == rules.latest_end(snapshot)
   }
 
   // The list has each of the plan's movements, in order, with its own outlook, and nothing else.
-  claim if succeeds {
-    result.movements.size == snapshot.phases.sum(phase => phase.movements.size)
-  }
-
-  claim if succeeds {
-    every target, phase in snapshot.phases {
-      every at, movement in phase.movements {
-        result.movements.get(rules.movements_before(snapshot.phases, target) + at)
-          == (movement.name, outlook(snapshot, target, movement))
-      }
+  claim result.movements.size == snapshot.phases.sum(phase => phase.movements.size)
+  claim every target, phase in snapshot.phases {
+    every at, movement in phase.movements {
+      result.movements.get(rules.movements_before(snapshot.phases, target) + at)
+        == (movement.name, outlook(snapshot, target, movement))
     }
   }
 
-  if first_fault(snapshot) is some(fault) { fail fault }
   var movements = List<(Name, Outlook)>()
   for target, phase in snapshot.phases {
     for movement in phase.movements {
@@ -198,6 +60,13 @@ pub fn outlook(snapshot: Snapshot, target: Size, movement: Movement) -> Outlook 
   proved require not rules.interval_is_overdue(snapshot, grace: 0),
     pattern_rules.is_in_step(snapshot)
 
+  // The first claims give the exact answer. It's `green` just when it may go now, and otherwise
+  // `waits` just when its green is sure to come.
+  claim (result is :green) == rules.shows_green(snapshot, target, movement)
+  claim if result is not :green {
+    (result is :waits(_)) == rules.is_promised(snapshot, target, movement)
+  }
+
   // The earliest time is exactly what the minimum greens, crossings and clearances add up to, with
   // any wait for a yield point or for a stuck detector's maximum. A crosswalk whose phase is
   // resting only waits until its walk is due.
@@ -208,16 +77,6 @@ pub fn outlook(snapshot: Snapshot, target: Size, movement: Movement) -> Outlook 
       } else {
         rules.wait(snapshot, :earliest, target)
       }
-  }
-
-  // So whatever the pattern, it has room for every one of those that comes first.
-  claim if result is :waits(wait) and not rules.rests_in(snapshot, target) {
-    wait.time.earliest >= rules.protected_wait(snapshot, target)
-  }
-
-  // And it skips no phase with a stuck detector. Only a pattern can deny one its maximum green.
-  claim if result is :waits(wait) and not rules.rests_in(snapshot, target) {
-    wait.time.earliest >= rules.stuck_wait(snapshot, target)
   }
 
   // The likely time adds the extensions for the vehicles that are waiting now.
@@ -242,6 +101,17 @@ pub fn outlook(snapshot: Snapshot, target: Size, movement: Movement) -> Outlook 
     } else {
       rules.is_to_blame(snapshot, target, wait.because)
     }
+  }
+
+  // The rest are rules that must always hold. Whatever the pattern, the earliest time has room for
+  // every minimum green, crossing and clearance that comes first.
+  claim if result is :waits(wait) and not rules.rests_in(snapshot, target) {
+    wait.time.earliest >= rules.protected_wait(snapshot, target)
+  }
+
+  // And it skips no phase with a stuck detector. Only a pattern can deny one its maximum green.
+  claim if result is :waits(wait) and not rules.rests_in(snapshot, target) {
+    wait.time.earliest >= rules.stuck_wait(snapshot, target)
   }
 
   // Nobody is sent to look at a phase that isn't running and has no call.
@@ -275,13 +145,6 @@ pub fn outlook(snapshot: Snapshot, target: Size, movement: Movement) -> Outlook 
   // Nor is a walk made up. It's one that the tester has seen, or its green is just beginning.
   claim if result is :green and movement.crosswalk is not none {
     snapshot.walking.has(movement.name) or snapshot.elapsed == 0
-  }
-
-  // It's `green` just when it may go now, and otherwise `waits` just when its green is sure to
-  // come.
-  claim (result is :green) == rules.shows_green(snapshot, target, movement)
-  claim if result is not :green {
-    (result is :waits(_)) == rules.is_promised(snapshot, target, movement)
   }
 
   if snapshot.is_green(target) {

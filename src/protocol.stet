@@ -1,5 +1,6 @@
 // Turns one datagram into its reply.
-import ./forecast { Outlook }
+import ./faults { Fault }
+import ./forecast { Forecast, Outlook }
 import ./pattern_rules
 import ./plan { Plans, is_name }
 import ./range { Range }
@@ -49,7 +50,7 @@ fn full_reply(plans: Plans, id: Str, words: [Str]) -> Text {
   claim if words.first() is some(name)
       and plans.find(name) is some(plan)
       and request.read_snapshot(plan, words[1..]) returns snapshot {
-    result == forecast_reply(id, snapshot)
+    result == reply_to_report(id, snapshot)
   } else {
     result.starts_with("error {id} ")
   }
@@ -57,52 +58,44 @@ fn full_reply(plans: Plans, id: Str, words: [Str]) -> Text {
   name = words.first() else return "error {id} name the intersection\n"
   plan = plans.find(name) else return "error {id} there's no plan for that intersection\n"
   snapshot = request.read_snapshot(plan, words[1..]) catch e { return "error {id} {e.message()}\n" }
-  forecast_reply(id, snapshot)
+  reply_to_report(id, snapshot)
 }
 
-fn forecast_reply(id: Str, snapshot: Snapshot) -> Text {
+fn reply_to_report(id: Str, snapshot: Snapshot) -> Text {
   proved require pattern_rules.is_laid_out(snapshot)
 
-  // The reply spells out the forecast, line by line, or else how the signal has broken its plan.
-  claim if forecast.forecast(snapshot) returns expected {
-    result == reply_rules.ok(id, snapshot, expected)
+  // The reply says how the signal has broken its plan, or else spells out the forecast.
+  claim if faults.first_fault(snapshot) is some(fault) {
+    result == reply_rules.error(id, snapshot, fault)
+  } else {
+    result == reply_rules.ok(id, snapshot, forecast.forecast(snapshot))
   }
 
-  claim if forecast.forecast(snapshot) fails :interval(by) {
-    result == reply_rules.overdue_interval(id, snapshot, by)
-  }
+  if faults.first_fault(snapshot) is some(fault) { return fault_reply(id, snapshot, fault) }
+  forecast_reply(id, snapshot, forecast.forecast(snapshot))
+}
 
-  claim if forecast.forecast(snapshot) fails :call(by) {
-    result == reply_rules.overdue_call(id, by)
-  }
+fn fault_reply(id: Str, snapshot: Snapshot, fault: Fault) -> Text {
+  claim result == reply_rules.error(id, snapshot, fault)
 
-  claim if forecast.forecast(snapshot) fails :walk(crosswalk, by) {
-    result == reply_rules.overdue_walk(id, crosswalk, by)
+  phase = snapshot.current_phase().name
+  interval = snapshot.interval.name
+  match fault {
+    :interval(by) =>
+      "error {id} phase {phase} {interval} should have ended at least {by} seconds ago\n"
+    :call(by) => "error {id} a call should have been served at least {by} seconds ago\n"
+    :walk(crosswalk, by) =>
+      "error {id} crosswalk {crosswalk} should have had its walk at least {by} seconds ago\n"
+    :skipped(name) => "error {id} phase {name} should not have been skipped\n"
+    :out_of_step(pattern) => "error {id} phase {phase} is out of step with pattern {pattern}\n"
   }
+}
 
-  claim if forecast.forecast(snapshot) fails :skipped(name) {
-    result == reply_rules.skipped_phase(id, name)
-  }
-
-  claim if forecast.forecast(snapshot) fails :out_of_step(pattern) {
-    result == reply_rules.out_of_step(id, snapshot, pattern)
-  }
-
-  phase = "phase {snapshot.current_phase().name} {snapshot.interval.name}"
-  forecast = forecast.forecast(snapshot) catch fault {
-    return match fault {
-      :interval(by) => "error {id} {phase} should have ended at least {by} seconds ago\n"
-      :call(by) => "error {id} a call should have been served at least {by} seconds ago\n"
-      :walk(crosswalk, by) =>
-        "error {id} crosswalk {crosswalk} should have had its walk at least {by} seconds ago\n"
-      :skipped(name) => "error {id} phase {name} should not have been skipped\n"
-      :out_of_step(pattern) =>
-        "error {id} phase {snapshot.current_phase().name} is out of step with pattern {pattern}\n"
-    }
-  }
+fn forecast_reply(id: Str, snapshot: Snapshot, forecast: Forecast) -> Text {
+  claim result == reply_rules.ok(id, snapshot, forecast)
 
   change = if forecast.interval_left is some(left) { "ends {range_fields(left)}" } else { "rests" }
-  var reply = "ok {id}\n{phase} {change}\n"
+  var reply = "ok {id}\nphase {snapshot.current_phase().name} {snapshot.interval.name} {change}\n"
   spec heading = reply
   for at, (movement, outlook) in forecast.movements {
     invariant reply == heading.bytes + reply_rules.movement_lines(forecast.movements[..at])

@@ -1,5 +1,6 @@
 // How README.md says that a reply is written. These are only for claims, and share no helper with
 // the code that writes one.
+import ./faults { Fault }
 import ./forecast { Forecast, Outlook }
 import ./plan { Name, Seconds }
 import ./range { Range }
@@ -50,7 +51,17 @@ pub spec fn ok(id: Str, snapshot: Snapshot, forecast: Forecast) -> [u8] {
   "ok {id}\n".bytes + interval(snapshot) + change + "\n".bytes + movement_lines(forecast.movements)
 }
 
-pub spec fn overdue_interval(id: Str, snapshot: Snapshot, by: Seconds) -> [u8] {
+pub spec fn error(id: Str, snapshot: Snapshot, fault: Fault) -> [u8] {
+  match fault {
+    :interval(by) => overdue_interval(id, snapshot, by)
+    :call(by) => overdue_call(id, by)
+    :walk(crosswalk, by) => overdue_walk(id, crosswalk, by)
+    :skipped(phase) => skipped_phase(id, phase)
+    :out_of_step(pattern) => out_of_step(id, snapshot, pattern)
+  }
+}
+
+spec fn overdue_interval(id: Str, snapshot: Snapshot, by: Seconds) -> [u8] {
   "error {id} ".bytes
     + interval(snapshot)
     + " should have ended at least ".bytes
@@ -58,21 +69,21 @@ pub spec fn overdue_interval(id: Str, snapshot: Snapshot, by: Seconds) -> [u8] {
     + " seconds ago\n".bytes
 }
 
-pub spec fn overdue_call(id: Str, by: Seconds) -> [u8] {
+spec fn overdue_call(id: Str, by: Seconds) -> [u8] {
   "error {id} a call should have been served at least ".bytes + seconds(by) + " seconds ago\n".bytes
 }
 
-pub spec fn overdue_walk(id: Str, crosswalk: Str, by: Seconds) -> [u8] {
+spec fn overdue_walk(id: Str, crosswalk: Str, by: Seconds) -> [u8] {
   "error {id} crosswalk {crosswalk} should have had its walk at least ".bytes
     + seconds(by)
     + " seconds ago\n".bytes
 }
 
-pub spec fn skipped_phase(id: Str, phase: Str) -> [u8] {
+spec fn skipped_phase(id: Str, phase: Str) -> [u8] {
   "error {id} phase {phase} should not have been skipped\n".bytes
 }
 
-pub spec fn out_of_step(id: Str, snapshot: Snapshot, pattern: Str) -> [u8] {
+spec fn out_of_step(id: Str, snapshot: Snapshot, pattern: Str) -> [u8] {
   phase = snapshot.phases[snapshot.current]
   "error {id} phase {phase.name} is out of step with pattern {pattern}\n".bytes
 }

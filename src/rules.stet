@@ -380,6 +380,10 @@ pub spec fn call_is_overdue(snapshot: Snapshot, grace: Seconds) -> Bool {
   another_is_called(snapshot) and is_past_wait_limit(snapshot, snapshot.waited - grace)
 }
 
+pub spec fn call_is_overdue_by(snapshot: Snapshot, by: Seconds) -> Bool {
+  call_is_overdue(snapshot, grace: by - 0.1) and not call_is_overdue(snapshot, grace: by)
+}
+
 // How long the current green is known to have kept another phase waiting.
 pub spec fn time_contested(snapshot: Snapshot) -> Seconds {
   another_is_recalled = any at, phase in snapshot.phases {
@@ -410,6 +414,10 @@ pub spec fn interval_is_overdue(snapshot: Snapshot, grace: Seconds) -> Bool {
     :yellow => snapshot.elapsed > phase.yellow + grace
     :red => snapshot.elapsed > phase.red_clearance + grace
   }
+}
+
+pub spec fn interval_is_overdue_by(snapshot: Snapshot, by: Seconds) -> Bool {
+  interval_is_overdue(snapshot, grace: by - 0.1) and not interval_is_overdue(snapshot, grace: by)
 }
 
 // How long it's been since the green began, a crosswalk's last crossing ended and its button was

@@ -2,7 +2,8 @@
 // which the forecast is proved to give, to what a driver would see.
 part pattern_steps
 
-import ./forecast { forecast, outlook }
+import ./faults { first_fault }
+import ./forecast { outlook }
 import ./pattern_proofs {
   clears_in_time, clock_runs_on, may_come_up, passes_yield, passing_over_is_safe, split_fits,
   wait_fits, walk_waits_in_limit,
@@ -73,7 +74,7 @@ pub proof fn is_never_faulty(report: Snapshot, run: [Snapshot]) {
   require run[0].interval is :green, run[0].elapsed == 0, run[0].next is none
   require is_in_step(run[0])
   require is_true_wait(run, report.waited), are_true_pushes(run, report)
-  claim keeps_to_pattern(report) and forecast(report) succeeds
+  claim keeps_to_pattern(report) and first_fault(report) is none
 
   stays_on_time(run)
   soonest_start_stays(report, run[run.size - 1], report.current)

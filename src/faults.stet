@@ -1,4 +1,5 @@
 // The five faults that README.md lists, in its order. A report that shows one gets no forecast.
+import ./fault_rules
 import ./pattern_rules
 import ./plan { Movement, Name, Phase, Seconds, max_turn_time }
 import ./rules
@@ -18,15 +19,16 @@ pub type Fault =
 pub fn first_fault(snapshot: Snapshot) -> Fault? {
   // A report has no fault just when nothing is overdue, no phase was skipped, and it's in step. An
   // error's time is just how much more the plan would have to allow for it to go away.
-  claim if rules.interval_is_overdue(snapshot, grace: 0) {
-    result is some(:interval(by)) and rules.interval_is_overdue_by(snapshot, by)
-  } else if rules.call_is_overdue(snapshot, grace: 0) {
-    result is some(:call(by)) and rules.call_is_overdue_by(snapshot, by)
-  } else if rules.any_walk_is_overdue(snapshot) {
-    result is some(:walk(crosswalk, by)) and rules.is_most_overdue_walk(snapshot, crosswalk, by)
-  } else if rules.any_phase_is_skipped(snapshot) {
-    result is some(:skipped(phase)) and rules.is_first_skipped(snapshot, phase)
-  } else if pattern_rules.is_out_of_step(snapshot) {
+  claim if fault_rules.interval_is_overdue(snapshot, grace: 0) {
+    result is some(:interval(by)) and fault_rules.interval_is_overdue_by(snapshot, by)
+  } else if fault_rules.call_is_overdue(snapshot, grace: 0) {
+    result is some(:call(by)) and fault_rules.call_is_overdue_by(snapshot, by)
+  } else if fault_rules.any_walk_is_overdue(snapshot) {
+    result is some(:walk(crosswalk, by))
+      and fault_rules.is_most_overdue_walk(snapshot, crosswalk, by)
+  } else if fault_rules.any_phase_is_skipped(snapshot) {
+    result is some(:skipped(phase)) and fault_rules.is_first_skipped(snapshot, phase)
+  } else if fault_rules.is_out_of_step(snapshot) {
     result is some(:out_of_step(pattern)) and snapshot.schedule?.pattern == pattern
   } else {
     result is none
@@ -41,8 +43,8 @@ pub fn first_fault(snapshot: Snapshot) -> Fault? {
 
 // 1. An interval is overdue once it has run past the latest time that the plan allows it.
 fn overdue_interval(snapshot: Snapshot) -> Fault? {
-  claim if rules.interval_is_overdue(snapshot, grace: 0) {
-    result is some(:interval(by)) and rules.interval_is_overdue_by(snapshot, by)
+  claim if fault_rules.interval_is_overdue(snapshot, grace: 0) {
+    result is some(:interval(by)) and fault_rules.interval_is_overdue_by(snapshot, by)
   } else {
     result is none
   }
@@ -103,8 +105,9 @@ fn longest_clearance(phase: Phase) -> Seconds {
 
 // 3. A walk is overdue. This names the one that's most so, or the first if some tie.
 fn overdue_walk(snapshot: Snapshot) -> Fault? {
-  claim if rules.any_walk_is_overdue(snapshot) {
-    result is some(:walk(crosswalk, by)) and rules.is_most_overdue_walk(snapshot, crosswalk, by)
+  claim if fault_rules.any_walk_is_overdue(snapshot) {
+    result is some(:walk(crosswalk, by))
+      and fault_rules.is_most_overdue_walk(snapshot, crosswalk, by)
   } else {
     result is none
   }
@@ -119,7 +122,7 @@ fn overdue_walk(snapshot: Snapshot) -> Fault? {
 fn walk_delay(snapshot: Snapshot, movement: Movement) -> Seconds {
   claim every grace: Seconds {
     if grace >= 0 {
-      (result > grace) == rules.walk_is_overdue(snapshot, movement, grace)
+      (result > grace) == fault_rules.walk_is_overdue(snapshot, movement, grace)
     }
   }
 
@@ -163,8 +166,8 @@ fn delay_in_rest(snapshot: Snapshot, movement: Movement) -> Seconds {
 // pass over. An ordinary call may have come after the choice. But a green only ends for another
 // phase's call, so it can't be chosen again while one waits.
 fn skipped_phase(snapshot: Snapshot) -> Fault? {
-  claim if rules.any_phase_is_skipped(snapshot) {
-    result is some(:skipped(phase)) and rules.is_first_skipped(snapshot, phase)
+  claim if fault_rules.any_phase_is_skipped(snapshot) {
+    result is some(:skipped(phase)) and fault_rules.is_first_skipped(snapshot, phase)
   } else {
     result is none
   }
@@ -184,7 +187,7 @@ fn phase_out_of_step(snapshot: Snapshot) -> Fault? {
 }
 
 fn is_out_of_step(snapshot: Snapshot) -> Bool {
-  claim result == pattern_rules.is_out_of_step(snapshot)
+  claim result == fault_rules.is_out_of_step(snapshot)
 
   schedule = snapshot.schedule else return false
   phase = snapshot.current_phase()
@@ -217,7 +220,7 @@ fn is_out_of_step(snapshot: Snapshot) -> Bool {
 // come too late for its phase, so only those on recall are sure to have run since the yield point.
 fn soonest_start(snapshot: Snapshot, coordinated: Size) -> Seconds {
   proved require snapshot.schedule?.coordinated == coordinated
-  claim result == pattern_rules.soonest_start(snapshot, snapshot.current)
+  claim result == fault_rules.soonest_start(snapshot, snapshot.current)
 
   between = snapshot.phases_from(coordinated + 1, snapshot.current)
   snapshot.phases[coordinated].yellow_and_red() + between.sum(phase => {

@@ -1,4 +1,5 @@
 // When the signal will change, and when each movement will next be green.
+import ./fault_rules
 import ./faults
 import ./pattern_proofs
 import ./pattern_rules { reading, share_of_turns, steps, turns_on_clock }
@@ -57,7 +58,7 @@ pub fn forecast(snapshot: Snapshot) -> Forecast {
 pub fn outlook(snapshot: Snapshot, target: Size, movement: Movement) -> Outlook {
   require target < snapshot.phases.size
   proved require snapshot.phases[target].movements.has(movement)
-  proved require not rules.interval_is_overdue(snapshot, grace: 0),
+  proved require not fault_rules.interval_is_overdue(snapshot, grace: 0),
     pattern_rules.is_in_step(snapshot)
 
   // The first claims give the exact answer. It's `green` just when it may go now, and otherwise
@@ -187,7 +188,7 @@ fn wait_for_walk(snapshot: Snapshot, movement: Movement) -> Wait {
 
 fn wait_for_phase(snapshot: Snapshot, target: Size) -> Wait {
   require target < snapshot.phases.size
-  proved require not rules.interval_is_overdue(snapshot, grace: 0),
+  proved require not fault_rules.interval_is_overdue(snapshot, grace: 0),
     pattern_rules.is_in_step(snapshot)
   claim result.time.earliest == rules.wait(snapshot, :earliest, target)
   claim result.time.likely == rules.wait(snapshot, :likely, target)
@@ -233,7 +234,7 @@ fn wait_for_phase(snapshot: Snapshot, target: Size) -> Wait {
 // and then each that may come first.
 fn turns_before(snapshot: Snapshot, target: Size) -> (Range, List<Turn>) {
   require target < snapshot.phases.size
-  proved require not rules.interval_is_overdue(snapshot, grace: 0),
+  proved require not fault_rules.interval_is_overdue(snapshot, grace: 0),
     pattern_rules.is_in_step(snapshot)
   claim every pace: Pace {
     time_at(result.0, pace) == rules.wait(snapshot, pace, target)

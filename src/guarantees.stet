@@ -1,6 +1,7 @@
 // What must always hold of a report that gets a forecast, worded from the side of those who wait.
 // The claims in faults.stet and forecast.stet give the exact answers, and these stand beside them
 // in case one of those rules is itself wrong. `outlook` has those that are about one movement.
+import ./fault_rules
 import ./faults { first_fault }
 import ./forecast { forecast }
 import ./pattern_rules
@@ -89,7 +90,7 @@ pub proof fn no_short_green_passes(snapshot: Snapshot) {
       :red => phase.min_green + phase.yellow
     }
 
-    pattern_rules.soonest_start(snapshot, snapshot.current) + earlier_intervals + snapshot.elapsed
+    fault_rules.soonest_start(snapshot, snapshot.current) + earlier_intervals + snapshot.elapsed
       <= snapshot.clock
   }
 }

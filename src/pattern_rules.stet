@@ -1,10 +1,8 @@
 // The terms that the claims use for a signal that's running a pattern. Like those in rules.stet,
 // they share no helper with the code that they judge.
+import ./fault_rules { any_phase_is_skipped, is_out_of_step }
 import ./plan { Movement, Pattern, Phase, PositiveTiming, Seconds }
-import ./rules {
-  Pace, any_phase_is_skipped, crossings_left, guaranteed_green, is_recalled, phases_from,
-  rest_of_turn, turn, whole_crossing,
-}
+import ./rules { Pace, guaranteed_green, rest_of_turn, turn, whole_crossing }
 import ./schedule { Schedule }
 import ./snapshot { Snapshot }
 
@@ -38,53 +36,6 @@ pub spec fn until_yield(snapshot: Snapshot, from: Seconds) -> Seconds {
 
 pub spec fn force_off(schedule: Schedule, phase: Int) -> Seconds {
   schedule.force_offs.get(phase) else 0
-}
-
-// When the current green can end, given its minimum and its crossings, or else when it did end.
-// That's counted from the report, so it's 0 or less in a clearance.
-pub spec fn green_can_end(snapshot: Snapshot) -> Seconds {
-  phase = snapshot.phases[snapshot.current]
-  match snapshot.interval {
-    :green => max(phase.min_green - snapshot.elapsed, crossings_left(snapshot))
-    :yellow => -snapshot.elapsed
-    :red => -snapshot.elapsed - phase.yellow
-  }
-}
-
-// The least time that it takes to get past these phases, whoever has a call.
-pub spec fn recalled_turns(snapshot: Snapshot, phases: [Phase]) -> Seconds {
-  phases.sum(phase => if is_recalled(snapshot, phase) {
-    phase.min_green + clearance(phase)
-  } else {
-    0
-  })
-}
-
-// The least that the clock can read as phase `at` turns green, unless it's the coordinated one.
-pub spec fn soonest_start(snapshot: Snapshot, at: Size) -> Seconds {
-  schedule = snapshot.schedule else return 0
-  phases = snapshot.phases
-  clearance(phases[schedule.coordinated])
-    + recalled_turns(snapshot, phases_from(phases, following(phases, schedule.coordinated), at))
-}
-
-pub spec fn is_out_of_step(snapshot: Snapshot) -> Bool {
-  schedule = snapshot.schedule else return false
-  end = green_can_end(snapshot)
-  if snapshot.current != schedule.coordinated {
-    soonest = soonest_start(snapshot, snapshot.current)
-    is_early = if snapshot.interval is :green {
-      snapshot.clock - snapshot.elapsed < soonest
-    } else {
-      snapshot.clock + end < soonest + snapshot.phases[snapshot.current].min_green
-    }
-
-    is_early or snapshot.clock + end > force_off(schedule, snapshot.current)
-  } else if snapshot.interval is :green {
-    end > until_yield(snapshot, from: 0)
-  } else {
-    until_yield(snapshot, from: end) != 0
-  }
 }
 
 // Whether the clock can say what comes next, if there's a pattern.

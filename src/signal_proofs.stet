@@ -2,6 +2,11 @@
 // which the forecast is proved to give, to what a driver would see.
 part pattern_steps
 
+import ./fault_rules {
+  any_phase_is_skipped, call_is_overdue, first_walk_is_overdue, green_can_end, interval_is_overdue,
+  is_out_of_step, push_is_overdue, recalled_turns, resting_walk_is_overdue, soonest_start,
+  time_wanted,
+}
 import ./faults { first_fault }
 import ./forecast { outlook }
 import ./pattern_proofs {
@@ -9,18 +14,17 @@ import ./pattern_proofs {
   wait_fits, walk_waits_in_limit,
 }
 import ./pattern_rules {
-  clock_after, clock_when_clear, first_to_come, following, force_off, green_can_end, is_coordinated,
-  is_in_step, is_laid_out, is_out_of_step, longest_absence, reading, recalled_turns, soonest_start,
-  steps, turn_on_clock, turns_on_clock, until_yield, walk_start,
+  clock_after, clock_when_clear, first_to_come, following, force_off, is_coordinated, is_in_step,
+  is_laid_out, longest_absence, reading, steps, turn_on_clock, turns_on_clock, until_yield,
+  walk_start,
 }
 import ./plan { Movement, Phase, Seconds }
 import ./rules {
-  Pace, another_is_called, any_phase_is_skipped, call_is_overdue, crossing_left, crossings_left,
-  earliest_end, earliest_green, earliest_turn, first_walk_is_overdue, guaranteed_green, has_call,
-  has_stuck_detector, interval_is_overdue, is_called, is_past_wait_limit, is_promised, is_recalled,
-  latest_end, latest_green, longest_cycle, longest_green, longest_wait, phases_between, phases_from,
-  protected_now, protected_turn, push_is_overdue, rest_of_turn, resting_walk_is_overdue, rests_in,
-  shows_green, time_contested, time_wanted, turn, until_walk, wait, walk_age, whole_crossing,
+  Pace, another_is_called, crossing_left, crossings_left, earliest_end, earliest_green,
+  earliest_turn, guaranteed_green, has_call, has_stuck_detector, is_called, is_past_wait_limit,
+  is_promised, is_recalled, latest_end, latest_green, longest_cycle, longest_green, longest_wait,
+  phases_between, phases_from, protected_now, protected_turn, rest_of_turn, rests_in, shows_green,
+  time_contested, turn, until_walk, wait, walk_age, whole_crossing,
 }
 import ./signal_rules {
   are_true_pushes, comes_next, describes, duration, follows_plan, is_called_throughout,

@@ -1,5 +1,6 @@
 // How long one phase holds the signal: what's left of the current turn, and each turn that's to
 // come.
+import ./fault_rules
 import ./pattern_proofs
 import ./pattern_rules { clock_after, reading, turn_on_clock }
 import ./plan { Movement, Phase, Seconds, max_phases, max_turn_time }
@@ -9,7 +10,7 @@ import ./snapshot { Snapshot }
 
 // The time until the current green, yellow or red clearance ends, unless the phase is resting.
 pub fn interval_left(snapshot: Snapshot) -> Range {
-  proved require not rules.interval_is_overdue(snapshot, grace: 0),
+  proved require not fault_rules.interval_is_overdue(snapshot, grace: 0),
     pattern_rules.is_in_step(snapshot)
   claim result.earliest == rules.earliest_end(snapshot)
   claim result.likely == rules.likely_end(snapshot)
@@ -49,7 +50,7 @@ fn green_left(snapshot: Snapshot) -> Range {
 
 // The time until the current phase has cleared, and another can start.
 pub fn rest_of_turn(snapshot: Snapshot) -> Range {
-  proved require not rules.interval_is_overdue(snapshot, grace: 0),
+  proved require not fault_rules.interval_is_overdue(snapshot, grace: 0),
     pattern_rules.is_in_step(snapshot)
   claim result.earliest == rules.protected_now(snapshot)
   claim result.likely == rules.likely_now(snapshot)

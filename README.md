@@ -209,4 +209,4 @@ For that last point, a model controller runs random plans and traffic, with and 
 ## The code
 In src/, protocol.stet answers a datagram, request.stet reads it into a snapshot.stet, and forecast.stet adds up the turns from timing.stet. schedule.stet lays a pattern out on its clock. controller.tests is the model.
 
-The rest is only for proofs. rules.stet and pattern_rules.stet have the terms for a forecast, and request_rules.stet and reply_rules.stet have those for the protocol. signal_proofs.stet proves what holds of a signal that keeps to signal_rules.stet. pattern_proofs.stet and pattern_steps.stet have the lemmas about patterns.
+The rest is only for proofs. rules.stet and pattern_rules.stet have the terms for a forecast, and request_rules.stet and reply_rules.stet have those for the protocol. signal_proofs.stet proves what holds of a signal that keeps to signal_rules.stet. wait_proofs.stet, pattern_proofs.stet and signal_pattern_proofs.stet have the lemmas.

@@ -1,10 +1,10 @@
 // The terms that the claims use for the five faults, in README.md's order. Like those in
 // rules.stet, they share no helper with the code that they judge.
-import ./pattern_rules { clearance, following, force_off, is_coordinated, until_yield, walk_start }
+import ./pattern_rules { force_off, is_coordinated, until_yield, walk_start }
 import ./plan { Movement, Phase, Seconds }
 import ./rules {
-  another_is_called, crossings_left, has_call, is_called, is_past_wait_limit, is_recalled,
-  phases_from, places_ahead, rests_in, time_contested, walk_age, whole_crossing,
+  another_is_called, clearance, crossings_left, following, has_call, is_called, is_past_wait_limit,
+  is_recalled, phases_from, places_ahead, rests_in, time_contested, walk_age, whole_crossing,
 }
 import ./snapshot { Snapshot }
 

@@ -2,13 +2,14 @@
 import ./fault_rules
 import ./faults
 import ./pattern_proofs
-import ./pattern_rules { reading, share_of_turns, steps, turns_on_clock }
+import ./pattern_rules { reading, share_of_turns, turns_on_clock }
 import ./plan { Movement, Name, Seconds, max_phases, max_turn_time }
 import ./range { Range }
 import ./rules { Pace, time_at }
 import ./snapshot { Snapshot }
 import ./timing
 import ./wait { Turn, Wait, blame, time_held }
+import ./wait_proofs
 
 pub type Outlook =
   | green        // it's green now, or shows walk
@@ -173,7 +174,7 @@ fn wait_for_walk(snapshot: Snapshot, movement: Movement) -> Wait {
     not rules.is_past_wait_limit(snapshot, result.time.latest)
   }
 
-  proof pattern_proofs.walk_waits_in_limit(snapshot, movement)
+  proof wait_proofs.walk_waits_in_limit(snapshot, movement)
   due = timing.until_walk_repeats(snapshot, movement)
   latest = if snapshot.schedule is some(schedule) {
     // If the walk is put off, that call misses the coming yield point.
@@ -206,7 +207,7 @@ fn wait_for_phase(snapshot: Snapshot, target: Size) -> Wait {
 
   (time, turns) = turns_before(snapshot, target)
   because = blame(turns)
-  proof rules.phases_between_fit_in_cycle(snapshot, target)
+  proof wait_proofs.phases_between_fit_in_cycle(snapshot, target)
   if snapshot.schedule is not none {
     proof pattern_proofs.wait_fits(snapshot, :earliest, target)
     proof pattern_proofs.wait_fits(snapshot, :latest, target)
@@ -218,8 +219,8 @@ fn wait_for_phase(snapshot: Snapshot, target: Size) -> Wait {
   }
 
   // A phase with no call takes none of the time, and the current one wins a tie.
-  proof pattern_proofs.share_goes_by_turns(snapshot, target, because)
-  proof pattern_proofs.share_needs_a_call(
+  proof wait_proofs.share_goes_by_turns(snapshot, target, because)
+  proof wait_proofs.share_needs_a_call(
     snapshot,
     snapshot.first_to_come(),
     pattern_rules.clock_when_clear(snapshot, :likely),
@@ -253,27 +254,27 @@ fn turns_before(snapshot: Snapshot, target: Size) -> (Range, List<Turn>) {
   prove every pace: Pace {
     rules.wait(snapshot, pace, target) == pattern_rules.wait_on_clock(snapshot, pace, target)
   } by {
-    pattern_proofs.wait_goes_by_turns(snapshot, pace, target)
+    wait_proofs.wait_goes_by_turns(snapshot, pace, target)
   }
 
   proof pattern_proofs.clears_in_time(snapshot, :earliest)
   proof pattern_proofs.clears_in_time(snapshot, :likely)
   proof pattern_proofs.clears_in_time(snapshot, :latest)
-  proof pattern_proofs.between_starts_at_first(snapshot, target)
+  proof wait_proofs.between_starts_at_first(snapshot, target)
   prove every name: Name {
     time_held(turns, name) + pattern_rules.share_on_clock(snapshot, target, name)
       == rules.likely_share(snapshot, target, name)
   } by {
-    pattern_proofs.share_goes_by_turns(snapshot, target, name)
+    wait_proofs.share_goes_by_turns(snapshot, target, name)
   }
 
   while at != target {
-    decreases steps(snapshot.phases, at, target)
+    decreases rules.steps(snapshot.phases, at, target)
 
     // Under a pattern, each phase comes up in time for all that it's owed.
     invariant at < snapshot.phases.size and pattern_proofs.comes_up_at(snapshot, at, time)
     invariant turns.size >= 1
-      and turns.size + steps(snapshot.phases, at, target) == in_order.size <= max_phases
+      and turns.size + rules.steps(snapshot.phases, at, target) == in_order.size <= max_phases
     invariant time.latest <= max_turn_time * turns.size
     invariant in_order[turns.size..] == rules.phases_from(snapshot.phases, at, target)
     invariant every done, turn in turns { turn.phase == in_order[done].name }
@@ -289,7 +290,7 @@ fn turns_before(snapshot: Snapshot, target: Size) -> (Range, List<Turn>) {
         == rules.likely_share(snapshot, target, name)
     }
 
-    proof pattern_proofs.first_and_rest(snapshot.phases, at, target)
+    proof wait_proofs.first_and_rest(snapshot.phases, at, target)
     end = timing.turn_end(snapshot, at, start: time)
     turns.push(Turn { phase: snapshot.phases[at].name, time: end.likely - time.likely })
     time = end

@@ -1,18 +1,19 @@
 // What follows from the way that a pattern's splits are laid out. The proofs about a forecast and
 // those about a signal both use these.
 import ./pattern_rules {
-  can_start, clearance, clock_after, clock_when_clear, first_to_come, following, force_off,
-  is_in_step, is_laid_out, longest_absence, reading, share_of_turns, split, split_end, splits,
-  steps, turn_on_clock, turns_on_clock, until_yield,
+  can_start, clock_after, clock_when_clear, ends_in_time, fits, follows_last_split, force_off,
+  is_in_step, is_laid_out, is_schedule_for, longest_absence, reading, split, split_end, splits,
+  turn_on_clock, turns_on_clock,
 }
 import ./plan { Movement, Pattern, Phase, Seconds }
 import ./range { Range }
 import ./rules {
-  Pace, guaranteed_green, is_called, latest_end, phases_between, phases_from, protected_turn,
-  protected_wait, rest_of_turn, turn, wait,
+  Pace, clearance, first_to_come, following, guaranteed_green, latest_end, phases_from,
+  protected_turn, protected_wait, rest_of_turn, steps, wait,
 }
 import ./schedule { Schedule }
 import ./snapshot { Snapshot }
+import ./wait_proofs
 
 // The splits of the first `count` phases in the plan.
 spec fn splits_before(phases: [Phase], pattern: Pattern, count: Int) -> Seconds {
@@ -75,14 +76,12 @@ pub proof fn splits_line_up(phases: [Phase], pattern: Pattern, schedule: Schedul
     split_end(phases, schedule, at) == end_of_split(phases, pattern, schedule.coordinated, at)
   }
 
-  claim pattern_rules.is_schedule_for(phases, pattern, schedule)
-  claim pattern_rules.fits(phases, schedule)
+  claim is_schedule_for(phases, pattern, schedule)
+  claim fits(phases, schedule)
 
-  prove every at in 0..phases.size {
-    pattern_rules.follows_last_split(phases, pattern, schedule, at)
-  }
+  prove every at in 0..phases.size { follows_last_split(phases, pattern, schedule, at) }
 
-  prove every at in 0..phases.size { pattern_rules.ends_in_time(phases, schedule, at) } by {
+  prove every at in 0..phases.size { ends_in_time(phases, schedule, at) } by {
     split_lines_up(phases, pattern, schedule.coordinated, at)
   }
 }
@@ -175,12 +174,6 @@ pub proof fn turns_fit(snapshot: Snapshot, pace: Pace, at: Size, start: Seconds,
   }
 }
 
-pub proof fn first_and_rest(phases: [Phase], at: Size, target: Size) {
-  require at < phases.size, target < phases.size, at != target
-  claim phases_from(phases, at, target)
-    == [phases[at]] + phases_from(phases, following(phases, at), target)
-}
-
 // A phase that's passed over leaves its time to the next.
 pub proof fn passing_over_is_safe(snapshot: Snapshot, at: Size, start: Seconds, chosen: Size) {
   require is_laid_out(snapshot), may_come_up(snapshot, at, start), chosen < snapshot.phases.size
@@ -209,61 +202,6 @@ pub proof fn clears_in_time(snapshot: Snapshot, pace: Pace) {
       start,
       first_to_come(snapshot),
     )
-  }
-}
-
-// With no pattern, the turns just add up.
-proof fn free_turns_add_up(snapshot: Snapshot, pace: Pace, at: Size, target: Size) {
-  require snapshot.schedule is none, at < snapshot.phases.size, target < snapshot.phases.size
-  decreases steps(snapshot.phases, at, target)
-  claim turns_on_clock(snapshot, pace, at, 0, target)
-    == phases_from(snapshot.phases, at, target).sum(phase => turn(snapshot, pace, phase))
-
-  if at != target {
-    first_and_rest(snapshot.phases, at, target)
-    free_turns_add_up(snapshot, pace, following(snapshot.phases, at), target)
-  }
-}
-
-proof fn free_shares_add_up(snapshot: Snapshot, at: Size, target: Size, name: Str) {
-  require snapshot.schedule is none, at < snapshot.phases.size, target < snapshot.phases.size
-  decreases steps(snapshot.phases, at, target)
-  claim share_of_turns(snapshot, at, 0, target, name)
-    == phases_from(snapshot.phases, at, target).sum(phase => {
-      if phase.name == name { rules.likely_turn(snapshot, phase) } else { 0 }
-    })
-
-  if at != target {
-    first_and_rest(snapshot.phases, at, target)
-    free_shares_add_up(snapshot, following(snapshot.phases, at), target, name)
-  }
-}
-
-pub proof fn between_starts_at_first(snapshot: Snapshot, target: Size) {
-  require target < snapshot.phases.size
-  claim phases_between(snapshot, target)
-    == phases_from(snapshot.phases, first_to_come(snapshot), target)
-}
-
-// Either way, a wait can be worked out a turn at a time.
-pub proof fn wait_goes_by_turns(snapshot: Snapshot, pace: Pace, target: Size) {
-  require target < snapshot.phases.size
-  claim wait(snapshot, pace, target) == pattern_rules.wait_on_clock(snapshot, pace, target)
-
-  between_starts_at_first(snapshot, target)
-  if snapshot.schedule is none {
-    free_turns_add_up(snapshot, pace, first_to_come(snapshot), target)
-  }
-}
-
-pub proof fn share_goes_by_turns(snapshot: Snapshot, target: Size, name: Str) {
-  require target < snapshot.phases.size
-  claim rules.likely_share(snapshot, target, name)
-    == pattern_rules.share_on_clock(snapshot, target, name)
-      + if snapshot.phases[snapshot.current].name == name { rules.likely_now(snapshot) } else { 0 }
-
-  if snapshot.schedule is none {
-    free_shares_add_up(snapshot, first_to_come(snapshot), target, name)
   }
 }
 
@@ -299,56 +237,5 @@ pub proof fn absence_fits(snapshot: Snapshot) {
       split_end(snapshot.phases, schedule, at),
       at,
     )
-  }
-}
-
-// A phase with no call is likely to take no time.
-pub proof fn share_needs_a_call(
-  snapshot: Snapshot,
-  at: Size,
-  start: Seconds,
-  target: Size,
-  name: Str,
-) {
-  require is_laid_out(snapshot), at < snapshot.phases.size, target < snapshot.phases.size
-  decreases steps(snapshot.phases, at, target)
-  claim if share_of_turns(snapshot, at, start, target, name) > 0 {
-    any phase in snapshot.phases { phase.name == name and is_called(snapshot, phase) }
-  }
-
-  if at != target {
-    share_needs_a_call(
-      snapshot,
-      following(snapshot.phases, at),
-      clock_after(snapshot, :likely, at, start),
-      target,
-      name,
-    )
-  }
-}
-
-// A walk in a resting green waits for this yield point or the next, at the latest, and then for its
-// phase to return.
-pub proof fn walk_waits_in_limit(snapshot: Snapshot, movement: Movement) {
-  require rules.rests_in(snapshot, snapshot.current), is_in_step(snapshot)
-  require snapshot.phases[snapshot.current].movements.has(movement)
-
-  spec due = rules.until_walk(snapshot, movement)
-  spec latest = rules.latest_green(snapshot, snapshot.current, movement)
-  claim 0 <= due <= latest
-  claim if snapshot.schedule is some(schedule) {
-    snapshot.current == schedule.coordinated
-      and latest
-        == wait(snapshot, :latest, snapshot.current)
-          + if due > until_yield(snapshot, from: 0) { schedule.cycle } else { 0 }
-  }
-
-  claim if not rules.shows_green(snapshot, snapshot.current, movement) {
-    not rules.is_past_wait_limit(snapshot, latest)
-  }
-
-  if snapshot.schedule is some(schedule) {
-    absence_fits(snapshot)
-    clock_runs_on(snapshot, 0, due)
   }
 }

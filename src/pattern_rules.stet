@@ -1,16 +1,18 @@
 // The terms that the claims use for a signal that's running a pattern. Like those in rules.stet,
-// they share no helper with the code that they judge.
+// they share no helper with the code that they judge. Each also gives a neutral answer when there's
+// no pattern, so that one claim can cover both kinds of signal.
 import ./fault_rules { any_phase_is_skipped, is_out_of_step }
 import ./plan { Movement, Pattern, Phase, PositiveTiming, Seconds }
-import ./rules { Pace, guaranteed_green, rest_of_turn, turn, whole_crossing }
+import ./rules {
+  Pace, clearance, first_to_come, following, guaranteed_green, rest_of_turn, steps, turn,
+  whole_crossing,
+}
 import ./schedule { Schedule }
 import ./snapshot { Snapshot }
 
 pub spec fn is_coordinated(snapshot: Snapshot, phase: Int) -> Bool {
   snapshot.schedule is some(schedule) and schedule.coordinated == phase
 }
-
-pub spec fn clearance(phase: Phase) -> Seconds { phase.yellow + phase.red_clearance }
 
 // What a clock reads at `time` after it read 0.
 pub spec fn within_cycle(cycle: PositiveTiming, time: Seconds) -> Seconds {
@@ -51,19 +53,6 @@ pub spec fn held_to_clock(snapshot: Snapshot, left: Seconds) -> Seconds {
   schedule = snapshot.schedule else return left
   if snapshot.current == schedule.coordinated { return until_yield(snapshot, from: 0) }
   min(left, force_off(schedule, snapshot.current) - snapshot.clock)
-}
-
-pub spec fn following(phases: [Phase], at: Int) -> Int {
-  if at + 1 < phases.size { at + 1 } else { 0 }
-}
-
-// How many phases come up from `at` on, before `target` does.
-pub spec fn steps(phases: [Phase], at: Int, target: Int) -> Int {
-  if at <= target { target - at } else { target - at + phases.size }
-}
-
-pub spec fn first_to_come(snapshot: Snapshot) -> Int {
-  snapshot.next else following(snapshot.phases, snapshot.current)
 }
 
 // What the clock reads as the split of phase `at` ends.

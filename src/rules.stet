@@ -79,6 +79,26 @@ pub spec fn movements_before(phases: [Phase], target: Int) -> Int {
   phases.first_items(target).sum(phase => phase.movements.size)
 }
 
+// The phase after `at`, around the ring.
+pub spec fn following(phases: [Phase], at: Int) -> Int {
+  if at + 1 < phases.size { at + 1 } else { 0 }
+}
+
+// How many phases come up from `at` on, before `target` does.
+pub spec fn steps(phases: [Phase], at: Int, target: Int) -> Int {
+  if at <= target { target - at } else { target - at + phases.size }
+}
+
+// The phase that comes up once the current one has cleared.
+pub spec fn first_to_come(snapshot: Snapshot) -> Int {
+  snapshot.next else following(snapshot.phases, snapshot.current)
+}
+
+// How many places around the ring a phase comes after the current one, whose own next turn is last.
+pub spec fn places_ahead(snapshot: Snapshot, phase: Int) -> Int {
+  phase - snapshot.current + if phase > snapshot.current { 0 } else { snapshot.phases.size }
+}
+
 // The phases that have their chance to run before `target` next does.
 pub spec fn phases_between(snapshot: Snapshot, target: Size) -> [Phase] {
   first = snapshot.next else (snapshot.current + 1)
@@ -199,6 +219,8 @@ pub spec fn whole_crossing(movement: Movement) -> Seconds {
   crosswalk = movement.crosswalk else return 0
   crosswalk.walk + crosswalk.clearance
 }
+
+pub spec fn clearance(phase: Phase) -> Seconds { phase.yellow + phase.red_clearance }
 
 // A phase's minimum green or its longest crossing, whichever is longer.
 pub spec fn guaranteed_green(phase: Phase) -> Seconds {
@@ -351,18 +373,6 @@ pub spec fn is_to_blame(snapshot: Snapshot, target: Size, name: Str) -> Bool {
   }
 }
 
-// No phase comes up twice on the way to `target`, and the current one only comes up again if the
-// next has already been chosen.
-pub proof fn phases_between_fit_in_cycle(snapshot: Snapshot, target: Size) {
-  require target < snapshot.phases.size
-
-  spec between = longest_cycle(phases_between(snapshot, target))
-  claim between <= longest_cycle(snapshot.phases)
-  claim if snapshot.next is none {
-    longest_turn(snapshot.phases[snapshot.current]) + between <= longest_cycle(snapshot.phases)
-  }
-}
-
 // Whether `time` is more than the longest cycle, or two of a pattern's, and any one clearance of
 // the plan put together.
 pub spec fn is_past_wait_limit(snapshot: Snapshot, time: Seconds) -> Bool {
@@ -382,9 +392,4 @@ pub spec fn time_contested(snapshot: Snapshot) -> Seconds {
   }
 
   if another_is_recalled { snapshot.elapsed } else { min(snapshot.waited, snapshot.elapsed) }
-}
-
-// How many places around the ring a phase comes after the current one, whose own next turn is last.
-pub spec fn places_ahead(snapshot: Snapshot, phase: Int) -> Int {
-  phase - snapshot.current + if phase > snapshot.current { 0 } else { snapshot.phases.size }
 }

@@ -3,6 +3,7 @@ import ./pattern_proofs { end_of_split, splits_fill_cycle }
 import ./pattern_rules
 import ./plan { Name, Pattern, Phase, Plan, PositiveTiming, Seconds, Timing, max_phases }
 import ./range { Range }
+import ./rules
 
 pub data Schedule {
   pattern: Name,
@@ -32,8 +33,7 @@ pub fn Schedule.of(plan: Plan, pattern: Pattern) -> Schedule {
 fn force_off(phases: [Phase], pattern: Pattern, coordinated: Size, at: Size) -> Timing {
   require coordinated < phases.size, at < phases.size
   proved require phases.size <= max_phases, splits_fill_cycle(phases, pattern)
-  claim result + pattern_rules.clearance(phases[at])
-    == end_of_split(phases, pattern, coordinated, at)
+  claim result + rules.clearance(phases[at]) == end_of_split(phases, pattern, coordinated, at)
 
   proof pattern_proofs.split_lines_up(phases, pattern, coordinated, at)
   if at == coordinated { return 0 }

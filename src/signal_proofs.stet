@@ -1,6 +1,6 @@
 // What holds of every run of a signal that follows its plan. These tie the figures in rules.stet,
 // which the forecast is proved to give, to what a driver would see.
-part pattern_steps
+part signal_pattern_proofs
 
 import ./fault_rules {
   any_phase_is_skipped, call_is_overdue, first_walk_is_overdue, green_can_end, interval_is_overdue,
@@ -11,26 +11,27 @@ import ./faults { first_fault }
 import ./forecast { outlook }
 import ./pattern_proofs {
   clears_in_time, clock_runs_on, may_come_up, passes_yield, passing_over_is_safe, split_fits,
-  wait_fits, walk_waits_in_limit,
+  wait_fits,
 }
 import ./pattern_rules {
-  clock_after, clock_when_clear, first_to_come, following, force_off, is_coordinated, is_in_step,
-  is_laid_out, longest_absence, reading, steps, turn_on_clock, turns_on_clock, until_yield,
-  walk_start,
+  clock_after, clock_when_clear, force_off, is_coordinated, is_in_step, is_laid_out,
+  longest_absence, reading, turn_on_clock, turns_on_clock, until_yield, walk_start,
 }
 import ./plan { Movement, Phase, Seconds }
 import ./rules {
-  Pace, another_is_called, crossing_left, crossings_left, earliest_end, earliest_green,
-  earliest_turn, guaranteed_green, has_call, has_stuck_detector, is_called, is_past_wait_limit,
-  is_promised, is_recalled, latest_end, latest_green, longest_cycle, longest_green, longest_wait,
-  phases_between, phases_from, protected_now, protected_turn, rest_of_turn, rests_in, shows_green,
-  time_contested, turn, until_walk, wait, walk_age, whole_crossing,
+  Pace, another_is_called, clearance, crossing_left, crossings_left, earliest_end, earliest_green,
+  earliest_turn, first_to_come, following, guaranteed_green, has_call, has_stuck_detector,
+  is_called, is_past_wait_limit, is_promised, is_recalled, latest_end, latest_green, longest_cycle,
+  longest_green, longest_wait, phases_between, phases_from, protected_now, protected_turn,
+  rest_of_turn, rests_in, shows_green, steps, time_contested, turn, until_walk, wait, walk_age,
+  whole_crossing,
 }
 import ./signal_rules {
   are_true_pushes, comes_next, describes, duration, follows_plan, is_called_throughout,
   is_true_wait, keeps_to_pattern, may_follow, time_between, waits_throughout, walk_goes_on,
 }
 import ./snapshot { Snapshot }
+import ./wait_proofs { walk_waits_in_limit }
 
 // Whoever else arrives, a movement that's told to wait is green by its latest time. The run starts
 // at the moment that the report describes.
@@ -246,6 +247,15 @@ proof fn step_keeps_walk_up(before: Snapshot, after: Snapshot, movement: Movemen
   }
 
   walk_stays_due(before, movement, ready, 0)
+}
+
+// A walk that's put off is due at the same moment, however much later it's asked for.
+proof fn walk_stays_due(snapshot: Snapshot, movement: Movement, ready: Seconds, later: Seconds) {
+  require is_laid_out(snapshot), rests_in(snapshot, snapshot.current)
+  require snapshot.phases[snapshot.current].movements.has(movement)
+  claim if ready <= later <= walk_start(snapshot, movement, ready) {
+    walk_start(snapshot, movement, later) == walk_start(snapshot, movement, ready)
+  }
 }
 
 proof fn no_push_is_overdue(report: Snapshot, run: [Snapshot]) {
@@ -694,4 +704,9 @@ proof fn skips_only_uncalled(snapshot: Snapshot, chosen: Size, target: Size) {
   claim earliest_turns(snapshot, skipped) == 0
   claim earliest_turns(snapshot, phases_between(snapshot, target))
     == earliest_turns(snapshot, phases_from(snapshot.phases, chosen, target))
+}
+
+proof fn another_takes_time(snapshot: Snapshot) {
+  require another_is_called(snapshot), snapshot.next is none
+  claim phases_between(snapshot, snapshot.current).sum(phase => protected_turn(snapshot, phase)) > 0
 }

@@ -77,7 +77,7 @@ pub fn turn_end(snapshot: Snapshot, at: Size, start: Range) -> Range {
   proved require pattern_rules.is_laid_out(snapshot),
     pattern_proofs.comes_up_at(snapshot, at, start)
   proved require start.latest <= max_turn_time * (max_phases + 1)
-  claim pattern_proofs.comes_up_at(snapshot, pattern_rules.following(snapshot.phases, at), result)
+  claim pattern_proofs.comes_up_at(snapshot, rules.following(snapshot.phases, at), result)
   claim every pace: Pace {
     clock = reading(snapshot, time_at(start, pace))
     time_at(result, pace) == time_at(start, pace) + turn_on_clock(snapshot, pace, at, clock)
@@ -95,7 +95,7 @@ pub fn turn_end(snapshot: Snapshot, at: Size, start: Range) -> Range {
   claim if snapshot.schedule is some(schedule) {
     every pace: Pace {
       began = time_at(start, pace)
-      green_end = time_at(result, pace) - pattern_rules.clearance(snapshot.phases[at])
+      green_end = time_at(result, pace) - rules.clearance(snapshot.phases[at])
       if at == schedule.coordinated {
         reading(snapshot, green_end) == 0
       } else {

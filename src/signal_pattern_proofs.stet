@@ -1,6 +1,8 @@
 // The lemmas of signal_proofs.stet that only a signal that's running a pattern needs.
 part of signal_proofs
 
+import ./wait_proofs
+
 // Moments keep their readings as the signal moves on.
 proof fn clock_keeps_time(before: Snapshot, after: Snapshot, time: Seconds) {
   require may_follow(before, after)
@@ -83,7 +85,7 @@ proof fn soonest_starts_line_up(snapshot: Snapshot, at: Size) {
   spec phase = snapshot.phases[at]
   claim soonest_start(snapshot, following(snapshot.phases, at))
     == if is_coordinated(snapshot, at) {
-      pattern_rules.clearance(phase)
+      clearance(phase)
     } else {
       soonest_start(snapshot, at) + recalled_turns(snapshot, [phase])
     }
@@ -313,15 +315,6 @@ proof fn earliest_wait_never_jumps(before: Snapshot, after: Snapshot, target: Si
   }
 }
 
-// A walk that's put off is due at the same moment, however much later it's asked for.
-proof fn walk_stays_due(snapshot: Snapshot, movement: Movement, ready: Seconds, later: Seconds) {
-  require is_laid_out(snapshot), rests_in(snapshot, snapshot.current)
-  require snapshot.phases[snapshot.current].movements.has(movement)
-  claim if ready <= later <= walk_start(snapshot, movement, ready) {
-    walk_start(snapshot, movement, later) == walk_start(snapshot, movement, ready)
-  }
-}
-
 // One step of a called walk's wait in a resting green, in which another phase's call may come.
 proof fn resting_walk_counts_down(
   before: Snapshot,
@@ -355,9 +348,4 @@ proof fn resting_walk_counts_down(
     wait_fits(after, :earliest, target)
     another_takes_time(after)
   }
-}
-
-proof fn another_takes_time(snapshot: Snapshot) {
-  require another_is_called(snapshot), snapshot.next is none
-  claim phases_between(snapshot, snapshot.current).sum(phase => protected_turn(snapshot, phase)) > 0
 }

@@ -2,7 +2,7 @@
 import ./fault_rules
 import ./faults
 import ./pattern_proofs
-import ./pattern_rules { reading, share_of_turns, turns_on_clock }
+import ./pattern_rules { reading, share_of_turns, time_to_reach }
 import ./plan { Movement, Name, Seconds, max_phases, max_turn_time }
 import ./range { Range }
 import ./rules { Pace, time_at }
@@ -209,8 +209,8 @@ fn wait_for_phase(snapshot: Snapshot, target: Size) -> Wait {
   because = blame(turns)
   proof wait_proofs.phases_between_fit_in_cycle(snapshot, target)
   if snapshot.schedule is not none {
-    proof pattern_proofs.wait_fits(snapshot, :earliest, target)
-    proof pattern_proofs.wait_fits(snapshot, :latest, target)
+    proof pattern_proofs.pattern_wait_is_bounded(snapshot, :earliest, target)
+    proof pattern_proofs.pattern_wait_is_bounded(snapshot, :latest, target)
   }
 
   // The turns line up with the running order, so the blame among them is the blame among phases.
@@ -280,7 +280,7 @@ fn turns_before(snapshot: Snapshot, target: Size) -> (Range, List<Turn>) {
     invariant every done, turn in turns { turn.phase == in_order[done].name }
     invariant every pace: Pace {
       time_at(time, pace)
-          + turns_on_clock(snapshot, pace, at, reading(snapshot, time_at(time, pace)), target)
+          + time_to_reach(snapshot, pace, at, reading(snapshot, time_at(time, pace)), target)
         == rules.wait(snapshot, pace, target)
     }
 

@@ -2,8 +2,8 @@
 // those about a signal both use these.
 import ./pattern_rules {
   can_start, clock_after, clock_when_clear, ends_in_time, fits, follows_last_split, force_off,
-  is_in_step, is_laid_out, is_schedule_for, longest_absence, reading, split, split_end, splits,
-  turn_on_clock, turns_on_clock,
+  is_in_step, is_laid_out, is_schedule_for, longest_absence, reading, split, split_end,
+  time_to_reach, total_of_splits, turn_on_clock,
 }
 import ./plan { Movement, Pattern, Phase, Seconds }
 import ./range { Range }
@@ -17,18 +17,23 @@ import ./wait_proofs
 
 // The splits of the first `count` phases in the plan.
 spec fn splits_before(phases: [Phase], pattern: Pattern, count: Int) -> Seconds {
-  if 0 <= count <= phases.size { splits(pattern, phases[..count]) } else { 0 }
+  if 0 <= count <= phases.size { total_of_splits(pattern, phases[..count]) } else { 0 }
 }
 
 // What a plan asks of each of its patterns' splits.
 pub spec fn splits_fill_cycle(phases: [Phase], pattern: Pattern) -> Bool {
-  splits(pattern, phases) == pattern.cycle and every phase in phases {
+  total_of_splits(pattern, phases) == pattern.cycle and every phase in phases {
     split(pattern, phase) >= guaranteed_green(phase) + clearance(phase)
   }
 }
 
 // What the clock reads as the split of phase `at` ends, going by the pattern alone.
-pub spec fn end_of_split(phases: [Phase], pattern: Pattern, coordinated: Size, at: Int) -> Seconds {
+pub spec fn planned_split_end(
+  phases: [Phase],
+  pattern: Pattern,
+  coordinated: Size,
+  at: Int,
+) -> Seconds {
   first = phases.get(coordinated) else return 0
   clearance(first)
     + splits_before(phases, pattern, at + 1)
@@ -40,7 +45,7 @@ pub proof fn splits_add_up(phases: [Phase], pattern: Pattern, first: Size, end: 
   require first <= end <= phases.size
   claim splits_before(phases, pattern, first) <= splits_before(phases, pattern, end)
   claim splits_before(phases, pattern, end)
-    == splits_before(phases, pattern, first) + splits(pattern, phases[first..end])
+    == splits_before(phases, pattern, first) + total_of_splits(pattern, phases[first..end])
   claim if end == first + 1 {
     splits_before(phases, pattern, end)
       == splits_before(phases, pattern, first) + split(pattern, phases[first])
@@ -51,9 +56,9 @@ pub proof fn splits_add_up(phases: [Phase], pattern: Pattern, first: Size, end: 
 pub proof fn split_lines_up(phases: [Phase], pattern: Pattern, coordinated: Size, at: Size) {
   require coordinated < phases.size, at < phases.size, splits_fill_cycle(phases, pattern)
 
-  spec end = end_of_split(phases, pattern, coordinated, at)
+  spec end = planned_split_end(phases, pattern, coordinated, at)
   spec before =
-    end_of_split(phases, pattern, coordinated, if at == 0 { phases.size - 1 } else { at - 1 })
+    planned_split_end(phases, pattern, coordinated, if at == 0 { phases.size - 1 } else { at - 1 })
   spec start = clearance(phases[coordinated])
   claim start <= end <= pattern.cycle + start - split(pattern, phases[coordinated])
   claim if at != coordinated {
@@ -67,13 +72,14 @@ pub proof fn split_lines_up(phases: [Phase], pattern: Pattern, coordinated: Size
   splits_add_up(phases, pattern, coordinated + 1, phases.size)
 }
 
-pub proof fn splits_line_up(phases: [Phase], pattern: Pattern, schedule: Schedule) {
+// Force-offs that are worked out in that way make the pattern's schedule, and give each phase room.
+pub proof fn schedule_matches_pattern(phases: [Phase], pattern: Pattern, schedule: Schedule) {
   require schedule.force_offs.size == phases.size >= 2, splits_fill_cycle(phases, pattern)
   require schedule.pattern == pattern.name, schedule.cycle == pattern.cycle
   require phases[schedule.coordinated].name == pattern.coordinated
   require any movement in phases[schedule.coordinated].movements { movement.service is :recall }
   require every at in 0..phases.size {
-    split_end(phases, schedule, at) == end_of_split(phases, pattern, schedule.coordinated, at)
+    split_end(phases, schedule, at) == planned_split_end(phases, pattern, schedule.coordinated, at)
   }
 
   claim is_schedule_for(phases, pattern, schedule)
@@ -146,11 +152,17 @@ pub proof fn turn_fits(snapshot: Snapshot, pace: Pace, at: Int, start: Seconds) 
 }
 
 // So has every later one.
-pub proof fn turns_fit(snapshot: Snapshot, pace: Pace, at: Size, start: Seconds, target: Size) {
+pub proof fn later_turns_fit(
+  snapshot: Snapshot,
+  pace: Pace,
+  at: Size,
+  start: Seconds,
+  target: Size,
+) {
   require is_laid_out(snapshot), may_come_up(snapshot, at, start), target < snapshot.phases.size
   decreases steps(snapshot.phases, at, target)
 
-  spec time = turns_on_clock(snapshot, pace, at, start, target)
+  spec time = time_to_reach(snapshot, pace, at, start, target)
   claim time
     >= phases_from(snapshot.phases, at, target).sum(phase => protected_turn(snapshot, phase))
     >= 0
@@ -164,7 +176,7 @@ pub proof fn turns_fit(snapshot: Snapshot, pace: Pace, at: Size, start: Seconds,
 
   if at != target {
     turn_fits(snapshot, pace, at, start)
-    turns_fit(
+    later_turns_fit(
       snapshot,
       pace,
       following(snapshot.phases, at),
@@ -206,7 +218,7 @@ pub proof fn clears_in_time(snapshot: Snapshot, pace: Pace) {
 }
 
 // Under a pattern, a wait shortens nothing, and is over within two cycles.
-pub proof fn wait_fits(snapshot: Snapshot, pace: Pace, target: Size) {
+pub proof fn pattern_wait_is_bounded(snapshot: Snapshot, pace: Pace, target: Size) {
   require is_in_step(snapshot), latest_end(snapshot) >= 0 or snapshot.interval is :green
   require target < snapshot.phases.size, snapshot.schedule is not none
   claim wait(snapshot, pace, target) - rest_of_turn(snapshot, pace)
@@ -216,7 +228,7 @@ pub proof fn wait_fits(snapshot: Snapshot, pace: Pace, target: Size) {
   }
 
   clears_in_time(snapshot, pace)
-  turns_fit(snapshot, pace, first_to_come(snapshot), clock_when_clear(snapshot, pace), target)
+  later_turns_fit(snapshot, pace, first_to_come(snapshot), clock_when_clear(snapshot, pace), target)
 }
 
 // The coordinated green is back in time for its minimum and its crossings.
@@ -230,7 +242,7 @@ pub proof fn absence_fits(snapshot: Snapshot) {
 
   if snapshot.schedule is some(schedule) {
     spec at = schedule.coordinated
-    turns_fit(
+    later_turns_fit(
       snapshot,
       :latest,
       following(snapshot.phases, at),

@@ -65,7 +65,7 @@ pub spec fn split(pattern: Pattern, phase: Phase) -> Seconds {
   pattern.splits.get(phase.name) else 0
 }
 
-pub spec fn splits(pattern: Pattern, phases: [Phase]) -> Seconds {
+pub spec fn total_of_splits(pattern: Pattern, phases: [Phase]) -> Seconds {
   phases.sum(phase => split(pattern, phase))
 }
 
@@ -149,7 +149,7 @@ pub spec fn turn_on_clock(snapshot: Snapshot, pace: Pace, at: Int, start: Second
 }
 
 // The time from then until `target` comes up.
-pub spec fn turns_on_clock(
+pub spec fn time_to_reach(
   snapshot: Snapshot,
   pace: Pace,
   at: Int,
@@ -164,7 +164,7 @@ pub spec fn turns_on_clock(
 
   end = clock_after(snapshot, pace, at, start)
   turn_on_clock(snapshot, pace, at, start)
-    + turns_on_clock(snapshot, pace, following(snapshot.phases, at), end, target)
+    + time_to_reach(snapshot, pace, following(snapshot.phases, at), end, target)
 }
 
 // How much of that time is likely to be spent on the phase called `name`.
@@ -204,7 +204,7 @@ pub spec fn clock_when_clear(snapshot: Snapshot, pace: Pace) -> Seconds {
 pub spec fn wait_on_clock(snapshot: Snapshot, pace: Pace, target: Size) -> Seconds {
   start = clock_when_clear(snapshot, pace)
   rest_of_turn(snapshot, pace)
-    + turns_on_clock(snapshot, pace, first_to_come(snapshot), start, target)
+    + time_to_reach(snapshot, pace, first_to_come(snapshot), start, target)
 }
 
 pub spec fn share_on_clock(snapshot: Snapshot, target: Size, name: Str) -> Seconds {
@@ -222,7 +222,7 @@ pub spec fn longest_absence(snapshot: Snapshot) -> Seconds {
   schedule = snapshot.schedule else return 0
   at = schedule.coordinated
   start = split_end(snapshot.phases, schedule, at)
-  start + turns_on_clock(snapshot, :latest, following(snapshot.phases, at), start, at)
+  start + time_to_reach(snapshot, :latest, following(snapshot.phases, at), start, at)
 }
 
 // When a resting green begins a walk that it could begin after `ready`, but for its pattern.

@@ -144,7 +144,7 @@ pub fn Pattern.split(self, phase: Phase) -> Timing { @splits.get(phase.name) els
 
 pub fn Pattern.total(self, phases: [Phase]) -> Seconds {
   require phases.size <= max_phases
-  claim result == pattern_rules.splits(self, phases)
+  claim result == pattern_rules.total_of_splits(self, phases)
 
   phases.sum(phase => Seconds(@split(phase)))
 }

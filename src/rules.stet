@@ -162,8 +162,8 @@ pub spec fn earliest_end(snapshot: Snapshot) -> Seconds {
   }
 }
 
-// The time that the current phase still needs for that, and for both clearances.
-pub spec fn protected_now(snapshot: Snapshot) -> Seconds {
+// The least that's left of the current turn, which is that and the clearances still to come.
+pub spec fn earliest_now(snapshot: Snapshot) -> Seconds {
   earliest_end(snapshot) + clearances_to_come(snapshot)
 }
 
@@ -175,9 +175,10 @@ pub spec fn protected_turn(snapshot: Snapshot, phase: Phase) -> Seconds {
   max(phase.min_green, crossings) + phase.yellow + phase.red_clearance
 }
 
-// The part of the wait for `target` that no pattern can cut short.
+// The part of the wait for `target` that no pattern can cut short. The current turn's least time
+// already allows for the clock.
 pub spec fn protected_wait(snapshot: Snapshot, target: Size) -> Seconds {
-  protected_now(snapshot)
+  earliest_now(snapshot)
     + phases_between(snapshot, target).sum(phase => protected_turn(snapshot, phase))
 }
 
@@ -189,7 +190,7 @@ pub spec fn earliest_turn(snapshot: Snapshot, phase: Phase) -> Seconds {
 
 // All the time that has to pass before `target` next turns green, if there's no pattern.
 pub spec fn earliest_wait(snapshot: Snapshot, target: Size) -> Seconds {
-  protected_now(snapshot)
+  earliest_now(snapshot)
     + phases_between(snapshot, target).sum(phase => earliest_turn(snapshot, phase))
 }
 
@@ -324,7 +325,7 @@ pub spec fn likely_wait(snapshot: Snapshot, target: Size) -> Seconds {
 
 pub spec fn rest_of_turn(snapshot: Snapshot, pace: Pace) -> Seconds {
   match pace {
-    :earliest => protected_now(snapshot)
+    :earliest => earliest_now(snapshot)
     :likely => likely_now(snapshot)
     :latest => latest_end(snapshot) + clearances_to_come(snapshot)
   }

@@ -1,5 +1,5 @@
 // A pattern's splits, laid out on its cycle clock.
-import ./pattern_proofs { end_of_split, splits_fill_cycle }
+import ./pattern_proofs { planned_split_end, splits_fill_cycle }
 import ./pattern_rules
 import ./plan { Name, Pattern, Phase, Plan, PositiveTiming, Seconds, Timing, max_phases }
 import ./range { Range }
@@ -25,7 +25,7 @@ pub fn Schedule.of(plan: Plan, pattern: Pattern) -> Schedule {
   prove splits_fill_cycle(phases, pattern)
   force_offs = List.filled_by(phases.size, at => force_off(phases, pattern, coordinated, at))
   schedule = Schedule { pattern: pattern.name, cycle: pattern.cycle, coordinated, force_offs }
-  proof pattern_proofs.splits_line_up(phases, pattern, schedule)
+  proof pattern_proofs.schedule_matches_pattern(phases, pattern, schedule)
   schedule
 }
 
@@ -33,7 +33,7 @@ pub fn Schedule.of(plan: Plan, pattern: Pattern) -> Schedule {
 fn force_off(phases: [Phase], pattern: Pattern, coordinated: Size, at: Size) -> Timing {
   require coordinated < phases.size, at < phases.size
   proved require phases.size <= max_phases, splits_fill_cycle(phases, pattern)
-  claim result + rules.clearance(phases[at]) == end_of_split(phases, pattern, coordinated, at)
+  claim result + rules.clearance(phases[at]) == planned_split_end(phases, pattern, coordinated, at)
 
   proof pattern_proofs.split_lines_up(phases, pattern, coordinated, at)
   if at == coordinated { return 0 }

@@ -136,8 +136,8 @@ proof fn turns_grow(
   }
 
   decreases steps(short.phases, at, target)
-  claim early + turns_on_clock(short, pace, at, early, target)
-    <= late + turns_on_clock(long, pace, at, late, target)
+  claim early + time_to_reach(short, pace, at, early, target)
+    <= late + time_to_reach(long, pace, at, late, target)
 
   if at != target {
     turns_grow(
@@ -168,8 +168,8 @@ proof fn skipping_saves_time(
   require every phase in phases_from(snapshot.phases, at, chosen) { not is_called(snapshot, phase) }
   decreases steps(snapshot.phases, at, chosen)
 
-  spec whole = turns_on_clock(snapshot, pace, at, start, target)
-  spec rest = turns_on_clock(snapshot, pace, chosen, start, target)
+  spec whole = time_to_reach(snapshot, pace, at, start, target)
+  spec rest = time_to_reach(snapshot, pace, chosen, start, target)
   claim rest <= whole
   claim if pace is :earliest { rest == whole }
 
@@ -193,7 +193,7 @@ proof fn choice_saves_time(snapshot: Snapshot, pace: Pace, chosen: Size, target:
   require latest_end(snapshot) >= 0
   require target < snapshot.phases.size, is_called(snapshot, snapshot.phases[target])
 
-  spec rest = turns_on_clock(snapshot, pace, chosen, clock_when_clear(snapshot, pace), target)
+  spec rest = time_to_reach(snapshot, pace, chosen, clock_when_clear(snapshot, pace), target)
   claim rest_of_turn(snapshot, pace) + rest <= wait(snapshot, pace, target)
   claim if pace is :earliest {
     rest_of_turn(snapshot, pace) + rest == wait(snapshot, pace, target)
@@ -263,7 +263,9 @@ proof fn new_turn_fits(before: Snapshot, after: Snapshot, target: Size) {
   green_has_what_was_owed(before, after)
 }
 
-proof fn latest_wait_never_slips(before: Snapshot, after: Snapshot, target: Size) {
+// These two are the cases of `latest_never_slips` and `earliest_never_jumps` in which a movement
+// waits for its phase under a pattern.
+proof fn pattern_wait_ends_no_later(before: Snapshot, after: Snapshot, target: Size) {
   require is_step_of_wait(before, after, target)
   claim time_between(before, after) + wait(after, :latest, target) <= wait(before, :latest, target)
 
@@ -288,7 +290,7 @@ proof fn latest_wait_never_slips(before: Snapshot, after: Snapshot, target: Size
   }
 }
 
-proof fn earliest_wait_never_jumps(before: Snapshot, after: Snapshot, target: Size) {
+proof fn pattern_wait_ends_no_sooner(before: Snapshot, after: Snapshot, target: Size) {
   require is_step_of_wait(before, after, target)
   claim time_between(before, after) + wait(after, :earliest, target)
     >= wait(before, :earliest, target)
@@ -345,7 +347,7 @@ proof fn resting_walk_counts_down(
     prove left <= until_yield(before, from: 0)
     clock_runs_on(before, 0, left)
     prove wait(after, :latest, target) == until_yield(after, from: 0) + longest_absence(after)
-    wait_fits(after, :earliest, target)
+    pattern_wait_is_bounded(after, :earliest, target)
     another_takes_time(after)
   }
 }

@@ -10,21 +10,21 @@ import ./fault_rules {
 import ./faults { first_fault }
 import ./forecast { outlook }
 import ./pattern_proofs {
-  clears_in_time, clock_runs_on, may_come_up, passes_yield, passing_over_is_safe, split_fits,
-  wait_fits,
+  clears_in_time, clock_runs_on, may_come_up, passes_yield, passing_over_is_safe,
+  pattern_wait_is_bounded, split_fits,
 }
 import ./pattern_rules {
   clock_after, clock_when_clear, force_off, is_coordinated, is_in_step, is_laid_out,
-  longest_absence, reading, turn_on_clock, turns_on_clock, until_yield, walk_start,
+  longest_absence, reading, time_to_reach, turn_on_clock, until_yield, walk_start,
 }
 import ./plan { Movement, Phase, Seconds }
 import ./rules {
   Pace, another_is_called, clearance, crossing_left, crossings_left, earliest_end, earliest_green,
-  earliest_turn, first_to_come, following, guaranteed_green, has_call, has_stuck_detector,
-  is_called, is_past_wait_limit, is_promised, is_recalled, latest_end, latest_green, longest_cycle,
-  longest_green, longest_wait, phases_between, phases_from, protected_now, protected_turn,
-  rest_of_turn, rests_in, shows_green, steps, time_contested, turn, until_walk, wait, walk_age,
-  whole_crossing,
+  earliest_now, earliest_turn, first_to_come, following, guaranteed_green, has_call,
+  has_stuck_detector, is_called, is_past_wait_limit, is_promised, is_recalled, latest_end,
+  latest_green, longest_cycle, longest_green, longest_wait, phases_between, phases_from,
+  protected_turn, rest_of_turn, rests_in, shows_green, steps, time_contested, turn, until_walk,
+  wait, walk_age, whole_crossing,
 }
 import ./signal_rules {
   are_true_pushes, comes_next, describes, duration, follows_plan, is_called_throughout,
@@ -456,7 +456,7 @@ proof fn latest_fits_in_limit(snapshot: Snapshot, target: Size, movement: Moveme
   if rests_in(snapshot, target) {
     walk_waits_in_limit(snapshot, movement)
   } else if snapshot.schedule is not none {
-    wait_fits(snapshot, :latest, target)
+    pattern_wait_is_bounded(snapshot, :latest, target)
   } else if snapshot.interval is :green {
     wait_fits_in_cycle(snapshot, target)
   }
@@ -538,7 +538,7 @@ proof fn latest_never_slips(before: Snapshot, after: Snapshot, target: Size, mov
       resting_walk_counts_down(before, after, target, movement)
     } else {
       wait_goes_on(before, after, target, movement)
-      latest_wait_never_slips(before, after, target)
+      pattern_wait_ends_no_later(before, after, target)
     }
   } else if before.interval is :green and after.interval is :green {
     if another_is_called(before) {
@@ -601,7 +601,7 @@ proof fn earliest_never_jumps(before: Snapshot, after: Snapshot, target: Size, m
       resting_walk_counts_down(before, after, target, movement)
     } else {
       wait_goes_on(before, after, target, movement)
-      earliest_wait_never_jumps(before, after, target)
+      pattern_wait_ends_no_sooner(before, after, target)
     }
   } else if before.interval is :green and after.interval is :green {
     if another_is_called(before) { crossings_count_down(before, after) }
@@ -620,7 +620,7 @@ proof fn earliest_never_jumps(before: Snapshot, after: Snapshot, target: Size, m
   }
 }
 
-spec fn earliest_turns(snapshot: Snapshot, phases: [Phase]) -> Seconds {
+spec fn least_time_for(snapshot: Snapshot, phases: [Phase]) -> Seconds {
   phases.sum(phase => earliest_turn(snapshot, phase))
 }
 
@@ -633,7 +633,7 @@ proof fn calls_only_add_time(before: Snapshot, after: Snapshot, target: Size) {
   spec ahead = phases_between(after, target)
   claim every phase in ahead { earliest_turn(before, phase) <= earliest_turn(after, phase) }
 
-  claim earliest_turns(before, ahead) <= earliest_turns(after, ahead)
+  claim least_time_for(before, ahead) <= least_time_for(after, ahead)
 
   prove every phase in ahead { earliest_turn(before, phase) <= earliest_turn(after, phase) } by {
     turn_grows_with_calls(before, after, phase)
@@ -676,7 +676,7 @@ proof fn green_has_what_was_owed(before: Snapshot, after: Snapshot) {
   require may_follow(before, after), before.interval is :red, after.interval is :green
   claim if not is_coordinated(after, after.current) {
     phase = after.phases[after.current]
-    protected_now(after) >= earliest_turn(before, phase)
+    earliest_now(after) >= earliest_turn(before, phase)
       or (has_stuck_detector(after, phase)
         and after.schedule is some(schedule)
         and after.clock + earliest_end(after) == force_off(schedule, after.current))
@@ -701,9 +701,9 @@ proof fn skips_only_uncalled(snapshot: Snapshot, chosen: Size, target: Size) {
   claim longest_cycle(phases_between(snapshot, target))
     >= longest_cycle(phases_from(snapshot.phases, chosen, target))
   claim every phase in skipped { not is_called(snapshot, phase) }
-  claim earliest_turns(snapshot, skipped) == 0
-  claim earliest_turns(snapshot, phases_between(snapshot, target))
-    == earliest_turns(snapshot, phases_from(snapshot.phases, chosen, target))
+  claim least_time_for(snapshot, skipped) == 0
+  claim least_time_for(snapshot, phases_between(snapshot, target))
+    == least_time_for(snapshot, phases_from(snapshot.phases, chosen, target))
 }
 
 proof fn another_takes_time(snapshot: Snapshot) {

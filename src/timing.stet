@@ -52,7 +52,7 @@ fn green_left(snapshot: Snapshot) -> Range {
 pub fn rest_of_turn(snapshot: Snapshot) -> Range {
   proved require not fault_rules.interval_is_overdue(snapshot, grace: 0),
     pattern_rules.is_in_step(snapshot)
-  claim result.earliest == rules.protected_now(snapshot)
+  claim result.earliest == rules.earliest_now(snapshot)
   claim result.likely == rules.likely_now(snapshot)
   claim result.latest == rules.latest_end(snapshot) + rules.clearances_to_come(snapshot)
   spec current = snapshot.phases[snapshot.current]

@@ -1,7 +1,7 @@
 // The lemmas about a wait that hold whether or not there's a pattern.
 import ./pattern_proofs { absence_fits, clock_runs_on }
 import ./pattern_rules {
-  clock_after, is_in_step, is_laid_out, share_of_turns, share_on_clock, turns_on_clock, until_yield,
+  clock_after, is_in_step, is_laid_out, share_of_turns, share_on_clock, time_to_reach, until_yield,
   wait_on_clock,
 }
 import ./plan { Movement, Phase, Seconds }
@@ -19,19 +19,19 @@ pub proof fn first_and_rest(phases: [Phase], at: Size, target: Size) {
 }
 
 // With no pattern, the turns just add up.
-proof fn free_turns_add_up(snapshot: Snapshot, pace: Pace, at: Size, target: Size) {
+proof fn turns_add_up_with_no_pattern(snapshot: Snapshot, pace: Pace, at: Size, target: Size) {
   require snapshot.schedule is none, at < snapshot.phases.size, target < snapshot.phases.size
   decreases steps(snapshot.phases, at, target)
-  claim turns_on_clock(snapshot, pace, at, 0, target)
+  claim time_to_reach(snapshot, pace, at, 0, target)
     == phases_from(snapshot.phases, at, target).sum(phase => turn(snapshot, pace, phase))
 
   if at != target {
     first_and_rest(snapshot.phases, at, target)
-    free_turns_add_up(snapshot, pace, following(snapshot.phases, at), target)
+    turns_add_up_with_no_pattern(snapshot, pace, following(snapshot.phases, at), target)
   }
 }
 
-proof fn free_shares_add_up(snapshot: Snapshot, at: Size, target: Size, name: Str) {
+proof fn shares_add_up_with_no_pattern(snapshot: Snapshot, at: Size, target: Size, name: Str) {
   require snapshot.schedule is none, at < snapshot.phases.size, target < snapshot.phases.size
   decreases steps(snapshot.phases, at, target)
   claim share_of_turns(snapshot, at, 0, target, name)
@@ -41,7 +41,7 @@ proof fn free_shares_add_up(snapshot: Snapshot, at: Size, target: Size, name: St
 
   if at != target {
     first_and_rest(snapshot.phases, at, target)
-    free_shares_add_up(snapshot, following(snapshot.phases, at), target, name)
+    shares_add_up_with_no_pattern(snapshot, following(snapshot.phases, at), target, name)
   }
 }
 
@@ -58,7 +58,7 @@ pub proof fn wait_goes_by_turns(snapshot: Snapshot, pace: Pace, target: Size) {
 
   between_starts_at_first(snapshot, target)
   if snapshot.schedule is none {
-    free_turns_add_up(snapshot, pace, first_to_come(snapshot), target)
+    turns_add_up_with_no_pattern(snapshot, pace, first_to_come(snapshot), target)
   }
 }
 
@@ -69,7 +69,7 @@ pub proof fn share_goes_by_turns(snapshot: Snapshot, target: Size, name: Str) {
       + if snapshot.phases[snapshot.current].name == name { likely_now(snapshot) } else { 0 }
 
   if snapshot.schedule is none {
-    free_shares_add_up(snapshot, first_to_come(snapshot), target, name)
+    shares_add_up_with_no_pattern(snapshot, first_to_come(snapshot), target, name)
   }
 }
 

@@ -28,7 +28,8 @@ import ./rules {
 }
 import ./signal_rules {
   are_true_pushes, comes_next, describes, duration, follows_plan, is_called_throughout,
-  is_true_wait, keeps_to_pattern, may_follow, time_between, waits_throughout, walk_goes_on,
+  is_true_wait, keeps_to_pattern, may_follow, starts_with_green, time_between, waits_throughout,
+  walk_goes_on,
 }
 import ./snapshot { Snapshot }
 import ./wait_proofs { walk_waits_in_limit }
@@ -75,44 +76,17 @@ pub proof fn no_green_comes_early(
 
 // From the start of any green on, a signal that follows its plan never gets an error.
 pub proof fn is_never_faulty(report: Snapshot, run: [Snapshot]) {
-  require not run.is_empty(), follows_plan(run), describes(report, run[run.size - 1])
-  require run[0].interval is :green, run[0].elapsed == 0, run[0].next is none
-  require is_in_step(run[0])
+  require starts_with_green(run), follows_plan(run), describes(report, run[run.size - 1])
   require is_true_wait(run, report.waited), are_true_pushes(run, report)
   claim keeps_to_pattern(report) and first_fault(report) is none
 
   stays_on_time(run)
   soonest_start_stays(report, run[run.size - 1], report.current)
-  is_never_overdue(report, run)
+  no_interval_or_call_is_overdue(report, run)
   no_resting_walk_is_overdue(report, run)
   no_push_is_overdue(report, run)
   no_first_walk_is_overdue(run)
   no_phase_is_skipped(run)
-}
-
-// Its interval and its calls are never overdue.
-pub proof fn is_never_overdue(report: Snapshot, run: [Snapshot]) {
-  require not run.is_empty(), follows_plan(run), describes(report, run[run.size - 1])
-  require run[0].interval is :green, run[0].elapsed == 0, run[0].next is none
-  require is_in_step(run[0])
-  require is_true_wait(run, report.waited)
-  claim not interval_is_overdue(report, grace: 0)
-  claim not call_is_overdue(report, grace: 0)
-
-  stays_on_time(run)
-  understating_is_on_time(report, run[run.size - 1])
-  prove every since in 0..run.size {
-    every target, phase in run[since].phases {
-      every movement in phase.movements {
-        if waits_throughout(run[since..], target, movement) {
-          not is_past_wait_limit(report, duration(run[since..]))
-        }
-      }
-    }
-  } by {
-    stays_on_time(run[..since + 1])
-    call_is_served_in_time(run[since..], target, movement)
-  }
 }
 
 // The proofs above really cover any traffic: whatever the signal is about to do, new calls may
@@ -128,6 +102,8 @@ pub proof fn calls_may_come_at_any_moment(before: Snapshot, after: Snapshot) {
   claim may_follow(before, after)
 }
 
+// Those four are the results. The rest of this module is the lemmas that lead to them.
+
 // The interval isn't overdue, and no walk has begun since another phase was called.
 spec fn is_on_time(snapshot: Snapshot) -> Bool {
   if snapshot.interval is not :green { return latest_end(snapshot) >= 0 }
@@ -141,9 +117,7 @@ spec fn is_on_time(snapshot: Snapshot) -> Bool {
 }
 
 proof fn stays_on_time(run: [Snapshot]) {
-  require not run.is_empty(), follows_plan(run)
-  require run[0].interval is :green, run[0].elapsed == 0, run[0].next is none
-  require is_in_step(run[0])
+  require starts_with_green(run), follows_plan(run)
 
   spec last = run[run.size - 1]
   claim is_on_time(last)
@@ -173,6 +147,28 @@ proof fn step_is_on_time(before: Snapshot, after: Snapshot) {
 proof fn understating_is_on_time(report: Snapshot, signal: Snapshot) {
   require describes(report, signal), not interval_is_overdue(signal, grace: 0)
   claim not interval_is_overdue(report, grace: 0)
+}
+
+proof fn no_interval_or_call_is_overdue(report: Snapshot, run: [Snapshot]) {
+  require starts_with_green(run), follows_plan(run), describes(report, run[run.size - 1])
+  require is_true_wait(run, report.waited)
+  claim not interval_is_overdue(report, grace: 0)
+  claim not call_is_overdue(report, grace: 0)
+
+  stays_on_time(run)
+  understating_is_on_time(report, run[run.size - 1])
+  prove every since in 0..run.size {
+    every target, phase in run[since].phases {
+      every movement in phase.movements {
+        if waits_throughout(run[since..], target, movement) {
+          not is_past_wait_limit(report, duration(run[since..]))
+        }
+      }
+    }
+  } by {
+    stays_on_time(run[..since + 1])
+    call_is_served_in_time(run[since..], target, movement)
+  }
 }
 
 proof fn no_resting_walk_is_overdue(report: Snapshot, run: [Snapshot]) {
@@ -259,9 +255,8 @@ proof fn walk_stays_due(snapshot: Snapshot, movement: Movement, ready: Seconds, 
 }
 
 proof fn no_push_is_overdue(report: Snapshot, run: [Snapshot]) {
-  require not run.is_empty(), follows_plan(run), describes(report, run[run.size - 1])
-  require run[0].interval is :green, run[0].elapsed == 0, run[0].next is none
-  require is_in_step(run[0]), are_true_pushes(run, report)
+  require starts_with_green(run), follows_plan(run), describes(report, run[run.size - 1])
+  require are_true_pushes(run, report)
   claim every movement in report.phases[report.current].movements {
     not push_is_overdue(report, movement, grace: 0)
   }

@@ -13,6 +13,12 @@ pub spec fn follows_plan(run: [Snapshot]) -> Bool {
   every at in 1..run.size { may_follow(run[at - 1], run[at]) }
 }
 
+// Whether a run begins just as a green does, with that green in step with any pattern.
+pub spec fn starts_with_green(run: [Snapshot]) -> Bool {
+  first = run.first() else return false
+  first.interval is :green and first.elapsed == 0 and first.next is none and is_in_step(first)
+}
+
 // Whether a signal that's running a pattern is somewhere that following it could have brought it.
 // That's so from the start of any green that's in step, as signal_proofs.stet shows.
 pub spec fn keeps_to_pattern(snapshot: Snapshot) -> Bool {

@@ -203,7 +203,7 @@ test "the model controller only does what the proofs allow a signal to do" (seed
   }
 
   run = reports.map(report => request.read_snapshot(plan, report.words().list()))
-  claim signal_rules.follows_plan(run)
+  claim signal_rules.starts_with_green(run) and signal_rules.follows_plan(run)
   claim every snapshot in run { signal_rules.keeps_to_pattern(snapshot) }
   claim signal_rules.duration(run) == 5.9
   claim signal_rules.is_true_wait(run, run[run.size - 1].waited)

@@ -8,7 +8,7 @@ import net
 import serving
 import settings
 import tasks
-import ./plan { Plans }
+import ./plans_file { Plans }
 import ./protocol
 
 const max_datagram_size = 65_535

@@ -8,7 +8,7 @@ fn with_server(scenario: fn()) {
   scenarios.run(
     main,
     settings: ["--listen", "127.0.0.1:8090", "--plans", "plans.json"],
-    files: [("plans.json", samples.plans_file)],
+    files: [("plans.json", samples.file_text)],
     scenario,
   )
 }
@@ -85,13 +85,13 @@ fn pattern(name: Str, coordinated: Str, splits: Str, cycle: Int = 100) -> Text {
 
 fn file_with_patterns_after_am(patterns: [Text]) -> Text {
   end_of_am = `"oak": 30 }` + "\n        }"
-  samples.plans_file.replace(end_of_am, "{end_of_am}, {patterns.join(", ")}")
+  samples.file_text.replace(end_of_am, "{end_of_am}, {patterns.join(", ")}")
 }
 
 const am_splits = `"elm": 56, "turn": 14, "oak": 30`
 
 test "the server won't start with a bad plan" {
-  bad_file = samples.plans_file.replace(`"max_green": 12`, `"max_green": 4`)
+  bad_file = samples.file_text.replace(`"max_green": 12`, `"max_green": 4`)
   expect refusal_of(bad_file).contains("max_green can't be less than min_green")
 }
 
@@ -105,7 +105,7 @@ test "the server won't start with a bad pattern" {
     (`"patterns": [`, `"patterns": [` + second_am + ",", "two patterns have the same name"),
   )
 
-  expect refusal_of(samples.plans_file.replace(before, after)).contains(problem)
+  expect refusal_of(samples.file_text.replace(before, after)).contains(problem)
 }
 
 test "the server says which pattern is bad, and which phase's split is short" {
@@ -146,7 +146,7 @@ test "the server won't start with a crosswalk that's misspelled or given twice" 
 
   // This variable makes Stet's usual reader of config files pass over a key that it doesn't know.
   variables: List<Str> = each([], ["STET_UNKNOWN_KEYS=warn"])
-  bad_file = samples.plans_file.replace(`"crosswalk": { "walk": 7, "clearance": 17 }`, slip)
+  bad_file = samples.file_text.replace(`"crosswalk": { "walk": 7, "clearance": 17 }`, slip)
   expect refusal_of(bad_file, variables).contains("crosswalk")
 }
 

@@ -1,5 +1,4 @@
 // An intersection's timing plan, as the operator writes it in the plans file.
-import json { Json }
 import ./pattern_rules
 import ./rules
 
@@ -62,82 +61,13 @@ pub data Pattern {
   splits: Map<Text, Timing>,  // by phase, the time for its green, yellow and red
 }
 
-// A plan whose patterns haven't been checked. The phases run one at a time, in this order, and then
-// start again.
-pub data Draft { name: Name, phases: List<Phase>, patterns: List<Pattern> = [] }
+// The phases run one at a time, in this order, and then start again. The rules for each pattern are
+// in pattern_check.stet.
+pub data Plan { name: Name, phases: List<Phase>, patterns: List<Pattern> = [] }
   where 2 <= phases.size <= max_phases, "must have 2 to 16 phases",
     are_distinct(phases.map(phase => phase.name)), "two phases have the same name",
     are_distinct(movement_names(phases)), "two movements have the same name",
     patterns.size <= max_patterns, "can have 16 patterns at most"
-
-pub type Plan = Draft where it.pattern_mistake() is none
-
-pub data Plans { intersections: List<Plan> }
-  where are_distinct(intersections.map(plan => plan.name))
-
-data PlansFile is Json { intersections: List<Draft> }
-  where are_distinct(intersections.map(plan => plan.name)), "two intersections have the same name"
-
-pub type Mistake = repeated_name | wrong_splits | short_split(Name) | wrong_total | no_recall
-
-pub data BadPattern { intersection: Size, pattern: Name, mistake: Mistake }
-
-BadPattern is Shown {
-  fn text(self) -> LogLine {
-    place: LogLine = "\"intersections[{@intersection}]\": pattern {@pattern}"
-    rule = broken_rule(@mistake)
-    if @mistake is :short_split(phase) { return "{place}, phase {phase}: {rule}" }
-    "{place}: {rule}"
-  }
-}
-
-table broken_rule(mistake: Mistake) -> LogLine {
-  :repeated_name  => "two patterns have the same name"
-  :wrong_splits   => "a pattern must have one split for each phase, and no others"
-  :short_split(_) =>
-    "a split must hold its phase's minimum green or longest crossing, and its yellow and red"
-  :wrong_total    => "a pattern's splits must add up to its cycle"
-  :no_recall      => "a pattern's coordinated phase must be one that has a movement on recall"
-}
-
-// The patterns are checked after they're decoded, since a `where`'s message can't name one.
-pub fn Plans.decode(file: [u8]) -> Plans fails json.Error | BadPattern {
-  var intersections = List<Plan>()
-  for at, draft in take json.decode_strict<PlansFile>(file).intersections {
-    if draft.pattern_mistake() is some((pattern, mistake)) {
-      fail BadPattern { intersection: at, pattern, mistake }
-    }
-
-    intersections.push(draft)
-  }
-
-  Plans { intersections }
-}
-
-// The first pattern that breaks a rule, and which rule that is.
-fn Draft.pattern_mistake(self) -> (Name, Mistake)? {
-  for pattern in @patterns {
-    name = pattern.name
-    if @patterns.count(each => each.name == name) > 1 { return (name, :repeated_name) }
-    if not pattern.splits_just(@phases) { return (name, :wrong_splits) }
-    short = @phases.first_where(phase => pattern.split(phase) < phase.shortest_split())
-    if short is some(phase) { return (name, :short_split(phase.name)) }
-    if pattern.total(@phases) != pattern.cycle { return (name, :wrong_total) }
-    if not pattern.coordinates_a_recall(@phases) { return (name, :no_recall) }
-  }
-
-  none
-}
-
-fn movement_names(phases: [Phase]) -> List<Name> {
-  phases.flat_map(phase => phase.movements.map(movement => movement.name))
-}
-
-fn are_distinct(names: [Name]) -> Bool { Set.of(names).size == names.size }
-
-fn Pattern.splits_just(self, phases: [Phase]) -> Bool {
-  @splits.size == phases.size and phases.all(phase => @splits.has(phase.name))
-}
 
 // The time that the pattern gives a phase, which is none at all if it leaves that phase out.
 pub fn Pattern.split(self, phase: Phase) -> Timing { @splits.get(phase.name) else 0 }
@@ -147,10 +77,6 @@ pub fn Pattern.total(self, phases: [Phase]) -> Seconds {
   claim result == pattern_rules.total_of_splits(self, phases)
 
   phases.sum(phase => Seconds(@split(phase)))
-}
-
-fn Pattern.coordinates_a_recall(self, phases: [Phase]) -> Bool {
-  phases.first_where(phase => phase.name == @coordinated)?.has_recall() else false
 }
 
 // The length of a whole crossing, or 0 for vehicles.
@@ -187,8 +113,6 @@ fn Phase.green_with_crossings(self, vehicles_green: Timing) -> Seconds {
 
 pub fn Phase.yellow_and_red(self) -> Seconds { @yellow + @red_clearance }
 
-fn Phase.shortest_split(self) -> Seconds { @guaranteed_green() + @yellow_and_red() }
-
 pub fn Plan.has_movement(self, name: Str) -> Bool {
   @phases.any(phase => phase.movements.any(movement => movement.name == name))
 }
@@ -197,12 +121,8 @@ pub fn Plan.has_vehicle_movement(self, name: Str) -> Bool {
   @phases.any(phase => phase.movements.any(each => each.name == name and each.crosswalk is none))
 }
 
-pub fn Plans.find(self, name: Str) -> read Plan? {
-  claim if result is some(plan) {
-    plan.name == name and @intersections.has(plan)
-  } else {
-    every plan in @intersections { plan.name != name }
-  }
-
-  @intersections.first_where(plan => plan.name == name)
+fn movement_names(phases: [Phase]) -> List<Name> {
+  phases.flat_map(phase => phase.movements.map(movement => movement.name))
 }
+
+pub fn are_distinct(names: [Name]) -> Bool { Set.of(names).size == names.size }

@@ -2,7 +2,8 @@
 import ./faults { Fault }
 import ./forecast { Forecast, Outlook }
 import ./pattern_rules
-import ./plan { Plans, is_name }
+import ./plan { is_name }
+import ./plans_file { Plans }
 import ./range { Range }
 import ./reply_rules
 import ./request

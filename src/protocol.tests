@@ -1,4 +1,4 @@
-import ./plan { Draft }
+import ./plan { Plan }
 import ./samples
 import ./tester { late_walk, line_for, reply_to }
 
@@ -63,8 +63,8 @@ test "a pattern or a clock that's missing or wrong gets an error, and no forecas
 
 // Only the second plan has elm-walk on recall, so only there has a walk been missed.
 test "a request is answered from the plan that it names" {
-  second = Draft { ..samples.elm_recall(), name: "second" }
-  plans = Plans { intersections: [samples.elm_oak(), second] }
+  second = Plan { ..samples.elm_recall(), name: "second" }
+  plans = samples.plans_of([samples.elm_oak(), second])
   fields = "phase=elm elapsed=9 walking=none".pad_end(512)
   expect respond(plans, "ask 1 elm-oak {fields}") == reply_to(fields)
   expect respond(plans, "ask 1 second {fields}") == late_walk("elm-walk", "9.0")

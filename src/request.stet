@@ -1,4 +1,5 @@
 // Reads the fields of a request, such as `phase=elm elapsed=12.5 calls=oak-north:3,elm-left`.
+import ./pattern_check
 import ./pattern_rules
 import ./plan { Name, Phase, Plan, Seconds, Timing, is_name }
 import ./request_rules {
@@ -71,6 +72,8 @@ pub fn BadRequest.message(self) -> Text {
 }
 
 pub fn read_snapshot(plan: Plan, words: [Str]) -> Snapshot fails BadRequest {
+  proved require pattern_check.has_valid_patterns(plan)
+
   // Every valid request is accepted, and no other.
   claim succeeds == is_valid(plan, words)
 
@@ -204,6 +207,7 @@ fn find_phase(plan: Plan, field: Field, text: Str) -> Size fails BadRequest {
 // Reads `pattern=` and `clock=`, which only make sense together.
 fn read_pattern(plan: Plan, name_text: Str?, clock_text: Str?) -> (Schedule?, Timing)
     fails BadRequest {
+  proved require pattern_check.has_valid_patterns(plan)
   claim succeeds == is_pattern_and_clock(plan, name_text, clock_text)
   claim if succeeds {
     is_pattern_given(plan, name_text, clock_text, result.0, result.1)

@@ -1,14 +1,17 @@
 // The plans that the tests share. Each is elm-oak, from plans.json, or a variation on it.
-import ./plan { Draft, Movement, Phase, Plan, Plans, Service }
+import ./plan { Movement, Phase, Plan, Service }
+import ./plans_file { Plans, PlansFile }
 
-pub const plans_file: Str = embed "../plans.json"
+pub const file_text: Str = embed "../plans.json"
 
-pub fn plans() -> Plans { Plans.decode(plans_file) }
+pub fn plans() -> Plans { Plans.decode(file_text) }
+
+pub fn plans_of(intersections: [Plan]) -> Plans { PlansFile { intersections } }
 
 pub fn elm_oak() -> Plan { plans().intersections[0] }
 
 // A test can change this one's phases, with no splits that they'd have to fit.
-pub fn without_patterns() -> Plan { Draft { ..elm_oak(), patterns: [] } }
+pub fn without_patterns() -> Plan { Plan { ..elm_oak(), patterns: [] } }
 
 pub fn elm_recall() -> Plan { with_service(elm_oak(), "elm-walk", :recall) }
 

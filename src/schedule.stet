@@ -1,4 +1,5 @@
 // A pattern's splits, laid out on its cycle clock.
+import ./pattern_check
 import ./pattern_proofs { planned_split_end, splits_fill_cycle }
 import ./pattern_rules
 import ./plan { Name, Pattern, Phase, Plan, PositiveTiming, Seconds, Timing, max_phases }
@@ -13,6 +14,7 @@ pub data Schedule {
 } where coordinated < force_offs.size
 
 pub fn Schedule.of(plan: Plan, pattern: Pattern) -> Schedule {
+  proved require pattern_check.has_valid_patterns(plan)
   proved require any listed in plan.patterns { identical(listed, pattern) }
   claim pattern_rules.is_schedule_for(plan.phases, pattern, result)
 

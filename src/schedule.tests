@@ -1,4 +1,3 @@
-import ./plan { Draft }
 import ./samples
 
 test "a force-off is the end of a phase's split, less its yellow and red" {
@@ -10,8 +9,8 @@ test "the splits are laid out from the coordinated phase, wherever the plan list
   elm_oak = samples.elm_oak()
   [elm, turn, oak] = elm_oak.phases[..] else panic("elm-oak has three phases")
   pattern = elm_oak.patterns[0]
-  expect Schedule.of(Draft { ..elm_oak, phases: [oak, elm, turn] }, pattern).force_offs
+  expect Schedule.of(Plan { ..elm_oak, phases: [oak, elm, turn] }, pattern).force_offs
     == [44.5, 0, 16]
-  expect Schedule.of(Draft { ..elm_oak, phases: [oak, turn, elm] }, pattern).force_offs
+  expect Schedule.of(Plan { ..elm_oak, phases: [oak, turn, elm] }, pattern).force_offs
     == [30.5, 46, 0]
 }

@@ -1,11 +1,11 @@
 // How a test asks the server about a signal, and reads the reply. Every request has the ID 1.
-import ./plan { Plan, Plans }
+import ./plan { Plan }
 import ./protocol
 import ./samples
 
 pub fn reply_to(fields: Str, plan: Plan = samples.elm_oak()) -> Text {
   request = "ask 1 {plan.name} {fields}"
-  protocol.respond(Plans { intersections: [plan] }, request.pad_end(512)) else "no reply"
+  protocol.respond(samples.plans_of([plan]), request.pad_end(512)) else "no reply"
 }
 
 // What the reply says of one movement or of the current phase, or else the error that came in its

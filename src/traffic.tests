@@ -1,7 +1,8 @@
 // Runs random plans and traffic on the model controller, and holds the server to what it replies.
 import random { Rng }
 import ./controller { Controller }
-import ./plan { Crosswalk, Draft, Movement, Pattern, Phase, Plan, Plans, Seconds, Service, Timing }
+import ./plan { Crosswalk, Movement, Pattern, Phase, Plan, Seconds, Service, Timing }
+import ./plans_file { Plans }
 import ./protocol
 import ./request
 import ./samples
@@ -39,11 +40,11 @@ fn random_plan(edit rng: Rng) -> Plan {
     }
   })
 
-  Draft { name: "x", phases }
+  Plan { name: "x", phases }
 }
 
 // Some splits have no time to spare, and some have more than their phase's maximum can use.
-fn add_random_pattern(edit rng: Rng, edit plan: Draft, coordinated: Size) {
+fn add_random_pattern(edit rng: Rng, edit plan: Plan, coordinated: Size) {
   if not plan.phases[coordinated].has_recall() {
     plan.phases[coordinated].movements[0].service = :recall
   }
@@ -160,7 +161,7 @@ test "whatever traffic arrives, every change comes between its earliest and late
 ) {
   set_time_limit(120s)
   var rng = random.new(seed)
-  plans = Plans { intersections: [each_kind_of_plan(edit rng)] }
+  plans = samples.plans_of([each_kind_of_plan(edit rng)])
   var controller = each_kind_of_controller(edit rng, plans.intersections[0])
   var promises = List<Promise>()
   rarity = [3, 20, 80][rng.below(3)]
@@ -239,7 +240,7 @@ fn random_moment(edit rng: Rng, plan: Plan) -> Controller {
 test "empty streets reach the earliest time, and full ones reach the latest" (seed: u64) {
   set_time_limit(120s)
   var rng = random.new(seed)
-  plans = Plans { intersections: [each_kind_of_plan(edit rng)] }
+  plans = samples.plans_of([each_kind_of_plan(edit rng)])
   controller = random_moment(edit rng, plans.intersections[0])
   promises = ask(plans, controller, 0, is_complete: true)
   is_resting = not promises.any(promise => promise.event is :interval_ends)
@@ -268,10 +269,10 @@ test "empty streets reach the earliest time, and full ones reach the latest" (se
 }
 
 test "a walk that's due in a resting green comes by its latest time, even if others get in first" {
-  plan = Draft { ..samples.without_patterns(), name: "x" }
+  plan = Plan { ..samples.without_patterns(), name: "x" }
   var controller = Controller(plan, each(false, true))
   controller.call(samples.movement("elm-walk"))
-  promises = ask(Plans { intersections: [plan] }, controller, 0, is_complete: true)
+  promises = ask(samples.plans_of([plan]), controller, 0, is_complete: true)
   expect promises.size == 1
 
   // Everyone else arrives before the controller has begun the walk, which then waits for a cycle.
@@ -299,7 +300,7 @@ test "draining the queues takes the likely time, and the blamed phase takes most
 ) {
   set_time_limit(120s)
   var rng = random.new(seed)
-  plans = Plans { intersections: [each_kind_of_plan(edit rng)] }
+  plans = samples.plans_of([each_kind_of_plan(edit rng)])
   var controller = random_moment(edit rng, plans.intersections[0])
   for _ in 0..rng.below(4) { add_random_calls(edit rng, edit controller, rarity: 3) }
   for promise in ask(plans, controller, 0, is_complete: true) {
@@ -321,7 +322,7 @@ fn longest_wait_in_rush(
   rush_after: Seconds,
   ticks: Int,
 ) -> Seconds {
-  plans = Plans { intersections: [plan] }
+  plans = samples.plans_of([plan])
   var longest: Seconds = 0
   for tick in 0..ticks {
     now = Seconds.units(tick)
@@ -357,7 +358,7 @@ test "a signal that follows its plan can keep a call waiting for exactly the lim
   }
 
   cars = Movement { name: "cars", service: :on_call, crosswalk: none }
-  plan = Draft { name: "x", phases: [phase, Phase { ..phase, name: "p1", movements: [cars] }] }
+  plan = Plan { name: "x", phases: [phase, Phase { ..phase, name: "p1", movements: [cars] }] }
 
   // That's the whole flashing clearance, and then two turns of 4 seconds.
   controller = Controller(plan, each(false, true))
@@ -375,7 +376,7 @@ test "a controller that hangs in a resting green is told how long it has withhel
   }
 
   if each(false, true) { add_random_pattern(edit rng, edit plan, coordinated: 0) }
-  plans = Plans { intersections: [plan] }
+  plans = samples.plans_of([plan])
   movements = plan.phases[0].movements
   hangs_at = rng.below(20)
   var controller = Controller(plan, chooses_early: false), ticks_withheld = Map<Text, Int>()

@@ -1,7 +1,8 @@
+import ./plan { Pattern }
 import ./samples
 
 fn problem_after(before: Str, after: Str) -> Text {
-  _ = Plans.decode(samples.plans_file.replace(before, after)) catch e { return "{e}" }
+  _ = Plans.decode(samples.file_text.replace(before, after)) catch e { return "{e}" }
   "no problem"
 }
 
@@ -26,9 +27,9 @@ test "names have to be plain and distinct" {
   expect problem_after(`"oak-north"`, `"elm-east"`).contains("two movements")
   expect problem_after(`"name": "turn"`, `"name": "elm"`).contains("two phases")
 
-  plan = json.parse(samples.plans_file).at("intersections").item(0).json()
+  plan = json.parse(samples.file_text).at("intersections").item(0).json()
   twice = "\{\"intersections\": [{plan}, {plan}]}"
-  expect problem_after(samples.plans_file, twice).contains("two intersections")
+  expect problem_after(samples.file_text, twice).contains("two intersections")
 }
 
 test "a time can be an hour at most, and a walk can't be 0" {
@@ -49,7 +50,7 @@ fn problem_with_size(phase_count: Size, movement_count: Size) -> Text {
   })
 
   plan = "\{\"name\": \"x\", \"phases\": [{phases.join(", ")}]}"
-  problem_after(samples.plans_file, "\{\"intersections\": [{plan}]}")
+  problem_after(samples.file_text, "\{\"intersections\": [{plan}]}")
 }
 
 test "a plan has 2 to 16 phases, of 1 to 8 movements" {
@@ -109,9 +110,9 @@ test "a plan has up to 16 patterns, with distinct names" {
   expect problem_with_more_patterns(List.filled_by(16, at => "p{at}")).contains("16 patterns")
 }
 
-fn Pattern.as_json(self) -> Text {
-  times = "\"cycle\": {@cycle}, \"splits\": {json.encode(@splits)}"
-  "\{\"name\": \"{@name}\", \"coordinated\": \"{@coordinated}\", {times}}"
+fn as_json(pattern: Pattern) -> Text {
+  times = "\"cycle\": {pattern.cycle}, \"splits\": {json.encode(pattern.splits)}"
+  "\{\"name\": \"{pattern.name}\", \"coordinated\": \"{pattern.coordinated}\", {times}}"
 }
 
 type Slip = repeated_name | missing_split | extra_split | short_split | long_split | no_recall
@@ -130,11 +131,11 @@ test "whichever pattern has a mistake, the message names that one, and no other"
     :no_recall => patterns[at].coordinated = "turn"
   }
 
-  file = json.parse(samples.plans_file)
+  file = json.parse(samples.file_text)
   first = file.at("intersections").item(0)
-  listed = patterns.map(pattern => pattern.as_json()).join(", ")
+  listed = patterns.map(pattern => as_json(pattern)).join(", ")
   second = "\{\"name\": \"x\", \"phases\": {first.at("phases").json()}, \"patterns\": [{listed}]}"
-  problem = problem_after(samples.plans_file, "\{\"intersections\": [{first.json()}, {second}]}")
+  problem = problem_after(samples.file_text, "\{\"intersections\": [{first.json()}, {second}]}")
   expect problem.starts_with(`"intersections[1]": `)
   expect names.filter(name => problem.contains(name)) == [names[at]]
   if slip is :short_split { expect problem.contains("phase {phase}: ") }

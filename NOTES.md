@@ -24,6 +24,8 @@ None.
 
 ### Requests
 - Anyone who can reach the port may ask. There's no sign-in, and a tester can't supply or change a plan or a pattern.
+- A request with several mistakes is told of the first, in this order: a word that isn't `KEY=VALUE` with a known key, or that repeats one; `phase=`; `interval=`; `elapsed=`; a missing `walking=`; `calls=`; `pattern=`; `clock=`; `stuck=`; `waited=`; the value of `walking=`; `pushed=`; and `next=`. In a list, it's the first item that has a mistake. A repeated name is that item's last mistake to be looked for, except for a call's count.
+- Tabs, carriage returns and newlines part words as spaces do.
 - A time may be spelled with a sign or an exponent, as in `+5` or `1.5e1`, if it comes to a whole number of tenths from 0 to 1,000,000,000 seconds.
 - A count on a crosswalk's call is accepted, and adds no extension.
 - A `next=` whose phase has no call is refused as a bad request, even if it also skips a phase.

@@ -90,6 +90,10 @@ pub fn Movement.walks_with_every_green(self) -> Bool {
 
 pub fn Phase.has_recall(self) -> Bool { @movements.any(movement => movement.service is :recall) }
 
+pub fn Phase.has_crosswalk(self, name: Str) -> Bool {
+  @movements.any(movement => movement.name == name and movement.crosswalk is not none)
+}
+
 // The green that a phase can't be denied, once all of its buttons have been pushed.
 pub fn Phase.guaranteed_green(self) -> Seconds {
   claim result == rules.guaranteed_green(self)
@@ -106,6 +110,8 @@ pub fn Phase.longest_green(self) -> Seconds {
 
 // A crossing is never cut short, so the longest one may outlast the vehicles' green.
 fn Phase.green_with_crossings(self, vehicles_green: Timing) -> Seconds {
+  claim 0 <= result <= max_turn_time
+
   var green: Seconds = vehicles_green
   for movement in @movements { green = max(green, movement.crossing_time()) }
   green

@@ -3,8 +3,9 @@ import ./pattern_check
 import ./pattern_rules
 import ./plan { Name, Phase, Plan, Seconds, Timing, is_name }
 import ./request_rules {
-  are_ages, are_calls, are_fields, are_stuck, crosswalks_of, is_age_list, is_call_list, is_called,
-  is_pattern_and_clock, is_pattern_given, is_stuck_list, is_valid, items, phase_named, value,
+  are_ages, are_calls, are_fields, are_stuck, crosswalks_of, has_no_repeats, is_age_list,
+  is_call_list, is_called, is_pattern_and_clock, is_pattern_given, is_stuck_list, is_valid, items,
+  phase_named, value,
 }
 import ./schedule { Schedule }
 import ./snapshot { Elapsed, Interval, QueueSize, Snapshot, max_elapsed }
@@ -130,38 +131,45 @@ pub fn read_snapshot(plan: Plan, words: [Str]) -> Snapshot fails BadRequest {
     )
   }
 
+  // A tester is only told of the first mistake, so the order of these lines decides which that is.
+  // NOTES.md gives that order.
   fields = read_fields(words)
   current = find_phase(plan, :phase, fields.get(:phase) else fail :missing_field(:phase))
   interval = Interval.from_name(fields.get(:interval) else "green") else fail :bad_value(:interval)
-  elapsed = read_elapsed(:elapsed, fields.get(:elapsed) else fail :missing_field(:elapsed))
+  elapsed = read_seconds(:elapsed, fields.get(:elapsed) else fail :missing_field(:elapsed))
   crosswalks = if interval is :green { crosswalk_names(plan.phases[current]) } else { [] }
 
   // There's no default where someone may be crossing, since a wrong guess would cut them short.
   if not crosswalks.is_empty() and not fields.has(:walking) { fail :missing_field(:walking) }
   calls = read_calls(plan, fields.get(:calls) else "none")
   (schedule, clock) = read_pattern(plan, fields.get(:pattern), fields.get(:clock))
+  stuck = read_stuck(plan, fields.get(:stuck) else "none")
+  waited = read_seconds(:waited, fields.get(:waited) else "0")
+  walking = read_walks(crosswalks, elapsed, fields.get(:walking) else "none")
+  pushed = read_pushes(plan.phases[current], calls, fields.get(:pushed) else "none")
+  next = if fields.get(:next) is some(name) { find_phase(plan, :next, name) } else { none }
   snapshot = Snapshot {
     phases: plan.phases,
     current,
     interval,
     elapsed,
     calls,
-    stuck: read_stuck(plan, fields.get(:stuck) else "none"),
-    waited: read_elapsed(:waited, fields.get(:waited) else "0"),
-    walking: read_ages(:walking, crosswalks, elapsed, fields.get(:walking) else "none"),
-    pushed: read_pushes(plan.phases[current], calls, fields.get(:pushed) else "none"),
-    next: if fields.get(:next) is some(name) { find_phase(plan, :next, name) } else { none },
+    stuck,
+    waited,
+    walking,
+    pushed,
+    next,
     schedule,
     clock,
   }
 
-  if snapshot.next is some(next) {
-    prove snapshot.is_called(plan.phases[next]) == is_called(
-      plan.phases[next],
+  if next is some(chosen) {
+    prove snapshot.is_called(plan.phases[chosen]) == is_called(
+      plan.phases[chosen],
       value(words, "calls") else "none",
       value(words, "stuck") else "none",
     )
-    if interval is :green or not snapshot.is_called(plan.phases[next]) { fail :impossible_next }
+    if interval is :green or not snapshot.is_called(plan.phases[chosen]) { fail :impossible_next }
   }
 
   snapshot
@@ -189,7 +197,7 @@ fn read_name(field: Field, text: Str) -> Name fails BadRequest {
   text
 }
 
-fn read_elapsed(field: Field, text: Str) -> Elapsed fails BadRequest {
+fn read_seconds(field: Field, text: Str) -> Elapsed fails BadRequest {
   seconds = Seconds.read(text) else fail :bad_value(field)
   Elapsed.of(seconds) else fail :bad_value(field)
 }
@@ -222,7 +230,7 @@ fn read_pattern(plan: Plan, name_text: Str?, clock_text: Str?) -> (Schedule?, Ti
   if name_text is none and clock_text is none { return (none, 0) }
   name = read_name(:pattern, name_text else fail :missing_field(:pattern))
   pattern = plan.patterns.first_where(each => each.name == name) else fail :unknown_pattern(name)
-  clock = read_elapsed(:clock, clock_text else fail :missing_field(:clock))
+  clock = read_seconds(:clock, clock_text else fail :missing_field(:clock))
   if clock >= pattern.cycle { fail :bad_value(:clock) }
   (Schedule.of(plan, pattern), clock)
 }
@@ -233,48 +241,100 @@ fn list_items(text: Str) -> List<Str> {
   if text == "none" { [] } else { text.split(',').list() }
 }
 
-fn read_queue_size(text: Str) -> QueueSize? { QueueSize.of(try text.parse_digits(10)) }
+// Reads `none`, or a list of items such as `elm-left` or `elm-left:3`, in which no name comes
+// twice. `read_item` is given each name, and any text after its colon. A mistake that it fails with
+// is reported ahead of a repeated name. If it returns none, that's a bad value, which comes after.
+fn read_list<V: Owned>(
+  field: Field,
+  text: Str,
+  read_item: fn(Name, Str?) -> V? fails BadRequest,
+) -> Map<Text, V> fails BadRequest {
+  spec listed = items(text)
+  claim succeeds
+    == (has_no_repeats(listed, ':') and every item in listed {
+      (name, detail) = item.cut(':')
+      is_name(name) and read_item(name, detail) returns some(_)
+    })
+
+  claim if succeeds {
+    every name, _ in result {
+      any item in listed { item.cut(':').0 == name }
+    }
+  }
+
+  claim if succeeds {
+    every item in listed {
+      (name, detail) = item.cut(':')
+      read_item(name, detail) returns entry and result.get(name) == entry
+    }
+  }
+
+  var entries = Map<Text, V>()
+  for at, item in list_items(text) {
+    invariant has_no_repeats(listed[..at], ':')
+    invariant every name, _ in entries {
+      any done in listed[..at] { done.cut(':').0 == name }
+    }
+
+    invariant every done in listed[..at] {
+      (name, detail) = done.cut(':')
+      is_name(name) and read_item(name, detail) returns some(entry) and entries.get(name) == entry
+    }
+
+    (name_text, detail) = item.cut(':')
+    name = read_name(field, name_text)
+    entry = read_item(name, detail)
+    if entries.has(name) { fail :repeated_movement(name) }
+    entries[name] = entry else fail :bad_value(field)
+  }
+
+  entries
+}
 
 fn read_calls(plan: Plan, text: Str) -> Map<Text, QueueSize> fails BadRequest {
   claim succeeds == is_call_list(plan, items(text))
   claim if succeeds { are_calls(result, items(text)) }
 
-  var calls = Map<Text, QueueSize>()
-  for at, item in list_items(text) {
-    invariant is_call_list(plan, items(text)[..at]) and are_calls(calls, items(text)[..at])
-
-    (movement, count) = item.cut(':')
-    name = read_name(:calls, movement)
+  read_list<QueueSize>(:calls, text, (name, count) => {
     if not plan.has_movement(name) { fail :unknown_movement(name) }
-    if calls.has(name) { fail :repeated_movement(name) }
-    calls[name] = read_queue_size(count else "1") else fail :bad_value(:calls)
-  }
-
-  calls
+    QueueSize.of(try (count else "1").parse_digits(10))
+  })
 }
 
 fn read_stuck(plan: Plan, text: Str) -> Set<Text> fails BadRequest {
   claim succeeds == is_stuck_list(plan, items(text))
   claim if succeeds { are_stuck(result, items(text)) }
 
-  var stuck = Set<Text>()
-  for at, item in list_items(text) {
-    invariant is_stuck_list(plan, items(text)[..at]) and are_stuck(stuck, items(text)[..at])
-
-    name = read_name(:stuck, item)
-    if not plan.has_movement(name) { fail :unknown_movement(name) }
-    if not plan.has_vehicle_movement(name) { fail :impossible_stuck(name) }
-    if stuck.has(name) { fail :repeated_movement(name) }
-    stuck.add(name)
+  // A movement's name has no colon, so a valid item is just that name.
+  prove if is_stuck_list(plan, items(text)) {
+    every item in items(text) {
+      item.cut(':').0 == item and item.cut(':').1 is none and is_name(item)
+    }
   }
 
+  listed = read_list<Bool>(:stuck, text, (name, count) => {
+    if count is not none { fail :bad_value(:stuck) }
+    if plan.has_vehicle_movement(name) { return true }
+    if plan.has_movement(name) { fail :impossible_stuck(name) }
+    fail :unknown_movement(name)
+  })
+
+  var stuck = Set<Text>()
+  for name, _ in take listed { stuck.put(name) }
   stuck
 }
 
-fn crosswalk_names(phase: Phase) -> List<Name> {
-  claim result == crosswalks_of(phase)
+// Only `crosswalks` can have had a walk, and none longer ago than `elapsed`.
+fn read_walks(crosswalks: [Name], elapsed: Elapsed, text: Str) -> Map<Text, Elapsed>
+    fails BadRequest {
+  claim succeeds == is_age_list(crosswalks, elapsed, items(text))
+  claim if succeeds { are_ages(result, items(text)) }
 
-  phase.movements.filter(movement => movement.crosswalk is not none).map(movement => movement.name)
+  read_list<Elapsed>(:walking, text, (name, seconds) => {
+    age = read_seconds(:walking, seconds else fail :bad_value(:walking))
+    if not crosswalks.has(name) or age > elapsed { fail :impossible_walk(name) }
+    age
+  })
 }
 
 fn read_pushes(phase: Phase, calls: Map<Text, QueueSize>, text: Str) -> Map<Text, Elapsed>
@@ -284,30 +344,15 @@ fn read_pushes(phase: Phase, calls: Map<Text, QueueSize>, text: Str) -> Map<Text
       and every item in items(text) { calls.has(item.cut(':').0) })
   claim if succeeds { are_ages(result, items(text)) }
 
-  read_ages(:pushed, crosswalk_names(phase).filter(name => calls.has(name)), max_elapsed, text)
+  read_list<Elapsed>(:pushed, text, (name, seconds) => {
+    age = read_seconds(:pushed, seconds else fail :bad_value(:pushed))
+    if not phase.has_crosswalk(name) or not calls.has(name) { fail :impossible_push(name) }
+    age
+  })
 }
 
-// Reads `walking=` or `pushed=`, which may only list `crosswalks`, with times of up to `oldest`.
-fn read_ages(field: Field, crosswalks: [Name], oldest: Elapsed, text: Str) -> Map<Text, Elapsed>
-    fails BadRequest {
-  claim succeeds == is_age_list(crosswalks, oldest, items(text))
-  claim if succeeds { are_ages(result, items(text)) }
+fn crosswalk_names(phase: Phase) -> List<Name> {
+  claim result == crosswalks_of(phase)
 
-  var ages = Map<Text, Elapsed>()
-  for at, item in list_items(text) {
-    invariant is_age_list(crosswalks, oldest, items(text)[..at])
-    invariant are_ages(ages, items(text)[..at])
-
-    (crosswalk, seconds) = item.cut(':')
-    name = read_name(field, crosswalk)
-    age = read_elapsed(field, seconds else fail :bad_value(field))
-    if not crosswalks.has(name) or age > oldest {
-      if field is :walking { fail :impossible_walk(name) } else { fail :impossible_push(name) }
-    }
-
-    if ages.has(name) { fail :repeated_movement(name) }
-    ages[name] = age
-  }
-
-  ages
+  phase.movements.filter(movement => movement.crosswalk is not none).map(movement => movement.name)
 }

@@ -24,7 +24,7 @@ None.
 
 ### Requests
 - Anyone who can reach the port may ask. There's no sign-in, and a tester can't supply or change a plan or a pattern.
-- A request with several mistakes is told of the first, in this order: a word that isn't `KEY=VALUE` with a known key, or that repeats one; `phase=`; `interval=`; `elapsed=`; a missing `walking=`; `calls=`; `pattern=`; `clock=`; `stuck=`; `waited=`; the value of `walking=`; `pushed=`; and `next=`. In a list, it's the first item that has a mistake. A repeated name is that item's last mistake to be looked for, except for a call's count.
+- A request with several mistakes is told of the first, in this order: a word that isn't `KEY=VALUE` with a known key, or that repeats one; `phase=`; `interval=`; `elapsed=`; a missing `walking=`; `calls=`; `pattern=`; `clock=`; `stuck=`; `waited=`; the value of `walking=`; `pushed=`; and `next=`. In a list, it's the first item that has a mistake. Within an item, a repeated name is looked for after everything but a call's count.
 - Tabs, carriage returns and newlines part words as spaces do.
 - A time may be spelled with a sign or an exponent, as in `+5` or `1.5e1`, if it comes to a whole number of tenths from 0 to 1,000,000,000 seconds.
 - A count on a crosswalk's call is accepted, and adds no extension.
@@ -41,6 +41,5 @@ None.
 - All the vehicle movements of the green phase are reported as `green`, with or without a call.
 - An `on_call` movement with no call gets `no_call` even if its neighbor's call will bring up their phase. Use `with_phase` for one that should share that promise.
 - A flashing crosswalk isn't green. If it's called, it waits for the next cycle, unless its phase is resting.
-- Without a pattern, the latest time of a walk in a resting green is never too short, but can be too long by as much as the phase's longest crossing outlasts its maximum green.
 - In a yellow or a red, all of `pushed=` counts as a wait with no walk, since `walking=` can't list one then.
 - Ending a green before its maximum isn't a fault, even if its detector is stuck, and whether that green is in step still goes by its minimum.

@@ -258,9 +258,7 @@ fn turns_before(snapshot: Snapshot, target: Size) -> (Range, List<Turn>) {
   }
 
   proof pattern_proofs.clears_in_time(snapshot, :earliest)
-  proof pattern_proofs.clears_in_time(snapshot, :likely)
   proof pattern_proofs.clears_in_time(snapshot, :latest)
-  proof wait_proofs.between_starts_at_first(snapshot, target)
   prove every name: Name {
     time_held(turns, name) + pattern_rules.share_on_clock(snapshot, target, name)
       == rules.likely_share(snapshot, target, name)
@@ -276,7 +274,8 @@ fn turns_before(snapshot: Snapshot, target: Size) -> (Range, List<Turn>) {
     invariant turns.size >= 1
       and turns.size + rules.steps(snapshot.phases, at, target) == in_order.size <= max_phases
     invariant time.latest <= max_turn_time * turns.size
-    invariant in_order[turns.size..] == rules.phases_from(snapshot.phases, at, target)
+
+    // The turns so far are the start of the running order.
     invariant every done, turn in turns { turn.phase == in_order[done].name }
     invariant every pace: Pace {
       time_at(time, pace)
@@ -290,7 +289,6 @@ fn turns_before(snapshot: Snapshot, target: Size) -> (Range, List<Turn>) {
         == rules.likely_share(snapshot, target, name)
     }
 
-    proof wait_proofs.first_and_rest(snapshot.phases, at, target)
     end = timing.turn_end(snapshot, at, start: time)
     turns.push(Turn { phase: snapshot.phases[at].name, time: end.likely - time.likely })
     time = end

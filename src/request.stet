@@ -271,6 +271,7 @@ fn read_list<V: Owned>(
 
   var entries = Map<Text, V>()
   for at, item in list_items(text) {
+    // So far no name is repeated, and the map has just the items that have been read.
     invariant has_no_repeats(listed[..at], ':')
     invariant every name, _ in entries {
       any done in listed[..at] { done.cut(':').0 == name }
